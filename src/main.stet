@@ -2,6 +2,7 @@
 import cli
 import io
 import system
+import ./mesh { Mesh }
 import ./stl
 
 // Turns closed STL meshes into exposure masks for a resin printer.
@@ -15,13 +16,13 @@ type Models = List<cli.File> where it.size > 0, "name at least one STL file"
 // The ways that a run can fail. Each one holds the message for the user.
 type Failure = refused(Text) | read_failed(Text)
 
-fn read_model(file: cli.File) -> List<stl.Facet> {
+fn read_model(file: cli.File) -> Mesh {
   bytes = io.read(file.path()) catch e { fail Failure.read_failed(e.unquoted()) }
-  stl.read(bytes) catch e { fail Failure.refused("{file.text()}: {e}") }
+  Mesh(stl.read(bytes)) catch e { fail Failure.refused("{file.text()}: {e}") }
 }
 
 fn slice(models: [cli.File]) {
-  Console.print("triangles: {models.sum(file => read_model(file).size)}")
+  Console.print("triangles: {models.sum(file => read_model(file).triangles.size)}")
 }
 
 fn run(command: Command) {

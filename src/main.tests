@@ -23,5 +23,11 @@ test "a model that can't be used is named" with scenarios {
     expect run_command("slice a.stl")
       == failure(1, "a.stl: it isn't an STL file, or it has the wrong length")
     expect run_command("slice b.stl") == failure(2, "b.stl: no such file or folder")
+
+    write_file("c.stl", shapes.binary_stl(shapes.box((0.0, 0.0, 0.0), (1.0, 2.0, 3.0))[1..]))
+    expect run_command("slice c.stl") == failure(
+      1,
+      "c.stl: it isn't closed: there's a hole or a flipped triangle at the edge from (0, 0, 0) to (1, 2, 0)",
+    )
   })
 }
