@@ -1,0 +1,81 @@
+import random
+import ./grids { Grid }
+
+fn outline(corners: [(F64, F64)]) -> List<Segment> {
+  spots = corners.map(((x, y)) => Spot { x, y })
+  List.filled_by(spots.size, i => Segment { from: spots[i], to: spots[(i + 1) % spots.size] })
+}
+
+fn rectangle(left: F64, top: F64, right: F64, bottom: F64) -> List<Segment> {
+  outline([(left, top), (right, top), (right, bottom), (left, bottom)])
+}
+
+fn drawn(segments: [Segment], width: u16, height: u16) -> Grid {
+  grids.pixels(fill(segments, width, height), width)
+}
+
+test "an edge pixel is as bright as the share that's covered" {
+  expect drawn(rectangle(0.5, 1.0, 3.25, 2.5), 5, 4)
+    == [[0, 0, 0, 0, 0], [128, 255, 255, 64, 0], [64, 128, 128, 32, 0], [0, 0, 0, 0, 0]]
+  expect drawn(outline([(0.0, 0.0), (2.0, 2.0), (0.0, 2.0)]), 2, 2) == [[128, 0], [255, 128]]
+  expect drawn([], 2, 1) == [[0, 0]]
+}
+
+test "overlapping solids leave no hole, and their shared edge is no brighter" {
+  half = rectangle(0.5, 0.0, 2.5, 1.0)
+  expect drawn(half + half, 3, 1) == [[128, 255, 128]]
+  expect drawn(half + rectangle(1.25, 0.0, 2.75, 1.0), 3, 1) == [[128, 255, 191]]
+}
+
+test "solids that touch leave no seam" {
+  left = outline([(0.0, 0.0), (0.3, 0.0), (2.7, 2.0), (0.0, 2.0)])
+  right = outline([(0.3, 0.0), (3.0, 0.0), (3.0, 2.0), (2.7, 2.0), (1.1, 2.0 / 3.0)])
+  expect drawn(left + right, 3, 2) == [[255, 255, 255], [255, 255, 255]]
+}
+
+test "a loop that goes the other way is a hole" {
+  expect drawn(rectangle(0.0, 0.0, 3.0, 1.0) + rectangle(2.0, 0.0, 1.0, 1.0), 3, 1)
+    == [[255, 0, 255]]
+}
+
+test "the largest screen can be lit to its borders" {
+  filled = fill(rectangle(-1e-4, -1e-4, 65535.0001, 65535.0001), 65535, 65535)
+  expect mask.exposure(filled) == 65535 * 65535 * 255
+}
+
+// Counts the loops around one spot, from scratch.
+fn is_inside(segments: [Segment], x: F64, y: F64) -> Bool {
+  var winding = 0
+  for Segment { from, to } in segments {
+    side = (to.x - from.x) * (y - from.y) - (to.y - from.y) * (x - from.x)
+    if from.y <= y < to.y and side > 0.0 { winding += 1 }
+    if to.y <= y < from.y and side < 0.0 { winding -= 1 }
+  }
+
+  winding != 0
+}
+
+test "tangled loops match a count of sample spots" (seed: u32) {
+  var rng = random.new(seed), segments = List<Segment>()
+  for _ in 0..rng.between(1, 3) {
+    segments += outline(
+      List.filled_by(rng.between(3, 5), _ => (rng.float() * 4.0, rng.float() * 3.0))
+    )
+  }
+
+  filled = fill(segments, 4, 3)
+  grid = grids.pixels(filled, 4)
+  expect mask.exposure(filled) == grids.total(grid)
+  for y, row in grid {
+    for x, gray in row {
+      var hits = 0
+      for i in 0..16 * 64 {
+        // The samples are staggered, so that their errors don't add up along an upright edge.
+        across = (F64(i / 16) + (F64(i % 16) + 0.5) / 16.0) / 64.0
+        if is_inside(segments, F64(x) + across, F64(y) + (F64(i % 16) + 0.5) / 16.0) { hits += 1 }
+      }
+
+      expect (Int(gray) - (hits * 255 + 512) / 1024).abs() <= 3
+    }
+  }
+}
