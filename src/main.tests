@@ -8,12 +8,13 @@ fn failure(exit_code: Int, message: Str) -> CommandResult {
   CommandResult { exit_code, stderr: "resin: {message}\n" }
 }
 
-test "models are read in both forms" with scenarios {
+test "overlapping models, in both forms, use the resin of their union" with scenarios {
   with_tool(() => {
     cube = shapes.box((0.0, 0.0, 0.0), (1.0, 1.0, 1.0))
     write_file("a.stl", shapes.binary_stl(cube))
-    write_file("b.stl", shapes.text_stl(cube))
-    expect run_command("slice a.stl b.stl") == CommandResult { stdout: "triangles: 24\n" }
+    write_file("b.stl", shapes.text_stl(shapes.box((0.5, 0.0, 0.0), (1.5, 1.0, 1.0))))
+    expect run_command("slice a.stl b.stl")
+      == CommandResult { stdout: "layers: 20\nresin: 0.001500 ml\n" }
   })
 }
 
@@ -29,5 +30,31 @@ test "a model that can't be used is named" with scenarios {
       1,
       "c.stl: it isn't closed: there's a hole or a flipped triangle at the edge from (0, 0, 0) to (1, 2, 0)",
     )
+  })
+}
+
+test "a model that doesn't fit is refused" with scenarios {
+  with_tool(() => {
+    write_file("a.stl", shapes.binary_stl(shapes.box((0.0, 0.0, 0.0), (1.0, 2.0, 3.0))))
+    expect run_command("slice a.stl --screen 100x50 --pixel 0.019x0.024")
+      == failure(1, "the model is 1.000 x 2.000 mm, but the screen is 1.900 x 1.200 mm")
+  })
+}
+
+test "an option that's out of range is refused" with scenarios {
+  with_tool(() => {
+    for (option, value) in [
+      ("--layer", "0"),
+      ("--layer", "1001"),
+      ("--layer", "0.0000001"),
+      ("--screen", "0x5"),
+      ("--screen", "65536x5"),
+      ("--screen", "5"),
+      ("--pixel", "0"),
+      ("--pixel", "1x"),
+    ] {
+      result = run_command("slice a.stl {option} {value}")
+      expect result.exit_code == 2 and result.stderr.contains(option)
+    }
   })
 }

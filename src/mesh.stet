@@ -22,15 +22,16 @@ pub OpenEdge is Shown {
 pub fn Mesh.new(facets: [Facet]) -> Mesh {
   var points = List<Point>(), triangles = List<Triangle>(), indexes = Map<(u32, u32, u32), u32>()
   for facet in facets {
+    // A triangle with a repeated corner has no area, and its edges cancel each other.
+    if facet[0] == facet[1] or facet[1] == facet[2] or facet[2] == facet[0] { continue }
+
     var triangle: Triangle = [0; 3]
     for i, corner in facet {
       triangle[i] = indexes.get_or_insert(key_of(corner), u32(points.size))
       if triangle[i] == points.size { points.push(corner) }
     }
 
-    // A triangle with a repeated corner has no area, and its edges cancel each other.
-    [a, b, c] = triangle
-    if a != b and b != c and c != a { triangles.push(triangle) }
+    triangles.push(triangle)
   }
 
   if open_edge(triangles) is some((from, to)) {

@@ -34,6 +34,6 @@ test "solids may share a corner, an edge, a face or everything" {
 test "negative zero is zero, and a triangle with a repeated corner is dropped" {
   var facets = cube()
   facets[0][0].x = -0.0
-  facets.push([facets[3][0], facets[3][0], facets[9][1]])
-  expect Mesh(facets).triangles.size == 12
+  facets.push([facets[3][0], facets[3][0], shapes.point((9.0, 9.0, 9.0))])
+  expect Mesh(facets).triangles.size == 12 and Mesh(facets).points.size == 8
 }

@@ -1,4 +1,5 @@
 // Models for the tests.
+import arrays
 import ./stl { Facet, Point }
 
 pub type Corner = (F64, F64, F64)
@@ -59,4 +60,24 @@ pub fn text_stl(facets: [Facet]) -> Text {
   }
 
   file + "endsolid a test\n"
+}
+
+// The corners may be in any order.
+pub fn tetrahedron(corners: [Corner; 4]) -> List<Facet> {
+  [a, b, c, d] = arrays.map(corners, point)
+  facets: List<Facet> = [[a, c, b], [a, b, d], [b, c, d], [a, d, c]]
+  if volume(facets) > 0.0 { facets } else { inside_out(facets) }
+}
+
+pub fn inside_out(facets: [Facet]) -> List<Facet> { facets.map(([a, b, c]) => [a, c, b]) }
+
+pub fn volume(facets: [Facet]) -> F64 {
+  var total = 0.0
+  for [a, b, c] in facets {
+    total += F64(
+      a.x * (b.y * c.z - b.z * c.y) + a.y * (b.z * c.x - b.x * c.z) + a.z * (b.x * c.y - b.y * c.x)
+    )
+  }
+
+  total / 6.0
 }
