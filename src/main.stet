@@ -1,18 +1,19 @@
-// The command line, and all reading and writing of files.
+// The command line, its messages and its exit codes.
 import cli
 import io
 import system
-import ./mask
 import ./mesh { Mesh }
+import ./output
 import ./printer { Length, Pixel, Printer, Screen }
+import ./slicer { Slicer }
 import ./stl
-import ./sweep { Sweep }
 
 // Turns closed STL meshes into exposure masks for a resin printer.
 type Command =
-  | slice(models: Models, SliceOptions)  // slice models, which print as their union
+  | slice(model: Models, SliceOptions)  // slice models, which print as their union
 
 data SliceOptions {
+  out: cli.File,  // the folder to write the print in
   layer: Length = 0.05,  // the height of a layer
   screen: Screen = Screen { width: 3840, height: 2400 },  // the screen's size in pixels
   pixel: Pixel = Pixel { x: 0.05, y: 0.05 },  // a pixel's size, such as 0.035 or 0.019x0.024
@@ -21,13 +22,13 @@ data SliceOptions {
 Command is cli.Cli
 
 SliceOptions is cli.Cli {
-  layer as "--layer MM", screen as "--screen WxH", pixel as "--pixel MM"
+  out as "-o --out FOLDER", layer as "--layer MM", screen as "--screen WxH", pixel as "--pixel MM"
 }
 
 type Models = List<cli.File> where it.size > 0, "name at least one STL file"
 
 // The ways that a run can fail. Each one holds the message for the user.
-type Failure = refused(Text) | read_failed(Text)
+type Failure = refused(Text) | read_failed(Text) | write_failed(Text)
 
 fn read_model(file: cli.File) -> Mesh {
   bytes = io.read(file.path()) catch e { fail Failure.read_failed(e.unquoted()) }
@@ -37,14 +38,10 @@ fn read_model(file: cli.File) -> Mesh {
 fn slice(models: [cli.File], options: SliceOptions) {
   machine = Printer { screen: options.screen, pixel: options.pixel, layer: options.layer }
   meshes = models.map(file => read_model(file))
-  var layers = Sweep(meshes, machine) catch e { fail Failure.refused("{e}") }
-  var exposure = i128(0)
-  while not layers.is_done() {
-    for layer in layers.advance(32) { exposure += mask.exposure(layer) }
+  slicer = Slicer(meshes, machine) catch e { fail Failure.refused("{e}") }
+  io.write_stdout(output.write_print(options.out.path(), slicer)) catch e {
+    fail Failure.write_failed(e.unquoted())
   }
-
-  Console.print("layers: {layers.layer_count}")
-  Console.print("resin: {machine.milliliters(exposure).to_fixed(6)} ml")
 }
 
 fn run(command: Command) {
@@ -63,6 +60,7 @@ fn main() -> u8 {
     return match failure {
       :refused(message) => report_error(1, message)
       :read_failed(message) => report_error(2, message)
+      :write_failed(message) => report_error(3, message)
     }
   }
 

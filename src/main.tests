@@ -1,5 +1,7 @@
 // These tests run the real main on a simulated machine.
-import server/scenarios { CommandResult, run_command, write_file }
+import server/scenarios {
+  CommandResult, check_concurrent, read_file, read_file_bytes, run_command, write_file,
+}
 import ./shapes
 
 fn with_tool(scene: fn()) { scenarios.run(main, autostart: false, scene) }
@@ -13,7 +15,7 @@ test "overlapping models, in both forms, use the resin of their union" with scen
     cube = shapes.box((0.0, 0.0, 0.0), (1.0, 1.0, 1.0))
     write_file("a.stl", shapes.binary_stl(cube))
     write_file("b.stl", shapes.text_stl(shapes.box((0.5, 0.0, 0.0), (1.5, 1.0, 1.0))))
-    expect run_command("slice a.stl b.stl")
+    expect run_command("slice -o out a.stl b.stl")
       == CommandResult { stdout: "layers: 20\nresin: 0.001500 ml\n" }
   })
 }
@@ -21,12 +23,12 @@ test "overlapping models, in both forms, use the resin of their union" with scen
 test "a model that can't be used is named" with scenarios {
   with_tool(() => {
     write_file("a.stl", "hello")
-    expect run_command("slice a.stl")
+    expect run_command("slice -o out a.stl")
       == failure(1, "a.stl: it isn't an STL file, or it has the wrong length")
-    expect run_command("slice b.stl") == failure(2, "b.stl: no such file or folder")
+    expect run_command("slice -o out b.stl") == failure(2, "b.stl: no such file or folder")
 
     write_file("c.stl", shapes.binary_stl(shapes.box((0.0, 0.0, 0.0), (1.0, 2.0, 3.0))[1..]))
-    expect run_command("slice c.stl") == failure(
+    expect run_command("slice -o out c.stl") == failure(
       1,
       "c.stl: it isn't closed: there's a hole or a flipped triangle at the edge from (0, 0, 0) to (1, 2, 0)",
     )
@@ -36,7 +38,7 @@ test "a model that can't be used is named" with scenarios {
 test "a model that doesn't fit is refused" with scenarios {
   with_tool(() => {
     write_file("a.stl", shapes.binary_stl(shapes.box((0.0, 0.0, 0.0), (1.0, 2.0, 3.0))))
-    expect run_command("slice a.stl --screen 100x50 --pixel 0.019x0.024")
+    expect run_command("slice -o out a.stl --screen 100x50 --pixel 0.019x0.024")
       == failure(1, "the model is 1.000 x 2.000 mm, but the screen is 1.900 x 1.200 mm")
   })
 }
@@ -53,8 +55,31 @@ test "an option that's out of range is refused" with scenarios {
       ("--pixel", "0"),
       ("--pixel", "1x"),
     ] {
-      result = run_command("slice a.stl {option} {value}")
+      result = run_command("slice -o out a.stl {option} {value}")
       expect result.exit_code == 2 and result.stderr.contains(option)
     }
+  })
+}
+
+const tiny = "--screen 4x3 --pixel 1 --layer 1"
+
+test "the folder holds the masks and the report" with scenarios {
+  with_tool(() => {
+    write_file("a.stl", shapes.binary_stl(shapes.box((0.0, 0.0, 0.0), (2.0, 1.0, 1.0))))
+    report = "layers: 1\nresin: 0.002000 ml\n"
+    expect run_command("slice a.stl -o out {tiny}") == CommandResult { stdout: report }
+    expect read_file("out/report.txt") == report
+
+    masks = read_file_bytes("out/masks.rle") else panic("there are no masks")
+    expect masks.starts_with("RESINRL1") and masks[44..] == [0, 5, 255, 2, 0, 5]
+    expect run_command("slice a.stl -o a.stl {tiny}").exit_code == 3
+  })
+}
+
+test "two runs into one folder act as if one ran after the other" with scenarios {
+  with_tool(() => {
+    write_file("a.stl", shapes.binary_stl(shapes.box((0.0, 0.0, 0.0), (2.0, 1.0, 1.0))))
+    write_file("b.stl", shapes.binary_stl(shapes.box((0.0, 0.0, 0.0), (1.0, 1.0, 2.0))))
+    check_concurrent("slice a.stl -o out {tiny}", "slice b.stl -o out {tiny}")
   })
 }

@@ -1,0 +1,111 @@
+// The file that holds a print's masks. Numbers are little-endian.
+//
+// The header:
+//   8 bytes   "RESINRL1"
+//   2 + 2     the screen's width and height in pixels
+//   4 + 4     a pixel's width and height in nanometers
+//   4 + 4     a layer's height in nanometers, and the number of layers
+//   4         the CRC-32 of those 28 bytes
+//
+// Then each layer, from the plate up:
+//   8 + 4     the size of its runs in bytes, and their CRC-32
+//   the runs  each a gray in one byte and a length in LEB128. They cover the whole screen row by
+//             row from the top left, and a run may go on into the next row.
+import crc
+import leb128
+import ./mask { Mask }
+import ./printer { Length, Millimeters, Pixel, Printer, Screen, Side }
+import ./rows { Rows }
+
+const signature = "RESINRL1"
+pub const header_size = 32
+pub const frame_size = 12
+
+pub data Header { machine: Printer, layer_count: u32 }
+
+pub fn encode_header(header: Header) -> List<u8> {
+  Printer { screen, pixel, layer } = header.machine
+  var bytes = copy signature.bytes
+  bytes.put_le16(screen.width)
+  bytes.put_le16(screen.height)
+  for length in [pixel.x, pixel.y, layer] { bytes.put_le32(u32(length.units)) }
+  bytes.put_le32(header.layer_count)
+  bytes.put_le32(crc.crc32(0, bytes))
+  bytes
+}
+
+pub fn decode_header(bytes: [u8]) -> Header? {
+  claim never panics
+
+  if bytes.size != header_size or not bytes.starts_with(signature) { return none }
+  if bytes.load_le32(28) != crc.crc32(0, bytes[..28]) { return none }
+  screen = Screen {
+    width: try Side.of(bytes.load_le16(8)),
+    height: try Side.of(bytes.load_le16(10)),
+  }
+
+  pixel = Pixel { x: try length_of(bytes.load_le32(12)), y: try length_of(bytes.load_le32(16)) }
+  layer = try length_of(bytes.load_le32(20))
+  Header { machine: Printer { screen, pixel, layer }, layer_count: bytes.load_le32(24) }
+}
+
+fn length_of(nanometers: u32) -> Length? { Length.of(Millimeters.units(nanometers)) }
+
+// Returns the runs with their frame.
+pub fn encode_layer(layer: Mask, screen: Screen) -> List<u8> {
+  require layer.height() == screen.height
+
+  var bytes = List.filled(frame_size, u8(0)), written = 0
+  for y in 0..layer.height() {
+    row_start = y * screen.width
+    for run in layer.row(y) {
+      put_run(edit bytes, 0, row_start + run.start - written)
+      put_run(edit bytes, run.gray, run.end - run.start)
+      written = row_start + run.end
+    }
+  }
+
+  put_run(edit bytes, 0, Int(screen.width) * screen.height - written)
+  bytes.store_le64(0, u64(bytes.size - frame_size))
+  bytes.store_le32(8, crc.crc32(0, bytes[frame_size..]))
+  bytes
+}
+
+inline fn put_run(edit bytes: List<u8>, gray: u8, length: Int) {
+  if length == 0 { return }
+  bytes.push(gray)
+  leb128.put(edit bytes, u64(length))
+}
+
+// Returns the size of the layer that starts with these bytes, including its frame.
+pub fn layer_size(frame: [u8]) -> Size? {
+  claim never panics
+
+  Size.of(frame_size + try Size.of(try Int.of(try frame.le64(0))))
+}
+
+// Returns none unless the bytes are one whole, undamaged layer.
+pub fn decode_layer(bytes: [u8], screen: Screen) -> Mask? {
+  if layer_size(bytes) != bytes.size { return none }
+  runs = bytes[frame_size..]
+  if bytes.le32(8) != crc.crc32(0, runs) { return none }
+
+  var layer: Mask = Rows.new(), at = 0, x = 0, unread = Int(screen.width) * screen.height
+  while runs.get(at) is some(gray) {
+    at += 1
+    var length = try Int.of(try leb128.read(runs, edit at))
+    if not 0 < length <= unread { return none }
+    unread -= length
+    while x + length >= screen.width {
+      mask.add_run(edit layer, x, screen.width, gray)
+      layer.end_row()
+      length -= screen.width - x
+      x = 0
+    }
+
+    mask.add_run(edit layer, x, x + length, gray)
+    x += length
+  }
+
+  if unread == 0 { layer } else { none }
+}
