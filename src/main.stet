@@ -4,13 +4,15 @@ import io
 import system
 import ./mesh { Mesh }
 import ./output
+import ./picture
 import ./printer { Length, Pixel, Printer, Screen }
 import ./slicer { Slicer }
 import ./stl
 
 // Turns closed STL meshes into exposure masks for a resin printer.
 type Command =
-  | slice(model: Models, SliceOptions)  // slice models, which print as their union
+  | slice(model: Models, SliceOptions)              // slice models, which print as their union
+  | show(masks: cli.File, layer: Int, ShowOptions)  // draw one layer of a mask file
 
 data SliceOptions {
   out: cli.File,  // the folder to write the print in
@@ -19,7 +21,12 @@ data SliceOptions {
   pixel: Pixel = Pixel { x: 0.05, y: 0.05 },  // a pixel's size, such as 0.035 or 0.019x0.024
 }
 
+data ShowOptions {
+  out: cli.File,  // the PNG file to write
+}
+
 Command is cli.Cli
+ShowOptions is cli.Cli { out as "-o --out FILE" }
 
 SliceOptions is cli.Cli {
   out as "-o --out FOLDER", layer as "--layer MM", screen as "--screen WxH", pixel as "--pixel MM"
@@ -44,9 +51,29 @@ fn slice(models: [cli.File], options: SliceOptions) {
   }
 }
 
+fn show(masks: cli.File, number: Int, options: ShowOptions) {
+  (header, layer) = output.read_layer(masks.path(), number) catch e {
+    fail match e {
+      output.ReadError(problem) => Failure.refused("{masks.text()}: {problem}")
+      io.Error(problem) => Failure.read_failed(problem.unquoted())
+    }
+  }
+
+  {
+    if io.is_same_file(masks.path(), options.out.path()) {
+      fail Failure.refused("the picture would replace the mask file")
+    }
+
+    io.save(options.out.path(), picture.of_mask(layer, header.machine.screen.width))
+  } catch io.Error(e) {
+    fail Failure.write_failed(e.unquoted())
+  }
+}
+
 fn run(command: Command) {
   match command {
     :slice(models, options) => slice(models, options)
+    :show(masks, number, options) => show(masks, number, options)
   }
 }
 

@@ -2,6 +2,7 @@
 import server/scenarios {
   CommandResult, check_concurrent, read_file, read_file_bytes, run_command, write_file,
 }
+import ./grids
 import ./shapes
 
 fn with_tool(scene: fn()) { scenarios.run(main, autostart: false, scene) }
@@ -81,5 +82,32 @@ test "two runs into one folder act as if one ran after the other" with scenarios
     write_file("a.stl", shapes.binary_stl(shapes.box((0.0, 0.0, 0.0), (2.0, 1.0, 1.0))))
     write_file("b.stl", shapes.binary_stl(shapes.box((0.0, 0.0, 0.0), (1.0, 1.0, 2.0))))
     check_concurrent("slice a.stl -o out {tiny}", "slice b.stl -o out {tiny}")
+  })
+}
+
+test "show draws a layer, or says why it can't" with scenarios {
+  with_tool(() => {
+    base = shapes.box((0.0, 0.0, 0.0), (4.0, 1.0, 1.0))
+    write_file("a.stl", shapes.binary_stl(base + shapes.box((0.0, 0.0, 1.0), (1.5, 1.0, 2.0))))
+    expect run_command("slice a.stl -o out {tiny}").exit_code == 0
+    expect run_command("show out/masks.rle 2 -o 2.png") == CommandResult {}
+    expect read_file_bytes("2.png")
+      == picture.of_mask(grids.mask_of([[0, 0, 0, 0], [255, 128, 0, 0], [0, 0, 0, 0]]), 4)
+
+    for number in [0, 3] {
+      expect run_command("show out/masks.rle {number} -o x.png")
+        == failure(1, "out/masks.rle: its layers are numbered from 1 to 2")
+    }
+
+    expect run_command("show a.stl 1 -o x.png")
+      == failure(1, "a.stl: it isn't a mask file, or its header is damaged")
+    expect run_command("show out/masks.rle 1 -o out/masks.rle")
+      == failure(1, "the picture would replace the mask file")
+
+    masks = read_file_bytes("out/masks.rle") else panic("there are no masks")
+    write_file("short.rle", masks[..masks.size - 1])
+    expect run_command("show short.rle 2 -o x.png")
+      == failure(1, "short.rle: layer 2 is damaged or cut short")
+    expect read_file_bytes("x.png") is none
   })
 }

@@ -1,5 +1,6 @@
-// Writes a print's folder.
+// Writes a print's folder, and reads layers back from its mask file.
 import io
+import ./mask { Mask }
 import ./mask_file { Header }
 import ./slicer { Slicer }
 
@@ -36,4 +37,35 @@ pub fn write_print(path: Path, take slicer: Slicer) -> Text {
     "layers: {slicer.layer_count()}\nresin: {slicer.machine.milliliters(exposure).to_fixed(6)} ml\n"
   folder.save(report_name, report)
   report
+}
+
+pub type ReadError = not_masks | no_such_layer(count: u32) | damaged(layer: Int)
+
+pub ReadError is Shown {
+  fn text(self) -> Text {
+    match self {
+      :not_masks => "it isn't a mask file, or its header is damaged"
+      :no_such_layer(count) => "its layers are numbered from 1 to {count}"
+      :damaged(layer) => "layer {layer} is damaged or cut short"
+    }
+  }
+}
+
+pub fn read_layer(path: Path, number: Int) -> (Header, Mask) {
+  file = io.open(path)
+  start = file.read_exact(0, mask_file.header_size) else fail ReadError.not_masks
+  header = mask_file.decode_header(start) else fail ReadError.not_masks
+  if not 1 <= number <= header.layer_count { fail ReadError.no_such_layer(header.layer_count) }
+
+  file_size = file.size()
+  var at = mask_file.header_size, size = 0
+  for layer in 1..=number {
+    at += size
+    frame = file.read_exact(at, mask_file.frame_size) else fail ReadError.damaged(layer)
+    size = mask_file.layer_size(frame) else fail ReadError.damaged(layer)
+    if size > file_size - at { fail ReadError.damaged(layer) }
+  }
+
+  bytes = file.read_exact(at, size) else fail ReadError.damaged(number)
+  (header, mask_file.decode_layer(bytes, header.machine.screen) else fail ReadError.damaged(number))
 }

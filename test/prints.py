@@ -1,0 +1,71 @@
+"""Helpers for the scripts. They read the program's files by the formats' descriptions alone."""
+import os
+import struct
+import subprocess
+import zlib
+
+
+def resin(*arguments):
+    """Runs the built program, and returns what it prints."""
+    command = [os.environ["PROGRAM"], *map(str, arguments)]
+    return subprocess.run(command, check=True, stdout=subprocess.PIPE, text=True).stdout
+
+
+def box(low, high):
+    corners = [[(low, high)[i >> axis & 1][axis] for axis in range(3)] for i in range(8)]
+    sides = [(0, 2, 3, 1), (4, 5, 7, 6), (0, 1, 5, 4), (2, 6, 7, 3), (0, 4, 6, 2), (1, 3, 7, 5)]
+    return [[corners[i] for i in half] for a, b, c, d in sides for half in ((a, b, c), (a, c, d))]
+
+
+def write_stl(path, triangles):
+    with open(path, "wb") as file:
+        file.write(struct.pack("<80xI", len(triangles)))
+        file.writelines(struct.pack("<12x9f2x", *a, *b, *c) for a, b, c in triangles)
+
+
+def read_masks(path):
+    """Returns the screen's size, and each layer's encoded runs."""
+    data = open(path, "rb").read()
+    signature, width, height, _, _, _, count, checksum = struct.unpack_from("<8sHHIIIII", data)
+    assert signature == b"RESINRL1" and checksum == zlib.crc32(data[:28])
+    layers, at = [], 32
+    for _ in range(count):
+        size, checksum = struct.unpack_from("<QI", data, at)
+        layers.append(data[at + 12 : at + 12 + size])
+        assert checksum == zlib.crc32(layers[-1])
+        at += 12 + size
+    assert at == len(data)
+    return width, height, layers
+
+
+def pixels_of(runs):
+    pixels, remaining = bytearray(), iter(runs)
+    for gray in remaining:
+        length, shift = 0, 0
+        for byte in remaining:
+            length |= (byte & 127) << shift
+            shift += 7
+            if byte < 128:
+                break
+        pixels += bytes([gray]) * length
+    return pixels
+
+
+def read_png(path):
+    """Returns the width, the palette and each pixel's index in it."""
+    data = open(path, "rb").read()
+    assert data[:8] == b"\x89PNG\r\n\x1a\n"
+    chunks, at = {}, 8
+    while at < len(data):
+        size, name = struct.unpack_from(">I4s", data, at)
+        body = data[at + 8 : at + 8 + size]
+        assert struct.unpack_from(">I", data, at + 8 + size) == (zlib.crc32(name + body),)
+        chunks[name] = chunks.get(name, b"") + body
+        at += 12 + size
+    assert list(chunks) == [b"IHDR", b"PLTE", b"IDAT", b"IEND"]
+    width, height, *kind = struct.unpack(">II5B", chunks[b"IHDR"])
+    lines = zlib.decompress(chunks[b"IDAT"])
+    assert kind == [8, 3, 0, 0, 0] and lines[:: width + 1] == bytes(height)
+    pixels = b"".join(lines[at + 1 : at + 1 + width] for at in range(0, len(lines), width + 1))
+    assert len(pixels) == width * height
+    return width, list(struct.iter_unpack("3B", chunks[b"PLTE"])), pixels
