@@ -1,0 +1,62 @@
+// Which pixels are within the wall thickness of each other.
+//
+// A pixel of a layer is a block, and the distance between two blocks is that between their nearest
+// points. Measuring between their centers would leave a sloping wall too thin.
+import ./printer { Length, Printer }
+
+// The pixels that are nearer than the wall thickness to the one at its center.
+pub type Ball {
+  // `reaches[dz][dy]` is how many pixels the ball reaches to each side, dz layers and dy rows from
+  // its center. Each list ends where the ball does.
+  pub readonly reaches: List<List<u16>>,
+}
+
+// Returns none if the ball is larger than the print, so that there can be nothing to remove.
+pub fn Ball.of(wall: Length, machine: Printer, layer_count: u32) -> Ball? {
+  columns = radius(wall, machine.pixel.x)
+  rows = radius(wall, machine.pixel.y)
+  layers = radius(wall, machine.layer)
+  if 2 * columns >= machine.screen.width
+      or 2 * rows >= machine.screen.height
+      or 2 * layers >= layer_count {
+    return none
+  }
+
+  Ball {
+    reaches: List.filled_by(layers + 1, dz => {
+      var across = List<u16>()
+      while reach(wall, machine, across.size, dz) is some(pixels) { across.push(u16(pixels)) }
+      across
+    }),
+  }
+}
+
+pub fn Ball.layers(self) -> Int { @reaches.size - 1 }
+
+pub fn Ball.rows(self) -> Int { @reaches[0].size - 1 }
+
+// The number of steps to the farthest block along one axis that's nearer than the wall thickness.
+fn radius(wall: Length, step: Length) -> Int { wall.units.ceil_div(step.units) }
+
+// In nanometers, the gap between two blocks that are `steps` apart along one axis.
+spec fn exact_gap(steps: Int, step: Length) -> Int { max(steps - 1, 0) * step.units }
+
+spec fn is_near(wall: Length, machine: Printer, dx: Int, dy: Int, dz: Int) -> Bool {
+  x = exact_gap(dx, machine.pixel.x)
+  y = exact_gap(dy, machine.pixel.y)
+  z = exact_gap(dz, machine.layer)
+  x * x + y * y + z * z < wall.units * wall.units
+}
+
+// Returns none if the ball has no pixel in that row.
+fn reach(wall: Length, machine: Printer, dy: Size, dz: Size) -> Int? {
+  claim every dx: Size {
+    is_near(wall, machine, dx, dy, dz) == (result is some(pixels) and dx <= pixels)
+  }
+
+  y = max(dy - 1, 0) * machine.pixel.y.units
+  z = max(dz - 1, 0) * machine.layer.units
+  room = wall.units * wall.units - y * y - z * z
+  if room <= 0 { return none }
+  (room - 1).isqrt() / machine.pixel.x.units + 1
+}
