@@ -30,3 +30,37 @@ pub fn mask_of(grid: Grid) -> Mask {
 }
 
 pub fn total(grid: Grid) -> Int { grid.sum(row => row.sum(gray => Int(gray))) }
+
+// Hollows one layer by the spec's words: a pixel stays if anything that isn't fully covered, in any
+// layer or beyond the print, is within the wall thickness of it. `steps` is the size of a pixel in
+// x, y and z.
+pub fn hollowed(layers: [Grid], z: Int, wall: Int, steps: [Int; 3]) -> Grid {
+  List.filled_by(layers[z].size, y => List.filled_by(layers[z][y].size, x => {
+    if is_near_outside(layers, [x, y, z], wall, steps) { layers[z][y][x] } else { 0 }
+  }))
+}
+
+fn is_near_outside(layers: [Grid], at: [Int; 3], wall: Int, steps: [Int; 3]) -> Bool {
+  sizes = [layers[0][0].size, layers[0].size, layers.size]
+  for axis in 0..3 {
+    if min(at[axis], sizes[axis] - 1 - at[axis]) * steps[axis] < wall { return true }
+  }
+
+  if layers[at[2]][at[1]][at[0]] != 255 { return true }
+  for z, layer in layers {
+    for y, row in layer {
+      squared = gap_squared(z, at[2], steps[2]) + gap_squared(y, at[1], steps[1])
+      if squared >= wall * wall { continue }
+      for x, gray in row {
+        if gray != 255 and squared + gap_squared(x, at[0], steps[0]) < wall * wall { return true }
+      }
+    }
+  }
+
+  false
+}
+
+fn gap_squared(a: Int, b: Int, step: Int) -> Int {
+  gap = (max(a, b) - (min(a, b) + 1)) * step
+  if gap > 0 { gap * gap } else { 0 }
+}

@@ -16,6 +16,7 @@ type Command =
 
 data SliceOptions {
   out: cli.File,  // the folder to write the print in
+  wall: Length?,  // hollow the model, and leave a wall this thick
   layer: Length = 0.05,  // the height of a layer
   screen: Screen = Screen { width: 3840, height: 2400 },  // the screen's size in pixels
   pixel: Pixel = Pixel { x: 0.05, y: 0.05 },  // a pixel's size, such as 0.035 or 0.019x0.024
@@ -29,7 +30,11 @@ Command is cli.Cli
 ShowOptions is cli.Cli { out as "-o --out FILE" }
 
 SliceOptions is cli.Cli {
-  out as "-o --out FOLDER", layer as "--layer MM", screen as "--screen WxH", pixel as "--pixel MM"
+  out as "-o --out FOLDER",
+  wall as "--wall MM",
+  layer as "--layer MM",
+  screen as "--screen WxH",
+  pixel as "--pixel MM"
 }
 
 type Models = List<cli.File> where it.size > 0, "name at least one STL file"
@@ -45,7 +50,7 @@ fn read_model(file: cli.File) -> Mesh {
 fn slice(models: [cli.File], options: SliceOptions) {
   machine = Printer { screen: options.screen, pixel: options.pixel, layer: options.layer }
   meshes = models.map(file => read_model(file))
-  slicer = Slicer(meshes, machine) catch e { fail Failure.refused("{e}") }
+  slicer = Slicer(meshes, machine, options.wall) catch e { fail Failure.refused("{e}") }
   io.write_stdout(output.write_print(options.out.path(), slicer)) catch e {
     fail Failure.write_failed(e.unquoted())
   }

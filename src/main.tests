@@ -47,6 +47,8 @@ test "a model that doesn't fit is refused" with scenarios {
 test "an option that's out of range is refused" with scenarios {
   with_tool(() => {
     for (option, value) in [
+      ("--wall", "0"),
+      ("--wall", "-1"),
       ("--layer", "0"),
       ("--layer", "1001"),
       ("--layer", "0.0000001"),
@@ -109,5 +111,23 @@ test "show draws a layer, or says why it can't" with scenarios {
     expect run_command("show short.rle 2 -o x.png")
       == failure(1, "short.rle: layer 2 is damaged or cut short")
     expect read_file_bytes("x.png") is none
+  })
+}
+
+test "a hollow cube keeps exactly its walls, and a thick wall leaves it solid" with scenarios {
+  with_tool(() => {
+    // The halves meet in the middle of a pixel, and there must be no wall between them.
+    left = shapes.box((0.0, 0.0, 0.0), (4.1, 10.0, 10.0))
+    write_file("a.stl", shapes.binary_stl(left + shapes.box((4.1, 0.0, 0.0), (10.0, 10.0, 10.0))))
+    for (wall, resin) in [
+      ("2", "0.784000"),
+      ("1.9", "0.784000"),
+      ("5", "1.000000"),
+      ("1000", "1.000000"),
+    ] {
+      report =
+        run_command("slice a.stl -o out --screen 44x24 --pixel 0.25x0.5 --layer 0.2 --wall {wall}")
+      expect report.stdout.starts_with("layers: 50\nresin: {resin} ml\n")
+    }
   })
 }

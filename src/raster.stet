@@ -23,7 +23,7 @@ data Edge { x: Int, step: Int, top: i32, bottom: i32, winding: i32 }
 // The segments have to form closed loops, in any order. A spot is inside if they wind around it.
 pub fn fill(segments: [Segment], width: u16, height: u16) -> Mask {
   var edges = segments.filter_map(segment => edge_of(segment, width, height))
-  edges.sort_by_int(edge => (Int(edge.top) << 32) | (edge.x >> 17))
+  edges.sort_by_int(edge => arrival_order(edge))
 
   var filled: Mask = Rows.new(), cover = Cover(width), active = List<Edge>(), next = 0
   while next < edges.size or not active.is_empty() {
@@ -41,6 +41,11 @@ pub fn fill(segments: [Segment], width: u16, height: u16) -> Mask {
 
   filled.end_rows_to(height)
   filled
+}
+
+// By first line and then by x. Edges that tie are at the same spot as far as coverage can tell.
+fn arrival_order(edge: Edge) -> Int {
+  (Int(edge.top) << 32) | (edge.x >> (position_bits - cover_bits))
 }
 
 // Returns none if the segment lies between two scan lines.

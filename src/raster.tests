@@ -33,6 +33,12 @@ test "solids that touch leave no seam" {
   expect drawn(left + right, 3, 2) == [[255, 255, 255], [255, 255, 255]]
 }
 
+test "edges that start 1/65536 of a pixel apart are met in order" {
+  hair = 1.0 / 65536.0
+  expect drawn(rectangle(0.0, 0.0, hair, 0.05), 1, 1) == [[0]]
+  expect drawn(rectangle(hair, 0.0, 0.0, 0.05), 1, 1) == [[0]]
+}
+
 test "a loop that goes the other way is a hole" {
   expect drawn(rectangle(0.0, 0.0, 3.0, 1.0) + rectangle(2.0, 0.0, 1.0, 1.0), 3, 1)
     == [[255, 0, 255]]

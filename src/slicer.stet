@@ -1,30 +1,44 @@
 // Takes the sweep's layers through each step to their finished form, a batch at a time.
 import parallel
+import ./ball { Ball }
+import ./hollow { Hollower }
 import ./mask
 import ./mask_file
 import ./mesh { Mesh }
-import ./printer { Printer }
+import ./printer { Length, Printer }
 import ./sweep { Sweep }
 
 pub data Layer { number: Int, encoded: List<u8>, exposure: Int }
 
-pub type Slicer { pub readonly machine: Printer, sweep: Sweep }
+pub type Slicer {
+  pub readonly machine: Printer,
+  sweep: Sweep,
+  hollower: Hollower?,
+  finished: Int = 0,
+}
 
-pub fn Slicer.new(meshes: [Mesh], machine: Printer) -> Slicer {
-  Slicer { machine, sweep: Sweep(meshes, machine) }
+// With no wall thickness, the model stays solid.
+pub fn Slicer.new(meshes: [Mesh], machine: Printer, wall: Length?) -> Slicer {
+  sweep = Sweep(meshes, machine)
+  ball = if wall is some(thickness) { Ball.of(thickness, machine, sweep.layer_count) } else { none }
+  Slicer { machine, hollower: ball.map(each => Hollower(each, sweep.layer_count)), sweep }
 }
 
 pub fn Slicer.layer_count(self) -> u32 { @sweep.layer_count }
 
 pub fn Slicer.is_done(self) -> Bool { @sweep.is_done() }
 
-// Finishes the next layers side by side. They're numbered from 1.
+// Cuts up to `count` more layers, and returns those that are now finished. They're numbered from 1.
 pub fn Slicer.advance(edit self, count: Size) -> List<Layer> {
-  first = @sweep.next_layer
-  masks = @sweep.advance(count)
-  parallel.filled_by(masks.size, i => Layer {
-    number: first + i + 1,
+  var masks = @sweep.advance(count)
+  if edit @hollower is some(hollower) { masks = hollower.add(masks) }
+
+  layers = parallel.filled_by(masks.size, i => Layer {
+    number: @finished + i + 1,
     encoded: mask_file.encode_layer(masks[i], @machine.screen),
     exposure: mask.exposure(masks[i]),
   })
+
+  @finished += layers.size
+  layers
 }
