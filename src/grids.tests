@@ -64,3 +64,24 @@ fn gap_squared(a: Int, b: Int, step: Int) -> Int {
   gap = (max(a, b) - (min(a, b) + 1)) * step
   if gap > 0 { gap * gap } else { 0 }
 }
+
+// Floods each patch from its first pixel, and returns the pixels of those with nothing beneath.
+pub fn floating_patches(layer: Grid, beneath: Grid) -> List<List<(Int, Int)>> {
+  var seen = Set<(Int, Int)>(), floating = List<List<(Int, Int)>>()
+  for first_y, row in layer {
+    for first_x in 0..row.size {
+      var patch = List<(Int, Int)>(), next: List<(Int, Int)> = [(first_x, first_y)]
+      while next.pop() is some((x, y)) {
+        if not 0 <= x < row.size or not 0 <= y < layer.size { continue }
+        if layer[y][x] == 0 or seen.has((x, y)) { continue }
+        seen.add((x, y))
+        patch.push((x, y))
+        next.extend([(x - 1, y), (x + 1, y), (x, y - 1), (x, y + 1)])
+      }
+
+      if not patch.is_empty() and patch.all(((x, y)) => beneath[y][x] == 0) { floating.push(patch) }
+    }
+  }
+
+  floating
+}

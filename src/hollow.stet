@@ -1,8 +1,8 @@
 // Hollows layers as they arrive, keeping only those within the wall thickness of the current ones.
 import parallel
 import ./ball { Ball }
-import ./cavity { Region }
-import ./mask { Mask }
+import ./cavity
+import ./mask { Mask, Region }
 
 pub type Hollower {
   ball: Ball,

@@ -17,7 +17,7 @@ test "overlapping models, in both forms, use the resin of their union" with scen
     write_file("a.stl", shapes.binary_stl(cube))
     write_file("b.stl", shapes.text_stl(shapes.box((0.5, 0.0, 0.0), (1.5, 1.0, 1.0))))
     expect run_command("slice -o out a.stl b.stl")
-      == CommandResult { stdout: "layers: 20\nresin: 0.001500 ml\n" }
+      == CommandResult { stdout: "layers: 20\nresin: 0.001500 ml\nislands: 0\n" }
   })
 }
 
@@ -69,7 +69,7 @@ const tiny = "--screen 4x3 --pixel 1 --layer 1"
 test "the folder holds the masks and the report" with scenarios {
   with_tool(() => {
     write_file("a.stl", shapes.binary_stl(shapes.box((0.0, 0.0, 0.0), (2.0, 1.0, 1.0))))
-    report = "layers: 1\nresin: 0.002000 ml\n"
+    report = "layers: 1\nresin: 0.002000 ml\nislands: 0\n"
     expect run_command("slice a.stl -o out {tiny}") == CommandResult { stdout: report }
     expect read_file("out/report.txt") == report
 
@@ -129,5 +129,27 @@ test "a hollow cube keeps exactly its walls, and a thick wall leaves it solid" w
         run_command("slice a.stl -o out --screen 44x24 --pixel 0.25x0.5 --layer 0.2 --wall {wall}")
       expect report.stdout.starts_with("layers: 50\nresin: {resin} ml\n")
     }
+  })
+}
+
+// A post, and two blocks that start in the air beside it. One starts the second batch of layers.
+fn floating_blocks() -> List<u8> {
+  shapes.binary_stl(
+    shapes.box((0.0, 0.0, 0.0), (1.0, 3.0, 40.0))
+      + shapes.box((2.0, 0.0, 1.0), (4.0, 2.0, 3.0))
+      + shapes.box((3.0, 2.0, 32.0), (4.0, 3.0, 33.0))
+  )
+}
+
+test "each island is reported, on the layer where it starts" with scenarios {
+  with_tool(() => {
+    write_file("a.stl", floating_blocks())
+    expect run_command("slice a.stl -o out {tiny}").stdout.lines() == [
+      "layers: 40",
+      "resin: 0.129000 ml",
+      "islands: 2",
+      "layer 2: 4 pixels in a 2x2 box at (2, 1)",
+      "layer 33: 1 pixel in a 1x1 box at (3, 0)",
+    ]
   })
 }

@@ -2,6 +2,7 @@
 import io
 import ./mask { Mask }
 import ./mask_file { Header }
+import ./report { Report }
 import ./slicer { Slicer }
 
 const masks_name = "masks.rle"
@@ -18,7 +19,7 @@ pub fn write_print(path: Path, take slicer: Slicer) -> Text {
   folder.remove(report_name)
   folder.remove(masks_name)
 
-  var exposure = i128(0)
+  var totals = Report(slicer.machine)
   folder.save_with(masks_name, add => {
     add(mask_file.encode_header(Header {
       machine: slicer.machine,
@@ -28,15 +29,14 @@ pub fn write_print(path: Path, take slicer: Slicer) -> Text {
     while not slicer.is_done() {
       for layer in slicer.advance(batch_size) {
         add(layer.encoded)
-        exposure += layer.exposure
+        totals.add(layer)
       }
     }
   })
 
-  report =
-    "layers: {slicer.layer_count()}\nresin: {slicer.machine.milliliters(exposure).to_fixed(6)} ml\n"
-  folder.save(report_name, report)
-  report
+  text = totals.text()
+  folder.save(report_name, text)
+  text
 }
 
 pub type ReadError = not_masks | no_such_layer(count: u32) | damaged(layer: Int)

@@ -2,19 +2,21 @@
 import parallel
 import ./ball { Ball }
 import ./hollow { Hollower }
-import ./mask
+import ./islands { Island }
+import ./mask { Mask }
 import ./mask_file
 import ./mesh { Mesh }
 import ./printer { Length, Printer }
 import ./sweep { Sweep }
 
-pub data Layer { number: Int, encoded: List<u8>, exposure: Int }
+pub data Layer { number: Int, encoded: List<u8>, exposure: Int, islands: List<Island> }
 
 pub type Slicer {
   pub readonly machine: Printer,
   sweep: Sweep,
   hollower: Hollower?,
   finished: Int = 0,
+  last_finished: Mask? = none,
 }
 
 // With no wall thickness, the model stays solid.
@@ -33,12 +35,25 @@ pub fn Slicer.advance(edit self, count: Size) -> List<Layer> {
   var masks = @sweep.advance(count)
   if edit @hollower is some(hollower) { masks = hollower.add(masks) }
 
-  layers = parallel.filled_by(masks.size, i => Layer {
-    number: @finished + i + 1,
-    encoded: mask_file.encode_layer(masks[i], @machine.screen),
-    exposure: mask.exposure(masks[i]),
+  // Islands are looked for after hollowing, since a cavity's roof can have them too.
+  layers = parallel.filled_by(masks.size, i => {
+    found = if i > 0 {
+      islands.find(masks[i], masks[i - 1])
+    } else if @last_finished is some(beneath) {
+      islands.find(masks[i], beneath)
+    } else {
+      []  // The plate holds the first layer.
+    }
+
+    Layer {
+      number: @finished + i + 1,
+      encoded: mask_file.encode_layer(masks[i], @machine.screen),
+      exposure: mask.exposure(masks[i]),
+      islands: found,
+    }
   })
 
   @finished += layers.size
+  if masks.pop() is some(last) { @last_finished = last }
   layers
 }
