@@ -13,6 +13,19 @@ pub fn Bounds.around(y: Int, span: Span) -> Bounds {
   Bounds { left: span.start, top: y, right: span.end, bottom: y + 1 }
 }
 
+pub fn Bounds.width(self) -> Int { @right - @left }
+
+pub fn Bounds.height(self) -> Int { @bottom - @top }
+
+pub fn Bounds.grown(self, margin: Int) -> Bounds {
+  Bounds {
+    left: @left - margin,
+    top: @top - margin,
+    right: @right + margin,
+    bottom: @bottom + margin,
+  }
+}
+
 pub fn Bounds.joined(self, other: Bounds) -> Bounds {
   Bounds {
     left: min(@left, other.left),

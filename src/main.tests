@@ -1,6 +1,7 @@
 // These tests run the real main on a simulated machine.
 import server/scenarios {
-  CommandResult, check_concurrent, read_file, read_file_bytes, run_command, write_file,
+  CommandResult, check_concurrent, read_file, read_file_bytes, run_command, set_disk_fault,
+  write_file,
 }
 import ./grids
 import ./shapes
@@ -151,5 +152,56 @@ test "each island is reported, on the layer where it starts" with scenarios {
       "layer 2: 4 pixels in a 2x2 box at (2, 1)",
       "layer 33: 1 pixel in a 1x1 box at (3, 0)",
     ]
+
+    for layer in 1..=40 {
+      picture = read_file_bytes("out/islands-{layer.zero_pad(5)}.png")
+      expect (picture is not none) == (layer == 2 or layer == 33)
+    }
+  })
+}
+
+test "slicing again removes the old pictures, and no other file" with scenarios {
+  with_tool(() => {
+    write_file("a.stl", floating_blocks())
+    write_file("b.stl", shapes.binary_stl(shapes.box((0.0, 0.0, 0.0), (1.0, 1.0, 3.0))))
+    expect run_command("slice a.stl -o out {tiny}").exit_code == 0
+    mine = ["out/islands-2.png", "out/00002.png", "out/islands-00002.png.bak"]
+    for name in mine { write_file(name, "mine") }
+
+    expect run_command("slice b.stl -o out {tiny}").exit_code == 0
+    expect read_file_bytes("out/islands-00002.png") is none
+    expect mine.all(name => read_file(name) == "mine")
+  })
+}
+
+fn print_files() -> List<List<u8>?> {
+  ["report.txt", "masks.rle", "islands-00002.png", "islands-00033.png"].map(
+    name => read_file_bytes("out/{name}")
+  )
+}
+
+test "wherever the disk fails, a folder with a report holds one whole print" with scenarios {
+  with_tool(() => {
+    write_file("a.stl", floating_blocks())
+    write_file("b.stl", shapes.binary_stl(shapes.box((0.0, 0.0, 0.0), (1.0, 1.0, 3.0))))
+    expect run_command("slice a.stl -o out {tiny}").exit_code == 0
+    new_print = print_files()
+    var operations = 0
+    loop {
+      expect run_command("slice b.stl -o out {tiny}").exit_code == 0
+      old_print = print_files()
+      set_disk_fault(:error_after(operations), optional: true)
+      exit_code = run_command("slice a.stl -o out {tiny}").exit_code
+      set_disk_fault(:ok)
+      files = print_files()
+      if exit_code == 0 {
+        expect files == new_print and operations > 0
+        break
+      }
+
+      expect exit_code == 3
+      expect files[0] is none or files == old_print or files == new_print
+      operations += 1
+    }
   })
 }

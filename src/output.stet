@@ -17,7 +17,9 @@ pub fn write_print(path: Path, take slicer: Slicer) -> Text {
   folder = io.Folder.open_or_create(path)
   _lock = folder.lock()
   folder.remove(report_name)
-  folder.remove(masks_name)
+  for name in folder.list_names() {
+    if name == masks_name or is_picture_name(name) { folder.remove(name) }
+  }
 
   var totals = Report(slicer.machine)
   folder.save_with(masks_name, add => {
@@ -30,6 +32,7 @@ pub fn write_print(path: Path, take slicer: Slicer) -> Text {
       for layer in slicer.advance(batch_size) {
         add(layer.encoded)
         totals.add(layer)
+        if layer.picture is some(picture) { folder.save(picture_name(layer.number), picture) }
       }
     }
   })
@@ -37,6 +40,14 @@ pub fn write_print(path: Path, take slicer: Slicer) -> Text {
   text = totals.text()
   folder.save(report_name, text)
   text
+}
+
+fn picture_name(layer: Int) -> Text { "islands-{layer.zero_pad(5)}.png" }
+
+// Only a name that this program would write, so that the user's own files are left alone.
+fn is_picture_name(name: Str) -> Bool {
+  name.trim_prefix("islands-").trim_suffix(".png").parse_digits(10) is some(layer)
+    and name == picture_name(layer)
 }
 
 pub type ReadError = not_masks | no_such_layer(count: u32) | damaged(layer: Int)

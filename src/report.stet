@@ -24,7 +24,7 @@ pub fn Report.add(edit self, layer: Layer) {
 }
 
 fn place(bounds: Bounds) -> Text {
-  "a {bounds.right - bounds.left}x{bounds.bottom - bounds.top} box at ({bounds.left}, {bounds.top})"
+  "a {bounds.width()}x{bounds.height()} box at ({bounds.left}, {bounds.top})"
 }
 
 pub fn Report.text(self) -> Text {

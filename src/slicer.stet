@@ -6,10 +6,17 @@ import ./islands { Island }
 import ./mask { Mask }
 import ./mask_file
 import ./mesh { Mesh }
-import ./printer { Length, Printer }
+import ./picture
+import ./printer { Length, Printer, Screen }
 import ./sweep { Sweep }
 
-pub data Layer { number: Int, encoded: List<u8>, exposure: Int, islands: List<Island> }
+pub data Layer {
+  number: Int,
+  encoded: List<u8>,
+  exposure: Int,
+  islands: List<Island> = [],
+  picture: List<u8>? = none,  // A PNG of the islands, if there are any.
+}
 
 pub type Slicer {
   pub readonly machine: Printer,
@@ -35,25 +42,34 @@ pub fn Slicer.advance(edit self, count: Size) -> List<Layer> {
   var masks = @sweep.advance(count)
   if edit @hollower is some(hollower) { masks = hollower.add(masks) }
 
-  // Islands are looked for after hollowing, since a cavity's roof can have them too.
   layers = parallel.filled_by(masks.size, i => {
-    found = if i > 0 {
-      islands.find(masks[i], masks[i - 1])
+    number = @finished + i + 1
+    if i > 0 {
+      finish(number, masks[i], masks[i - 1], @machine.screen)
     } else if @last_finished is some(beneath) {
-      islands.find(masks[i], beneath)
+      finish(number, masks[i], beneath, @machine.screen)
     } else {
-      []  // The plate holds the first layer.
-    }
-
-    Layer {
-      number: @finished + i + 1,
-      encoded: mask_file.encode_layer(masks[i], @machine.screen),
-      exposure: mask.exposure(masks[i]),
-      islands: found,
+      without_islands(number, masks[i], @machine.screen)  // The plate holds the first layer.
     }
   })
 
   @finished += layers.size
   if masks.pop() is some(last) { @last_finished = last }
   layers
+}
+
+// The volume and the islands both come from the very mask that's written, after any hollowing. A
+// cavity's roof can have islands too.
+fn finish(number: Int, layer: Mask, beneath: Mask, screen: Screen) -> Layer {
+  var finished = without_islands(number, layer, screen)
+  finished.islands = islands.find(layer, beneath)
+  if not finished.islands.is_empty() {
+    finished.picture = picture.of_islands(layer, beneath, finished.islands)
+  }
+
+  finished
+}
+
+fn without_islands(number: Int, layer: Mask, screen: Screen) -> Layer {
+  Layer { number, encoded: mask_file.encode_layer(layer, screen), exposure: mask.exposure(layer) }
 }
