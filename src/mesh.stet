@@ -1,4 +1,5 @@
 // Joins loose triangles into a mesh, and checks that it's closed.
+import ./shells
 import ./stl { Facet, Point }
 
 // Indexes into a mesh's points, counterclockwise as seen from outside.
@@ -38,6 +39,7 @@ pub fn Mesh.new(facets: [Facet]) -> Mesh {
     fail OpenEdge { from: points[from], to: points[to] }
   }
 
+  shells.face_outward(points, edit triangles)
   Mesh { points, triangles }
 }
 
