@@ -1,4 +1,5 @@
 """Helpers for the scripts. They read the program's files by the formats' descriptions alone."""
+import math
 import os
 import struct
 import subprocess
@@ -69,3 +70,24 @@ def read_png(path):
     pixels = b"".join(lines[at + 1 : at + 1 + width] for at in range(0, len(lines), width + 1))
     assert len(pixels) == width * height
     return width, list(struct.iter_unpack("3B", chunks[b"PLTE"])), pixels
+
+
+def sphere(center, radius, rings, bump=lambda around, down: 0):
+    """A globe of about 4 * rings^2 triangles. `bump` adds to its radius at each pair of angles."""
+
+    def point(ring, step):
+        around, down = math.pi * step / rings, math.pi * ring / rings
+        if ring in (0, rings):
+            return (center[0], center[1], center[2] + radius * math.cos(down))
+        length = radius + bump(around, down)
+        across = length * math.sin(down)
+        offset = (across * math.cos(around), across * math.sin(around), length * math.cos(down))
+        return tuple(a + b for a, b in zip(center, offset))
+
+    grid = [[point(ring, step) for step in range(2 * rings)] for ring in range(rings + 1)]
+    triangles = []
+    for upper, lower in zip(grid, grid[1:]):
+        for step in range(2 * rings):
+            a, b, c, d = upper[step - 1], lower[step - 1], lower[step], upper[step]
+            triangles += [(a, b, c), (a, c, d)]
+    return triangles
