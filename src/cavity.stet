@@ -22,12 +22,12 @@ pub fn solid_part(layer: Mask) -> Region {
 }
 
 // Returns the cavity of the layer in the middle of the window.
-pub fn find(window: [Region], ball: Ball) -> Region {
+pub simd fn find(window: [Region], ball: Ball) -> Region {
   require window.size == 2 * ball.layers() + 1
 
   (middle, height) = (ball.layers(), window[0].height())
-  var scratch = List<Span>(), fits = List<Span>(), slab = Slab(ball)
-  var removable = List.filled_by(height, y => candidates(window, ball, y, edit scratch))
+  var fits = List<Span>(), slab = Slab(ball)
+  var removable = List.filled_by(height, y => candidates(window, ball, y))
   var last_candidate = -1
   for y in 0..height {
     if removable.get(y + ball.rows()) is some(row) and not row.is_empty() {
@@ -44,8 +44,8 @@ pub fn find(window: [Region], ball: Ball) -> Region {
       // These are the discs that end at this layer.
       for dy in (ball.reaches.get(dz + 1)?.size else 0)..reaches.size {
         slab.where_disc_fits(dy, edit fits)
-        if y - dy >= 0 { intersect(edit removable[y - dy], fits, edit scratch) }
-        if y + dy < height { intersect(edit removable[y + dy], fits, edit scratch) }
+        if y - dy >= 0 { intersect(edit removable[y - dy], fits) }
+        if y + dy < height { intersect(edit removable[y + dy], fits) }
       }
     }
   }
@@ -60,7 +60,7 @@ pub fn find(window: [Region], ball: Ball) -> Region {
 }
 
 // The pixels whose ball is on the screen and has its six poles solid. Most thin parts have none.
-fn candidates(window: [Region], ball: Ball, y: Int, edit scratch: List<Span>) -> List<Span> {
+fn candidates(window: [Region], ball: Ball, y: Int) -> List<Span> {
   layer = window[ball.layers()]
   if not ball.rows() <= y < layer.height() - ball.rows() { return [] }
 
@@ -72,27 +72,45 @@ fn candidates(window: [Region], ball: Ball, y: Int, edit scratch: List<Span>) ->
     }
   }
 
-  intersect(edit spans, layer.row(y - ball.rows()), edit scratch)
-  intersect(edit spans, layer.row(y + ball.rows()), edit scratch)
-  intersect(edit spans, window[0].row(y), edit scratch)
-  intersect(edit spans, window[window.size - 1].row(y), edit scratch)
+  intersect(edit spans, layer.row(y - ball.rows()))
+  intersect(edit spans, layer.row(y + ball.rows()))
+  intersect(edit spans, window[0].row(y))
+  intersect(edit spans, window[window.size - 1].row(y))
   spans
 }
 
-inline fn intersect(edit spans: List<Span>, others: [Span], edit scratch: List<Span>) {
-  scratch.clear()
-  var i = 0, j = 0
-  while i < spans.size and j < others.size {
-    common = Span {
-      start: max(spans[i].start, others[j].start),
-      end: min(spans[i].end, others[j].end),
+// Spans seldom split or vanish, so they're narrowed in place.
+inline fn intersect(edit spans: List<Span>, others: [Span]) {
+  var i = 0, next = 0
+  while i < spans.size {
+    span = spans[i]
+    next = first_past(others, next, span.start)
+    if not starts_before(others, next, span.end) {
+      spans.remove(i)
+      continue
     }
 
-    if common.start < common.end { scratch.push(common) }
-    if spans[i].end <= others[j].end { i += 1 } else { j += 1 }
+    spans[i] = overlap(span, others[next])
+    i += 1
+    if starts_before(others, next + 1, span.end) {
+      spans.insert(i, Span { start: others[next].end, end: span.end })
+    }
   }
+}
 
-  swap(edit spans, edit scratch)
+// The index of the first span, from `from` on, that has a pixel at or after x.
+inline fn first_past(spans: [Span], from: Int, x: u16) -> Int {
+  var at = from
+  while spans.get(at) is some(span) and span.end <= x { at += 1 }
+  at
+}
+
+inline fn starts_before(spans: [Span], at: Int, x: u16) -> Bool {
+  spans.get(at) is some(span) and span.start < x
+}
+
+inline fn overlap(a: Span, b: Span) -> Span {
+  Span { start: max(a.start, b.start), end: min(a.end, b.end) }
 }
 
 // A number for each of 16 discs.
@@ -110,7 +128,6 @@ type Slab {
   blocks: Int,
   reaches: List<Lanes>,  // `blocks` items for each layer of the ball.
   pieces: List<Piece> = [],
-  spare: List<Piece> = [],
   limits: List<Limits> = [],
 }
 
@@ -139,37 +156,36 @@ fn Slab.reset(edit self) {
 
 // Keeps what's also solid in a row that's dz layers from the middle. The discs narrow as dz grows,
 // so an end only matters if it's further in than those that were met before.
-simd fn Slab.cut(edit self, row: [Span], dz: Int) {
-  reaches = @reaches.chunk(dz, @blocks)
-  @spare.clear()
-  var next = 0
-  for piece in @pieces {
-    while next < row.size and row[next].end <= piece.span.start { next += 1 }
-    var at = next
-    while at < row.size and row[at].start < piece.span.end {
-      span = Span {
-        start: max(piece.span.start, row[at].start),
-        end: min(piece.span.end, row[at].end),
-      }
-
-      at += 1
-
-      // If the piece splits, its last part inherits its limits, and the others get copies.
-      var first = piece.limits
-      if at < row.size and row[at].start < piece.span.end {
-        first = @limits.size
-        @limits.grow_by(@blocks, Limits {})
-        @limits.copy_items(piece.limits, first, @blocks)
-      }
-
-      edit limits = @limits[first..first + @blocks]
-      if span.start > piece.span.start { keep_after(edit limits, reaches, span.start) }
-      if span.end < piece.span.end { keep_before(edit limits, reaches, span.end) }
-      @spare.push(Piece { span, limits: first })
+inline fn Slab.cut(edit self, row: [Span], dz: Int) {
+  var i = 0, next = 0
+  while i < @pieces.size {
+    piece = @pieces[i]
+    next = first_past(row, next, piece.span.start)
+    if not starts_before(row, next, piece.span.end) {
+      @pieces.remove(i)
+      continue
     }
-  }
 
-  swap(edit @pieces, edit @spare)
+    if starts_before(row, next + 1, piece.span.end) { @split(i, row[next].end) }
+    span = overlap(piece.span, row[next])
+    reaches = @reaches.chunk(dz, @blocks)
+    edit limits = @limits[piece.limits..piece.limits + @blocks]
+    if span.start > piece.span.start { keep_after(edit limits, reaches, span.start) }
+    if span.end < piece.span.end { keep_before(edit limits, reaches, span.end) }
+    @pieces[i].span = span
+    i += 1
+  }
+}
+
+// Adds the part of a piece from x on as the next piece, with its own copy of the limits.
+fn Slab.split(edit self, i: Int, x: u16) {
+  piece = @pieces[i]
+  @pieces.insert(i + 1, Piece {
+    span: Span { start: x, end: piece.span.end },
+    limits: @limits.size,
+  })
+
+  for block in piece.limits..piece.limits + @blocks { @limits.push(@limits[block]) }
 }
 
 // A limit that saturates leaves no room for the disc, just as its true value would.
