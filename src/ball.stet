@@ -13,6 +13,13 @@ pub type Ball {
 
 // Returns none if the ball is larger than the print, so that there can be nothing to remove.
 pub fn Ball.of(wall: Length, machine: Printer, layer_count: u32) -> Ball? {
+  // The ball holds every pixel that's within the wall thickness, and no other.
+  claim if result is some(ball) {
+    every dx: Size, dy: Size, dz: Size {
+      ball.holds(dx, dy, dz) == is_near(wall, machine, dx, dy, dz)
+    }
+  }
+
   columns = radius(wall, machine.pixel.x)
   rows = radius(wall, machine.pixel.y)
   layers = radius(wall, machine.layer)
@@ -22,13 +29,28 @@ pub fn Ball.of(wall: Length, machine: Printer, layer_count: u32) -> Ball? {
     return none
   }
 
-  Ball {
-    reaches: List.filled_by(layers + 1, dz => {
-      var across = List<u16>()
-      while reach(wall, machine, across.size, dz) is some(pixels) { across.push(u16(pixels)) }
-      across
-    }),
+  Ball { reaches: List.filled_by(layers + 1, dz => reaches_in_layer(wall, machine, dz)) }
+}
+
+spec fn Ball.holds(self, dx: Size, dy: Size, dz: Size) -> Bool {
+  dz < @reaches.size and dy < @reaches[dz].size and dx <= @reaches[dz][dy]
+}
+
+fn reaches_in_layer(wall: Length, machine: Printer, dz: Size) -> List<u16> {
+  claim every dx: Size, dy: Size {
+    (dy < result.size and dx <= result[dy]) == is_near(wall, machine, dx, dy, dz)
   }
+
+  var across = List<u16>()
+  while reach(wall, machine, across.size, dz) is some(pixels) {
+    invariant every dx: Size, dy: Size {
+      if dy < across.size { (dx <= across[dy]) == is_near(wall, machine, dx, dy, dz) }
+    }
+
+    across.push(u16(pixels))
+  }
+
+  across
 }
 
 pub fn Ball.layers(self) -> Int { @reaches.size - 1 }

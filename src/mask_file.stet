@@ -86,6 +86,8 @@ pub fn layer_size(frame: [u8]) -> Size? {
 
 // Returns none unless the bytes are one whole, undamaged layer.
 pub fn decode_layer(bytes: [u8], screen: Screen) -> Mask? {
+  claim never panics
+
   if layer_size(bytes) != bytes.size { return none }
   runs = bytes[frame_size..]
   if bytes.le32(8) != crc.crc32(0, runs) { return none }

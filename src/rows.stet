@@ -3,7 +3,7 @@
 pub type Rows<T: Plain + Equal> {
   pub readonly items: List<T> = [],
   starts: List<Size> = [0],  // One for each finished row, and then the open row's.
-}
+} where starts.size > 0
 
 pub fn Rows.new<T: Plain + Equal>() -> Rows<T> { Rows {} }
 
