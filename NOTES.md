@@ -5,6 +5,8 @@
   pixels from the wall, which it forbids. So cavities are sealed, and they trap liquid resin.
 - **Does a very faint pixel hold anything up?** SPEC.md says "nothing beneath it", so any gray above
   black counts. A real resin may not harden below some gray, which depends on the printer.
+- **Is the wall measured from the mesh or from the print?** From the print. Each layer is cut halfway
+  up, so the printed surface can be half a layer above or below the mesh's, and the wall moves too.
 - **Which printer reads the masks?** SPEC.md names none, so the run-length format is our own.
 
 ## Rules that must always hold
@@ -14,3 +16,29 @@
 4. Every connected patch with nothing beneath it is reported, except on the first layer.
 5. The resin volume is the total of the masks that were written.
 6. A model that isn't closed, or doesn't fit the screen, is refused and never printed in part.
+
+## Other rules
+- A layer is the model's cross-section halfway up it. A feature that lies between two cuts isn't
+  printed, and a corner that's exactly at a cut counts as below it.
+- Coverage is measured along 16 lines in each row of pixels, so an edge that runs exactly along a row
+  gets one of 17 grays.
+- For hollowing, the outside is every pixel that isn't white, including a cavity that the model
+  already has, and also the plate, the air above the top layer and all that's beyond the screen.
+- A pixel is removed if, and only if, all of it is at least the wall thickness from all of that. So a
+  wall is rounded up to whole pixels, and its inner face has no grays.
+- A wall that's too thick for the model leaves it solid, and isn't an error.
+- Pixels form a patch only side to side, and only a lit pixel directly below holds one. A touch at a
+  corner does neither.
+- Islands are looked for after hollowing. One is reported on the layer where it starts, and then
+  counts as holding what's above it.
+- A gray pixel counts toward the volume by its share of white. Resin trapped in a cavity isn't counted.
+- A mesh is closed if each edge is used equally often in both directions. Corners have to be exactly
+  equal to be joined, and each file has to be closed by itself.
+- Triangles that are joined by corners form a shell. One that faces inward is a cavity if all its
+  corners are inside its file's outward shells, and is otherwise turned and printed as a solid. A
+  file whose total volume is negative is turned as a whole first.
+- A shell that crosses itself isn't repaired. A part of it that's folded inside out prints as solid
+  where it's alone, but cancels another solid where they overlap.
+- Lengths in options have at most six decimal places, and are at most 1000 mm.
+- Slicing into a folder removes the report, masks and island pictures of the last print there, once
+  the new model has been accepted. Other files are left alone, and a second run waits its turn.

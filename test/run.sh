@@ -18,6 +18,18 @@ expect_text() {
   grep -qF -- "$2" "$1" || { echo "expected '$2' in $1, but got: $(cat "$1")"; exit 1; }
 }
 
+# README.md's example.
+expect_exit 0 slice "$(dirname "$0")/../examples/lamp.stl" --wall 2 -o lamp
+printf '%s\n' 'layers: 600' 'resin: 3.297883 ml' 'islands: 1' \
+  'layer 241: 4 pixels in a 2x2 box at (2079, 1199)' | diff - out
+diff out lamp/report.txt
+test -s lamp/islands-00241.png
+expect_exit 0 show lamp/masks.rle 500 -o layer.png
+test -s layer.png
+
+expect_exit 1 slice lamp/report.txt -o print
+expect_text err "isn't an STL file"
+
 expect_exit 2 slice missing.stl -o print
 expect_text err 'no such file or folder'
 
