@@ -1,4 +1,3 @@
-import arrays
 import ./shapes
 
 fn cube() -> List<Facet> { shapes.box((0.0, 0.0, 0.0), (1.0, 1.0, 1.0)) }
@@ -6,7 +5,8 @@ fn cube() -> List<Facet> { shapes.box((0.0, 0.0, 0.0), (1.0, 1.0, 1.0)) }
 test "a cube's triangles share eight points" {
   mesh = Mesh(cube())
   expect mesh.points.size == 8
-  expect mesh.triangles.map(triangle => arrays.map(triangle, i => mesh.points[i])) == cube()
+  expect mesh.triangles.map(([a, b, c]) => [mesh.points[a], mesh.points[b], mesh.points[c]])
+    == cube()
 }
 
 test "a missing, flipped or repeated triangle is refused at one of its edges" {

@@ -1,5 +1,4 @@
 // Compares whole runs of the command with a slow model that's written from SPEC.md.
-import arrays
 import random
 import server/scenarios { read_file_bytes, run_command, write_file }
 import ./grids { Grid }
@@ -22,7 +21,7 @@ const steps = [4, 5, 2]
 fn random_blocks(edit rng: random.Rng) -> List<Block> {
   var blocks: List<Block> = [
     Block { low: [0, 0, 0], high: [1, 1, 1] },
-    Block { low: arrays.map(extent, end => end - 1), high: extent },
+    Block { low: [extent[0] - 1, extent[1] - 1, extent[2] - 1], high: extent },
   ]
 
   for _ in 0..rng.between(1, 5) {

@@ -1,5 +1,4 @@
 // Models for the tests.
-import arrays
 import ./stl { Facet, Point }
 
 pub type Corner = (F64, F64, F64)
@@ -64,7 +63,7 @@ pub fn text_stl(facets: [Facet]) -> Text {
 
 // The corners may be in any order.
 pub fn tetrahedron(corners: [Corner; 4]) -> List<Facet> {
-  [a, b, c, d] = arrays.map(corners, point)
+  (a, b, c, d) = (point(corners[0]), point(corners[1]), point(corners[2]), point(corners[3]))
   facets: List<Facet> = [[a, c, b], [a, b, d], [b, c, d], [a, d, c]]
   if volume(facets) > 0.0 { facets } else { inside_out(facets) }
 }

@@ -3,7 +3,6 @@
 //
 // A shell is a set of triangles that are joined by their corners. One that faces inward is a cavity
 // if it lies inside the shells that face outward, and is otherwise an inside-out solid.
-import arrays
 import graph { UnionFind }
 import ./mesh { Triangle }
 import ./stl { Point }
@@ -16,14 +15,19 @@ fn Vector.minus(self, other: Vector) -> Vector {
   Vector { x: @x - other.x, y: @y - other.y, z: @z - other.z }
 }
 
+fn corners_of(triangle: Triangle, points: [Point]) -> [Vector; 3] {
+  [Vector.of(points[triangle[0]]), Vector.of(points[triangle[1]]), Vector.of(points[triangle[2]])]
+}
+
 pub fn face_outward(points: [Point], edit triangles: [Triangle]) {
   shell_of = label_shells(points.size, triangles)
   var volumes = List.filled(points.size, 0.0)
   for triangle in triangles {
     // Measuring from one of the shell's own points keeps a distant shell's volume precise.
     shell = shell_of[triangle[0]]
-    [a, b, c] =
-      arrays.map(triangle, corner => Vector.of(points[corner]).minus(Vector.of(points[shell])))
+    origin = Vector.of(points[shell])
+    [first, second, third] = corners_of(triangle, points)
+    (a, b, c) = (first.minus(origin), second.minus(origin), third.minus(origin))
     volumes[shell] += a.x * (b.y * c.z - b.z * c.y)
       + a.y * (b.z * c.x - b.x * c.z)
       + a.z * (b.x * c.y - b.y * c.x)
@@ -46,7 +50,7 @@ pub fn face_outward(points: [Point], edit triangles: [Triangle]) {
   probes.sort_by(probe => probe.at.z)
   for triangle in triangles {
     if volumes[shell_of[triangle[0]]] >= 0.0 {
-      count_crossings(arrays.map(triangle, corner => Vector.of(points[corner])), edit probes)
+      count_crossings(corners_of(triangle, points), edit probes)
     }
   }
 

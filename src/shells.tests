@@ -7,7 +7,8 @@ fn cube(low: F64, high: F64) -> List<Facet> { shapes.box((low, low, low), (high,
 // Each shell counts by the way that it faces, and overlaps count twice.
 fn signed_volume(facets: [Facet]) -> F64 {
   turned = Mesh(facets)
-  shapes.volume(turned.triangles.map(triangle => arrays.map(triangle, i => turned.points[i])))
+  points = turned.points
+  shapes.volume(turned.triangles.map(([a, b, c]) => [points[a], points[b], points[c]]))
 }
 
 test "an inside-out solid is turned, alone or overlapping a larger or a smaller one" {
