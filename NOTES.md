@@ -37,8 +37,8 @@
 - Triangles that are joined by corners form a shell. One that faces inward is a cavity if all its
   corners are inside its file's outward shells, and is otherwise turned and printed as a solid. A
   file whose total volume is negative is turned as a whole first.
-- A shell that crosses itself isn't repaired. A part of it that's folded inside out prints as solid
-  where it's alone, but cancels another solid where they overlap.
+- A shell that crosses itself isn't repaired. A part of it that's folded inside out prints as solid,
+  and cancels no other shell, unless they're in one file that also has a cavity.
 - Lengths in options have at most six decimal places, and are at most 1000 mm.
 - Slicing into a folder removes the report, masks and island pictures of the last print there, once
   the new model has been accepted. Other files are left alone, and a second run waits its turn.

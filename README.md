@@ -39,8 +39,8 @@ On four cores, with an 11520x5120 screen:
 
 | Model | Layers | Solid | `--wall 2` | Memory |
 |-|-|-|-|-|
-| A 120 mm globe, of a million triangles | 2,400 | 0.7 s | 4.5 s | 140 MB |
-| A full plate with 800 supports, of two million | 2,644 | 4 s | 16 s | 300 MB |
+| A 120 mm globe, of a million triangles | 2,400 | 1 s | 4.6 s | 140 MB |
+| A full plate with 800 supports, of two million | 2,644 | 5 s | 17 s | 300 MB |
 
 A thicker wall takes longer: 33 s for the globe with `--wall 10`. Drawing a picture takes a byte of
 memory for each of its pixels.

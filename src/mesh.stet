@@ -7,7 +7,11 @@ pub type Triangle = [u32; 3]
 
 // For each triangle that goes along an edge one way, another goes along it the other way. So every
 // cross-section is made of whole loops.
-pub type Mesh { pub readonly points: List<Point>, pub readonly triangles: List<Triangle> }
+pub type Mesh {
+  pub readonly points: List<Point>,
+  pub readonly triangles: List<Triangle>,
+  pub readonly solids: List<u32>,  // The solid that each point is in, numbered from 0.
+}
 
 // An edge at the rim of a hole, or between two triangles that face opposite ways.
 pub data OpenEdge { from: Point, to: Point }
@@ -39,8 +43,8 @@ pub fn Mesh.new(facets: [Facet]) -> Mesh {
     fail OpenEdge { from: points[from], to: points[to] }
   }
 
-  shells.face_outward(points, edit triangles)
-  Mesh { points, triangles }
+  solids = shells.sort_into_solids(points, edit triangles)
+  Mesh { points, triangles, solids }
 }
 
 // Adding zero turns -0 into 0.

@@ -15,16 +15,20 @@ const full_cover = lines_per_row << cover_bits
 // In pixels, from the screen's top left corner.
 pub data Spot { x: F64, y: F64 }
 
-pub data Segment { from: Spot, to: Spot }
+pub data Segment { from: Spot, to: Spot, solid: u32 = 0 }
 
 // A segment that crosses the scan lines from `top` up to but not including `bottom`.
-data Edge { x: Int, step: Int, top: i32, bottom: i32, winding: i32 }
+data Edge { x: Int, step: Int, top: i32, bottom: i32, winding: i32, solid: u32 }
 
-// The segments have to form closed loops, in any order. A spot is inside if they wind around it.
+// Each solid's segments have to form closed loops, in any order. A spot is inside if any one
+// solid's loops wind around it. They're counted apart, so that a fold in one solid can't cancel
+// another.
 pub fn fill(segments: [Segment], width: u16, height: u16) -> Mask {
   var edges = segments.filter_map(segment => edge_of(segment, width, height))
   edges.sort_by_int(edge => arrival_order(edge))
 
+  // Loops are closed, so these are back at zero after each line.
+  var windings = List.filled(Int(edges.max_by(edge => edge.solid)?.solid else 0) + 1, 0)
   var filled: Mask = Rows.new(), cover = Cover(width), active = List<Edge>(), next = 0
   while next < edges.size or not active.is_empty() {
     if active.is_empty() { filled.end_rows_to(edges[next].top / lines_per_row) }
@@ -33,7 +37,7 @@ pub fn fill(segments: [Segment], width: u16, height: u16) -> Mask {
       start = next
       while next < edges.size and edges[next].top == line { next += 1 }
       if next > start { merge(edit active, edges[start..next]) }
-      scan(edit active, line, edit cover)
+      scan(edit active, line, edit windings, edit cover)
     }
 
     cover.move_row_to(edit filled)
@@ -64,7 +68,14 @@ fn edge_of(segment: Segment, width: u16, height: u16) -> Edge? {
     (x_at(upper, lower, bottom - 1, width) - x) / (bottom - top - 1)
   }
 
-  Edge { x, step, top: i32(top), bottom: i32(bottom), winding: if goes_down { 1 } else { -1 } }
+  Edge {
+    x,
+    step,
+    top: i32(top),
+    bottom: i32(bottom),
+    winding: if goes_down { 1 } else { -1 },
+    solid: segment.solid,
+  }
 }
 
 // Line n is at y = (n + 0.5) / 16. Segments that share an end agree on this, which keeps loops
@@ -95,13 +106,16 @@ fn merge(edit active: List<Edge>, arrivals: [Edge]) {
 }
 
 // Adds one line's coverage, and leaves the edges that reach the next line in their order there.
-fn scan(edit active: List<Edge>, line: Int, edit cover: Cover) {
-  var winding = 0, kept = 0
+fn scan(edit active: List<Edge>, line: Int, edit windings: [Int], edit cover: Cover) {
+  var solids_inside = 0, kept = 0
   for i in 0..active.size {
     var edge = active[i]
-    was_inside = winding != 0
-    winding += edge.winding
-    cover.add(edge.x, Int(winding != 0) - Int(was_inside))
+    was_inside = solids_inside > 0
+    before = windings[edge.solid]
+    after = before + edge.winding
+    windings[edge.solid] = after
+    solids_inside += Int(after != 0) - Int(before != 0)
+    cover.add(edge.x, Int(solids_inside > 0) - Int(was_inside))
     if edge.bottom == line + 1 { continue }
 
     edge.x += edge.step

@@ -51,22 +51,24 @@ test "the largest screen can be lit to its borders" {
 
 // Counts the loops around one spot, from scratch.
 fn is_inside(segments: [Segment], x: F64, y: F64) -> Bool {
-  var winding = 0
-  for Segment { from, to } in segments {
+  var windings = [0, 0]
+  for Segment { from, to, solid } in segments {
     side = (to.x - from.x) * (y - from.y) - (to.y - from.y) * (x - from.x)
-    if from.y <= y < to.y and side > 0.0 { winding += 1 }
-    if to.y <= y < from.y and side < 0.0 { winding -= 1 }
+    if from.y <= y < to.y and side > 0.0 { windings[solid] += 1 }
+    if to.y <= y < from.y and side < 0.0 { windings[solid] -= 1 }
   }
 
-  winding != 0
+  windings != [0, 0]
 }
 
 test "tangled loops match a count of sample spots" (seed: u32) {
   var rng = random.new(seed), segments = List<Segment>()
   for _ in 0..rng.between(1, 3) {
-    segments += outline(
-      List.filled_by(rng.between(3, 5), _ => (rng.float() * 4.0, rng.float() * 3.0))
-    )
+    solid = u32(rng.below(2))
+    loop_of_one =
+      outline(List.filled_by(rng.between(3, 5), _ => (rng.float() * 4.0, rng.float() * 3.0)))
+
+    segments += loop_of_one.map(segment => Segment { ..segment, solid })
   }
 
   filled = fill(segments, 4, 3)

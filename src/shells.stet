@@ -1,5 +1,4 @@
-// Turns inside-out solids the right way. A mirrored part often is one, and it would otherwise
-// cancel a solid that it overlaps, and leave a hole.
+// Sorts a mesh into solids, and turns inside-out ones the right way. A mirrored part often is one.
 //
 // A shell is a set of triangles that are joined by their corners. One that faces inward is a cavity
 // if it lies inside the shells that face outward, and is otherwise an inside-out solid.
@@ -19,8 +18,18 @@ fn corners_of(triangle: Triangle, points: [Point]) -> [Vector; 3] {
   [Vector.of(points[triangle[0]]), Vector.of(points[triangle[1]]), Vector.of(points[triangle[2]])]
 }
 
-pub fn face_outward(points: [Point], edit triangles: [Triangle]) {
+// Returns the solid that each point is in, numbered from 0. Each shell is a solid by itself, unless
+// there are cavities. One of those may span several shells, so then the whole mesh is one solid.
+pub fn sort_into_solids(points: [Point], edit triangles: [Triangle]) -> List<u32> {
   shell_of = label_shells(points.size, triangles)
+  if face_outward(points, edit triangles, shell_of) { return List.filled(points.size, 0) }
+
+  var numbers = Map<Size, u32>()
+  shell_of.map(shell => numbers.get_or_insert(shell, u32(numbers.size)))
+}
+
+// Returns whether there are cavities, which are left facing inward.
+fn face_outward(points: [Point], edit triangles: [Triangle], shell_of: [Size]) -> Bool {
   var volumes = List.filled(points.size, 0.0)
   for triangle in triangles {
     // Measuring from one of the shell's own points keeps a distant shell's volume precise.
@@ -46,7 +55,7 @@ pub fn face_outward(points: [Point], edit triangles: [Triangle]) {
     }
   }
 
-  if probes.is_empty() { return }
+  if probes.is_empty() { return false }
   probes.sort_by(probe => probe.at.z)
   for triangle in triangles {
     if volumes[shell_of[triangle[0]]] >= 0.0 {
@@ -62,6 +71,8 @@ pub fn face_outward(points: [Point], edit triangles: [Triangle]) {
   for edit triangle in triangles {
     if is_inside_out[shell_of[triangle[0]]] { triangle.reverse() }
   }
+
+  probes.any(probe => not is_inside_out[probe.shell])
 }
 
 // Returns, for each point, the index of one point of its shell.

@@ -26,7 +26,7 @@ data Vertex { x: F64, y: F64, z: F64 }
 
 // A triangle that's cut by the layers from `first` up to but not including `end`. Its corners are
 // in order of height, and `is_reversed` says whether sorting them changed their direction.
-data Face { corners: [u32; 3], is_reversed: Bool, first: u32, end: u32 }
+data Face { corners: [u32; 3], is_reversed: Bool, first: u32, end: u32, solid: u32 }
 
 // A face with its corners at hand, since it's read once for each layer.
 data ActiveFace { face: Face, low: Vertex, middle: Vertex, high: Vertex }
@@ -55,7 +55,7 @@ pub fn Sweep.new(meshes: [Mesh], machine: Printer) -> Sweep {
   top = ((high.z - low.z) / layer - 0.5).ceil().to_int(0, u32.max_value()) else fail Misfit.too_tall
   if top == 0 { fail Misfit.no_layers }
 
-  var vertices = List<Vertex>(), faces = List<Face>()
+  var vertices = List<Vertex>(), faces = List<Face>(), first_solid = u32(0)
   for part in meshes {
     offset = u32(vertices.size)
     for point in part.points {
@@ -68,9 +68,11 @@ pub fn Sweep.new(meshes: [Mesh], machine: Printer) -> Sweep {
     }
 
     for [a, b, c] in part.triangles {
-      face = face_of([a + offset, b + offset, c + offset], vertices)
+      face = face_of([a + offset, b + offset, c + offset], first_solid + part.solids[a], vertices)
       if face.first < face.end { faces.push(face) }
     }
+
+    if part.solids.max() is some(last) { first_solid += last + 1 }
   }
 
   faces.sort_by_int(face => face.first)
@@ -97,7 +99,7 @@ fn bounds(meshes: [Mesh]) -> (Vertex, Vertex)? {
 
 // A corner that's exactly at a cut counts as below it. So no cut ever lies in a face, and the two
 // faces at an edge agree on whether it's cut.
-fn face_of(triangle: mesh.Triangle, vertices: [Vertex]) -> Face {
+fn face_of(triangle: mesh.Triangle, solid: u32, vertices: [Vertex]) -> Face {
   var corners = triangle, is_reversed = false
   for i in [0, 1, 0] {
     if vertices[corners[i]].z > vertices[corners[i + 1]].z {
@@ -111,6 +113,7 @@ fn face_of(triangle: mesh.Triangle, vertices: [Vertex]) -> Face {
     is_reversed,
     first: first_cut_from(vertices[corners[0]]),
     end: first_cut_from(vertices[corners[2]]),
+    solid,
   }
 }
 
@@ -149,13 +152,8 @@ fn outline(active: [ActiveFace], layer: Int) -> List<Segment> {
     if not face.first <= layer < face.end { continue }
     long = cut(low, high, z)
     short = if z < middle.z { cut(low, middle, z) } else { cut(middle, high, z) }
-    segments.push(
-      if face.is_reversed {
-        Segment { from: short, to: long }
-      } else {
-        Segment { from: long, to: short }
-      }
-    )
+    (from, to) = if face.is_reversed { (short, long) } else { (long, short) }
+    segments.push(Segment { from, to, solid: face.solid })
   }
 
   segments

@@ -2,7 +2,7 @@ import random
 import ./grids { Grid }
 import ./printer { Pixel, Screen, Side }
 import ./shapes
-import ./stl { Facet }
+import ./stl { Facet, Point }
 
 fn unit_printer(width: Side, height: Side) -> Printer {
   Printer { screen: Screen { width, height }, pixel: Pixel { x: 1, y: 1 }, layer: 1 }
@@ -85,4 +85,26 @@ test "a tetrahedron's layers add up to its volume, in batches of any size" (seed
   // Cutting halfway up a layer is off by at most a little at each corner's height.
   volume = machine.milliliters(all.sum(grid => grids.total(grid))) * 1000.0
   expect volume.is_near(shapes.volume(facets), 0.3 + 0.02 * volume)
+}
+
+test "a part that's folded inside out cancels no other solid, in its own file or another" {
+  // Swapping the sides of a box's far end makes each cut a bow tie.
+  twisted =
+    shapes.box((0.0, 0.0, 0.0), (4.0, 4.0, 1.0)).map(([a, b, c]) => [twist(a), twist(b), twist(c)])
+  block = shapes.box((-1.0, -1.0, 0.0), (5.0, 5.0, 1.0))
+  full = [List.filled(6, List.filled(6, u8(255)))]
+  expect layers([twisted, block], unit_printer(6, 6)) == full
+  expect layers([twisted + block], unit_printer(6, 6)) == full
+}
+
+fn twist(corner: Point) -> Point {
+  if corner.x == 4.0 { Point { ..corner, y: 4.0 - corner.y } } else { corner }
+}
+
+test "a model's own cavity is empty, except where another solid fills it" {
+  cavity = shapes.inside_out(shapes.box((1.0, 0.5, 0.25), (4.0, 2.5, 0.75)))
+  hollow = shapes.box((0.0, 0.0, 0.0), (5.0, 3.0, 1.0)) + cavity
+  pin = shapes.box((2.0, 1.0, 0.0), (3.0, 2.0, 1.0))
+  expect layers([hollow, pin], unit_printer(5, 3))[0][1] == [255, 0, 255, 0, 255]
+  expect layers([hollow + pin], unit_printer(5, 3))[0][1] == [255, 0, 255, 0, 255]
 }
