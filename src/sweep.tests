@@ -62,29 +62,78 @@ test "a model with no layers, or too many, is refused" {
   ) fails Misfit.too_tall
 }
 
-test "a tetrahedron's layers add up to its volume, in batches of any size" (seed: u32) {
-  var rng = random.new(seed)
+// The range of x that's behind every face of a convex solid, with the faces moved out by `slack`.
+fn chord(facets: [Facet], y: F64, z: F64, slack: F64) -> (F64, F64) {
+  var left = -99.0, right = 99.0
+  for [a, b, c] in facets {
+    normal_x = F64((b.y - a.y) * (c.z - a.z) - (b.z - a.z) * (c.y - a.y))
+    normal_y = F64((b.z - a.z) * (c.x - a.x) - (b.x - a.x) * (c.z - a.z))
+    normal_z = F64((b.x - a.x) * (c.y - a.y) - (b.y - a.y) * (c.x - a.x))
+    room = slack + normal_x * a.x - normal_y * (y - a.y) - normal_z * (z - a.z)
+    if normal_x > 0.0 { right = min(right, room / normal_x) }
+    if normal_x < 0.0 { left = max(left, room / normal_x) }
+    if normal_x == 0.0 and room < 0.0 { return (0.0, 0.0) }
+  }
 
-  // Small whole numbers put many corners and edges exactly on cuts and pixel borders.
-  facets = shapes.tetrahedron([
-    (F64(rng.below(9)), F64(rng.below(9)), 0.0),
-    (F64(rng.below(9)), F64(rng.below(9)), F64(rng.below(65)) / 8.0),
-    (F64(rng.below(9)), F64(rng.below(9)), F64(rng.below(65)) / 8.0),
-    (F64(rng.below(9)), F64(rng.below(9)), 8.0),
-  ])
+  (left, right)
+}
 
+fn gray_between(chords: [(F64, F64)], x: F64) -> F64 {
+  chords.sum(((left, right)) => max(min(right, x + 1.0) - max(left, x), 0.0)) * 255.0
+    / F64(chords.size)
+}
+
+fn middle_of(numbers: [F32]) -> F64 {
+  sorted = numbers.sorted_by(number => number)
+  F64(sorted[0] + sorted[sorted.size - 1]) / 2.0
+}
+
+fn check_tetrahedron(corners: [shapes.Corner; 4], batch: Size) {
+  facets = shapes.tetrahedron(corners)
   machine = Printer {
     screen: Screen { width: 8, height: 16 },
     pixel: Pixel { x: 1, y: 0.5 },
     layer: 0.25,
   }
 
-  all = layers([facets], machine)
-  expect all == layers([facets], machine, rng.between(1, 40))
+  all = layers([facets], machine, batch)
+  expect all.size == 32 and all == layers([facets], machine)
 
-  // Cutting halfway up a layer is off by at most a little at each corner's height.
-  volume = machine.milliliters(all.sum(grid => grids.total(grid))) * 1000.0
-  expect volume.is_near(shapes.volume(facets), 0.3 + 0.02 * volume)
+  left = middle_of(facets.flat_map(facet => facet.map(corner => corner.x))) - 4.0
+  top = middle_of(facets.flat_map(facet => facet.map(corner => corner.y))) + 4.0
+  for layer, grid in all {
+    z = (F64(layer) + 0.5) / 4.0
+    for y, row in grid {
+      // A scan line that lies exactly in a face may count as inside or outside.
+      lines = List.filled_by(16, line => top - (F64(y * 16 + line) + 0.5) / 32.0)
+      inner = lines.map(line => chord(facets, line, z, -1e-9))
+      outer = lines.map(line => chord(facets, line, z, 1e-9))
+      for x, gray in row {
+        expect gray_between(inner, left + F64(x)) - 0.51
+          <= F64(gray)
+          <= gray_between(outer, left + F64(x)) + 0.51
+      }
+    }
+  }
+}
+
+test "each pixel of a tetrahedron has its gray, in batches of any size" (seed: u32) {
+  var rng = random.new(seed)
+
+  // Small whole numbers put many corners and edges exactly on cuts and pixel borders.
+  check_tetrahedron(
+    [
+      (F64(rng.below(9)), F64(rng.below(9)), 0.0),
+      (F64(rng.below(9)), F64(rng.below(9)), F64(rng.below(65)) / 8.0),
+      (F64(rng.below(9)), F64(rng.below(9)), F64(rng.below(65)) / 8.0),
+      (F64(rng.below(9)), F64(rng.below(9)), 8.0),
+    ],
+    rng.between(1, 40),
+  )
+}
+
+test "so does a sliver with a scan line in its widest face at every layer" {
+  check_tetrahedron([(1.0, 7.0, 0.0), (7.0, 4.0, 8.0), (5.0, 4.0, 6.875), (0.0, 4.0, 8.0)], 32)
 }
 
 test "a part that's folded inside out cancels no other solid, in its own file or another" {
