@@ -1,4 +1,6 @@
 // Models for the tests.
+import math { pi }
+import random
 import ./stl { Facet, Point }
 
 pub type Corner = (F64, F64, F64)
@@ -79,4 +81,73 @@ pub fn volume(facets: [Facet]) -> F64 {
   }
 
   total / 6.0
+}
+
+// A globe whose corners are each moved in or out at random, by up to `roughness` of its radius.
+pub fn lump(
+  edit rng: random.Rng,
+  center: Corner,
+  radii: Corner,
+  rings: Int,
+  roughness: F64,
+) -> List<Facet> {
+  grid = List.filled_by(rings + 1, ring => List.filled_by(2 * rings, step => {
+    (around, down) = (pi * F64(step) / F64(rings), pi * F64(ring) / F64(rings))
+    is_pole = ring == 0 or ring == rings
+    length = if is_pole { 1.0 } else { 1.0 - roughness * rng.float() }
+    across = if is_pole { 0.0 } else { length * down.sin() }
+    point(
+      (
+        center.0 + radii.0 * across * around.cos(),
+        center.1 + radii.1 * across * around.sin(),
+        center.2 + radii.2 * length * down.cos(),
+      )
+    )
+  }))
+
+  var facets = List<Facet>()
+  for ring in 0..rings {
+    for step in 0..2 * rings {
+      next = (step + 1) % (2 * rings)
+      facets.push([grid[ring][step], grid[ring + 1][step], grid[ring + 1][next]])
+      facets.push([grid[ring][step], grid[ring + 1][next], grid[ring][next]])
+    }
+  }
+
+  facets
+}
+
+// A few files of overlapping lumps and boxes, between 0 and `size` along each axis. Some are inside
+// out, some have cavities, and some have their triangles in no order.
+pub fn jumble(edit rng: random.Rng, size: F64) -> List<List<Facet>> {
+  List.filled_by(rng.between(1, 3), _ => {
+    var facets = List<Facet>()
+    for _ in 0..rng.between(1, 4) {
+      [x, y, z] = List.filled_by(3, _ => any_range(edit rng, size)) else panic("there are three")
+      center = ((x.0 + x.1) / 2.0, (y.0 + y.1) / 2.0, (z.0 + z.1) / 2.0)
+      radii = (x.1 - center.0, y.1 - center.1, z.1 - center.2)
+      shell = if rng.chance(0.3) {
+        box((x.0, y.0, z.0), (x.1, y.1, z.1))
+      } else {
+        lump(edit rng, center, radii, rng.between(2, 10), rng.float() * 0.4)
+      }
+
+      facets += if rng.chance(0.2) { inside_out(shell) } else { shell }
+      if rng.chance(0.2) {
+        facets += inside_out(
+          lump(edit rng, center, (radii.0 / 4.0, radii.1 / 4.0, radii.2 / 4.0), 3, 0.0)
+        )
+      }
+    }
+
+    if rng.chance(0.3) { rng.shuffle(edit facets) }
+    facets
+  })
+}
+
+// Sixteenths of the size make shells touch each other, and the borders of pixels.
+fn any_range(edit rng: random.Rng, size: F64) -> (F64, F64) {
+  length = rng.between(1, 16)
+  low = rng.between(0, 16 - length)
+  (F64(low) * size / 16.0, F64(low + length) * size / 16.0)
 }

@@ -1,0 +1,48 @@
+// Compares whole runs of the command with the plain slicer.
+import random
+import server/scenarios { read_file_bytes, run_command, write_file }
+import ./main
+import ./plain/print
+import ./printer { Length, Millimeters, Pixel, Printer, Screen }
+import ./shapes
+import ./stl { Facet }
+
+fn check_print(models: [List<Facet>], machine: Printer, wall: Length?) {
+  expected = print.of(models, machine, wall)
+  scenarios.run(main.main, autostart: false, () => {
+    for i, facets in models { write_file("{i}.stl", shapes.binary_stl(facets)) }
+    names = List.filled_by(models.size, i => "{i}.stl").join(" ")
+    options = "--screen {machine.screen} --pixel {machine.pixel} --layer {machine.layer}"
+    hollowing = if wall is some(thickness) { " --wall {thickness}" } else { "" }
+    expect run_command("slice {names} -o out {options}{hollowing}").stdout == expected.report
+    expect read_file_bytes("out/masks.rle") == expected.masks
+    for (layer, picture) in expected.pictures {
+      expect read_file_bytes("out/islands-{layer.zero_pad(5)}.png") == picture
+    }
+  })
+}
+
+test "a jumble of shells gives the plain slicer's files" (seed: u32) with scenarios {
+  set_time_limit(120s)
+  var rng = random.new(seed)
+  machine = Printer {
+    screen: Screen { width: u16(rng.between(160, 170)), height: u16(rng.between(40, 44)) },
+    pixel: Pixel { x: 0.1, y: 0.4 },
+    layer: Millimeters.units(rng.between(2, 8) * 62_500),
+  }
+
+  wall: Length? = if rng.chance(0.6) { Millimeters.units(rng.between(1, 2_500_000)) } else { none }
+  check_print(shapes.jumble(edit rng, 16.0), machine, wall)
+}
+
+const lamp: [u8] = embed "../examples/lamp.stl"
+
+test "so does the example" with scenarios {
+  machine = Printer {
+    screen: Screen { width: 200, height: 150 },
+    pixel: Pixel { x: 0.2, y: 0.25 },
+    layer: 0.2,
+  }
+
+  check_print([stl.read(lamp)], machine, 2)
+}
