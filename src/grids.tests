@@ -1,5 +1,6 @@
 // Masks as plain grids of pixels, for the tests' slow models.
 import ./mask { Mask }
+import ./region { Region }
 import ./rows { Rows }
 
 pub type Grid = List<List<u8>>
@@ -28,6 +29,21 @@ pub fn mask_of(grid: Grid) -> Mask {
 
   layer
 }
+
+pub fn region_where(grid: Grid, is_in: fn(u8) -> Bool) -> Region {
+  var borders = List<u32>()
+  for y, row in grid {
+    for x in 0..=row.size {
+      if (x > 0 and is_in(row[x - 1])) != (x < row.size and is_in(row[x])) {
+        borders.push(region.place(x, y))
+      }
+    }
+  }
+
+  Region { borders }
+}
+
+pub fn lit_part(grid: Grid) -> Region { region_where(grid, gray => gray > 0) }
 
 pub fn total(grid: Grid) -> Int { grid.sum(row => row.sum(gray => Int(gray))) }
 

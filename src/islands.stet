@@ -2,15 +2,14 @@
 //
 // A patch is a set of lit pixels that are joined side to side. A touch at a corner holds nothing
 // up, so it neither joins two patches nor supports one.
-import graph { UnionFind }
-import ./mask { Mask, Region, Span }
-import ./rows { Rows }
+import ./region { Region, Span, row_step }
 
 // Columns from `left` up to but not including `right`, and the same for rows.
 pub data Bounds { left: Int, top: Int, right: Int, bottom: Int }
 
-pub fn Bounds.around(y: Int, span: Span) -> Bounds {
-  Bounds { left: span.start, top: y, right: span.end, bottom: y + 1 }
+pub fn Bounds.around(span: Span) -> Bounds {
+  y = region.row(span.start)
+  Bounds { left: region.column(span.start), top: y, right: region.column(span.end), bottom: y + 1 }
 }
 
 pub fn Bounds.width(self) -> Int { @right - @left }
@@ -35,74 +34,91 @@ pub fn Bounds.joined(self, other: Bounds) -> Bounds {
   }
 }
 
-// Each span comes with its row.
-pub data Island { bounds: Bounds, pixels: Int, spans: List<(Int, Span)> }
+pub data Island { bounds: Bounds, pixels: Int, spans: List<Span> }
 
-// Returns the islands in the order of their first pixels.
-pub fn find(layer: Mask, beneath: Mask) -> List<Island> {
-  require layer.height() == beneath.height()
+type Mark = unseen | reached | held
 
-  lit = lit_part(layer)
-  patches = label_patches(lit)
-  var is_held = List.filled(patches.size, false)
-  for y in 0..lit.height() {
-    below = beneath.row(y)
-    var next = 0
-    for i, span in lit.row(y) {
-      patch = patches[lit.start(y) + i]
-      if is_held[patch] { continue }
-      while next < below.size and below[next].end <= span.start { next += 1 }
-      is_held[patch] = next < below.size and below[next].start < span.end
+// Takes the lit pixels of two layers, and returns the islands in the order of their first pixels.
+//
+// An island's first span has nothing in the row before it, and nothing beneath it. Few spans are
+// like that, so patches are followed only from those, and only until something holds them.
+pub fn find(lit: Region, beneath: Region) -> List<Island> {
+  var marks = List.filled(lit.size(), Mark.unseen), patch = List<Int>(), islands = List<Island>()
+  var below = 0
+  for top in top_spans(lit) {
+    if marks[top] is not :unseen { continue }
+    below = beneath.first_past(lit.span(top).start, below)
+    if is_held(lit, beneath, top, below, edit marks, edit patch) {
+      for i in patch { marks[i] = :held }
+    } else {
+      islands.push(island_of(patch.map(i => lit.span(i))))
     }
   }
 
-  var islands = Map<Int, Island>()
-  for y in 0..lit.height() {
-    for i, span in lit.row(y) {
-      patch = patches[lit.start(y) + i]
-      if is_held[patch] { continue }
-      bounds = Bounds.around(y, span)
-      edit island = islands.get_or_insert(patch, Island { bounds, pixels: 0, spans: [] })
-      island.bounds = island.bounds.joined(bounds)
-      island.pixels += span.end - span.start
-      island.spans.push((y, span))
-    }
-  }
-
-  islands.values()
+  islands
 }
 
-fn lit_part(layer: Mask) -> Region {
-  var lit: Region = Rows.new()
-  for y in 0..layer.height() {
-    for run in layer.row(y) {
-      if edit lit.last_in_row() is some(last) and last.end == run.start {
-        last.end = run.end
-      } else {
-        lit.push(Span { start: run.start, end: run.end })
-      }
+// The spans that touch none in the row before.
+fn top_spans(lit: Region) -> List<Int> {
+  var tops = List<Int>(), above = 0
+  for i in 0..lit.size() {
+    // Most rows have the spans of the row before, in the same order.
+    span = lit.span(i)
+    (start, end) = (Int(span.start) - row_step, Int(span.end) - row_step)
+    guess = lit.span(above)
+    if guess.start < end and guess.end > start {
+      above += 1
+      continue
     }
 
-    lit.end_row()
+    above = lit.first_past(start, above)
+    if lit.starts_before(above, end) { above += 1 } else { tops.push(i) }
   }
 
-  lit
+  tops
 }
 
-// Returns a number for each span, which the spans of one patch share.
-fn label_patches(lit: Region) -> List<Size> {
-  var patches = UnionFind.new()
-  for y in 1..lit.height() {
-    (upper, lower) = (lit.row(y - 1), lit.row(y))
-    var i = 0, j = 0
-    while i < upper.size and j < lower.size {
-      if upper[i].start < lower[j].end and lower[j].start < upper[i].end {
-        _ = patches.union(lit.start(y - 1) + i, lit.start(y) + j)
-      }
+// Follows a patch from one of its spans, and leaves the spans that it reached in `patch`.
+fn is_held(
+  lit: Region,
+  beneath: Region,
+  first: Int,
+  guess: Int,
+  edit marks: [Mark],
+  edit patch: List<Int>,
+) -> Bool {
+  patch.clear()
+  patch.push(first)
+  marks[first] = :reached
+  var next = 0, below = guess
+  while patch.get(next) is some(i) {
+    next += 1
+    span = lit.span(i)
+    below = beneath.first_past(span.start, below)
+    if beneath.starts_before(below, span.end) { return true }
 
-      if upper[i].end <= lower[j].end { i += 1 } else { j += 1 }
+    for shift in [row_step, -row_step] {
+      var neighbor = lit.first_past(span.start + shift, i)
+      while lit.starts_before(neighbor, span.end + shift) {
+        match marks[neighbor] {
+          :held => return true
+          :reached => {}
+          :unseen => {
+            marks[neighbor] = :reached
+            patch.push(neighbor)
+          }
+        }
+
+        neighbor += 1
+      }
     }
   }
 
-  patches.labels(lit.items.size)
+  false
+}
+
+fn island_of(take spans: List<Span>) -> Island {
+  var bounds = Bounds.around(spans[0])
+  for span in spans { bounds = bounds.joined(Bounds.around(span)) }
+  Island { bounds, pixels: spans.sum(span => Int(span.end - span.start)), spans }
 }

@@ -1,8 +1,8 @@
 import random
 import ./grids { Grid }
 
-fn drawn(rows: [Str]) -> Mask {
-  grids.mask_of(rows.map(row => row.bytes.map(c => if c == '#' {
+fn drawn(rows: [Str]) -> Region {
+  grids.lit_part(rows.map(row => row.bytes.map(c => if c == '#' {
     u8(255)
   } else if c == '-' {
     1
@@ -37,13 +37,13 @@ test "it finds the same islands as a flood fill" (seed: u32) {
   var rng = random.new(seed)
   (density, support) = (rng.float(), rng.float() / 4.0)
   (layer, beneath) = (noise(edit rng, density), noise(edit rng, support))
-  islands = find(grids.mask_of(layer), grids.mask_of(beneath))
+  islands = find(grids.lit_part(layer), grids.lit_part(beneath))
   expected = grids.floating_patches(layer, beneath)
   expect islands.size == expected.size
   for i, patch in expected {
     var pixels = List<(Int, Int)>()
-    for (y, span) in islands[i].spans {
-      for x in span.start..span.end { pixels.push((x, y)) }
+    for span in islands[i].spans {
+      for at in span.start..span.end { pixels.push((at % row_step, at / row_step)) }
     }
 
     expect pixels.sorted() == patch.sorted() and islands[i].pixels == patch.size

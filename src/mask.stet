@@ -1,5 +1,6 @@
 // One layer's picture. It's kept as runs, so that the work on a layer grows with the length of its
 // outline and not with the size of the screen.
+import ./region
 import ./rows { Rows }
 
 pub const white = 255
@@ -33,4 +34,17 @@ pub fn exposure(mask: Mask) -> Int {
   var total = 0
   for run in mask.items { total += (Int(run.end) - run.start) * run.gray }
   total
+}
+
+pub fn lit_part(layer: Mask) -> region.Region {
+  var borders = List<u32>()
+  for y in 0..layer.height() {
+    for run in layer.row(y) {
+      start = region.place(run.start, y)
+      if borders.last() == start { borders.pop() } else { borders.push(start) }
+      borders.push(region.place(run.end, y))
+    }
+  }
+
+  region.Region { borders }
 }

@@ -10,18 +10,14 @@ test "a run's checksum is that of its bytes" (runs: List<(u8, u8)>) {
     }
   }
 
-  expect checksum == Adler { low, high }
-}
-
-test "a run ends at the first different byte" {
-  for length in 1..20 {
-    run = List.filled(length, u8(7))
-    expect run_length(run) == length and run_length(run + [8] + run) == length
-  }
+  expect checksum.reduced() == Adler { low, high }
 }
 
 test "a picture starts with its size, and ends with the usual chunk" {
-  file = encode([0, 1, 1, 0, 0, 0], 3, [[0, 0, 0], [255, 0, 0]])
+  var encoder = Encoder(3)
+  encoder.add_row([Stroke { end: 1, color: 0 }, Stroke { end: 3, color: 1 }])
+  encoder.add_row([Stroke { end: 3, color: 0 }])
+  file = encoder.finish([[0, 0, 0], [255, 0, 0]])
   expect file[1..4] == "PNG" and file.be32(16) == 3 and file.be32(20) == 2
   expect file.ends_with([0, 0, 0, 0, 'I', 'E', 'N', 'D', 0xae, 0x42, 0x60, 0x82])
 }

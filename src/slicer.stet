@@ -62,9 +62,10 @@ pub fn Slicer.advance(edit self, count: Size) -> List<Layer> {
 // cavity's roof can have islands too.
 fn finish(number: Int, layer: Mask, beneath: Mask, screen: Screen) -> Layer {
   var finished = without_islands(number, layer, screen)
-  finished.islands = islands.find(layer, beneath)
+  (lit, lit_beneath) = (mask.lit_part(layer), mask.lit_part(beneath))
+  finished.islands = islands.find(lit, lit_beneath)
   if not finished.islands.is_empty() {
-    finished.picture = picture.of_islands(layer, beneath, finished.islands)
+    finished.picture = picture.of_islands(lit, lit_beneath, finished.islands)
   }
 
   finished

@@ -1,0 +1,47 @@
+// A set of pixels in one layer, kept as one sorted list for the whole screen.
+
+// A place is a pixel's row times `row_step`, plus its column. So places sort in reading order, and
+// the end of one row is never the start of the next.
+pub const row_step = 1 << 16
+
+pub inline fn place(x: Int, y: Int) -> u32 { u32(y * row_step + x) }
+
+pub inline fn column(at: u32) -> u16 { u16.wrap(at) }
+
+pub inline fn row(at: u32) -> Int { at >> 16 }
+
+// Places in one row, from `start` up to but not including `end`.
+pub data Span { start: u32, end: u32 }
+
+// The start and then the end of each span, in order. Spans aren't empty, and don't touch.
+pub data Region { borders: List<u32> = [] }
+
+// The number of spans.
+pub inline fn Region.size(self) -> Size { @borders.size >> 1 }
+
+pub inline fn Region.span(self, i: Int) -> Span {
+  Span { start: @borders[2 * i], end: @borders[2 * i + 1] }
+}
+
+// The index of the first span that ends after a place. It's quick if that's close to `guess`.
+pub inline fn Region.first_past(self, at: Int, guess: Int) -> Int {
+  var low = guess, high = guess, stride = 1
+  while low > 0 and @span(low - 1).end > at {
+    (low, high, stride) = (max(low - stride, 0), low - 1, stride * 2)
+  }
+
+  while high < @size() and @span(high).end <= at {
+    (low, high, stride) = (high + 1, min(high + stride, @size()), stride * 2)
+  }
+
+  while low < high {
+    middle = (low + high) >> 1
+    if @span(middle).end <= at { low = middle + 1 } else { high = middle }
+  }
+
+  low
+}
+
+pub inline fn Region.starts_before(self, i: Int, at: Int) -> Bool {
+  i < @size() and @span(i).start < at
+}
