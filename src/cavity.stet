@@ -4,25 +4,24 @@
 // For each row of the screen, one walk outward through the nearby layers finds where each of those
 // discs fits. A pixel can be removed if every disc of its ball fits, each in its own row.
 import ./ball { Ball }
-import ./mask { Mask, Region, Span }
+import ./mask { Region, Span }
+import ./region
 import ./rows { Rows }
 
-// A gray pixel has some of the outside in it, so only white ones are solid.
-pub fn solid_part(layer: Mask) -> Region {
-  var solid: Region = Rows.new()
-  for y in 0..layer.height() {
-    for run in layer.row(y) {
-      if run.gray == mask.white { solid.push(Span { start: run.start, end: run.end }) }
-    }
-
-    solid.end_row()
+pub fn by_rows(solid: region.Region, height: Int) -> Region {
+  var spans: Region = Rows.new()
+  for i in 0..solid.size() {
+    region.Span { start, end } = solid.span(i)
+    spans.end_rows_to(region.row(start))
+    spans.push(Span { start: region.column(start), end: region.column(end) })
   }
 
-  solid
+  spans.end_rows_to(height)
+  spans
 }
 
 // Returns the cavity of the layer in the middle of the window.
-pub simd fn find(window: [Region], ball: Ball) -> Region {
+pub simd fn find(window: [Region], ball: Ball) -> region.Region {
   require window.size == 2 * ball.layers() + 1
 
   (middle, height) = (ball.layers(), window[0].height())
@@ -50,13 +49,14 @@ pub simd fn find(window: [Region], ball: Ball) -> Region {
     }
   }
 
-  var cavity: Region = Rows.new()
-  for row in removable {
-    for span in row { cavity.push(span) }
-    cavity.end_row()
+  var borders = List<u32>()
+  for y, row in removable {
+    for span in row {
+      borders.extend([region.place(span.start, y), region.place(span.end, y)])
+    }
   }
 
-  cavity
+  region.Region { borders }
 }
 
 // The pixels whose ball is on the screen and has its six poles solid. Most thin parts have none.
@@ -220,26 +220,4 @@ inline fn Slab.where_disc_fits(self, dy: Size, edit fits: List<Span>) {
     span = Span { start: limits.starts[dy % lane_count], end: limits.ends[dy % lane_count] }
     if span.start < span.end { fits.push(span) }
   }
-}
-
-// Each span of the cavity has to lie within a run, with some of the run on both sides.
-pub fn remove(layer: Mask, cavity: Region) -> Mask {
-  var shell: Mask = Rows.new()
-  for y in 0..layer.height() {
-    var holes = cavity.row(y)
-    for run in layer.row(y) {
-      var start = run.start
-      while holes.first() is some(hole) and hole.start < run.end {
-        shell.push(mask.Run { start, end: hole.start, gray: run.gray })
-        start = hole.end
-        holes = holes[1..]
-      }
-
-      shell.push(mask.Run { start, end: run.end, gray: run.gray })
-    }
-
-    shell.end_row()
-  }
-
-  shell
 }

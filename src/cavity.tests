@@ -12,9 +12,8 @@ fn hollow_middle(layers: [Grid], wall: Int, steps: [Int; 3]) -> Grid {
   }
 
   ball = Ball.of(Millimeters.units(wall), machine, u32(layers.size)) else panic("the ball fits")
-  masks = layers.map(grid => grids.mask_of(grid))
-  window = masks.map(each => solid_part(each))
-  grids.pixels(remove(masks[masks.size / 2], find(window, ball)), width)
+  window = layers.map(grid => by_rows(grids.solid_part(grid), height))
+  grids.drawn(grids.stencil_of(layers[layers.size / 2]).without(find(window, ball)), machine.screen)
 }
 
 fn block(width: Size, height: Size, layers: Size) -> List<Grid> {

@@ -1,7 +1,10 @@
 // Masks as plain grids of pixels, for the tests' slow models.
 import ./mask { Mask }
+import ./mask_file
+import ./printer { Screen }
 import ./region { Region }
 import ./rows { Rows }
+import ./stencil { Pen, Stencil }
 
 pub type Grid = List<List<u8>>
 
@@ -30,7 +33,32 @@ pub fn mask_of(grid: Grid) -> Mask {
   layer
 }
 
-pub fn region_where(grid: Grid, is_in: fn(u8) -> Bool) -> Region {
+pub fn screen_of(grid: Grid) -> Screen {
+  Screen { width: u16(grid[0].size), height: u16(grid.size) }
+}
+
+pub fn stencil_of(grid: Grid) -> Stencil {
+  var pen = Pen(screen_of(grid), true)
+  for y, row in grid {
+    pen.go_to_row(y)
+    for x, gray in row + [0] {
+      if gray != pen.gray { pen.change(x, gray) }
+    }
+  }
+
+  pen.finish()
+}
+
+// This also checks what the stencil has noted about its pixels.
+pub fn drawn(layer: Stencil, screen: Screen) -> Grid {
+  runs = mask_file.decode_layer(mask_file.framed(layer.bytes), screen) else panic("it's damaged")
+  grid = pixels(runs, screen.width)
+  expect layer.exposure == total(grid) and layer.lit == lit_part(grid)
+  expect layer.solid.size() == 0 or layer.solid == solid_part(grid)
+  grid
+}
+
+fn region_where(grid: Grid, is_in: fn(u8) -> Bool) -> Region {
   var borders = List<u32>()
   for y, row in grid {
     for x in 0..=row.size {
@@ -44,6 +72,8 @@ pub fn region_where(grid: Grid, is_in: fn(u8) -> Bool) -> Region {
 }
 
 pub fn lit_part(grid: Grid) -> Region { region_where(grid, gray => gray > 0) }
+
+pub fn solid_part(grid: Grid) -> Region { region_where(grid, gray => gray == 255) }
 
 pub fn total(grid: Grid) -> Int { grid.sum(row => row.sum(gray => Int(gray))) }
 

@@ -2,25 +2,27 @@
 import parallel
 import ./ball { Ball }
 import ./cavity
-import ./mask { Mask, Region }
+import ./mask { Region }
+import ./stencil { Stencil }
 
 pub type Hollower {
   ball: Ball,
+  height: Int,
   layer_count: Int,
-  finished: Int = 0,          // The number of layers that have been returned.
-  waiting: List<Mask> = [],   // The layers after those.
-  window: List<Region> = [],  // The solid parts of the layers from `window_start` on.
+  finished: Int = 0,            // The number of layers that have been returned.
+  waiting: List<Stencil> = [],  // The layers after those.
+  window: List<Region> = [],    // The solid parts of the layers from `window_start` on.
   window_start: Int = 0,
 }
 
-pub fn Hollower.new(take ball: Ball, layer_count: Int) -> Hollower {
-  Hollower { ball, layer_count }
+pub fn Hollower.new(take ball: Ball, height: Int, layer_count: Int) -> Hollower {
+  Hollower { ball, height, layer_count }
 }
 
 // Takes the next layers, and returns those that can now be hollowed. The last layer brings out all
 // the rest.
-pub fn Hollower.add(edit self, take layers: List<Mask>) -> List<Mask> {
-  @window.append(parallel.map(layers, layer => cavity.solid_part(layer)))
+pub fn Hollower.add(edit self, take layers: List<Stencil>) -> List<Stencil> {
+  @window.append(parallel.map(layers, layer => cavity.by_rows(layer.solid, @height)))
   @waiting.append(layers)
 
   is_last = @finished + @waiting.size == @layer_count
@@ -36,8 +38,8 @@ pub fn Hollower.add(edit self, take layers: List<Mask>) -> List<Mask> {
 }
 
 // The plate and the air above the model are both outside, so the layers near them stay whole.
-fn Hollower.shell_of(self, layer: Mask, index: Int) -> Mask {
+fn Hollower.shell_of(self, layer: Stencil, index: Int) -> Stencil {
   (low, high) = (index - @ball.layers(), index + @ball.layers())
   if low < 0 or high >= @layer_count { return layer }
-  cavity.remove(layer, cavity.find(@window[low - @window_start..high + 1 - @window_start], @ball))
+  layer.without(cavity.find(@window[low - @window_start..high + 1 - @window_start], @ball))
 }

@@ -1,6 +1,4 @@
-// One layer's picture. It's kept as runs, so that the work on a layer grows with the length of its
-// outline and not with the size of the screen.
-import ./region
+// One layer's picture as runs, which is how it's read back from a mask file.
 import ./rows { Rows }
 
 pub const white = 255
@@ -25,26 +23,4 @@ pub inline fn add_run(edit mask: Mask, start: Int, end: Int, gray: u8) {
   } else {
     mask.push(Run { start: u16(start), end: u16(end), gray })
   }
-}
-
-// The sum of every pixel's gray.
-pub fn exposure(mask: Mask) -> Int {
-  claim result == mask.items.sum(run => (Int(run.end) - run.start) * run.gray)
-
-  var total = 0
-  for run in mask.items { total += (Int(run.end) - run.start) * run.gray }
-  total
-}
-
-pub fn lit_part(layer: Mask) -> region.Region {
-  var borders = List<u32>()
-  for y in 0..layer.height() {
-    for run in layer.row(y) {
-      start = region.place(run.start, y)
-      if borders.last() == start { borders.pop() } else { borders.push(start) }
-      borders.push(region.place(run.end, y))
-    }
-  }
-
-  region.Region { borders }
 }

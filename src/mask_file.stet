@@ -12,6 +12,7 @@
 //   the runs  each a gray in one byte and a length in LEB128. They cover the whole screen row by
 //             row from the top left, and a run may go on into the next row.
 import crc
+import hint
 import leb128
 import ./mask { Mask }
 import ./printer { Length, Millimeters, Pixel, Printer, Screen, Side }
@@ -51,30 +52,35 @@ pub fn decode_header(bytes: [u8]) -> Header? {
 
 fn length_of(nanometers: u32) -> Length? { Length.of(Millimeters.units(nanometers)) }
 
-// Returns the runs with their frame.
-pub fn encode_layer(layer: Mask, screen: Screen) -> List<u8> {
-  require layer.height() == screen.height
-
-  var bytes = List.filled(frame_size, u8(0)), written = 0
-  for y in 0..layer.height() {
-    row_start = y * screen.width
-    for run in layer.row(y) {
-      put_run(edit bytes, 0, row_start + run.start - written)
-      put_run(edit bytes, run.gray, run.end - run.start)
-      written = row_start + run.end
-    }
-  }
-
-  put_run(edit bytes, 0, Int(screen.width) * screen.height - written)
+// Takes a layer's runs, with room before them for their frame, and fills that in.
+pub fn framed(take bytes: List<u8>) -> List<u8> {
   bytes.store_le64(0, u64(bytes.size - frame_size))
   bytes.store_le32(8, crc.crc32(0, bytes[frame_size..]))
   bytes
 }
 
-inline fn put_run(edit bytes: List<u8>, gray: u8, length: Int) {
-  if length == 0 { return }
-  bytes.push(gray)
-  leb128.put(edit bytes, u64(length))
+// Returns the run's size. It may overwrite up to eight bytes, whatever that is.
+pub inline fn put_run(edit bytes: [u8], at: Size, gray: u8, length: Int) -> Int {
+  if 0 < length < 1 << 14 {
+    is_long = Int(length > 127)
+    bytes.store_le32(
+      at,
+      u32(gray | ((length & 127) << 8) | (is_long << 15) | ((length >> 7) << 16)),
+    )
+    return 2 + is_long
+  }
+
+  hint.cold_path()
+  if length == 0 { return 0 }
+  var left = length, size = 2
+  bytes[at] = gray
+  while left > 127 {
+    bytes[at + size - 1] = u8(left & 127) | 128
+    (left, size) = (left >> 7, size + 1)
+  }
+
+  bytes[at + size - 1] = u8(left)
+  size
 }
 
 // Returns the size of the layer that starts with these bytes, including its frame.

@@ -3,15 +3,16 @@ import ./grids
 const small = Screen { width: 4, height: 3 }
 
 // Gives any runs a correct frame, so that the checksum isn't what refuses them.
-fn framed(runs: [u8]) -> List<u8> {
+fn with_frame(runs: [u8]) -> List<u8> {
   concat([u64(runs.size).le_bytes(), crc.crc32(0, runs).le_bytes(), runs])
 }
 
+fn encoded(grid: grids.Grid) -> List<u8> { framed(grids.stencil_of(grid).bytes) }
+
 test "a layer, worked by hand" {
-  layer = grids.mask_of([[0, 9, 255, 255], [0, 0, 0, 0], [0, 7, 0, 0]])
-  expect encode_layer(layer, small) == framed([0, 1, 9, 1, 255, 2, 0, 5, 7, 1, 0, 2])
-  expect encode_layer(grids.mask_of([List.filled(300, u8(0))]), Screen { width: 300, height: 1 })
-    == framed([0, 0xac, 0x02])
+  expect encoded([[0, 9, 255, 255], [0, 0, 0, 0], [0, 7, 0, 0]])
+    == with_frame([0, 1, 9, 1, 255, 2, 0, 5, 7, 1, 0, 2])
+  expect encoded([List.filled(300, u8(0))]) == with_frame([0, 0xac, 0x02])
 }
 
 table Shade | gray: u8 {
@@ -21,8 +22,8 @@ table Shade | gray: u8 {
 }
 
 test "decoding undoes encoding" (shades: [[Shade; 4]; 3]) {
-  layer = grids.mask_of(shades.map(row => row.map(shade => shade.gray)))
-  expect decode_layer(encode_layer(layer, small), small) == layer
+  grid = shades.map(row => row.map(shade => shade.gray))
+  expect decode_layer(encoded(grid), small) == grids.mask_of(grid)
 }
 
 test "a header reads back, unless any bit is damaged" (header: Header, bit: u8) {
@@ -33,24 +34,25 @@ test "a header reads back, unless any bit is damaged" (header: Header, bit: u8) 
 }
 
 test "a lit run may go on into later rows" {
-  expect decode_layer(framed([0, 3, 5, 6, 0, 3]), small)
+  expect decode_layer(with_frame([0, 3, 5, 6, 0, 3]), small)
     == grids.mask_of([[0, 0, 0, 5], [5, 5, 5, 5], [5, 0, 0, 0]])
 }
 
 test "runs that don't cover the screen exactly are refused" {
-  expect decode_layer(framed([5, 11]), small) is none
-  expect decode_layer(framed([5, 13]), small) is none
-  expect decode_layer(framed([5, 12, 5]), small) is none
-  expect decode_layer(framed([5, 0, 5, 12]), small) is none
-  expect decode_layer(framed([5, 255, 255, 255, 255, 255, 255, 255, 255, 255, 1]), small) is none
+  expect decode_layer(with_frame([5, 11]), small) is none
+  expect decode_layer(with_frame([5, 13]), small) is none
+  expect decode_layer(with_frame([5, 12, 5]), small) is none
+  expect decode_layer(with_frame([5, 0, 5, 12]), small) is none
+  expect decode_layer(with_frame([5, 255, 255, 255, 255, 255, 255, 255, 255, 255, 1]), small)
+    is none
 }
 
 test "any runs are either refused or fill the screen" (runs: List<u8>) {
-  expect (decode_layer(framed(runs), small)?.height() else 3) == 3
+  expect (decode_layer(with_frame(runs), small)?.height() else 3) == 3
 }
 
 test "a layer that's cut short or has a damaged byte is refused" {
-  bytes = framed([0, 3, 5, 6, 0, 3])
+  bytes = with_frame([0, 3, 5, 6, 0, 3])
   for at in 0..bytes.size {
     var damaged = copy bytes
     damaged[at] ^= 1

@@ -4,8 +4,9 @@
 // 1/65536 of a pixel. Adding up each edge's exact area would be cheaper, but two solids that cover
 // the same half of a pixel would then light all of it. A scan line knows how many solids it's
 // inside.
-import ./mask { Mask }
-import ./rows { Rows }
+import ./mask
+import ./printer { Screen }
+import ./stencil { Pen, Stencil }
 
 const lines_per_row = 16
 const position_bits = 32  // The fraction of an edge's x.
@@ -23,16 +24,18 @@ data Edge { x: Int, step: Int, top: i32, bottom: i32, winding: i32, solid: u32 }
 // Each solid's segments have to form closed loops, in any order. A spot is inside if any one
 // solid's loops wind around it. They're counted apart, so that a fold in one solid can't cancel
 // another.
-pub fn fill(segments: [Segment], width: u16, height: u16) -> Mask {
+pub fn fill(segments: [Segment], screen: Screen, edit pen: Pen) -> Stencil {
+  Screen { width, height } = screen
   var edges = segments.filter_map(segment => edge_of(segment, width, height))
   edges.sort_by_int(edge => arrival_order(edge))
 
   // Loops are closed, so these are back at zero after each line.
   var windings = List.filled(Int(edges.max_by(edge => edge.solid)?.solid else 0) + 1, 0)
-  var filled: Mask = Rows.new(), cover = Cover(width), active = List<Edge>(), next = 0
+  var y = 0, cover = Cover(width), active = List<Edge>(), next = 0
   while next < edges.size or not active.is_empty() {
-    if active.is_empty() { filled.end_rows_to(edges[next].top / lines_per_row) }
-    first_line = filled.height() * lines_per_row
+    if active.is_empty() { y = edges[next].top / lines_per_row }
+    pen.go_to_row(y)
+    first_line = y * lines_per_row
     for line in first_line..first_line + lines_per_row {
       start = next
       while next < edges.size and edges[next].top == line { next += 1 }
@@ -40,11 +43,11 @@ pub fn fill(segments: [Segment], width: u16, height: u16) -> Mask {
       scan(edit active, line, edit windings, edit cover)
     }
 
-    cover.move_row_to(edit filled)
+    cover.move_row_to(edit pen)
+    y += 1
   }
 
-  filled.end_rows_to(height)
-  filled
+  pen.finish()
 }
 
 // By first line and then by x. Edges that tie are at the same spot as far as coverage can tell.
@@ -156,7 +159,7 @@ inline fn Cover.add(edit self, x: Int, change: Int) {
   @touched[pixel >> 6] |= u64(1) << (pixel & 63)
 }
 
-fn Cover.move_row_to(edit self, edit filled: Mask) {
+fn Cover.move_row_to(edit self, edit pen: Pen) {
   var level = 0, from = 0
   for word in 0..@touched.size {
     var bits = replace(edit @touched[word], 0)
@@ -164,14 +167,19 @@ fn Cover.move_row_to(edit self, edit filled: Mask) {
       pixel = word * 64 + bits.trailing_zeros()
       bits &= bits - 1
       cell = replace(edit @cells[pixel], Cell {})
-      mask.add_run(edit filled, from, pixel, gray_of(level))
-      mask.add_run(edit filled, pixel, pixel + 1, gray_of(level + cell.own))
+      if from < pixel { paint(edit pen, from, level) }
+      paint(edit pen, pixel, level + cell.own)
       level += cell.onward
       from = pixel + 1
     }
   }
 
-  filled.end_row()
+  paint(edit pen, from, level)
+}
+
+inline fn paint(edit pen: Pen, x: Int, cover: Int) {
+  gray = gray_of(cover)
+  if gray != pen.gray { pen.change(x, gray) }
 }
 
 // Rounding to the nearest gray also hides the hairline cracks between solids that touch.

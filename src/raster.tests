@@ -10,8 +10,13 @@ fn rectangle(left: F64, top: F64, right: F64, bottom: F64) -> List<Segment> {
   outline([(left, top), (right, top), (right, bottom), (left, bottom)])
 }
 
+fn filled(segments: [Segment], screen: Screen) -> Stencil {
+  var pen = Pen(screen, true)
+  fill(segments, screen, edit pen)
+}
+
 fn drawn(segments: [Segment], width: u16, height: u16) -> Grid {
-  grids.pixels(fill(segments, width, height), width)
+  grids.drawn(filled(segments, Screen { width, height }), Screen { width, height })
 }
 
 test "an edge pixel is as bright as the share that's covered" {
@@ -45,8 +50,8 @@ test "a loop that goes the other way is a hole" {
 }
 
 test "the largest screen can be lit to its borders" {
-  filled = fill(rectangle(-1e-4, -1e-4, 65535.0001, 65535.0001), 65535, 65535)
-  expect mask.exposure(filled) == 65535 * 65535 * 255
+  all = rectangle(-1e-4, -1e-4, 65535.0001, 65535.0001)
+  expect filled(all, Screen { width: 65535, height: 65535 }).exposure == 65535 * 65535 * 255
 }
 
 // Counts the loops around one spot, from scratch.
@@ -71,10 +76,7 @@ test "tangled loops match a count of sample spots" (seed: u32) {
     segments += loop_of_one.map(segment => Segment { ..segment, solid })
   }
 
-  filled = fill(segments, 4, 3)
-  grid = grids.pixels(filled, 4)
-  expect mask.exposure(filled) == grids.total(grid)
-  for y, row in grid {
+  for y, row in drawn(segments, 4, 3) {
     for x, gray in row {
       var hits = 0
       for i in 0..16 * 64 {

@@ -45,3 +45,21 @@ pub inline fn Region.first_past(self, at: Int, guess: Int) -> Int {
 pub inline fn Region.starts_before(self, i: Int, at: Int) -> Bool {
   i < @size() and @span(i).start < at
 }
+
+// Each hole has to lie within a span, with some of that on both sides.
+pub fn Region.without(self, holes: Region) -> Region {
+  var borders = List.filled(@borders.size + holes.borders.size, u32(0)), copied = 0
+  for i in 0..holes.size() {
+    hole = holes.span(i)
+    while @borders[copied] < hole.start {
+      borders[copied + 2 * i] = @borders[copied]
+      copied += 1
+    }
+
+    borders[copied + 2 * i] = hole.start
+    borders[copied + 2 * i + 1] = hole.end
+  }
+
+  borders[copied + holes.borders.size..].copy_from(@borders[copied..])
+  Region { borders }
+}

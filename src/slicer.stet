@@ -3,11 +3,12 @@ import parallel
 import ./ball { Ball }
 import ./hollow { Hollower }
 import ./islands { Island }
-import ./mask { Mask }
 import ./mask_file
 import ./mesh { Mesh }
 import ./picture
-import ./printer { Length, Printer, Screen }
+import ./printer { Length, Printer }
+import ./region { Region }
+import ./stencil { Stencil }
 import ./sweep { Sweep }
 
 pub data Layer {
@@ -23,14 +24,18 @@ pub type Slicer {
   sweep: Sweep,
   hollower: Hollower?,
   finished: Int = 0,
-  last_finished: Mask? = none,
+  last_finished: Region? = none,
 }
 
 // With no wall thickness, the model stays solid.
 pub fn Slicer.new(meshes: [Mesh], machine: Printer, wall: Length?) -> Slicer {
   sweep = Sweep(meshes, machine)
   ball = if wall is some(thickness) { Ball.of(thickness, machine, sweep.layer_count) } else { none }
-  Slicer { machine, hollower: ball.map(each => Hollower(each, sweep.layer_count)), sweep }
+  Slicer {
+    machine,
+    hollower: ball.map(each => Hollower(each, machine.screen.height, sweep.layer_count)),
+    sweep,
+  }
 }
 
 pub fn Slicer.layer_count(self) -> u32 { @sweep.layer_count }
@@ -39,38 +44,37 @@ pub fn Slicer.is_done(self) -> Bool { @sweep.is_done() }
 
 // Cuts up to `count` more layers, and returns those that are now finished. They're numbered from 1.
 pub fn Slicer.advance(edit self, count: Size) -> List<Layer> {
-  var masks = @sweep.advance(count)
+  var masks = @sweep.advance(count, @hollower is not none)
   if edit @hollower is some(hollower) { masks = hollower.add(masks) }
 
   layers = parallel.filled_by(masks.size, i => {
     number = @finished + i + 1
     if i > 0 {
-      finish(number, masks[i], masks[i - 1], @machine.screen)
+      finish(number, masks[i], masks[i - 1].lit)
     } else if @last_finished is some(beneath) {
-      finish(number, masks[i], beneath, @machine.screen)
+      finish(number, masks[i], beneath)
     } else {
-      without_islands(number, masks[i], @machine.screen)  // The plate holds the first layer.
+      without_islands(number, masks[i])  // The plate holds the first layer.
     }
   })
 
   @finished += layers.size
-  if masks.pop() is some(last) { @last_finished = last }
+  if masks.pop() is some(last) { @last_finished = last.lit }
   layers
 }
 
 // The volume and the islands both come from the very mask that's written, after any hollowing. A
 // cavity's roof can have islands too.
-fn finish(number: Int, layer: Mask, beneath: Mask, screen: Screen) -> Layer {
-  var finished = without_islands(number, layer, screen)
-  (lit, lit_beneath) = (mask.lit_part(layer), mask.lit_part(beneath))
-  finished.islands = islands.find(lit, lit_beneath)
+fn finish(number: Int, layer: Stencil, beneath: Region) -> Layer {
+  var finished = without_islands(number, layer)
+  finished.islands = islands.find(layer.lit, beneath)
   if not finished.islands.is_empty() {
-    finished.picture = picture.of_islands(lit, lit_beneath, finished.islands)
+    finished.picture = picture.of_islands(layer.lit, beneath, finished.islands)
   }
 
   finished
 }
 
-fn without_islands(number: Int, layer: Mask, screen: Screen) -> Layer {
-  Layer { number, encoded: mask_file.encode_layer(layer, screen), exposure: mask.exposure(layer) }
+fn without_islands(number: Int, layer: Stencil) -> Layer {
+  Layer { number, encoded: mask_file.framed(layer.bytes), exposure: layer.exposure }
 }

@@ -1,10 +1,10 @@
 // Places meshes on the screen, and cuts them into layers from the bottom up. It keeps a list of the
 // triangles at the current height, so a layer never looks at the rest.
 import parallel
-import ./mask { Mask }
 import ./mesh { Mesh }
 import ./printer { Printer, millimeters }
 import ./raster { Segment, Spot }
+import ./stencil { Pen, Stencil }
 
 pub type Misfit = no_layers | too_tall | too_wide(model: (F64, F64), screen: (F64, F64))
 
@@ -124,7 +124,7 @@ fn first_cut_from(vertex: Vertex) -> u32 {
 pub fn Sweep.is_done(self) -> Bool { @next_layer == @layer_count }
 
 // Returns the next layers, of which there are fewer than `count` only at the top of the model.
-pub fn Sweep.advance(edit self, count: Size) -> List<Mask> {
+pub fn Sweep.advance(edit self, count: Size, notes_solid: Bool) -> List<Stencil> {
   first = @next_layer
   @next_layer = min(first + count, @layer_count)
   @active.retain(each => each.face.end > first)
@@ -141,7 +141,8 @@ pub fn Sweep.advance(edit self, count: Size) -> List<Mask> {
   }
 
   parallel.filled_by(@next_layer - first, i => {
-    raster.fill(outline(@active, first + i), @screen.width, @screen.height)
+    var pen = Pen(@screen, notes_solid)
+    raster.fill(outline(@active, first + i), @screen, edit pen)
   })
 }
 

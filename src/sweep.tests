@@ -11,7 +11,7 @@ fn unit_printer(width: Side, height: Side) -> Printer {
 fn layers(models: [List<Facet>], machine: Printer, batch: Size = 3) -> List<Grid> {
   var sweep = Sweep(models.map(facets => Mesh(facets)), machine), all = List<Grid>()
   while not sweep.is_done() {
-    for layer in sweep.advance(batch) { all.push(grids.pixels(layer, machine.screen.width)) }
+    for layer in sweep.advance(batch, true) { all.push(grids.drawn(layer, machine.screen)) }
   }
 
   all

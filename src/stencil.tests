@@ -1,0 +1,56 @@
+import random
+import ./grids { Grid }
+import ./plain/print
+
+// Rows of black, white and gray runs, with lengths that take one and two bytes.
+fn any_grid(edit rng: random.Rng, width: Int) -> Grid {
+  List.filled_by(rng.between(1, 6), _ => {
+    var row = List<u8>()
+    while row.size < width {
+      gray = rng.choice([0, 0, 255, 255, 1, 254]) else panic("there are some")
+      row.grow_by(rng.between(1, if rng.chance(0.5) { 2 } else { width }), u8(gray))
+    }
+
+    copy row[..width]
+  })
+}
+
+test "a layer has the plain encoder's bytes, and its exposure" (seed: u32) {
+  var rng = random.new(seed)
+  grid = any_grid(edit rng, rng.between(1, 400))
+  screen = grids.screen_of(grid)
+  layer = grids.stencil_of(grid)
+  expect mask_file.framed(layer.bytes) == print.encode(grids.mask_of(grid), screen)
+  expect layer.exposure == grids.total(grid)
+  expect grids.drawn(layer, screen) == grid
+}
+
+test "a run's length may take up to five bytes" {
+  screen = Screen { width: 65535, height: 65535 }
+  var pen = Pen(screen, false)
+  y = each(0, 1, 40, 5000, 65534)
+  pen.go_to_row(y)
+  pen.change(each(127, 128, 16383, 16384), 9)
+  pen.change(65535, 0)
+  bytes = mask_file.framed(pen.finish().bytes)
+  layer = mask_file.decode_layer(bytes, screen) else panic("it's whole")
+  expect layer.row(y).size == 1 and print.encode(layer, screen) == bytes
+}
+
+test "taking out a cavity is the same as never drawing it" (seed: u32) {
+  var rng = random.new(seed)
+  grid = any_grid(edit rng, rng.between(1, 400))
+  flips = rng.float() / 4.0
+  var is_open = true
+  cavity = grid.map(row => List.filled_by(row.size, x => {
+    if rng.chance(flips) { is_open = not is_open }
+    u8(Int(is_open and row.slice(x - 1, x + 2) == [255, 255, 255]))
+  }))
+
+  shell = grids.stencil_of(List.filled_by(grid.size, y => List.filled_by(grid[y].size, x => {
+    grid[y][x] * (1 - cavity[y][x])
+  })))
+
+  expect grids.stencil_of(grid).without(grids.lit_part(cavity))
+    == Stencil { bytes: shell.bytes, exposure: shell.exposure, lit: shell.lit }
+}
