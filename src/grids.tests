@@ -1,6 +1,7 @@
 // Masks as plain grids of pixels, for the tests' slow models.
 import ./mask { Mask }
 import ./mask_file
+import ./plain/print
 import ./printer { Screen }
 import ./region { Region }
 import ./rows { Rows }
@@ -49,31 +50,36 @@ pub fn stencil_of(grid: Grid) -> Stencil {
   pen.finish()
 }
 
-// This also checks what the stencil has noted about its pixels.
-pub fn drawn(layer: Stencil, screen: Screen) -> Grid {
-  runs = mask_file.decode_layer(mask_file.framed(layer.bytes), screen) else panic("it's damaged")
-  grid = pixels(runs, screen.width)
-  expect layer.exposure == total(grid) and layer.lit == lit_part(grid)
-  expect layer.solid.size() == 0 or layer.solid == solid_part(grid)
-  grid
+// Checks a stencil's bytes, and what it has noted about its pixels.
+pub fn check_stencil(layer: Stencil, expected: Mask, screen: Screen) {
+  expect mask_file.framed(layer.bytes) == print.encode(expected, screen)
+  expect layer.exposure == print.exposure(expected)
+  expect layer.lit == region_where(expected, gray => gray > 0)
+  expect layer.solid.size() == 0 or layer.solid == region_where(expected, gray => gray == 255)
 }
 
-fn region_where(grid: Grid, is_in: fn(u8) -> Bool) -> Region {
+pub fn drawn(layer: Stencil, screen: Screen) -> Grid {
+  runs = mask_file.decode_layer(mask_file.framed(layer.bytes), screen) else panic("it's damaged")
+  check_stencil(layer, runs, screen)
+  pixels(runs, screen.width)
+}
+
+fn region_where(layer: Mask, is_in: fn(u8) -> Bool) -> Region {
   var borders = List<u32>()
-  for y, row in grid {
-    for x in 0..=row.size {
-      if (x > 0 and is_in(row[x - 1])) != (x < row.size and is_in(row[x])) {
-        borders.push(region.place(x, y))
-      }
+  for y in 0..layer.height() {
+    for run in layer.row(y).filter(run => is_in(run.gray)) {
+      start = region.place(run.start, y)
+      if borders.last() == start { borders.pop() } else { borders.push(start) }
+      borders.push(region.place(run.end, y))
     }
   }
 
   Region { borders }
 }
 
-pub fn lit_part(grid: Grid) -> Region { region_where(grid, gray => gray > 0) }
+pub fn lit_part(grid: Grid) -> Region { region_where(mask_of(grid), gray => gray > 0) }
 
-pub fn solid_part(grid: Grid) -> Region { region_where(grid, gray => gray == 255) }
+pub fn solid_part(grid: Grid) -> Region { region_where(mask_of(grid), gray => gray == 255) }
 
 pub fn total(grid: Grid) -> Int { grid.sum(row => row.sum(gray => Int(gray))) }
 

@@ -1,5 +1,8 @@
+import math { tau }
 import random
+import ./chains { lane_count }
 import ./grids { Grid }
+import ./plain/raster as plain { Segment, Spot }
 
 fn outline(corners: [(F64, F64)]) -> List<Segment> {
   spots = corners.map(((x, y)) => Spot { x, y })
@@ -11,8 +14,23 @@ fn rectangle(left: F64, top: F64, right: F64, bottom: F64) -> List<Segment> {
 }
 
 fn filled(segments: [Segment], screen: Screen) -> Stencil {
-  var pen = Pen(screen, true)
-  fill(segments, screen, edit pen)
+  var raster = Raster(screen, true)
+  add_all(edit raster, segments)
+  raster.fill()
+}
+
+fn add_all(edit raster: Raster, segments: [Segment]) {
+  lanes = segments.chunks(lane_count).map(part => {
+    var eight = Segments {}
+    for k, Segment { from, to, solid } in part {
+      (eight.from_x[k], eight.from_y[k]) = (from.x, from.y)
+      (eight.to_x[k], eight.to_y[k], eight.solid[k]) = (to.x, to.y, solid)
+    }
+
+    eight
+  })
+
+  for batch in lanes.chunks(chains.batch_size) { raster.add(batch) }
 }
 
 fn drawn(segments: [Segment], width: u16, height: u16) -> Grid {
@@ -87,5 +105,38 @@ test "tangled loops match a count of sample spots" (seed: u32) {
 
       expect (Int(gray) - (hits * 255 + 512) / 1024).abs() <= 3
     }
+  }
+}
+
+// A wobbly loop near the screen's right border, which it may cross. Rounding its corners makes
+// level edges, and edges that meet on the borders of pixels.
+fn any_loop(edit rng: random.Rng, screen: Screen) -> List<Segment> {
+  (x, y) = (F64(screen.width) - rng.float() * 150.0, rng.float() * F64(screen.height))
+  (across, down) = (rng.float().powi(2) * 60.0, rng.float() * 6.0)
+  (count, start, wobble) = (rng.between(3, 40), rng.float() * tau, rng.float().powi(4) * 1.5)
+  turn = if rng.chance(0.8) { tau } else { -tau }
+  grain = if rng.chance(0.3) { 2.0 } else { 1e9 }
+  solid = u32(rng.below(3))
+  corners = List.filled_by(count, i => {
+    (angle, length) = (start + turn * F64(i) / F64(count), 1.0 - wobble * rng.float())
+    (
+      ((x + across * length * angle.cos()) * grain).round() / grain,
+      ((y + down * length * angle.sin()) * grain).round() / grain,
+    )
+  })
+
+  outline(corners).map(segment => Segment { ..segment, solid })
+}
+
+test "layer after layer, it gives the plain version's pixels" (seed: u32) {
+  var rng = random.new(seed)
+  screen = Screen { width: if rng.chance(0.2) { 65535 } else { 150 }, height: 12 }
+  var raster = Raster(screen, true)
+  for _ in 0..4 {
+    var segments = List.filled_by(rng.between(0, 9), _ => any_loop(edit rng, screen)).flatten()
+    if rng.chance(0.3) { segments.rotate_left(segments.size / 2) }
+    if rng.chance(0.2) { rng.shuffle(edit segments) }
+    add_all(edit raster, segments)
+    grids.check_stencil(raster.fill(), plain.fill(segments, screen.width, screen.height), screen)
   }
 }

@@ -1,10 +1,11 @@
 // Places meshes on the screen, and cuts them into layers from the bottom up. It keeps a list of the
 // triangles at the current height, so a layer never looks at the rest.
 import parallel
+import ./chains { Segments, lane_count }
 import ./mesh { Mesh }
 import ./printer { Printer, millimeters }
-import ./raster { Segment, Spot }
-import ./stencil { Pen, Stencil }
+import ./raster { Raster }
+import ./stencil { Stencil }
 
 pub type Misfit = no_layers | too_tall | too_wide(model: (F64, F64), screen: (F64, F64))
 
@@ -140,25 +141,38 @@ pub fn Sweep.advance(edit self, count: Size, notes_solid: Bool) -> List<Stencil>
     @next_face += 1
   }
 
-  parallel.filled_by(@next_layer - first, i => {
-    var pen = Pen(@screen, notes_solid)
-    raster.fill(outline(@active, first + i), @screen, edit pen)
-  })
+  parallel
+    .filled_by((@next_layer - first).ceil_div(8), group => {
+      var raster = Raster(@screen, notes_solid)
+      start = first + group * 8
+      List.filled_by(min(8, @next_layer - start), i => {
+        for batch in outline(@active, start + i).chunks(chains.batch_size) { raster.add(batch) }
+        raster.fill()
+      })
+    })
+    .flatten()
 }
 
-fn outline(active: [ActiveFace], layer: Int) -> List<Segment> {
+fn outline(active: [ActiveFace], layer: Int) -> List<Segments> {
   z = F64(layer)
-  var segments = List<Segment>()
+  var all = List<Segments>(), count = 0
   for ActiveFace { face, low, middle, high } in active {
     if not face.first <= layer < face.end { continue }
     long = cut(low, high, z)
     short = if z < middle.z { cut(low, middle, z) } else { cut(middle, high, z) }
     (from, to) = if face.is_reversed { (short, long) } else { (long, short) }
-    segments.push(Segment { from, to, solid: face.solid })
+    all.grow_to(count / lane_count + 1, Segments {})
+    edit segments = all[count / lane_count]
+    k = count % lane_count
+    (segments.from_x[k], segments.from_y[k]) = (from.x, from.y)
+    (segments.to_x[k], segments.to_y[k], segments.solid[k]) = (to.x, to.y, face.solid)
+    count += 1
   }
 
-  segments
+  all
 }
+
+data Spot { x: F64, y: F64 }
 
 // Both faces at an edge pass its ends in the same order, so they get exactly the same spot.
 inline fn cut(below: Vertex, above: Vertex, z: F64) -> Spot {
