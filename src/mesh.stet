@@ -1,17 +1,12 @@
 // Joins loose triangles into a mesh, and checks that it's closed.
+import graph { UnionFind }
+import ./patch { Builder, FaceId, Patch, face_bits, max_faces }
 import ./shells
 import ./stl { Facet, Point }
 
-// Indexes into a mesh's points, counterclockwise as seen from outside.
-pub type Triangle = [u32; 3]
-
 // For each triangle that goes along an edge one way, another goes along it the other way. So every
 // cross-section is made of whole loops.
-pub type Mesh {
-  pub readonly points: List<Point>,
-  pub readonly triangles: List<Triangle>,
-  pub readonly solids: List<u32>,  // The solid that each point is in, numbered from 0.
-}
+pub type Mesh { pub readonly patches: List<Patch>, pub readonly solid_count: Size }
 
 // An edge at the rim of a hole, or between two triangles that face opposite ways.
 pub data OpenEdge { from: Point, to: Point }
@@ -23,47 +18,135 @@ pub OpenEdge is Shown {
   }
 }
 
-// Corners are joined only if they're exactly equal.
 pub fn Mesh.new(facets: [Facet]) -> Mesh {
-  var points = List<Point>(), triangles = List<Triangle>(), indexes = Map<(u32, u32, u32), u32>()
-  for facet in facets {
-    // A triangle with a repeated corner has no area, and its edges cancel each other.
-    if facet[0] == facet[1] or facet[1] == facet[2] or facet[2] == facet[0] { continue }
-
-    var triangle: Triangle = [0; 3]
-    for i, corner in facet {
-      triangle[i] = indexes.get_or_insert(key_of(corner), u32(points.size))
-      if triangle[i] == points.size { points.push(corner) }
-    }
-
-    triangles.push(triangle)
-  }
-
-  if open_edge(triangles) is some((from, to)) {
-    fail OpenEdge { from: points[from], to: points[to] }
-  }
-
-  solids = shells.sort_into_solids(points, edit triangles)
-  Mesh { points, triangles, solids }
+  var builder = Builder()
+  Mesh.of_patches(facets.chunks(max_faces).map(part => {
+    builder.start(part.size)
+    builder.add(part)
+    builder.finish()
+  }))
 }
 
-// Adding zero turns -0 into 0.
-fn key_of(point: Point) -> (u32, u32, u32) {
-  ((point.x + 0.0).bits(), (point.y + 0.0).bits(), (point.z + 0.0).bits())
-}
-
-// Returns the ends of an edge that's used more often in one direction than in the other.
-fn open_edge(triangles: [Triangle]) -> (Int, Int)? {
-  var rising = List<Int>(), falling = List<Int>()
-  for [a, b, c] in triangles {
-    for (from, to) in [(Int(a), Int(b)), (Int(b), Int(c)), (Int(c), Int(a))] {
-      if from < to { rising.push((from << 32) | to) } else { falling.push((to << 32) | from) }
-    }
+// Joins the patches of one file, which are in its order.
+pub fn Mesh.of_patches(take patches: List<Patch>) -> Mesh {
+  // For now, each shell of each patch is a solid by itself.
+  var shell_count = 0
+  for edit part in patches {
+    for edit solid in part.solids { (solid, shell_count) = (u32(shell_count), shell_count + 1) }
   }
 
-  rising.sort_by_int(edge => edge)
-  falling.sort_by_int(edge => edge)
-  matched = rising.common_prefix(falling).size
-  edge = try [rising.get(matched), falling.get(matched)].filter_map(edge => edge).min()
-  (edge >> 32, edge & 0xffff_ffff)
+  var points = PointTable(patches.sum(part => part.points.size)), joined = UnionFind.new()
+  var rising = List<Seam>(), falling = List<Seam>(), firsts = List<PointId>()
+  for index, part in patches {
+    points.add(patches, index, edit firsts)
+    for i, first in firsts {
+      if first >> point_bits != index {
+        _ = joined.union(part.solid_at(i), patches[first >> point_bits].solid_at(first & 0xffff))
+      }
+    }
+
+    list_seams(part, index, firsts, edit rising, edit falling)
+  }
+
+  pair_seams(edit patches, rising, falling)
+  solid_count = shells.sort_into_solids(edit patches, joined.labels(shell_count))
+  Mesh { patches, solid_count }
+}
+
+// A point's patch, and then its index there. Where equal points are in several patches, the first
+// of them stands for all.
+type PointId = Int
+const point_bits = 16
+
+inline fn point_at(patches: [Patch], id: PointId) -> Point {
+  patches[id >> point_bits].points[id & 0xffff]
+}
+
+// A hash table. A slot that isn't 0 has 24 bits of a point's hash, so that few others are looked
+// at, and then one more than its id.
+type PointTable { slots: List<u64>, hashes: List<u64> = [] }
+
+const id_bits = 40
+
+fn PointTable.new(count: Size) -> PointTable {
+  PointTable { slots: List.filled(count * 3 / 2 + 1, 0) }
+}
+
+inline fn PointTable.home(self, hash: u64) -> Int { Int(hash.mul_high(u64(@slots.size))) }
+
+// Adds a patch's points, and leaves the id that stands for each of them in `firsts`.
+fn PointTable.add(edit self, patches: [Patch], index: Int, edit firsts: List<PointId>) {
+  points = patches[index].points
+  @hashes.clear()
+  for point in points { @hashes.push(patch.hash(point)) }
+  firsts.clear()
+  for i, hash in @hashes {
+    if @hashes.get(i + 16) is some(later) { @slots.prefetch(@home(later)) }
+    tag = (hash >> 16) <<% id_bits
+    var at = @home(hash), id = (index << point_bits) | i
+    loop {
+      if @slots[at] == 0 {
+        @slots[at] = tag | u64(id + 1)
+        break
+      }
+
+      other = @slots[at] ^ tag
+      if other >> id_bits == 0 and point_at(patches, Int(other) - 1) == points[i] {
+        id = Int(other) - 1
+        break
+      }
+
+      at = if at + 1 < @slots.size { at + 1 } else { 0 }
+    }
+
+    firsts.push(id)
+  }
+}
+
+// One use of an edge by a face, which has it as its patch's seam number `index`.
+data Seam { low: PointId, high: PointId, face: FaceId, index: u16 }
+
+// A seam rises if it goes from its lower id to its higher.
+fn list_seams(
+  part: Patch,
+  patch_index: Int,
+  firsts: [PointId],
+  edit rising: List<Seam>,
+  edit falling: List<Seam>,
+) {
+  for index, local in part.seams {
+    face = part.faces[local]
+    i = face.neighbors.find(u16(max_faces + index)) else panic("a seam is one of its face's edges")
+    (from, to) = (firsts[face.corners[i]], firsts[face.corners[(i + 1) % 3]])
+    edit seams = if from < to { rising } else { falling }
+    seams.push(Seam {
+      low: min(from, to),
+      high: max(from, to),
+      face: u32(patch_index << face_bits) | local,
+      index: u16(index),
+    })
+  }
+}
+
+// Fails with the first edge that's used more often in one direction than in the other.
+fn pair_seams(edit patches: [Patch], take rising: List<Seam>, take falling: List<Seam>) {
+  sort(edit rising)
+  sort(edit falling)
+  for i in 0..max(rising.size, falling.size) {
+    (up, down) = (rising.get(i), falling.get(i))
+    if up is some(a) and down is some(b) and a.low == b.low and a.high == b.high {
+      patches[a.face >> face_bits].seams[a.index] = b.face
+      patches[b.face >> face_bits].seams[b.index] = a.face
+      continue
+    }
+
+    (from, to) = [up, down].filter_map(seam => seam.map(open => (open.low, open.high))).min()
+      else panic("one list is this long")
+    fail OpenEdge { from: point_at(patches, from), to: point_at(patches, to) }
+  }
+}
+
+fn sort(edit seams: [Seam]) {
+  seams.sort_by_int(seam => seam.high)
+  seams.sort_by_int(seam => seam.low)
 }

@@ -1,12 +1,13 @@
+import random
+import ./plain/mesh as plain
 import ./shapes
 
 fn cube() -> List<Facet> { shapes.box((0.0, 0.0, 0.0), (1.0, 1.0, 1.0)) }
 
 test "a cube's triangles share eight points" {
   mesh = Mesh(cube())
-  expect mesh.points.size == 8
-  expect mesh.triangles.map(([a, b, c]) => [mesh.points[a], mesh.points[b], mesh.points[c]])
-    == cube()
+  expect mesh.patches[0].points.size == 8
+  expect shapes.facets_of(mesh) == cube()
 }
 
 test "a missing, flipped or repeated triangle is refused at one of its edges" {
@@ -28,12 +29,71 @@ test "a missing, flipped or repeated triangle is refused at one of its edges" {
 
 test "solids may share a corner, an edge, a face or everything" {
   (x, y, z) = (each(0.0, 1.0), each(0.0, 1.0), each(0.0, 1.0))
-  expect Mesh(cube() + shapes.box((x, y, z), (x + 1.0, y + 1.0, z + 1.0))).triangles.size == 24
+  expect Mesh(cube() + shapes.box((x, y, z), (x + 1.0, y + 1.0, z + 1.0))).patches[0].faces.size
+    == 24
 }
 
 test "negative zero is zero, and a triangle with a repeated corner is dropped" {
   var facets = cube()
   facets[0][0].x = -0.0
   facets.push([facets[3][0], facets[3][0], shapes.point((9.0, 9.0, 9.0))])
-  expect Mesh(facets).triangles.size == 12 and Mesh(facets).points.size == 8
+  expect Mesh(facets).patches[0].faces.size == 12 and Mesh(facets).patches[0].points.size == 8
+}
+
+fn in_patches(facets: [Facet], size: Size) -> Mesh {
+  var builder = Builder()
+  Mesh.of_patches(facets.chunks(size).map(part => {
+    builder.start(part.size)
+    for piece in part.chunks(7) { builder.add(piece) }
+    builder.finish()
+  }))
+}
+
+test "patches of any size give the plain version's faces and solids" (seed: u32) {
+  var rng = random.new(seed)
+  facets = shapes.jumble(edit rng, 16.0).flatten()
+  (joined, expected) = (in_patches(facets, rng.between(1, 600)), plain.Mesh(facets))
+  expect shapes.facets_of(joined) == expected.triangles.map(([a, b, c]) => [
+    expected.points[a],
+    expected.points[b],
+    expected.points[c],
+  ])
+  expect joined.patches.flat_map(part => part.faces.map(face => part.solid_at(face.corners[0])))
+    == expected.triangles.map(triangle => expected.solids[triangle[0]])
+  expect joined.solid_count - 1 == Int(expected.solids.max() else panic("it isn't empty"))
+
+  for index, part in joined.patches {
+    for local, face in part.faces {
+      for i in 0..3 {
+        id = part.across(index, face, i)
+        other_part = joined.patches[id >> face_bits]
+        other = other_part.faces[id % max_faces]
+        (ours, theirs) = (part.corners(face), other_part.corners(other))
+        j = theirs.find(ours[(i + 1) % 3]) else panic("the faces share the edge")
+        expect theirs[(j + 1) % 3] == ours[i]
+        expect other_part.across(id >> face_bits, other, j) == (index << face_bits) + local
+      }
+    }
+  }
+}
+
+test "and they're refused at the plain version's edge" (seed: u32) {
+  var rng = random.new(seed)
+  var facets = shapes.jumble(edit rng, 16.0).flatten()
+  for _ in 0..rng.between(1, 3) {
+    at = rng.below(facets.size)
+    if rng.chance(0.5) { facets.remove(at) } else { facets.push(facets[at]) }
+  }
+
+  size = rng.between(1, 600)
+  _ = plain.Mesh(facets) catch expected {
+    _ = in_patches(facets, size) catch edge {
+      expect edge.from == expected.from and edge.to == expected.to
+      return
+    }
+
+    panic("an open mesh was accepted")
+  }
+
+  _ = in_patches(facets, size)
 }

@@ -1,6 +1,7 @@
 // Models for the tests.
 import math { pi }
 import random
+import ./mesh { Mesh }
 import ./stl { Facet, Point }
 
 pub type Corner = (F64, F64, F64)
@@ -71,6 +72,10 @@ pub fn tetrahedron(corners: [Corner; 4]) -> List<Facet> {
 }
 
 pub fn inside_out(facets: [Facet]) -> List<Facet> { facets.map(([a, b, c]) => [a, c, b]) }
+
+pub fn facets_of(joined: Mesh) -> List<Facet> {
+  joined.patches.flat_map(part => part.faces.map(face => part.corners(face)))
+}
 
 pub fn volume(facets: [Facet]) -> F64 {
   var total = 0.0

@@ -2,8 +2,7 @@
 //
 // A shell is a set of triangles that are joined by their corners. One that faces inward is a cavity
 // if it lies inside the shells that face outward, and is otherwise an inside-out solid.
-import graph { UnionFind }
-import ./mesh { Triangle }
+import ./patch { Face, Patch }
 import ./stl { Point }
 
 data Vector { x: F64, y: F64, z: F64 }
@@ -14,76 +13,91 @@ fn Vector.minus(self, other: Vector) -> Vector {
   Vector { x: @x - other.x, y: @y - other.y, z: @z - other.z }
 }
 
-fn corners_of(triangle: Triangle, points: [Point]) -> [Vector; 3] {
-  [Vector.of(points[triangle[0]]), Vector.of(points[triangle[1]]), Vector.of(points[triangle[2]])]
+inline fn corners_of(face: Face, part: Patch) -> [Vector; 3] {
+  [a, b, c] = part.corners(face)
+  [Vector.of(a), Vector.of(b), Vector.of(c)]
 }
 
-// Returns the solid that each point is in, numbered from 0. Each shell is a solid by itself, unless
-// there are cavities. One of those may span several shells, so then the whole mesh is one solid.
-pub fn sort_into_solids(points: [Point], edit triangles: [Triangle]) -> List<u32> {
-  shell_of = label_shells(points.size, triangles)
-  if face_outward(points, edit triangles, shell_of) { return List.filled(points.size, 0) }
+// `roots` takes each number in the patches' `solids` to the least one in the same shell. This
+// renumbers them from 0, and returns how many solids there are. Each shell is a solid by itself,
+// unless there are cavities. One of those may span several shells, so then the whole mesh is one
+// solid.
+pub fn sort_into_solids(edit patches: [Patch], roots: [Size]) -> Size {
+  // A shell's origin is its first point.
+  var numbers = List<u32>(), origins = List<Vector>()
+  for edit part in patches {
+    var first = 0
+    for shell, edit solid in part.solids {
+      while part.shells[first] != shell { first += 1 }
+      is_new = roots[solid] == solid
+      solid = if is_new { u32(origins.size) } else { numbers[roots[solid]] }
+      if is_new { origins.push(Vector.of(part.points[first])) }
+      numbers.push(solid)
+    }
+  }
 
-  var numbers = Map<Size, u32>()
-  shell_of.map(shell => numbers.get_or_insert(shell, u32(numbers.size)))
+  if not face_outward(edit patches, origins) { return origins.size }
+  for edit part in patches { part.solids.fill(0) }
+  1
 }
 
 // Returns whether there are cavities, which are left facing inward.
-fn face_outward(points: [Point], edit triangles: [Triangle], shell_of: [Size]) -> Bool {
-  var volumes = List.filled(points.size, 0.0)
-  for triangle in triangles {
-    // Measuring from one of the shell's own points keeps a distant shell's volume precise.
-    shell = shell_of[triangle[0]]
-    origin = Vector.of(points[shell])
-    [first, second, third] = corners_of(triangle, points)
+fn face_outward(edit patches: [Patch], origins: [Vector]) -> Bool {
+  var volumes = List.filled(origins.size, 0.0)
+  for part in patches { add_volumes(part, origins, edit volumes) }
+
+  // A whole file may be inside out, cavities and all.
+  if volumes.sum() < 0.0 {
+    turn(edit patches, _ => true)
+    for edit volume in volumes { volume = -volume }
+  }
+
+  if volumes.all(volume => volume >= 0.0) { return false }
+  var probes = List<Probe>()
+  for part in patches {
+    for i, point in part.points {
+      shell = part.solid_at(i)
+      if volumes[shell] < 0.0 { probes.push(Probe { at: Vector.of(point), shell }) }
+    }
+  }
+
+  probes.sort_by(probe => probe.at.z)
+  for part in patches {
+    for face in part.faces {
+      if volumes[part.solid_at(face.corners[0])] >= 0.0 {
+        count_crossings(corners_of(face, part), edit probes)
+      }
+    }
+  }
+
+  var is_inside_out = List.filled(origins.size, false)
+  for probe in probes {
+    if probe.winding == 0 { is_inside_out[probe.shell] = true }
+  }
+
+  turn(edit patches, shell => is_inside_out[shell])
+  probes.any(probe => not is_inside_out[probe.shell])
+}
+
+// Measuring from one of a shell's own points keeps a distant shell's volume precise.
+simd fn add_volumes(part: Patch, origins: [Vector], edit volumes: [F64]) {
+  for face in part.faces {
+    shell = part.solid_at(face.corners[0])
+    origin = origins[shell]
+    [first, second, third] = corners_of(face, part)
     (a, b, c) = (first.minus(origin), second.minus(origin), third.minus(origin))
     volumes[shell] += a.x * (b.y * c.z - b.z * c.y)
       + a.y * (b.z * c.x - b.x * c.z)
       + a.z * (b.x * c.y - b.y * c.x)
   }
-
-  // A whole file may be inside out, cavities and all.
-  if volumes.sum() < 0.0 {
-    for edit triangle in triangles { triangle.reverse() }
-    for edit volume in volumes { volume = -volume }
-  }
-
-  var probes = List<Probe>()
-  for i, point in points {
-    if volumes[shell_of[i]] < 0.0 {
-      probes.push(Probe { at: Vector.of(point), shell: shell_of[i] })
-    }
-  }
-
-  if probes.is_empty() { return false }
-  probes.sort_by(probe => probe.at.z)
-  for triangle in triangles {
-    if volumes[shell_of[triangle[0]]] >= 0.0 {
-      count_crossings(corners_of(triangle, points), edit probes)
-    }
-  }
-
-  var is_inside_out = List.filled(points.size, false)
-  for probe in probes {
-    if probe.winding == 0 { is_inside_out[probe.shell] = true }
-  }
-
-  for edit triangle in triangles {
-    if is_inside_out[shell_of[triangle[0]]] { triangle.reverse() }
-  }
-
-  probes.any(probe => not is_inside_out[probe.shell])
 }
 
-// Returns, for each point, the index of one point of its shell.
-fn label_shells(point_count: Size, triangles: [Triangle]) -> List<Size> {
-  var shells = UnionFind.new()
-  for [a, b, c] in triangles {
-    _ = shells.union(a, b)
-    _ = shells.union(a, c)
+fn turn(edit patches: [Patch], should_turn: fn(u32) -> Bool) {
+  for edit part in patches {
+    for edit face in part.faces {
+      if should_turn(part.solids[part.shells[face.corners[0]]]) { face.turn() }
+    }
   }
-
-  shells.labels(point_count)
 }
 
 // A corner of an inward shell. `winding` counts the outward shells around it, by a ray along x.

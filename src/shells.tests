@@ -5,11 +5,7 @@ import ./stl { Facet }
 fn cube(low: F64, high: F64) -> List<Facet> { shapes.box((low, low, low), (high, high, high)) }
 
 // Each shell counts by the way that it faces, and overlaps count twice.
-fn signed_volume(facets: [Facet]) -> F64 {
-  turned = Mesh(facets)
-  points = turned.points
-  shapes.volume(turned.triangles.map(([a, b, c]) => [points[a], points[b], points[c]]))
-}
+fn signed_volume(facets: [Facet]) -> F64 { shapes.volume(shapes.facets_of(Mesh(facets))) }
 
 test "an inside-out solid is turned, alone or overlapping a larger or a smaller one" {
   expect signed_volume(inside_out(cube(0.0, 2.0))) == 8.0

@@ -3,6 +3,7 @@
 import parallel
 import ./chains { Segments, lane_count }
 import ./mesh { Mesh }
+import ./patch
 import ./printer { Printer, millimeters }
 import ./raster { Raster }
 import ./stencil { Stencil }
@@ -57,23 +58,26 @@ pub fn Sweep.new(meshes: [Mesh], machine: Printer) -> Sweep {
   if top == 0 { fail Misfit.no_layers }
 
   var vertices = List<Vertex>(), faces = List<Face>(), first_solid = u32(0)
-  for part in meshes {
-    offset = u32(vertices.size)
-    for point in part.points {
-      // The screen is seen from above, so the model's largest y is in its first row.
-      vertices.push(Vertex {
-        x: width / 2.0 + (F64(point.x) - (low.x + high.x) / 2.0) / pixel_x,
-        y: height / 2.0 - (F64(point.y) - (low.y + high.y) / 2.0) / pixel_y,
-        z: (F64(point.z) - low.z) / layer - 0.5,
-      })
+  for model in meshes {
+    for part in model.patches {
+      offset = u32(vertices.size)
+      for point in part.points {
+        // The screen is seen from above, so the model's largest y is in its first row.
+        vertices.push(Vertex {
+          x: width / 2.0 + (F64(point.x) - (low.x + high.x) / 2.0) / pixel_x,
+          y: height / 2.0 - (F64(point.y) - (low.y + high.y) / 2.0) / pixel_y,
+          z: (F64(point.z) - low.z) / layer - 0.5,
+        })
+      }
+
+      for patch.Face { corners: [a, b, c], .. } in part.faces {
+        face =
+          face_of([offset + a, offset + b, offset + c], first_solid + part.solid_at(a), vertices)
+        if face.first < face.end { faces.push(face) }
+      }
     }
 
-    for [a, b, c] in part.triangles {
-      face = face_of([a + offset, b + offset, c + offset], first_solid + part.solids[a], vertices)
-      if face.first < face.end { faces.push(face) }
-    }
-
-    if part.solids.max() is some(last) { first_solid += last + 1 }
+    first_solid += u32(model.solid_count)
   }
 
   faces.sort_by_int(face => face.first)
@@ -87,8 +91,8 @@ fn fits(pixels: F64, side: F64) -> Bool { pixels <= side + 0.001 }
 fn bounds(meshes: [Mesh]) -> (Vertex, Vertex)? {
   far = F64.infinity()
   var low = Vertex { x: far, y: far, z: far }, high = Vertex { x: -far, y: -far, z: -far }
-  for part in meshes {
-    for point in part.points {
+  for model in meshes {
+    for point in model.patches.flat_map(part => part.points) {
       (x, y, z) = (F64(point.x), F64(point.y), F64(point.z))
       low = Vertex { x: min(low.x, x), y: min(low.y, y), z: min(low.z, z) }
       high = Vertex { x: max(high.x, x), y: max(high.y, y), z: max(high.z, z) }
@@ -100,7 +104,7 @@ fn bounds(meshes: [Mesh]) -> (Vertex, Vertex)? {
 
 // A corner that's exactly at a cut counts as below it. So no cut ever lies in a face, and the two
 // faces at an edge agree on whether it's cut.
-fn face_of(triangle: mesh.Triangle, solid: u32, vertices: [Vertex]) -> Face {
+fn face_of(triangle: [u32; 3], solid: u32, vertices: [Vertex]) -> Face {
   var corners = triangle, is_reversed = false
   for i in [0, 1, 0] {
     if vertices[corners[i]].z > vertices[corners[i + 1]].z {

@@ -1,0 +1,192 @@
+// Joins a stretch of a file's triangles at their corners and edges. A patch is small enough for its
+// tables to stay in a core's cache, and for its indexes to take 16 bits.
+import ./stl { Facet, Point }
+
+pub const face_bits = 14
+pub const max_faces = 1 << face_bits
+
+// `corners` are indexes into the patch's points, counterclockwise as seen from outside.
+//
+// `neighbors[i]` is the face that goes the other way along the edge from corner i to the next. It's
+// an index into the patch's faces, or else `max_faces` plus one into its seams.
+pub data Face { corners: [u16; 3], neighbors: [u16; 3] }
+
+pub fn Face.turn(edit self) {
+  @corners.reverse()
+  @neighbors.swap(0, 1)
+}
+
+// A mesh's face: its patch's index times `max_faces`, plus its own.
+pub type FaceId = u32
+
+pub data Patch {
+  points: List<Point>,  // In the order that they first appear.
+  faces: List<Face>,
+  // For each edge that the patch couldn't pair up alone, the face that it belongs to. Once the mesh
+  // has paired them, it's the face across it.
+  seams: List<FaceId>,
+  // A shell is a set of faces that are joined by their corners. These are the shell that each point
+  // is in, numbered in the order of their first points, and the solid that each shell is in.
+  shells: List<u16>,
+  solids: List<u32>,
+}
+
+pub inline fn Patch.corners(self, face: Face) -> Facet {
+  [@points[face.corners[0]], @points[face.corners[1]], @points[face.corners[2]]]
+}
+
+// The face across an edge, once the mesh has paired the seams. `index` is this patch's.
+pub inline fn Patch.across(self, index: Int, face: Face, edge: Int) -> FaceId {
+  neighbor = face.neighbors[edge]
+  if neighbor < max_faces {
+    u32(index << face_bits) | neighbor
+  } else {
+    @seams[neighbor - max_faces]
+  }
+}
+
+pub inline fn Patch.solid_at(self, point: Int) -> u32 { @solids[@shells[point]] }
+
+// Adding zero turns -0 into 0. The high bits are the well-mixed ones.
+pub inline fn hash(point: Point) -> u64 {
+  (x, y, z) = ((point.x + 0.0).bits(), (point.y + 0.0).bits(), (point.z + 0.0).bits())
+  u64(x) *% 0x9e37_79b9_7f4a_7c15
+    +% u64(y) *% 0xc2b2_ae3d_27d4_eb4f
+    +% u64(z) *% 0x1656_67b1_9e37_79f9
+}
+
+// It keeps its memory from one patch to the next.
+pub type Builder {
+  points: List<Point> = [],
+  faces: List<Face> = [],
+  slots: List<u16> = [],  // A hash table of the points' indexes.
+  slot_bits: Int = 0,
+  fans: List<Fan> = [],
+  fan_sizes: List<u16> = [],
+}
+
+const no_point = u16.max_value()
+
+// The first edges that leave a point: where each goes, and the face that it belongs to.
+const fan_room = 8
+data Fan { ends: [u16; fan_room] = [no_point; fan_room], faces: [u16; fan_room] = [0; fan_room] }
+
+pub fn Builder.new() -> Builder { Builder {} }
+
+// Starts a patch that will be given this many facets.
+pub fn Builder.start(edit self, count: Size) {
+  require count <= max_faces
+
+  @points.clear()
+  @faces.clear()
+  @slot_bits = u64(max(count, 1) * 8 - 1).bit_width()
+  @slots.clear()
+  @slots.grow_to(1 << @slot_bits, no_point)
+}
+
+// Corners are joined only if they're exactly equal.
+pub fn Builder.add(edit self, facets: [Facet]) {
+  for [a, b, c] in facets {
+    // A triangle with a repeated corner has no area, and its edges cancel each other.
+    if a == b or b == c or c == a { continue }
+    @faces.push(Face { corners: [@index_of(a), @index_of(b), @index_of(c)], neighbors: [0; 3] })
+  }
+}
+
+inline fn Builder.index_of(edit self, point: Point) -> u16 {
+  var slot = Int(hash(point) >> (64 - @slot_bits))
+  while @slots[slot] != no_point {
+    if @points[@slots[slot]] == point { return @slots[slot] }
+    slot = (slot + 1) & (@slots.size - 1)
+  }
+
+  @slots[slot] = u16(@points.size)
+  @points.push(point)
+  @slots[slot]
+}
+
+pub fn Builder.finish(edit self) -> Patch {
+  seams = @pair_edges()
+  (shells, count) = label_shells(@points.size, @faces)
+  Patch { points: copy @points, faces: copy @faces, seams, shells, solids: List.filled(count, 0) }
+}
+
+// Pairs each edge that's used once in each direction, and returns the faces of the rest. An edge at
+// a point whose fan has overflowed may have uses that weren't noted, so it's among the rest.
+simd fn Builder.pair_edges(edit self) -> List<FaceId> {
+  @fans.clear()
+  @fans.grow_to(@points.size, Fan {})
+  @fan_sizes.clear()
+  @fan_sizes.grow_to(@points.size, 0)
+  for index, face in @faces {
+    for i in 0..3 {
+      (from, to) = (face.corners[i], face.corners[(i + 1) % 3])
+      at = @fan_sizes[from] % fan_room
+      (@fans[from].ends[at], @fans[from].faces[at]) = (to, u16(index))
+      @fan_sizes[from] += 1
+    }
+  }
+
+  for point, size in @fan_sizes {
+    if size > fan_room { @fans[point] = Fan {} }
+  }
+
+  var seams = List<FaceId>()
+  for index, edit face in @faces {
+    for i in 0..3 {
+      (from, to) = (face.corners[i], face.corners[(i + 1) % 3])
+      (forth, back) = (@fans[from].edges_to(to), @fans[to].edges_to(from))
+      if forth.count_ones() * back.count_ones() == 1 {
+        face.neighbors[i] = @fans[to].faces[back.trailing_zeros()]
+      } else {
+        face.neighbors[i] = u16(max_faces + seams.size)
+        seams.push(u32(index))
+      }
+    }
+  }
+
+  seams.shrink_to_fit()
+  seams
+}
+
+inline fn Fan.edges_to(self, point: u16) -> u32 {
+  var found = u32(0)
+  for k in 0..fan_room {
+    found |= if @ends[k] == point { u32(1) << k } else { 0 }
+  }
+
+  found
+}
+
+// Returns each point's shell, and the number of shells.
+fn label_shells(point_count: Size, faces: [Face]) -> (List<u16>, Size) {
+  // Each point leads to an earlier one in its shell, apart from the first.
+  var labels = List.filled_by(point_count, i => u16(i))
+  for Face { corners: [a, b, c], .. } in faces {
+    (first, second, third) = (root(edit labels, a), root(edit labels, b), root(edit labels, c))
+    least = min(first, min(second, third))
+    labels[first] = least
+    labels[second] = least
+    labels[third] = least
+  }
+
+  var count = 0
+  for i in 0..point_count {
+    is_first = labels[i] == i
+    labels[i] = if is_first { u16(count) } else { labels[labels[i]] }
+    count += Int(is_first)
+  }
+
+  (labels, count)
+}
+
+inline fn root(edit parents: [u16], point: u16) -> u16 {
+  var at = parents[point]
+  while parents[at] != at {
+    parents[at] = parents[parents[at]]
+    at = parents[at]
+  }
+
+  parents[point] = at
+  at
+}
