@@ -2,6 +2,7 @@
 import cli
 import io
 import system
+import ./load
 import ./mesh { Mesh }
 import ./output
 import ./picture
@@ -49,7 +50,11 @@ fn read_model(file: cli.File) -> Mesh {
 
 fn slice(models: [cli.File], options: SliceOptions) {
   machine = Printer { screen: options.screen, pixel: options.pixel, layer: options.layer }
-  meshes = models.map(file => read_model(file))
+  var meshes = List<Mesh>()
+  for i, loaded in take load.binary_meshes(models.map(file => file.path())) {
+    meshes.push(loaded else read_model(models[i]))
+  }
+
   slicer = Slicer(meshes, machine, options.wall) catch e { fail Failure.refused("{e}") }
   io.write_stdout(output.write_print(options.out.path(), slicer)) catch e {
     fail Failure.write_failed(e.unquoted())

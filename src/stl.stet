@@ -24,21 +24,26 @@ pub Error is Shown {
   }
 }
 
-const header_size = 84
-const facet_size = 50
+pub const header_size = 84
+pub const facet_size = 50
 
 pub fn read(file: [u8]) -> List<Facet> fails Error {
   // A binary file may begin with "solid" too, so its length is asked first.
-  if file.le32(header_size - 4) is some(count)
-      and file.size == header_size + facet_size * Int(count) {
-    return read_binary(file[header_size..])
-  }
-
+  if binary_count(file, file.size) is not none { return read_binary(file[header_size..]) }
   if not file.trim_start().starts_with_no_case_ascii("solid") or file.has(0) { fail :not_stl }
   read_text(file)
 }
 
-fn read_binary(records: [u8]) -> List<Facet> fails Error {
+// Returns the number of facets, if a file of this size that starts with these bytes is a binary
+// one.
+pub fn binary_count(start: [u8], size: Int) -> Size? {
+  claim if result is not none { start.size >= header_size }
+
+  count = try start.le32(header_size - 4)
+  if size == header_size + facet_size * Int(count) { count } else { none }
+}
+
+pub fn read_binary(records: [u8]) -> List<Facet> fails Error {
   List.filled_by(records.size / facet_size, index => {
     facet_in(records, index * facet_size) else fail Error.bad_facet(index + 1)
   })
