@@ -9,7 +9,7 @@ const masks_name = "masks.rle"
 const report_name = "report.txt"
 
 // Enough layers to keep every core busy, and few enough to hold in memory.
-const batch_size = 32
+const batch_size = 128
 
 // Returns the report. It's removed first and saved last, so a folder that has one holds a whole
 // print, and nothing from an earlier one.

@@ -29,6 +29,38 @@ pub data Patch {
   // is in, numbered in the order of their first points, and the solid that each shell is in.
   shells: List<u16>,
   solids: List<u32>,
+  box: Cuboid,
+  heights: List<Heights>,  // One for each `group_size` faces.
+}
+
+// It starts out empty.
+pub data Cuboid {
+  low: Point = Point { x: F32.infinity(), y: F32.infinity(), z: F32.infinity() },
+  high: Point = Point { x: -F32.infinity(), y: -F32.infinity(), z: -F32.infinity() },
+}
+
+pub inline fn Cuboid.joined(self, other: Cuboid) -> Cuboid {
+  Cuboid {
+    low: Point {
+      x: min(@low.x, other.low.x),
+      y: min(@low.y, other.low.y),
+      z: min(@low.z, other.low.z),
+    },
+    high: Point {
+      x: max(@high.x, other.high.x),
+      y: max(@high.y, other.high.y),
+      z: max(@high.z, other.high.z),
+    },
+  }
+}
+
+pub const group_size = 64
+
+pub data Heights { low: F32, high: F32 }
+
+// Whether something of this height would be cut anywhere from the lowest cut to the highest.
+pub inline fn Heights.meets(self, cuts: Heights) -> Bool {
+  (@low <= cuts.high) & (@high > cuts.low)
 }
 
 pub inline fn Patch.corners(self, face: Face) -> Facet {
@@ -108,7 +140,27 @@ inline fn Builder.index_of(edit self, point: Point) -> u16 {
 pub fn Builder.finish(edit self) -> Patch {
   seams = @pair_edges()
   (shells, count) = label_shells(@points.size, @faces)
-  Patch { points: copy @points, faces: copy @faces, seams, shells, solids: List.filled(count, 0) }
+  var box = Cuboid {}
+  for point in @points { box = box.joined(Cuboid { low: point, high: point }) }
+  Patch {
+    points: copy @points,
+    faces: copy @faces,
+    seams,
+    shells,
+    solids: List.filled(count, 0),
+    box,
+    heights: @faces.chunks(group_size).map(group => heights_of(group, @points)),
+  }
+}
+
+inline fn heights_of(faces: [Face], points: [Point]) -> Heights {
+  var low = F32.infinity(), high = -F32.infinity()
+  for Face { corners: [a, b, c], .. } in faces {
+    low = min(low, min(points[a].z, min(points[b].z, points[c].z)))
+    high = max(high, max(points[a].z, max(points[b].z, points[c].z)))
+  }
+
+  Heights { low, high }
 }
 
 // Pairs each edge that's used once in each direction, and returns the faces of the rest. An edge at

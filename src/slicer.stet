@@ -1,11 +1,13 @@
 // Takes the sweep's layers through each step to their finished form, a batch at a time.
 import parallel
 import ./ball { Ball }
+import ./band { Walker }
 import ./hollow { Hollower }
 import ./islands { Island }
 import ./mask_file
 import ./mesh { Mesh }
 import ./picture
+import ./plate { Plate }
 import ./printer { Length, Printer }
 import ./region { Region }
 import ./stencil { Stencil }
@@ -21,30 +23,45 @@ pub data Layer {
 
 pub type Slicer {
   pub readonly machine: Printer,
-  sweep: Sweep,
+  model: Plate,
+  next_layer: Int = 0,
   hollower: Hollower?,
   finished: Int = 0,
   last_finished: Region? = none,
 }
 
 // With no wall thickness, the model stays solid.
-pub fn Slicer.new(meshes: [Mesh], machine: Printer, wall: Length?) -> Slicer {
-  sweep = Sweep(meshes, machine)
-  ball = if wall is some(thickness) { Ball.of(thickness, machine, sweep.layer_count) } else { none }
+pub fn Slicer.new(take meshes: List<Mesh>, machine: Printer, wall: Length?) -> Slicer {
+  model = Plate(meshes, machine)
+  ball = if wall is some(thickness) { Ball.of(thickness, machine, model.layer_count) } else { none }
   Slicer {
     machine,
-    hollower: ball.map(each => Hollower(each, machine.screen.height, sweep.layer_count)),
-    sweep,
+    hollower: ball.map(each => Hollower(each, machine.screen.height, model.layer_count)),
+    model,
   }
 }
 
-pub fn Slicer.layer_count(self) -> u32 { @sweep.layer_count }
+pub fn Slicer.layer_count(self) -> u32 { @model.layer_count }
 
-pub fn Slicer.is_done(self) -> Bool { @sweep.is_done() }
+pub fn Slicer.is_done(self) -> Bool { @next_layer == @model.layer_count }
 
 // Cuts up to `count` more layers, and returns those that are now finished. They're numbered from 1.
 pub fn Slicer.advance(edit self, count: Size) -> List<Layer> {
-  var masks = @sweep.advance(count, @hollower is not none)
+  start = @next_layer
+  @next_layer = min(start + count, @model.layer_count)
+  var masks = parallel
+    .filled_by((@next_layer - start).ceil_div(32), i => {
+      (first, end) = (start + 32 * i, min(start + 32 * (i + 1), @next_layer))
+      var walker = Walker(), sweep = Sweep(@model, @hollower is not none), cut = List<Stencil>()
+      slopes = walker.band(@model, first, end)
+      for at in first..end by 8 {
+        cut.append(sweep.layers(@model, slopes, at, min(at + 8, end)))
+      }
+
+      cut
+    })
+    .flatten()
+
   if edit @hollower is some(hollower) { masks = hollower.add(masks) }
 
   layers = parallel.filled_by(masks.size, i => {

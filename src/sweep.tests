@@ -1,6 +1,9 @@
 import random
+import ./band { Walker }
 import ./grids { Grid }
-import ./printer { Pixel, Screen, Side }
+import ./mesh { Mesh }
+import ./plate { Misfit }
+import ./printer { Printer, Pixel, Screen, Side }
 import ./shapes
 import ./stl { Facet, Point }
 
@@ -9,9 +12,16 @@ fn unit_printer(width: Side, height: Side) -> Printer {
 }
 
 fn layers(models: [List<Facet>], machine: Printer, batch: Size = 3) -> List<Grid> {
-  var sweep = Sweep(models.map(facets => Mesh(facets)), machine), all = List<Grid>()
-  while not sweep.is_done() {
-    for layer in sweep.advance(batch, true) { all.push(grids.drawn(layer, machine.screen)) }
+  model = Plate(models.map(facets => Mesh(facets)), machine)
+  var walker = Walker(), sweep = Sweep(model, true), all = List<Grid>()
+  for band_start in 0..Int(model.layer_count) by 2 * batch {
+    band_end = min(band_start + 2 * batch, model.layer_count)
+    slopes = walker.band(model, band_start, band_end)
+    for first in band_start..band_end by batch {
+      for layer in sweep.layers(model, slopes, first, min(first + batch, band_end)) {
+        all.push(grids.drawn(layer, machine.screen))
+      }
+    }
   }
 
   all
