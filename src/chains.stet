@@ -233,11 +233,14 @@ inline fn repeat(edit xs: [u32], at: Int, x: u32) {
   for k in 0..lines_per_row { part[k] = x }
 }
 
-// Call this after the last segment. A walk around a loop seldom starts at its top or its bottom, so
+// Call this after the last segment. It leaves room for a whole number of groups of 16 blocks.
+//
+// A walk around a loop seldom starts at its top or its bottom, so
 // a row is often shared by one chain's end and another's start. That row is given to the second,
 // which may leave the first with no crossings.
 pub fn Chains.finish(edit self) {
   @size = @end_chain(@size)
+  @xs.grow_to(@size.round_up(16 * lines_per_row), 0)
   bits = u64(@all.size).bit_width() + 2
   @by_link.clear()
   @by_link.grow_to(1 << bits, 0)

@@ -1,21 +1,17 @@
 // Turns the spots where scan lines enter and leave the model into grays.
 import ./chains { cover_bits, lines_per_row }
 import ./mask
-import ./stencil { Pen, Window }
+import ./pen { Lanes, Pen, window }
 
-const full_cover = lines_per_row << cover_bits
-
-// The pixels that a vector has room for. It holds their borders first, and there's one more of
-// those.
-pub const window = stencil.window
+pub const full_cover = lines_per_row << cover_bits
 
 // Takes an x for each of a row's lines, and returns how much of each pixel from `first` on is to
 // their right. The last lane means nothing.
-pub inline fn right_of(xs: [u32], first: Int) -> Window {
+pub inline fn right_of(xs: [u32], first: Int) -> Lanes {
   require xs.size == lines_per_row, 0 <= first <= 65535 - window
 
   // The sums wrap, but the difference between two neighbors fits.
-  var borders: Window = [0; 16], sums: Window = [0; 16], covers: Window = [0; 16]
+  var borders: Lanes = [0; 16], sums: Lanes = [0; 16], covers: Lanes = [0; 16]
   for k in 0..16 { borders[k] = u32(first << cover_bits) + u32(k << cover_bits) }
   for line in 0..lines_per_row {
     for k in 0..16 { sums[k] = sums[k] +% max(borders[k], xs[line]) }
@@ -25,24 +21,24 @@ pub inline fn right_of(xs: [u32], first: Int) -> Window {
   covers
 }
 
-// If the lines start inside the model, the covers are of the outside. The last lane gets the gray
-// that the lines start in.
-pub inline fn grays(covers: Window, is_inside: Bool) -> Window {
-  var all: Window = [0; 16]
+// If the lines start inside the model, the covers are of the outside.
+pub inline fn grays(covers: Lanes, is_inside: Bool) -> Lanes {
+  var all: Lanes = [0; 16]
   for k in 0..16 {
-    cover = if k < window { covers[k] } else { 0 }
-    all[k] = gray_of(if is_inside { full_cover - cover } else { cover })
+    all[k] = gray_of(if is_inside { full_cover -% covers[k] } else { covers[k] })
   }
 
   all
 }
 
-// Rounding to the nearest gray also hides the hairline cracks between solids that touch.
-inline fn gray_of(cover: u32) -> u32 {
-  require cover <= full_cover
-  claim 2 * (Int(result) * full_cover - Int(cover) * mask.white).abs() <= full_cover
+// Rounding to the nearest gray also hides the hairline cracks between solids that touch. A vector's
+// spare lanes may hold any number, and so may wrap.
+pub inline fn gray_of(cover: u32) -> u32 {
+  claim if cover <= full_cover {
+    2 * (Int(result) * full_cover - Int(cover) * mask.white).abs() <= full_cover
+  }
 
-  (cover * mask.white + full_cover / 2) / full_cover
+  (cover *% mask.white +% full_cover / 2) / full_cover
 }
 
 // What the crossings in one pixel add to it, and to each pixel on its right.
@@ -70,25 +66,25 @@ pub inline fn Cells.add(edit self, x: Int, change: Int) {
 }
 
 // Draws and clears the cells, which are all from `first` to `last`.
-pub fn Cells.move_to(edit self, edit pen: Pen, first: u16, last: u16, is_inside: Bool) {
-  var level = Int(is_inside) * full_cover, from: Int = first
-  for word in Int(first) >> 6..=Int(last) >> 6 {
+pub fn Cells.move_to(edit self, edit out: Pen, y: u16, first: Int, last: Int, is_inside: Bool) {
+  var level = Int(is_inside) * full_cover, from = first
+  for word in first >> 6..=last >> 6 {
     var bits = replace(edit @touched[word], 0)
     while bits != 0 {
       pixel = word * 64 + bits.trailing_zeros()
       bits &= bits - 1
       cell = replace(edit @cells[pixel], Cell {})
-      if from < pixel { paint(edit pen, from, level) }
-      paint(edit pen, pixel, level + cell.own)
+      if from < pixel { paint(edit out, from, y, level) }
+      paint(edit out, pixel, y, level + cell.own)
       level += cell.onward
       from = pixel + 1
     }
   }
 
-  paint(edit pen, from, level)
+  paint(edit out, from, y, level)
 }
 
-inline fn paint(edit pen: Pen, x: Int, cover: Int) {
+inline fn paint(edit out: Pen, x: Int, y: u16, cover: Int) {
   gray = u8(gray_of(u32(cover)))
-  if gray != pen.gray { pen.change(x, gray) }
+  if gray != out.last_gray() { out.change(u16(x), y, gray) }
 }

@@ -5,7 +5,8 @@ import ./plain/print
 import ./printer { Screen }
 import ./region { Region }
 import ./rows { Rows }
-import ./stencil { Pen, Stencil }
+import ./pen { Pen }
+import ./stencil { Stencil }
 
 pub type Grid = List<List<u8>>
 
@@ -39,15 +40,14 @@ pub fn screen_of(grid: Grid) -> Screen {
 }
 
 pub fn stencil_of(grid: Grid) -> Stencil {
-  var pen = Pen(screen_of(grid), true)
+  var out = Pen(screen_of(grid), true)
   for y, row in grid {
-    pen.go_to_row(y)
     for x, gray in row + [0] {
-      if gray != pen.gray { pen.change(x, gray) }
+      if gray != out.last_gray() { out.change(u16(x), u16(y), gray) }
     }
   }
 
-  pen.finish()
+  out.finish()
 }
 
 // Checks a stencil's bytes, and what it has noted about its pixels.

@@ -59,21 +59,23 @@ pub fn framed(take bytes: List<u8>) -> List<u8> {
   bytes
 }
 
+// Returns a run's bytes, from the lowest up, and how many there are. That's 0, and only the gray is
+// right, unless the length takes one byte or two.
+pub inline fn short_run(gray: u32, length: u32) -> (u32, u32) {
+  (low, high) = (length & 127, (length >> 7) & 127)
+  code = gray | (low << 8) | (if high > 0 { (high << 16) | (1 << 15) } else { 0 })
+  (code, if length -% 1 >= (1 << 14) - 1 { 0 } else if high > 0 { 3 } else { 2 })
+}
+
 // Returns the run's size. It may overwrite up to eight bytes, whatever that is.
-pub inline fn put_run(edit bytes: [u8], at: Size, gray: u8, length: Int) -> Int {
-  if 0 < length < 1 << 14 {
-    is_long = Int(length > 127)
-    bytes.store_le32(
-      at,
-      u32(gray | ((length & 127) << 8) | (is_long << 15) | ((length >> 7) << 16)),
-    )
-    return 2 + is_long
-  }
+pub inline fn put_run(edit bytes: [u8], at: Size, gray: u8, length: u32) -> Int {
+  (code, short_size) = short_run(gray, length)
+  bytes.store_le32(at, code)
+  if short_size > 0 { return short_size }
 
   hint.cold_path()
   if length == 0 { return 0 }
   var left = length, size = 2
-  bytes[at] = gray
   while left > 127 {
     bytes[at + size - 1] = u8(left & 127) | 128
     (left, size) = (left >> 7, size + 1)

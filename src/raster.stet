@@ -5,29 +5,24 @@
 // the same half of a pixel would then light all of it. A scan line knows how many solids it's
 // inside.
 //
-// A row's lines are handled together, as a vector, wherever one chain or two are clear of the rest.
-// Only a tangle of more is taken a line at a time.
+// Most of the time a chain is clear of the rest, and its row is drawn as the survey found it. Where
+// a chain is irregular or two are close, the row's lines are handled together as a vector. Only a
+// tangle of more is taken a line at a time.
 import hint
 import cpu/simd512
-import ./chains { Chains, Crossings, Segments, cover_bits, lines_per_row }
-import ./coverage { Cells, window }
+import ./chains { Chains, Crossings, Segments, lines_per_row }
+import ./coverage { Cells }
 import ./printer { Screen }
-import ./stencil { Pen, Stencil }
-
-// The first and last pixels that a chain crosses in one row.
-data Extent { first: u16, last: u16 }
+import ./pen { Pen, queue_size, window }
+import ./stencil { Stencil }
+import ./survey { Shape, Survey, no_shape }
 
 // A chain at the current row. It crosses the scan lines from `top` up to but not including
 // `bottom`.
-data Strand {
-  extent: Extent,
-  winding: i32,
-  block: Int,
-  top: i32,
-  bottom: i32,
-  solid: u32,
-  next: u32 = 0,
-}
+data Strand { shape: Shape, block: u32, winding: i32, top: i32, bottom: i32, solid: u32 }
+
+// It's always the last of the active strands.
+const end_marker = Strand { shape: no_shape, block: 0, winding: 0, top: 0, bottom: 0, solid: 0 }
 
 const all_lines = 0xffff
 
@@ -40,13 +35,15 @@ inline fn Strand.lines(self, first_line: Int) -> Int {
 // closed, so the counts are back at zero after each row.
 type Windings { of_solid: List<Int> = [], solids_inside: Int = 0 }
 
-// Returns 1 if that enters the union, -1 if it leaves it, and otherwise 0.
-inline fn Windings.cross(edit self, solid: u32, winding: Int) -> Int {
-  (before, was_inside) = (@of_solid[solid], @solids_inside > 0)
+// Returns whether that goes into or out of the union.
+inline fn Windings.cross(edit self, solid: u32, winding: Int) -> Bool {
+  (before, were_inside) = (@of_solid[solid], @solids_inside)
   @of_solid[solid] = before + winding
-  @solids_inside += Int(before + winding != 0) - Int(before != 0)
-  Int(@solids_inside > 0) - Int(was_inside)
+  @solids_inside += Int(before == 0) - Int(before + winding == 0)
+  @solids_inside + were_inside == 1
 }
+
+inline fn Windings.is_inside(self) -> Bool { @solids_inside > 0 }
 
 // It keeps its memory from one layer to the next.
 pub type Raster {
@@ -54,10 +51,11 @@ pub type Raster {
   pen: Pen,
   cells: Cells,
   windings: Windings = Windings {},
-  extents: List<Extent> = [],  // One for each block of crossings.
-  strands: List<Strand> = [],  // Those that start in one row are linked by `next`, counting from 1.
-  arrivals: List<u32>,         // The first of those for each row.
-  active: List<Strand> = [],   // In order of their first pixels.
+  survey: Survey = Survey(),
+  strands: List<(Strand, u32)> = [],  // Each has the next that starts in its row, counting from 1.
+  arrivals: List<u32>,  // The first of those for each row.
+  active: List<Strand> = [end_marker],  // In order of their first pixels.
+  is_in_order: Bool = true,
   order: List<Int> = [],
 }
 
@@ -77,24 +75,11 @@ pub inline fn Raster.add(edit self, batch: [Segments]) { @chains.add(batch) }
 // Returns the layer, and starts the next.
 pub fn Raster.fill(edit self) -> Stencil {
   @chains.finish()
-  find_extents(@chains, edit @extents)
+  @survey.take_of(@chains)
   (top, bottom) = @list_arrivals()
   @fill_rows(top, bottom)
   @chains.clear()
   @pen.finish()
-}
-
-simd fn find_extents(chains: Chains, edit extents: List<Extent>) {
-  simd512.enable()
-  count = chains.size / lines_per_row
-  extents.grow_to(count, Extent { first: 0, last: 0 })
-  for i in 0..count {
-    xs = chains.block(i)
-    var low = u32.max_value(), high = u32(0)
-    for k in 0..lines_per_row { low = min(low, xs[k]) }
-    for k in 0..lines_per_row { high = max(high, xs[k]) }
-    extents[i] = Extent { first: u16(low >> cover_bits), last: u16(high >> cover_bits) }
-  }
 }
 
 // Returns the range of rows that the chains cross.
@@ -103,17 +88,17 @@ fn Raster.list_arrivals(edit self) -> (Int, Int) {
   var first_row = @arrivals.size, end_row = 0
   for chain in @chains.all {
     if chain.count == 0 { continue }
-    (top, block, y) = (chain.top(), chain.top_block(), chain.top() / lines_per_row)
-    @strands.push(Strand {
-      extent: @extents[block],
+    (top, block, y) = (chain.top(), u32(chain.top_block()), chain.top() / lines_per_row)
+    strand = Strand {
+      shape: @survey.shape(block),
       winding: if chain.goes_down() { 1 } else { -1 },
       block,
       top: i32(top),
       bottom: i32(top + chain.count),
       solid: chain.solid(),
-      next: @arrivals[y],
-    })
+    }
 
+    @strands.push((strand, @arrivals[y]))
     @arrivals[y] = u32(@strands.size)
     @windings.of_solid.grow_to(Int(chain.solid()) + 1, 0)
     (first_row, end_row) =
@@ -124,66 +109,96 @@ fn Raster.list_arrivals(edit self) -> (Int, Int) {
 }
 
 simd fn Raster.fill_rows(edit self, top: Int, bottom: Int) {
-  simd512.enable()
-  for y in top..bottom {
-    if @arrivals[y] != 0 { @admit(y) }
-    if @active.is_empty() { continue }
-
-    @pen.go_to_row(y)
-    first_line = y * lines_per_row
-    var i = 0
-    while i < @active.size {
-      strand = @active[i]
-      Extent { first, last } = strand.extent
-      is_whole = (strand.top <= first_line) & (strand.bottom >= first_line + lines_per_row)
-      if not (is_whole
-          and last - first < window - 1
-          and last < last_window
-          and is_clear(@active, i + 1, last)) {
-        i = @fill_cluster(i, first_line)
-        continue
-      }
-
-      change = @windings.cross(strand.solid, strand.winding)
-      if change != 0 {
-        covers = coverage.right_of(@chains.xs.chunk(strand.block, lines_per_row), first)
-        @pen.draw_edge(first, coverage.grays(covers, change < 0))
-      }
-
-      i += 1
+  var y = top, next_arrival = top
+  while y < bottom {
+    if y == next_arrival {
+      @admit(y)
+      next_arrival = y + (@arrivals[y..bottom].find_where(first => first != 0) else bottom - y)
     }
 
-    @advance(first_line + lines_per_row)
+    if @active.size == 1 {
+      y = next_arrival
+      continue
+    }
+
+    var i = 0
+    loop {
+      (y, i) = @pass_ramps(u16(y), i, next_arrival)
+      if i == @active.size - 1 { break }
+      if @pen.queued == queue_size { @pen.flush() } else { i = @pass_cluster(i, y) }
+    }
+
+    if not @is_in_order { @put_in_order() }
+    y += 1
   }
+}
+
+// Draws clear, regular strands from one place on, and moves them to their next rows. It goes on to
+// later rows while nothing else needs doing. Returns the row and the index where it stopped, which
+// is the marker's if it finished that row.
+simd fn Raster.pass_ramps(edit self, first_row: u16, start: Size, end_row: Int) -> (Int, Int) {
+  hint.no_inline()
+  edit active = @active[..]
+  var y = first_row, i: Int = start, queued: Int = @pen.queued
+  var previous = if start > 0 { active[start - 1].shape.first() } else { 0 }
+  loop {
+    while i < active.size - 1 and queued < queue_size {
+      Strand { shape, block, winding, solid, .. } = copy active[i]
+      if shape.is_irregular() or not is_clear(active[i + 1], shape.last()) { break }
+
+      // It's put in the queue even if it's hidden, since a branch would be a guess.
+      is_edge = @windings.cross(solid, winding)
+      @pen.queue.put_ramp(queued, y, shape.ramp(), @survey.grays(block), @windings.is_inside())
+      queued += Int(is_edge)
+
+      next_block = u32(Int(block) + winding)
+      next = @survey.shape(next_block)
+      @survey.prefetch(Int(block) + 8 * Int(winding))
+      (active[i].shape, active[i].block) = (next, next_block)
+      if next.first() < previous {
+        hint.cold_path()
+        @is_in_order = false
+      }
+
+      (previous, i) = (next.first(), i + 1)
+    }
+
+    if i < active.size - 1 or not @is_in_order or y + 1 == end_row or i == 0 { break }
+    (y, i, previous) = (y + 1, 0, 0)
+  }
+
+  @pen.queued = queued
+  (y, i)
 }
 
 // Beyond this column, a window's positions wouldn't fit in 32 bits.
 const last_window = 65535 - lines_per_row
 
-// Whether there's a whole pixel between `last` and the strands from `next` on.
-inline fn is_clear(active: [Strand], next: Int, last: u16) -> Bool {
-  next >= active.size or active[next].extent.first > Int(last) + 1
-}
+// Whether there's a whole pixel between `last` and a strand.
+inline fn is_clear(next: Strand, last: Int) -> Bool { next.shape.first() > last + 1 }
 
 inline fn Raster.admit(edit self, y: Int) {
+  @active.pop()
   var next = replace(edit @arrivals[y], 0)
   sorted = @active.size
   while next != 0 {
-    @active.push(@strands[next - 1])
-    next = @strands[next - 1].next
+    @active.push(@strands[next - 1].0)
+    next = @strands[next - 1].1
   }
 
   if @active.size - sorted > 16 {
-    @active.sort_by_int(strand => strand.extent.first)
+    @active.sort_by_int(strand => strand.shape.first())
   } else {
     for i in sorted..@active.size { insert(edit @active[..], i, @active[i]) }
   }
+
+  @active.push(end_marker)
 }
 
 // Puts a strand in its place among the first `count`.
 inline fn insert(edit strands: [Strand], count: Int, take strand: Strand) {
   var at = count
-  while at > 0 and strands[at - 1].extent.first > strand.extent.first {
+  while at > 0 and strands[at - 1].shape.first() > strand.shape.first() {
     strands[at] = strands[at - 1]
     at -= 1
   }
@@ -191,49 +206,63 @@ inline fn insert(edit strands: [Strand], count: Int, take strand: Strand) {
   strands[at] = strand
 }
 
-// Moves the strands to the next row, and drops those that have ended.
-inline fn Raster.advance(edit self, next_line: Int) {
-  var kept = 0
-  for i in 0..@active.size {
+fn Raster.put_in_order(edit self) {
+  for i in 1..@active.size - 1 {
+    if @active[i].shape.first() < @active[i - 1].shape.first() {
+      insert(edit @active[..], i, @active[i])
+    }
+  }
+
+  @is_in_order = true
+}
+
+// Fills a cluster, and moves its strands to their next rows or drops them. Returns the index after
+// them.
+simd fn Raster.pass_cluster(edit self, start: Int, y: Int) -> Int {
+  simd512.enable()
+  hint.no_inline()
+  end = @fill_cluster(start, u16(y))
+  var kept = start
+  for i in start..end {
     var strand = copy @active[i]
-    if strand.bottom <= next_line { continue }
-    strand.block += strand.winding
-    strand.extent = @extents[strand.block]
-    @chains.xs.prefetch((strand.block + 2 * strand.winding) * lines_per_row)
-    insert(edit @active[..], kept, strand)
+    if strand.bottom <= (y + 1) * lines_per_row { continue }
+    strand.block = u32(Int(strand.block) + strand.winding)
+    strand.shape = @survey.shape(strand.block)
+    @chains.xs.prefetch(Int(strand.block) * lines_per_row)
+    if kept > 0 and strand.shape.first() < @active[kept - 1].shape.first() { @is_in_order = false }
+    @active[kept] = strand
     kept += 1
   }
 
-  @active.truncate(kept)
+  if kept < end { @active.remove_range(kept, end) }
+  kept
 }
 
 // Fills the strands from `start` on, as far as a gap where all of the row's lines are inside the
 // same solids. Returns the index of the first strand after that.
-simd fn Raster.fill_cluster(edit self, start: Int, first_line: Int) -> Int {
-  simd512.enable()
-  hint.no_inline()
-  a = @active[start]
+inline fn Raster.fill_cluster(edit self, start: Int, y: u16) -> Int {
+  first_line = Int(y) * lines_per_row
+  (a, b) = (copy @active[start], copy @active[start + 1])
   a_lines = a.lines(first_line)
-  if a_lines == all_lines
-      and is_clear(@active, start + 1, a.extent.last)
-      and a.extent.last < last_window {
-    @fill_pair(a, a_lines, a, 0)
+  is_alone = a_lines == all_lines and is_clear(b, a.shape.last())
+  if is_alone and a.shape.last() < last_window {
+    @fill_pair(y, a, a_lines, a, 0)
     return start + 1
   }
 
-  if @active.get(start + 1) is some(b) {
+  if start + 2 < @active.size {
     b_lines = b.lines(first_line)
-    last = max(a.extent.last, b.extent.last)
+    last = max(a.shape.last(), b.shape.last())
     is_even = (a_lines & b_lines == all_lines)
       | ((a.solid == b.solid) & (a_lines ^ b_lines == all_lines * Int(a.winding == b.winding)))
-    if is_even and is_clear(@active, start + 2, last) and last < last_window {
-      @fill_pair(a, a_lines, copy b, b_lines)
+    if is_even and is_clear(@active[start + 2], last) and last < last_window {
+      @fill_pair(y, a, a_lines, b, b_lines)
       return start + 2
     }
   }
 
   end = @tangle_end(start, first_line)
-  @fill_tangle(start, end, first_line)
+  @fill_tangle(start, end, y)
   end
 }
 
@@ -256,12 +285,12 @@ inline fn crossings_of(chains: Chains, strand: Strand, lines: Int) -> Crossings 
   xs
 }
 
-inline fn Raster.fill_pair(edit self, a: Strand, a_lines: Int, b: Strand, b_lines: Int) {
+inline fn Raster.fill_pair(edit self, y: u16, a: Strand, a_lines: Int, b: Strand, b_lines: Int) {
   // Each is 1 if a line that has crossed those strands has gone in or out of the union.
-  is_inside = @windings.solids_inside > 0
-  after_a = @windings.cross(a.solid, a.winding)
-  after_both = after_a + @windings.cross(b.solid, b.winding)
-  after_b = after_both + @windings.cross(a.solid, -a.winding)
+  is_inside = @windings.is_inside()
+  after_a = Int(@windings.cross(a.solid, a.winding))
+  after_both = after_a ^ Int(@windings.cross(b.solid, b.winding))
+  after_b = after_both ^ Int(@windings.cross(a.solid, -a.winding))
 
   // The lines all end up alike, so this follows the first.
   _ = @windings.cross(a.solid, a.winding * (a_lines & 1))
@@ -270,7 +299,7 @@ inline fn Raster.fill_pair(edit self, a: Strand, a_lines: Int, b: Strand, b_line
 
   // On each line, the union's side changes at `changes`, and changes back at `returns`.
   (a_xs, b_xs) = (crossings_of(@chains, a, a_lines), crossings_of(@chains, b, b_lines))
-  (a_changes, b_changes, both_change) = (u32(after_a & 1), u32(after_b & 1), after_both != 0)
+  (a_changes, b_changes, both_change) = (u32(after_a), u32(after_b), after_both != 0)
   var changes: Crossings = [0; lines_per_row], returns: Crossings = [0; lines_per_row]
   for k in 0..lines_per_row {
     (near, far) = (min(a_xs[k], b_xs[k]), max(a_xs[k], b_xs[k]))
@@ -279,12 +308,12 @@ inline fn Raster.fill_pair(edit self, a: Strand, a_lines: Int, b: Strand, b_line
     returns[k] = if near_changes and not both_change { far } else { nowhere }
   }
 
-  var x: Int = a.extent.first
-  while x <= Int(max(a.extent.last, b.extent.last)) + 1 {
+  var x = a.shape.first()
+  while x <= max(a.shape.last(), b.shape.last()) + 1 {
     var covers = coverage.right_of(changes, x)
     undone = coverage.right_of(returns, x)
     for k in 0..lines_per_row { covers[k] = covers[k] -% undone[k] }
-    @pen.draw_window(x, coverage.grays(covers, is_inside))
+    @pen.draw_window(u16(x), y, coverage.grays(covers, is_inside))
     x += window
   }
 }
@@ -294,9 +323,9 @@ inline fn Raster.fill_pair(edit self, a: Strand, a_lines: Int, b: Strand, b_line
 data Loose { solid: u32, line: i32, winding: Int }
 
 fn Raster.tangle_end(self, start: Int, first_line: Int) -> Int {
-  var loose = [Loose { solid: 0, line: 0, winding: 0 }; 8], count = 0, last = u16(0)
-  for i in start..@active.size {
-    Strand { extent, winding, top, bottom, solid, .. } = @active[i]
+  var loose = [Loose { solid: 0, line: 0, winding: 0 }; 8], count = 0, last = 0
+  for i in start..@active.size - 1 {
+    Strand { shape, winding, top, bottom, solid, .. } = @active[i]
     for (line, change) in [(top, winding), (bottom, -winding)] {
       if not first_line < line < first_line + lines_per_row { continue }
       if loose[..count].find_where(end => end.solid == solid and end.line == line) is some(at) {
@@ -305,19 +334,20 @@ fn Raster.tangle_end(self, start: Int, first_line: Int) -> Int {
       } else if count < loose.size {
         (loose[count], count) = (Loose { solid, line, winding: change }, count + 1)
       } else {
-        return @active.size  // The end of the row will always do.
+        return @active.size - 1  // The end of the row will always do.
       }
     }
 
-    last = max(last, extent.last)
-    if count == 0 and is_clear(@active, i + 1, last) { return i + 1 }
+    last = max(last, shape.last())
+    if count == 0 and is_clear(@active[i + 1], last) { return i + 1 }
   }
 
-  @active.size
+  @active.size - 1
 }
 
-fn Raster.fill_tangle(edit self, start: Int, end: Int, first_line: Int) {
-  is_inside = @windings.solids_inside > 0
+fn Raster.fill_tangle(edit self, start: Int, end: Int, y: u16) {
+  first_line = Int(y) * lines_per_row
+  is_inside = @windings.is_inside()
   strands = @active[start..end]
   for lane in 0..lines_per_row {
     // Each is an x, and then the index of its strand.
@@ -325,7 +355,7 @@ fn Raster.fill_tangle(edit self, start: Int, end: Int, first_line: Int) {
     for i, strand in strands {
       if strand.top <= first_line + lane < strand.bottom {
         x = @chains.xs[
-          strand.block * lines_per_row + (if strand.winding > 0 { lane } else { 15 - lane })
+          Int(strand.block) * lines_per_row + (if strand.winding > 0 { lane } else { 15 - lane })
         ]
         @order.push((Int(x) << 31) | i)
       }
@@ -334,7 +364,8 @@ fn Raster.fill_tangle(edit self, start: Int, end: Int, first_line: Int) {
     @order.sort()
     for key in @order {
       strand = strands[key & 0x7fff_ffff]
-      @cells.add(key >> 31, @windings.cross(strand.solid, strand.winding))
+      change = Int(@windings.cross(strand.solid, strand.winding))
+      @cells.add(key >> 31, if @windings.is_inside() { change } else { -change })
     }
 
     if lane == lines_per_row - 1 { break }
@@ -344,6 +375,8 @@ fn Raster.fill_tangle(edit self, start: Int, end: Int, first_line: Int) {
     }
   }
 
-  last = strands.max_by(strand => strand.extent.last)?.extent.last else panic("it isn't empty")
-  @cells.move_to(edit @pen, strands[0].extent.first, last, is_inside)
+  var last = 0
+  for strand in strands { last = max(last, strand.shape.last()) }
+  first = strands[0].shape.first()
+  @cells.move_to(edit @pen, y, first, last, is_inside)
 }

@@ -1,6 +1,8 @@
 import random
 import ./grids { Grid }
+import ./pen { Pen }
 import ./plain/print
+import ./printer { Screen }
 
 // Rows of black, white and gray runs, with lengths that take one and two bytes.
 fn any_grid(edit rng: random.Rng, width: Int) -> Grid {
@@ -27,12 +29,11 @@ test "a layer has the plain encoder's bytes, and its exposure" (seed: u32) {
 
 test "a run's length may take up to five bytes" {
   screen = Screen { width: 65535, height: 65535 }
-  var pen = Pen(screen, false)
+  var out = Pen(screen, false)
   y = each(0, 1, 40, 5000, 65534)
-  pen.go_to_row(y)
-  pen.change(each(127, 128, 16383, 16384), 9)
-  pen.change(65535, 0)
-  bytes = mask_file.framed(pen.finish().bytes)
+  out.change(u16(each(127, 128, 16383, 16384)), u16(y), 9)
+  out.change(65535, u16(y), 0)
+  bytes = mask_file.framed(out.finish().bytes)
   layer = mask_file.decode_layer(bytes, screen) else panic("it's whole")
   expect layer.row(y).size == 1 and print.encode(layer, screen) == bytes
 }
