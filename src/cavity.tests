@@ -1,5 +1,8 @@
 import random
 import ./grids { Grid }
+import ./mask { Mask }
+import ./rows { Rows }
+import ./plain/cavity as plain
 import ./printer { Length, Millimeters, Pixel, Printer, Screen }
 
 fn hollow_middle(layers: [Grid], wall: Int, steps: [Int; 3]) -> Grid {
@@ -12,8 +15,11 @@ fn hollow_middle(layers: [Grid], wall: Int, steps: [Int; 3]) -> Grid {
   }
 
   ball = Ball.of(Millimeters.units(wall), machine, u32(layers.size)) else panic("the ball fits")
-  window = layers.map(grid => by_rows(grids.solid_part(grid), height))
-  grids.drawn(grids.stencil_of(layers[layers.size / 2]).without(find(window, ball)), machine.screen)
+  window = layers.map(grid => Frozen.of(grids.solid_part(grid)))
+  grids.drawn(
+    grids.stencil_of(layers[layers.size / 2]).without(find(window, Discs(ball), u16(width))[0]),
+    machine.screen,
+  )
 }
 
 fn block(width: Size, height: Size, layers: Size) -> List<Grid> {
@@ -69,4 +75,78 @@ test "and so it does with more discs than one vector holds" (seed: u32) {
   var rng = random.new(seed)
   wall = rng.between(15, 35)
   check_against_model(edit rng, wall, [rng.between(8, 14), 1, rng.between(8, 14)])
+}
+
+// Solid spans whose sides wander from row to row and layer to layer, with valleys that come and go.
+fn terrain(edit rng: random.Rng, width: Int, height: Int, depth: Int) -> List<Mask> {
+  waves = List.filled_by(rng.between(2, 5), _ => List.filled_by(4, _ => rng.float()))
+  (steepness, specks) = (rng.float() * F64(width) / 3.0, rng.float().powi(3) / 50.0)
+  List.filled_by(depth, z => {
+    var layer: Mask = Rows.new()
+    for y in 0..height {
+      swells = waves.map(
+        wave => (wave[0] * F64(y) / 9.0 + (wave[1] - 0.5) * F64(z) / 3.0 + wave[2] * 6.0).sin()
+      )
+      var row = List.filled(width, u8(255))
+      row[..((swells[0] + 1.0) * steepness / 2.0).to_int_clamped(0, width)].fill(0)
+      row[width - ((swells[1] + 1.0) * steepness / 2.0).to_int_clamped(0, width)..].fill(0)
+      for i in 2..waves.size {
+        (middle, half) = (waves[i][3] * F64(width) + swells[0] * 9.0, (swells[i] - 0.98) * 400.0)
+        if half > 0.0 {
+          row[
+            (middle - half).to_int_clamped(0, width)..(middle + half).to_int_clamped(0, width)
+          ].fill(0)
+        }
+      }
+
+      if rng.chance(specks) { row[rng.below(width)] = 254 }
+      var x = 0
+      for run in row.chunks_by(gray => gray) {
+        mask.add_run(edit layer, x, x + run.size, run[0])
+        x += run.size
+      }
+
+      layer.end_row()
+    }
+
+    layer
+  })
+}
+
+test "many layers at once give the plain version's cavities, for balls of any shape" (seed: u32) {
+  set_time_limit(120s)
+  var rng = random.new(seed)
+  radii = [
+    rng.between(1, 30),
+    rng.between(1, if rng.chance(0.5) { 70 } else { 24 }),
+    rng.between(1, if rng.chance(0.3) { 40 } else { 10 }),
+  ]
+  [x, y, layer] = radii.map(radius => Millimeters.units(1_000_000 / radius + rng.below(2)))
+    else panic("there are three")
+  screen = Screen {
+    width: u16(2 * radii[0] + rng.between(3, 150)),
+    height: u16(2 * radii[1] + rng.between(3, 70)),
+  }
+
+  ball =
+    Ball.of(1, Printer { screen, pixel: Pixel { x, y }, layer }, 999) else panic("the ball fits")
+  (count, around) = (rng.between(1, 20), 2 * ball.layers())
+  layers = terrain(edit rng, screen.width, screen.height, count + around)
+  found = find(
+    layers.map(each => Frozen.of(grids.region_where(each, gray => gray == 255))),
+    Discs(ball),
+    screen.width,
+  )
+  window = layers.map(each => plain.solid_part(each))
+  for z in 0..count {
+    expected = plain.find(window[z..z + around + 1], ball)
+    var borders = List<u32>()
+    for row in 0..Int(screen.height) {
+      for span in expected.row(row) {
+        borders.extend([region.place(span.start, row), region.place(span.end, row)])
+      }
+    }
+
+    expect found[z].borders == borders
+  }
 }

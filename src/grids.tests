@@ -64,7 +64,7 @@ pub fn drawn(layer: Stencil, screen: Screen) -> Grid {
   pixels(runs, screen.width)
 }
 
-fn region_where(layer: Mask, is_in: fn(u8) -> Bool) -> Region {
+pub fn region_where(layer: Mask, is_in: fn(u8) -> Bool) -> Region {
   var borders = List<u32>()
   for y in 0..layer.height() {
     for run in layer.row(y).filter(run => is_in(run.gray)) {

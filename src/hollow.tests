@@ -16,7 +16,7 @@ test "batches of any size give the whole model's result, from a small window" (s
 
   ball =
     Ball.of(Millimeters.units(wall * 1_000_000), machine, u32(count)) else panic("the ball fits")
-  var hollower = Hollower(ball, 7, count), shells = List<Stencil>()
+  var hollower = Hollower(ball, 9, count), shells = List<Stencil>()
   for batch in layers.chunks(rng.between(1, 12)) {
     shells += hollower.add(batch.map(grid => grids.stencil_of(grid)))
     expect hollower.window.size <= 2 * wall and hollower.waiting.size <= wall

@@ -9,12 +9,6 @@ pub data Run { start: u16, end: u16, gray: u8 }
 // Each row has its lit runs from left to right. Runs that touch have different grays.
 pub type Mask = Rows<Run>
 
-// A run whose gray doesn't matter.
-pub data Span { start: u16, end: u16 }
-
-// Each row has spans from left to right, which aren't empty and don't touch.
-pub type Region = Rows<Span>
-
 // Adds pixels to the right of those in the row that's being built.
 pub inline fn add_run(edit mask: Mask, start: Int, end: Int, gray: u8) {
   if gray == 0 or start == end { return }

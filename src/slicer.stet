@@ -36,7 +36,7 @@ pub fn Slicer.new(take meshes: List<Mesh>, machine: Printer, wall: Length?) -> S
   ball = if wall is some(thickness) { Ball.of(thickness, machine, model.layer_count) } else { none }
   Slicer {
     machine,
-    hollower: ball.map(each => Hollower(each, machine.screen.height, model.layer_count)),
+    hollower: ball.map(each => Hollower(each, machine.screen.width, model.layer_count)),
     model,
   }
 }

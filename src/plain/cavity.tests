@@ -4,8 +4,14 @@
 // For each row of the screen, one walk outward through the nearby layers finds where each of those
 // discs fits. A pixel can be removed if every disc of its ball fits, each in its own row.
 import ../ball { Ball }
-import ../mask { Mask, Region, Span }
+import ../mask { Mask }
 import ../rows { Rows }
+
+// A run whose gray doesn't matter.
+pub data Span { start: u16, end: u16 }
+
+// Each row has spans from left to right, which aren't empty and don't touch.
+pub type Region = Rows<Span>
 
 // A gray pixel has some of the outside in it, so only white ones are solid.
 pub fn solid_part(layer: Mask) -> Region {

@@ -3,8 +3,9 @@
 // A patch is a set of lit pixels that are joined side to side. A touch at a corner holds nothing
 // up, so it neither joins two patches nor supports one.
 import graph { UnionFind }
-import ../mask { Mask, Region, Span }
+import ../mask { Mask }
 import ../rows { Rows }
+import ./cavity { Region, Span }
 
 // Columns from `left` up to but not including `right`, and the same for rows.
 pub data Bounds { left: Int, top: Int, right: Int, bottom: Int }
