@@ -16,10 +16,9 @@ fn hollow_middle(layers: [Grid], wall: Int, steps: [Int; 3]) -> Grid {
 
   ball = Ball.of(Millimeters.units(wall), machine, u32(layers.size)) else panic("the ball fits")
   window = layers.map(grid => Frozen.of(grids.solid_part(grid)))
-  grids.drawn(
-    grids.stencil_of(layers[layers.size / 2]).without(find(window, Discs(ball), u16(width))[0]),
-    machine.screen,
-  )
+  var middle = grids.stencil_of(layers[layers.size / 2])
+  middle.remove(find(window, Discs(ball), u16(width))[0])
+  grids.drawn(middle, machine.screen)
 }
 
 fn block(width: Size, height: Size, layers: Size) -> List<Grid> {

@@ -55,7 +55,7 @@ pub fn check_stencil(layer: Stencil, expected: Mask, screen: Screen) {
   expect mask_file.framed(layer.bytes) == print.encode(expected, screen)
   expect layer.exposure == print.exposure(expected)
   expect layer.lit == region_where(expected, gray => gray > 0)
-  expect layer.solid.size() == 0 or layer.solid == region_where(expected, gray => gray == 255)
+  expect layer.solid.size() == 0 or layer.solid.value == region_where(expected, gray => gray == 255)
 }
 
 pub fn drawn(layer: Stencil, screen: Screen) -> Grid {

@@ -1,19 +1,22 @@
 // Writes a print's folder, and reads layers back from its mask file.
+import cores
+import file_changes { SaveOptions }
 import io
+import system { Disk }
+import tasks
+import ./agenda { Agenda, Next }
 import ./mask { Mask }
 import ./mask_file { Header }
-import ./report { Report }
-import ./slicer { Slicer }
+import ./slicer { Slicer, Worker }
 
 const masks_name = "masks.rle"
 const report_name = "report.txt"
 
-// Enough layers to keep every core busy, and few enough to hold in memory.
-const batch_size = 128
+locked port Board = Agenda
 
 // Returns the report. It's removed first and saved last, so a folder that has one holds a whole
 // print, and nothing from an earlier one.
-pub fn write_print(path: Path, take slicer: Slicer) -> Text {
+pub fn write_print(path: Path, slicer: Slicer) -> Text {
   folder = io.Folder.open_or_create(path)
   _lock = folder.lock()
   folder.remove(report_name)
@@ -21,25 +24,62 @@ pub fn write_print(path: Path, take slicer: Slicer) -> Text {
     if name == masks_name or is_picture_name(name) { folder.remove(name) }
   }
 
-  var totals = Report(slicer.machine)
-  folder.save_with(masks_name, add => {
-    add(mask_file.encode_header(Header {
-      machine: slicer.machine,
-      layer_count: slicer.layer_count(),
-    }))
+  text = file_changes.with_uncommitted_file_in(
+    folder,
+    masks_name,
+    SaveOptions { mode: 0o666 },
+    masks => {
+      totals = write_layers(folder, masks.file, slicer)
+      masks.commit()
+      totals
+    },
+  )
 
-    while not slicer.is_done() {
-      for layer in slicer.advance(batch_size) {
-        add(layer.encoded)
-        totals.add(layer)
-        if layer.picture is some(picture) { folder.save(picture_name(layer.number), picture) }
-      }
-    }
-  })
-
-  text = totals.text()
   folder.save(report_name, text)
   text
+}
+
+// Writes the masks and the pictures, and returns the report.
+fn write_layers(folder: io.Folder, masks: system.FileId, slicer: Slicer) -> Text {
+  (machine, layer_count) = (slicer.model.machine, slicer.model.layer_count)
+  write_at(folder, masks, 0, mask_file.encode_header(Header { machine, layer_count }))
+
+  (workers, changed) = (min(cores.count(), max_threads - 2), tasks.Notify.new())
+  with Board = agenda.new(layer_count, slicer.shape?.ball.layers(), workers) {
+    cores.each(workers + 2, thread => {
+      if thread < workers {
+        var worker = Worker(slicer)
+        while wait_for(changed, () => Board.next_job()) is some(job) {
+          Board.complete(worker.run(job, (at, bytes) => write_at(folder, masks, at, bytes)))
+          changed.wake_all()
+        }
+      } else if thread == workers {
+        while wait_for(changed, () => Board.next_picture()) is some(picture) {
+          changed.wake_all()
+          folder.save(picture_name(picture.layer), picture.png)
+        }
+      } else {
+        while wait_for(changed, () => Board.next_sync()) is not none { sync(folder, masks) }
+      }
+    })
+
+    Board.report().text(machine)
+  }
+}
+
+const max_threads = 256
+
+// Returns none once there's no more to do, or another thread has failed.
+fn wait_for<T: Owned>(changed: tasks.Notify, next: nonblocking fn() -> Next<T>?) -> T? {
+  if changed.wait_for_item(next) is :ok(:start(work)) { work } else { none }
+}
+
+fn write_at(folder: io.Folder, masks: system.FileId, at: Int, bytes: [u8]) {
+  if Disk.write_at(masks, at, bytes) is :failed(reason) { fail folder.error(masks_name, reason) }
+}
+
+fn sync(folder: io.Folder, masks: system.FileId) {
+  if Disk.sync(masks, false) is :failed(reason) { fail folder.error(masks_name, reason) }
 }
 
 fn picture_name(layer: Int) -> Text { "islands-{layer.zero_pad(5)}.png" }

@@ -262,7 +262,7 @@ pub fn Pen.finish(edit self) -> Stencil {
   }
 
   if @notes_solid {
-    layer.solid = Region { borders: copy @solid[..@solid_size] }
+    layer.solid = Frozen.of(Region { borders: copy @solid[..@solid_size] })
     layer.solid_runs = copy @solid_runs[..@solid_size / 2]
   }
 

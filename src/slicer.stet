@@ -1,97 +1,102 @@
-// Takes the sweep's layers through each step to their finished form, a batch at a time.
-import parallel
+// Does the jobs that take a model's layers to their finished form.
+import ./agenda { Job, Outcome, Picture }
 import ./ball { Ball }
 import ./band { Walker }
-import ./hollow { Hollower }
-import ./islands { Island }
+import ./cavity
+import ./discs { Discs }
+import ./islands
 import ./mask_file
 import ./mesh { Mesh }
 import ./picture
 import ./plate { Plate }
 import ./printer { Length, Printer }
 import ./region { Region }
+import ./report { Report }
 import ./stencil { Stencil }
 import ./sweep { Sweep }
 
-pub data Layer {
-  number: Int,
-  encoded: List<u8>,
-  exposure: Int,
-  islands: List<Island> = [],
-  picture: List<u8>? = none,  // A PNG of the islands, if there are any.
-}
+// What every core shares. With no discs, the model stays solid.
+pub data Slicer { model: Plate, shape: Discs? }
 
-pub type Slicer {
-  pub readonly machine: Printer,
-  model: Plate,
-  next_layer: Int = 0,
-  hollower: Hollower?,
-  finished: Int = 0,
-  last_finished: Region? = none,
-}
-
-// With no wall thickness, the model stays solid.
 pub fn Slicer.new(take meshes: List<Mesh>, machine: Printer, wall: Length?) -> Slicer {
   model = Plate(meshes, machine)
   ball = if wall is some(thickness) { Ball.of(thickness, machine, model.layer_count) } else { none }
-  Slicer {
-    machine,
-    hollower: ball.map(each => Hollower(each, machine.screen.width, model.layer_count)),
-    model,
+  Slicer { model, shape: ball.map(each => Discs(each)) }
+}
+
+// One core's memory, which it keeps from job to job.
+pub type Worker { slicer: read Slicer, walker: Walker = Walker(), sweep: Sweep }
+
+pub fn Worker.new(slicer: Slicer) -> Worker {
+  Worker { slicer, sweep: Sweep(slicer.model, slicer.shape is not none) }
+}
+
+// `write` is given bytes of the mask file, and their offset there.
+pub fn Worker.run<E>(edit self, take job: Job, write: fn(Int, [u8]) fails E) -> Outcome fails E {
+  match take job {
+    :list(first, end) => :listed(first, @walker.band(@slicer.model, first, end))
+    :cut(first, end, slopes) => :cut(first, @sweep.layers(@slicer.model, slopes.value, first, end))
+    :hollow(first, layers, window) => :hollowed(first, @hollowed(layers, window))
+    :write(first, layers, beneath, offset) => {
+      (totals, pictures) = inspect(first, layers, beneath)
+      :written(first, totals, pictures, write_layers(layers, offset, write))
+    }
   }
 }
 
-pub fn Slicer.layer_count(self) -> u32 { @model.layer_count }
+fn Worker.hollowed(
+  self,
+  take layers: List<Stencil>,
+  take window: List<Frozen<Region>>,
+) -> List<Stencil> {
+  shape = @slicer.shape else panic("a solid model isn't hollowed")
+  for i, holes in take cavity.find(window, shape, @slicer.model.machine.screen.width) {
+    layers[i].remove(holes)
+  }
 
-pub fn Slicer.is_done(self) -> Bool { @next_layer == @model.layer_count }
-
-// Cuts up to `count` more layers, and returns those that are now finished. They're numbered from 1.
-pub fn Slicer.advance(edit self, count: Size) -> List<Layer> {
-  start = @next_layer
-  @next_layer = min(start + count, @model.layer_count)
-  var masks = parallel
-    .filled_by((@next_layer - start).ceil_div(32), i => {
-      (first, end) = (start + 32 * i, min(start + 32 * (i + 1), @next_layer))
-      var walker = Walker(), sweep = Sweep(@model, @hollower is not none), cut = List<Stencil>()
-      slopes = walker.band(@model, first, end)
-      for at in first..end by 8 {
-        cut.append(sweep.layers(@model, slopes, at, min(at + 8, end)))
-      }
-
-      cut
-    })
-    .flatten()
-
-  if edit @hollower is some(hollower) { masks = hollower.add(masks) }
-
-  layers = parallel.filled_by(masks.size, i => {
-    number = @finished + i + 1
-    if i > 0 {
-      finish(number, masks[i], masks[i - 1].lit)
-    } else if @last_finished is some(beneath) {
-      finish(number, masks[i], beneath)
-    } else {
-      without_islands(number, masks[i])  // The plate holds the first layer.
-    }
-  })
-
-  @finished += layers.size
-  if masks.pop() is some(last) { @last_finished = last.lit }
   layers
 }
 
 // The volume and the islands both come from the very mask that's written, after any hollowing. A
 // cavity's roof can have islands too.
-fn finish(number: Int, layer: Stencil, beneath: Region) -> Layer {
-  var finished = without_islands(number, layer)
-  finished.islands = islands.find(layer.lit, beneath)
-  if not finished.islands.is_empty() {
-    finished.picture = picture.of_islands(layer.lit, beneath, finished.islands)
+fn inspect(first: Int, layers: [Stencil], beneath: Region?) -> (Report, List<Picture>) {
+  var totals = Report(), pictures = List<Picture>()
+  for i, layer in layers {
+    // The plate holds the first layer.
+    number = first + i + 1
+    if number == 1 {
+      totals.add(number, layer.exposure, [])
+      continue
+    }
+
+    below = if i > 0 { layers[i - 1].lit } else { beneath else panic("there's a layer beneath") }
+    found = islands.find(layer.lit, below)
+    totals.add(number, layer.exposure, found)
+    if not found.is_empty() {
+      pictures.push(Picture { layer: number, png: picture.of_islands(layer.lit, below, found) })
+    }
   }
 
-  finished
+  (totals, pictures)
 }
 
-fn without_islands(number: Int, layer: Stencil) -> Layer {
-  Layer { number, encoded: mask_file.framed(layer.bytes), exposure: layer.exposure }
+// Layers smaller than this are joined, since that costs less than a write for each.
+const small_write = 1 << 15
+
+// Returns the number of bytes.
+fn write_layers<E>(take layers: List<Stencil>, offset: Int, write: fn(Int, [u8]) fails E) -> Int
+    fails E {
+  var pending = List<u8>(), size = 0
+  last = layers.size - 1
+  for i, layer in take layers {
+    bytes = mask_file.framed(layer.bytes)
+    if pending.is_empty() { pending = bytes } else { pending.append(bytes) }
+    if pending.size >= small_write or i == last {
+      write(offset + size, pending)
+      size += pending.size
+      pending.clear()
+    }
+  }
+
+  size
 }

@@ -10,12 +10,14 @@ pub data Stencil {
   lit: Region,
   // A gray pixel has some of the outside in it, so only white ones are solid. These two are left
   // empty unless the layer is to be hollowed.
-  solid: Region = Region {},
+  solid: Frozen<Region> = Frozen.of(Region {}),
   solid_runs: List<Int> = [],  // Where each solid span's run is in `bytes`.
 }
 
 // Each span of the cavity has to lie within a solid span, with some of that on both sides.
-pub fn Stencil.without(self, cavity: Region) -> Stencil {
+pub fn Stencil.remove(edit self, cavity: Region) {
+  if cavity.size() == 0 { return }
+
   var bytes = List.filled(@bytes.size + 3 * 4 * cavity.size() + 8, u8(0)), size = 0, copied = 0
   var next = 0, outer = 0, removed = 0
   while next < cavity.size() {
@@ -42,5 +44,5 @@ pub fn Stencil.without(self, cavity: Region) -> Stencil {
 
   bytes.truncate(size)
   bytes.extend(@bytes[copied..])
-  Stencil { bytes, exposure: @exposure - removed * white, lit: @lit.without(cavity) }
+  self = Stencil { bytes, exposure: @exposure - removed * white, lit: @lit.without(cavity) }
 }

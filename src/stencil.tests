@@ -52,6 +52,7 @@ test "taking out a cavity is the same as never drawing it" (seed: u32) {
     grid[y][x] * (1 - cavity[y][x])
   })))
 
-  expect grids.stencil_of(grid).without(grids.lit_part(cavity))
-    == Stencil { bytes: shell.bytes, exposure: shell.exposure, lit: shell.lit }
+  var layer = grids.stencil_of(grid)
+  layer.remove(grids.lit_part(cavity))
+  expect layer.bytes == shell.bytes and layer.exposure == shell.exposure and layer.lit == shell.lit
 }
