@@ -7,11 +7,12 @@
 //
 // A row is taken a stretch at a time. A stretch is a range of columns that meets at most one solid
 // span in each layer, so it has just a left wall and a right one.
+import hint
 import cpu/simd512
 import ./ball { Ball }
-import ./discs { Discs, Lanes, Wall, group_size, lane_count }
+import ./discs { Discs, Wall, group_size, lane_count }
 import ./region { Region }
-import ./tiles { Pool, Tile, left, right }
+import ./tiles { Cell, Pool, Tile, left, right }
 
 // Columns from `start` up to but not including `end`.
 data Columns { start: u16, end: u16 }
@@ -52,15 +53,15 @@ type Search {
   cavities: List<List<u32>>,
 
   unread: List<[u32]>,  // What's left of each layer's borders.
+  starts: List<u32>,    // The first three of those.
+  ends: List<u32>,
+  nexts: List<u32>,
   walls: [Wall; 2],
   next_starts: List<u16>,  // In each layer, where the span after the stretch's starts.
-  // For each layer of a group, the push on each row from `stride / 2` before the current one on.
-  pushes: List<u16>,
-  stride: Size,
 }
 
 fn Search.new(window: [Frozen<Region>], shape: Discs, width: u16, top: Int, bottom: Int) -> Search {
-  stride = 2 * (shape.vector_count + 1) * lane_count
+  spare = List.filled(window.size, u32(0))
   Search {
     window,
     shape,
@@ -72,10 +73,11 @@ fn Search.new(window: [Frozen<Region>], shape: Discs, width: u16, top: Int, bott
     first_block: top / lane_count,
     cavities: List.filled(window.size - 2 * shape.ball.layers(), []),
     unread: window.map(layer => layer.borders[..]),
-    walls: [Wall(window.size), Wall(window.size)],
+    walls: [Wall(shape, window.size), Wall(shape, window.size)],
+    starts: spare,
+    ends: spare,
+    nexts: spare,
     next_starts: List.filled(window.size, 0),
-    pushes: List.filled(group_size * stride, 0),
-    stride,
   }
 }
 
@@ -216,31 +218,58 @@ fn Search.pass_row(edit self, y: Int, wanted: [Columns]) {
   }
 }
 
-// Sets the walls of the stretch that starts at a column, and returns where it ends.
-simd fn Search.read_stretch(edit self, y: Int, start: u16) -> u16 {
-  // A place in a later row counts as the last column. So a layer with no span blocks the whole
-  // stretch.
-  (row_start, from) = (region.place(0, y), region.place(start, y))
-  count = @unread.size
-  @walls.edit_two(left, right, (left_wall, right_wall) => {
-    edit starts = left_wall.layers(count)
-    edit ends = right_wall.layers(count)
-    edit next_starts = @next_starts[..count]
-    for i, edit borders in @unread {
-      while borders.size >= 2 and borders[1] <= from { borders = borders[2..] }
-      borders.prefetch(32)
-      var three = [u32.max_value(); 3]
-      if borders.size >= 3 {
-        three = [borders[0], borders[1], borders[2]]
-      } else if borders.size == 2 {
-        three = [borders[0], borders[1], u32.max_value()]
-      }
+// Moves each layer on to its first span that ends after a place.
+fn read_ahead(
+  edit unread: [[u32]],
+  from: u32,
+  edit starts: [u32],
+  edit ends: [u32],
+  edit nexts: [u32],
+) {
+  require starts.size == unread.size, ends.size == unread.size, nexts.size == unread.size
 
-      starts[i] = u16(min(three[0] - row_start, 65535))
-      ends[i] = u16(65535 - min(three[1] - row_start, 65535))
-      next_starts[i] = u16(min(three[2] - row_start, 65535))
+  hint.no_inline()
+  for i in 0..unread.size {
+    var borders = unread[i]
+
+    // It's usually the next span or this one, and a loop would be slower to start.
+    if borders.size >= 5 and borders[3] > from {
+      borders = borders[2 * Int(borders[1] <= from)..]
+    } else {
+      while borders.size >= 2 and borders[1] <= from { borders = borders[2..] }
     }
-  })
+
+    borders.prefetch(32)
+    unread[i] = borders
+    starts[i] = borders.get(0) else u32.max_value()
+    ends[i] = borders.get(1) else u32.max_value()
+    nexts[i] = borders.get(2) else u32.max_value()
+  }
+}
+
+// A place in a later row counts as the last column.
+inline fn to_columns(places: [u32], y: Int, inverts: u16, edit columns: [u16]) {
+  require places.size == columns.size
+
+  last = region.place(65535, y)
+  for i in 0..places.size { columns[i] = region.column(min(places[i], last)) ^ inverts }
+}
+
+// Sets the walls of the stretch that starts at a column, and returns where it ends. A layer with no
+// span left in the row has its left wall as far in as can be, and so blocks the whole stretch.
+simd fn Search.read_stretch(edit self, y: Int, start: u16) -> u16 {
+  simd512.enable()
+  count = @unread.size
+  read_ahead(
+    edit @unread[..],
+    region.place(start, y),
+    edit @starts[..],
+    edit @ends[..],
+    edit @nexts[..],
+  )
+  to_columns(@starts, y, 0, edit @walls[left].layers(count))
+  to_columns(@ends, y, u16.max_value(), edit @walls[right].layers(count))
+  to_columns(@nexts, y, 0, edit @next_starts[..])
 
   // It could end anywhere in the gaps before the first of those. Taking a round number lets the
   // stretches of many rows end alike, so that fewer cells are cut.
@@ -261,62 +290,58 @@ simd fn Search.read_stretch(edit self, y: Int, start: u16) -> u16 {
 simd fn Search.narrow(edit self, y: Int, stretch: Columns, group: Int) {
   simd512.enable()
   rows = @shape.ball.rows()
-  var first = @blocks.size, last = -1
-  for i in max(y - rows, 0) / lane_count - @first_block..=(y + rows) / lane_count - @first_block {
-    if @blocks.get(i) is some(block) and meets(block[group], stretch) {
-      (first, last) = (min(first, i), i)
-    }
-  }
-
-  if first > last { return }
+  var first = max(max(y - rows, 0) / lane_count - @first_block, 0)
+  var end = min((y + rows) / lane_count + 1 - @first_block, @blocks.size)
+  while first < end and not meets(@blocks[first][group], stretch) { first += 1 }
+  if first >= end { return }
+  while not meets(@blocks[end - 1][group], stretch) { end -= 1 }
 
   // These are the rows of those tiles, counted from this one.
-  (from, to) =
-    ((@first_block + first) * lane_count - y, (@first_block + last + 1) * lane_count - 1 - y)
+  (from, to) = ((@first_block + first) * lane_count - y, (@first_block + end) * lane_count - 1 - y)
   (nearest, farthest) = (max(max(from, -to), 0), min(max(-from, to), rows))
-  (stride, middle) = (@stride, @stride / 2)
-  for side in [left, right] {
-    var most = u16(0)
-    for vector in nearest / lane_count..=farthest / lane_count {
-      pushes = @shape.pushes(vector, @walls[side], group * group_size)
-      for j in 0..group_size {
-        at = j * stride + middle
-        edit below = @pushes[at + vector * lane_count..at + (vector + 1) * lane_count]
-        for k in 0..lane_count { below[k] = pushes[j][k] }
-        edit above = @pushes[at + 1 - (vector + 1) * lane_count..at + 1 - vector * lane_count]
-        for k in 0..lane_count { above[k] = pushes[j][lane_count - 1 - k] }
-      }
-    }
+  for edit wall in @walls { wall.sift(@shape, group * group_size, nearest, farthest) }
+  for edit wall in @walls { wall.push(@shape, group * group_size, nearest, farthest) }
 
-    // A larger disc is never pushed less.
-    for j in 0..group_size { most = max(most, @pushes[j * stride + middle + nearest]) }
-    for i in first..=last {
-      edit tile = @blocks[i][group]
-      var at = tile.partition_point(cell => cell.end <= stretch.start)
-      while at < tile.size and tile[at].start < stretch.end {
-        outer = if side == left {
-          max(tile[at].start, stretch.start)
-        } else {
-          min(tile[at].end, stretch.end)
+  // A larger disc is never pushed less, so no span is narrowed between these columns.
+  (left_push, right_push) = (@walls[left].most(nearest), @walls[right].most(nearest))
+  for i in first..end {
+    edit tile = @blocks[i][group]
+    var at = first_past(tile, stretch.start)
+    while tile.get(at) is some(Cell { start, end: cell_end, .. }) and start < stretch.end {
+      is_pushed = [
+        left_push > @pool.push_to(left, max(start, stretch.start)),
+        right_push > @pool.push_to(right, min(cell_end, stretch.end)),
+      ]
+
+      if is_pushed[left] or is_pushed[right] {
+        if start < stretch.start {
+          @pool.cut(edit tile, at, stretch.start)
+          at += 1
         }
 
-        if most > @pool.push_to(side, outer) {
-          if tile[at].start < stretch.start {
-            @pool.cut(edit tile, at, stretch.start)
-            at += 1
-          }
-
-          if tile[at].end > stretch.end { @pool.cut(edit tile, at, stretch.end) }
-          @pool.narrow(tile[at], side, @pushes, stride, middle + from + (i - first) * lane_count)
-        }
-
-        at += 1
+        if cell_end > stretch.end { @pool.cut(edit tile, at, stretch.end) }
+        dy = from + (i - first) * lane_count
+        if is_pushed[left] { @pool.narrow(tile[at], left, @walls[left].pushes_from(dy)) }
+        if is_pushed[right] { @pool.narrow(tile[at], right, @walls[right].pushes_from(dy)) }
       }
+
+      at += 1
     }
   }
 }
 
-inline fn meets(tile: Tile, stretch: Columns) -> Bool {
-  tile.get(tile.partition_point(cell => cell.end <= stretch.start)) is some(cell)
-    and cell.start < stretch.end
+// The index of the first cell that ends after a column. Most tiles have only a few.
+inline fn first_past(tile: [Cell], x: u16) -> Int {
+  if tile.size > 8 { return tile.partition_point(cell => cell.end <= x) }
+  var at = 0
+  for i in 0..8 {
+    if i == tile.size or tile[i].end > x { break }
+    at += 1
+  }
+
+  at
+}
+
+inline fn meets(tile: [Cell], stretch: Columns) -> Bool {
+  tile.get(first_past(tile, stretch.start)) is some(cell) and cell.start < stretch.end
 }

@@ -129,7 +129,7 @@ test "many layers at once give the plain version's cavities, for balls of any sh
 
   ball =
     Ball.of(1, Printer { screen, pixel: Pixel { x, y }, layer }, 999) else panic("the ball fits")
-  (count, around) = (rng.between(1, 20), 2 * ball.layers())
+  (count, around) = (rng.between(1, 36), 2 * ball.layers())
   layers = terrain(edit rng, screen.width, screen.height, count + around)
   found = find(
     layers.map(each => Frozen.of(grids.region_where(each, gray => gray == 255))),

@@ -10,9 +10,9 @@ import masks
 import cpu/simd512
 import ./ball { Ball }
 
-// Discs are taken 32 at a time, for a group of 8 layers.
+// Discs are taken 32 at a time, for a group of 16 layers.
 pub const lane_count = 32
-pub const group_size = 8
+pub const group_size = 16
 pub type Lanes = [u16; lane_count]
 
 // The drop where a disc has ended. It leaves any depth at 0, which pushes nothing.
@@ -30,9 +30,11 @@ data Sieve { in_reach: u64, above: [[i8; 64]; strides.size], below: [[i8; 64]; s
 pub type Discs {
   pub readonly ball: Ball,
   pub readonly vector_count: Size,
-  // For each vector of discs, those from 7 layers below the ball's bottom to 7 above its top.
+  // For each vector of discs, those from 15 layers below the ball's bottom to 15 above its top.
   drops: List<Lanes>,
+  drop_count: u32,
   sieves: List<Sieve>,  // For each vector of discs, as many as the layers around a group need.
+  sieve_count: u32,
 }
 
 pub fn Discs.new(take ball: Ball) -> Discs {
@@ -45,7 +47,8 @@ pub fn Discs.new(take ball: Ball) -> Discs {
     drops.append(layers)
   }
 
-  Discs { ball, vector_count, drops, sieves }
+  (drop_count, sieve_count) = (u32(drops.size / vector_count), u32(sieves.size / vector_count))
+  Discs { ball, vector_count, drops, drop_count, sieves, sieve_count }
 }
 
 // How far the ball reaches to each side at its widest.
@@ -62,7 +65,7 @@ fn drops_at(ball: Ball, vector: Int, dz: Int) -> Lanes {
   drops
 }
 
-// Layer i, of those around a group, meets the group's discs at the drops from i to i + 7.
+// Layer i, of those around a group, meets the group's discs at the drops from i to i + 15.
 fn sieve_of(drops: [Lanes], first: Int) -> Sieve {
   count = drops.size - (group_size - 1)
   var sieve = Sieve { in_reach: 0, above: [[0; 64]; strides.size], below: [[0; 64]; strides.size] }
@@ -102,13 +105,27 @@ simd fn rise_needed(drops: [Lanes], layer: Int, other: Int) -> Int {
   most
 }
 
-// `depths` has one for each layer from `max_stride` on, and zeros before and after those.
-pub type Wall { depths: List<u16>, rises: [List<i8>; strides.size] }
+pub type Wall {
+  depths: List<u16>,  // One for each layer from `max_stride` on, and zeros before and after those.
+  rises: [List<i8>; strides.size],
+  sifted: List<u64>,  // For each sieve, the layers that got through it.
 
-pub fn Wall.new(layer_count: Size) -> Wall {
+  // For each layer of a group, a line of the pushes on the rows around the wall's, which is in the
+  // middle.
+  pushes: List<u16>,
+  line: u32,
+}
+
+pub fn Wall.new(shape: Discs, layer_count: Size) -> Wall {
   size = (max_stride + layer_count + group_size + 64).round_up(64)
-  rises = List.filled(size, i8(0))
-  Wall { depths: List.filled(size + max_stride, 0), rises: [rises, rises, rises, rises] }
+  (rises, line) = (List.filled(size, i8(0)), 2 * (shape.vector_count + 1) * lane_count)
+  Wall {
+    depths: List.filled(size + max_stride, 0),
+    rises: [rises, rises, rises, rises],
+    sifted: List.filled(shape.sieves.size, 0),
+    pushes: List.filled(group_size * line, 0),
+    line: u32(line),
+  }
 }
 
 pub inline fn Wall.layers(self, count: Size) -> edit [u16] {
@@ -134,32 +151,82 @@ pub simd fn Wall.measure_rises(edit self) {
   }
 }
 
-// Returns how far the wall pushes a vector of discs, in each layer of a group. The layers around
-// the group start at `first`.
-pub inline fn Discs.pushes(self, vector: Int, wall: Wall, first: Size) -> [Lanes; group_size] {
-  (drop_count, sieve_count) = (@drops.size / @vector_count, @sieves.size / @vector_count)
-  drops = @drops.chunk(vector, drop_count)
-  var pushes = [[u16(0); lane_count]; group_size]
-  for word, sieve in @sieves.chunk(vector, sieve_count) {
+// Finds the layers that may push the discs from `nearest` to `farthest` rows away, for the group
+// whose layers around start at `first`. It's done ahead of `push`, whose loops would otherwise wait
+// for it.
+pub inline fn Wall.sift(edit self, shape: Discs, first: Size, nearest: Size, farthest: Size) {
+  for word in 0..Int(shape.sieve_count) {
     start = max_stride + first + 64 * word
-    var layers = sieve.in_reach
+    var ups = [[i8(0); 64]; strides.size], downs = [[i8(0); 64]; strides.size]
     for n in 0..strides.size {
-      rises = wall.rises[n][start - strides[n]..start + 64]
-      layers &= masks.bitmask_x64(k => rises[strides[n] + k] <= sieve.above[n][k])
-      layers &= masks.bitmask_x64(k => rises[k] >= sieve.below[n][k])
+      rises = @rises[n][start - strides[n]..start + 64]
+      for k in 0..64 { ups[n][k] = rises[strides[n] + k] }
+      for k in 0..64 { downs[n][k] = rises[k] }
     }
 
-    depths = wall.depths[start..start + 64]
-    while layers != 0 {
-      i = masks.first_set_bit(layers)
-      layers = masks.clear_first_set_bit(layers)
-      (depth, met) = (depths[i], drops[64 * word + i..64 * word + i + group_size])
-      for j in 0..group_size {
-        for k in 0..lane_count {
-          pushes[j][k] = max(pushes[j][k], depth.saturating_sub(met[group_size - 1 - j][k]))
+    for vector in nearest / lane_count..=farthest / lane_count {
+      sieve = shape.sieves[vector * shape.sieve_count + word]
+
+      // A lane's sign is set if any test fails.
+      var signs = [i8(0); 64]
+      for n in 0..strides.size {
+        for k in 0..64 {
+          signs[k] |= sieve.above[n][k].saturating_sub(ups[n][k])
+            | downs[n][k].saturating_sub(sieve.below[n][k])
+        }
+      }
+
+      @sifted[vector * shape.sieve_count + word] =
+        sieve.in_reach & ~masks.bitmask_x64(k => signs[k] < 0)
+    }
+  }
+}
+
+// Works out how far the wall pushes those discs, in each layer of the group.
+pub inline fn Wall.push(edit self, shape: Discs, first: Size, nearest: Size, farthest: Size) {
+  for vector in nearest / lane_count..=farthest / lane_count {
+    drops = shape.drops.chunk(vector, shape.drop_count)
+    depths = @depths[max_stride + first..max_stride + first + drops.size - (group_size - 1)]
+    var pushes = [[u16(0); lane_count]; group_size]
+    for word, sifted in @sifted.chunk(vector, shape.sieve_count) {
+      var layers = sifted
+      while layers != 0 {
+        i = 64 * word + masks.first_set_bit(layers)
+        layers = masks.clear_first_set_bit(layers)
+        (depth, met) = (depths[i], drops[i..i + group_size])
+        for j in 0..group_size {
+          for k in 0..lane_count {
+            pushes[j][k] = max(pushes[j][k], depth.saturating_sub(met[group_size - 1 - j][k]))
+          }
         }
       }
     }
+
+    (after, before) = (@line / 2 + vector * lane_count, @line / 2 + 1 - (vector + 1) * lane_count)
+    for j in 0..group_size {
+      edit line = @pushes.chunk(j, @line)
+      edit later = line[after..after + lane_count]
+      for k in 0..lane_count { later[k] = pushes[j][k] }
+      edit earlier = line[before..before + lane_count]
+      for k in 0..lane_count { earlier[k] = pushes[j][lane_count - 1 - k] }
+    }
+  }
+}
+
+// The greatest push on the disc for dy rows away.
+pub inline fn Wall.most(self, dy: Size) -> u16 {
+  var most = u16(0)
+  for j in 0..group_size { most = max(most, @pushes[j * @line + @line / 2 + dy]) }
+  most
+}
+
+// The pushes on 32 rows, from dy rows after the wall's.
+pub inline fn Wall.pushes_from(self, dy: Int) -> [Lanes; group_size] {
+  start = @line / 2 + dy
+  var pushes = [[u16(0); lane_count]; group_size]
+  for j in 0..group_size {
+    part = @pushes.chunk(j, @line)[start..start + lane_count]
+    for k in 0..lane_count { pushes[j][k] = part[k] }
   }
 
   pushes

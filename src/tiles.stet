@@ -1,4 +1,4 @@
-// What may still be cavity in a tile, which is 32 rows of a group of 8 layers.
+// What may still be cavity in a tile, which is 32 rows of a group of 16 layers.
 //
 // A tile is a list of cells, from left to right. Within a cell's columns each row of each layer has
 // at most one span, so narrowing them all takes a few vector instructions.
@@ -60,13 +60,11 @@ pub fn Pool.cut(edit self, edit tile: Tile, i: Int, x: u16) {
   tile[i].end = x
 }
 
-// `pushes` has a line of `stride` for each layer, and the tile's rows are those from `at` on.
-pub inline fn Pool.narrow(edit self, cell: Cell, side: Int, pushes: [u16], stride: Size, at: Size) {
+pub inline fn Pool.narrow(edit self, cell: Cell, side: Int, pushes: [Lanes; group_size]) {
   edit ours = @slots[cell.slot][side]
   for j in 0..group_size {
-    line = pushes[j * stride + at..j * stride + at + lane_count]
     var lanes: Lanes = [0; lane_count]
-    for k in 0..lane_count { lanes[k] = max(ours[j][k], line[k]) }
+    for k in 0..lane_count { lanes[k] = max(ours[j][k], pushes[j][k]) }
     ours[j] = lanes
   }
 }
