@@ -7,7 +7,6 @@
 //
 // A row is taken a stretch at a time. A stretch is a range of columns that meets at most one solid
 // span in each layer, so it has just a left wall and a right one.
-import hint
 import cpu/simd512
 import ./ball { Ball }
 import ./discs { Discs, Wall, group_size, lane_count }
@@ -228,7 +227,6 @@ fn read_ahead(
 ) {
   require starts.size == unread.size, ends.size == unread.size, nexts.size == unread.size
 
-  hint.no_inline()
   for i in 0..unread.size {
     var borders = unread[i]
 

@@ -12,7 +12,6 @@
 //   the runs  each a gray in one byte and a length in LEB128. They cover the whole screen row by
 //             row from the top left, and a run may go on into the next row.
 import crc
-import hint
 import leb128
 import ./mask { Mask }
 import ./printer { Length, Millimeters, Pixel, Printer, Screen, Side }
@@ -73,7 +72,6 @@ pub inline fn put_run(edit bytes: [u8], at: Size, gray: u8, length: u32) -> Int 
   bytes.store_le32(at, code)
   if short_size > 0 { return short_size }
 
-  hint.cold_path()
   if length == 0 { return 0 }
   var left = length, size = 2
   while left > 127 {

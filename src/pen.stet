@@ -2,7 +2,6 @@
 //
 // It's given the edges between runs. They wait in a queue, so that most of the work on them can be
 // done 16 at a time. Each row has to end in black, if only at the column just past the screen.
-import hint
 import masks
 import cpu/simd512
 import ./mask { white }
@@ -118,7 +117,6 @@ pub inline fn Pen.draw_window(edit self, x: u16, y: u16, take grays: Lanes) {
 // Empties the queue.
 pub simd fn Pen.flush(edit self) {
   simd512.enable()
-  hint.no_inline()
   count = replace(edit @queued, 0)
   @bytes.grow_to(@size + (count + 1) * (8 + 2 * max_ramp), 0)
   @lit.grow_to(@lit_size + queue_size, 0)
@@ -199,7 +197,6 @@ inline fn encode(queue: Queue, edit runs: Runs, count: Size, edit bytes: [u8], s
     var run_size = Int(steps & 3)
     room.store_le32(0, runs.codes[i])
     if run_size == 0 {
-      hint.cold_path()
       run_size = mask_file.put_run(edit room, 0, u8.wrap(runs.codes[i]), runs.lengths[i])
     }
 

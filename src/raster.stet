@@ -8,7 +8,6 @@
 // Most of the time a chain is clear of the rest, and its row is drawn as the survey found it. Where
 // a chain is irregular or two are close, the row's lines are handled together as a vector. Only a
 // tangle of more is taken a line at a time.
-import hint
 import cpu/simd512
 import ./chains { Chains, Crossings, Segments, lines_per_row }
 import ./coverage { Cells }
@@ -137,7 +136,6 @@ simd fn Raster.fill_rows(edit self, top: Int, bottom: Int) {
 // later rows while nothing else needs doing. Returns the row and the index where it stopped, which
 // is the marker's if it finished that row.
 simd fn Raster.pass_ramps(edit self, first_row: u16, start: Size, end_row: Int) -> (Int, Int) {
-  hint.no_inline()
   edit active = @active[..]
   var y = first_row, i: Int = start, queued: Int = @pen.queued
   var previous = if start > 0 { active[start - 1].shape.first() } else { 0 }
@@ -155,10 +153,7 @@ simd fn Raster.pass_ramps(edit self, first_row: u16, start: Size, end_row: Int) 
       next = @survey.shape(next_block)
       @survey.prefetch(Int(block) + 8 * Int(winding))
       (active[i].shape, active[i].block) = (next, next_block)
-      if next.first() < previous {
-        hint.cold_path()
-        @is_in_order = false
-      }
+      if next.first() < previous { @is_in_order = false }
 
       (previous, i) = (next.first(), i + 1)
     }
@@ -220,7 +215,6 @@ fn Raster.put_in_order(edit self) {
 // them.
 simd fn Raster.pass_cluster(edit self, start: Int, y: Int) -> Int {
   simd512.enable()
-  hint.no_inline()
   end = @fill_cluster(start, u16(y))
   var kept = start
   for i in start..end {
