@@ -40,7 +40,7 @@ pub fn screen_of(grid: Grid) -> Screen {
 }
 
 pub fn stencil_of(grid: Grid) -> Stencil {
-  var out = Pen(screen_of(grid), true)
+  var out = Pen(screen_of(grid), 1)
   for y, row in grid {
     for x, gray in row + [0] {
       if gray != out.last_gray() { out.change(u16(x), u16(y), gray) }

@@ -7,8 +7,8 @@ import cpu/simd512
 import ./mask { white }
 import ./mask_file
 import ./printer { Screen }
-import ./region { Region }
-import ./stencil { Stencil }
+import ./region { Region, Span }
+import ./stencil { Stencil, WideRun }
 
 // The gray pixels between black and white, where a clear edge of the model crosses a row. From the
 // lowest bits up, it has 16 for the first one's column, 4 for how many there are, and 11 for the
@@ -46,7 +46,7 @@ pub inline fn Queue.put_ramp(edit self, at: Int, y: u16, ramp: Ramp, grays: u64,
 // Its lists have spare room at their ends.
 pub type Pen {
   screen: Screen,
-  notes_solid: Bool,
+  reach: u16?,  // The wall's thickness in columns, if the layers are to be hollowed.
   pub queue: Queue = Queue {},
   pub queued: Size = 0,
   runs: Runs = Runs {},
@@ -61,7 +61,7 @@ pub type Pen {
   lit_size: Size = 0,
   solid: List<u32> = [],
   solid_size: Size = 0,
-  solid_runs: List<Int> = [],
+  solid_runs: List<Int> = [],  // Where each solid span's run is in the bytes.
 }
 
 // For each edge in the queue, the run that it ends, and what it does to the lit and the solid
@@ -78,7 +78,7 @@ data Runs {
   ends: [Int; queue_size] = [0; queue_size],  // Where the next run is in the bytes.
 }
 
-pub fn Pen.new(screen: Screen, notes_solid: Bool) -> Pen { Pen { screen, notes_solid } }
+pub fn Pen.new(screen: Screen, reach: u16?) -> Pen { Pen { screen, reach } }
 
 // The gray of the run that's being drawn.
 pub inline fn Pen.last_gray(self) -> u8 {
@@ -123,7 +123,7 @@ pub simd fn Pen.flush(edit self) {
   @measure(count)
   @size = encode(@queue, edit @runs, count, edit @bytes[..], @size)
   @lit_size += note_lit(@runs, count, edit @lit[@lit_size..@lit_size + queue_size])
-  if @notes_solid { @note_solid(count) }
+  if @reach is not none { @note_solid(count) }
 }
 
 // The lanes beyond the last edge have stale edges, whose numbers may wrap.
@@ -241,6 +241,19 @@ inline fn Pen.note_solid(edit self, count: Size) {
   @solid_size = size
 }
 
+inline fn is_wide(span: Span, reach: u16) -> Bool { Int(span.end) - span.start > 2 * Int(reach) }
+
+fn wide_runs(solid: Region, runs: [Int], reach: u16) -> List<WideRun> {
+  var count = 0, wide = List<WideRun>()
+  for i in 0..solid.size() { count += Int(is_wide(solid.span(i), reach)) }
+  wide.reserve(count)
+  for i in 0..solid.size() {
+    if is_wide(solid.span(i), reach) { wide.push(WideRun { span: solid.span(i), at: runs[i] }) }
+  }
+
+  wide
+}
+
 // Returns the layer, and starts the next.
 pub fn Pen.finish(edit self) -> Stencil {
   require @last_gray() == 0
@@ -258,9 +271,9 @@ pub fn Pen.finish(edit self) -> Stencil {
     lit: Region { borders: copy @lit[..@lit_size] },
   }
 
-  if @notes_solid {
+  if @reach is some(reach) {
     layer.solid = Frozen.of(Region { borders: copy @solid[..@solid_size] })
-    layer.solid_runs = copy @solid_runs[..@solid_size / 2]
+    layer.wide_runs = wide_runs(layer.solid, @solid_runs, reach)
   }
 
   (@run_start, @exposure, @size, @lit_size, @solid_size) = (0, 0, mask_file.frame_size, 0, 0)

@@ -58,10 +58,10 @@ pub type Raster {
   order: List<Int> = [],
 }
 
-pub fn Raster.new(screen: Screen, notes_solid: Bool) -> Raster {
+pub fn Raster.new(screen: Screen, reach: u16?) -> Raster {
   Raster {
     chains: Chains(screen),
-    pen: Pen(screen, notes_solid),
+    pen: Pen(screen, reach),
     cells: Cells(screen.width),
     arrivals: List.filled(screen.height, 0),
   }

@@ -14,7 +14,7 @@ fn rectangle(left: F64, top: F64, right: F64, bottom: F64) -> List<Segment> {
 }
 
 fn filled(segments: [Segment], screen: Screen) -> Stencil {
-  var raster = Raster(screen, true)
+  var raster = Raster(screen, 1)
   add_all(edit raster, segments)
   raster.fill()
 }
@@ -131,7 +131,7 @@ fn any_loop(edit rng: random.Rng, screen: Screen) -> List<Segment> {
 test "layer after layer, it gives the plain version's pixels" (seed: u32) {
   var rng = random.new(seed)
   screen = Screen { width: if rng.chance(0.2) { 65535 } else { 150 }, height: 12 }
-  var raster = Raster(screen, true)
+  var raster = Raster(screen, 1)
   for _ in 0..4 {
     var segments = List.filled_by(rng.between(0, 9), _ => any_loop(edit rng, screen)).flatten()
     if rng.chance(0.3) { segments.rotate_left(segments.size / 2) }

@@ -28,7 +28,7 @@ pub fn Slicer.new(take meshes: List<Mesh>, machine: Printer, wall: Length?) -> S
 pub type Worker { slicer: read Slicer, walker: Walker = Walker(), sweep: Sweep }
 
 pub fn Worker.new(slicer: Slicer) -> Worker {
-  Worker { slicer, sweep: Sweep(slicer.model, slicer.shape is not none) }
+  Worker { slicer, sweep: Sweep(slicer.model, slicer.shape?.reach()) }
 }
 
 // `write` is given bytes of the mask file, and their offset there.

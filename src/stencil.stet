@@ -2,7 +2,7 @@
 // noted at the same time, so that no later step has to read its runs.
 import ./mask { white }
 import ./mask_file
-import ./region { Region }
+import ./region { Region, Span }
 
 pub data Stencil {
   bytes: List<u8>,  // Room for a frame, and then the runs.
@@ -11,19 +11,21 @@ pub data Stencil {
   // A gray pixel has some of the outside in it, so only white ones are solid. These two are left
   // empty unless the layer is to be hollowed.
   solid: Frozen<Region> = Frozen.of(Region {}),
-  solid_runs: List<Int> = [],  // Where each solid span's run is in `bytes`.
+  wide_runs: List<WideRun> = [],
 }
 
-// Each span of the cavity has to lie within a solid span, with some of that on both sides.
+// A solid span that's wide enough for a cavity, and where its run is in the bytes.
+pub data WideRun { span: Span, at: Int }
+
+// Each span of the cavity has to lie within a wide run, with some of that on both sides.
 pub fn Stencil.remove(edit self, cavity: Region) {
   if cavity.size() == 0 { return }
 
   var bytes = List.filled(@bytes.size + 3 * 4 * cavity.size() + 8, u8(0)), size = 0, copied = 0
-  var next = 0, outer = 0, removed = 0
-  while next < cavity.size() {
-    outer = @solid.first_past(cavity.span(next).start, outer)
-    span = @solid.span(outer)
-    kept = @bytes[copied..@solid_runs[outer]]
+  var next = 0, removed = 0
+  for WideRun { span, at } in @wide_runs {
+    if not cavity.starts_before(next, span.end) { continue }
+    kept = @bytes[copied..at]
     bytes[size..size + kept.size].copy_from(kept)
 
     // The old run is written again only to learn its size.
@@ -42,6 +44,7 @@ pub fn Stencil.remove(edit self, cavity: Region) {
     size += mask_file.put_run(edit bytes[..], size, white, span.end - start)
   }
 
+  if next < cavity.size() { panic("a cavity is outside every wide run") }
   bytes.truncate(size)
   bytes.extend(@bytes[copied..])
   self = Stencil { bytes, exposure: @exposure - removed * white, lit: @lit.without(cavity) }

@@ -29,7 +29,7 @@ test "a layer has the plain encoder's bytes, and its exposure" (seed: u32) {
 
 test "a run's length may take up to five bytes" {
   screen = Screen { width: 65535, height: 65535 }
-  var out = Pen(screen, false)
+  var out = Pen(screen, none)
   y = each(0, 1, 40, 5000, 65534)
   out.change(u16(each(127, 128, 16383, 16384)), u16(y), 9)
   out.change(65535, u16(y), 0)

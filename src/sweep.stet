@@ -21,8 +21,8 @@ data Faces {
 // It keeps its memory from one call to the next.
 pub type Sweep { raster: Raster, chosen: List<u32> = [], faces: List<Faces> = [] }
 
-pub fn Sweep.new(model: Plate, notes_solid: Bool) -> Sweep {
-  Sweep { raster: Raster(model.machine.screen, notes_solid) }
+pub fn Sweep.new(model: Plate, reach: u16?) -> Sweep {
+  Sweep { raster: Raster(model.machine.screen, reach) }
 }
 
 // Returns the layers from `first` up to but not including `end`, which are in the slopes' band.

@@ -13,7 +13,7 @@ fn unit_printer(width: Side, height: Side) -> Printer {
 
 fn layers(models: [List<Facet>], machine: Printer, batch: Size = 3) -> List<Grid> {
   model = Plate(models.map(facets => Mesh(facets)), machine)
-  var walker = Walker(), sweep = Sweep(model, true), all = List<Grid>()
+  var walker = Walker(), sweep = Sweep(model, 1), all = List<Grid>()
   for band_start in 0..Int(model.layer_count) by 2 * batch {
     band_end = min(band_start + 2 * batch, model.layer_count)
     slopes = walker.band(model, band_start, band_end)
