@@ -9,8 +9,14 @@ import ./region { Region }
 import ./report { Report }
 import ./stencil { Stencil }
 
-// How many layers each kind of job takes. A band is a whole number of cuts.
-pub data Pace { band: Size = 32, cut: Size = 8, hollow: Size = 32, write: Size = 8 }
+// The most layers that each kind of job takes, and the number of bytes that makes a layer large.
+pub data Pace {
+  band: Size = 32,
+  cut: Size = 8,
+  hollow: Size = 32,
+  write: Size = 8,
+  large_layer: Size = 2 << 20,
+}
 
 // Layers count from 0, and a job has those from `first` up to but not including `end`.
 pub type Job =
@@ -62,6 +68,7 @@ pub port type Agenda {
   next_band: Int = 0,
   bands: Map<Int, Frozen<List<Slope>>> = Map(),  // By their first layers.
   next_cut: Int = 0,
+  are_layers_large: Bool = true,  // Judging by the last ones that were cut.
   to_hollow: Line = Line {},
   below: List<Frozen<Region>> = [],  // The solid parts of the last layers to leave `to_hollow`.
   to_write: Line = Line {},
@@ -74,14 +81,17 @@ pub port type Agenda {
 }
 
 pub fn new(layer_count: Int, depth: Int?, cores: Int, pace: Pace = Pace {}) -> Agenda {
-  require pace.band % pace.cut == 0
-
   Agenda { layer_count, depth, cores, pace }
 }
 
 pub fn Agenda.report(self) -> Report { @totals }
 
 fn Agenda.is_written(self) -> Bool { @totals.layer_count == @layer_count }
+
+// Large layers are taken a few at a time, which keeps fewer of them in memory.
+fn Agenda.job_size(self, most: Size) -> Int {
+  if @are_layers_large { most.ceil_div(4) } else { most }
+}
 
 // Returns none if nothing can be done until another job has been.
 pub fn Agenda.next_job(edit self) -> Next<Job>? {
@@ -90,7 +100,7 @@ pub fn Agenda.next_job(edit self) -> Next<Job>? {
 }
 
 fn Agenda.next_write(edit self) -> Job? {
-  count = min(@to_write.ready.size, @pace.write)
+  count = min(@to_write.ready.size, @job_size(@pace.write))
   if count == 0 or @pictures.size >= max_unsaved_pictures { return none }
 
   (first, offset) = (@to_write.first, @offset)
@@ -103,7 +113,7 @@ fn Agenda.next_write(edit self) -> Job? {
 fn Agenda.next_hollow(edit self) -> Job? {
   depth = try @depth
   first = @to_hollow.first
-  count = min(@pace.hollow, @layer_count - depth - first)
+  count = min(@job_size(@pace.hollow), @layer_count - depth - first)
   if first < depth or count <= 0 or @to_hollow.ready.size < count + depth { return none }
 
   window = @below + @to_hollow.ready[..count + depth].map(layer => layer.solid)
@@ -133,25 +143,29 @@ fn Agenda.next_cutting(edit self) -> Job? {
 
   band_start = first - first % @pace.band
   slopes = copy try @bands.get(band_start)
-  @next_cut = min(first + @pace.cut, @layer_count)
-  if @next_cut == min(band_start + @pace.band, @layer_count) { @bands.swap_remove(band_start) }
+  band_end = min(band_start + @pace.band, @layer_count)
+  @next_cut = min(first + @job_size(@pace.cut), band_end)
+  if @next_cut == band_end { @bands.swap_remove(band_start) }
   Job.cut(first, @next_cut, slopes)
 }
 
 // How far cutting may get ahead of writing. It's enough to keep every core busy.
 fn Agenda.lead(self) -> Int {
-  hollowing = if @depth is some(depth) { depth + @cores * @pace.hollow } else { 0 }
-  hollowing + 2 * @cores * @pace.cut
+  hollowing = if @depth is some(depth) { depth + @cores * @job_size(@pace.hollow) } else { 0 }
+  hollowing + 2 * @cores * @job_size(@pace.cut)
 }
 
 pub fn Agenda.complete(edit self, take outcome: Outcome) {
   match take outcome {
     :listed(first, slopes) => @bands[first] = Frozen.of(slopes)
-    :cut(first, layers) => if @depth is some(depth) {
-      @to_hollow.put(first, layers)
-      @pass_whole_layers(depth)
-    } else {
-      @to_write.put(first, layers)
+    :cut(first, layers) => {
+      @are_layers_large = layers.any(layer => layer.bytes.size >= @pace.large_layer)
+      if @depth is some(depth) {
+        @to_hollow.put(first, layers)
+        @pass_whole_layers(depth)
+      } else {
+        @to_write.put(first, layers)
+      }
     }
     :hollowed(first, layers) => @to_write.put(first, layers)
     :written(first, totals, pictures, size) => {

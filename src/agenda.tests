@@ -38,7 +38,8 @@ fn run_in_any_order(edit rng: random.Rng, job_source: Slicer, pace: Pace, cores:
       }))
     }
 
-    expect board.below.size <= (depth else 0) and board.bands.size <= cores + 1
+    expect board.below.size <= (depth else 0)
+    expect board.bands.size <= (cores * pace.cut).ceil_div(pace.band) + 1
     expect board.next_cut - board.totals.layer_count
       < (depth else 0) + cores * (pace.hollow + 3 * pace.cut)
   }
@@ -62,12 +63,12 @@ test "jobs of any size, in any order, give the whole model's result from a small
   var rng = random.new(seed)
   models = shapes.jumble(edit rng, 16.0)
   wall: Length? = if rng.chance(0.8) { Millimeters.units(rng.between(1, 3_000_000)) } else { none }
-  cut = rng.between(1, 6)
   pace = Pace {
-    band: cut * rng.between(1, 4),
-    cut,
+    band: rng.between(1, 24),
+    cut: rng.between(1, 6),
     hollow: rng.between(1, 12),
     write: rng.between(1, 9),
+    large_layer: rng.between(1, 400),
   }
 
   job_source = Slicer(models.map(facets => Mesh(facets)), machine, wall)
@@ -82,6 +83,20 @@ test "writing waits for a disk that's behind with the pictures, and then goes on
   job_source = Slicer(models.map(facets => Mesh(facets)), machine, none)
   result = run_in_any_order(edit rng, job_source, Pace {}, 2)
   expect result.pictures.size > max_unsaved_pictures and result == print.of(models, machine, none)
+}
+
+test "fewer layers are cut at a time while they're large" {
+  var board = new(100, none, 4)
+  board.complete(:listed(0, []))
+  expect board.next_cutting() is some(:cut(0, 2, _))
+  board.complete(:cut(0, [blank(100), blank(100)]))
+  expect board.next_cutting() is some(:cut(2, 10, _))
+  board.complete(:cut(2, List.filled(7, blank(100)) + [blank(2 << 20)]))
+  expect board.next_cutting() is some(:cut(10, 12, _))
+}
+
+fn blank(size: Size) -> Stencil {
+  Stencil { bytes: List.filled(size, 0), exposure: 0, lit: Region {} }
 }
 
 test "a sync is asked for once enough has been written, and not at the end" {
