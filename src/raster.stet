@@ -55,7 +55,7 @@ pub type Raster {
   arrivals: List<u32>,  // The first of those for each row.
   active: List<Strand> = [end_marker],  // In order of their first pixels.
   is_in_order: Bool = true,
-  order: List<Int> = [],
+  order: List<Crossing> = [],
 }
 
 pub fn Raster.new(screen: Screen, reach: u16?) -> Raster {
@@ -339,33 +339,66 @@ fn Raster.tangle_end(self, start: Int, first_line: Int) -> Int {
   @active.size - 1
 }
 
+// A strand of a tangle, and where it is on the current line. It has a bit for each line that it
+// crosses, and on the others it's at its nearest end.
+data Crossing { x: u32, block: u32, solid: u32, lines: u16, winding: i16 }
+
+inline fn Crossing.is_on(self, lane: Int) -> Bool { (@lines >> lane) & 1 == 1 }
+
+// Few strands pass each other between two lines, so each is moved from where it was on the last.
+// If that takes too long, they're sorted afresh.
+inline fn sort_line(edit order: [Crossing], xs: [u32], lane: Int) {
+  for edit crossing in order {
+    crossing.x = xs[
+      Int(crossing.block) * lines_per_row + (if crossing.winding > 0 { lane } else { 15 - lane })
+    ]
+  }
+
+  var moves = 0
+  for i in 1..order.size {
+    if order[i - 1].x <= order[i].x { continue }
+    crossing = copy order[i]
+    var at = i
+    while at > 0 and order[at - 1].x > crossing.x {
+      order[at] = order[at - 1]
+      at -= 1
+    }
+
+    order[at] = crossing
+    moves += i - at
+    if moves > 16 * order.size { return order.sort_by_int(each => each.x) }
+  }
+}
+
 fn Raster.fill_tangle(edit self, start: Int, end: Int, y: u16) {
   first_line = Int(y) * lines_per_row
   is_inside = @windings.is_inside()
   strands = @active[start..end]
+  @order.clear()
+  for strand in strands {
+    @order.push(Crossing {
+      x: 0,
+      block: strand.block,
+      solid: strand.solid,
+      lines: u16(strand.lines(first_line)),
+      winding: i16(strand.winding),
+    })
+  }
+
   for lane in 0..lines_per_row {
-    // Each is an x, and then the index of its strand.
-    @order.clear()
-    for i, strand in strands {
-      if strand.top <= first_line + lane < strand.bottom {
-        x = @chains.xs[
-          Int(strand.block) * lines_per_row + (if strand.winding > 0 { lane } else { 15 - lane })
-        ]
-        @order.push((Int(x) << 31) | i)
+    sort_line(edit @order[..], @chains.xs, lane)
+    solids_inside = @windings.solids_inside
+    for crossing in @order {
+      if not crossing.is_on(lane) { continue }
+      if @windings.cross(crossing.solid, crossing.winding) {
+        @cells.add(crossing.x, if @windings.is_inside() { 1 } else { -1 })
       }
     }
 
-    @order.sort()
-    for key in @order {
-      strand = strands[key & 0x7fff_ffff]
-      change = Int(@windings.cross(strand.solid, strand.winding))
-      @cells.add(key >> 31, if @windings.is_inside() { change } else { -change })
-    }
-
     if lane == lines_per_row - 1 { break }
-    for key in @order {
-      strand = strands[key & 0x7fff_ffff]
-      _ = @windings.cross(strand.solid, -strand.winding)
+    @windings.solids_inside = solids_inside
+    for crossing in @order {
+      if crossing.is_on(lane) { @windings.of_solid[crossing.solid] -= crossing.winding }
     }
   }
 

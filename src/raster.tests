@@ -140,3 +140,16 @@ test "layer after layer, it gives the plain version's pixels" (seed: u32) {
     grids.check_stencil(raster.fill(), plain.fill(segments, screen.width, screen.height), screen)
   }
 }
+
+test "slivers that all pass each other between two lines give the plain version's pixels" {
+  screen = Screen { width: 150, height: 1 }
+  segments = List
+    .filled_by(60, i => {
+      (top, bottom) = (2.25 * F64(i), 140.0 - 2.25 * F64(i))
+      outline([(top, 0.46), (top + 0.75, 0.46), (bottom + 0.75, 0.54), (bottom, 0.54)])
+        .map(segment => Segment { ..segment, solid: u32(i) })
+    })
+    .flatten()
+
+  grids.check_stencil(filled(segments, screen), plain.fill(segments, 150, 1), screen)
+}
