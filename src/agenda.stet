@@ -11,10 +11,10 @@ import ./stencil { Stencil }
 
 // The most layers that each kind of job takes, and the number of bytes that makes a layer large.
 pub data Pace {
-  band: Size = 32,
-  cut: Size = 8,
+  band: Size = 16,
+  cut: Size = 4,
   hollow: Size = 32,
-  write: Size = 8,
+  write: Size = 4,
   large_layer: Size = 2 << 20,
 }
 

@@ -86,7 +86,7 @@ test "writing waits for a disk that's behind with the pictures, and then goes on
 }
 
 test "fewer layers are cut at a time while they're large" {
-  var board = new(100, none, 4)
+  var board = new(100, none, 4, Pace { cut: 8 })
   board.complete(:listed(0, []))
   expect board.next_cutting() is some(:cut(0, 2, _))
   board.complete(:cut(0, [blank(100), blank(100)]))
