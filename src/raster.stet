@@ -309,6 +309,9 @@ inline fn Raster.fill_pair(edit self, y: u16, a: Strand, a_lines: Int, b: Strand
     for k in 0..lines_per_row { covers[k] = covers[k] -% undone[k] }
     @pen.draw_window(u16(x), y, coverage.grays(covers, is_inside))
     x += window
+
+    // A level edge may join two strands that are far apart, and the gray between them is even.
+    if x > a.shape.last() + 1 { x = max(x, b.shape.first()) }
   }
 }
 

@@ -153,3 +153,15 @@ test "slivers that all pass each other between two lines give the plain version'
 
   grids.check_stencil(filled(segments, screen), plain.fill(segments, 150, 1), screen)
 }
+
+test "a level edge of any length gives the plain version's pixels" {
+  screen = Screen { width: 150, height: 3 }
+  for left_width in 0..34 {
+    for gap in 0..34 {
+      corner = 0.5 + F64(left_width)
+      segments =
+        outline([(corner, 0.3), (corner + F64(gap), 0.3), (149.0, 2.6), (0.25, 2.6), (0.25, 0.9)])
+      grids.check_stencil(filled(segments, screen), plain.fill(segments, 150, 3), screen)
+    }
+  }
+}
