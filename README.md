@@ -37,26 +37,33 @@ number, with 2 for a wrong option or a file that can't be read, and with 3 if it
 Layers are kept as runs, so the work follows the length of their outlines and not the screen's area.
 On four cores, with an 11520x5120 screen:
 
-| Model | Layers | Solid | `--wall 2` | Memory |
-|-|-|-|-|-|
-| A 120 mm globe, of a million triangles | 2,400 | 1 s | 4.6 s | 140 MB |
-| A full plate with 800 supports, of two million | 2,644 | 5 s | 17 s | 300 MB |
+| Model | Triangles | Layers | Solid | Hollow | Wall |
+|-|-|-|-|-|-|
+| 12 figures, 40 mm tall, on 720 supports | 3 million | 1,333 | 1.0 s, 150 MB | 1.4 s, 290 MB | 2 mm |
+| A 130 mm bust, on 400 supports | 2 million | 4,333 | 0.6 s, 110 MB | 1.4 s, 210 MB | 3 mm |
+| A 120 mm globe | 1 million | 2,400 | 0.3 s, 60 MB | 0.7 s, 110 MB | 2 mm |
 
-A thicker wall takes longer: 33 s for the globe with `--wall 10`. Drawing a picture takes a byte of
-memory for each of its pixels.
+bench/plates.py makes the first two, and times any builds on them. These times are with AVX-512, and
+with only AVX2 they're up to a quarter longer.
+
+A thicker wall takes longer: 1.7 s for the globe with `--wall 10`. Memory holds the meshes and a
+window of layers, so it grows with the wall, the number of cores and the length of a layer's
+outlines. Outlines that are hidden inside other solids count too.
 
 ## How it's checked
 **Proved**
-- The table of neighbors that hollowing consults holds exactly those within the wall thickness.
-  Applying it to the layers is only tested, as is skipping a print that's too small to hollow.
-- A measured coverage becomes the nearest gray. Measuring it is only tested.
-- A layer's exposure is the sum of its runs' lengths times their grays. Adding up the layers and
-  converting to milliliters is only tested.
+- The table of neighbors that hollowing starts from holds exactly those within the wall thickness.
+  Rearranging it as discs and applying those to the layers is only tested, as is skipping a print
+  that's too small to hollow.
+- Rounding a coverage, from none to full, gives the nearest gray. Measuring it is only tested, as is
+  inverting the grays where a row leaves the model.
 - No bytes can make the STL parser, or the decoders of a mask file's header and layers, panic.
 
 **Tested**
 - Coverage, union, hollowing, islands and volume are compared with slow pixel-by-pixel models on
   generated inputs. That's done for whole runs of the command too, on overlapping boxes.
+- The masks, the report and the pictures are compared byte for byte with those of the plain slicer
+  in src/plain, on generated models, and with the cores' jobs finishing in any order.
 - Python scripts read the masks and the pictures with code of their own, and check the globe's wall
   and volume against its geometry.
 - Open, inside-out and oversized models, damaged files, a failing disk, and two runs into one folder.

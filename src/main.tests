@@ -133,7 +133,7 @@ test "a hollow cube keeps exactly its walls, and a thick wall leaves it solid" w
   })
 }
 
-// A post, and two blocks that start in the air beside it. One starts the second batch of layers.
+// A post, and two blocks that start in the air beside it. One starts a later band of layers.
 fn floating_blocks() -> List<u8> {
   shapes.binary_stl(
     shapes.box((0.0, 0.0, 0.0), (1.0, 3.0, 40.0))

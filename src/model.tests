@@ -11,7 +11,7 @@ import ./shapes
 data Block { low: [Int; 3], high: [Int; 3] }
 
 const screen = Screen { width: 12, height: 10 }
-const layer_count = 36  // This is more than one batch.
+const layer_count = 36  // This is more than one band.
 const extent = [48, 40, layer_count]
 
 // The size of a pixel, in eighths of a millimeter, which floats hold exactly.
