@@ -1,7 +1,7 @@
 // These tests run the real main on a simulated machine.
 import server/scenarios {
-  CommandResult, check_concurrent, read_file, read_file_bytes, run_command, set_disk_fault,
-  write_file,
+  CommandResult, check_concurrent, power_loss, read_file, read_file_bytes, run_command,
+  set_disk_fault, write_file,
 }
 import ./grids
 import ./shapes
@@ -203,5 +203,32 @@ test "wherever the disk fails, a folder with a report holds one whole print" wit
       expect files[0] is none or files == old_print or files == new_print
       operations += 1
     }
+  })
+}
+
+// `simulate` kills the run or cuts the power at each file operation, and may tear what wasn't
+// synced.
+test "wherever a run is cut off, a folder with a report holds one whole print" with scenarios {
+  set_time_limit(120s)
+  with_tool(() => {
+    write_file("a.stl", floating_blocks())
+    write_file("b.stl", shapes.binary_stl(shapes.box((0.0, 0.0, 0.0), (1.0, 1.0, 3.0))))
+
+    // One print has pictures and the other has none, so both removing and adding them is tried.
+    (old_model, new_model) = each(("a.stl", "b.stl"), ("b.stl", "a.stl"))
+    command = "slice {new_model} -o out {tiny}"
+    expect run_command(command).exit_code == 0
+    new_print = print_files()
+    expect run_command("slice {old_model} -o out {tiny}").exit_code == 0
+    old_print = print_files()
+
+    exit_code = simulate(() => run_command(command).exit_code)
+    files = print_files()
+    expect files[0] is none or files == old_print or files == new_print
+    if exit_code != 0 { expect run_command(command).exit_code == 0 }
+
+    // A run that has succeeded has nothing left to lose.
+    power_loss()
+    expect print_files() == new_print
   })
 }
