@@ -53,7 +53,7 @@ pub fn stencil_of(grid: Grid) -> Stencil {
 // Checks a stencil's bytes, and what it has noted about its pixels.
 pub fn check_stencil(layer: Stencil, expected: Mask, screen: Screen) {
   expect mask_file.framed(layer.bytes) == print.encode(expected, screen)
-  expect layer.exposure == print.exposure(expected)
+  expect layer.exposure() == print.exposure(expected)
   expect layer.lit == region_where(expected, gray => gray > 0)
   expect layer.solid.size() == 0 or layer.solid.value == region_where(expected, gray => gray == 255)
 }

@@ -53,6 +53,8 @@ fn length_of(nanometers: u32) -> Length? { Length.of(Millimeters.units(nanometer
 
 // Takes a layer's runs, with room before them for their frame, and fills that in.
 pub fn framed(take bytes: List<u8>) -> List<u8> {
+  claim result.size == (old bytes).size and result[frame_size..] == (old bytes)[frame_size..]
+
   bytes.store_le64(0, u64(bytes.size - frame_size))
   bytes.store_le32(8, crc.crc32(0, bytes[frame_size..]))
   bytes

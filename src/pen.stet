@@ -11,13 +11,11 @@ import ./region { Region, Span }
 import ./stencil { Stencil, WideRun }
 
 // The gray pixels between black and white, where a clear edge of the model crosses a row. From the
-// lowest bits up, it has 16 for the first one's column, 4 for how many there are, and 11 for the
-// sum of their grays.
+// lowest bits up, it has 16 for the first one's column, and 4 for how many there are.
 pub data Ramp { bits: u32 }
 
 pub const max_ramp = 8
 pub const ramp_pixel = 1 << 16
-pub const ramp_gray = 1 << 20
 
 // The grays of 15 pixels in a row, and a spare lane.
 pub const window = 15
@@ -54,7 +52,6 @@ pub type Pen {
   // These are as of the last edge that left the queue.
   gray: u32 = 0,
   run_start: u32 = 0,  // The number of pixels before the run.
-  exposure: Int = 0,
   bytes: List<u8> = [],
   size: Size = mask_file.frame_size,
   lit: List<u32> = [],
@@ -132,7 +129,7 @@ inline fn Pen.measure(edit self, count: Size) {
 
   if count == 0 { return }
   width = u32(@screen.width)
-  var last_ends = [@run_start; 16], last_grays = [@gray; 16], exposures: Lanes = [0; 16]
+  var last_ends = [@run_start; 16], last_grays = [@gray; 16]
   for at in 0..count by 16 {
     var starts: Lanes = [0; 16], ends: Lanes = [0; 16], grays: Lanes = [0; 16]
     for k in 0..16 {
@@ -143,16 +140,11 @@ inline fn Pen.measure(edit self, count: Size) {
     }
 
     (run_starts, run_grays) = (shifted(last_ends, ends), shifted(last_grays, grays))
-    left = u32(count - at)
     var lengths: Lanes = [0; 16], codes: Lanes = [0; 16], steps: Lanes = [0; 16]
     var lit: Lanes = [0; 16], solid: Lanes = [0; 16]
     for k in 0..16 {
       (ramp, gray) = (@queue.ramps[at + k], run_grays[k])
-      (pixels, total) = ((ramp / ramp_pixel) & 15, ramp / ramp_gray)
-      length = starts[k] -% run_starts[k]
-      exposure = length *% gray +% (if gray == 0 { total } else { pixels * white -% total })
-      exposures[k] = exposures[k] +% (if u32(k) < left { exposure } else { 0 })
-
+      (pixels, length) = ((ramp / ramp_pixel) & 15, starts[k] -% run_starts[k])
       (code, size) = mask_file.short_run(gray, length)
       is_lit_border: u32 = if min(gray, grays[k]) == 0 { 1 << 16 } else { 0 }
       is_solid_border: u32 = if max(gray, grays[k]) == white { 1 << 24 } else { 0 }
@@ -171,8 +163,6 @@ inline fn Pen.measure(edit self, count: Size) {
     (last_ends, last_grays) = (ends, grays)
   }
 
-  // A lit run is within one row, so a lane's 16 of them fit.
-  for k in 0..16 { @exposure += exposures[k] }
   (@run_start, @gray) = (last_ends[(count - 1) & 15], last_grays[(count - 1) & 15])
 }
 
@@ -267,7 +257,6 @@ pub fn Pen.finish(edit self) -> Stencil {
   )
   var layer = Stencil {
     bytes: copy @bytes[..@size],
-    exposure: @exposure,
     lit: Region { borders: copy @lit[..@lit_size] },
   }
 
@@ -276,6 +265,6 @@ pub fn Pen.finish(edit self) -> Stencil {
     layer.wide_runs = wide_runs(layer.solid, @solid_runs, reach)
   }
 
-  (@run_start, @exposure, @size, @lit_size, @solid_size) = (0, 0, mask_file.frame_size, 0, 0)
+  (@run_start, @size, @lit_size, @solid_size) = (0, mask_file.frame_size, 0, 0)
   layer
 }

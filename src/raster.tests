@@ -69,7 +69,7 @@ test "a loop that goes the other way is a hole" {
 
 test "the largest screen can be lit to its borders" {
   all = rectangle(-1e-4, -1e-4, 65535.0001, 65535.0001)
-  expect filled(all, Screen { width: 65535, height: 65535 }).exposure == 65535 * 65535 * 255
+  expect filled(all, Screen { width: 65535, height: 65535 }).exposure() == 65535 * 65535 * 255
 }
 
 // Counts the loops around one spot, from scratch.

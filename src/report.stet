@@ -4,14 +4,17 @@ import ./printer { Printer }
 
 pub type Report {
   pub readonly layer_count: Int = 0,
-  exposure: i128 = 0,
-  island_count: Int = 0,
+  pub readonly exposure: i128 = 0,
+  pub readonly island_count: Int = 0,
   island_lines: Text = "",
 }
 
 pub fn Report.new() -> Report { Report {} }
 
 pub fn Report.add(edit self, number: Int, exposure: Int, found: [Island]) {
+  claim @exposure == old @exposure + exposure, @layer_count == old @layer_count + 1
+  claim @island_count == old @island_count + found.size
+
   @layer_count += 1
   @exposure += exposure
   @island_count += found.size
@@ -24,6 +27,10 @@ pub fn Report.add(edit self, number: Int, exposure: Int, found: [Island]) {
 
 // Adds the totals of the next layers.
 pub fn Report.append(edit self, later: Report) {
+  claim @exposure == old @exposure + later.exposure
+  claim @layer_count == old @layer_count + later.layer_count
+  claim @island_count == old @island_count + later.island_count
+
   @layer_count += later.layer_count
   @exposure += later.exposure
   @island_count += later.island_count

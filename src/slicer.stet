@@ -12,6 +12,7 @@ import ./plate { Plate }
 import ./printer { Length, Printer }
 import ./region { Region }
 import ./report { Report }
+import ./runs { exposure_from }
 import ./stencil { Stencil }
 import ./sweep { Sweep }
 
@@ -60,18 +61,21 @@ fn Worker.hollowed(
 // The volume and the islands both come from the very mask that's written, after any hollowing. A
 // cavity's roof can have islands too.
 fn inspect(first: Int, layers: [Stencil], beneath: Region?) -> (Report, List<Picture>) {
+  claim result.0.exposure == layers.sum(layer => exposure_from(layer.runs(), 0))
+  claim result.0.layer_count == layers.size
+
   var totals = Report(), pictures = List<Picture>()
   for i, layer in layers {
     // The plate holds the first layer.
     number = first + i + 1
     if number == 1 {
-      totals.add(number, layer.exposure, [])
+      totals.add(number, layer.exposure(), [])
       continue
     }
 
     below = if i > 0 { layers[i - 1].lit } else { beneath else panic("there's a layer beneath") }
     found = islands.find(layer.lit, below)
-    totals.add(number, layer.exposure, found)
+    totals.add(number, layer.exposure(), found)
     if not found.is_empty() {
       pictures.push(Picture { layer: number, png: picture.of_islands(layer.lit, below, found) })
     }

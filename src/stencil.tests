@@ -23,7 +23,7 @@ test "a layer has the plain encoder's bytes, and its exposure" (seed: u32) {
   screen = grids.screen_of(grid)
   layer = grids.stencil_of(grid)
   expect mask_file.framed(layer.bytes) == print.encode(grids.mask_of(grid), screen)
-  expect layer.exposure == grids.total(grid)
+  expect layer.exposure() == grids.total(grid)
   expect grids.drawn(layer, screen) == grid
 }
 
@@ -54,5 +54,7 @@ test "taking out a cavity is the same as never drawing it" (seed: u32) {
 
   var layer = grids.stencil_of(grid)
   layer.remove(grids.lit_part(cavity))
-  expect layer.bytes == shell.bytes and layer.exposure == shell.exposure and layer.lit == shell.lit
+  expect layer.bytes == shell.bytes
+    and layer.exposure() == shell.exposure()
+    and layer.lit == shell.lit
 }

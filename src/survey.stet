@@ -5,7 +5,7 @@ import cpu/simd512
 import ./chains { Chains, cover_bits, lines_per_row }
 import ./coverage { full_cover, gray_of }
 import ./mask { white }
-import ./pen { Lanes, Ramp, max_ramp, ramp_gray, ramp_pixel }
+import ./pen { Lanes, Ramp, max_ramp, ramp_pixel }
 
 // What a chain does in one row. From the lowest bits up, it has 16 for the first pixel that the
 // chain crosses, 16 for the last, 31 for its Ramp, and one that's set if it can't be drawn as a
@@ -159,8 +159,7 @@ inline fn survey_rows(lines: [Lanes; 16], edit bytes: [u8]) {
       regular[k] = if is_gray { min(regular[k], differs) } else { regular[k] }
       high[k] = if is_gray { (high[k] <<% 8) | (low[k] >> 24) } else { high[k] }
       low[k] = if is_gray { (low[k] <<% 8) | gray } else { low[k] }
-      ramps[k] = (if is_gray { ramps[k] +% gray *% ramp_gray +% ramp_pixel } else { ramps[k] })
-        -% min(gray, 1)
+      ramps[k] = (if is_gray { ramps[k] +% ramp_pixel } else { ramps[k] }) -% min(gray, 1)
       (previous[k], sums[k]) = (gray, beyond[k])
     }
   }
