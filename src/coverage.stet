@@ -1,28 +1,96 @@
 // Turns the spots where scan lines enter and leave the model into grays.
-import ./chains { cover_bits, lines_per_row }
+import ./chains { Crossings, cover_bits, lines_per_row }
 import ./mask
 import ./pen { Lanes, Pen, window }
 
 pub const full_cover = lines_per_row << cover_bits
 
-// Takes an x for each of a row's lines, and returns how much of each pixel from `first` on is to
-// their right. The last lane means nothing.
-pub inline fn right_of(xs: [u32], first: Int) -> Lanes {
-  require xs.size == lines_per_row, 0 <= first <= 65535 - window
+// How much of a pixel's width is to the right of x.
+pub spec fn share(x: Int, pixel: Int) -> Int {
+  min(max(((pixel + 1) << cover_bits) - x, 0), 1 << cover_bits)
+}
 
-  // The sums wrap, but the difference between two neighbors fits.
+// The same for a whole row, which has an x for each of its lines.
+pub spec fn cover_right_of(xs: [u32], pixel: Int) -> Int { xs.sum(x => share(x, pixel)) }
+
+pub spec fn is_nearest_gray(gray: Int, cover: Int) -> Bool {
+  2 * (gray * full_cover - cover * mask.white).abs() <= full_cover
+}
+
+// Vectors add up each x or a border, whichever is further right, and keep only the low 32 bits.
+pub spec fn sum_from(xs: [u32], border: Int) -> Int { xs.sum(x => max(Int(x), border)) }
+
+pub spec fn low_bits(sum: Int) -> Int { sum % (1 << 32) }
+
+// Nothing is lost by that, since the difference between two borders' sums is a cover, which fits.
+pub proof fn sums_differ_by_cover(xs: [u32], pixel: Int) {
+  claim sum_from(xs, (pixel + 1) << cover_bits) - sum_from(xs, pixel << cover_bits)
+    == cover_right_of(xs, pixel)
+  claim 0 <= cover_right_of(xs, pixel) <= xs.size << cover_bits
+}
+
+// Takes two xs for each of a row's lines, and returns how much of each pixel from `first` on is
+// between them. The spare lane is left empty.
+pub inline fn between(starts: Crossings, ends: Crossings, first: Int) -> Lanes {
+  require 0 <= first <= 65535 - window
+  proved require every line in 0..lines_per_row { starts[line] <= ends[line] }
+  claim every k in 0..window {
+    result[k] == cover_right_of(starts, first + k) - cover_right_of(ends, first + k)
+  }
+
+  claim every cover in result { cover <= full_cover }
+
+  (after_start, after_end) = (right_of(starts, first), right_of(ends, first))
+  var covers: Lanes = [0; 16]
+  for k in 0..16 {
+    invariant every i in 0..k {
+      covers[i] == if i < window { after_start[i] - after_end[i] } else { 0 }
+    }
+
+    proof further_right_covers_less(starts, ends, first + k)
+    covers[k] = if k < window { after_start[k] -% after_end[k] } else { 0 }
+  }
+
+  covers
+}
+
+proof fn further_right_covers_less(starts: [u32], ends: [u32], pixel: Int) {
+  require starts.size == ends.size, every line in 0..starts.size { starts[line] <= ends[line] }
+  claim cover_right_of(ends, pixel) <= cover_right_of(starts, pixel)
+}
+
+// The last lane means nothing.
+inline fn right_of(xs: [u32], first: Int) -> Lanes {
+  require xs.size == lines_per_row, 0 <= first <= 65535 - window
+  claim every k in 0..window {
+    result[k] == cover_right_of(xs, first + k) and result[k] <= full_cover
+  }
+
   var borders: Lanes = [0; 16], sums: Lanes = [0; 16], covers: Lanes = [0; 16]
   for k in 0..16 { borders[k] = u32(first << cover_bits) + u32(k << cover_bits) }
   for line in 0..lines_per_row {
+    invariant every k in 0..16 {
+      sums[k] == low_bits(sum_from(xs[..line], (first + k) << cover_bits))
+    }
+
     for k in 0..16 { sums[k] = sums[k] +% max(borders[k], xs[line]) }
   }
 
-  for k in 0..16 { covers[k] = sums[(k + 1) % 16] -% sums[k] }
+  for k in 0..16 {
+    proof sums_differ_by_cover(xs, first + k)
+    covers[k] = sums[(k + 1) % 16] -% sums[k]
+  }
+
   covers
 }
 
 // If the lines start inside the model, the covers are of the outside.
 pub inline fn grays(covers: Lanes, is_inside: Bool) -> Lanes {
+  proved require every cover in covers { cover <= full_cover }
+  claim every k in 0..16 {
+    is_nearest_gray(result[k], if is_inside { full_cover - covers[k] } else { Int(covers[k]) })
+  }
+
   var all: Lanes = [0; 16]
   for k in 0..16 {
     all[k] = gray_of(if is_inside { full_cover -% covers[k] } else { covers[k] })
@@ -31,12 +99,11 @@ pub inline fn grays(covers: Lanes, is_inside: Bool) -> Lanes {
   all
 }
 
-// Rounding to the nearest gray also hides the hairline cracks between solids that touch. A vector's
-// spare lanes may hold any number, and so may wrap.
+// Rounding to the nearest gray also hides the hairline cracks between solids that touch. Every
+// caller proves the range, so the wrapping operators never wrap, and only spare vectors a guard.
 pub inline fn gray_of(cover: u32) -> u32 {
-  claim if cover <= full_cover {
-    2 * (Int(result) * full_cover - Int(cover) * mask.white).abs() <= full_cover
-  }
+  proved require cover <= full_cover
+  claim is_nearest_gray(result, cover), result <= mask.white
 
   (cover *% mask.white +% full_cover / 2) / full_cover
 }
@@ -85,6 +152,8 @@ pub fn Cells.move_to(edit self, edit out: Pen, y: u16, first: Int, last: Int, is
 }
 
 inline fn paint(edit out: Pen, x: Int, y: u16, cover: Int) {
+  require 0 <= cover <= full_cover
+
   gray = u8(gray_of(u32(cover)))
   if gray != out.last_gray() { out.change(u16(x), y, gray) }
 }

@@ -304,9 +304,7 @@ inline fn Raster.fill_pair(edit self, y: u16, a: Strand, a_lines: Int, b: Strand
 
   var x = a.shape.first()
   while x <= max(a.shape.last(), b.shape.last()) + 1 {
-    var covers = coverage.right_of(changes, x)
-    undone = coverage.right_of(returns, x)
-    for k in 0..lines_per_row { covers[k] = covers[k] -% undone[k] }
+    covers = coverage.between(changes, returns, x)
     @pen.draw_window(u16(x), y, coverage.grays(covers, is_inside))
     x += window
 

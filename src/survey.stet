@@ -1,9 +1,11 @@
 // Works out how each row of each chain would be drawn if it were a clear edge of the model, as
 // nearly all are. It takes 16 rows at a time, one in each lane.
-import masks
+part proofs/survey
+
+import masks { Lane16 }
 import cpu/simd512
 import ./chains { Chains, cover_bits, lines_per_row }
-import ./coverage { full_cover, gray_of }
+import ./coverage { cover_right_of, full_cover, gray_of, low_bits, sum_from }
 import ./mask { white }
 import ./pen { Lanes, Ramp, max_ramp, ramp_pixel }
 
@@ -90,31 +92,52 @@ inline fn interleaved<n>(rows: [Lanes; n]) -> [Lanes; n] {
   mixed
 }
 
-// The sum over the lines of each x or the border, whichever is further right. It wraps, but the
-// difference between two borders' sums is the cover of the pixel between them, and that fits.
+// The crossings of the row that's in one lane.
+spec fn row_in(lines: [Lanes], k: Lane16) -> [u32] { lines.map(line => line[k]) }
+
 inline fn sum_beyond(lines: [Lanes; 16], border: Lanes) -> Lanes {
+  claim every k in 0..16 { result[k] == low_bits(sum_from(row_in(lines, k), border[k])) }
+
   var sums = [[u32(0); 16]; 4], total: Lanes = [0; 16]
   for line in 0..16 {
+    invariant every part in 0..4 {
+      every k in 0..16 {
+        sums[part][k] == part_sum(row_in(lines, k), border[k], part, line)
+      }
+    }
+
     for k in 0..16 {
       sums[line % 4][k] = sums[line % 4][k] +% max(lines[line][k], border[k])
     }
   }
 
   for k in 0..16 {
+    invariant every i in 0..k { total[i] == low_bits(sum_from(row_in(lines, i), border[i])) }
+
+    proof parts_add_up(row_in(lines, k), border[k], 16)
     total[k] = (sums[0][k] +% sums[1][k]) +% (sums[2][k] +% sums[3][k])
   }
 
   total
 }
 
-inline fn survey_rows(lines: [Lanes; 16], edit bytes: [u8]) {
-  require bytes.size == 256
+// The leftmost and the rightmost crossing of each row.
+inline fn extremes(lines: [Lanes; 16]) -> (Lanes, Lanes) {
+  claim every k in 0..16 {
+    every line in lines { result.0[k] <= line[k] <= result.1[k] }
+  }
 
   var lows = [lines[0], lines[1]]
   var highs = [lines[0], lines[1]]
   var first: Lanes = [0; 16]
   var last: Lanes = [0; 16]
   for line in 2..16 {
+    invariant every k in 0..16 {
+      every i in 0..line {
+        min(lows[0][k], lows[1][k]) <= lines[i][k] <= max(highs[0][k], highs[1][k])
+      }
+    }
+
     for k in 0..16 { lows[line % 2][k] = min(lows[line % 2][k], lines[line][k]) }
     for k in 0..16 { highs[line % 2][k] = max(highs[line % 2][k], lines[line][k]) }
   }
@@ -123,33 +146,118 @@ inline fn survey_rows(lines: [Lanes; 16], edit bytes: [u8]) {
     (first[k], last[k]) = (min(lows[0][k], lows[1][k]), max(highs[0][k], highs[1][k]))
   }
 
-  // The pixels are taken from right to left. A row that's narrower than the widest repeats its
-  // first border, and so gets black pixels, which are left out. So are all of a row that's too
-  // wide.
-  var left: Lanes = [0; 16], border: Lanes = [0; 16], sums: Lanes = [0; 16], ramps: Lanes = [0; 16]
-  var widths: Lanes = [0; 16], extents: Lanes = [0; 16]
+  (first, last)
+}
+
+// Each lane goes through its row's pixels from right to left, until `border` has reached `left`.
+data Scan { left: Lanes, border: Lanes, sums: Lanes }
+
+// The pixel to the left of a border. The last pixel's right border wraps to 0.
+spec fn pixel_before(border: u32) -> Int { ((border >> cover_bits) + 65535) % 65536 }
+
+spec fn is_on_track(row: [u32], left: u32, border: u32, sum: u32) -> Bool {
+  if border == left { return sum == low_bits(sum_from(row, left)) }
+  left % 65536 == 0
+    and border % 65536 == 0
+    and left <= pixel_before(border) << cover_bits
+    and sum == low_bits(sum_from(row, (pixel_before(border) + 1) << cover_bits))
+}
+
+spec fn Scan.is_of(self, lines: [Lanes]) -> Bool {
+  every k in 0..16 {
+    is_on_track(row_in(lines, k), @left[k], @border[k], @sums[k])
+  }
+}
+
+// A row with no width is left out. The others' widths reach past their last crossings.
+inline fn Scan.new(first: Lanes, widths: Lanes, lines: ProofOnly<[Lanes; 16]>) -> Scan {
+  proved require every k in 0..16 {
+    end = (first[k] >> cover_bits) + widths[k]
+    widths[k] == 0
+      or widths[k] <= max_ramp
+        and end <= 65536
+        and every line in lines { line[k] < end << cover_bits }
+  }
+
+  claim result.is_of(lines)
+
+  var left: Lanes = [0; 16], border: Lanes = [0; 16], sums: Lanes = [0; 16]
+  for k in 0..16 {
+    invariant every i in 0..k { is_on_track(row_in(lines, i), left[i], border[i], sums[i]) }
+
+    left[k] = if widths[k] != 0 { (first[k] >> cover_bits) << cover_bits } else { u32.max_value() }
+    border[k] = left[k] +% (widths[k] <<% cover_bits)
+    sums[k] = border[k] *% lines_per_row
+    proof sum_from_the_right(row_in(lines, k), left[k] + (widths[k] << cover_bits))
+    prove is_on_track(row_in(lines, k), left[k], border[k], sums[k])
+  }
+
+  Scan { left, border, sums }
+}
+
+// Moves each lane on by a pixel, and returns those pixels' covers. A lane that has ended gets 0.
+inline fn Scan.next_covers(edit self, lines: [Lanes; 16]) -> Lanes {
+  proved require @is_of(lines)
+  claim @is_of(lines)
+  claim every k in 0..16 {
+    border = (old @border)[k]
+    result[k]
+      == if border == @left[k] { 0 } else { cover_right_of(row_in(lines, k), pixel_before(border)) }
+  }
+
+  claim every cover in result { cover <= full_cover }
+
+  for k in 0..16 {
+    @border[k] = if @border[k] != @left[k] { @border[k] -% (1 << cover_bits) } else { @left[k] }
+  }
+
+  beyond = sum_beyond(lines, @border)
+  var covers: Lanes = [0; 16]
+  for k in 0..16 { covers[k] = @sums[k] -% beyond[k] }
+  prove every k in 0..16 {
+    is_on_track(row_in(lines, k), @left[k], @border[k], beyond[k])
+      and covers[k] <= full_cover
+      and covers[k]
+        == if (old @border)[k] == @left[k] {
+          0
+        } else {
+          cover_right_of(row_in(lines, k), pixel_before((old @border)[k]))
+        }
+  } by {
+    steps_left(row_in(lines, k), @left[k], (old @border)[k], @sums[k], @border[k], beyond[k])
+  }
+
+  @sums = beyond
+  covers
+}
+
+inline fn survey_rows(lines: [Lanes; 16], edit bytes: [u8]) {
+  require bytes.size == 256
+
+  (first, last) = extremes(lines)
+
+  // A row that's narrower than the widest gets black pixels, which are left out. So are all of a
+  // row that's too wide.
+  var ramps: Lanes = [0; 16], widths: Lanes = [0; 16], extents: Lanes = [0; 16]
   for k in 0..16 {
     (start, end) = (first[k] >> cover_bits, (last[k] >> cover_bits) + 1)
     widths[k] = if end <= start + max_ramp { end -% start } else { 0 }
-    left[k] = if widths[k] != 0 { start << cover_bits } else { u32.max_value() }
-    border[k] = left[k] +% (widths[k] <<% cover_bits)
-    sums[k] = border[k] *% lines_per_row
     (extents[k], ramps[k]) = (start | (last[k] & 0xffff_0000), end)
   }
+
+  var scan = Scan(first, widths, proof_only(lines))
 
   // A lane of `regular` falls to 0 if the row isn't.
   var low: Lanes = [0; 16]
   var high: Lanes = [0; 16]
   var previous: Lanes = [white; 16]
   var regular = copy widths
-  while masks.bitmask_x16(k => border[k] != left[k]) != 0 {
-    for k in 0..16 {
-      border[k] = if border[k] != left[k] { border[k] -% (1 << cover_bits) } else { left[k] }
-    }
+  while masks.bitmask_x16(k => scan.border[k] != scan.left[k]) != 0 {
+    invariant scan.is_of(lines)
 
-    beyond = sum_beyond(lines, border)
+    covers = scan.next_covers(lines)
     for k in 0..16 {
-      cover = sums[k] -% beyond[k]
+      cover = covers[k]
       gray = gray_of(cover)
       is_gray = gray -% 1 < white - 1
 
@@ -160,7 +268,7 @@ inline fn survey_rows(lines: [Lanes; 16], edit bytes: [u8]) {
       high[k] = if is_gray { (high[k] <<% 8) | (low[k] >> 24) } else { high[k] }
       low[k] = if is_gray { (low[k] <<% 8) | gray } else { low[k] }
       ramps[k] = (if is_gray { ramps[k] +% ramp_pixel } else { ramps[k] }) -% min(gray, 1)
-      (previous[k], sums[k]) = (gray, beyond[k])
+      previous[k] = gray
     }
   }
 
