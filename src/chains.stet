@@ -189,15 +189,30 @@ inline fn whole(number: F64) -> Int {
   Int.wrap((number + offset).bits() -% offset.bits())
 }
 
+// An x is in 48 bits, of which the top 32 are kept.
+const x_limit = 1 << (position_bits + 16)
+
 // It writes 32 at a time. Those past `count` may wrap, and are overwritten by whatever comes next.
 inline fn put_crossings(edit xs: [u32], at: Int, count: Int, x: Int, step: Int) {
+  require 0 <= at <= xs.size, 0 <= x < x_limit, 0 <= x + step * (count - 1) < x_limit
+  claim every i in 0..count { xs[at + i] == (x + step * i) >> (position_bits - cover_bits) }
+  claim every i in 0..at { xs[i] == (old xs)[i] }
+
   var lanes = [0; lines_per_row], next = at
+  proof stays_between(x, step, count)
   for k in 0..lines_per_row { lanes[k] = x +% step *% k }
   stride = step *% lines_per_row
   loop {
+    invariant at <= next <= xs.size, holds_line(lanes, x, step, next - at, count)
+    invariant every i in 0..at { xs[i] == (old xs)[i] }
+    invariant every i in 0..min(next - at, count) {
+      xs[at + i] == (x + step * i) >> (position_bits - cover_bits)
+    }
+
     edit part = xs[next..next + 32]
     for k in 0..lines_per_row { part[k] = u32.wrap(lanes[k] >> (position_bits - cover_bits)) }
     for k in 0..lines_per_row { lanes[k] = lanes[k] +% stride }
+    prove holds_line(lanes, x, step, next - at + 16, count)
     for k in 0..lines_per_row {
       part[16 + k] = u32.wrap(lanes[k] >> (position_bits - cover_bits))
     }
@@ -205,6 +220,21 @@ inline fn put_crossings(edit xs: [u32], at: Int, count: Int, x: Int, step: Int) 
     next += 32
     if next >= at + count { break }
     for k in 0..lines_per_row { lanes[k] = lanes[k] +% stride }
+  }
+}
+
+proof fn stays_between(x: Int, step: Int, count: Int) {
+  require 0 <= x < x_limit, 0 <= x + step * (count - 1) < x_limit
+  claim every i in 0..count { 0 <= x + step * i < x_limit }
+  claim count <= 1 or -x_limit < step < x_limit
+}
+
+// The lanes have the xs from one line on, and those that count haven't wrapped.
+spec fn holds_line(lanes: [Int; lines_per_row], x: Int, step: Int, line: Int, count: Int) -> Bool {
+  every k in 0..lines_per_row {
+    if line + k < count {
+      lanes[k] == x + step * (line + k) and 0 <= lanes[k] < x_limit
+    }
   }
 }
 

@@ -33,16 +33,28 @@ inline fn Strand.lines(self, first_line: Int) -> Int {
 // Each solid's loops are counted apart, so that a fold in one solid can't cancel another. Loops are
 // closed, so the counts are back at zero after each row.
 type Windings { of_solid: List<Int> = [], solids_inside: Int = 0 }
+  claim @solids_inside == @of_solid.count(winding => winding != 0)
+
+fn Windings.make_room(edit self, solid: u32) { @of_solid.grow_to(Int(solid) + 1, 0) }
 
 // Returns whether that goes into or out of the union.
 inline fn Windings.cross(edit self, solid: u32, winding: Int) -> Bool {
+  claim @of_solid == (old @of_solid).with_item_at(solid, (old @of_solid)[solid] + winding)
+  claim result == (is_in_union(@of_solid) != is_in_union(old @of_solid))
+
   (before, were_inside) = (@of_solid[solid], @solids_inside)
   @of_solid[solid] = before + winding
   @solids_inside += Int(before == 0) - Int(before + winding == 0)
   @solids_inside + were_inside == 1
 }
 
-inline fn Windings.is_inside(self) -> Bool { @solids_inside > 0 }
+inline fn Windings.is_inside(self) -> Bool {
+  claim result == is_in_union(@of_solid)
+
+  @solids_inside > 0
+}
+
+spec fn is_in_union(windings: [Int]) -> Bool { windings.any(winding => winding != 0) }
 
 // It keeps its memory from one layer to the next.
 pub type Raster {
@@ -99,7 +111,7 @@ fn Raster.list_arrivals(edit self) -> (Int, Int) {
 
     @strands.push((strand, @arrivals[y]))
     @arrivals[y] = u32(@strands.size)
-    @windings.of_solid.grow_to(Int(chain.solid()) + 1, 0)
+    @windings.make_room(chain.solid())
     (first_row, end_row) =
       (min(first_row, y), max(end_row, (top + chain.count).ceil_div(lines_per_row)))
   }
@@ -388,7 +400,6 @@ fn Raster.fill_tangle(edit self, start: Int, end: Int, y: u16) {
 
   for lane in 0..lines_per_row {
     sort_line(edit @order[..], @chains.xs, lane)
-    solids_inside = @windings.solids_inside
     for crossing in @order {
       if not crossing.is_on(lane) { continue }
       if @windings.cross(crossing.solid, crossing.winding) {
@@ -397,9 +408,8 @@ fn Raster.fill_tangle(edit self, start: Int, end: Int, y: u16) {
     }
 
     if lane == lines_per_row - 1 { break }
-    @windings.solids_inside = solids_inside
     for crossing in @order {
-      if crossing.is_on(lane) { @windings.of_solid[crossing.solid] -= crossing.winding }
+      if crossing.is_on(lane) { _ = @windings.cross(crossing.solid, -crossing.winding) }
     }
   }
 
