@@ -2,6 +2,8 @@
 //
 // A pixel of a layer is a block, and the distance between two blocks is that between their nearest
 // points. Measuring between their centers would leave a sloping wall too thin.
+part proofs/ball
+
 import ./printer { Length, Printer }
 
 // The pixels that are nearer than the wall thickness to the one at its center.
@@ -10,6 +12,14 @@ pub type Ball {
   // its center. Each list ends where the ball does.
   pub readonly reaches: List<List<u16>>,
 }
+  claim @reaches.size > 0 and @reaches[0].size > 0
+
+  // It's widest at its center, and never widens from one row to the next one out.
+  claim every across in @reaches {
+    across.size <= @reaches[0].size and every dy, pixels in across {
+      pixels <= @reaches[0][0] and every nearer in 0..dy { pixels <= across[nearer] }
+    }
+  }
 
 // Returns none if the ball is larger than the print, so that there can be nothing to remove.
 pub fn Ball.of(wall: Length, machine: Printer, layer_count: u32) -> Ball? {
@@ -20,19 +30,44 @@ pub fn Ball.of(wall: Length, machine: Printer, layer_count: u32) -> Ball? {
     }
   }
 
+  // If it's none, every pixel is within the wall thickness of one that's beyond the print.
+  claim if result is none {
+    every x in 0..Int(machine.screen.width) {
+      every y in 0..Int(machine.screen.height) {
+        every z in 0..Int(layer_count) {
+          is_near(wall, machine, min(x + 1, machine.screen.width - x), 0, 0)
+            or is_near(wall, machine, 0, min(y + 1, machine.screen.height - y), 0)
+            or is_near(wall, machine, 0, 0, min(z + 1, layer_count - z))
+        }
+      }
+    }
+  }
+
   columns = radius(wall, machine.pixel.x)
   rows = radius(wall, machine.pixel.y)
   layers = radius(wall, machine.layer)
   if 2 * columns >= machine.screen.width
       or 2 * rows >= machine.screen.height
       or 2 * layers >= layer_count {
+    proof axes_are_near(wall, machine)
     return none
   }
 
-  Ball { reaches: List.filled_by(layers + 1, dz => reaches_in_layer(wall, machine, dz)) }
+  reaches = List.filled_by(layers + 1, dz => reaches_in_layer(wall, machine, dz))
+  proof narrows(wall, machine, reaches)
+  Ball { reaches }
 }
 
-spec fn Ball.holds(self, dx: Size, dy: Size, dz: Size) -> Bool {
+// How far it reaches to each side in a row of a layer, or -1 if it has no pixel there.
+pub spec fn Ball.reach_at(self, dy: Int, dz: Int) -> Int {
+  if dz.abs() < @reaches.size and dy.abs() < @reaches[dz.abs()].size {
+    @reaches[dz.abs()][dy.abs()]
+  } else {
+    -1
+  }
+}
+
+pub spec fn Ball.holds(self, dx: Size, dy: Size, dz: Size) -> Bool {
   dz < @reaches.size and dy < @reaches[dz].size and dx <= @reaches[dz][dy]
 }
 
@@ -61,9 +96,9 @@ pub fn Ball.rows(self) -> Int { @reaches[0].size - 1 }
 fn radius(wall: Length, step: Length) -> Int { wall.units.ceil_div(step.units) }
 
 // In nanometers, the gap between two blocks that are `steps` apart along one axis.
-spec fn exact_gap(steps: Int, step: Length) -> Int { max(steps - 1, 0) * step.units }
+pub spec fn exact_gap(steps: Int, step: Length) -> Int { max(steps - 1, 0) * step.units }
 
-spec fn is_near(wall: Length, machine: Printer, dx: Int, dy: Int, dz: Int) -> Bool {
+pub spec fn is_near(wall: Length, machine: Printer, dx: Int, dy: Int, dz: Int) -> Bool {
   x = exact_gap(dx, machine.pixel.x)
   y = exact_gap(dy, machine.pixel.y)
   z = exact_gap(dz, machine.layer)
