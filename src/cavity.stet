@@ -210,8 +210,11 @@ fn Search.pass_row(edit self, y: Int, wanted: [Columns]) {
 
     start = max(x, columns.start)
     x = @read_stretch(y, start)
-    for edit wall in @walls { wall.measure_rises() }
+    @walls[left].measure_rises()
+    @walls[right].measure_rises()
     for group in 0..@cavities.size.ceil_div(group_size) {
+      invariant @walls[left].is_measured(), @walls[right].is_measured()
+
       @narrow(y, Columns { start, end: x }, group)
     }
   }
@@ -286,6 +289,9 @@ simd fn Search.read_stretch(edit self, y: Int, start: u16) -> u16 {
 
 // Narrows one group's cells by where a stretch's discs fit.
 simd fn Search.narrow(edit self, y: Int, stretch: Columns, group: Int) {
+  proved require @walls[left].is_measured(), @walls[right].is_measured()
+  claim @walls[left].is_measured(), @walls[right].is_measured()
+
   simd512.enable()
   rows = @shape.ball.rows()
   var first = max(max(y - rows, 0) / lane_count - @first_block, 0)
@@ -297,8 +303,10 @@ simd fn Search.narrow(edit self, y: Int, stretch: Columns, group: Int) {
   // These are the rows of those tiles, counted from this one.
   (from, to) = ((@first_block + first) * lane_count - y, (@first_block + end) * lane_count - 1 - y)
   (nearest, farthest) = (max(max(from, -to), 0), min(max(-from, to), rows))
-  for edit wall in @walls { wall.sift(@shape, group * group_size, nearest, farthest) }
-  for edit wall in @walls { wall.push(@shape, group * group_size, nearest, farthest) }
+  @walls[left].sift(@shape, group * group_size, nearest, farthest)
+  @walls[right].sift(@shape, group * group_size, nearest, farthest)
+  @walls[left].push(@shape, group * group_size, nearest, farthest)
+  @walls[right].push(@shape, group * group_size, nearest, farthest)
 
   // A larger disc is never pushed less, so no span is narrowed between these columns.
   (left_push, right_push) = (@walls[left].most(nearest), @walls[right].most(nearest))

@@ -6,6 +6,8 @@
 // stay clear of the wall is pushed in by the layer whose depth, less the disc's drop there, is
 // greatest. A drop is how much less the disc reaches in that layer than the ball does at its
 // widest.
+part proofs/discs
+
 import masks
 import cpu/simd512
 import ./ball { Ball }
@@ -27,37 +29,41 @@ const max_stride = 8
 // than `above` over a stride up from it, or by less than `below` over a stride up to it.
 data Sieve { in_reach: u64, above: [[i8; 64]; strides.size], below: [[i8; 64]; strides.size] }
 
-pub type Discs {
-  pub readonly ball: Ball,
-  pub readonly vector_count: Size,
-  // For each vector of discs, those from 15 layers below the ball's bottom to 15 above its top.
-  drops: List<Lanes>,
-  drop_count: u32,
-  sieves: List<Sieve>,  // For each vector of discs, as many as the layers around a group need.
-  sieve_count: u32,
-}
+// One vector of discs. It has their drops from 15 layers below the ball's bottom to 15 above its
+// top, and as many sieves as the layers around a group need.
+data Stack { drops: List<Lanes>, sieves: List<Sieve> }
+
+pub type Discs { pub readonly ball: Ball, stacks: List<Stack> }
+  claim @stacks.size == @ball.reaches[0].size.ceil_div(lane_count)
+  claim every vector, stack in @stacks { is_stack_of(stack, @ball, vector) }
 
 pub fn Discs.new(take ball: Ball) -> Discs {
-  vector_count = ball.reaches[0].size.ceil_div(lane_count)
-  var drops = List<Lanes>(), sieves = List<Sieve>()
-  for vector in 0..vector_count {
-    extent = ball.layers() + group_size - 1
-    layers = List.filled_by(2 * extent + 1, i => drops_at(ball, vector, (i - extent).abs()))
-    for first in 0..2 * ball.layers() + group_size by 64 { sieves.push(sieve_of(layers, first)) }
-    drops.append(layers)
-  }
+  claim result.ball == old ball
 
-  (drop_count, sieve_count) = (u32(drops.size / vector_count), u32(sieves.size / vector_count))
-  Discs { ball, vector_count, drops, drop_count, sieves, sieve_count }
+  stacks =
+    List.filled_by(ball.reaches[0].size.ceil_div(lane_count), vector => stack_of(ball, vector))
+  Discs { ball, stacks }
 }
 
 // How far the ball reaches to each side at its widest.
 pub inline fn Discs.reach(self) -> u16 { @ball.reaches[0][0] }
 
-fn drops_at(ball: Ball, vector: Int, dz: Int) -> Lanes {
+fn stack_of(ball: Ball, vector: Size) -> Stack {
+  claim is_stack_of(result, ball, vector)
+
+  extent = ball.layers() + group_size - 1
+  drops = List.filled_by(2 * extent + 1, i => drops_at(ball, vector, i - extent))
+  count = (2 * ball.layers() + group_size).ceil_div(64)
+  sieves = List.filled_by(count, word => sieve_of(drops, 64 * word))
+  Stack { drops, sieves }
+}
+
+fn drops_at(ball: Ball, vector: Size, dz: Int) -> Lanes {
+  claim every k in 0..lane_count { result[k] == drop_of(ball, vector * lane_count + k, dz) }
+
   var drops: Lanes = [absent; lane_count]
   for k in 0..lane_count {
-    if ball.reaches.get(dz)?.get(vector * lane_count + k) is some(reach) {
+    if ball.reaches.get(dz.abs())?.get(vector * lane_count + k) is some(reach) {
       drops[k] = ball.reaches[0][0] - reach
     }
   }
@@ -66,37 +72,83 @@ fn drops_at(ball: Ball, vector: Int, dz: Int) -> Lanes {
 }
 
 // Layer i, of those around a group, meets the group's discs at the drops from i to i + 15.
-fn sieve_of(drops: [Lanes], first: Int) -> Sieve {
+fn sieve_of(drops: [Lanes], first: Size) -> Sieve {
+  claim every k in 0..64 {
+    if first + k + group_size <= drops.size { is_sieve_for(result, k, drops, first + k) }
+  }
+
   count = drops.size - (group_size - 1)
   var sieve = Sieve { in_reach: 0, above: [[0; 64]; strides.size], below: [[0; 64]; strides.size] }
-  for i in first..min(first + 64, count) {
-    if drops[i..i + group_size].all(lanes => lanes[0] == absent) { continue }
-    sieve.in_reach |= u64(1) << (i - first)
-    for n, stride in strides {
-      // A tie goes to the layer that's nearer the middle, so that no two can rule each other out.
-      needed = [i + stride, i - stride].map(other => {
-        rise_needed(drops, i, other)
-          - Int((2 * other - count + 1).abs() < (2 * i - count + 1).abs())
-      })
+  proof zero_has_no_bits()
+  for k in 0..min(64, count - first) {
+    invariant every done in 0..k { is_sieve_for(sieve, done, drops, first + done) }
 
-      // Rises are kept only up to 127 each way, so a limit beyond that is never passed.
-      sieve.above[n][i - first] = i8(needed[0].clamp(-127, 127))
-      sieve.below[n][i - first] = i8(-needed[1].clamp(-127, 127))
+    i = first + k
+    for n, stride in strides {
+      invariant every done in 0..k { is_sieve_for(sieve, done, drops, first + done) }
+      invariant every m in 0..n { has_limits(sieve, m, k, drops, i) }
+
+      sieve.above[n][k] = rise_limit(drops, i, i + stride)
+      sieve.below[n][k] = -rise_limit(drops, i, i - stride)
     }
+
+    is_in_reach = meets_a_disc(drops, i)
+    proof set_bit_if(sieve.in_reach, k, is_in_reach)
+    sieve.in_reach |= if is_in_reach { u64(1) <<% k } else { 0 }
   }
 
   sieve
 }
 
+fn meets_a_disc(drops: [Lanes], layer: Size) -> Bool {
+  claim result or is_out_of_reach(drops, layer)
+
+  for j in 0..group_size {
+    invariant every t in 0..j {
+      every k in 0..lane_count { drop_in(drops, layer + t, k) == absent }
+    }
+
+    if drops[layer + j] != [absent; lane_count] { return true }
+  }
+
+  false
+}
+
+// The layer is outdone if the wall is deeper in the other by more than this.
+fn rise_limit(drops: [Lanes], layer: Size, other: Int) -> i8 {
+  require layer + group_size <= drops.size
+  claim is_rise_limit(result, drops, layer, other)
+
+  // Rises are kept only up to 127 each way, so a limit of that is never passed.
+  if other < 0 or other + group_size > drops.size { return 127 }
+
+  // A tie goes to the layer that's nearer the middle, so that no two can rule each other out.
+  middle = drops.size - group_size
+  wins_ties = (2 * other - middle).abs() < (2 * layer - middle).abs()
+  i8((rise_needed(drops, layer, other) - Int(wins_ties)).clamp(-127, 127))
+}
+
 // How much deeper the wall has to be in another layer, to push each disc at least as far as this
 // one.
-simd fn rise_needed(drops: [Lanes], layer: Int, other: Int) -> Int {
-  never_enough: i32 = 1 << 16
-  if other < 0 or other + group_size > drops.size { return never_enough }
+simd fn rise_needed(drops: [Lanes], layer: Size, other: Size) -> Int {
+  require layer + group_size <= drops.size, other + group_size <= drops.size
+  claim result >= never_enough or is_enough(result, drops, layer, other)
+
   var most = -never_enough
   for j in 0..group_size {
+    invariant most >= never_enough or every t in 0..j {
+      every k in 0..lane_count {
+        is_enough_for(most, drop_in(drops, layer + t, k), drop_in(drops, other + t, k))
+      }
+    }
+
     (ours, theirs) = (drops[layer + j], drops[other + j])
+    spec before = most
     for k in 0..lane_count {
+      invariant most >= before
+      invariant most >= never_enough
+        or every done in 0..k { is_enough_for(most, ours[done], theirs[done]) }
+
       rise = if theirs[k] == absent { never_enough } else { i32(theirs[k]) - i32(ours[k]) }
       most = max(most, if ours[k] == absent { -never_enough } else { rise })
     }
@@ -105,26 +157,31 @@ simd fn rise_needed(drops: [Lanes], layer: Int, other: Int) -> Int {
   most
 }
 
+const never_enough: i32 = 1 << 16
+
 pub type Wall {
   depths: List<u16>,  // One for each layer from `max_stride` on, and zeros before and after those.
   rises: [List<i8>; strides.size],
-  sifted: List<u64>,  // For each sieve, the layers that got through it.
+  sifted: List<List<u64>>,  // For each stack's sieves, the layers that got through.
 
   // For each layer of a group, a line of the pushes on the rows around the wall's, which is in the
   // middle.
-  pushes: List<u16>,
-  line: u32,
+  lines: [List<u16>; group_size],
+  middle: Size,
 }
+  claim @depths.size % lane_count == max_stride
+  claim every rises in @rises { rises.size + max_stride == @depths.size }
 
 pub fn Wall.new(shape: Discs, layer_count: Size) -> Wall {
   size = (max_stride + layer_count + group_size + 64).round_up(64)
-  (rises, line) = (List.filled(size, i8(0)), 2 * (shape.vector_count + 1) * lane_count)
+  middle = (shape.stacks.size + 1) * lane_count
+  (rises, line) = (List.filled(size, i8(0)), List.filled(2 * middle, u16(0)))
   Wall {
     depths: List.filled(size + max_stride, 0),
     rises: [rises, rises, rises, rises],
-    sifted: List.filled(shape.sieves.size, 0),
-    pushes: List.filled(group_size * line, 0),
-    line: u32(line),
+    sifted: shape.stacks.map(stack => List.filled(stack.sieves.size, u64(0))),
+    lines: [line; group_size],
+    middle,
   }
 }
 
@@ -132,22 +189,72 @@ pub inline fn Wall.layers(self, count: Size) -> edit [u16] {
   @depths[max_stride..max_stride + count]
 }
 
+pub spec fn Wall.depth(self, layer: Int) -> Int { depth_in(@depths, max_stride + layer) }
+
+pub spec fn Wall.has_depths_of(self, other: Wall) -> Bool { @depths == other.depths }
+
+pub spec fn Wall.is_measured(self) -> Bool {
+  every n in 0..strides.size { are_rises(@rises[n], @depths, strides[n], @rises[n].size) }
+}
+
+// The push on the disc for dy rows away, in layer j of the group.
+pub spec fn Wall.pushed(self, j: Int, dy: Int) -> Int { push_in(@lines, j, @middle + dy) }
+
+// Whether a disc that's centered in layer z, and this far in, is clear of the wall in every layer.
+pub spec fn Wall.is_cleared(self, ball: Ball, z: Int, dy: Int, inset: Int) -> Bool {
+  opaque
+  every layer in z - ball.reaches.size + 1..z + ball.reaches.size {
+    reach = ball.reach_at(dy, layer - z)
+    reach < 0 or @depth(layer) + reach <= inset
+  }
+}
+
 // Call this once the depths have been set.
 pub simd fn Wall.measure_rises(edit self) {
+  claim @is_measured(), @has_depths_of(old self)
+
   simd512.enable()
   for n, stride in strides {
-    edit rises = @rises[n][..]
-    for at in 0..rises.size - (lane_count - 1) by lane_count {
-      (here, there) = (@depths[at..at + lane_count], @depths[at + stride..at + stride + lane_count])
-      var steps = [i8(0); lane_count]
-      for k in 0..lane_count {
-        (up, down) =
-          (min(there[k].saturating_sub(here[k]), 127), min(here[k].saturating_sub(there[k]), 127))
-        steps[k] = i8.wrap(up -% down)
-      }
+    invariant every rises in @rises { rises.size + max_stride == @depths.size }
+    invariant every m in 0..n { are_rises(@rises[m], @depths, strides[m], @rises[m].size) }
 
-      for k in 0..lane_count { rises[at + k] = steps[k] }
-    }
+    measure(@depths, stride, edit @rises[n][..])
+  }
+}
+
+inline fn measure(depths: [u16], stride: Size, edit rises: [i8]) {
+  proved require rises.size % lane_count == 0
+  claim are_rises(rises, depths, stride, rises.size)
+
+  for at in 0..rises.size / lane_count {
+    invariant are_rises(rises, depths, stride, at * lane_count)
+
+    start = at * lane_count
+    (here, there) =
+      (depths[start..start + lane_count], depths[start + stride..start + stride + lane_count])
+    var steps = [i8(0); lane_count]
+    for k in 0..lane_count { steps[k] = rise_between(here[k], there[k]) }
+    for k in 0..lane_count { rises[start + k] = steps[k] }
+  }
+}
+
+inline fn rise_between(here: u16, there: u16) -> i8 {
+  claim result == min(max(there - here, -127), 127)
+
+  i8.wrap(min(there.saturating_sub(here), 127) -% min(here.saturating_sub(there), 127))
+}
+
+pub spec fn Wall.is_sifted(self, shape: Discs, first: Int, nearest: Int, farthest: Int) -> Bool {
+  every vector in nearest / lane_count..farthest / lane_count + 1 {
+    0 <= vector < @sifted.size
+      and vector < shape.stacks.size
+      and keeps_enough(
+        @sifted[vector],
+        shape.stacks[vector],
+        @depths,
+        max_stride + first,
+        shape.stacks[vector].sieves.size,
+      )
   }
 }
 
@@ -155,77 +262,293 @@ pub simd fn Wall.measure_rises(edit self) {
 // whose layers around start at `first`. It's done ahead of `push`, whose loops would otherwise wait
 // for it.
 pub inline fn Wall.sift(edit self, shape: Discs, first: Size, nearest: Size, farthest: Size) {
-  for word in 0..Int(shape.sieve_count) {
-    start = max_stride + first + 64 * word
-    var ups = [[i8(0); 64]; strides.size], downs = [[i8(0); 64]; strides.size]
-    for n in 0..strides.size {
-      rises = @rises[n][start - strides[n]..start + 64]
-      for k in 0..64 { ups[n][k] = rises[strides[n] + k] }
-      for k in 0..64 { downs[n][k] = rises[k] }
+  proved require @is_measured()
+  claim @is_sifted(shape, first, nearest, farthest), @is_measured(), @has_depths_of(old self)
+
+  (low, high) = (nearest / lane_count, farthest / lane_count + 1)
+  for word in 0..shape.stacks[0].sieves.size {
+    invariant word == 0 or every vector in low..high {
+      vector < @sifted.size
+        and vector < shape.stacks.size
+        and keeps_enough(@sifted[vector], shape.stacks[vector], @depths, max_stride + first, word)
     }
 
-    for vector in nearest / lane_count..=farthest / lane_count {
-      sieve = shape.sieves[vector * shape.sieve_count + word]
+    start = max_stride + first + 64 * word
+    (ups, downs) = rises_around(@rises, start, proof_only(@depths))
+    for vector in low..high {
+      invariant every v in low..vector {
+        v < @sifted.size
+          and v < shape.stacks.size
+          and keeps_enough(@sifted[v], shape.stacks[v], @depths, max_stride + first, word + 1)
+      }
 
-      // A lane's sign is set if any test fails.
-      var signs = [i8(0); 64]
-      for n in 0..strides.size {
-        for k in 0..64 {
-          signs[k] |= sieve.above[n][k].saturating_sub(ups[n][k])
-            | downs[n][k].saturating_sub(sieve.below[n][k])
+      invariant word == 0 or every v in vector..high {
+        v < @sifted.size
+          and v < shape.stacks.size
+          and keeps_enough(@sifted[v], shape.stacks[v], @depths, max_stride + first, word)
+      }
+
+      stack = shape.stacks[vector]
+      kept = stack.sieves[word].layers_through(ups, downs)
+      spec before = @sifted
+      @sifted[vector][word] = kept
+      proof sifts_one_more(
+        before[vector],
+        kept,
+        shape.ball,
+        stack,
+        vector,
+        @depths,
+        max_stride + first,
+        word,
+        ups,
+        downs,
+      )
+    }
+  }
+}
+
+type Rises = [[i8; 64]; strides.size]
+
+// For 64 layers, the rises over each stride up from them and up to them.
+inline fn rises_around(
+  all: [List<i8>; strides.size],
+  start: Size,
+  depths: ProofOnly<List<u16>>,
+) -> (Rises, Rises) {
+  proved require every n in 0..strides.size { are_rises(all[n], depths, strides[n], all[n].size) }
+  claim are_rises_around(result.0, result.1, depths, start, strides.size)
+
+  var ups: Rises = [[0; 64]; strides.size], downs: Rises = [[0; 64]; strides.size]
+  for n in 0..strides.size {
+    invariant are_rises_around(ups, downs, depths, start, n)
+
+    rises = all[n][start - strides[n]..start + 64]
+    var up = [i8(0); 64], down = [i8(0); 64]
+    for k in 0..64 { up[k] = rises[strides[n] + k] }
+    for k in 0..64 { down[k] = rises[k] }
+    prove every k in 0..64 {
+      up[k] == all[n][start + k] and down[k] == all[n][start + k - strides[n]]
+    }
+
+    (ups[n], downs[n]) = (up, down)
+  }
+
+  (ups, downs)
+}
+
+inline fn Sieve.layers_through(self, ups: Rises, downs: Rises) -> u64 {
+  claim every k in 0..64 {
+    has_bit(result, k) or not has_bit(@in_reach, k) or is_stopped(self, ups, downs, k, strides.size)
+  }
+
+  // A lane's sign is set if any test fails.
+  var signs = [i8(0); 64]
+  for n in 0..strides.size {
+    invariant every k in 0..64 {
+      if signs[k] < 0 { is_stopped(self, ups, downs, k, n) }
+    }
+
+    for k in 0..64 {
+      invariant every i in 0..64 {
+        if signs[i] < 0 {
+          is_stopped(self, ups, downs, i, if i < k { n + 1 } else { n })
         }
       }
 
-      @sifted[vector * shape.sieve_count + word] =
-        sieve.in_reach & ~masks.bitmask_x64(k => signs[k] < 0)
+      signs[k] = either_sign(
+        signs[k],
+        either_sign(
+          @above[n][k].saturating_sub(ups[n][k]),
+          downs[n][k].saturating_sub(@below[n][k]),
+        ),
+      )
+    }
+  }
+
+  stopped = masks.bitmask_x64(k => signs[k] < 0)
+  prove every k in 0..64 {
+    has_bit(@in_reach & ~stopped, k) == (has_bit(@in_reach, k) and not has_bit(stopped, k))
+  } by bits
+
+  @in_reach & ~stopped
+}
+
+inline fn either_sign(a: i8, b: i8) -> i8 {
+  claim (result < 0) == (a < 0 or b < 0)
+
+  a | b
+}
+
+pub type Pushes = [Lanes; group_size]
+
+pub spec fn Wall.has_pushed(self, ball: Ball, first: Int, nearest: Int, farthest: Int) -> Bool {
+  are_pushed(@lines, @middle, @depths, ball, first, nearest, farthest + 1)
+}
+
+// What the pushes mean. A larger disc is never pushed less, so the nearest one's will do for all.
+pub proof fn pushes_are_enough(
+  wall: Wall,
+  ball: Ball,
+  first: Int,
+  nearest: Int,
+  farthest: Int,
+  j: Int,
+  dy: Int,
+  push: Int,
+) {
+  require wall.has_pushed(ball, first, nearest, farthest),
+    0 <= j < group_size,
+    0 <= nearest <= dy.abs()
+  require dy.abs() <= farthest or dy.abs() >= ball.reaches[0].size
+  require push >= min(wall.pushed(j, dy), wall.pushed(j, nearest))
+  claim wall.is_cleared(ball, first + ball.reaches.size - 1 + j, dy, ball.reaches[0][0] + push)
+
+  z = first + ball.reaches.size - 1 + j
+  if dy.abs() <= farthest {
+    larger = if push >= wall.pushed(j, dy) { dy.abs() } else { nearest }
+    prove clears(wall.depths, ball, z, larger, wall.pushed(j, larger))
+      and wall.pushed(j, larger) <= push
+    prove every layer in z - ball.reaches.size + 1..z + ball.reaches.size {
+      ball.reach_at(dy, layer - z) < 0
+        or wall.depth(layer) + ball.reach_at(dy, layer - z) <= ball.reaches[0][0] + push
+    } by {
+      prove ball.reach_at(dy, layer - z) <= ball.reach_at(larger, layer - z)
+      prove wall.depth(layer) - drop_of(ball, larger, layer - z) <= push
     }
   }
 }
 
 // Works out how far the wall pushes those discs, in each layer of the group.
 pub inline fn Wall.push(edit self, shape: Discs, first: Size, nearest: Size, farthest: Size) {
-  for vector in nearest / lane_count..=farthest / lane_count {
-    drops = shape.drops.chunk(vector, shape.drop_count)
-    depths = @depths[max_stride + first..max_stride + first + drops.size - (group_size - 1)]
-    var pushes = [[u16(0); lane_count]; group_size]
-    for word, sifted in @sifted.chunk(vector, shape.sieve_count) {
-      var layers = sifted
-      while layers != 0 {
-        i = 64 * word + masks.first_set_bit(layers)
-        layers = masks.clear_first_set_bit(layers)
-        (depth, met) = (depths[i], drops[i..i + group_size])
-        for j in 0..group_size {
-          for k in 0..lane_count {
-            pushes[j][k] = max(pushes[j][k], depth.saturating_sub(met[group_size - 1 - j][k]))
-          }
-        }
-      }
+  proved require @is_sifted(shape, first, nearest, farthest)
+  claim @has_pushed(shape.ball, first, nearest, farthest)
+  claim @has_depths_of(old self), @is_measured() == (old self).is_measured()
+
+  (low, high) = (nearest / lane_count, farthest / lane_count + 1)
+  for vector in low..high {
+    invariant are_pushed(
+      @lines,
+      @middle,
+      @depths,
+      shape.ball,
+      first,
+      low * lane_count,
+      vector * lane_count,
+    )
+
+    stack = shape.stacks[vector]
+    pushes = stack.pushes_by(@sifted[vector], @depths, max_stride + first)
+    proof pushes_clear(pushes, shape.ball, stack, vector, @depths, first)
+    spec before = @lines
+    spread(pushes, @middle, vector * lane_count, edit @lines)
+    proof spreads_one_more(
+      before,
+      @lines,
+      pushes,
+      @middle,
+      @depths,
+      shape.ball,
+      first,
+      low * lane_count,
+      vector * lane_count,
+    )
+  }
+}
+
+// `base` is the index of the first layer around the group.
+inline fn Stack.pushes_by(self, sifted: [u64], all_depths: [u16], base: Size) -> Pushes {
+  proved require keeps_enough(sifted, self, all_depths, base, @sieves.size),
+    64 * @sieves.size + 15 >= @drops.size
+  claim every i in 0..@drops.size - 15 { has_met(result, @drops, all_depths, base, i) }
+
+  drops = @drops[..]
+  depths = all_depths[base..base + drops.size - (group_size - 1)]
+  var pushes: Pushes = [[0; lane_count]; group_size]
+  for word, kept in sifted {
+    invariant every i in 0..64 * word {
+      if is_kept(sifted, i) { has_met(pushes, drops, all_depths, base, i) }
     }
 
-    (after, before) = (@line / 2 + vector * lane_count, @line / 2 + 1 - (vector + 1) * lane_count)
-    for j in 0..group_size {
-      edit line = @pushes.chunk(j, @line)
-      edit later = line[after..after + lane_count]
-      for k in 0..lane_count { later[k] = pushes[j][k] }
-      edit earlier = line[before..before + lane_count]
-      for k in 0..lane_count { earlier[k] = pushes[j][lane_count - 1 - k] }
+    var layers = kept
+    spec var from = 0
+    while layers != 0 {
+      invariant 0 <= from <= 64,
+        every k in 0..64 { has_bit(layers, k) == (k >= from and has_bit(kept, k)) }
+      invariant every i in 0..64 * word + from {
+        if is_kept(sifted, i) { has_met(pushes, drops, all_depths, base, i) }
+      }
+
+      bit = masks.first_set_bit(layers)
+      layers = masks.clear_first_set_bit(layers)
+      i = 64 * word + bit
+      spec before = pushes
+      meet(edit pushes, depths[i], drops[i..i + group_size])
+      proof meets_one_more(before, pushes, drops, all_depths, base, i)
+      spec from = bit + 1
     }
+
+    proof zero_has_no_bits()
+  }
+
+  prove every i in 0..drops.size - 15 { has_met(pushes, drops, all_depths, base, i) } by {
+    sifted_will_do(pushes, sifted, self, all_depths, base, i)
+  }
+
+  pushes
+}
+
+inline fn meet(edit pushes: Pushes, depth: u16, drops: [Lanes]) {
+  require drops.size == group_size
+  claim every j in 0..group_size {
+    every k in 0..lane_count {
+      pushes[j][k] == max((old pushes)[j][k], depth - drops[group_size - 1 - j][k])
+    }
+  }
+
+  for j in 0..group_size {
+    for k in 0..lane_count {
+      pushes[j][k] = max(pushes[j][k], depth.saturating_sub(drops[group_size - 1 - j][k]))
+    }
+  }
+}
+
+// Puts the pushes in each line from `dy` after its middle on, and mirrors them before it.
+inline fn spread(pushes: Pushes, middle: Size, dy: Size, edit lines: [List<u16>; group_size]) {
+  claim every j in 0..group_size { is_spread((old lines)[j], lines[j], pushes[j], middle, dy) }
+
+  (after, before) = (middle + dy, middle + 1 - dy - lane_count)
+  for j in 0..group_size {
+    invariant every i in 0..j { is_spread((old lines)[i], lines[i], pushes[i], middle, dy) }
+    invariant every i in j..group_size { lines[i] == (old lines)[i] }
+
+    edit line = lines[j][..]
+    edit later = line[after..after + lane_count]
+    for k in 0..lane_count { later[k] = pushes[j][k] }
+    edit earlier = line[before..before + lane_count]
+    for k in 0..lane_count { earlier[k] = pushes[j][lane_count - 1 - k] }
   }
 }
 
 // The greatest push on the disc for dy rows away.
 pub inline fn Wall.most(self, dy: Size) -> u16 {
+  claim every j in 0..group_size { result >= @pushed(j, dy) }
+
   var most = u16(0)
-  for j in 0..group_size { most = max(most, @pushes[j * @line + @line / 2 + dy]) }
+  for j in 0..group_size { most = max(most, @lines[j][@middle + dy]) }
   most
 }
 
 // The pushes on 32 rows, from dy rows after the wall's.
-pub inline fn Wall.pushes_from(self, dy: Int) -> [Lanes; group_size] {
-  start = @line / 2 + dy
-  var pushes = [[u16(0); lane_count]; group_size]
+pub inline fn Wall.pushes_from(self, dy: Int) -> Pushes {
+  claim every j in 0..group_size {
+    every k in 0..lane_count { result[j][k] == @pushed(j, dy + k) }
+  }
+
+  start = @middle + dy
+  var pushes: Pushes = [[0; lane_count]; group_size]
   for j in 0..group_size {
-    part = @pushes.chunk(j, @line)[start..start + lane_count]
+    part = @lines[j][start..start + lane_count]
     for k in 0..lane_count { pushes[j][k] = part[k] }
   }
 
