@@ -11,10 +11,7 @@ import cpu/simd512
 import ./ball { Ball }
 import ./discs { Discs, Wall, group_size, lane_count }
 import ./region { Region }
-import ./tiles { Cell, Pool, Tile, left, right }
-
-// Columns from `start` up to but not including `end`.
-data Columns { start: u16, end: u16 }
+import ./tiles { Columns, Squeeze, Tile, left, right }
 
 // The window has the solid parts of the layers, and of as many below and above as the ball reaches.
 pub fn find(window: [Frozen<Region>], shape: Discs, width: u16) -> List<Region> {
@@ -33,7 +30,7 @@ pub fn find(window: [Frozen<Region>], shape: Discs, width: u16) -> List<Region> 
     for y in top..bottom by lane_count { search.pass_rows(y, min(y + lane_count, bottom)) }
   }
 
-  search.cavities.map(borders => Region { borders })
+  search.cavities.map(borders => Region(borders))
 }
 
 type Search {
@@ -43,7 +40,6 @@ type Search {
   top: Int,  // The rows that may have cavities.
   bottom: Int,
   probes: List<Probe>,
-  pool: Pool,
 
   // Each block of 32 rows from `first_block` on has a tile for each group. Earlier ones are
   // finished.
@@ -68,7 +64,6 @@ fn Search.new(window: [Frozen<Region>], shape: Discs, width: u16, top: Int, bott
     top,
     bottom,
     probes: probes_of(shape.ball),
-    pool: Pool(shape.reach()),
     first_block: top / lane_count,
     cavities: List.filled(window.size - 2 * shape.ball.layers(), []),
     unread: window.map(layer => layer.borders[..]),
@@ -100,7 +95,7 @@ fn Search.pass_rows(edit self, first: Int, end: Int) {
   }
 
   for edit block in @blocks {
-    for edit tile in block { @pool.tidy(edit tile) }
+    for edit tile in block { tile.tidy() }
   }
 
   while not @blocks.is_empty() and min((@first_block + 1) * lane_count, @bottom) + rows <= end {
@@ -136,7 +131,7 @@ fn probes_of(ball: Ball) -> List<Probe> {
 }
 
 // Starts a tile with the columns that pass every probe. Most thin parts have none.
-fn Search.new_tile(edit self, y: Int, group: Int) -> Tile {
+fn Search.new_tile(self, y: Int, group: Int) -> Tile {
   var open: List<Columns> = [Columns { start: @shape.reach(), end: @width - @shape.reach() }]
   for probe in @probes {
     if open.is_empty() { break }
@@ -144,7 +139,7 @@ fn Search.new_tile(edit self, y: Int, group: Int) -> Tile {
     open = passing(open, @window[z], y + probe.y, probe.reach)
   }
 
-  open.map(columns => @pool.new_cell(columns.start, columns.end))
+  Tile(open)
 }
 
 // The columns that are at least `reach` from both ends of a solid span in a row.
@@ -169,9 +164,7 @@ fn passing(open: [Columns], layer: Region, y: Int, reach: Int) -> List<Columns> 
 fn Search.wanted_columns(self) -> List<Columns> {
   var all = List<Columns>(), joined = List<Columns>()
   for block in @blocks {
-    for tile in block {
-      for cell in tile { all.push(Columns { start: cell.start, end: cell.end }) }
-    }
+    for tile in block { tile.add_columns(edit all) }
   }
 
   for columns in all.sorted_by(columns => columns.start) {
@@ -192,11 +185,10 @@ fn Search.finish_block(edit self) {
     tile = block[z / group_size]
     if tile.is_empty() { continue }
     for y in max(first, @top)..min(first + lane_count, @bottom) {
-      @pool.add_row(tile, z % group_size, y, edit borders)
+      tile.add_row(z % group_size, y, edit borders)
     }
   }
 
-  for tile in block { @pool.release(tile) }
   @first_block += 1
 }
 
@@ -296,9 +288,9 @@ simd fn Search.narrow(edit self, y: Int, stretch: Columns, group: Int) {
   rows = @shape.ball.rows()
   var first = max(max(y - rows, 0) / lane_count - @first_block, 0)
   var end = min((y + rows) / lane_count + 1 - @first_block, @blocks.size)
-  while first < end and not meets(@blocks[first][group], stretch) { first += 1 }
+  while first < end and not @blocks[first][group].meets(stretch) { first += 1 }
   if first >= end { return }
-  while not meets(@blocks[end - 1][group], stretch) { end -= 1 }
+  while not @blocks[end - 1][group].meets(stretch) { end -= 1 }
 
   // These are the rows of those tiles, counted from this one.
   (from, to) = ((@first_block + first) * lane_count - y, (@first_block + end) * lane_count - 1 - y)
@@ -308,46 +300,9 @@ simd fn Search.narrow(edit self, y: Int, stretch: Columns, group: Int) {
   @walls[left].push(@shape, group * group_size, nearest, farthest)
   @walls[right].push(@shape, group * group_size, nearest, farthest)
 
-  // A larger disc is never pushed less, so no span is narrowed between these columns.
-  (left_push, right_push) = (@walls[left].most(nearest), @walls[right].most(nearest))
+  most = [@walls[left].most(nearest), @walls[right].most(nearest)]
+  squeeze = Squeeze { stretch, most, reach: @shape.reach() }
   for i in first..end {
-    edit tile = @blocks[i][group]
-    var at = first_past(tile, stretch.start)
-    while tile.get(at) is some(Cell { start, end: cell_end, .. }) and start < stretch.end {
-      is_pushed = [
-        left_push > @pool.push_to(left, max(start, stretch.start)),
-        right_push > @pool.push_to(right, min(cell_end, stretch.end)),
-      ]
-
-      if is_pushed[left] or is_pushed[right] {
-        if start < stretch.start {
-          @pool.cut(edit tile, at, stretch.start)
-          at += 1
-        }
-
-        if cell_end > stretch.end { @pool.cut(edit tile, at, stretch.end) }
-        dy = from + (i - first) * lane_count
-        if is_pushed[left] { @pool.narrow(tile[at], left, @walls[left].pushes_from(dy)) }
-        if is_pushed[right] { @pool.narrow(tile[at], right, @walls[right].pushes_from(dy)) }
-      }
-
-      at += 1
-    }
+    @blocks[i][group].narrow(squeeze, @walls, from + (i - first) * lane_count)
   }
-}
-
-// The index of the first cell that ends after a column. Most tiles have only a few.
-inline fn first_past(tile: [Cell], x: u16) -> Int {
-  if tile.size > 8 { return tile.partition_point(cell => cell.end <= x) }
-  var at = 0
-  for i in 0..8 {
-    if i == tile.size or tile[i].end > x { break }
-    at += 1
-  }
-
-  at
-}
-
-inline fn meets(tile: [Cell], stretch: Columns) -> Bool {
-  tile.get(first_past(tile, stretch.start)) is some(cell) and cell.start < stretch.end
 }

@@ -74,7 +74,7 @@ pub fn region_where(layer: Mask, is_in: fn(u8) -> Bool) -> Region {
     }
   }
 
-  Region { borders }
+  Region(borders)
 }
 
 pub fn lit_part(grid: Grid) -> Region { region_where(mask_of(grid), gray => gray > 0) }

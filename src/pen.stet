@@ -255,13 +255,10 @@ pub fn Pen.finish(edit self) -> Stencil {
     0,
     u32(@screen.width) * @screen.height - @run_start,
   )
-  var layer = Stencil {
-    bytes: copy @bytes[..@size],
-    lit: Region { borders: copy @lit[..@lit_size] },
-  }
+  var layer = Stencil { bytes: copy @bytes[..@size], lit: Region(copy @lit[..@lit_size]) }
 
   if @reach is some(reach) {
-    layer.solid = Frozen.of(Region { borders: copy @solid[..@solid_size] })
+    layer.solid = Frozen.of(Region(copy @solid[..@solid_size]))
     layer.wide_runs = wide_runs(layer.solid, @solid_runs, reach)
   }
 

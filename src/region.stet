@@ -14,7 +14,50 @@ pub inline fn row(at: u32) -> Int { at >> 16 }
 pub data Span { start: u32, end: u32 }
 
 // The start and then the end of each span, in order. Spans aren't empty, and don't touch.
-pub data Region { borders: List<u32> = [] }
+pub type Region { pub readonly borders: List<u32> }
+  claim @borders.size % 2 == 0 and are_rising(@borders)
+
+pub spec fn are_rising(borders: [u32]) -> Bool {
+  every j in 0..borders.size {
+    every i in 0..j { borders[i] < borders[j] }
+  }
+}
+
+pub spec fn spans_have(borders: [u32], at: Int) -> Bool {
+  opaque
+  any i in 0..borders.size / 2 { borders[2 * i] <= at < borders[2 * i + 1] }
+}
+
+pub spec fn Region.has(self, x: Int, y: Int) -> Bool {
+  0 <= x < row_step and spans_have(@borders, y * row_step + x)
+}
+
+// The order is checked here, so that proofs about regions needn't know how they were drawn.
+pub simd fn Region.new(take borders: List<u32>) -> Region {
+  claim result.borders == old borders
+
+  var falls = u32(0)
+  for i in 1..borders.size {
+    invariant if falls == 0 { are_rising(borders[..min(i, borders.size)]) }
+
+    falls = max(falls, u32(Int(borders[i - 1] >= borders[i])))
+  }
+
+  if falls != 0 or borders.size % 2 != 0 { panic("a region's borders are out of order") }
+  Region { borders }
+}
+
+// Adds a span after the others, and joins it to the last if they touch.
+pub inline fn add_span(edit borders: List<u32>, start: u32, end: u32) {
+  proved require borders.size % 2 == 0
+  claim borders.size % 2 == 0
+  claim every at: Int {
+    if spans_have(borders, at) { spans_have(old borders, at) or start <= at < end }
+  }
+
+  if borders.last() == start { borders.pop() } else { borders.push(start) }
+  borders.push(end)
+}
 
 // The number of spans.
 pub inline fn Region.size(self) -> Size { @borders.size >> 1 }
@@ -61,5 +104,5 @@ pub fn Region.without(self, holes: Region) -> Region {
   }
 
   borders[copied + holes.borders.size..].copy_from(@borders[copied..])
-  Region { borders }
+  Region(borders)
 }

@@ -10,7 +10,7 @@ pub data Stencil {
   lit: Region,
   // A gray pixel has some of the outside in it, so only white ones are solid. These two are left
   // empty unless the layer is to be hollowed.
-  solid: Frozen<Region> = Frozen.of(Region {}),
+  solid: Frozen<Region> = Frozen.of(Region([])),
   wide_runs: List<WideRun> = [],
 }
 

@@ -4,160 +4,400 @@
 // at most one span, so narrowing them all takes a few vector instructions.
 import masks
 import cpu/simd512
-import ./discs { Lanes, group_size, lane_count }
-import ./region
+import ./discs { Lanes, Pushes, Wall, group_size, lane_count }
+import ./region { row_step, spans_have }
 
-// It has the columns from `start` up to but not including `end`.
-pub data Cell { start: u16, end: u16, slot: u32 }
+// Columns from `start` up to but not including `end`.
+pub data Columns { start: u16, end: u16 }
 
-pub type Tile = List<Cell>
+pub spec fn is_among(all: [Columns], x: Int) -> Bool {
+  opaque
+  any columns in all { columns.start <= x < columns.end }
+}
 
 pub const left = 0
 pub const right = 1
 
-// How far each span of a cell has been pushed in from the left and from the right.
-type Pushes = [[Lanes; group_size]; 2]
+const last_border = u16.max_value()
 
-// The pushes of every tile's cells. A push of 0 leaves a span `reach` from the side of the widest
-// screen.
-pub type Pool { reach: u16, slots: List<Pushes> = [], free: List<u32> = [] }
+// The insets say how far in each span is from the left and the right of the widest screen.
+data Cell { start: u16, end: u16, insets: Box<[Pushes; 2]> }
 
-pub fn Pool.new(reach: u16) -> Pool { Pool { reach } }
-
-// The push that takes a span's side to a column.
-pub inline fn Pool.push_to(self, side: Int, x: u16) -> u16 {
-  (if side == left { x } else { u16.max_value() - x }) - @reach
+spec fn Cell.has(self, j: Int, k: Int, x: Int) -> Bool {
+  0 <= j < group_size
+    and 0 <= k < lane_count
+    and @start <= x < @end
+    and @insets.value[left][j][k] <= x < last_border - @insets.value[right][j][k]
 }
 
-inline fn Pool.column(self, side: Int, push: u16) -> u16 {
-  if side == left { push + @reach } else { u16.max_value() - @reach - push }
+spec fn cells_have(cells: [Cell], j: Int, k: Int, x: Int) -> Bool {
+  opaque
+  any cell in cells { cell.has(j, k, x) }
 }
 
-// Two pushes that add up to this leave nothing between them.
-inline fn Pool.room(self) -> u16 { u16.max_value() - 2 * @reach }
-
-pub fn Pool.new_cell(edit self, start: u16, end: u16) -> Cell {
-  slot = @take_slot()
-  @slots[slot] = [[[0; lane_count]; group_size]; 2]
-  Cell { start, end, slot }
+spec fn are_in_order(cells: [Cell]) -> Bool {
+  every i, cell in cells {
+    cell.start < cell.end and every h in 0..i { cells[h].end <= cell.start }
+  }
 }
 
-fn Pool.take_slot(edit self) -> u32 {
-  if @free.pop() is some(slot) { return slot }
-  @slots.push([[[0; lane_count]; group_size]; 2])
-  u32(@slots.size - 1)
+pub type Tile { cells: List<Cell> }
+  claim are_in_order(@cells)
+
+// Whether a column of row k, in layer j, may still be cavity.
+pub spec fn Tile.has(self, j: Int, k: Int, x: Int) -> Bool { cells_have(@cells, j, k, x) }
+
+pub fn Tile.new(open: [Columns]) -> Tile {
+  var cells = List<Cell>()
+  for Columns { start, end } in open {
+    invariant are_in_order(cells)
+
+    if start >= end or start < (cells.last()?.end else 0) {
+      panic("a tile's columns are out of order")
+    }
+
+    cells.push(Cell { start, end, insets: Box.of([[[0; lane_count]; group_size]; 2]) })
+  }
+
+  Tile { cells }
 }
 
-pub fn Pool.release(edit self, tile: [Cell]) {
-  for cell in tile { @free.push(cell.slot) }
+pub inline fn Tile.is_empty(self) -> Bool { @cells.is_empty() }
+
+pub fn Tile.add_columns(self, edit all: List<Columns>) {
+  claim every x: Int {
+    if is_among(old all, x) { is_among(all, x) }
+  }
+
+  claim every j: Int, k: Int, x: Int {
+    if @has(j, k, x) { is_among(all, x) }
+  }
+
+  for i, cell in @cells {
+    invariant all.size == (old all).size + i,
+      every h in 0..(old all).size { all[h] == (old all)[h] }
+    invariant every h in 0..i {
+      all[(old all).size + h] == Columns { start: @cells[h].start, end: @cells[h].end }
+    }
+
+    all.push(Columns { start: cell.start, end: cell.end })
+  }
+}
+
+// The index of the first cell that ends after a column. Most tiles have only a few.
+inline fn first_past(cells: [Cell], x: u16) -> Size {
+  proved require are_in_order(cells)
+  claim result <= cells.size, every i, cell in cells { (i < result) == (cell.end <= x) }
+
+  if cells.size > 8 { return cells.partition_point(cell => cell.end <= x) }
+  var at: Size = 0
+  for i in 0..8 {
+    if i == cells.size or cells[i].end > x { break }
+    at += 1
+  }
+
+  at
+}
+
+pub inline fn Tile.meets(self, stretch: Columns) -> Bool {
+  claim result
+    or every j: Int, k: Int, x: Int { not (@has(j, k, x) and stretch.start <= x < stretch.end) }
+
+  @cells.get(first_past(@cells, stretch.start)) is some(cell) and cell.start < stretch.end
+}
+
+// What a stretch's walls do to the rows around it. `most` has a push for each wall that's enough
+// for any of them, and a push of 0 leaves a span `reach` from the side.
+pub data Squeeze { stretch: Columns, most: [u16; 2], reach: u16 }
+
+pub spec fn Squeeze.spares(self, walls: [Wall; 2], j: Int, dy: Int, x: Int) -> Bool {
+  not @stretch.start <= x < @stretch.end
+    or x - @reach >= min(walls[left].pushed(j, dy), @most[left])
+      and last_border - 1 - x - @reach >= min(walls[right].pushed(j, dy), @most[right])
+}
+
+// The tile's first row is dy rows after the walls'.
+pub inline fn Tile.narrow(edit self, squeeze: Squeeze, walls: [Wall; 2], dy: Int) {
+  require squeeze.stretch.start < squeeze.stretch.end
+  claim every j: Int, k: Int, x: Int {
+    if @has(j, k, x) {
+      (old self).has(j, k, x) and squeeze.spares(walls, j, dy + k, x)
+    }
+  }
+
+  Squeeze { stretch, most, reach } = squeeze
+  var at = first_past(@cells, stretch.start)
+  while at < @cells.size and @cells[at].start < stretch.end {
+    invariant at <= @cells.size, are_in_order(@cells)
+    invariant every i in at..@cells.size { @cells[i].end > stretch.start }
+    invariant every cell in @cells { is_within(cell, old @cells) }
+    invariant every i in 0..at { is_spared(@cells[i], squeeze, walls, dy) }
+
+    (start, end) = (@cells[at].start, @cells[at].end)
+    is_left_pushed = most[left] > max(start, stretch.start) - reach
+    is_right_pushed = most[right] > last_border - min(end, stretch.end) - reach
+    if is_left_pushed or is_right_pushed {
+      if start < stretch.start {
+        cut(edit @cells, at, stretch.start)
+        at += 1
+      }
+
+      if end > stretch.end { cut(edit @cells, at, stretch.end) }
+      if is_left_pushed { @cells[at].narrow(left, walls[left].pushes_from(dy), reach) }
+      if is_right_pushed {
+        @cells[at].narrow(right, walls[right].pushes_from(dy), reach)
+      }
+    }
+
+    at += 1
+  }
+}
+
+spec fn is_within(cell: Cell, cells: [Cell]) -> Bool {
+  every j: Int, k: Int, x: Int {
+    if cell.has(j, k, x) { cells_have(cells, j, k, x) }
+  }
+}
+
+spec fn is_spared(cell: Cell, squeeze: Squeeze, walls: [Wall; 2], dy: Int) -> Bool {
+  every j: Int, k: Int, x: Int {
+    if cell.has(j, k, x) { squeeze.spares(walls, j, dy + k, x) }
+  }
 }
 
 // Cuts a cell in two at a column inside it.
-pub fn Pool.cut(edit self, edit tile: Tile, i: Int, x: u16) {
-  slot = @take_slot()
-  @slots[slot] = @slots[tile[i].slot]
-  tile.insert(i + 1, Cell { start: x, end: tile[i].end, slot })
-  tile[i].end = x
+fn cut(edit cells: List<Cell>, at: Size, x: u16) {
+  require at < cells.size
+  proved require are_in_order(cells), cells[at].start < x < cells[at].end
+  claim are_in_order(cells), cells.size == (old cells).size + 1
+  claim cells[at] == Cell { ..(old cells)[at], end: x },
+    cells[at + 1] == Cell { ..(old cells)[at], start: x }
+  claim every i in 0..at { cells[i] == (old cells)[i] }
+  claim every i in at + 2..cells.size { cells[i] == (old cells)[i - 1] }
+
+  cells.insert(at + 1, Cell { ..cells[at], start: x })
+  cells[at].end = x
 }
 
-pub inline fn Pool.narrow(edit self, cell: Cell, side: Int, pushes: [Lanes; group_size]) {
-  edit ours = @slots[cell.slot][side]
+inline fn Cell.narrow(edit self, side: Int, pushes: Pushes, reach: u16) {
+  require 0 <= side <= 1
+  claim @start == old @start,
+    @end == old @end,
+    @insets.value[1 - side] == (old @insets).value[1 - side]
+  claim every j in 0..group_size {
+    every k in 0..lane_count {
+      @insets.value[side][j][k]
+        == max((old @insets).value[side][j][k], min(pushes[j][k] + reach, last_border))
+    }
+  }
+
+  edit ours = @insets.value[side]
   for j in 0..group_size {
     var lanes: Lanes = [0; lane_count]
-    for k in 0..lane_count { lanes[k] = max(ours[j][k], pushes[j][k]) }
+    for k in 0..lane_count {
+      lanes[k] = max(ours[j][k], pushes[j][k].saturating_add(reach))
+    }
+
     ours[j] = lanes
   }
 }
 
 // Shrinks each cell to the spans that it has left, drops it if there are none, and joins it to the
 // one before if their spans allow.
-pub simd fn Pool.tidy(edit self, edit tile: Tile) {
-  simd512.enable()
-  var kept = 0
-  for i in 0..tile.size {
-    slot = tile[i].slot
-    cell = @shrink(tile[i]) else {
-      @free.push(slot)
-      continue
-    }
+pub simd fn Tile.tidy(edit self) {
+  claim every j: Int, k: Int, x: Int {
+    if @has(j, k, x) { (old self).has(j, k, x) }
+  }
 
-    if kept > 0 and tile[kept - 1].end == cell.start and @join(tile[kept - 1].slot, slot) {
-      tile[kept - 1].end = cell.end
-      @free.push(slot)
+  simd512.enable()
+  var kept = List<Cell>()
+  for i, each in replace(edit @cells, []) {
+    invariant are_in_order(kept),
+      kept.size == 0 or i > 0 and kept[kept.size - 1].end <= (old @cells)[i - 1].end
+    invariant every cell in kept { cell.is_shrunk() and is_within(cell, old @cells) }
+
+    var cell = each
+    if not cell.shrink() { continue }
+    if edit kept.last() is some(last) and last.can_join(cell) {
+      last.join(cell)
     } else {
-      tile[kept] = cell
-      kept += 1
+      kept.push(cell)
     }
   }
 
-  tile.truncate(kept)
+  @cells = kept
 }
 
-const gone = u16.max_value()
+const gone = last_border
 
-// It pushes each span within the cell's columns, and leaves both pushes `gone` where there's no
-// span.
-inline fn Pool.shrink(edit self, cell: Cell) -> Cell? {
-  (to_start, to_end, room) = (@push_to(left, cell.start), @push_to(right, cell.end), @room())
-  edit pushes = @slots[cell.slot]
+// Each span is within the cell's columns, and both insets are `gone` where there's no span.
+spec fn Cell.is_shrunk(self) -> Bool {
+  every j in 0..group_size {
+    every k in 0..lane_count {
+      is_span_in(@insets.value[left][j][k], @insets.value[right][j][k], @start, last_border - @end)
+    }
+  }
+}
+
+spec fn is_span_in(from_left: Int, from_right: Int, least_left: Int, least_right: Int) -> Bool {
+  from_left == gone and from_right == gone
+    or from_left >= least_left
+      and from_right >= least_right
+      and from_left + from_right < last_border
+}
+
+// Returns whether it has any span.
+inline fn Cell.shrink(edit self) -> Bool {
+  claim if result { @is_shrunk() and old @start <= @start < @end <= old @end }
+  claim if result {
+    every j: Int, k: Int, x: Int {
+      if @has(j, k, x) { (old self).has(j, k, x) }
+    }
+  }
+
+  (to_start, to_end) = (@start, last_border - @end)
+  edit insets = @insets.value
   var least_starts: Lanes = [gone; lane_count], least_ends: Lanes = [gone; lane_count]
   for j in 0..group_size {
+    invariant every h in j..group_size {
+      insets[left][h] == (old @insets).value[left][h]
+        and insets[right][h] == (old @insets).value[right][h]
+    }
+
+    invariant every k in 0..lane_count {
+      is_span_in(least_starts[k], least_ends[k], to_start, to_end)
+    }
+
+    invariant every h in 0..j {
+      every k in 0..lane_count {
+        is_span_in(insets[left][h][k], insets[right][h][k], least_starts[k], least_ends[k])
+          and insets[left][h][k] >= (old @insets).value[left][h][k]
+          and insets[right][h][k] >= (old @insets).value[right][h][k]
+      }
+    }
+
     var starts: Lanes = [0; lane_count], ends: Lanes = [0; lane_count]
     for k in 0..lane_count {
-      (start, end) = (max(pushes[left][j][k], to_start), max(pushes[right][j][k], to_end))
-      is_empty = start.saturating_add(end) >= room
+      (start, end) = (max(insets[left][j][k], to_start), max(insets[right][j][k], to_end))
+      is_empty = start.saturating_add(end) == last_border
       (starts[k], ends[k]) =
         (if is_empty { gone } else { start }, if is_empty { gone } else { end })
-      (least_starts[k], least_ends[k]) =
-        (min(least_starts[k], starts[k]), min(least_ends[k], ends[k]))
     }
 
-    (pushes[left][j], pushes[right][j]) = (starts, ends)
+    for k in 0..lane_count { least_starts[k] = min(least_starts[k], starts[k]) }
+    for k in 0..lane_count { least_ends[k] = min(least_ends[k], ends[k]) }
+    (insets[left][j], insets[right][j]) = (starts, ends)
   }
 
-  var start = gone, end = gone
-  for k in 0..lane_count { start = min(start, least_starts[k]) }
-  for k in 0..lane_count { end = min(end, least_ends[k]) }
-  if start == gone { return none }
-  Cell { start: @column(left, start), end: @column(right, end), slot: cell.slot }
+  (start, end) = (least(least_starts), least(least_ends))
+  (@start, @end) = (start, last_border - end)
+  start != gone
 }
 
-// Both cells have been shrunk. It returns false if any row has a span in each, and they don't
-// touch.
-inline fn Pool.join(edit self, first: u32, second: u32) -> Bool {
-  room = @room()
+inline fn least(lanes: Lanes) -> u16 {
+  claim every lane in lanes { result <= lane }
+  claim result == gone or any lane in lanes { result == lane }
+
+  var low = gone
+  for k in 0..lane_count { low = min(low, lanes[k]) }
+  low
+}
+
+inline fn Cell.can_join(self, next: Cell) -> Bool {
+  claim if result {
+    @end == next.start and every j in 0..group_size {
+      every k in 0..lane_count {
+        not is_gap(@insets.value[right][j][k], next.insets.value[left][j][k])
+      }
+    }
+  }
+
+  if @end != next.start { return false }
   var clashes = u32(0)
   for j in 0..group_size {
-    (ends, starts) = (@slots[first][right][j], @slots[second][left][j])
-    clashes |= masks.bitmask_x32(
-      k => max(ends[k], starts[k]) != gone and ends[k].saturating_add(starts[k]) != room
-    )
+    invariant if clashes == 0 {
+      every h in 0..j {
+        every k in 0..lane_count {
+          not is_gap(@insets.value[right][h][k], next.insets.value[left][h][k])
+        }
+      }
+    }
+
+    (ends, starts) = (@insets.value[right][j], next.insets.value[left][j])
+    proof zero_has_no_bits()
+    clashes = max(clashes, masks.bitmask_x32(k => is_gap(ends[k], starts[k])))
   }
 
-  if clashes != 0 { return false }
-  for side in [left, right] {
-    for j in 0..group_size {
-      var lanes: Lanes = [0; lane_count]
-      for k in 0..lane_count {
-        lanes[k] = min(@slots[first][side][j][k], @slots[second][side][j][k])
-      }
+  clashes == 0
+}
 
-      @slots[first][side][j] = lanes
+// Whether a row has a span in each of two cells, and they don't touch.
+inline fn is_gap(end: u16, start: u16) -> Bool {
+  max(end, start) != gone and end != last_border - start
+}
+
+inline fn Cell.join(edit self, next: Cell) {
+  proved require @is_shrunk(),
+    next.is_shrunk(),
+    @start < @end,
+    @end == next.start,
+    next.start < next.end
+  proved require every j in 0..group_size {
+    every k in 0..lane_count {
+      not is_gap(@insets.value[right][j][k], next.insets.value[left][j][k])
     }
   }
 
-  true
+  claim @is_shrunk(), @start == old @start, @end == next.end
+  claim every j: Int, k: Int, x: Int {
+    if @has(j, k, x) { (old self).has(j, k, x) or next.has(j, k, x) }
+  }
+
+  keep_least(edit @insets.value[left], next.insets.value[left])
+  keep_least(edit @insets.value[right], next.insets.value[right])
+  @end = next.end
 }
 
-// Adds the spans of one row of a tidy tile to a layer's borders.
-pub inline fn Pool.add_row(self, tile: [Cell], layer: Int, y: Int, edit borders: List<u32>) {
-  for cell in tile {
-    pushes = @slots[cell.slot]
-    (from_left, from_right) =
-      (pushes[left][layer][y % lane_count], pushes[right][layer][y % lane_count])
-    if from_left == gone { continue }
-    start = region.place(@column(left, from_left), y)
-    if borders.last() == start { borders.pop() } else { borders.push(start) }
-    borders.push(region.place(@column(right, from_right), y))
+inline fn keep_least(edit ours: Pushes, theirs: Pushes) {
+  claim every j in 0..group_size {
+    every k in 0..lane_count { ours[j][k] == min((old ours)[j][k], theirs[j][k]) }
+  }
+
+  for j in 0..group_size {
+    var lanes: Lanes = [0; lane_count]
+    for k in 0..lane_count { lanes[k] = min(ours[j][k], theirs[j][k]) }
+    ours[j] = lanes
+  }
+}
+
+// Adds the spans of one row to a layer's borders.
+pub inline fn Tile.add_row(self, j: Size, y: Size, edit borders: List<u32>) {
+  proved require borders.size % 2 == 0
+  claim borders.size % 2 == 0
+  claim every at: Int {
+    if spans_have(borders, at) {
+      spans_have(old borders, at)
+        or at / row_step == y and at >= 0 and @has(j, y % lane_count, at % row_step)
+    }
+  }
+
+  for cell in @cells {
+    invariant borders.size % 2 == 0
+    invariant every at: Int {
+      if spans_have(borders, at) {
+        spans_have(old borders, at)
+          or at / row_step == y and at >= 0 and @has(j, y % lane_count, at % row_step)
+      }
+    }
+
+    start = max(cell.insets.value[left][j][y % lane_count], cell.start)
+    end = min(last_border - cell.insets.value[right][j][y % lane_count], cell.end)
+    prove every x in Int(start)..Int(end) { @has(j, y % lane_count, x) } by {
+      prove cell.has(j, y % lane_count, x)
+    }
+
+    if start < end {
+      region.add_span(edit borders, region.place(start, y), region.place(end, y))
+    }
   }
 }
