@@ -7,15 +7,35 @@
 //
 // A row is taken a stretch at a time. A stretch is a range of columns that meets at most one solid
 // span in each layer, so it has just a left wall and a right one.
+part proofs/cavity
+
 import cpu/simd512
 import ./ball { Ball }
 import ./discs { Discs, Wall, group_size, lane_count }
-import ./region { Region }
-import ./tiles { Columns, Squeeze, Tile, left, right }
+import ./region { Region, row_step, spans_have }
+import ./tiles { Columns, Squeeze, Tile, is_among, left, right }
+
+// Whether every pixel of the ball around one in layer z is solid.
+pub spec fn is_deep_inside(window: [Frozen<Region>], ball: Ball, x: Int, y: Int, z: Int) -> Bool {
+  opaque
+  every dx: Int, dy: Int, dz: Int {
+    if dx.abs() <= ball.reach_at(dy, dz) {
+      0 <= z + dz < window.size and window[z + dz].has(x + dx, y + dy)
+    }
+  }
+}
 
 // The window has the solid parts of the layers, and of as many below and above as the ball reaches.
 pub fn find(window: [Frozen<Region>], shape: Discs, width: u16) -> List<Region> {
   require window.size > 2 * shape.ball.layers()
+  claim result.size == window.size - 2 * shape.ball.layers()
+  claim every z, cavity in result {
+    every x: Int, y: Int {
+      if cavity.has(x, y) {
+        is_deep_inside(window, shape.ball, x, y, z + shape.ball.layers())
+      }
+    }
+  }
 
   (depth, rows) = (shape.ball.layers(), shape.ball.rows())
   var top = 1 << 16, bottom = 0
@@ -25,9 +45,13 @@ pub fn find(window: [Frozen<Region>], shape: Discs, width: u16) -> List<Region> 
     }
   }
 
-  var search = Search(window, shape, width, top + rows, bottom - rows)
-  if top + rows < bottom - rows {
-    for y in top..bottom by lane_count { search.pass_rows(y, min(y + lane_count, bottom)) }
+  var search = Search(window, shape, width, top + rows, bottom - rows), y = top
+  while top + rows < bottom - rows and y < bottom {
+    invariant search.is_for(window, shape.ball), search.top == top + rows, search.is_safe_before(y)
+
+    end = min(y + lane_count, bottom)
+    search.pass_rows(y, end)
+    y = end
   }
 
   search.cavities.map(borders => Region(borders))
@@ -54,8 +78,14 @@ type Search {
   walls: [Wall; 2],
   next_starts: List<u16>,  // In each layer, where the span after the stretch's starts.
 }
+  claim @cavities.size == @window.size - 2 * @shape.ball.layers()
+  claim every z, borders in @cavities { is_cavity(borders, @window, @shape.ball, z) }
+  claim are_ends_of(@unread, @window)
+  claim every block in @blocks { block.size == @cavities.size.ceil_div(group_size) }
 
 fn Search.new(window: [Frozen<Region>], shape: Discs, width: u16, top: Int, bottom: Int) -> Search {
+  claim result.is_for(window, shape.ball), result.top == top, result.blocks.size == 0
+
   spare = List.filled(window.size, u32(0))
   Search {
     window,
@@ -78,28 +108,77 @@ fn Search.new(window: [Frozen<Region>], shape: Discs, width: u16, top: Int, bott
 // Takes the rows from `first` up to but not including `end`, and then finishes the tiles that no
 // later row can reach.
 fn Search.pass_rows(edit self, first: Int, end: Int) {
+  proved require @is_safe_before(first), first <= end
+  claim @is_safe_before(end), @is_like(old self)
+
   rows = @shape.ball.rows()
   while (@first_block + @blocks.size) * lane_count < min(end + rows, @bottom) {
-    y = (@first_block + @blocks.size) * lane_count
-    @blocks.push(List.filled_by(@cavities.size.ceil_div(group_size), group => @new_tile(y, group)))
+    invariant @is_safe_before(first), @is_like(old self)
+
+    @add_block()
   }
 
+  spec before = @blocks
   wanted = @wanted_columns()
   if not wanted.is_empty() {
-    for i, layer in @window {
-      next = layer.first_past(region.place(0, first), (layer.borders.size - @unread[i].size) / 2)
-      @unread[i] = layer.borders[2 * next..]
+    skip_to_row(edit @unread[..], @window, first)
+    for y in first..end {
+      invariant @is_like(old self), @first_block == old @first_block, is_narrower(@blocks, before)
+      invariant @is_checked_before(y)
+
+      @pass_row(y, wanted)
     }
-
-    for y in first..end { @pass_row(y, wanted) }
   }
 
-  for edit block in @blocks {
-    for edit tile in block { tile.tidy() }
-  }
-
+  prove @is_checked_before(end)
+  tidy(edit @blocks[..])
+  prove @is_safe_before(end)
   while not @blocks.is_empty() and min((@first_block + 1) * lane_count, @bottom) + rows <= end {
-    @finish_block()
+    invariant @is_safe_before(end), @is_like(old self)
+
+    @finish_block(proof_only(end))
+  }
+}
+
+fn Search.add_block(edit self) {
+  claim @is_like(old self), @first_block == old @first_block, @blocks.size == (old @blocks).size + 1
+  claim every x: Int, row: Int, z: Int {
+    if is_open(@blocks, x, row, z) {
+      is_open(old @blocks, x, row, z) or row >= (old @blocks).size * lane_count
+    }
+  }
+
+  y = (@first_block + @blocks.size) * lane_count
+  @blocks.push(List.filled_by(@cavities.size.ceil_div(group_size), group => @new_tile(y, group)))
+}
+
+fn skip_to_row(edit unread: [[u32]], window: [Frozen<Region>], y: Int) {
+  from window
+
+  proved require are_ends_of(unread, window)
+  claim are_ends_of(unread, window)
+
+  for i, layer in window {
+    invariant are_ends_of(unread, window)
+
+    next = layer.first_past(region.place(0, y), (layer.borders.size - unread[i].size) / 2)
+    unread[i] = layer.borders[2 * next..]
+  }
+}
+
+fn tidy(edit blocks: [List<Tile>]) {
+  claim is_narrower(blocks, old blocks)
+
+  for b in 0..blocks.size {
+    invariant is_narrower(blocks, old blocks)
+
+    for group in 0..blocks[b].size {
+      invariant is_narrower(blocks, old blocks)
+
+      spec before = blocks
+      blocks[b][group].tidy()
+      proof one_tile_narrows(before, blocks, b, group)
+    }
   }
 }
 
@@ -162,54 +241,167 @@ fn passing(open: [Columns], layer: Region, y: Int, reach: Int) -> List<Columns> 
 
 // The columns that any unfinished tile has a cell in.
 fn Search.wanted_columns(self) -> List<Columns> {
-  var all = List<Columns>(), joined = List<Columns>()
-  for block in @blocks {
-    for tile in block { tile.add_columns(edit all) }
+  claim every x: Int, row: Int, z: Int {
+    if is_open(@blocks, x, row, z) { is_among(result, x) }
   }
 
-  for columns in all.sorted_by(columns => columns.start) {
-    if edit joined.last() is some(last) and last.end >= columns.start {
-      last.end = max(last.end, columns.end)
-    } else {
-      joined.push(columns)
+  claim start_in_order(result)
+
+  var all = List<Columns>()
+  for b, block in @blocks {
+    invariant every i in 0..b {
+      every tile in @blocks[i] { is_listed(tile, all) }
+    }
+
+    for group, tile in block {
+      invariant every i in 0..b {
+        every other in @blocks[i] { is_listed(other, all) }
+      }
+
+      invariant every i in 0..group { is_listed(block[i], all) }
+
+      tile.add_columns(edit all)
     }
   }
 
-  joined
+  spec unsorted = all
+  all.sort_by(columns => columns.start)
+  prove every x: Int {
+    if is_among(unsorted, x) { is_among(all, x) }
+  }
+
+  joined(all)
 }
 
-fn Search.finish_block(edit self) {
+fn joined(sorted: [Columns]) -> List<Columns> {
+  proved require start_in_order(sorted)
+  claim start_in_order(result),
+    every x: Int {
+      if is_among(sorted, x) { is_among(result, x) }
+    }
+
+  var all = List<Columns>()
+  for i, columns in sorted {
+    invariant start_in_order(all),
+      all.size == 0 or i > 0 and all[all.size - 1].start <= sorted[i - 1].start
+    invariant every h in 0..i {
+      every x in Int(sorted[h].start)..Int(sorted[h].end) { is_among(all, x) }
+    }
+
+    spec before = all
+    if edit all.last() is some(last) and last.end >= columns.start {
+      last.end = max(last.end, columns.end)
+    } else {
+      all.push(columns)
+    }
+
+    proof lists_more(before, all)
+    prove every x in Int(columns.start)..Int(columns.end) { is_among(all, x) } by {
+      prove all[all.size - 1].start <= x < all[all.size - 1].end
+    }
+  }
+
+  all
+}
+
+// Every row before `end` has been passed.
+fn Search.finish_block(edit self, end: ProofOnly<Int>) {
+  proved require @is_checked_before(end),
+    min((@first_block + 1) * lane_count, @bottom) + @shape.ball.rows() <= end
+  claim @is_checked_before(end),
+    @is_like(old self),
+    @first_block + @blocks.size == old @first_block + (old @blocks).size
+
   block = @blocks.remove(0)
   first = @first_block * lane_count
-  for z, edit borders in @cavities {
+  for z in 0..@cavities.size {
+    invariant @cavities.size == (old @cavities).size,
+      every i, borders in @cavities { is_cavity(borders, @window, @shape.ball, i) }
+
     tile = block[z / group_size]
     if tile.is_empty() { continue }
+    edit borders = @cavities[z]
     for y in max(first, @top)..min(first + lane_count, @bottom) {
+      invariant is_cavity(borders, @window, @shape.ball, z)
+
+      prove every x: Int {
+        if tile.has(z % group_size, y % lane_count, x) {
+          is_deep_inside(@window, @shape.ball, x, y, z + @shape.ball.layers())
+        }
+      } by {
+        prove is_open(old @blocks, x, y - first, z)
+        discs_make_the_ball(@window, @shape.ball, x, y, z, @top - @shape.ball.rows(), end)
+      }
+
       tile.add_row(z % group_size, y, edit borders)
     }
   }
 
   @first_block += 1
+  prove every x: Int, row: Int, z: Int {
+    if is_open(@blocks, x, row, z) { is_open(old @blocks, x, row + lane_count, z) }
+  }
 }
 
 fn Search.pass_row(edit self, y: Int, wanted: [Columns]) {
-  var x = u16(0), rest = wanted
-  while rest.first() is some(columns) {
+  proved require start_in_order(wanted)
+  proved require every x: Int, row: Int, z: Int {
+    if is_open(@blocks, x, row, z) { is_among(wanted, x) }
+  }
+
+  claim @is_like(old self), @first_block == old @first_block, is_narrower(@blocks, old @blocks)
+  claim @fits_in(y, 0, row_step)
+
+  var x = u16(0), next: Size = 0
+  while wanted.get(next) is some(columns) {
+    invariant @is_like(old self),
+      @first_block == old @first_block,
+      is_narrower(@blocks, old @blocks)
+    invariant next <= wanted.size, every i in 0..next { wanted[i].end <= x }
+    invariant @fits_in(y, 0, x)
+
     if x >= columns.end {
-      rest = rest[1..]
+      next += 1
       continue
     }
 
     start = max(x, columns.start)
-    x = @read_stretch(y, start)
-    @walls[left].measure_rises()
-    @walls[right].measure_rises()
-    for group in 0..@cavities.size.ceil_div(group_size) {
-      invariant @walls[left].is_measured(), @walls[right].is_measured()
-
-      @narrow(y, Columns { start, end: x }, group)
-    }
+    prove every column in Int(x)..Int(start) { not is_among(wanted, column) }
+    x = @pass_stretch(y, start)
   }
+
+  prove every column in Int(x)..row_step { not is_among(wanted, column) }
+}
+
+// Returns where the stretch ends.
+inline fn Search.pass_stretch(edit self, y: Int, start: u16) -> u16 {
+  claim @is_like(old self), @first_block == old @first_block, is_narrower(@blocks, old @blocks)
+  claim start < result, @fits_in(y, start, result)
+
+  stretch = Columns { start, end: @read_stretch(y, start) }
+  if stretch.end <= start { panic("a stretch has a column") }
+  @walls[left].measure_rises()
+  @walls[right].measure_rises()
+  groups = @cavities.size.ceil_div(group_size)
+  for group in 0..groups {
+    invariant @is_like(old self),
+      @first_block == old @first_block,
+      is_narrower(@blocks, old @blocks)
+    invariant @walls[left].is_measured(),
+      @walls[right].is_measured(),
+      are_walls_of(@walls, @window, y)
+    invariant every x in Int(start)..Int(stretch.end) {
+      every row: Int, z: Int {
+        if is_open(@blocks, x, row, z) and z < group * group_size {
+          disc_fits(@window, @shape.ball, x, @first_block * lane_count + row, z, y)
+        }
+      }
+    }
+
+    @narrow(y, stretch, group)
+  }
+
+  stretch.end
 }
 
 // Moves each layer on to its first span that ends after a place.
@@ -219,18 +411,31 @@ fn read_ahead(
   edit starts: [u32],
   edit ends: [u32],
   edit nexts: [u32],
+  window: ProofOnly<[Frozen<Region>]>,
 ) {
   require starts.size == unread.size, ends.size == unread.size, nexts.size == unread.size
+  proved require are_ends_of(unread, window)
+  claim are_ends_of(unread, window)
+  claim every i in 0..unread.size { is_span_of(window[i].borders, starts[i], ends[i], from) }
 
   for i in 0..unread.size {
+    invariant are_ends_of(unread, window)
+    invariant every h in 0..i { is_span_of(window[h].borders, starts[h], ends[h], from) }
+
     var borders = unread[i]
 
     // It's usually the next span or this one, and a loop would be slower to start.
     if borders.size >= 5 and borders[3] > from {
       borders = borders[2 * Int(borders[1] <= from)..]
     } else {
-      while borders.size >= 2 and borders[1] <= from { borders = borders[2..] }
+      while borders.size >= 2 and borders[1] <= from {
+        invariant is_end_of(borders, window[i].borders)
+
+        borders = borders[2..]
+      }
     }
+
+    proof first_span(borders, window[i].borders, from)
 
     borders.prefetch(32)
     unread[i] = borders
@@ -243,6 +448,11 @@ fn read_ahead(
 // A place in a later row counts as the last column.
 inline fn to_columns(places: [u32], y: Int, inverts: u16, edit columns: [u16]) {
   require places.size == columns.size
+  claim 0 <= y < row_step
+  claim every i in 0..places.size {
+    column = min(places[i], y * row_step + 65535) % row_step
+    (inverts != 0 or columns[i] == column) and (inverts != 65535 or columns[i] == 65535 - column)
+  }
 
   last = region.place(65535, y)
   for i in 0..places.size { columns[i] = region.column(min(places[i], last)) ^ inverts }
@@ -251,6 +461,9 @@ inline fn to_columns(places: [u32], y: Int, inverts: u16, edit columns: [u16]) {
 // Sets the walls of the stretch that starts at a column, and returns where it ends. A layer with no
 // span left in the row has its left wall as far in as can be, and so blocks the whole stretch.
 simd fn Search.read_stretch(edit self, y: Int, start: u16) -> u16 {
+  claim @is_like(old self), @first_block == old @first_block, @blocks == old @blocks
+  claim are_walls_of(@walls, @window, y)
+
   simd512.enable()
   count = @unread.size
   read_ahead(
@@ -259,10 +472,21 @@ simd fn Search.read_stretch(edit self, y: Int, start: u16) -> u16 {
     edit @starts[..],
     edit @ends[..],
     edit @nexts[..],
+    proof_only(@window),
   )
   to_columns(@starts, y, 0, edit @walls[left].layers(count))
   to_columns(@ends, y, u16.max_value(), edit @walls[right].layers(count))
   to_columns(@nexts, y, 0, edit @next_starts[..])
+  prove every layer in 0..count {
+    is_solid_between(
+      @window[layer].value,
+      @walls[left].depth(layer),
+      65535 - @walls[right].depth(layer),
+      y,
+    )
+  } by {
+    span_in_row(@window[layer].value, @starts[layer], @ends[layer], y * row_step + start, y)
+  }
 
   // It could end anywhere in the gaps before the first of those. Taking a round number lets the
   // stretches of many rows end alike, so that fewer cells are cut.
@@ -280,29 +504,132 @@ simd fn Search.read_stretch(edit self, y: Int, start: u16) -> u16 {
 }
 
 // Narrows one group's cells by where a stretch's discs fit.
-simd fn Search.narrow(edit self, y: Int, stretch: Columns, group: Int) {
-  proved require @walls[left].is_measured(), @walls[right].is_measured()
-  claim @walls[left].is_measured(), @walls[right].is_measured()
+simd fn Search.narrow(edit self, y: Int, stretch: Columns, group: Size) {
+  proved require @walls[left].is_measured(),
+    @walls[right].is_measured(),
+    are_walls_of(@walls, @window, y)
+  claim @walls[left].is_measured(), @walls[right].is_measured(), are_walls_of(@walls, @window, y)
+  claim @is_like(old self), @first_block == old @first_block, is_narrower(@blocks, old @blocks)
+  claim every b, block in @blocks {
+    group >= block.size
+      or tile_fits(
+        block[group],
+        @window,
+        @shape.ball,
+        stretch,
+        (@first_block + b) * lane_count,
+        group,
+        y,
+      )
+  }
 
   simd512.enable()
   rows = @shape.ball.rows()
-  var first = max(max(y - rows, 0) / lane_count - @first_block, 0)
-  var end = min((y + rows) / lane_count + 1 - @first_block, @blocks.size)
-  while first < end and not @blocks[first][group].meets(stretch) { first += 1 }
+  (first, end) = blocks_met(@blocks, y - @first_block * lane_count, rows, stretch, group)
   if first >= end { return }
-  while not @blocks[end - 1][group].meets(stretch) { end -= 1 }
 
   // These are the rows of those tiles, counted from this one.
   (from, to) = ((@first_block + first) * lane_count - y, (@first_block + end) * lane_count - 1 - y)
   (nearest, farthest) = (max(max(from, -to), 0), min(max(-from, to), rows))
-  @walls[left].sift(@shape, group * group_size, nearest, farthest)
-  @walls[right].sift(@shape, group * group_size, nearest, farthest)
-  @walls[left].push(@shape, group * group_size, nearest, farthest)
-  @walls[right].push(@shape, group * group_size, nearest, farthest)
+  squeeze = push_walls(edit @walls, @shape, stretch, group * group_size, nearest, farthest)
+  prove are_walls_of(@walls, @window, y)
+  for b in first..end {
+    invariant is_narrower(@blocks, old @blocks)
+    invariant every i, block in @blocks {
+      b <= i < end
+        or group >= block.size
+        or tile_fits(
+          block[group],
+          @window,
+          @shape.ball,
+          stretch,
+          (@first_block + i) * lane_count,
+          group,
+          y,
+        )
+    }
 
-  most = [@walls[left].most(nearest), @walls[right].most(nearest)]
-  squeeze = Squeeze { stretch, most, reach: @shape.reach() }
-  for i in first..end {
-    @blocks[i][group].narrow(squeeze, @walls, from + (i - first) * lane_count)
+    spec before = @blocks
+    dy = (@first_block + b) * lane_count - y
+    @blocks[b][group].narrow(squeeze, @walls, dy)
+    proof one_tile_narrows(before, @blocks, b, group)
+    proof squeezed_tile_fits(
+      @blocks[b][group],
+      @window,
+      @shape.ball,
+      @walls,
+      squeeze,
+      dy,
+      group,
+      y,
+      nearest,
+      farthest,
+    )
+  }
+}
+
+// The range of blocks that are within `rows` of a row, and whose tiles for the group meet the
+// stretch.
+inline fn blocks_met(
+  blocks: [List<Tile>],
+  row: Int,
+  rows: Size,
+  stretch: Columns,
+  group: Size,
+) -> (Int, Int) {
+  claim 0 <= result.0, result.1 <= blocks.size
+  claim every b, block in blocks {
+    result.0 <= b < result.1
+      or group >= block.size
+      or misses(block[group], stretch)
+      or b * lane_count > row + rows
+      or (b + 1) * lane_count <= row - rows
+  }
+
+  (low, high) = (max(row - rows, 0) / lane_count, min((row + rows) / lane_count + 1, blocks.size))
+  var first = low, end = high
+  while first < end and not blocks[first][group].meets(stretch) {
+    invariant low <= first,
+      every b in low..first {
+        b < blocks.size and group < blocks[b].size and misses(blocks[b][group], stretch)
+      }
+
+    first += 1
+  }
+
+  while first < end and not blocks[end - 1][group].meets(stretch) {
+    invariant end <= high,
+      every b in end..high {
+        0 <= b and group < blocks[b].size and misses(blocks[b][group], stretch)
+      }
+
+    end -= 1
+  }
+
+  (first, end)
+}
+
+inline fn push_walls(
+  edit walls: [Wall; 2],
+  shape: Discs,
+  stretch: Columns,
+  first: Size,
+  nearest: Size,
+  farthest: Size,
+) -> Squeeze {
+  proved require walls[left].is_measured(), walls[right].is_measured()
+  claim walls[left].is_measured(), walls[left].has_depths_of((old walls)[left])
+  claim walls[right].is_measured(), walls[right].has_depths_of((old walls)[right])
+  claim result.stretch == stretch,
+    is_squeeze_of(result, walls, shape.ball, first, nearest, farthest)
+
+  walls[left].sift(shape, first, nearest, farthest)
+  walls[right].sift(shape, first, nearest, farthest)
+  walls[left].push(shape, first, nearest, farthest)
+  walls[right].push(shape, first, nearest, farthest)
+  Squeeze {
+    stretch,
+    most: [walls[left].most(nearest), walls[right].most(nearest)],
+    reach: shape.reach(),
   }
 }
