@@ -2,7 +2,9 @@
 //
 // A patch is a set of lit pixels that are joined side to side. A touch at a corner holds nothing
 // up, so it neither joins two patches nor supports one.
-import ./region { Region, Span, row_step }
+part proofs/islands
+
+import ./region { Region, Span, row_step, spans_have }
 
 // Columns from `left` up to but not including `right`, and the same for rows.
 pub data Bounds { left: Int, top: Int, right: Int, bottom: Int }
@@ -38,41 +40,126 @@ pub data Island { bounds: Bounds, pixels: Int, spans: List<Span> }
 
 type Mark = unseen | reached | held
 
+// Whether a pixel that's in a patch is lit and has nothing beneath it, and the patch goes on to
+// every lit pixel at its sides.
+pub spec fn floats_at(lit: Region, beneath: Region, at: Int, is_in_patch: fn(Int) -> Bool) -> Bool {
+  spans_have(lit.borders, at)
+    and not spans_have(beneath.borders, at)
+    and (is_in_patch(at - 1) or not spans_have(lit.borders, at - 1))
+    and (is_in_patch(at + 1) or not spans_have(lit.borders, at + 1))
+    and (is_in_patch(at - row_step) or not spans_have(lit.borders, at - row_step))
+    and (is_in_patch(at + row_step) or not spans_have(lit.borders, at + row_step))
+}
+
+pub spec fn floats(lit: Region, beneath: Region, patch: Set<Int>) -> Bool {
+  opaque
+  every at: Int {
+    if patch.has(at) { floats_at(lit, beneath, at, other => patch.has(other)) }
+  }
+}
+
+pub spec fn is_in_island(islands: [Island], at: Int) -> Bool {
+  opaque
+  any island in islands {
+    any span in island.spans { span.start <= at < span.end }
+  }
+}
+
+// Every patch that floats is among the islands, and every pixel of those is in such a patch.
+pub spec fn are_islands_of(islands: [Island], lit: Region, beneath: Region) -> Bool {
+  (every patch: Set<Int>, at: Int {
+    if floats(lit, beneath, patch) and patch.has(at) { is_in_island(islands, at) }
+  })
+    and every at: Int {
+      if is_in_island(islands, at) {
+        floats_at(lit, beneath, at, other => is_in_island(islands, other))
+      }
+    }
+}
+
 // Takes the lit pixels of two layers, and returns the islands in the order of their first pixels.
 //
 // An island's first span has nothing in the row before it, and nothing beneath it. Few spans are
 // like that, so patches are followed only from those, and only until something holds them.
 pub fn find(lit: Region, beneath: Region) -> List<Island> {
+  claim are_islands_of(result, lit, beneath)
+
+  // No two patches are reported as one.
+  claim every island in result { is_connected(island.spans) }
+
   var marks = List.filled(lit.size(), Mark.unseen), patch = List<Int>(), islands = List<Island>()
   var below = 0
-  for top in top_spans(lit) {
+  tops = top_spans(lit)
+  for done, top in tops {
+    invariant are_marks_right(marks, lit, beneath), are_listed(islands, marks, lit)
+    invariant every i in 0..done { 0 <= tops[i] < marks.size and marks[tops[i]] is not :unseen }
+    invariant every island in islands { is_connected(island.spans) }
+
     if marks[top] is not :unseen { continue }
     below = beneath.first_past(lit.span(top).start, below)
+    spec before = marks
     if is_held(lit, beneath, top, below, edit marks, edit patch) {
-      for i in patch { marks[i] = :held }
+      spec reached = marks
+      for count, i in patch {
+        invariant marks.size == reached.size
+        invariant every h in 0..marks.size {
+          marks[h] == if patch[..count].has(h) { Mark.held } else { reached[h] }
+        }
+
+        marks[i] = :held
+      }
+
+      prove every h in 0..marks.size { (marks[h] is :reached) == (before[h] is :reached) }
     } else {
+      spec earlier = islands
       islands.push(island_of(patch.map(i => lit.span(i))))
+      proof lists_one_more(earlier, islands, before, marks, patch, lit)
     }
   }
 
+  proof finds_all(islands, marks, tops, lit, beneath)
+  proof finds_no_more(islands, marks, lit, beneath)
   islands
+}
+
+// Whether two spans are in neighboring rows, and share a column.
+pub spec fn touch(a: Span, b: Span) -> Bool { overlap(a, b, row_step) or overlap(a, b, -row_step) }
+
+pub spec fn overlap(a: Span, b: Span, shift: Int) -> Bool {
+  b.start < a.end + shift and b.end > a.start + shift
+}
+
+pub spec fn is_connected(spans: [Span]) -> Bool {
+  every i in 1..spans.size {
+    any earlier in 0..i { touch(spans[earlier], spans[i]) }
+  }
 }
 
 // The spans that touch none in the row before.
 fn top_spans(lit: Region) -> List<Int> {
+  claim every i in 0..lit.size() { result.has(i) or hangs_from_earlier(lit, i) }
+
   var tops = List<Int>(), above = 0
   for i in 0..lit.size() {
+    invariant every h in 0..i { tops.has(h) or hangs_from_earlier(lit, h) }
+
     // Most rows have the spans of the row before, in the same order.
     span = lit.span(i)
     (start, end) = (Int(span.start) - row_step, Int(span.end) - row_step)
     guess = lit.span(above)
     if guess.start < end and guess.end > start {
+      proof hangs_from(lit, i, above)
       above += 1
       continue
     }
 
     above = lit.first_past(start, above)
-    if lit.starts_before(above, end) { above += 1 } else { tops.push(i) }
+    if lit.starts_before(above, end) {
+      proof hangs_from(lit, i, above)
+      above += 1
+    } else {
+      tops.push(i)
+    }
   }
 
   tops
@@ -87,37 +174,129 @@ fn is_held(
   edit marks: [Mark],
   edit patch: List<Int>,
 ) -> Bool {
+  proved require are_marks_right(marks, lit, beneath),
+    0 <= first < marks.size,
+    marks[first] is :unseen
+  claim has_marked(old marks, marks, patch),
+    patch.has(first),
+    is_one_patch(patch, lit, beneath, first)
+  claim if result {
+    is_supported(lit, beneath, first)
+  } else {
+    every i in patch { is_followed(marks, lit, beneath, i) }
+  }
+
   patch.clear()
   patch.push(first)
   marks[first] = :reached
   var next = 0, below = guess
   while patch.get(next) is some(i) {
-    next += 1
+    invariant has_marked(old marks, marks, patch),
+      patch.has(first),
+      is_one_patch(patch, lit, beneath, first)
+    invariant 0 <= next <= patch.size,
+      every h in 0..next { is_followed(marks, lit, beneath, patch[h]) }
+
     span = lit.span(i)
     below = beneath.first_past(span.start, below)
-    if beneath.starts_before(below, span.end) { return true }
+    if beneath.starts_before(below, span.end) {
+      proof rests_on(lit, beneath, i, below)
+      return true
+    }
 
-    for shift in [row_step, -row_step] {
-      var neighbor = lit.first_past(span.start + shift, i)
-      while lit.starts_before(neighbor, span.end + shift) {
-        match marks[neighbor] {
-          :held => return true
-          :reached => {}
-          :unseen => {
-            marks[neighbor] = :reached
-            patch.push(neighbor)
-          }
-        }
+    proof rests_on_none(beneath, span, below)
+    spec (marks_before, patch_before) = (marks, patch)
+    if reaches_held(
+      lit,
+      i,
+      row_step,
+      edit marks,
+      edit patch,
+      proof_only((beneath, first, old marks)),
+    ) {
+      return true
+    }
 
-        neighbor += 1
+    if reaches_held(
+      lit,
+      i,
+      -row_step,
+      edit marks,
+      edit patch,
+      proof_only((beneath, first, old marks)),
+    ) {
+      return true
+    }
+
+    prove every h in 0..next {
+      patch[h] == patch_before[h] and is_followed(marks_before, lit, beneath, patch[h])
+    }
+
+    prove patch[next] == i and is_followed(marks, lit, beneath, i)
+    next += 1
+  }
+
+  false
+}
+
+// Adds the spans that touch one in the next row or the last, unless any of them is known to be
+// held.
+inline fn reaches_held(
+  lit: Region,
+  i: Int,
+  shift: Int,
+  edit marks: [Mark],
+  edit patch: List<Int>,
+  search: ProofOnly<(Region, Int, [Mark])>,
+) -> Bool {
+  proved require shift.abs() == row_step, patch.has(i), are_marks_right(search.2, lit, search.0)
+  proved require has_marked(search.2, marks, patch), is_one_patch(patch, lit, search.0, search.1)
+  claim has_marked(search.2, marks, patch), is_one_patch(patch, lit, search.0, search.1)
+  claim (old patch).is_prefix_of(patch),
+    every h in 0..marks.size {
+      if (old marks)[h] is :reached { marks[h] is :reached }
+    }
+
+  claim if result {
+    is_supported(lit, search.0, search.1)
+  } else {
+    every h in 0..marks.size {
+      if overlap(span_of(lit, i), span_of(lit, h), shift) { marks[h] is :reached }
+    }
+  }
+
+  span = lit.span(i)
+  var neighbor = lit.first_past(span.start + shift, i)
+  spec from = neighbor
+  while lit.starts_before(neighbor, span.end + shift) {
+    invariant has_marked(search.2, marks, patch), is_one_patch(patch, lit, search.0, search.1)
+    invariant (old patch).is_prefix_of(patch),
+      every h in 0..marks.size {
+        if (old marks)[h] is :reached { marks[h] is :reached }
+      }
+
+    invariant from <= neighbor <= marks.size, every h in from..neighbor { marks[h] is :reached }
+
+    proof touching_spans_agree(lit, search.0, i, neighbor)
+    match marks[neighbor] {
+      :held => return true
+      :reached => {}
+      :unseen => {
+        proof grows(patch, lit, search.0, search.1, i, neighbor)
+        marks[neighbor] = :reached
+        patch.push(neighbor)
       }
     }
+
+    neighbor += 1
   }
 
   false
 }
 
 fn island_of(take spans: List<Span>) -> Island {
+  claim result.spans == old spans
+
   var bounds = Bounds.around(spans[0])
   for span in spans { bounds = bounds.joined(Bounds.around(span)) }
   Island { bounds, pixels: spans.sum(span => Int(span.end - span.start)), spans }

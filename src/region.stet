@@ -16,6 +16,9 @@ pub data Span { start: u32, end: u32 }
 // The start and then the end of each span, in order. Spans aren't empty, and don't touch.
 pub type Region { pub readonly borders: List<u32> }
   claim @borders.size % 2 == 0 and are_rising(@borders)
+  claim every i in 0..@borders.size / 2 {
+    @borders[2 * i] / row_step == @borders[2 * i + 1] / row_step
+  }
 
 pub spec fn are_rising(borders: [u32]) -> Bool {
   every j in 0..borders.size {
@@ -43,7 +46,19 @@ pub simd fn Region.new(take borders: List<u32>) -> Region {
     falls = max(falls, u32(Int(borders[i - 1] >= borders[i])))
   }
 
-  if falls != 0 or borders.size % 2 != 0 { panic("a region's borders are out of order") }
+  var rows_crossed = u32(0)
+  for i in 0..borders.size / 2 {
+    invariant if rows_crossed == 0 {
+      every h in 0..i { borders[2 * h] / row_step == borders[2 * h + 1] / row_step }
+    }
+
+    rows_crossed = max(rows_crossed, borders[2 * i + 1] / row_step -% borders[2 * i] / row_step)
+  }
+
+  if falls != 0 or rows_crossed != 0 or borders.size % 2 != 0 {
+    panic("these aren't a region's borders")
+  }
+
   Region { borders }
 }
 
@@ -68,16 +83,26 @@ pub inline fn Region.span(self, i: Int) -> Span {
 
 // The index of the first span that ends after a place. It's quick if that's close to `guess`.
 pub inline fn Region.first_past(self, at: Int, guess: Int) -> Int {
+  require 0 <= guess <= @size()
+  claim 0 <= result <= @size(), every i in 0..@size() { (i < result) == (@span(i).end <= at) }
+
   var low = guess, high = guess, stride = 1
   while low > 0 and @span(low - 1).end > at {
+    invariant 0 <= low <= high <= guess, stride > 0, high == guess or @span(high).end > at
+
     (low, high, stride) = (max(low - stride, 0), low - 1, stride * 2)
   }
 
   while high < @size() and @span(high).end <= at {
+    invariant 0 <= low <= high <= @size(), stride > 0, low == 0 or @span(low - 1).end <= at
+
     (low, high, stride) = (high + 1, min(high + stride, @size()), stride * 2)
   }
 
   while low < high {
+    invariant 0 <= low <= high <= @size(), low == 0 or @span(low - 1).end <= at
+    invariant high == @size() or @span(high).end > at
+
     middle = (low + high) >> 1
     if @span(middle).end <= at { low = middle + 1 } else { high = middle }
   }
