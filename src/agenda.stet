@@ -7,6 +7,7 @@ import ./band { Slope }
 import ./mask_file
 import ./region { Region }
 import ./report { Report }
+import ./runs { exposure_from }
 import ./stencil { Stencil }
 
 // The most layers that each kind of job takes, and the number of bytes that makes a layer large.
@@ -37,6 +38,56 @@ pub type Outcome =
   | hollowed(first: Int, layers: List<Stencil>)
   | written(first: Int, totals: Report, pictures: List<Picture>, size: Int)
 
+// Each layer of a print as it's cut, and as it's written. The agenda never has them all, so its
+// claims are about every such print that fits the outcomes that it's been given.
+pub data Layers { cut: List<Stencil>, finished: List<Stencil> }
+
+pub spec fn are_from(layers: [Stencil], all: [Stencil], first: Int) -> Bool {
+  0 <= first <= all.size - layers.size and every i, layer in layers { layer == all[first + i] }
+}
+
+pub spec fn are_solids_from(solids: [Frozen<Region>], all: [Stencil], first: Int) -> Bool {
+  0 <= first <= all.size - solids.size
+    and every i, solid in solids { solid == all[first + i].solid }
+}
+
+pub spec fn is_beneath(lit: Region?, all: [Stencil], first: Int) -> Bool {
+  first == 0 or 0 < first <= all.size and lit == all[first - 1].lit
+}
+
+pub spec fn is_offset_of(offset: Int, all: [Stencil], first: Int) -> Bool {
+  0 <= first <= all.size
+    and offset == mask_file.header_size + all[..first].sum(layer => layer.bytes.size)
+}
+
+pub spec fn is_total_from(totals: Report, all: [Stencil], first: Int) -> Bool {
+  0 <= first <= first + totals.layer_count <= all.size
+    and totals.exposure
+      == all[first..first + totals.layer_count].sum(layer => exposure_from(layer.runs(), 0))
+}
+
+// Whether a job has the right layers, and the right ones around them.
+pub spec fn Job.is_of(self, all: Layers, depth: Int) -> Bool {
+  match self {
+    :list(_, _) | :cut(_, _, _) => true
+    :hollow(first, layers, window) => are_from(layers, all.cut, first)
+      and window.size == layers.size + 2 * depth
+      and are_solids_from(window, all.cut, first - depth)
+    :write(first, layers, beneath, offset) => are_from(layers, all.finished, first)
+      and is_beneath(beneath, all.finished, first)
+      and is_offset_of(offset, all.finished, first)
+  }
+}
+
+pub spec fn Outcome.is_of(self, all: Layers) -> Bool {
+  match self {
+    :listed(_, _) => true
+    :cut(first, layers) => are_from(layers, all.cut, first)
+    :hollowed(first, layers) => are_from(layers, all.finished, first)
+    :written(first, totals, _, _) => is_total_from(totals, all.finished, first)
+  }
+}
+
 // Syncing as we go leaves little for the last sync to wait for.
 const bytes_per_sync = 8 << 20
 
@@ -48,12 +99,33 @@ type Line { first: Int = 0, ready: List<Stencil> = [], early: Map<Int, List<Sten
 
 fn Line.end(self) -> Int { @first + @ready.size }
 
+spec fn Line.follows(self, all: [Stencil]) -> Bool {
+  are_from(@ready, all, @first) and every first, layers in @early { are_from(layers, all, first) }
+}
+
 fn Line.put(edit self, first: Int, take layers: List<Stencil>) {
+  claim @first == old @first
+  claim every all: List<Stencil> {
+    if (old self).follows(all) and are_from(old layers, all, first) { @follows(all) }
+  }
+
   @early[first] = layers
-  while @early.swap_remove(@end()) is some(next) { @ready.append(next) }
+  while @early.swap_remove(@end()) is some(next) {
+    invariant every all: List<Stencil> {
+      if (old self).follows(all) and are_from(old layers, all, first) { @follows(all) }
+    }
+
+    @ready.append(next)
+  }
 }
 
 fn Line.take_first(edit self, count: Size) -> List<Stencil> {
+  require count <= @ready.size
+  claim @first == old @first + count, result.size == count
+  claim every all: List<Stencil> {
+    if (old self).follows(all) { @follows(all) and are_from(result, all, old @first) }
+  }
+
   rest = @ready.split_off(count)
   @first += count
   replace(edit @ready, rest)
@@ -61,7 +133,7 @@ fn Line.take_first(edit self, count: Size) -> List<Stencil> {
 
 pub port type Agenda {
   layer_count: Int,
-  depth: Int?,  // How many layers the wall reaches up and down, if the model is to be hollowed.
+  depth: Size?,  // How many layers the wall reaches up and down, if the model is to be hollowed.
   pace: Pace,
   cores: Int,
 
@@ -80,11 +152,46 @@ pub port type Agenda {
   unsynced: Int = 0,
 }
 
-pub fn new(layer_count: Int, depth: Int?, cores: Int, pace: Pace = Pace {}) -> Agenda {
+// Whether it's a print of the agenda's size, whose layers near the plate and the top stay whole.
+pub spec fn Agenda.allows(self, all: Layers) -> Bool {
+  all.cut.size == @layer_count
+    and all.finished.size == @layer_count
+    and every n in 0..@layer_count {
+      @depth is some(depth) and depth <= n < @layer_count - depth or all.finished[n] == all.cut[n]
+    }
+}
+
+pub spec fn Agenda.reach(self) -> Int { @depth else 0 }
+
+// Whether all that the agenda holds is in its place in a print.
+pub spec fn Agenda.follows(self, all: Layers) -> Bool {
+  @allows(all)
+    and @to_hollow.follows(all.cut)
+    and @below.size == min(@to_hollow.first, @reach())
+    and are_solids_from(@below, all.cut, @to_hollow.first - @below.size)
+    and @to_write.follows(all.finished)
+    and is_beneath(@beneath, all.finished, @to_write.first)
+    and is_offset_of(@offset, all.finished, @to_write.first)
+    and is_total_from(@totals, all.finished, 0)
+    and every first, totals in @early_totals { is_total_from(totals, all.finished, first) }
+}
+
+pub fn new(layer_count: Int, depth: Size?, cores: Int, pace: Pace = Pace {}) -> Agenda {
+  claim result.reach() == (depth else 0),
+    every all: Layers {
+      if result.allows(all) { result.follows(all) }
+    }
+
   Agenda { layer_count, depth, cores, pace }
 }
 
-pub fn Agenda.report(self) -> Report { @totals }
+pub fn Agenda.report(self) -> Report {
+  claim every all: Layers {
+    if @follows(all) { is_total_from(result, all.finished, 0) }
+  }
+
+  @totals
+}
 
 fn Agenda.is_written(self) -> Bool { @totals.layer_count == @layer_count }
 
@@ -95,11 +202,27 @@ fn Agenda.job_size(self, most: Size) -> Int {
 
 // Returns none if nothing can be done until another job has been.
 pub fn Agenda.next_job(edit self) -> Next<Job>? {
+  claim every all: Layers {
+    if (old self).follows(all) {
+      @follows(all) and if result is some(:start(job)) { job.is_of(all, @reach()) }
+    }
+  }
+
+  claim every all: Layers {
+    if @follows(all) and result is some(:stop) { @report().layer_count == all.finished.size }
+  }
+
   if @is_written() { return :stop }
   :start(try (@next_write() else @next_hollow() else @next_listing() else @next_cutting()))
 }
 
 fn Agenda.next_write(edit self) -> Job? {
+  claim every all: Layers {
+    if (old self).follows(all) {
+      @follows(all) and if result is some(job) { job.is_of(all, @reach()) }
+    }
+  }
+
   count = min(@to_write.ready.size, @job_size(@pace.write))
   if count == 0 or @pictures.size >= max_unsaved_pictures { return none }
 
@@ -107,10 +230,22 @@ fn Agenda.next_write(edit self) -> Job? {
   layers = @to_write.take_first(count)
   @offset += layers.sum(layer => layer.bytes.size)
   beneath = replace(edit @beneath, layers[count - 1].lit)
+  prove every all: Layers {
+    if (old self).follows(all) { is_offset_of(@offset, all.finished, first + count) }
+  } by {
+    prove all.finished[..first + count] == all.finished[..first] + layers
+  }
+
   Job.write(first, layers, beneath, offset)
 }
 
 fn Agenda.next_hollow(edit self) -> Job? {
+  claim every all: Layers {
+    if (old self).follows(all) {
+      @follows(all) and if result is some(job) { job.is_of(all, @reach()) }
+    }
+  }
+
   depth = try @depth
   first = @to_hollow.first
   count = min(@job_size(@pace.hollow), @layer_count - depth - first)
@@ -123,8 +258,16 @@ fn Agenda.next_hollow(edit self) -> Job? {
 }
 
 fn Agenda.take_to_hollow(edit self, count: Size, depth: Size) -> List<Stencil> {
+  proved require @depth == depth
+  claim result.size == count
+  claim every all: Layers {
+    if (old self).follows(all) {
+      @follows(all) and are_from(result, all.cut, old @to_hollow.first)
+    }
+  }
+
   layers = @to_hollow.take_first(count)
-  for layer in layers { @below.push(layer.solid) }
+  @below.append(layers.map(layer => layer.solid))
   @below.remove_range(0, max(@below.size - depth, 0))
   layers
 }
@@ -156,6 +299,10 @@ fn Agenda.lead(self) -> Int {
 }
 
 pub fn Agenda.complete(edit self, take outcome: Outcome) {
+  claim every all: Layers {
+    if (old self).follows(all) and (old outcome).is_of(all) { @follows(all) }
+  }
+
   match take outcome {
     :listed(first, slopes) => @bands[first] = Frozen.of(slopes)
     :cut(first, layers) => {
@@ -169,16 +316,37 @@ pub fn Agenda.complete(edit self, take outcome: Outcome) {
     }
     :hollowed(first, layers) => @to_write.put(first, layers)
     :written(first, totals, pictures, size) => {
-      @early_totals[first] = totals
-      while @early_totals.swap_remove(@totals.layer_count) is some(next) { @totals.append(next) }
+      @add_totals(first, totals)
       for picture in take pictures { @pictures.push_back(picture) }
       @unsynced += size
     }
   }
 }
 
+fn Agenda.add_totals(edit self, first: Int, take totals: Report) {
+  claim every all: Layers {
+    if (old self).follows(all) and is_total_from(old totals, all.finished, first) { @follows(all) }
+  }
+
+  @early_totals[first] = totals
+  while @early_totals.swap_remove(@totals.layer_count) is some(next) {
+    invariant every all: Layers {
+      if (old self).follows(all) and is_total_from(old totals, all.finished, first) {
+        @follows(all)
+      }
+    }
+
+    @totals.append(next)
+  }
+}
+
 // The plate and the air above the model are both outside, so the layers near them stay whole.
 fn Agenda.pass_whole_layers(edit self, depth: Size) {
+  proved require @depth == depth
+  claim every all: Layers {
+    if (old self).follows(all) { @follows(all) }
+  }
+
   first = @to_hollow.first
   if depth <= first < @layer_count - depth { return }
   count = if first < depth {
@@ -192,11 +360,19 @@ fn Agenda.pass_whole_layers(edit self, depth: Size) {
 
 // Saving pictures and syncing are mostly waiting for the disk, so each has a thread of its own.
 pub fn Agenda.next_picture(edit self) -> Next<Picture>? {
+  claim every all: Layers {
+    if (old self).follows(all) { @follows(all) }
+  }
+
   if @pictures.pop_front() is some(picture) { return :start(picture) }
   if @is_written() { :stop } else { none }
 }
 
 pub fn Agenda.next_sync(edit self) -> Next<()>? {
+  claim every all: Layers {
+    if (old self).follows(all) { @follows(all) }
+  }
+
   if @is_written() { return :stop }
   if @unsynced < bytes_per_sync { return none }
   @unsynced = 0
