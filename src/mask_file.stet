@@ -14,6 +14,7 @@
 import crc
 import leb128
 import ./mask { Mask }
+import ./pixels { run_bytes }
 import ./printer { Length, Millimeters, Pixel, Printer, Screen, Side }
 import ./rows { Rows }
 
@@ -63,25 +64,59 @@ pub fn framed(take bytes: List<u8>) -> List<u8> {
 // Returns a run's bytes, from the lowest up, and how many there are. That's 0, and only the gray is
 // right, unless the length takes one byte or two.
 pub inline fn short_run(gray: u32, length: u32) -> (u32, u32) {
+  claim if gray < 256 { is_code_of(result.0, result.1, u8(gray), length) }
+
   (low, high) = (length & 127, (length >> 7) & 127)
   code = gray | (low << 8) | (if high > 0 { (high << 16) | (1 << 15) } else { 0 })
   (code, if length -% 1 >= (1 << 14) - 1 { 0 } else if high > 0 { 3 } else { 2 })
 }
 
+pub spec fn is_code_of(code: u32, size: Int, gray: u8, length: Int) -> Bool {
+  code % 256 == gray and match size {
+    2 => 0 < length < 128 and code / 256 % 256 == length
+    3 => 128 <= length < 1 << 14
+      and code / 256 % 256 == 128 + length % 128
+      and code / 65536 % 256 == length / 128
+    else => size == 0
+  }
+}
+
+pub inline fn put_code(edit bytes: [u8], at: Size, code: u32) {
+  claim at + 4 <= bytes.size and bytes[..at] == (old bytes)[..at] and bytes[at] == code % 256
+  claim every size in 2..4 {
+    every gray: u8, length: u32 {
+      if is_code_of(code, size, gray, length) { bytes[at..at + size] == run_bytes(gray, length) }
+    }
+  }
+
+  bytes.store_le32(at, code)
+}
+
 // Returns the run's size. It may overwrite up to eight bytes, whatever that is.
 pub inline fn put_run(edit bytes: [u8], at: Size, gray: u8, length: u32) -> Int {
+  claim 0 <= result <= bytes.size - at
+    and bytes[..at + result] == (old bytes)[..at] + run_bytes(gray, length)
+
   (code, short_size) = short_run(gray, length)
-  bytes.store_le32(at, code)
+  put_code(edit bytes, at, code)
   if short_size > 0 { return short_size }
 
   if length == 0 { return 0 }
   var left = length, size = 2
   while left > 127 {
+    invariant 2 <= size <= bytes.size - at + 1
+    invariant bytes[..at + size - 1] + leb128.encoding(left)
+      == (old bytes)[..at] + run_bytes(gray, length)
+
+    spec before = bytes[..at + size - 1]
     bytes[at + size - 1] = u8(left & 127) | 128
+    prove bytes[..at + size] == before + [u8(128 + left % 128)]
     (left, size) = (left >> 7, size + 1)
   }
 
+  spec before = bytes[..at + size - 1]
   bytes[at + size - 1] = u8(left)
+  prove bytes[..at + size] == before + leb128.encoding(left)
   size
 }
 

@@ -255,7 +255,11 @@ pub fn Pen.finish(edit self) -> Stencil {
     0,
     u32(@screen.width) * @screen.height - @run_start,
   )
-  var layer = Stencil { bytes: copy @bytes[..@size], lit: Region(copy @lit[..@lit_size]) }
+  var layer = Stencil {
+    width: @screen.width,
+    bytes: copy @bytes[..@size],
+    lit: Region(copy @lit[..@lit_size]),
+  }
 
   if @reach is some(reach) {
     layer.solid = Frozen.of(Region(copy @solid[..@solid_size]))

@@ -114,20 +114,80 @@ pub inline fn Region.starts_before(self, i: Int, at: Int) -> Bool {
   i < @size() and @span(i).start < at
 }
 
+// The number of borders at or before a place. It's odd inside a span.
+pub spec fn passed(borders: [u32], at: Int) -> Int { borders.count(border => border <= at) }
+
+pub proof fn odd_is_inside(borders: [u32], at: Int) {
+  require borders.size % 2 == 0, are_rising(borders)
+  claim spans_have(borders, at) == (passed(borders, at) % 2 == 1)
+
+  count = passed(borders, at)
+  passed_come_first(borders, at)
+  if count % 2 == 1 {
+    prove borders[2 * (count / 2)] <= at < borders[2 * (count / 2) + 1]
+  }
+}
+
+proof fn passed_come_first(borders: [u32], at: Int) {
+  require are_rising(borders)
+  claim 0 <= passed(borders, at) <= borders.size
+  claim every i, border in borders { (border <= at) == (i < passed(borders, at)) }
+
+  if borders.last() is some(last) {
+    passed_come_first(borders[..borders.size - 1], at)
+    prove borders == borders[..borders.size - 1] + [last]
+    prove passed(borders, at) == passed(borders[..borders.size - 1], at) + Int(last <= at)
+    if last <= at { prove passed(borders, at) == borders.size }
+  }
+}
+
 // Each hole has to lie within a span, with some of that on both sides.
 pub fn Region.without(self, holes: Region) -> Region {
+  claim every at: Int {
+    spans_have(result.borders, at) == (spans_have(@borders, at) != spans_have(holes.borders, at))
+  }
+
   var borders = List.filled(@borders.size + holes.borders.size, u32(0)), copied = 0
   for i in 0..holes.size() {
+    invariant 0 <= copied <= @borders.size, borders.size == @borders.size + holes.borders.size
+    invariant is_merge(borders[..copied + 2 * i], @borders[..copied], holes.borders[..2 * i])
+
     hole = holes.span(i)
     while @borders[copied] < hole.start {
+      invariant 0 <= copied <= @borders.size, borders.size == @borders.size + holes.borders.size
+      invariant is_merge(borders[..copied + 2 * i], @borders[..copied], holes.borders[..2 * i])
+
+      spec before = borders[..copied + 2 * i]
       borders[copied + 2 * i] = @borders[copied]
+      prove borders[..copied + 2 * i + 1] == before + [@borders[copied]]
+      prove @borders[..copied + 1] == @borders[..copied] + [@borders[copied]]
       copied += 1
     }
 
+    spec before = borders[..copied + 2 * i]
     borders[copied + 2 * i] = hole.start
     borders[copied + 2 * i + 1] = hole.end
+    prove borders[..copied + 2 * i + 2] == before + [hole.start, hole.end]
+    prove holes.borders[..2 * i + 2] == holes.borders[..2 * i] + [hole.start, hole.end]
   }
 
+  spec merged = borders[..copied + holes.borders.size]
   borders[copied + holes.borders.size..].copy_from(@borders[copied..])
-  Region(borders)
+  prove borders == merged + @borders[copied..]
+    and @borders == @borders[..copied] + @borders[copied..]
+  prove is_merge(borders, @borders, holes.borders)
+  rest = Region(borders)
+  prove every at: Int {
+    spans_have(rest.borders, at) == (spans_have(@borders, at) != spans_have(holes.borders, at))
+  } by {
+    odd_is_inside(rest.borders, at)
+    odd_is_inside(@borders, at)
+    odd_is_inside(holes.borders, at)
+  }
+
+  rest
+}
+
+spec fn is_merge(merged: [u32], a: [u32], b: [u32]) -> Bool {
+  every at: Int { passed(merged, at) == passed(a, at) + passed(b, at) }
 }

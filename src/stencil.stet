@@ -1,11 +1,15 @@
 // A layer on its way to the mask file. It's encoded as it's drawn, and its lit and white pixels are
 // noted at the same time, so that hollowing and the search for islands needn't read its runs.
+part proofs/stencil
+
 import ./mask { white }
-import ./mask_file
-import ./region { Region, Span }
+import ./mask_file { frame_size }
+import ./pixels { gray_in, index_of, is_white_run, is_whole, pixels_of, run_bytes }
+import ./region { Region, Span, row_step, spans_have }
 import ./runs { exposure_from }
 
 pub data Stencil {
+  width: u16,
   bytes: List<u8>,  // Room for a frame, and then the runs.
   lit: Region,
   // A gray pixel has some of the outside in it, so only white ones are solid. These two are left
@@ -17,43 +21,166 @@ pub data Stencil {
 // A solid span that's wide enough for a cavity, and where its run is in the bytes.
 pub data WideRun { span: Span, at: Int }
 
-pub spec fn Stencil.runs(self) -> [u8] { @bytes[min(mask_file.frame_size, @bytes.size)..] }
+pub spec fn Stencil.runs(self) -> [u8] { @bytes[min(frame_size, @bytes.size)..] }
 
 // The sum of every pixel's gray.
 pub fn Stencil.exposure(self) -> Int {
   claim result == exposure_from(@runs(), 0)
 
-  runs.exposure(@bytes[mask_file.frame_size..])
+  runs.exposure(@bytes[frame_size..])
+}
+
+// A pixel's gray, as the bytes have it.
+pub spec fn Stencil.gray(self, at: Int) -> Int { gray_in(pixels_of(@runs()), @width, at) }
+
+// Whether what's been noted agrees with the bytes.
+pub spec fn Stencil.is_true(self) -> Bool {
+  @bytes.size >= frame_size
+    and is_whole(@runs())
+    and (every at: Int { spans_have(@lit.borders, at) == (@gray(at) > 0) })
+    and (every at: Int {
+      if spans_have(@solid.borders, at) { @gray(at) == white }
+    })
+    and every run in @wide_runs {
+      is_white_run(@runs(), @width, run.at - frame_size, run.span.start, run.span.end)
+    }
 }
 
 // Each span of the cavity has to lie within a wide run, with some of that on both sides.
 pub fn Stencil.remove(edit self, cavity: Region) {
+  claim if (old self).is_true() {
+    @is_true() and pixels_of(@runs()).size == pixels_of((old self).runs()).size and every at: Int {
+      @gray(at) == if spans_have(cavity.borders, at) { 0 } else { (old self).gray(at) }
+    }
+  }
+
   if cavity.size() == 0 { return }
 
-  var bytes = List.filled(@bytes.size + 3 * 4 * cavity.size() + 8, u8(0)), size = 0, copied = 0
-  var next = 0
-  for WideRun { span, at } in @wide_runs {
-    if not cavity.starts_before(next, span.end) { continue }
-    kept = @bytes[copied..at]
-    bytes[size..size + kept.size].copy_from(kept)
-
-    // The old run is written again only to learn its size.
-    size += kept.size
-    copied += kept.size + mask_file.put_run(edit bytes[..], size, white, span.end - span.start)
-
-    var start = span.start
-    while cavity.starts_before(next, span.end) {
-      hole = cavity.span(next)
-      size += mask_file.put_run(edit bytes[..], size, white, hole.start - start)
-      size += mask_file.put_run(edit bytes[..], size, 0, hole.end - hole.start)
-      (start, next) = (hole.end, next + 1)
+  var bytes = List.filled(@bytes.size + 3 * 4 * cavity.size() + 8, u8(0))
+  var size: Size = frame_size, copied: Size = frame_size, next: Size = 0
+  spec whole = pixels_of(@runs())
+  for run in @wide_runs {
+    invariant frame_size <= size <= bytes.size, frame_size <= copied, next <= cavity.size()
+    invariant if @is_true() {
+      copied <= @bytes.size
+        and is_whole(@bytes[frame_size..copied])
+        and is_cut(
+          bytes[frame_size..size],
+          pixels_of(@bytes[frame_size..copied]).size,
+          whole,
+          cavity,
+          next,
+          @width,
+        )
     }
 
-    size += mask_file.put_run(edit bytes[..], size, white, span.end - start)
+    WideRun { span, at } = run
+    if not cavity.starts_before(next, span.end) { continue }
+    kept = @bytes[copied..at]
+    spec before = bytes[frame_size..size]
+    bytes[size..size + kept.size].copy_from(kept)
+    size += kept.size
+    prove bytes[frame_size..size] == before + kept
+    proof if @is_true() { copies_to_run(self, run, before, copied, cavity, next) }
+
+    // The old run is written again only to learn its size.
+    copied = at + mask_file.put_run(edit bytes[..], size, white, span.end - span.start)
+    prove bytes[frame_size..size] == before + kept
+    (size, next) = put_holes(edit bytes[..], size, span, cavity, next, proof_only((whole, @width)))
   }
 
   if next < cavity.size() { panic("a cavity is outside every wide run") }
+  spec before = bytes[frame_size..size]
   bytes.truncate(size)
   bytes.extend(@bytes[copied..])
-  self = Stencil { bytes, lit: @lit.without(cavity) }
+  prove bytes[frame_size..] == before + @bytes[copied..]
+  proof if @is_true() { copies_the_rest(self, before, copied, cavity) }
+  self = Stencil { width: @width, bytes, lit: @lit.without(cavity) }
+}
+
+// Writes a white span with the holes that start in it, from the one at `first` on. Returns the new
+// size, and the next hole.
+inline fn put_holes(
+  edit bytes: [u8],
+  start_size: Size,
+  span: Span,
+  cavity: Region,
+  first: Size,
+  layer: ProofOnly<([u8], u16)>,
+) -> (Size, Size) {
+  proved require frame_size <= start_size <= bytes.size, first <= cavity.size()
+  claim frame_size <= result.0 <= bytes.size, result.1 <= cavity.size()
+  claim if is_cut_up_to(
+    (old bytes)[frame_size..start_size],
+    span.start,
+    span.end,
+    layer.0,
+    cavity,
+    first,
+    layer.1,
+  ) {
+    is_cut_up_to(
+      bytes[frame_size..result.0],
+      span.end,
+      span.end,
+      layer.0,
+      cavity,
+      result.1,
+      layer.1,
+    )
+  }
+
+  var size = start_size, start = span.start, next = first
+  spec was_cut =
+    is_cut_up_to(bytes[frame_size..size], start, span.end, layer.0, cavity, next, layer.1)
+  while cavity.starts_before(next, span.end) {
+    invariant frame_size <= size <= bytes.size, next <= cavity.size()
+    invariant if was_cut {
+      is_cut_up_to(bytes[frame_size..size], start, span.end, layer.0, cavity, next, layer.1)
+    }
+
+    hole = cavity.span(next)
+    if hole.start < start or hole.end > span.end { panic("a cavity sticks out of its wide run") }
+    proof if was_cut {
+      keeps_white(
+        bytes[frame_size..size],
+        start,
+        hole.start,
+        span.end,
+        layer.0,
+        cavity,
+        next,
+        layer.1,
+      )
+      cuts_hole(
+        bytes[frame_size..size] + run_bytes(white, hole.start - start),
+        span.end,
+        layer.0,
+        cavity,
+        next,
+        layer.1,
+      )
+    }
+
+    size = add_run(edit bytes, size, white, hole.start - start)
+    size = add_run(edit bytes, size, 0, hole.end - hole.start)
+    (start, next) = (hole.end, next + 1)
+  }
+
+  proof if was_cut {
+    keeps_white(bytes[frame_size..size], start, span.end, span.end, layer.0, cavity, next, layer.1)
+  }
+
+  (add_run(edit bytes, size, white, span.end - start), next)
+}
+
+// Returns the new size.
+pub inline fn add_run(edit bytes: [u8], size: Size, gray: u8, length: u32) -> Size {
+  proved require frame_size <= size
+  claim size <= result <= bytes.size
+  claim bytes[frame_size..result] == (old bytes)[frame_size..size] + run_bytes(gray, length)
+
+  end = size + mask_file.put_run(edit bytes, size, gray, length)
+  prove bytes[frame_size..end] == bytes[..end][frame_size..]
+  end
 }

@@ -1,0 +1,265 @@
+// Why splicing holes into the white runs blackens the cavity's pixels, and changes no other.
+part of stencil
+
+// Whether the pixel with an index is in one of the first `count` holes.
+spec fn is_in_holes(cavity: Region, count: Int, width: u16, index: Int) -> Bool {
+  if not 0 < count <= cavity.borders.size / 2 { return false }
+  index_of(cavity.borders[2 * count - 2], width)
+      <= index
+      < index_of(cavity.borders[2 * count - 1], width)
+    or is_in_holes(cavity, count - 1, width, index)
+}
+
+// Whether some runs have the first `size` pixels of the whole layer, less the first `count` holes.
+spec fn is_cut(runs: [u8], size: Int, whole: [u8], cavity: Region, count: Int, width: u16) -> Bool {
+  opaque
+  is_whole(runs)
+    and pixels_of(runs).size == size
+    and size <= whole.size
+    and 0 <= count <= cavity.borders.size / 2
+    and (every i in 0..count { cavity.borders[2 * i + 1] % row_step <= width })
+    and (every index: Int {
+      if is_in_holes(cavity, count, width, index) { 0 <= index < size and whole[index] == white }
+    })
+    and every index in 0..size {
+      pixels_of(runs)[index]
+        == if is_in_holes(cavity, count, width, index) { 0 } else { whole[index] }
+    }
+}
+
+// And the layer is white from there on to the end of a span.
+spec fn is_cut_up_to(
+  runs: [u8],
+  start: Int,
+  end: Int,
+  whole: [u8],
+  cavity: Region,
+  count: Int,
+  width: u16,
+) -> Bool {
+  0 <= start <= end
+    and start / row_step == end / row_step
+    and end % row_step <= width
+    and is_cut(runs, index_of(start, width), whole, cavity, count, width)
+    and every index in index_of(start, width)..index_of(end, width) {
+      0 <= index < whole.size and whole[index] == white
+    }
+}
+
+proof fn keeps_pixels(
+  runs: [u8],
+  longer: [u8],
+  more: [u8],
+  whole: [u8],
+  cavity: Region,
+  count: Int,
+  width: u16,
+) {
+  require is_cut(runs, pixels_of(runs).size, whole, cavity, count, width)
+  require is_whole(longer),
+    pixels_of(longer) == pixels_of(runs) + more,
+    pixels_of(longer).size <= whole.size
+  require every i in 0..more.size { more[i] == whole[pixels_of(runs).size + i] }
+  claim is_cut(longer, pixels_of(longer).size, whole, cavity, count, width)
+}
+
+proof fn keeps_white(
+  runs: [u8],
+  start: Int,
+  to: Int,
+  end: Int,
+  whole: [u8],
+  cavity: Region,
+  count: Int,
+  width: u16,
+) {
+  require is_cut_up_to(runs, start, end, whole, cavity, count, width), start <= to <= end
+  claim is_cut_up_to(runs + run_bytes(white, to - start), to, end, whole, cavity, count, width)
+
+  prove to / row_step == start / row_step
+  prove index_of(to, width) == index_of(start, width) + to - start
+    and index_of(to, width) <= index_of(end, width)
+  prove is_whole(runs) and pixels_of(runs).size == index_of(start, width)
+
+  pixels.adds_run(runs, white, to - start)
+  prove to == start or whole[index_of(to, width) - 1] == white
+  keeps_pixels(
+    runs,
+    runs + run_bytes(white, to - start),
+    repeated_byte(white, to - start),
+    whole,
+    cavity,
+    count,
+    width,
+  )
+}
+
+proof fn cuts_hole(runs: [u8], end: Int, whole: [u8], cavity: Region, count: Int, width: u16) {
+  require 0 <= count < cavity.borders.size / 2, cavity.borders[2 * count + 1] <= end
+  require is_cut_up_to(runs, cavity.borders[2 * count], end, whole, cavity, count, width)
+  claim is_cut_up_to(
+    runs + run_bytes(0, cavity.borders[2 * count + 1] - cavity.borders[2 * count]),
+    cavity.borders[2 * count + 1],
+    end,
+    whole,
+    cavity,
+    count + 1,
+    width,
+  )
+
+  (start, to) = (Int(cavity.borders[2 * count]), Int(cavity.borders[2 * count + 1]))
+  prove start < to and to / row_step == start / row_step
+  prove index_of(to, width) == index_of(start, width) + to - start
+    and index_of(to, width) <= index_of(end, width)
+  prove is_whole(runs) and pixels_of(runs).size == index_of(start, width)
+  pixels.adds_run(runs, 0, to - start)
+  prove whole[index_of(to, width) - 1] == white
+  prove every index: Int {
+    is_in_holes(cavity, count + 1, width, index)
+      == (index_of(start, width) <= index < index_of(to, width)
+        or is_in_holes(cavity, count, width, index))
+  }
+
+  prove is_cut(
+    runs + run_bytes(0, to - start),
+    index_of(to, width),
+    whole,
+    cavity,
+    count + 1,
+    width,
+  )
+}
+
+// Copying the old runs from one byte to another keeps their pixels.
+proof fn copies(all: [u8], from: Int, to: Int, runs: [u8], cavity: Region, count: Int, width: u16) {
+  require 0 <= from <= to <= all.size, is_whole(all[..from]), is_whole(all[..to])
+  require is_cut(runs, pixels_of(all[..from]).size, pixels_of(all), cavity, count, width)
+  claim is_cut(
+    runs + all[from..to],
+    pixels_of(all[..to]).size,
+    pixels_of(all),
+    cavity,
+    count,
+    width,
+  )
+
+  prove all[..to] == all[..from] + all[from..to] and all == all[..to] + all[to..]
+  prove is_whole(runs) and pixels_of(runs).size == pixels_of(all[..from]).size
+
+  pixels.runs_join(all[..from], all[from..to])
+  pixels.runs_join(all[..to], all[to..])
+  pixels.runs_join(runs, all[from..to])
+  keeps_pixels(
+    runs,
+    runs + all[from..to],
+    pixels_of(all[from..to]),
+    pixels_of(all),
+    cavity,
+    count,
+    width,
+  )
+}
+
+proof fn copies_to_run(
+  layer: Stencil,
+  run: WideRun,
+  runs: [u8],
+  copied: Int,
+  cavity: Region,
+  count: Int,
+) {
+  require is_white_run(layer.runs(), layer.width, run.at - frame_size, run.span.start, run.span.end)
+  require frame_size <= copied <= run.at <= layer.bytes.size,
+    is_whole(layer.bytes[frame_size..copied])
+  require is_cut(
+    runs,
+    pixels_of(layer.bytes[frame_size..copied]).size,
+    pixels_of(layer.runs()),
+    cavity,
+    count,
+    layer.width,
+  )
+  claim is_cut_up_to(
+    runs + layer.bytes[copied..run.at],
+    run.span.start,
+    run.span.end,
+    pixels_of(layer.runs()),
+    cavity,
+    count,
+    layer.width,
+  )
+  claim {
+    end = run.at + run_bytes(white, run.span.end - run.span.start).size
+    end <= layer.bytes.size
+      and is_whole(layer.bytes[frame_size..end])
+      and pixels_of(layer.bytes[frame_size..end]).size == index_of(run.span.end, layer.width)
+  }
+
+  (all, from, to, length) =
+    (layer.runs(), copied - frame_size, run.at - frame_size, run.span.end - run.span.start)
+  end = to + run_bytes(white, length).size
+  prove all[..from] == layer.bytes[frame_size..copied]
+    and all[from..to] == layer.bytes[copied..run.at]
+  copies(all, from, to, runs, cavity, count, layer.width)
+  pixels.adds_run(all[..to], white, length)
+  prove all[..end] == all[..to] + run_bytes(white, length) and all == all[..end] + all[end..]
+  prove all[..end] == layer.bytes[frame_size..end + frame_size]
+  pixels.runs_join(all[..end], all[end..])
+  prove index_of(run.span.end, layer.width) == index_of(run.span.start, layer.width) + length
+}
+
+proof fn copies_the_rest(layer: Stencil, runs: [u8], copied: Int, cavity: Region) {
+  require is_whole(layer.runs()),
+    frame_size <= copied <= layer.bytes.size,
+    is_whole(layer.bytes[frame_size..copied])
+  require is_cut(
+    runs,
+    pixels_of(layer.bytes[frame_size..copied]).size,
+    pixels_of(layer.runs()),
+    cavity,
+    cavity.borders.size / 2,
+    layer.width,
+  )
+  claim is_whole(runs + layer.bytes[copied..]),
+    pixels_of(runs + layer.bytes[copied..]).size == pixels_of(layer.runs()).size
+  claim every at: Int {
+    gray = gray_in(pixels_of(runs + layer.bytes[copied..]), layer.width, at)
+    if spans_have(cavity.borders, at) {
+      gray == 0 and layer.gray(at) == white
+    } else {
+      gray == layer.gray(at)
+    }
+  } by {
+    holes_by_place(cavity, cavity.borders.size / 2, layer.width, at)
+  }
+
+  (all, from) = (layer.runs(), copied - frame_size)
+  prove all[..from] == layer.bytes[frame_size..copied]
+    and all[from..all.size] == layer.bytes[copied..]
+    and all[..all.size] == all
+  copies(all, from, all.size, runs, cavity, cavity.borders.size / 2, layer.width)
+}
+
+proof fn holes_by_place(cavity: Region, count: Int, width: u16, at: Int) {
+  require 0 <= count <= cavity.borders.size / 2,
+    every i in 0..count { cavity.borders[2 * i + 1] % row_step <= width }
+  claim (any i in 0..count { cavity.borders[2 * i] <= at < cavity.borders[2 * i + 1] })
+    == (at >= 0
+      and at % row_step < width
+      and is_in_holes(cavity, count, width, index_of(at, width)))
+
+  if count > 0 {
+    holes_by_place(cavity, count - 1, width, at)
+    (start, end) = (Int(cavity.borders[2 * (count - 1)]), Int(cavity.borders[2 * (count - 1) + 1]))
+    prove start < end and start / row_step == end / row_step and end % row_step <= width
+    if at >= 0 and at % row_step < width {
+      if at < start {
+        pixels.index_grows(at, start, width)
+      } else {
+        pixels.index_grows(start, at, width)
+      }
+
+      if at < end { pixels.index_grows(at, end, width) } else { pixels.index_grows(end, at, width) }
+    }
+  }
+}
