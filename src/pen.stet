@@ -2,12 +2,15 @@
 //
 // It's given the edges between runs. They wait in a queue, so that most of the work on them can be
 // done 16 at a time. Each row has to end in black, if only at the column just past the screen.
+part proofs/pen
+
 import masks
 import cpu/simd512
 import ./mask { white }
-import ./mask_file
+import ./mask_file { frame_size, is_code_of }
+import ./pixels { gray_in, index_of, is_white_run, is_whole, pixels_of, run_bytes }
 import ./printer { Screen }
-import ./region { Region, Span }
+import ./region { Region, Span, passed, row_step, spans_have }
 import ./stencil { Stencil, WideRun }
 
 // The gray pixels between black and white, where a clear edge of the model crosses a row. From the
@@ -41,25 +44,31 @@ pub inline fn Queue.put_ramp(edit self, at: Int, y: u16, ramp: Ramp, grays: u64,
   @grays.store_le64(at * max_ramp, grays ^ inverts)
 }
 
-// Its lists have spare room at their ends.
 pub type Pen {
   screen: Screen,
   reach: u16?,  // The wall's thickness in columns, if the layers are to be hollowed.
   pub queue: Queue = Queue {},
   pub queued: Size = 0,
   runs: Runs = Runs {},
+  ends: Ends = [0; queue_size],
+  page: Page,
+}
 
-  // These are as of the last edge that left the queue.
-  gray: u32 = 0,
-  run_start: u32 = 0,  // The number of pixels before the run.
-  bytes: List<u8> = [],
-  size: Size = mask_file.frame_size,
+// The layer as of the last edge that left the queue. Its lists have spare room at their ends.
+type Page {
+  width: u16,
+  notes_solid: Bool,
+  gray: u8 = 0,
+  run_start: u32 = 0,  // This is a place.
+  bytes: List<u8> = List.filled(frame_size, 0),
+  size: Size = frame_size,
   lit: List<u32> = [],
   lit_size: Size = 0,
   solid: List<u32> = [],
   solid_size: Size = 0,
   solid_runs: List<Int> = [],  // Where each solid span's run is in the bytes.
 }
+  claim @is_in_bounds() and is_sound(@drawing())
 
 // For each edge in the queue, the run that it ends, and what it does to the lit and the solid
 // spans.
@@ -72,14 +81,19 @@ data Runs {
   steps: [u32; queue_size] = [0; queue_size],
   lit: [u32; queue_size] = [0; queue_size],
   solid: [u32; queue_size] = [0; queue_size],
-  ends: [Int; queue_size] = [0; queue_size],  // Where the next run is in the bytes.
 }
 
-pub fn Pen.new(screen: Screen, reach: u16?) -> Pen { Pen { screen, reach } }
+// For each edge in the queue, where the next run is in the bytes.
+type Ends = [Int; queue_size]
+
+pub fn Pen.new(screen: Screen, reach: u16?) -> Pen {
+  proof blank_is_sound(screen.width, reach is not none)
+  Pen { screen, reach, page: Page { width: screen.width, notes_solid: reach is not none } }
+}
 
 // The gray of the run that's being drawn.
 pub inline fn Pen.last_gray(self) -> u8 {
-  u8.wrap(if @queued == 0 { @gray } else { @queue.rows[@queued - 1] })
+  if @queued == 0 { @page.gray } else { u8.wrap(@queue.rows[@queued - 1]) }
 }
 
 // Starts a run of another gray, after the last one's start.
@@ -115,59 +129,263 @@ pub inline fn Pen.draw_window(edit self, x: u16, y: u16, take grays: Lanes) {
 pub simd fn Pen.flush(edit self) {
   simd512.enable()
   count = replace(edit @queued, 0)
-  @bytes.grow_to(@size + (count + 1) * (8 + 2 * max_ramp), 0)
-  @lit.grow_to(@lit_size + queue_size, 0)
-  @measure(count)
-  @size = encode(@queue, edit @runs, count, edit @bytes[..], @size)
-  @lit_size += note_lit(@runs, count, edit @lit[@lit_size..@lit_size + queue_size])
-  if @reach is not none { @note_solid(count) }
+  if count > 0 { @page.add(@queue, count, edit @runs, edit @ends) }
 }
 
-// The lanes beyond the last edge have stale edges, whose numbers may wrap.
-inline fn Pen.measure(edit self, count: Size) {
-  require count <= queue_size
+// The edges are checked, so that what's proved of the page needn't rely on how they were found.
+inline fn Page.add(edit self, queue: Queue, count: Size, edit runs: Runs, edit ends: Ends) {
+  require 0 < count <= queue_size
 
-  if count == 0 { return }
-  width = u32(@screen.width)
-  var last_ends = [@run_start; 16], last_grays = [@gray; 16]
+  spec start = @drawing()
+  is_in_order = measure(queue, count, @width, @run_start, @gray, edit runs, proof_only(start))
+  if not is_in_order or not are_ramps_gray(queue, count) { panic("an edge can't be drawn") }
+  proof stays_sound(start, queue, count)
+
+  @bytes.grow_to(@size + (count + 1) * (8 + 2 * max_ramp), 0)
+  @lit.grow_to(@lit_size + queue_size, 0)
+  prove @bytes[frame_size..@size] == start.runs and @lit[..@lit_size] == start.lit
+  @size = encode(queue, runs, count, edit @bytes[..], @size, edit ends, proof_only(start))
+  @lit_size = note_lit(runs, count, edit @lit[..], @lit_size, proof_only((start, queue)))
+  if @notes_solid {
+    @solid.grow_to(@solid_size + count, 0)
+    @solid_runs.grow_to((@solid_size + count) / 2 + 1, 0)
+    @solid_size = note_solid(
+      runs,
+      ends,
+      count,
+      edit @solid[..],
+      edit @solid_runs[..],
+      @solid_size,
+      proof_only((start, queue)),
+    )
+  }
+
+  last = Edge.of(queue.ramps[count - 1], queue.rows[count - 1])
+  (@run_start, @gray) = (last.end(), u8.wrap(last.gray))
+  prove @drawing() == after(start, queue, count)
+}
+
+data Edge { place: u32, pixels: u32, gray: u32 }
+
+inline fn Edge.of(ramp: u32, row: u32) -> Edge {
+  Edge {
+    place: (row & 0xffff_0000) | (ramp & 0xffff),
+    pixels: (ramp / ramp_pixel) & 15,
+    gray: row & 255,
+  }
+}
+
+// The place after its ramp.
+inline fn Edge.end(self) -> u32 { @place +% @pixels }
+
+// Whether it can end a run. That has to be in one row unless it's black.
+inline fn Edge.can_end(self, run_start: u32, run_gray: u32, width: u32) -> Bool {
+  (@place >= run_start)
+    & ((@place & 0xffff) + (@pixels & 15) <= width)
+    & (@gray != run_gray)
+    & ((run_gray == 0) | (@place >> 16 == run_start >> 16))
+    & ((@pixels == 0)
+      | (@pixels <= max_ramp) & (min(@gray, run_gray) == 0) & (max(@gray, run_gray) == white))
+}
+
+// One lane of `Runs`.
+data Run { length: u32, code: u32, steps: u32, lit: u32, solid: u32 }
+
+inline fn Edge.ended_run(self, run_start: u32, gray: u32, width: u32) -> Run {
+  claim if width < row_step
+      and gray < 256
+      and @gray < 256
+      and @pixels < 16
+      and run_start % row_step <= width
+      and @can_end(run_start, gray, width) {
+    is_run_of(result, self, run_start, u8(gray), u16(width))
+  }
+
+  length =
+    ((@place >> 16) -% (run_start >> 16)) *% width +% (@place & 0xffff) -% (run_start & 0xffff)
+  (code, size) = mask_file.short_run(gray, length)
+  is_lit_border: u32 = if min(gray, @gray) == 0 { 1 << 16 } else { 0 }
+  is_solid_border: u32 = if max(gray, @gray) == white { 1 << 24 } else { 0 }
+  proof if width < row_step and run_start % row_step <= width and @can_end(run_start, gray, width) {
+    length_fits(run_start, @place, u16(width))
+  }
+
+  Run {
+    length,
+    code,
+    steps: size +% (@pixels <<% 9) +% is_lit_border +% is_solid_border,
+    lit: if gray == 0 { @place } else { @end() },
+    solid: if gray == 0 { @end() } else { @place },
+  }
+}
+
+// Returns whether each edge can end the run before it. The lanes beyond the last have stale edges,
+// whose numbers may wrap.
+inline fn measure(
+  queue: Queue,
+  count: Size,
+  width: u16,
+  run_start: u32,
+  gray: u8,
+  edit runs: Runs,
+  start: ProofOnly<Drawing>,
+) -> Bool {
+  require count <= queue_size
+  proved require start.width == width,
+    start.run_start == run_start,
+    start.gray == gray,
+    run_start % row_step <= width
+  claim if result { are_measured(runs, start, queue, count) }
+
+  var last_ends = [run_start; 16], last_grays = [u32(gray); 16], faults: Lanes = [0; 16]
   for at in 0..count by 16 {
-    var starts: Lanes = [0; 16], ends: Lanes = [0; 16], grays: Lanes = [0; 16]
+    invariant at % 16 == 0
+    invariant last_ends[15] == start_before(start, queue, at),
+      last_grays[15] == gray_before(start, queue, at)
+    invariant if every fault in faults { fault == 0 } { are_measured(runs, start, queue, at) }
+
+    var ends: Lanes = [0; 16], grays: Lanes = [0; 16]
     for k in 0..16 {
-      (ramp, row) = (@queue.ramps[at + k], @queue.rows[at + k])
-      starts[k] = (row >> 16) * width + (ramp & 0xffff)
-      ends[k] = starts[k] +% ((ramp / ramp_pixel) & 15)
-      grays[k] = row & 255
+      invariant every i in 0..k {
+        ends[i] == start_before(start, queue, at + i + 1)
+          and grays[i] == gray_before(start, queue, at + i + 1)
+      }
+
+      edge = Edge.of(queue.ramps[at + k], queue.rows[at + k])
+      (ends[k], grays[k]) = (edge.end(), edge.gray)
     }
 
     (run_starts, run_grays) = (shifted(last_ends, ends), shifted(last_grays, grays))
+    prove every k in 0..16 {
+      run_starts[k] == start_before(start, queue, at + k)
+        and run_grays[k] == gray_before(start, queue, at + k)
+    }
+
+    left = u32(count - at)
+    spec earlier = faults
     var lengths: Lanes = [0; 16], codes: Lanes = [0; 16], steps: Lanes = [0; 16]
     var lit: Lanes = [0; 16], solid: Lanes = [0; 16]
     for k in 0..16 {
-      (ramp, gray) = (@queue.ramps[at + k], run_grays[k])
-      (pixels, length) = ((ramp / ramp_pixel) & 15, starts[k] -% run_starts[k])
-      (code, size) = mask_file.short_run(gray, length)
-      is_lit_border: u32 = if min(gray, grays[k]) == 0 { 1 << 16 } else { 0 }
-      is_solid_border: u32 = if max(gray, grays[k]) == white { 1 << 24 } else { 0 }
-      place = (@queue.rows[at + k] & 0xffff_0000) | (ramp & 0xffff)
-      (lengths[k], codes[k]) = (length, code)
-      steps[k] = size | (pixels << 9) | is_lit_border | is_solid_border
-      lit[k] = if gray == 0 { place } else { place +% pixels }
-      solid[k] = if gray == 0 { place +% pixels } else { place }
+      invariant every i in 0..16 { faults[i] >= earlier[i] }
+      invariant if every fault in faults { fault == 0 } {
+        every i in 0..min(k, left) {
+          is_measured(
+            Run {
+              length: lengths[i],
+              code: codes[i],
+              steps: steps[i],
+              lit: lit[i],
+              solid: solid[i],
+            },
+            start,
+            queue,
+            at + i,
+          )
+        }
+      }
+
+      edge = Edge.of(queue.ramps[at + k], queue.rows[at + k])
+      run = edge.ended_run(run_starts[k], run_grays[k], width)
+      is_fine = edge.can_end(run_starts[k], run_grays[k], width) | (u32(k) >= left)
+      prove if k < left and every fault in faults { fault == 0 } {
+        run_starts[k] % row_step <= width
+      } by {
+        if k > 0 {
+          ends_on_screen(
+            Run {
+              length: lengths[k - 1],
+              code: codes[k - 1],
+              steps: steps[k - 1],
+              lit: lit[k - 1],
+              solid: solid[k - 1],
+            },
+            start,
+            queue,
+            at + k - 1,
+          )
+        } else if at > 0 {
+          ends_on_screen(run_in(runs, at - 1), start, queue, at - 1)
+        }
+      }
+
+      faults[k] = if is_fine { faults[k] } else { u32.max_value() }
+      (lengths[k], codes[k], steps[k], lit[k], solid[k]) =
+        (run.length, run.code, run.steps, run.lit, run.solid)
     }
 
-    for k in 0..16 { @runs.lengths[at + k] = lengths[k] }
-    for k in 0..16 { @runs.codes[at + k] = codes[k] }
-    for k in 0..16 { @runs.steps[at + k] = steps[k] }
-    for k in 0..16 { @runs.lit[at + k] = lit[k] }
-    for k in 0..16 { @runs.solid[at + k] = solid[k] }
+    spec before = runs
+    put_lanes(edit runs.lengths, at, lengths)
+    put_lanes(edit runs.codes, at, codes)
+    put_lanes(edit runs.steps, at, steps)
+    put_lanes(edit runs.lit, at, lit)
+    put_lanes(edit runs.solid, at, solid)
+    prove every i in 0..at { run_in(runs, i) == run_in(before, i) }
+    prove every i in at..at + 16 {
+      run_in(runs, i) == Run {
+        length: lengths[i - at],
+        code: codes[i - at],
+        steps: steps[i - at],
+        lit: lit[i - at],
+        solid: solid[i - at],
+      }
+    }
+
+    prove if every fault in faults { fault == 0 } {
+      are_measured(runs, start, queue, min(at + 16, count))
+    }
+
     (last_ends, last_grays) = (ends, grays)
   }
 
-  (@run_start, @gray) = (last_ends[(count - 1) & 15], last_grays[(count - 1) & 15])
+  masks.bitmask_x16(k => faults[k] != 0) == 0
+}
+
+inline fn put_lanes(edit all: [u32; queue_size], at: Size, lanes: Lanes) {
+  require at + 16 <= queue_size
+  claim every i in 0..queue_size {
+    all[i] == if at <= i < at + 16 { lanes[i - at] } else { (old all)[i] }
+  }
+
+  for k in 0..16 { all[at + k] = lanes[k] }
+}
+
+inline fn are_ramps_gray(queue: Queue, count: Size) -> Bool {
+  require count <= queue_size
+  claim if result {
+    every i in 0..count { is_gray(ramp_of(queue, i)) }
+  }
+
+  var found = u64(0)
+  for i in 0..count {
+    invariant if found == 0 {
+      every done in 0..i { is_gray(ramp_of(queue, done)) }
+    }
+
+    pixels = Edge.of(queue.ramps[i], 0).pixels
+    grays = queue.grays.load_le64(i * max_ramp)
+    proof bytes_of_word(queue.grays, i * max_ramp)
+    found |= extreme_bytes(grays, pixels)
+  }
+
+  found == 0
+}
+
+// Returns 0 only if none of the first bytes is black or white.
+inline fn extreme_bytes(word: u64, count: u32) -> u64 {
+  require count < 16
+  claim every k in 0..8 {
+    if result == 0 and k < count { 0 < (word >> (8 * k)) & 255 < white }
+  } by bits
+
+  beyond = (u64.max_value() <<% (4 * count)) <<% (4 * count)
+  (ones, tops) = (u64(0x0101_0101_0101_0101), u64(0x8080_8080_8080_8080))
+  (((word -% ones) & ~word) | ((~word -% ones) & word)) & tops & ~beyond
 }
 
 // Each lane gets the one before it.
 inline fn shifted(earlier: Lanes, lanes: Lanes) -> Lanes {
+  claim result[0] == earlier[15], every k in 1..16 { result[k] == lanes[k - 1] }
+
   var moved: Lanes = [0; 16]
   for k in 0..16 {
     moved[k] = if k == 0 { earlier[15] } else { lanes[(k + 15) % 16] }
@@ -177,67 +395,165 @@ inline fn shifted(earlier: Lanes, lanes: Lanes) -> Lanes {
 }
 
 // Returns the new size.
-inline fn encode(queue: Queue, edit runs: Runs, count: Size, edit bytes: [u8], start: Size) -> Int {
+inline fn encode(
+  queue: Queue,
+  runs: Runs,
+  count: Size,
+  edit bytes: [u8],
+  first: Size,
+  edit ends: Ends,
+  start: ProofOnly<Drawing>,
+) -> Size {
   require count <= queue_size
+  proved require are_measured(runs, start, queue, count),
+    frame_size <= first <= bytes.size,
+    bytes[frame_size..first] == start.runs
+  claim frame_size <= result <= bytes.size,
+    bytes[frame_size..result] == after(start, queue, count).runs
+  claim are_ends(ends, start, queue, count)
 
-  var size: Int = start
+  var size: Int = first
   for i in 0..count {
-    edit room = bytes[size..size + 8 + 2 * max_ramp]
-    steps = runs.steps[i]
-    var run_size = Int(steps & 3)
-    room.store_le32(0, runs.codes[i])
-    if run_size == 0 {
-      run_size = mask_file.put_run(edit room, 0, u8.wrap(runs.codes[i]), runs.lengths[i])
-    }
+    invariant frame_size <= size <= bytes.size,
+      bytes[frame_size..size] == after(start, queue, i).runs
+    invariant are_ends(ends, start, queue, i)
 
-    // Each pixel of a ramp is a run of length 1.
-    edit pixels = room[run_size..run_size + 2 * max_ramp]
-    for k in 0..max_ramp {
-      pixels.store_le16(2 * k, u16(queue.grays[i * max_ramp + k]) | 0x100)
-    }
-
-    size += run_size + u8.wrap(steps >> 8)
-    runs.ends[i] = size
+    spec before = bytes[frame_size..size]
+    prove is_measured(run_in(runs, i), start, queue, i)
+    added = put_edge(edit bytes[size..size + 8 + 2 * max_ramp], runs, i, queue, proof_only(start))
+    prove bytes[frame_size..size + added] == before + edge_bytes(start, queue, i)
+    size += added
+    ends[i] = size
   }
 
   size
 }
 
-// Returns how many borders there are. Every place is stored, since a branch would be a guess.
-inline fn note_lit(runs: Runs, count: Size, edit lit: [u32]) -> Int {
-  require count <= queue_size, lit.size == queue_size
+// Returns how many bytes it takes.
+inline fn put_edge(
+  edit room: [u8],
+  runs: Runs,
+  i: Size,
+  queue: Queue,
+  start: ProofOnly<Drawing>,
+) -> Int {
+  require room.size == 8 + 2 * max_ramp, i < queue_size
+  proved require is_measured(run_in(runs, i), start, queue, i)
+  claim 0 <= result <= room.size, room[..result] == edge_bytes(start, queue, i)
 
-  var size = 0
+  steps = runs.steps[i]
+  var run_size = Int(steps & 3)
+  mask_file.put_code(edit room, 0, runs.codes[i])
+  if run_size == 0 {
+    run_size = mask_file.put_run(edit room, 0, u8.wrap(runs.codes[i]), runs.lengths[i])
+  }
+
+  spec run = run_bytes(gray_before(start, queue, i), runs.lengths[i])
+  prove room[..run_size] == run
+  put_ramp_runs(
+    edit room[run_size..run_size + 2 * max_ramp],
+    queue.grays[i * max_ramp..(i + 1) * max_ramp],
+  )
+  size = run_size + u8.wrap(steps >> 8)
+  prove room[run_size..size] == ramp_bytes(ramp_of(queue, i))
+  prove room[..size] == room[..run_size] + room[run_size..size]
+  size
+}
+
+// Each pixel of a ramp is a run of length 1.
+inline fn put_ramp_runs(edit bytes: [u8], grays: [u8]) {
+  require bytes.size == 2 * max_ramp, grays.size == max_ramp
+  claim every at in 0..bytes.size {
+    bytes[at] == if at % 2 == 0 { grays[at / 2] } else { 1 }
+  }
+
+  for k in 0..max_ramp {
+    invariant every at in 0..2 * k {
+      bytes[at] == if at % 2 == 0 { grays[at / 2] } else { 1 }
+    }
+
+    bytes.store_le16(2 * k, u16(grays[k]) | 0x100)
+  }
+}
+
+// Returns the new number of borders. Every place is stored, since a branch would be a guess.
+inline fn note_lit(
+  runs: Runs,
+  count: Size,
+  edit lit: [u32],
+  first: Size,
+  edges: ProofOnly<(Drawing, Queue)>,
+) -> Size {
+  require count <= queue_size, first + queue_size <= lit.size
+  proved require are_measured(runs, edges.0, edges.1, count), lit[..first] == edges.0.lit
+  claim result <= lit.size, lit[..result] == after(edges.0, edges.1, count).lit
+
+  var size = first
   for i in 0..count {
+    invariant size <= first + i, lit[..size] == after(edges.0, edges.1, i).lit
+
+    prove is_measured(run_in(runs, i), edges.0, edges.1, i)
+    spec before = lit[..size]
     lit[size] = runs.lit[i]
+    prove lit[..size] == before and lit[..size + 1] == before + [runs.lit[i]]
     size += (runs.steps[i] >> 16) & 1
   }
 
   size
 }
 
-inline fn Pen.note_solid(edit self, count: Size) {
+inline fn note_solid(
+  runs: Runs,
+  ends: Ends,
+  count: Size,
+  edit solid: [u32],
+  edit solid_runs: [Int],
+  first: Size,
+  edges: ProofOnly<(Drawing, Queue)>,
+) -> Size {
   require count <= queue_size
+  proved require are_measured(runs, edges.0, edges.1, count),
+    are_ends(ends, edges.0, edges.1, count),
+    edges.0.notes_solid
+  proved require has_solid(edges.0, solid, solid_runs, first)
+  claim has_solid(after(edges.0, edges.1, count), solid, solid_runs, result)
 
-  @solid.grow_to(@solid_size + count, 0)
-  @solid_runs.grow_to((@solid_size + count) / 2 + 1, 0)
-  var size: Int = @solid_size
+  var size: Int = first
   for i in 0..count {
-    @solid[size] = @runs.solid[i]
-    @solid_runs[(size + 1) >> 1] = @runs.ends[i]
-    size += @runs.steps[i] >> 24
+    invariant has_solid(after(edges.0, edges.1, i), solid, solid_runs, size)
+
+    prove is_measured(run_in(runs, i), edges.0, edges.1, i)
+    spec (borders, starts) = (solid[..size], solid_runs[..(size + 1) / 2])
+    solid[size] = runs.solid[i]
+    solid_runs[(size + 1) >> 1] = ends[i]
+    prove solid[..size] == borders and solid[..size + 1] == borders + [runs.solid[i]]
+    prove solid_runs[..(size + 1) / 2] == starts
+      and solid_runs[..(size + 1) / 2 + 1] == starts + [ends[i]]
+    size += runs.steps[i] >> 24
   }
 
-  @solid_size = size
+  size
 }
 
 inline fn is_wide(span: Span, reach: u16) -> Bool { Int(span.end) - span.start > 2 * Int(reach) }
 
 fn wide_runs(solid: Region, runs: [Int], reach: u16) -> List<WideRun> {
+  claim every run in result {
+    any i in 0..solid.size() {
+      i < runs.size and run == WideRun { span: solid.span(i), at: runs[i] }
+    }
+  }
+
   var count = 0, wide = List<WideRun>()
   for i in 0..solid.size() { count += Int(is_wide(solid.span(i), reach)) }
   wide.reserve(count)
   for i in 0..solid.size() {
+    invariant every run in wide {
+      any h in 0..i {
+        h < runs.size and run == WideRun { span: solid.span(h), at: runs[h] }
+      }
+    }
+
     if is_wide(solid.span(i), reach) { wide.push(WideRun { span: solid.span(i), at: runs[i] }) }
   }
 
@@ -246,26 +562,29 @@ fn wide_runs(solid: Region, runs: [Int], reach: u16) -> List<WideRun> {
 
 // Returns the layer, and starts the next.
 pub fn Pen.finish(edit self) -> Stencil {
-  require @last_gray() == 0
+  claim result.is_true()
 
   @flush()
-  @size += mask_file.put_run(
-    edit @bytes[..],
-    @size,
-    0,
-    u32(@screen.width) * @screen.height - @run_start,
-  )
-  var layer = Stencil {
-    width: @screen.width,
-    bytes: copy @bytes[..@size],
-    lit: Region(copy @lit[..@lit_size]),
-  }
+  @page.finish(@screen.height, @reach)
+}
 
-  if @reach is some(reach) {
-    layer.solid = Frozen.of(Region(copy @solid[..@solid_size]))
-    layer.wide_runs = wide_runs(layer.solid, @solid_runs, reach)
-  }
+fn Page.finish(edit self, height: u16, reach: u16?) -> Stencil {
+  require @gray == 0
+  claim result.is_true(), pixels_of(result.runs()).size == @width * height
 
-  (@run_start, @size, @lit_size, @solid_size) = (0, mask_file.frame_size, 0, 0)
-  layer
+  spec drawn = @drawing()
+  left = (Int(height) - region.row(@run_start)) * @width - region.column(@run_start)
+  @bytes.grow_to(@size + 8, 0)
+  prove @bytes[frame_size..@size] == drawn.runs
+  size = stencil.add_run(edit @bytes[..], @size, 0, u32(left))
+  (bytes, lit) = (copy @bytes[..size], Region(copy @lit[..@lit_size]))
+  solid = Region(copy @solid[..@solid_size])
+  wide = if reach is some(columns) { wide_runs(solid, @solid_runs, columns) } else { [] }
+  prove bytes[frame_size..] == drawn.runs + run_bytes(0, left)
+  proof ends_in_black(drawn, left, lit, solid)
+
+  (@run_start, @size, @lit_size, @solid_size) = (0, frame_size, 0, 0)
+  proof blank_is_sound(@width, @notes_solid)
+  prove @drawing() == blank(@width, @notes_solid)
+  Stencil { width: @width, bytes, lit, solid: Frozen.of(solid), wide_runs: wide }
 }

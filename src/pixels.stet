@@ -40,7 +40,7 @@ pub spec fn gray_in(pixels: [u8], width: u16, at: Int) -> Int {
 pub spec fn is_white_run(runs: [u8], width: u16, at: Int, start: Int, end: Int) -> Bool {
   opaque
   run = run_bytes(255, end - start)
-  0 <= start < end
+  0 <= start <= end
     and start / row_step == end / row_step
     and end % row_step <= width
     and 0 <= at <= runs.size - run.size
