@@ -95,9 +95,8 @@ test "fewer layers are cut at a time while they're large" {
   expect board.next_cutting() is some(:cut(10, 12, _))
 }
 
-fn blank(size: Size) -> Stencil {
-  Stencil { width: 1, bytes: List.filled(size, 0), lit: Region([]) }
-}
+// Its runs all have no length.
+fn blank(size: Size) -> Stencil { Stencil(1, List.filled(size, 0), Region([]), Region([]), []) }
 
 test "a sync is asked for once enough has been written, and not at the end" {
   var board = new(3, none, 1), one = Report()

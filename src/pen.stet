@@ -562,15 +562,13 @@ fn wide_runs(solid: Region, runs: [Int], reach: u16) -> List<WideRun> {
 
 // Returns the layer, and starts the next.
 pub fn Pen.finish(edit self) -> Stencil {
-  claim result.is_true()
-
   @flush()
   @page.finish(@screen.height, @reach)
 }
 
 fn Page.finish(edit self, height: u16, reach: u16?) -> Stencil {
   require @gray == 0
-  claim result.is_true(), pixels_of(result.runs()).size == @width * height
+  claim pixels_of(result.runs()).size == @width * height
 
   spec drawn = @drawing()
   left = (Int(height) - region.row(@run_start)) * @width - region.column(@run_start)
@@ -586,5 +584,5 @@ fn Page.finish(edit self, height: u16, reach: u16?) -> Stencil {
   (@run_start, @size, @lit_size, @solid_size) = (0, frame_size, 0, 0)
   proof blank_is_sound(@width, @notes_solid)
   prove @drawing() == blank(@width, @notes_solid)
-  Stencil { width: @width, bytes, lit, solid: Frozen.of(solid), wide_runs: wide }
+  Stencil(@width, bytes, lit, solid, wide)
 }

@@ -1,16 +1,16 @@
 // Does the jobs that take a model's layers to their finished form.
-import ./agenda { Job, Outcome, Picture }
-import ./ball { Ball }
+import ./agenda { Job, Layers, Outcome, Picture, are_from, is_total_from }
+import ./ball { Ball, is_near }
 import ./band { Walker }
-import ./cavity
+import ./cavity { is_deep_inside }
 import ./discs { Discs }
-import ./islands
-import ./mask_file
+import ./islands { are_islands_of }
+import ./mask { white }
 import ./mesh { Mesh }
 import ./picture
 import ./plate { Plate }
 import ./printer { Length, Printer }
-import ./region { Region }
+import ./region { Region, row_step }
 import ./report { Report }
 import ./runs { exposure_from }
 import ./stencil { Stencil }
@@ -20,9 +20,60 @@ import ./sweep { Sweep }
 pub data Slicer { model: Plate, shape: Discs? }
 
 pub fn Slicer.new(take meshes: List<Mesh>, machine: Printer, wall: Length?) -> Slicer {
+  claim if succeeds and result.shape is some(shape) {
+    wall is some(thickness) and is_ball_of(shape.ball, thickness, machine)
+  }
+
   model = Plate(meshes, machine)
   ball = if wall is some(thickness) { Ball.of(thickness, machine, model.layer_count) } else { none }
   Slicer { model, shape: ball.map(each => Discs(each)) }
+}
+
+pub spec fn is_ball_of(ball: Ball, wall: Length, machine: Printer) -> Bool {
+  every dx: Size, dy: Size, dz: Size {
+    ball.holds(dx, dy, dz) == is_near(wall, machine, dx, dy, dz)
+  }
+}
+
+// Whether a pixel of the print is white as it's cut. Nothing beyond the print is.
+pub spec fn is_white(cut: [Stencil], x: Int, y: Int, z: Int) -> Bool {
+  0 <= x < row_step and 0 <= z < cut.size and cut[z].gray(y * row_step + x) == white
+}
+
+// Whether each pixel of layer z is as it was cut, or else is black and has only white in its ball.
+pub spec fn is_hollowed_safely(layer: Stencil, cut: [Stencil], z: Int, ball: Ball) -> Bool {
+  0 <= z < cut.size and every x in 0..row_step {
+    every y in 0..row_step {
+      gray = layer.gray(y * row_step + x)
+      gray == cut[z].gray(y * row_step + x)
+        or gray == 0 and every dx: Int, dy: Int, dz: Int {
+          if dx.abs() <= ball.reach_at(dy, dz) { is_white(cut, x + dx, y + dy, z + dz) }
+        }
+    }
+  }
+}
+
+// The harm that mustn't happen: a pixel that's within the wall thickness of the outside is changed.
+pub proof fn the_wall_is_kept(
+  layer: Stencil,
+  cut: [Stencil],
+  ball: Ball,
+  wall: Length,
+  machine: Printer,
+  x: u16,
+  y: u16,
+  z: Int,
+  dx: i32,
+  dy: i32,
+  dz: i32,
+) {
+  require is_ball_of(ball, wall, machine), is_hollowed_safely(layer, cut, z, ball)
+  require is_near(wall, machine, Int(dx).abs(), Int(dy).abs(), Int(dz).abs()),
+    not is_white(cut, x + dx, y + dy, z + dz)
+  claim layer.gray(y * row_step + x) == cut[z].gray(y * row_step + x)
+
+  prove ball.holds(Int(dx).abs(), Int(dy).abs(), Int(dz).abs())
+    and Int(dx).abs() <= ball.reach_at(dy, dz)
 }
 
 // One core's memory, which it keeps from job to job.
@@ -34,12 +85,41 @@ pub fn Worker.new(slicer: Slicer) -> Worker {
 
 // `write` is given bytes of the mask file, and their offset there.
 pub fn Worker.run<E>(edit self, take job: Job, write: fn(Int, [u8]) fails E) -> Outcome fails E {
+  claim every all: Layers {
+    if succeeds
+        and @slicer.shape is some(shape)
+        and old job is :hollow(first, given, _)
+        and (old job).is_of(all, shape.ball.layers()) {
+      result is :hollowed(start, layers)
+        and start == first
+        and layers.size == given.size
+        and every i, layer in layers { is_hollowed_safely(layer, all.cut, first + i, shape.ball) }
+    }
+  }
+
+  claim every all: Layers {
+    if succeeds
+        and old job is :write(first, layers, _, _)
+        and are_from(layers, all.finished, first) {
+      result is :written(start, totals, _, _)
+        and start == first
+        and totals.layer_count == layers.size
+        and is_total_from(totals, all.finished, first)
+    }
+  }
+
   match take job {
     :list(first, end) => :listed(first, @walker.band(@slicer.model, first, end))
     :cut(first, end, slopes) => :cut(first, @sweep.layers(@slicer.model, slopes.value, first, end))
     :hollow(first, layers, window) => :hollowed(first, @hollowed(layers, window))
     :write(first, layers, beneath, offset) => {
       (totals, pictures) = inspect(first, layers, beneath)
+      prove every all: Layers {
+        if are_from(layers, all.finished, first) {
+          all.finished[first..first + layers.size] == layers
+        }
+      }
+
       :written(first, totals, pictures, write_layers(layers, offset, write))
     }
   }
@@ -50,12 +130,85 @@ fn Worker.hollowed(
   take layers: List<Stencil>,
   take window: List<Frozen<Region>>,
 ) -> List<Stencil> {
+  claim @slicer.shape is not none, result.size == (old layers).size
+  claim every cut: List<Stencil>, first: Int {
+    if @slicer.shape is some(shape)
+        and is_window_of(old layers, old window, cut, first, shape.ball.layers()) {
+      every i, layer in result { is_hollowed_safely(layer, cut, first + i, shape.ball) }
+    }
+  }
+
   shape = @slicer.shape else panic("a solid model isn't hollowed")
-  for i, holes in take cavity.find(window, shape, @slicer.model.machine.screen.width) {
+  cavities = cavity.find(window, shape, @slicer.model.machine.screen.width)
+  for i, holes in cavities {
+    invariant layers.size == (old layers).size,
+      i <= layers.size,
+      every h in i..layers.size { layers[h] == (old layers)[h] }
+    invariant every cut: List<Stencil>, first: Int {
+      if is_window_of(old layers, window, cut, first, shape.ball.layers()) {
+        every h in 0..i { is_hollowed_safely(layers[h], cut, first + h, shape.ball) }
+      }
+    }
+
     layers[i].remove(holes)
+    prove every cut: List<Stencil>, first: Int {
+      if is_window_of(old layers, window, cut, first, shape.ball.layers()) {
+        is_hollowed_safely(layers[i], cut, first + i, shape.ball)
+      }
+    } by {
+      removes_safely(layers[i], cut, first, i, window, holes, shape.ball)
+    }
   }
 
   layers
+}
+
+spec fn is_window_of(
+  layers: [Stencil],
+  window: [Frozen<Region>],
+  cut: [Stencil],
+  first: Int,
+  depth: Int,
+) -> Bool {
+  are_from(layers, cut, first)
+    and window.size == layers.size + 2 * depth
+    and agenda.are_solids_from(window, cut, first - depth)
+}
+
+proof fn removes_safely(
+  layer: Stencil,
+  cut: [Stencil],
+  first: Int,
+  i: Int,
+  window: [Frozen<Region>],
+  holes: Region,
+  ball: Ball,
+) {
+  require 0 <= first + i < cut.size, agenda.are_solids_from(window, cut, first - ball.layers())
+  require every x: Int, y: Int {
+    if holes.has(x, y) { is_deep_inside(window, ball, x, y, i + ball.layers()) }
+  }
+
+  require every at: Int {
+    layer.gray(at) == if region.spans_have(holes.borders, at) { 0 } else { cut[first + i].gray(at) }
+  }
+
+  claim is_hollowed_safely(layer, cut, first + i, ball)
+
+  prove every x in 0..row_step {
+    every y in 0..row_step {
+      every dx: Int, dy: Int, dz: Int {
+        if holes.has(x, y) and dx.abs() <= ball.reach_at(dy, dz) {
+          is_white(cut, x + dx, y + dy, first + i + dz)
+        }
+      }
+    }
+  } by {
+    z = i + ball.layers() + dz
+    prove is_deep_inside(window, ball, x, y, i + ball.layers())
+    prove 0 <= z < window.size and window[z].has(x + dx, y + dy)
+    prove window[z] == cut[first + i + dz].solid
+  }
 }
 
 // The volume and the islands both come from the very mask that's written, after any hollowing. A
@@ -63,6 +216,20 @@ fn Worker.hollowed(
 fn inspect(first: Int, layers: [Stencil], beneath: Region?) -> (Report, List<Picture>) {
   claim result.0.exposure == layers.sum(layer => exposure_from(layer.runs(), 0))
   claim result.0.layer_count == layers.size
+
+  // Each layer is reported in turn, and all but the print's first with their islands.
+  claim before Report.add(totals, number, _, found) {
+    i = totals.layer_count
+    0 <= i < layers.size
+      and number == first + i + 1
+      and if number == 1 {
+        found.is_empty()
+      } else if i > 0 {
+        are_islands_of(found, layers[i].lit, layers[i - 1].lit)
+      } else {
+        beneath is some(below) and are_islands_of(found, layers[0].lit, below)
+      }
+  }
 
   var totals = Report(), pictures = List<Picture>()
   for i, layer in layers {
@@ -93,7 +260,7 @@ fn write_layers<E>(take layers: List<Stencil>, offset: Int, write: fn(Int, [u8])
   var pending = List<u8>(), size = 0
   last = layers.size - 1
   for i, layer in take layers {
-    bytes = mask_file.framed(layer.bytes)
+    bytes = layer.framed()
     if pending.is_empty() { pending = bytes } else { pending.append(bytes) }
     if pending.size >= small_write or i == last {
       write(offset + size, pending)

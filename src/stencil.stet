@@ -8,14 +8,51 @@ import ./pixels { gray_in, index_of, is_white_run, is_whole, pixels_of, run_byte
 import ./region { Region, Span, row_step, spans_have }
 import ./runs { exposure_from }
 
-pub data Stencil {
-  width: u16,
-  bytes: List<u8>,  // Room for a frame, and then the runs.
-  lit: Region,
+pub type Stencil {
+  pub readonly width: u16,
+  pub readonly bytes: List<u8>,  // Room for a frame, and then the runs.
+  pub readonly lit: Region,
   // A gray pixel has some of the outside in it, so only white ones are solid. These two are left
   // empty unless the layer is to be hollowed.
-  solid: Frozen<Region> = Frozen.of(Region([])),
-  wide_runs: List<WideRun> = [],
+  pub readonly solid: Frozen<Region>,
+  wide_runs: List<WideRun>,
+}
+  claim @bytes.size >= frame_size
+    and are_notes_true(@bytes[frame_size..], @width, @lit, @solid.value, @wide_runs)
+
+// Whether the lit pixels are just those above black, and the solid ones and the wide runs are
+// white.
+pub spec fn are_notes_true(
+  runs: [u8],
+  width: u16,
+  lit: Region,
+  solid: Region,
+  wide: [WideRun],
+) -> Bool {
+  is_whole(runs)
+    and (every at: Int {
+      spans_have(lit.borders, at) == (gray_in(pixels_of(runs), width, at) > 0)
+    })
+    and (every at: Int {
+      if spans_have(solid.borders, at) { gray_in(pixels_of(runs), width, at) == white }
+    })
+    and every run in wide {
+      is_white_run(runs, width, run.at - frame_size, run.span.start, run.span.end)
+    }
+}
+
+pub fn Stencil.new(
+  width: u16,
+  take bytes: List<u8>,
+  take lit: Region,
+  take solid: Region,
+  take wide_runs: List<WideRun>,
+) -> Stencil {
+  proved require bytes.size >= frame_size
+    and are_notes_true(bytes[frame_size..], width, lit, solid, wide_runs)
+  claim result.width == width, result.bytes == old bytes
+
+  Stencil { width, bytes, lit, solid: Frozen.of(solid), wide_runs }
 }
 
 // A solid span that's wide enough for a cavity, and where its run is in the bytes.
@@ -30,28 +67,22 @@ pub fn Stencil.exposure(self) -> Int {
   runs.exposure(@bytes[frame_size..])
 }
 
+// The layer as it's written in the mask file.
+pub fn Stencil.framed(take self) -> List<u8> {
+  claim result.size == (old self).bytes.size, result[frame_size..] == (old self).runs()
+
+  Stencil { bytes, .. } = take self
+  mask_file.framed(bytes)
+}
+
 // A pixel's gray, as the bytes have it.
 pub spec fn Stencil.gray(self, at: Int) -> Int { gray_in(pixels_of(@runs()), @width, at) }
 
-// Whether what's been noted agrees with the bytes.
-pub spec fn Stencil.is_true(self) -> Bool {
-  @bytes.size >= frame_size
-    and is_whole(@runs())
-    and (every at: Int { spans_have(@lit.borders, at) == (@gray(at) > 0) })
-    and (every at: Int {
-      if spans_have(@solid.borders, at) { @gray(at) == white }
-    })
-    and every run in @wide_runs {
-      is_white_run(@runs(), @width, run.at - frame_size, run.span.start, run.span.end)
-    }
-}
-
 // Each span of the cavity has to lie within a wide run, with some of that on both sides.
 pub fn Stencil.remove(edit self, cavity: Region) {
-  claim if (old self).is_true() {
-    @is_true() and pixels_of(@runs()).size == pixels_of((old self).runs()).size and every at: Int {
-      @gray(at) == if spans_have(cavity.borders, at) { 0 } else { (old self).gray(at) }
-    }
+  claim @width == old @width, pixels_of(@runs()).size == pixels_of((old self).runs()).size
+  claim every at: Int {
+    @gray(at) == if spans_have(cavity.borders, at) { 0 } else { (old self).gray(at) }
   }
 
   if cavity.size() == 0 { return }
@@ -61,18 +92,15 @@ pub fn Stencil.remove(edit self, cavity: Region) {
   spec whole = pixels_of(@runs())
   for run in @wide_runs {
     invariant frame_size <= size <= bytes.size, frame_size <= copied, next <= cavity.size()
-    invariant if @is_true() {
-      copied <= @bytes.size
-        and is_whole(@bytes[frame_size..copied])
-        and is_cut(
-          bytes[frame_size..size],
-          pixels_of(@bytes[frame_size..copied]).size,
-          whole,
-          cavity,
-          next,
-          @width,
-        )
-    }
+    invariant copied <= @bytes.size, is_whole(@bytes[frame_size..copied])
+    invariant is_cut(
+      bytes[frame_size..size],
+      pixels_of(@bytes[frame_size..copied]).size,
+      whole,
+      cavity,
+      next,
+      @width,
+    )
 
     WideRun { span, at } = run
     if not cavity.starts_before(next, span.end) { continue }
@@ -81,7 +109,7 @@ pub fn Stencil.remove(edit self, cavity: Region) {
     bytes[size..size + kept.size].copy_from(kept)
     size += kept.size
     prove bytes[frame_size..size] == before + kept
-    proof if @is_true() { copies_to_run(self, run, before, copied, cavity, next) }
+    proof copies_to_run(self, run, before, copied, cavity, next)
 
     // The old run is written again only to learn its size.
     copied = at + mask_file.put_run(edit bytes[..], size, white, span.end - span.start)
@@ -94,8 +122,9 @@ pub fn Stencil.remove(edit self, cavity: Region) {
   bytes.truncate(size)
   bytes.extend(@bytes[copied..])
   prove bytes[frame_size..] == before + @bytes[copied..]
-  proof if @is_true() { copies_the_rest(self, before, copied, cavity) }
-  self = Stencil { width: @width, bytes, lit: @lit.without(cavity) }
+  proof copies_the_rest(self, before, copied, cavity)
+  prove every at: Int { not spans_have([], at) }
+  self = Stencil(@width, bytes, @lit.without(cavity), Region([]), [])
 }
 
 // Writes a white span with the holes that start in it, from the one at `first` on. Returns the new
