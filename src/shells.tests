@@ -1,6 +1,12 @@
+import random
+import ./grids
+import ./band { Walker }
 import ./mesh { Mesh }
+import ./plate { Plate }
+import ./printer { Pixel, Printer, Screen }
 import ./shapes { inside_out }
 import ./stl { Facet }
+import ./sweep { Sweep }
 
 fn cube(low: F64, high: F64) -> List<Facet> { shapes.box((low, low, low), (high, high, high)) }
 
@@ -25,4 +31,140 @@ test "a shell that's inside a solid's bounding box, but pokes out of the solid, 
     shapes.tetrahedron([(0.0, 0.0, 0.0), (12.0, 0.0, 0.0), (0.0, 12.0, 0.0), (0.0, 0.0, 12.0)])
   expect signed_volume(corner + inside_out(cube(2.0, 3.0))) == 287.0
   expect signed_volume(corner + inside_out(cube(3.5, 4.5))) == 289.0
+}
+
+// The rest follows NOTES.md, and shares no method with the code. Every shell is convex, so a spot
+// is inside one if it's behind each of its faces.
+data Shell { outward: List<Facet>, faces_in: Bool }
+
+fn Shell.facets(self) -> List<Facet> {
+  if @faces_in { inside_out(@outward) } else { @outward }
+}
+
+// How far a spot is behind the nearest face's plane. It's negative outside.
+fn Shell.depth_of(self, spot: Point) -> F64 {
+  var least = F64.infinity()
+  for [a, b, c] in @outward {
+    (u, v) = (Vector.of(b).minus(Vector.of(a)), Vector.of(c).minus(Vector.of(a)))
+    (x, y, z) = (u.y * v.z - u.z * v.y, u.z * v.x - u.x * v.z, u.x * v.y - u.y * v.x)
+    back = Vector.of(a).minus(Vector.of(spot))
+    least = min(least, (x * back.x + y * back.y + z * back.z) / (x * x + y * y + z * z).sqrt())
+  }
+
+  least
+}
+
+// Returns the shells as they should print, where only cavities face in.
+fn sorted_out(shells: [Shell]) -> List<Shell> {
+  is_mirrored = shells.sum(shell => shapes.volume(shell.facets())) < 0.0
+  upright = shells.map(shell => Shell { ..shell, faces_in: shell.faces_in != is_mirrored })
+  upright.map(shell => {
+    is_enclosed = shell.outward.all(facet => facet.all(corner => {
+      upright.any(other => not other.faces_in and other.depth_of(corner) > 0.0)
+    }))
+
+    Shell { ..shell, faces_in: shell.faces_in and is_enclosed }
+  })
+}
+
+// Large shells overlap, and small ones are inside one, span two, poke out or stand apart.
+fn any_convex_shell(edit rng: random.Rng, size: F64) -> List<Facet> {
+  (x, y, z) = (rng.float() * 6.0, rng.float() * 6.0, rng.float() * 6.0)
+  match rng.below(3) {
+    0 => shapes.box((x - size, y - size, z - size), (x + size, y + size, z + size))
+    1 => shapes.lump(edit rng, (x, y, z), (size, size * 1.5, size * 2.0), rng.between(2, 4), 0.0)
+      .filter(([a, b, c]) => a != b and b != c and c != a)
+    else => shapes.tetrahedron([
+      (x - size, y - size * rng.float(), z - size),
+      (x + size * 2.0, y - size, z - size * rng.float()),
+      (x, y + size * 2.0, z - size),
+      (x + size * rng.float(), y, z + size * 2.0),
+    ])
+  }
+}
+
+test "each of some convex shells ends up facing as NOTES.md says" (seed: u32) {
+  var rng = random.new(seed)
+  (large, is_mirrored) = (rng.between(1, 3), rng.chance(0.3))
+  var shells = List.filled_by(large + rng.between(1, 4), i => {
+    size = if i < large { 2.0 + rng.float() * 3.0 } else { 0.2 + rng.float() * 1.5 }
+    faces_in = rng.chance(if i < large { 0.15 } else { 0.7 }) != is_mirrored
+    Shell { outward: any_convex_shell(edit rng, size), faces_in }
+  })
+
+  rng.shuffle(edit shells)
+  (joined, expected) = (Mesh(shells.flat_map(shell => shell.facets())), sorted_out(shells))
+  var rest = shapes.facets_of(joined)
+  for shell in expected {
+    expect (shapes.volume(rest[..shell.outward.size]) < 0.0) == shell.faces_in
+    rest.remove_range(0, shell.outward.size)
+  }
+
+  expect joined.solid_count == if expected.any(shell => shell.faces_in) { 1 } else { shells.size }
+}
+
+const side = 14
+
+// Prints a file whose corners are whole numbers from 0 to `side`, and returns its pixels.
+fn printed(facets: [Facet]) -> List<grids.Grid> {
+  screen = Screen { width: side, height: side }
+  model = Plate([Mesh(facets)], Printer { screen, pixel: Pixel { x: 1, y: 1 }, layer: 1 })
+  var walker = Walker(), sweep = Sweep(model, none)
+  slopes = walker.band(model, 0, side)
+  sweep.layers(model, slopes, 0, side).map(layer => grids.drawn(layer, screen))
+}
+
+// No two boxes have a face in one plane, but rays from their corners often meet other faces'
+// diagonals. Box i has the ith pair of each axis's shuffled numbers.
+test "boxes in one file print as their union, less their cavities" (seed: u32) {
+  set_time_limit(120s)
+  var rng = random.new(seed)
+  count = rng.between(2, 6)
+  [xs, ys, zs] = List.filled_by(3, _ => {
+    var inner = List.filled_by(side - 1, i => F64(i + 1))
+    rng.shuffle(edit inner)
+
+    // The model spans the screen, so that centering doesn't move it.
+    if rng.chance(0.8) { [0.0, F64(side)] + inner } else { [0.0, inner[0], F64(side)] + inner[1..] }
+  }) else panic("there are three")
+
+  shells = List.filled_by(count, i => {
+    [x, y, z] = [xs, ys, zs].map(
+      all => (min(all[2 * i], all[2 * i + 1]), max(all[2 * i], all[2 * i + 1]))
+    ) else panic("there are three")
+    Shell { outward: shapes.box((x.0, y.0, z.0), (x.1, y.1, z.1)), faces_in: rng.chance(0.5) }
+  })
+
+  expected = sorted_out(shells)
+  for z, layer in printed(shells.flat_map(shell => shell.facets())) {
+    for y, row in layer {
+      for x, gray in row {
+        middle = shapes.point((F64(x) + 0.5, F64(side - y) - 0.5, F64(z) + 0.5))
+        around = expected.filter(shell => shell.depth_of(middle) > 0.0)
+        cavities = around.count(shell => shell.faces_in)
+        expect gray == if around.size - cavities != cavities { 255 } else { 0 }
+      }
+    }
+  }
+}
+
+test "a cavity may span two solids, and then takes only one of them from their overlap" {
+  halves =
+    shapes.box((0.0, 0.0, 0.0), (8.0, 14.0, 14.0)) + shapes.box((6.0, 1.0, 1.0), (14.0, 13.0, 13.0))
+  cavity = inside_out(shapes.box((4.0, 4.0, 4.0), (10.0, 10.0, 10.0)))
+  expect printed(halves + cavity)[7][7][3..11] == [255, 0, 0, 255, 255, 0, 0, 255]
+}
+
+test "an inside-out shell that's flush with a solid's face is a pocket on three of its sides" {
+  (low, high, is_pocket) = each(
+    ((0.0, 2.0, 2.0), (1.0, 3.0, 3.0), false),
+    ((5.0, 2.0, 2.0), (6.0, 3.0, 3.0), true),
+    ((2.0, 0.0, 2.0), (3.0, 1.0, 3.0), true),
+    ((2.0, 5.0, 2.0), (3.0, 6.0, 3.0), false),
+    ((2.0, 2.0, 0.0), (3.0, 3.0, 1.0), true),
+    ((2.0, 2.0, 5.0), (3.0, 3.0, 6.0), false),
+  )
+
+  expect signed_volume(cube(0.0, 6.0) + inside_out(shapes.box(low, high)))
+    == if is_pocket { 215.0 } else { 217.0 }
 }
