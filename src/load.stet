@@ -3,7 +3,7 @@ import cores
 import io
 import parallel
 import ./mesh { Mesh }
-import ./patch { Builder, Patch, max_faces }
+import ./patch { Builder, Piece, max_faces }
 import ./stl
 
 // The facets that a core takes at a time, and those that it reads at a time.
@@ -18,10 +18,10 @@ data Job { file: Int, stat: io.Stat, first: Int, end: Int }
 // read or has changed meanwhile. The caller then reads that one whole, and so learns what's wrong
 // with it.
 pub fn binary_meshes(paths: [Path]) -> List<Mesh?> {
-  var jobs = List<Job>(), files = List<List<Patch>?>()
+  var jobs = List<Job>(), files = List<List<Piece>?>()
   for file, path in paths {
     plan = (survey(path) catch _ { none })
-    files.push(if plan is none { none } else { List<Patch>() })
+    files.push(if plan is none { none } else { List<Piece>() })
     (stat, count) = plan else continue
     for first in 0..count by job_size {
       jobs.push(Job { file, stat, first, end: min(first + job_size, count) })
@@ -55,9 +55,9 @@ fn survey(path: Path) -> (io.Stat, Size)? {
   (stat, try stl.binary_count(header, stat.size))
 }
 
-fn read_patches(path: Path, job: Job) -> List<Patch>? {
+fn read_patches(path: Path, job: Job) -> List<Piece>? {
   file = io.open(path)
-  var builder = Builder(), patches = List<Patch>()
+  var builder = Builder(), patches = List<Piece>()
   var buffer = List.filled(min(piece_size, job.end - job.first) * stl.facet_size, u8(0))
   for first in job.first..job.end by max_faces {
     end = min(first + max_faces, job.end)

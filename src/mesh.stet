@@ -1,6 +1,6 @@
 // Joins loose triangles into a mesh, and checks that it's closed.
 import graph { UnionFind }
-import ./patch { Builder, FaceId, Patch, face_bits, max_faces }
+import ./patch { Builder, FaceId, Patch, Piece, face_bits, max_faces }
 import ./shells
 import ./stl { Facet, Point }
 
@@ -28,7 +28,10 @@ pub fn Mesh.new(facets: [Facet]) -> Mesh {
 }
 
 // Joins the patches of one file, which are in its order.
-pub fn Mesh.of_patches(take patches: List<Patch>) -> Mesh {
+pub fn Mesh.of_patches(take pieces: List<Piece>) -> Mesh {
+  var patches = List<Patch>()
+  for piece in take pieces { patches.push(piece.into_patch()) }
+
   // For now, each shell of each patch is a solid by itself.
   var shell_count = 0
   for edit part in patches {

@@ -1,5 +1,7 @@
 // Joins a stretch of a file's triangles at their corners and edges. A patch is small enough for its
 // tables to stay in a core's cache, and for its indexes to take 16 bits.
+part proofs/patch
+
 import ./stl { Facet, Point }
 
 pub const face_bits = 14
@@ -31,6 +33,42 @@ pub data Patch {
   solids: List<u32>,
   box: Cuboid,
   heights: List<Heights>,  // One for each `group_size` faces.
+}
+
+// A patch whose seams are still to be paired.
+pub type Piece { pub readonly part: Patch }
+  claim is_linked(@part.faces, @part.seams)
+
+pub fn Piece.into_patch(take self) -> Patch {
+  claim is_linked(result.faces, result.seams)
+
+  Piece { part } = take self
+  part
+}
+
+// Whether each edge has a seam of its own, or else is paired with one that goes the other way.
+pub spec fn is_linked(faces: [Face], seams: [FaceId]) -> Bool {
+  opaque
+  faces.size <= max_faces and every f, face in faces {
+    every i in 0..3 {
+      neighbor = face.neighbors[i]
+      if neighbor < max_faces {
+        neighbor < faces.size and any j in 0..3 {
+          is_reverse(face, i, faces[neighbor], j) and faces[neighbor].neighbors[j] == f
+        }
+      } else {
+        neighbor - max_faces < seams.size
+          and seams[neighbor - max_faces] == f
+          and every other in 0..i { face.neighbors[other] != neighbor }
+      }
+    }
+  }
+}
+
+pub spec fn corner_of(face: Face, i: Int) -> u16 { face.corners[i.floor_mod(3)] }
+
+pub spec fn is_reverse(face: Face, i: Int, other: Face, j: Int) -> Bool {
+  corner_of(face, i) == corner_of(other, j + 1) and corner_of(face, i + 1) == corner_of(other, j)
 }
 
 // It starts out empty.
@@ -137,12 +175,12 @@ inline fn Builder.index_of(edit self, point: Point) -> u16 {
   @slots[slot]
 }
 
-pub fn Builder.finish(edit self) -> Patch {
+pub fn Builder.finish(edit self) -> Piece {
   seams = @pair_edges()
   (shells, count) = label_shells(@points.size, @faces)
   var box = Cuboid {}
   for point in @points { box = box.joined(Cuboid { low: point, high: point }) }
-  Patch {
+  part = Patch {
     points: copy @points,
     faces: copy @faces,
     seams,
@@ -151,6 +189,8 @@ pub fn Builder.finish(edit self) -> Patch {
     box,
     heights: @faces.chunks(group_size).map(group => heights_of(group, @points)),
   }
+
+  Piece { part }
 }
 
 inline fn heights_of(faces: [Face], points: [Point]) -> Heights {
@@ -166,30 +206,29 @@ inline fn heights_of(faces: [Face], points: [Point]) -> Heights {
 // Pairs each edge that's used once in each direction, and returns the faces of the rest. An edge at
 // a point whose fan has overflowed may have uses that weren't noted, so it's among the rest.
 simd fn Builder.pair_edges(edit self) -> List<FaceId> {
+  require @faces.size <= max_faces, @points.size <= no_point
+  claim is_linked(@faces, result)
+
   @fans.clear()
   @fans.grow_to(@points.size, Fan {})
   @fan_sizes.clear()
   @fan_sizes.grow_to(@points.size, 0)
-  for index, face in @faces {
-    for i in 0..3 {
-      (from, to) = (face.corners[i], face.corners[(i + 1) % 3])
-      at = @fan_sizes[from] % fan_room
-      (@fans[from].ends[at], @fans[from].faces[at]) = (to, u16(index))
-      @fan_sizes[from] += 1
-    }
-  }
-
-  for point, size in @fan_sizes {
-    if size > fan_room { @fans[point] = Fan {} }
-  }
+  note_edges(@faces, edit @fans[..], edit @fan_sizes[..])
 
   var seams = List<FaceId>()
-  for index, edit face in @faces {
+  for index in 0..@faces.size {
+    invariant have_same_corners(@faces, old @faces), are_looked_up(@faces, @fans, seams, 3 * index)
+
     for i in 0..3 {
+      invariant have_same_corners(@faces, old @faces),
+        are_looked_up(@faces, @fans, seams, 3 * index + i)
+      invariant every other in 0..i { @faces[index].neighbors[other] < max_faces + seams.size }
+
+      edit face = @faces[index]
       (from, to) = (face.corners[i], face.corners[(i + 1) % 3])
-      (forth, back) = (@fans[from].edges_to(to), @fans[to].edges_to(from))
-      if forth.count_ones() * back.count_ones() == 1 {
-        face.neighbors[i] = @fans[to].faces[back.trailing_zeros()]
+      if face_across(@fans, from, to) is some(other) {
+        proof finds_the_face(old @faces, @fans, from, to)
+        face.neighbors[i] = other
       } else {
         face.neighbors[i] = u16(max_faces + seams.size)
         seams.push(u32(index))
@@ -197,11 +236,63 @@ simd fn Builder.pair_edges(edit self) -> List<FaceId> {
     }
   }
 
+  proof lookups_agree(@faces, old @faces, @fans, seams)
   seams.shrink_to_fit()
   seams
 }
 
+// Notes each edge in the fan of the point that it leaves, and empties any fan that overflows.
+inline fn note_edges(faces: [Face], edit fans: [Fan], edit sizes: [u16]) {
+  require faces.size <= max_faces, fans.size == sizes.size
+  proved require every point in 0..fans.size { fans[point] == Fan {} and sizes[point] == 0 }
+  claim every point, fan in fans {
+    fan == Fan {} or is_fan_of(fan, point, faces, 3 * faces.size)
+  }
+
+  for index, face in faces {
+    invariant are_fans_of(fans, sizes, faces, 3 * index)
+
+    for i in 0..3 {
+      invariant are_fans_of(fans, sizes, faces, 3 * index + i)
+
+      (from, to) = (face.corners[i], face.corners[(i + 1) % 3])
+      spec (fans_before, sizes_before) = (fans, sizes)
+      at = sizes[from] % fan_room
+      (fans[from].ends[at], fans[from].faces[at]) = (to, u16(index))
+      sizes[from] += 1
+      proof notes_one_more(fans_before, sizes_before, fans, sizes, faces, index, i)
+    }
+  }
+
+  for point, size in sizes {
+    invariant every other, fan in fans {
+      fan == Fan {}
+        or other >= point and sizes[other] > fan_room
+        or is_fan_of(fan, other, faces, 3 * faces.size)
+    }
+
+    if size > fan_room { fans[point] = Fan {} }
+  }
+}
+
+// Returns none unless the fans have the edge just once in each direction.
+inline fn face_across(fans: [Fan], from: u16, to: u16) -> u16? {
+  claim from < fans.size, to < fans.size, result == only_face_across(fans, from, to)
+
+  (forth, back) = (fans[from].edges_to(to), fans[to].edges_to(from))
+  proof single_edge(fans[from], to, forth)
+  proof single_edge(fans[to], from, back)
+  if forth.count_ones() * back.count_ones() == 1 {
+    fans[to].faces[back.trailing_zeros()]
+  } else {
+    none
+  }
+}
+
 inline fn Fan.edges_to(self, point: u16) -> u32 {
+  claim result < 1 << fan_room,
+    every k in 0..fan_room { has_bit32(result, k) == (@ends[k] == point) }
+
   var found = u32(0)
   for k in 0..fan_room {
     found |= if @ends[k] == point { u32(1) << k } else { 0 }
