@@ -1,6 +1,11 @@
 // Joins loose triangles into a mesh, and checks that it's closed.
+part proofs/mesh
+
 import graph { UnionFind }
-import ./patch { Builder, FaceId, Patch, Piece, face_bits, max_faces }
+import ./patch {
+  Builder, Face, FaceId, Patch, Piece, corner_of, face_bits, is_closed, is_linked, is_same,
+  max_faces,
+}
 import ./shells
 import ./stl { Facet, Point }
 
@@ -29,18 +34,21 @@ pub fn Mesh.new(facets: [Facet]) -> Mesh {
 
 // Joins the patches of one file, which are in its order.
 pub fn Mesh.of_patches(take pieces: List<Piece>) -> Mesh {
-  var patches = List<Patch>()
-  for piece in take pieces { patches.push(piece.into_patch()) }
+  var patches = List<Patch>(), shell_count = 0
+  for piece in take pieces {
+    invariant every part in patches { is_linked(part.faces, part.seams) }
 
-  // For now, each shell of each patch is a solid by itself.
-  var shell_count = 0
-  for edit part in patches {
+    // For now, each shell of each patch is a solid by itself.
+    var part = piece.into_patch()
     for edit solid in part.solids { (solid, shell_count) = (u32(shell_count), shell_count + 1) }
+    patches.push(part)
   }
 
   var points = PointTable(patches.sum(part => part.points.size)), joined = UnionFind.new()
   var rising = List<Seam>(), falling = List<Seam>(), firsts = List<PointId>()
   for index, part in patches {
+    invariant lists_seams(rising, falling, patches, index, 0)
+
     points.add(patches, index, edit firsts)
     for i, first in firsts {
       if first >> point_bits != index {
@@ -48,7 +56,7 @@ pub fn Mesh.of_patches(take pieces: List<Piece>) -> Mesh {
       }
     }
 
-    list_seams(part, index, firsts, edit rising, edit falling)
+    list_seams(patches, index, firsts, edit rising, edit falling)
   }
 
   pair_seams(edit patches, rising, falling)
@@ -79,15 +87,22 @@ inline fn PointTable.home(self, hash: u64) -> Int { Int(hash.mul_high(u64(@slots
 
 // Adds a patch's points, and leaves the id that stands for each of them in `firsts`.
 fn PointTable.add(edit self, patches: [Patch], index: Int, edit firsts: List<PointId>) {
+  require 0 <= index < patches.size, patches[index].points.size <= 1 << point_bits
+  claim stand_for(firsts, patches, index)
+
   points = patches[index].points
   @hashes.clear()
   for point in points { @hashes.push(patch.hash(point)) }
   firsts.clear()
   for i, hash in @hashes {
+    invariant firsts.size == i, @hashes.size == points.size, stand_for(firsts, patches, index)
+
     if @hashes.get(i + 16) is some(later) { @slots.prefetch(@home(later)) }
     tag = (hash >> 16) <<% id_bits
     var at = @home(hash), id = (index << point_bits) | i
     loop {
+      invariant id == index * 65536 + i
+
       if @slots[at] == 0 {
         @slots[at] = tag | u64(id + 1)
         break
@@ -102,6 +117,7 @@ fn PointTable.add(edit self, patches: [Patch], index: Int, edit firsts: List<Poi
       at = if at + 1 < @slots.size { at + 1 } else { 0 }
     }
 
+    prove is_same(point_with(patches, id), points[i])
     firsts.push(id)
   }
 }
@@ -111,33 +127,87 @@ data Seam { low: PointId, high: PointId, face: FaceId, index: u16 }
 
 // A seam rises if it goes from its lower id to its higher.
 fn list_seams(
-  part: Patch,
-  patch_index: Int,
+  patches: [Patch],
+  patch_index: Size,
   firsts: [PointId],
   edit rising: List<Seam>,
   edit falling: List<Seam>,
 ) {
+  require patch_index < patches.size
+  proved require stand_for(firsts, patches, patch_index),
+    is_linked(patches[patch_index].faces, patches[patch_index].seams)
+  proved require lists_seams(rising, falling, patches, patch_index, 0)
+  claim lists_seams(rising, falling, patches, patch_index + 1, 0)
+
+  part = patches[patch_index]
   for index, local in part.seams {
+    invariant lists_seams(rising, falling, patches, patch_index, index)
+
     face = part.faces[local]
     i = face.neighbors.find(u16(max_faces + index)) else panic("a seam is one of its face's edges")
     (from, to) = (firsts[face.corners[i]], firsts[face.corners[(i + 1) % 3]])
-    edit seams = if from < to { rising } else { falling }
-    seams.push(Seam {
+    seam = Seam {
       low: min(from, to),
       high: max(from, to),
-      face: u32(patch_index << face_bits) | local,
+      face: u32(patch_index * max_faces + local),
       index: u16(index),
-    })
+    }
+
+    prove local < max_faces and is_seam_at(seam, from, to, patches, i)
+    if from < to {
+      proof lists_one_more(
+        rising,
+        falling,
+        rising + [seam],
+        falling,
+        seam,
+        patches,
+        patch_index,
+        index,
+      )
+      rising.push(seam)
+    } else {
+      proof lists_one_more(
+        rising,
+        falling,
+        rising,
+        falling + [seam],
+        seam,
+        patches,
+        patch_index,
+        index,
+      )
+      falling.push(seam)
+    }
   }
+
+  proof lists_next_patch(rising, falling, patches, patch_index)
 }
 
 // Fails with the first edge that's used more often in one direction than in the other.
 fn pair_seams(edit patches: [Patch], take rising: List<Seam>, take falling: List<Seam>) {
+  proved require lists_seams(rising, falling, patches, patches.size, 0),
+    every part in patches { is_linked(part.faces, part.seams) }
+  claim if succeeds { is_closed(patches) }
+
+  spec (listed_rising, listed_falling) = (rising, falling)
   sort(edit rising)
   sort(edit falling)
+  proof any_order_will_do(listed_rising, listed_falling, rising, falling, patches)
   for i in 0..max(rising.size, falling.size) {
+    invariant i <= rising.size, i <= falling.size, differ_only_in_seams(patches, old patches)
+    invariant every done in 0..i { are_paired(rising[done], falling[done], patches) }
+
     (up, down) = (rising.get(i), falling.get(i))
     if up is some(a) and down is some(b) and a.low == b.low and a.high == b.high {
+      prove every done in 0..i {
+        key_of(rising[done]) != key_of(a)
+          and key_of(rising[done]) != key_of(b)
+          and key_of(falling[done]) != key_of(a)
+          and key_of(falling[done]) != key_of(b)
+      }
+
+      prove key_of(a) != key_of(b)
       patches[a.face >> face_bits].seams[a.index] = b.face
       patches[b.face >> face_bits].seams[b.index] = a.face
       continue
@@ -147,9 +217,13 @@ fn pair_seams(edit patches: [Patch], take rising: List<Seam>, take falling: List
       else panic("one list is this long")
     fail OpenEdge { from: point_at(patches, from), to: point_at(patches, to) }
   }
+
+  proof pairs_close(patches, old patches, rising, falling)
 }
 
 fn sort(edit seams: [Seam]) {
+  claim is_permutation(seams, old seams)
+
   seams.sort_by_int(seam => seam.high)
   seams.sort_by_int(seam => seam.low)
 }

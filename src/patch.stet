@@ -71,6 +71,55 @@ pub spec fn is_reverse(face: Face, i: Int, other: Face, j: Int) -> Bool {
   corner_of(face, i) == corner_of(other, j + 1) and corner_of(face, i + 1) == corner_of(other, j)
 }
 
+// Whether each edge of each face is paired with one that goes the other way between equal points.
+// So every edge is used equally often in both directions.
+pub spec fn is_closed(patches: [Patch]) -> Bool {
+  every p, part in patches {
+    every f in 0..part.faces.size {
+      every i in 0..3 { has_partner(patches, p, f, i) }
+    }
+  }
+}
+
+pub spec fn has_partner(patches: [Patch], p: Int, f: Int, i: Int) -> Bool {
+  opaque
+  id = id_across(patches, p, f, i)
+  any j in 0..3 {
+    is_partner(patches, p, f, i, id / max_faces, id % max_faces, j)
+  }
+}
+
+// Whether edge i of face f in patch p, and edge j of face g in patch q, are each other's reverse.
+pub spec fn is_partner(patches: [Patch], p: Int, f: Int, i: Int, q: Int, g: Int, j: Int) -> Bool {
+  0 <= f < max_faces
+    and 0 <= g < max_faces
+    and p >= 0
+    and q >= 0
+    and id_across(patches, p, f, i) == q * max_faces + g
+    and id_across(patches, q, g, j) == p * max_faces + f
+    and is_same(point_of(patches, p, f, i), point_of(patches, q, g, j + 1))
+    and is_same(point_of(patches, p, f, i + 1), point_of(patches, q, g, j))
+}
+
+// It's -1 if there's no such edge.
+pub spec fn id_across(patches: [Patch], p: Int, f: Int, i: Int) -> Int {
+  if not 0 <= p < patches.size or not 0 <= f < patches[p].faces.size or not 0 <= i < 3 { return -1 }
+  neighbor = patches[p].faces[f].neighbors[i]
+  if neighbor < max_faces { return p * max_faces + neighbor }
+  if neighbor - max_faces < patches[p].seams.size {
+    patches[p].seams[neighbor - max_faces]
+  } else {
+    -1
+  }
+}
+
+pub spec fn point_of(patches: [Patch], p: Int, f: Int, i: Int) -> Point? {
+  if not 0 <= p < patches.size or not 0 <= f < patches[p].faces.size { return none }
+  patches[p].points.get(corner_of(patches[p].faces[f], i))
+}
+
+pub spec fn is_same(a: Point?, b: Point?) -> Bool { a == b or identical(a, b) }
+
 // It starts out empty.
 pub data Cuboid {
   low: Point = Point { x: F32.infinity(), y: F32.infinity(), z: F32.infinity() },

@@ -23,6 +23,9 @@ inline fn corners_of(face: Face, part: Patch) -> [Vector; 3] {
 // unless there are cavities. One of those may span several shells, so then the whole mesh is one
 // solid.
 pub fn sort_into_solids(edit patches: [Patch], roots: [Size]) -> Size {
+  // Only a closed shell has a volume, or an inside. Every mesh is made by way of this call.
+  proved require patch.is_closed(patches)
+
   // A shell's origin is its first point.
   var numbers = List<u32>(), origins = List<Vector>()
   for edit part in patches {
