@@ -180,6 +180,35 @@ fn print_files() -> List<List<u8>?> {
   )
 }
 
+test "if any of its files is refused, no part of a model is printed" with scenarios {
+  with_tool(() => {
+    write_file("a.stl", floating_blocks())
+    expect run_command("slice a.stl -o out {tiny}").exit_code == 0
+    old_print = print_files()
+
+    // Each of these would fit alone. With the blocks, all but the open one go over one border.
+    cube = shapes.box((0.0, 0.0, 0.0), (1.0, 1.0, 1.0))
+    (x, y) = each((0.0, 0.0), (-0.01, 0.0), (3.01, 0.0), (0.0, -0.01), (0.0, 2.01))
+    facets = if x == 0.0 and y == 0.0 {
+      cube[1..]
+    } else {
+      shapes.box((x, y, 0.0), (x + 1.0, y + 1.0, 1.0))
+    }
+
+    write_file(
+      "b.stl",
+      if each(false, true) {
+        shapes.binary_stl(facets)
+      } else {
+        shapes.text_stl(facets).into_bytes()
+      },
+    )
+
+    result = run_command("slice {each("a.stl b.stl", "b.stl a.stl")} -o out {tiny}")
+    expect result.exit_code == 1 and result.stdout == "" and print_files() == old_print
+  })
+}
+
 test "wherever the disk fails, a folder with a report holds one whole print" with scenarios {
   with_tool(() => {
     write_file("a.stl", floating_blocks())

@@ -1,3 +1,4 @@
+import arrays
 import random
 import ./plain/mesh as plain
 import ./shapes
@@ -96,4 +97,38 @@ test "and they're refused at the plain version's edge" (seed: u32) {
   }
 
   _ = in_patches(facets, size)
+}
+
+// With so few points, edges are shared by many triangles, and fans overflow.
+test "a heap of triangles is accepted just when each edge is used equally often both ways" (
+  seed: u32,
+) {
+  var rng = random.new(seed), triangles = List<[Int; 3]>()
+  point_count = rng.between(3, 12)
+  for _ in 0..rng.between(1, 12) {
+    [a, b, c, d] = List.filled_by(4, _ => rng.below(point_count)) else panic("there are four")
+    triangles.extend([[a, c, b], [a, b, d], [b, c, d], [a, d, c]])
+  }
+
+  rng.shuffle(edit triangles)
+  for _ in 0..rng.below(3) {
+    edit damaged = triangles[rng.below(triangles.size)]
+    if rng.chance(0.5) { damaged.reverse() } else { damaged[0] = rng.below(point_count) }
+  }
+
+  var uses = Map<(Int, Int), Int>()
+  for [a, b, c] in triangles {
+    for edge in [(a, b), (b, c), (c, a)] { uses.increment(edge) }
+  }
+
+  facets = triangles.map(
+    corners => arrays.map(corners, i => shapes.point((F64(i), F64(i * i), F64(i * i * i))))
+  )
+  _ = in_patches(facets, rng.between(1, 50)) catch edge {
+    (from, to) = (edge.from.x.to_int_clamped(0, 99), edge.to.x.to_int_clamped(0, 99))
+    expect uses.get((from, to)) != uses.get((to, from))
+    return
+  }
+
+  expect uses.all(((from, to), count) => uses.get((to, from)) == count)
 }
