@@ -539,18 +539,12 @@ pub inline fn Wall.most(self, dy: Size) -> u16 {
   most
 }
 
-// The pushes on 32 rows, from dy rows after the wall's.
-pub inline fn Wall.pushes_from(self, dy: Int) -> Pushes {
-  claim every j in 0..group_size {
-    every k in 0..lane_count { result[j][k] == @pushed(j, dy + k) }
-  }
+// The pushes on 32 rows in layer j, from dy rows after the wall's.
+pub inline fn Wall.pushes_from(self, j: Size, dy: Int) -> Lanes {
+  claim every k in 0..lane_count { result[k] == @pushed(j, dy + k) }
 
-  start = @middle + dy
-  var pushes: Pushes = [[0; lane_count]; group_size]
-  for j in 0..group_size {
-    part = @lines[j][start..start + lane_count]
-    for k in 0..lane_count { pushes[j][k] = part[k] }
-  }
-
+  part = @lines[j][@middle + dy..@middle + dy + lane_count]
+  var pushes: Lanes = [0; lane_count]
+  for k in 0..lane_count { pushes[k] = part[k] }
   pushes
 }

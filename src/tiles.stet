@@ -143,10 +143,8 @@ pub inline fn Tile.narrow(edit self, squeeze: Squeeze, walls: [Wall; 2], dy: Int
       }
 
       if end > stretch.end { cut(edit @cells, at, stretch.end) }
-      if is_left_pushed { @cells[at].narrow(left, walls[left].pushes_from(dy), reach) }
-      if is_right_pushed {
-        @cells[at].narrow(right, walls[right].pushes_from(dy), reach)
-      }
+      if is_left_pushed { @cells[at].narrow(left, walls[left], dy, reach) }
+      if is_right_pushed { @cells[at].narrow(right, walls[right], dy, reach) }
     }
 
     at += 1
@@ -179,7 +177,7 @@ fn cut(edit cells: List<Cell>, at: Size, x: u16) {
   cells[at].end = x
 }
 
-inline fn Cell.narrow(edit self, side: Int, pushes: Pushes, reach: u16) {
+inline fn Cell.narrow(edit self, side: Int, wall: Wall, dy: Int, reach: u16) {
   require 0 <= side <= 1
   claim @start == old @start,
     @end == old @end,
@@ -187,16 +185,14 @@ inline fn Cell.narrow(edit self, side: Int, pushes: Pushes, reach: u16) {
   claim every j in 0..group_size {
     every k in 0..lane_count {
       @insets.value[side][j][k]
-        == max((old @insets).value[side][j][k], min(pushes[j][k] + reach, last_border))
+        == max((old @insets).value[side][j][k], min(wall.pushed(j, dy + k) + reach, last_border))
     }
   }
 
   edit ours = @insets.value[side]
   for j in 0..group_size {
-    var lanes: Lanes = [0; lane_count]
-    for k in 0..lane_count {
-      lanes[k] = max(ours[j][k], pushes[j][k].saturating_add(reach))
-    }
+    var lanes = wall.pushes_from(j, dy)
+    for k in 0..lane_count { lanes[k] = max(ours[j][k], lanes[k].saturating_add(reach)) }
 
     ours[j] = lanes
   }
