@@ -17,6 +17,7 @@ pub data Pace {
   hollow: Size = 32,
   write: Size = 4,
   large_layer: Size = 2 << 20,
+  bytes_per_sync: Size = 8 << 20,  // Syncing as we go leaves little for the last sync to wait for.
 }
 
 // Layers count from 0, and a job has those from `first` up to but not including `end`.
@@ -87,9 +88,6 @@ pub spec fn Outcome.is_of(self, all: Layers) -> Bool {
     :written(first, totals, _, _) => is_total_from(totals, all.finished, first)
   }
 }
-
-// Syncing as we go leaves little for the last sync to wait for.
-const bytes_per_sync = 8 << 20
 
 // Writing waits if the disk falls this far behind with the pictures.
 const max_unsaved_pictures = 16
@@ -374,7 +372,7 @@ pub fn Agenda.next_sync(edit self) -> Next<()>? {
   }
 
   if @is_written() { return :stop }
-  if @unsynced < bytes_per_sync { return none }
+  if @unsynced < @pace.bytes_per_sync { return none }
   @unsynced = 0
   :start(())
 }

@@ -101,6 +101,7 @@ fn blank(size: Size) -> Stencil { Stencil(1, List.filled(size, 0), Region([]), R
 test "a sync is asked for once enough has been written, and not at the end" {
   var board = new(3, none, 1), one = Report()
   one.add(1, 0, [])
+  bytes_per_sync = board.pace.bytes_per_sync
   board.complete(:written(0, one, [], bytes_per_sync - 1))
   expect board.next_sync() is none
   board.complete(:written(1, one, [], 1))

@@ -4,7 +4,7 @@ import file_changes { SaveOptions }
 import io
 import system { Disk }
 import tasks
-import ./agenda { Agenda, Next }
+import ./agenda { Agenda, Next, Pace }
 import ./mask { Mask }
 import ./mask_file { Header }
 import ./slicer { Slicer, Worker }
@@ -16,7 +16,7 @@ locked port Board = Agenda
 
 // Returns the report. It's removed first and saved last, so a folder that has one holds a whole
 // print, and nothing from an earlier one.
-pub fn write_print(path: Path, slicer: Slicer) -> Text {
+pub fn write_print(path: Path, slicer: Slicer, pace: Pace = Pace {}) -> Text {
   folder = io.Folder.open_or_create(path)
   _lock = folder.lock()
   folder.remove(report_name)
@@ -29,7 +29,7 @@ pub fn write_print(path: Path, slicer: Slicer) -> Text {
     masks_name,
     SaveOptions { mode: 0o666 },
     masks => {
-      totals = write_layers(folder, masks.file, slicer)
+      totals = write_layers(folder, masks.file, slicer, pace)
       masks.commit()
       totals
     },
@@ -40,12 +40,12 @@ pub fn write_print(path: Path, slicer: Slicer) -> Text {
 }
 
 // Writes the masks and the pictures, and returns the report.
-fn write_layers(folder: io.Folder, masks: system.FileId, slicer: Slicer) -> Text {
+fn write_layers(folder: io.Folder, masks: system.FileId, slicer: Slicer, pace: Pace) -> Text {
   (machine, layer_count) = (slicer.model.machine, slicer.model.layer_count)
   write_at(folder, masks, 0, mask_file.encode_header(Header { machine, layer_count }))
 
   (workers, changed) = (min(cores.count(), max_threads - 2), tasks.Notify.new())
-  with Board = agenda.new(layer_count, slicer.shape?.ball.layers(), workers) {
+  with Board = agenda.new(layer_count, slicer.shape?.ball.layers(), workers, pace) {
     cores.each(workers + 2, thread => {
       if thread < workers {
         var worker = Worker(slicer)
