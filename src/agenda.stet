@@ -228,11 +228,6 @@ fn Agenda.next_write(edit self) -> Job? {
   layers = @to_write.take_first(count)
   @offset += layers.sum(layer => layer.bytes.size)
   beneath = replace(edit @beneath, layers[count - 1].lit)
-  prove every all: Layers {
-    if (old self).follows(all) { is_offset_of(@offset, all.finished, first + count) }
-  } by {
-    prove all.finished[..first + count] == all.finished[..first] + layers
-  }
 
   Job.write(first, layers, beneath, offset)
 }

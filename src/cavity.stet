@@ -47,7 +47,8 @@ pub fn find(window: [Frozen<Region>], shape: Discs, width: u16) -> List<Region> 
 
   var search = Search(window, shape, width, top + rows, bottom - rows), y = top
   while top + rows < bottom - rows and y < bottom {
-    invariant search.is_for(window, shape.ball), search.top == top + rows, search.is_safe_before(y)
+    // Each pixel that's left in a tile has its discs fit in every row so far.
+    invariant search.is_safe_before(y)
 
     end = min(y + lane_count, bottom)
     search.pass_rows(y, end)
@@ -159,8 +160,6 @@ fn skip_to_row(edit unread: [[u32]], window: [Frozen<Region>], y: Int) {
   claim are_ends_of(unread, window)
 
   for i, layer in window {
-    invariant are_ends_of(unread, window)
-
     next = layer.first_past(region.place(0, y), (layer.borders.size - unread[i].size) / 2)
     unread[i] = layer.borders[2 * next..]
   }
@@ -173,8 +172,6 @@ fn tidy(edit blocks: [List<Tile>]) {
     invariant is_narrower(blocks, old blocks)
 
     for group in 0..blocks[b].size {
-      invariant is_narrower(blocks, old blocks)
-
       spec before = blocks
       blocks[b][group].tidy()
       proof one_tile_narrows(before, blocks, b, group)
@@ -249,10 +246,6 @@ fn Search.wanted_columns(self) -> List<Columns> {
 
   var all = List<Columns>()
   for b, block in @blocks {
-    invariant every i in 0..b {
-      every tile in @blocks[i] { is_listed(tile, all) }
-    }
-
     for group, tile in block {
       invariant every i in 0..b {
         every other in @blocks[i] { is_listed(other, all) }
@@ -264,11 +257,7 @@ fn Search.wanted_columns(self) -> List<Columns> {
     }
   }
 
-  spec unsorted = all
   all.sort_by(columns => columns.start)
-  prove every x: Int {
-    if is_among(unsorted, x) { is_among(all, x) }
-  }
 
   joined(all)
 }
@@ -281,23 +270,11 @@ fn joined(sorted: [Columns]) -> List<Columns> {
     }
 
   var all = List<Columns>()
-  for i, columns in sorted {
-    invariant start_in_order(all),
-      all.size == 0 or i > 0 and all[all.size - 1].start <= sorted[i - 1].start
-    invariant every h in 0..i {
-      every x in Int(sorted[h].start)..Int(sorted[h].end) { is_among(all, x) }
-    }
-
-    spec before = all
+  for columns in sorted {
     if edit all.last() is some(last) and last.end >= columns.start {
       last.end = max(last.end, columns.end)
     } else {
       all.push(columns)
-    }
-
-    proof lists_more(before, all)
-    prove every x in Int(columns.start)..Int(columns.end) { is_among(all, x) } by {
-      prove all[all.size - 1].start <= x < all[all.size - 1].end
     }
   }
 
@@ -315,21 +292,15 @@ fn Search.finish_block(edit self, end: ProofOnly<Int>) {
   block = @blocks.remove(0)
   first = @first_block * lane_count
   for z in 0..@cavities.size {
-    invariant @cavities.size == (old @cavities).size,
-      every i, borders in @cavities { is_cavity(borders, @window, @shape.ball, i) }
-
     tile = block[z / group_size]
     if tile.is_empty() { continue }
     edit borders = @cavities[z]
     for y in max(first, @top)..min(first + lane_count, @bottom) {
-      invariant is_cavity(borders, @window, @shape.ball, z)
-
       prove every x: Int {
         if tile.has(z % group_size, y % lane_count, x) {
           is_deep_inside(@window, @shape.ball, x, y, z + @shape.ball.layers())
         }
       } by {
-        prove is_open(old @blocks, x, y - first, z)
         discs_make_the_ball(@window, @shape.ball, x, y, z, @top - @shape.ball.rows(), end)
       }
 
@@ -366,7 +337,6 @@ fn Search.pass_row(edit self, y: Int, wanted: [Columns]) {
     }
 
     start = max(x, columns.start)
-    prove every column in Int(x)..Int(start) { not is_among(wanted, column) }
     x = @pass_stretch(y, start)
   }
 
@@ -420,7 +390,6 @@ fn read_ahead(
 
   for i in 0..unread.size {
     invariant are_ends_of(unread, window)
-    invariant every h in 0..i { is_span_of(window[h].borders, starts[h], ends[h], from) }
 
     var borders = unread[i]
 
@@ -428,14 +397,8 @@ fn read_ahead(
     if borders.size >= 5 and borders[3] > from {
       borders = borders[2 * Int(borders[1] <= from)..]
     } else {
-      while borders.size >= 2 and borders[1] <= from {
-        invariant is_end_of(borders, window[i].borders)
-
-        borders = borders[2..]
-      }
+      while borders.size >= 2 and borders[1] <= from { borders = borders[2..] }
     }
-
-    proof first_span(borders, window[i].borders, from)
 
     borders.prefetch(32)
     unread[i] = borders
@@ -477,16 +440,6 @@ simd fn Search.read_stretch(edit self, y: Int, start: u16) -> u16 {
   to_columns(@starts, y, 0, edit @walls[left].layers(count))
   to_columns(@ends, y, u16.max_value(), edit @walls[right].layers(count))
   to_columns(@nexts, y, 0, edit @next_starts[..])
-  prove every layer in 0..count {
-    is_solid_between(
-      @window[layer].value,
-      @walls[left].depth(layer),
-      65535 - @walls[right].depth(layer),
-      y,
-    )
-  } by {
-    span_in_row(@window[layer].value, @starts[layer], @ends[layer], y * row_step + start, y)
-  }
 
   // It could end anywhere in the gaps before the first of those. Taking a round number lets the
   // stretches of many rows end alike, so that fewer cells are cut.
@@ -532,23 +485,7 @@ simd fn Search.narrow(edit self, y: Int, stretch: Columns, group: Size) {
   (from, to) = ((@first_block + first) * lane_count - y, (@first_block + end) * lane_count - 1 - y)
   (nearest, farthest) = (max(max(from, -to), 0), min(max(-from, to), rows))
   squeeze = push_walls(edit @walls, @shape, stretch, group * group_size, nearest, farthest)
-  prove are_walls_of(@walls, @window, y)
   for b in first..end {
-    invariant is_narrower(@blocks, old @blocks)
-    invariant every i, block in @blocks {
-      b <= i < end
-        or group >= block.size
-        or tile_fits(
-          block[group],
-          @window,
-          @shape.ball,
-          stretch,
-          (@first_block + i) * lane_count,
-          group,
-          y,
-        )
-    }
-
     spec before = @blocks
     dy = (@first_block + b) * lane_count - y
     @blocks[b][group].narrow(squeeze, @walls, dy)
@@ -588,23 +525,9 @@ inline fn blocks_met(
 
   (low, high) = (max(row - rows, 0) / lane_count, min((row + rows) / lane_count + 1, blocks.size))
   var first = low, end = high
-  while first < end and not blocks[first][group].meets(stretch) {
-    invariant low <= first,
-      every b in low..first {
-        b < blocks.size and group < blocks[b].size and misses(blocks[b][group], stretch)
-      }
+  while first < end and not blocks[first][group].meets(stretch) { first += 1 }
 
-    first += 1
-  }
-
-  while first < end and not blocks[end - 1][group].meets(stretch) {
-    invariant end <= high,
-      every b in end..high {
-        0 <= b and group < blocks[b].size and misses(blocks[b][group], stretch)
-      }
-
-    end -= 1
-  }
+  while first < end and not blocks[end - 1][group].meets(stretch) { end -= 1 }
 
   (first, end)
 }

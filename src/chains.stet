@@ -204,7 +204,6 @@ inline fn put_crossings(edit xs: [u32], at: Int, count: Int, x: Int, step: Int) 
   stride = step *% lines_per_row
   loop {
     invariant at <= next <= xs.size, holds_line(lanes, x, step, next - at, count)
-    invariant every i in 0..at { xs[i] == (old xs)[i] }
     invariant every i in 0..min(next - at, count) {
       xs[at + i] == (x + step * i) >> (position_bits - cover_bits)
     }
@@ -212,7 +211,6 @@ inline fn put_crossings(edit xs: [u32], at: Int, count: Int, x: Int, step: Int) 
     edit part = xs[next..next + 32]
     for k in 0..lines_per_row { part[k] = u32.wrap(lanes[k] >> (position_bits - cover_bits)) }
     for k in 0..lines_per_row { lanes[k] = lanes[k] +% stride }
-    prove holds_line(lanes, x, step, next - at + 16, count)
     for k in 0..lines_per_row {
       part[16 + k] = u32.wrap(lanes[k] >> (position_bits - cover_bits))
     }

@@ -43,20 +43,10 @@ pub inline fn between(starts: Crossings, ends: Crossings, first: Int) -> Lanes {
   (after_start, after_end) = (right_of(starts, first), right_of(ends, first))
   var covers: Lanes = [0; 16]
   for k in 0..16 {
-    invariant every i in 0..k {
-      covers[i] == if i < window { after_start[i] - after_end[i] } else { 0 }
-    }
-
-    proof further_right_covers_less(starts, ends, first + k)
     covers[k] = if k < window { after_start[k] -% after_end[k] } else { 0 }
   }
 
   covers
-}
-
-proof fn further_right_covers_less(starts: [u32], ends: [u32], pixel: Int) {
-  require starts.size == ends.size, every line in 0..starts.size { starts[line] <= ends[line] }
-  claim cover_right_of(ends, pixel) <= cover_right_of(starts, pixel)
 }
 
 // The last lane means nothing.

@@ -79,13 +79,11 @@ fn sieve_of(drops: [Lanes], first: Size) -> Sieve {
 
   count = drops.size - (group_size - 1)
   var sieve = Sieve { in_reach: 0, above: [[0; 64]; strides.size], below: [[0; 64]; strides.size] }
-  proof zero_has_no_bits()
   for k in 0..min(64, count - first) {
     invariant every done in 0..k { is_sieve_for(sieve, done, drops, first + done) }
 
     i = first + k
     for n, stride in strides {
-      invariant every done in 0..k { is_sieve_for(sieve, done, drops, first + done) }
       invariant every m in 0..n { has_limits(sieve, m, k, drops, i) }
 
       sieve.above[n][k] = rise_limit(drops, i, i + stride)
@@ -104,10 +102,6 @@ fn meets_a_disc(drops: [Lanes], layer: Size) -> Bool {
   claim result or is_out_of_reach(drops, layer)
 
   for j in 0..group_size {
-    invariant every t in 0..j {
-      every k in 0..lane_count { drop_in(drops, layer + t, k) == absent }
-    }
-
     if drops[layer + j] != [absent; lane_count] { return true }
   }
 
@@ -136,12 +130,6 @@ simd fn rise_needed(drops: [Lanes], layer: Size, other: Size) -> Int {
 
   var most = -never_enough
   for j in 0..group_size {
-    invariant most >= never_enough or every t in 0..j {
-      every k in 0..lane_count {
-        is_enough_for(most, drop_in(drops, layer + t, k), drop_in(drops, other + t, k))
-      }
-    }
-
     (ours, theirs) = (drops[layer + j], drops[other + j])
     spec before = most
     for k in 0..lane_count {
@@ -214,12 +202,7 @@ pub simd fn Wall.measure_rises(edit self) {
   claim @is_measured(), @has_depths_of(old self)
 
   simd512.enable()
-  for n, stride in strides {
-    invariant every rises in @rises { rises.size + max_stride == @depths.size }
-    invariant every m in 0..n { are_rises(@rises[m], @depths, strides[m], @rises[m].size) }
-
-    measure(@depths, stride, edit @rises[n][..])
-  }
+  for n, stride in strides { measure(@depths, stride, edit @rises[n][..]) }
 }
 
 inline fn measure(depths: [u16], stride: Size, edit rises: [i8]) {
@@ -227,8 +210,6 @@ inline fn measure(depths: [u16], stride: Size, edit rises: [i8]) {
   claim are_rises(rises, depths, stride, rises.size)
 
   for at in 0..rises.size / lane_count {
-    invariant are_rises(rises, depths, stride, at * lane_count)
-
     start = at * lane_count
     (here, there) =
       (depths[start..start + lane_count], depths[start + stride..start + stride + lane_count])
@@ -282,12 +263,6 @@ pub inline fn Wall.sift(edit self, shape: Discs, first: Size, nearest: Size, far
           and keeps_enough(@sifted[v], shape.stacks[v], @depths, max_stride + first, word + 1)
       }
 
-      invariant word == 0 or every v in vector..high {
-        v < @sifted.size
-          and v < shape.stacks.size
-          and keeps_enough(@sifted[v], shape.stacks[v], @depths, max_stride + first, word)
-      }
-
       stack = shape.stacks[vector]
       kept = stack.sieves[word].layers_through(ups, downs)
       spec before = @sifted
@@ -321,15 +296,10 @@ inline fn rises_around(
 
   var ups: Rises = [[0; 64]; strides.size], downs: Rises = [[0; 64]; strides.size]
   for n in 0..strides.size {
-    invariant are_rises_around(ups, downs, depths, start, n)
-
     rises = all[n][start - strides[n]..start + 64]
     var up = [i8(0); 64], down = [i8(0); 64]
     for k in 0..64 { up[k] = rises[strides[n] + k] }
     for k in 0..64 { down[k] = rises[k] }
-    prove every k in 0..64 {
-      up[k] == all[n][start + k] and down[k] == all[n][start + k - strides[n]]
-    }
 
     (ups[n], downs[n]) = (up, down)
   }
@@ -350,12 +320,6 @@ inline fn Sieve.layers_through(self, ups: Rises, downs: Rises) -> u64 {
     }
 
     for k in 0..64 {
-      invariant every i in 0..64 {
-        if signs[i] < 0 {
-          is_stopped(self, ups, downs, i, if i < k { n + 1 } else { n })
-        }
-      }
-
       signs[k] = either_sign(
         signs[k],
         either_sign(
@@ -367,9 +331,6 @@ inline fn Sieve.layers_through(self, ups: Rises, downs: Rises) -> u64 {
   }
 
   stopped = masks.bitmask_x64(k => signs[k] < 0)
-  prove every k in 0..64 {
-    has_bit(@in_reach & ~stopped, k) == (has_bit(@in_reach, k) and not has_bit(stopped, k))
-  } by bits
 
   @in_reach & ~stopped
 }
@@ -403,20 +364,6 @@ pub proof fn pushes_are_enough(
   require dy.abs() <= farthest or dy.abs() >= ball.reaches[0].size
   require push >= min(wall.pushed(j, dy), wall.pushed(j, nearest))
   claim wall.is_cleared(ball, first + ball.reaches.size - 1 + j, dy, ball.reaches[0][0] + push)
-
-  z = first + ball.reaches.size - 1 + j
-  if dy.abs() <= farthest {
-    larger = if push >= wall.pushed(j, dy) { dy.abs() } else { nearest }
-    prove clears(wall.depths, ball, z, larger, wall.pushed(j, larger))
-      and wall.pushed(j, larger) <= push
-    prove every layer in z - ball.reaches.size + 1..z + ball.reaches.size {
-      ball.reach_at(dy, layer - z) < 0
-        or wall.depth(layer) + ball.reach_at(dy, layer - z) <= ball.reaches[0][0] + push
-    } by {
-      prove ball.reach_at(dy, layer - z) <= ball.reach_at(larger, layer - z)
-      prove wall.depth(layer) - drop_of(ball, larger, layer - z) <= push
-    }
-  }
 }
 
 // Works out how far the wall pushes those discs, in each layer of the group.
@@ -440,19 +387,7 @@ pub inline fn Wall.push(edit self, shape: Discs, first: Size, nearest: Size, far
     stack = shape.stacks[vector]
     pushes = stack.pushes_by(@sifted[vector], @depths, max_stride + first)
     proof pushes_clear(pushes, shape.ball, stack, vector, @depths, first)
-    spec before = @lines
     spread(pushes, @middle, vector * lane_count, edit @lines)
-    proof spreads_one_more(
-      before,
-      @lines,
-      pushes,
-      @middle,
-      @depths,
-      shape.ball,
-      first,
-      low * lane_count,
-      vector * lane_count,
-    )
   }
 }
 
@@ -487,8 +422,6 @@ inline fn Stack.pushes_by(self, sifted: [u64], all_depths: [u16], base: Size) ->
       proof meets_one_more(before, pushes, drops, all_depths, base, i)
       spec from = bit + 1
     }
-
-    proof zero_has_no_bits()
   }
 
   prove every i in 0..drops.size - 15 { has_met(pushes, drops, all_depths, base, i) } by {
@@ -520,7 +453,6 @@ inline fn spread(pushes: Pushes, middle: Size, dy: Size, edit lines: [List<u16>;
   (after, before) = (middle + dy, middle + 1 - dy - lane_count)
   for j in 0..group_size {
     invariant every i in 0..j { is_spread((old lines)[i], lines[i], pushes[i], middle, dy) }
-    invariant every i in j..group_size { lines[i] == (old lines)[i] }
 
     edit line = lines[j][..]
     edit later = line[after..after + lane_count]

@@ -101,7 +101,6 @@ pub fn find(lit: Region, beneath: Region) -> List<Island> {
     if is_held(lit, beneath, top, below, edit marks, edit patch) {
       spec reached = marks
       for count, i in patch {
-        invariant marks.size == reached.size
         invariant every h in 0..marks.size {
           marks[h] == if patch[..count].has(h) { Mark.held } else { reached[h] }
         }
@@ -141,25 +140,17 @@ fn top_spans(lit: Region) -> List<Int> {
 
   var tops = List<Int>(), above = 0
   for i in 0..lit.size() {
-    invariant every h in 0..i { tops.has(h) or hangs_from_earlier(lit, h) }
-
     // Most rows have the spans of the row before, in the same order.
     span = lit.span(i)
     (start, end) = (Int(span.start) - row_step, Int(span.end) - row_step)
     guess = lit.span(above)
     if guess.start < end and guess.end > start {
-      proof hangs_from(lit, i, above)
       above += 1
       continue
     }
 
     above = lit.first_past(start, above)
-    if lit.starts_before(above, end) {
-      proof hangs_from(lit, i, above)
-      above += 1
-    } else {
-      tops.push(i)
-    }
+    if lit.starts_before(above, end) { above += 1 } else { tops.push(i) }
   }
 
   tops
@@ -194,8 +185,6 @@ fn is_held(
     invariant has_marked(old marks, marks, patch),
       patch.has(first),
       is_one_patch(patch, lit, beneath, first)
-    invariant 0 <= next <= patch.size,
-      every h in 0..next { is_followed(marks, lit, beneath, patch[h]) }
 
     span = lit.span(i)
     below = beneath.first_past(span.start, below)
@@ -205,7 +194,6 @@ fn is_held(
     }
 
     proof rests_on_none(beneath, span, below)
-    spec (marks_before, patch_before) = (marks, patch)
     if reaches_held(
       lit,
       i,
@@ -228,11 +216,6 @@ fn is_held(
       return true
     }
 
-    prove every h in 0..next {
-      patch[h] == patch_before[h] and is_followed(marks_before, lit, beneath, patch[h])
-    }
-
-    prove patch[next] == i and is_followed(marks, lit, beneath, i)
     next += 1
   }
 
@@ -269,12 +252,6 @@ inline fn reaches_held(
   var neighbor = lit.first_past(span.start + shift, i)
   spec from = neighbor
   while lit.starts_before(neighbor, span.end + shift) {
-    invariant has_marked(search.2, marks, patch), is_one_patch(patch, lit, search.0, search.1)
-    invariant (old patch).is_prefix_of(patch),
-      every h in 0..marks.size {
-        if (old marks)[h] is :reached { marks[h] is :reached }
-      }
-
     invariant from <= neighbor <= marks.size, every h in from..neighbor { marks[h] is :reached }
 
     proof touching_spans_agree(lit, search.0, i, neighbor)

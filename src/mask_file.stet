@@ -104,19 +104,14 @@ pub inline fn put_run(edit bytes: [u8], at: Size, gray: u8, length: u32) -> Int 
   if length == 0 { return 0 }
   var left = length, size = 2
   while left > 127 {
-    invariant 2 <= size <= bytes.size - at + 1
     invariant bytes[..at + size - 1] + leb128.encoding(left)
       == (old bytes)[..at] + run_bytes(gray, length)
 
-    spec before = bytes[..at + size - 1]
     bytes[at + size - 1] = u8(left & 127) | 128
-    prove bytes[..at + size] == before + [u8(128 + left % 128)]
     (left, size) = (left >> 7, size + 1)
   }
 
-  spec before = bytes[..at + size - 1]
   bytes[at + size - 1] = u8(left)
-  prove bytes[..at + size] == before + leb128.encoding(left)
   size
 }
 

@@ -47,8 +47,6 @@ pub fn Mesh.of_patches(take pieces: List<Piece>) -> Mesh {
   var points = PointTable(patches.sum(part => part.points.size)), joined = UnionFind.new()
   var rising = List<Seam>(), falling = List<Seam>(), firsts = List<PointId>()
   for index, part in patches {
-    invariant lists_seams(rising, falling, patches, index, 0)
-
     points.add(patches, index, edit firsts)
     for i, first in firsts {
       if first >> point_bits != index {
@@ -101,8 +99,6 @@ fn PointTable.add(edit self, patches: [Patch], index: Int, edit firsts: List<Poi
     tag = (hash >> 16) <<% id_bits
     var at = @home(hash), id = (index << point_bits) | i
     loop {
-      invariant id == index * 65536 + i
-
       if @slots[at] == 0 {
         @slots[at] = tag | u64(id + 1)
         break
@@ -117,7 +113,6 @@ fn PointTable.add(edit self, patches: [Patch], index: Int, edit firsts: List<Poi
       at = if at + 1 < @slots.size { at + 1 } else { 0 }
     }
 
-    prove is_same(point_with(patches, id), points[i])
     firsts.push(id)
   }
 }
@@ -167,21 +162,9 @@ fn list_seams(
       )
       rising.push(seam)
     } else {
-      proof lists_one_more(
-        rising,
-        falling,
-        rising,
-        falling + [seam],
-        seam,
-        patches,
-        patch_index,
-        index,
-      )
       falling.push(seam)
     }
   }
-
-  proof lists_next_patch(rising, falling, patches, patch_index)
 }
 
 // Fails with the first edge that's used more often in one direction than in the other.
@@ -200,14 +183,6 @@ fn pair_seams(edit patches: [Patch], take rising: List<Seam>, take falling: List
 
     (up, down) = (rising.get(i), falling.get(i))
     if up is some(a) and down is some(b) and a.low == b.low and a.high == b.high {
-      prove every done in 0..i {
-        key_of(rising[done]) != key_of(a)
-          and key_of(rising[done]) != key_of(b)
-          and key_of(falling[done]) != key_of(a)
-          and key_of(falling[done]) != key_of(b)
-      }
-
-      prove key_of(a) != key_of(b)
       patches[a.face >> face_bits].seams[a.index] = b.face
       patches[b.face >> face_bits].seams[b.index] = a.face
       continue

@@ -266,8 +266,6 @@ simd fn Builder.pair_edges(edit self) -> List<FaceId> {
 
   var seams = List<FaceId>()
   for index in 0..@faces.size {
-    invariant have_same_corners(@faces, old @faces), are_looked_up(@faces, @fans, seams, 3 * index)
-
     for i in 0..3 {
       invariant have_same_corners(@faces, old @faces),
         are_looked_up(@faces, @fans, seams, 3 * index + i)
@@ -299,8 +297,6 @@ inline fn note_edges(faces: [Face], edit fans: [Fan], edit sizes: [u16]) {
   }
 
   for index, face in faces {
-    invariant are_fans_of(fans, sizes, faces, 3 * index)
-
     for i in 0..3 {
       invariant are_fans_of(fans, sizes, faces, 3 * index + i)
 
@@ -314,12 +310,6 @@ inline fn note_edges(faces: [Face], edit fans: [Fan], edit sizes: [u16]) {
   }
 
   for point, size in sizes {
-    invariant every other, fan in fans {
-      fan == Fan {}
-        or other >= point and sizes[other] > fan_room
-        or is_fan_of(fan, other, faces, 3 * faces.size)
-    }
-
     if size > fan_room { fans[point] = Fan {} }
   }
 }

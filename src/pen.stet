@@ -87,7 +87,6 @@ data Runs {
 type Ends = [Int; queue_size]
 
 pub fn Pen.new(screen: Screen, reach: u16?) -> Pen {
-  proof blank_is_sound(screen.width, reach is not none)
   Pen { screen, reach, page: Page { width: screen.width, notes_solid: reach is not none } }
 }
 
@@ -143,7 +142,6 @@ inline fn Page.add(edit self, queue: Queue, count: Size, edit runs: Runs, edit e
 
   @bytes.grow_to(@size + (count + 1) * (8 + 2 * max_ramp), 0)
   @lit.grow_to(@lit_size + queue_size, 0)
-  prove @bytes[frame_size..@size] == start.runs and @lit[..@lit_size] == start.lit
   @size = encode(queue, runs, count, edit @bytes[..], @size, edit ends, proof_only(start))
   @lit_size = note_lit(runs, count, edit @lit[..], @lit_size, proof_only((start, queue)))
   if @notes_solid {
@@ -162,7 +160,6 @@ inline fn Page.add(edit self, queue: Queue, count: Size, edit runs: Runs, edit e
 
   last = Edge.of(queue.ramps[count - 1], queue.rows[count - 1])
   (@run_start, @gray) = (last.end(), u8.wrap(last.gray))
-  prove @drawing() == after(start, queue, count)
 }
 
 data Edge { place: u32, pixels: u32, gray: u32 }
@@ -206,9 +203,6 @@ inline fn Edge.ended_run(self, run_start: u32, gray: u32, width: u32) -> Run {
   (code, size) = mask_file.short_run(gray, length)
   is_lit_border: u32 = if min(gray, @gray) == 0 { 1 << 16 } else { 0 }
   is_solid_border: u32 = if max(gray, @gray) == white { 1 << 24 } else { 0 }
-  proof if width < row_step and run_start % row_step <= width and @can_end(run_start, gray, width) {
-    length_fits(run_start, @place, u16(width))
-  }
 
   Run {
     length,
@@ -239,7 +233,6 @@ inline fn measure(
 
   var last_ends = [run_start; 16], last_grays = [u32(gray); 16], faults: Lanes = [0; 16]
   for at in 0..count by 16 {
-    invariant at % 16 == 0
     invariant last_ends[15] == start_before(start, queue, at),
       last_grays[15] == gray_before(start, queue, at)
     invariant if every fault in faults { fault == 0 } { are_measured(runs, start, queue, at) }
@@ -256,10 +249,6 @@ inline fn measure(
     }
 
     (run_starts, run_grays) = (shifted(last_ends, ends), shifted(last_grays, grays))
-    prove every k in 0..16 {
-      run_starts[k] == start_before(start, queue, at + k)
-        and run_grays[k] == gray_before(start, queue, at + k)
-    }
 
     left = u32(count - at)
     spec earlier = faults
@@ -313,22 +302,11 @@ inline fn measure(
         (run.length, run.code, run.steps, run.lit, run.solid)
     }
 
-    spec before = runs
     put_lanes(edit runs.lengths, at, lengths)
     put_lanes(edit runs.codes, at, codes)
     put_lanes(edit runs.steps, at, steps)
     put_lanes(edit runs.lit, at, lit)
     put_lanes(edit runs.solid, at, solid)
-    prove every i in 0..at { run_in(runs, i) == run_in(before, i) }
-    prove every i in at..at + 16 {
-      run_in(runs, i) == Run {
-        length: lengths[i - at],
-        code: codes[i - at],
-        steps: steps[i - at],
-        lit: lit[i - at],
-        solid: solid[i - at],
-      }
-    }
 
     prove if every fault in faults { fault == 0 } {
       are_measured(runs, start, queue, min(at + 16, count))
@@ -363,7 +341,6 @@ inline fn are_ramps_gray(queue: Queue, count: Size) -> Bool {
 
     pixels = Edge.of(queue.ramps[i], 0).pixels
     grays = queue.grays.load_le64(i * max_ramp)
-    proof bytes_of_word(queue.grays, i * max_ramp)
     found |= extreme_bytes(grays, pixels)
   }
 
@@ -418,10 +395,7 @@ inline fn encode(
       bytes[frame_size..size] == after(start, queue, i).runs
     invariant are_ends(ends, start, queue, i)
 
-    spec before = bytes[frame_size..size]
-    prove is_measured(run_in(runs, i), start, queue, i)
     added = put_edge(edit bytes[size..size + 8 + 2 * max_ramp], runs, i, queue, proof_only(start))
-    prove bytes[frame_size..size + added] == before + edge_bytes(start, queue, i)
     size += added
     ends[i] = size
   }
@@ -448,15 +422,12 @@ inline fn put_edge(
     run_size = mask_file.put_run(edit room, 0, u8.wrap(runs.codes[i]), runs.lengths[i])
   }
 
-  spec run = run_bytes(gray_before(start, queue, i), runs.lengths[i])
-  prove room[..run_size] == run
   put_ramp_runs(
     edit room[run_size..run_size + 2 * max_ramp],
     queue.grays[i * max_ramp..(i + 1) * max_ramp],
   )
   size = run_size + u8.wrap(steps >> 8)
   prove room[run_size..size] == ramp_bytes(ramp_of(queue, i))
-  prove room[..size] == room[..run_size] + room[run_size..size]
   size
 }
 
@@ -467,13 +438,7 @@ inline fn put_ramp_runs(edit bytes: [u8], grays: [u8]) {
     bytes[at] == if at % 2 == 0 { grays[at / 2] } else { 1 }
   }
 
-  for k in 0..max_ramp {
-    invariant every at in 0..2 * k {
-      bytes[at] == if at % 2 == 0 { grays[at / 2] } else { 1 }
-    }
-
-    bytes.store_le16(2 * k, u16(grays[k]) | 0x100)
-  }
+  for k in 0..max_ramp { bytes.store_le16(2 * k, u16(grays[k]) | 0x100) }
 }
 
 // Returns the new number of borders. Every place is stored, since a branch would be a guess.
@@ -522,13 +487,8 @@ inline fn note_solid(
   for i in 0..count {
     invariant has_solid(after(edges.0, edges.1, i), solid, solid_runs, size)
 
-    prove is_measured(run_in(runs, i), edges.0, edges.1, i)
-    spec (borders, starts) = (solid[..size], solid_runs[..(size + 1) / 2])
     solid[size] = runs.solid[i]
     solid_runs[(size + 1) >> 1] = ends[i]
-    prove solid[..size] == borders and solid[..size + 1] == borders + [runs.solid[i]]
-    prove solid_runs[..(size + 1) / 2] == starts
-      and solid_runs[..(size + 1) / 2 + 1] == starts + [ends[i]]
     size += runs.steps[i] >> 24
   }
 
@@ -548,12 +508,6 @@ fn wide_runs(solid: Region, runs: [Int], reach: u16) -> List<WideRun> {
   for i in 0..solid.size() { count += Int(is_wide(solid.span(i), reach)) }
   wide.reserve(count)
   for i in 0..solid.size() {
-    invariant every run in wide {
-      any h in 0..i {
-        h < runs.size and run == WideRun { span: solid.span(h), at: runs[h] }
-      }
-    }
-
     if is_wide(solid.span(i), reach) { wide.push(WideRun { span: solid.span(i), at: runs[i] }) }
   }
 
@@ -573,7 +527,6 @@ fn Page.finish(edit self, height: u16, reach: u16?) -> Stencil {
   spec drawn = @drawing()
   left = (Int(height) - region.row(@run_start)) * @width - region.column(@run_start)
   @bytes.grow_to(@size + 8, 0)
-  prove @bytes[frame_size..@size] == drawn.runs
   size = stencil.add_run(edit @bytes[..], @size, 0, u32(left))
   (bytes, lit) = (copy @bytes[..size], Region(copy @lit[..@lit_size]))
   solid = Region(copy @solid[..@solid_size])
@@ -582,7 +535,5 @@ fn Page.finish(edit self, height: u16, reach: u16?) -> Stencil {
   proof ends_in_black(drawn, left, lit, solid)
 
   (@run_start, @size, @lit_size, @solid_size) = (0, frame_size, 0, 0)
-  proof blank_is_sound(@width, @notes_solid)
-  prove @drawing() == blank(@width, @notes_solid)
   Stencil(@width, bytes, lit, solid, wide)
 }

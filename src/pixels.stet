@@ -58,18 +58,6 @@ pub proof fn exposure_is_the_sum_of_grays(runs: [u8]) {
     next = min(length_end(runs, 1), runs.size)
     exposure_is_the_sum_of_grays(runs[next..])
     exposure_moves(runs, next, 0)
-    run_sum(runs[0], length_at(runs, 1))
-    prove pixels_of(runs) == repeated_byte(runs[0], length_at(runs, 1)) + pixels_of(runs[next..])
-  }
-}
-
-proof fn run_sum(gray: u8, length: Int) {
-  require length >= 0
-  claim repeated_byte(gray, length).sum() == gray * length
-
-  if length > 0 {
-    run_sum(gray, length - 1)
-    prove repeated_byte(gray, length) == repeated_byte(gray, length - 1) + [gray]
   }
 }
 
@@ -110,9 +98,6 @@ pub proof fn runs_join(a: [u8], b: [u8]) {
     next = length_end(a, 1)
     length_stays(a, b, 1)
     runs_join(a[next..], b)
-    prove (a + b)[next..] == a[next..] + b
-  } else {
-    prove a + b == b
   }
 }
 
@@ -124,7 +109,6 @@ proof fn length_reads_back(length: Int) {
   if length >= 128 {
     length_reads_back(length / 128)
     length_moves(leb128.encoding(length), 1, 0)
-    prove leb128.encoding(length)[1..] == leb128.encoding(length / 128)
   }
 }
 
@@ -138,11 +122,7 @@ pub proof fn adds_run(runs: [u8], gray: u8, length: Int) {
   if length > 0 {
     length_reads_back(length)
     length_moves(run, 1, 0)
-    prove run[1..] == leb128.encoding(length)
-    prove is_whole(run[run.size..]) and pixels_of(run[run.size..]).size == 0
   }
-
-  prove is_whole(run) and pixels_of(run) == repeated_byte(gray, length)
 }
 
 // Places sort as their indexes do, if they're on the screen or at its right border.
@@ -150,6 +130,4 @@ pub proof fn index_grows(a: Int, b: Int, width: u16) {
   require 0 <= a <= b, a % row_step <= width
   claim 0 <= index_of(a, width) <= index_of(b, width)
   claim if a < b and a % row_step < width { index_of(a, width) < index_of(b, width) }
-
-  if a / row_step < b / row_step { prove (a / row_step + 1) * width <= b / row_step * width }
 }

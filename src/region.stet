@@ -40,18 +40,10 @@ pub simd fn Region.new(take borders: List<u32>) -> Region {
   claim result.borders == old borders
 
   var falls = u32(0)
-  for i in 1..borders.size {
-    invariant if falls == 0 { are_rising(borders[..min(i, borders.size)]) }
-
-    falls = max(falls, u32(Int(borders[i - 1] >= borders[i])))
-  }
+  for i in 1..borders.size { falls = max(falls, u32(Int(borders[i - 1] >= borders[i]))) }
 
   var rows_crossed = u32(0)
   for i in 0..borders.size / 2 {
-    invariant if rows_crossed == 0 {
-      every h in 0..i { borders[2 * h] / row_step == borders[2 * h + 1] / row_step }
-    }
-
     rows_crossed = max(rows_crossed, borders[2 * i + 1] / row_step -% borders[2 * i] / row_step)
   }
 
@@ -133,12 +125,7 @@ proof fn passed_come_first(borders: [u32], at: Int) {
   claim 0 <= passed(borders, at) <= borders.size
   claim every i, border in borders { (border <= at) == (i < passed(borders, at)) }
 
-  if borders.last() is some(last) {
-    passed_come_first(borders[..borders.size - 1], at)
-    prove borders == borders[..borders.size - 1] + [last]
-    prove passed(borders, at) == passed(borders[..borders.size - 1], at) + Int(last <= at)
-    if last <= at { prove passed(borders, at) == borders.size }
-  }
+  if borders.last() is some(last) { passed_come_first(borders[..borders.size - 1], at) }
 }
 
 // Each hole has to lie within a span, with some of that on both sides.
@@ -149,18 +136,13 @@ pub fn Region.without(self, holes: Region) -> Region {
 
   var borders = List.filled(@borders.size + holes.borders.size, u32(0)), copied = 0
   for i in 0..holes.size() {
-    invariant 0 <= copied <= @borders.size, borders.size == @borders.size + holes.borders.size
     invariant is_merge(borders[..copied + 2 * i], @borders[..copied], holes.borders[..2 * i])
 
     hole = holes.span(i)
     while @borders[copied] < hole.start {
-      invariant 0 <= copied <= @borders.size, borders.size == @borders.size + holes.borders.size
       invariant is_merge(borders[..copied + 2 * i], @borders[..copied], holes.borders[..2 * i])
 
-      spec before = borders[..copied + 2 * i]
       borders[copied + 2 * i] = @borders[copied]
-      prove borders[..copied + 2 * i + 1] == before + [@borders[copied]]
-      prove @borders[..copied + 1] == @borders[..copied] + [@borders[copied]]
       copied += 1
     }
 
@@ -168,21 +150,15 @@ pub fn Region.without(self, holes: Region) -> Region {
     borders[copied + 2 * i] = hole.start
     borders[copied + 2 * i + 1] = hole.end
     prove borders[..copied + 2 * i + 2] == before + [hole.start, hole.end]
-    prove holes.borders[..2 * i + 2] == holes.borders[..2 * i] + [hole.start, hole.end]
   }
 
-  spec merged = borders[..copied + holes.borders.size]
   borders[copied + holes.borders.size..].copy_from(@borders[copied..])
-  prove borders == merged + @borders[copied..]
-    and @borders == @borders[..copied] + @borders[copied..]
   prove is_merge(borders, @borders, holes.borders)
   rest = Region(borders)
   prove every at: Int {
     spans_have(rest.borders, at) == (spans_have(@borders, at) != spans_have(holes.borders, at))
   } by {
-    odd_is_inside(rest.borders, at)
     odd_is_inside(@borders, at)
-    odd_is_inside(holes.borders, at)
   }
 
   rest

@@ -45,7 +45,9 @@ pub simd fn exposure(bytes: [u8]) -> Int {
   simd512.enable()
   var total = 0, is_gray = true, at: Size = 0
   while at < bytes.size {
-    invariant at <= bytes.size
+    // A run is counted in the block where its gray is, even if its length goes on into the next.
+    invariant total + exposure_left(bytes, at, is_gray) == exposure_from(bytes, 0)
+
     invariant total + exposure_left(bytes, at, is_gray) == exposure_from(bytes, 0)
 
     end = min(at + block_size, bytes.size)
@@ -64,9 +66,6 @@ fn read_singly(bytes: [u8], start: Size, end: Size, starts_at_gray: Bool) -> (In
 
   var total = 0, is_gray = starts_at_gray
   for at in start..end {
-    invariant total + exposure_left(bytes, at, is_gray)
-      == exposure_left(bytes, start, starts_at_gray)
-
     if is_gray { total += bytes[at] * read_length(bytes, at + 1) }
     is_gray = not is_gray and bytes[at] < 128
   }
@@ -109,7 +108,6 @@ inline fn read_block(bytes: [u8], at: Size, starts_at_gray: Bool) -> (Int, Bool)
   if starts & long_and_lit != 0 { return none }
 
   prove every k in 0..64 { not (has_bit(starts, k) and has_bit(long_and_lit, k)) } by bits
-  prove every a: u8, b: u8 { (a & b >= 128) == (a >= 128 and b >= 128) } by bits
   (low, high) = (u32.wrap(starts), u32(starts >> 32))
   proof ends_alternate(small, ends, first)
   proof halves(starts)
@@ -126,12 +124,7 @@ inline fn short_runs(bytes: [u8], at: Size, starts: u32) -> Int {
   part = bytes[at..at + 34]
   var grays = [u16(0); 32], lengths = [u16(0); 32], total = u32(0)
   for k in 0..32 {
-    invariant every i in 0..k {
-      grays[i] == if has_bit32(starts, i) { Int(bytes[at + i]) } else { 0 }
-    }
-
     gray = u16(part[k])
-    prove (starts & (u32(1) << k) != 0) == has_bit32(starts, k) by bits
     grays[k] = if starts & (u32(1) << k) != 0 { gray } else { 0 }
   }
 

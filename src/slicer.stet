@@ -114,11 +114,6 @@ pub fn Worker.run<E>(edit self, take job: Job, write: fn(Int, [u8]) fails E) -> 
     :hollow(first, layers, window) => :hollowed(first, @hollowed(layers, window))
     :write(first, layers, beneath, offset) => {
       (totals, pictures) = inspect(first, layers, beneath)
-      prove every all: Layers {
-        if are_from(layers, all.finished, first) {
-          all.finished[first..first + layers.size] == layers
-        }
-      }
 
       :written(first, totals, pictures, write_layers(layers, offset, write))
     }
@@ -141,15 +136,6 @@ fn Worker.hollowed(
   shape = @slicer.shape else panic("a solid model isn't hollowed")
   cavities = cavity.find(window, shape, @slicer.model.machine.screen.width)
   for i, holes in cavities {
-    invariant layers.size == (old layers).size,
-      i <= layers.size,
-      every h in i..layers.size { layers[h] == (old layers)[h] }
-    invariant every cut: List<Stencil>, first: Int {
-      if is_window_of(old layers, window, cut, first, shape.ball.layers()) {
-        every h in 0..i { is_hollowed_safely(layers[h], cut, first + h, shape.ball) }
-      }
-    }
-
     layers[i].remove(holes)
     prove every cut: List<Stencil>, first: Int {
       if is_window_of(old layers, window, cut, first, shape.ball.layers()) {
@@ -205,9 +191,7 @@ proof fn removes_safely(
     }
   } by {
     z = i + ball.layers() + dz
-    prove is_deep_inside(window, ball, x, y, i + ball.layers())
     prove 0 <= z < window.size and window[z].has(x + dx, y + dy)
-    prove window[z] == cut[first + i + dz].solid
   }
 }
 

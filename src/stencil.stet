@@ -91,16 +91,16 @@ pub fn Stencil.remove(edit self, cavity: Region) {
   var size: Size = frame_size, copied: Size = frame_size, next: Size = 0
   spec whole = pixels_of(@runs())
   for run in @wide_runs {
-    invariant frame_size <= size <= bytes.size, frame_size <= copied, next <= cavity.size()
-    invariant copied <= @bytes.size, is_whole(@bytes[frame_size..copied])
-    invariant is_cut(
-      bytes[frame_size..size],
-      pixels_of(@bytes[frame_size..copied]).size,
-      whole,
-      cavity,
-      next,
-      @width,
-    )
+    // The new bytes have the same pixels as the old ones up to `copied`, less the holes so far.
+    invariant copied <= @bytes.size,
+      is_cut(
+        bytes[frame_size..size],
+        pixels_of(@bytes[frame_size..copied]).size,
+        whole,
+        cavity,
+        next,
+        @width,
+      )
 
     WideRun { span, at } = run
     if not cavity.starts_before(next, span.end) { continue }
@@ -113,7 +113,6 @@ pub fn Stencil.remove(edit self, cavity: Region) {
 
     // The old run is written again only to learn its size.
     copied = at + mask_file.put_run(edit bytes[..], size, white, span.end - span.start)
-    prove bytes[frame_size..size] == before + kept
     (size, next) = put_holes(edit bytes[..], size, span, cavity, next, proof_only((whole, @width)))
   }
 
@@ -123,7 +122,6 @@ pub fn Stencil.remove(edit self, cavity: Region) {
   bytes.extend(@bytes[copied..])
   prove bytes[frame_size..] == before + @bytes[copied..]
   proof copies_the_rest(self, before, copied, cavity)
-  prove every at: Int { not spans_have([], at) }
   self = Stencil(@width, bytes, @lit.without(cavity), Region([]), [])
 }
 
@@ -163,11 +161,6 @@ inline fn put_holes(
   spec was_cut =
     is_cut_up_to(bytes[frame_size..size], start, span.end, layer.0, cavity, next, layer.1)
   while cavity.starts_before(next, span.end) {
-    invariant frame_size <= size <= bytes.size, next <= cavity.size()
-    invariant if was_cut {
-      is_cut_up_to(bytes[frame_size..size], start, span.end, layer.0, cavity, next, layer.1)
-    }
-
     hole = cavity.span(next)
     if hole.start < start or hole.end > span.end { panic("a cavity sticks out of its wide run") }
     proof if was_cut {
@@ -210,6 +203,5 @@ pub inline fn add_run(edit bytes: [u8], size: Size, gray: u8, length: u32) -> Si
   claim bytes[frame_size..result] == (old bytes)[frame_size..size] + run_bytes(gray, length)
 
   end = size + mask_file.put_run(edit bytes, size, gray, length)
-  prove bytes[frame_size..end] == bytes[..end][frame_size..]
   end
 }

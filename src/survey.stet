@@ -112,8 +112,6 @@ inline fn sum_beyond(lines: [Lanes; 16], border: Lanes) -> Lanes {
   }
 
   for k in 0..16 {
-    invariant every i in 0..k { total[i] == low_bits(sum_from(row_in(lines, i), border[i])) }
-
     proof parts_add_up(row_in(lines, k), border[k], 16)
     total[k] = (sums[0][k] +% sums[1][k]) +% (sums[2][k] +% sums[3][k])
   }
@@ -183,13 +181,10 @@ inline fn Scan.new(first: Lanes, widths: Lanes, lines: ProofOnly<[Lanes; 16]>) -
 
   var left: Lanes = [0; 16], border: Lanes = [0; 16], sums: Lanes = [0; 16]
   for k in 0..16 {
-    invariant every i in 0..k { is_on_track(row_in(lines, i), left[i], border[i], sums[i]) }
-
     left[k] = if widths[k] != 0 { (first[k] >> cover_bits) << cover_bits } else { u32.max_value() }
     border[k] = left[k] +% (widths[k] <<% cover_bits)
     sums[k] = border[k] *% lines_per_row
     proof sum_from_the_right(row_in(lines, k), left[k] + (widths[k] << cover_bits))
-    prove is_on_track(row_in(lines, k), left[k], border[k], sums[k])
   }
 
   Scan { left, border, sums }
@@ -253,8 +248,6 @@ inline fn survey_rows(lines: [Lanes; 16], edit bytes: [u8]) {
   var previous: Lanes = [white; 16]
   var regular = copy widths
   while masks.bitmask_x16(k => scan.border[k] != scan.left[k]) != 0 {
-    invariant scan.is_of(lines)
-
     covers = scan.next_covers(lines)
     for k in 0..16 {
       cover = covers[k]

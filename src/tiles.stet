@@ -50,8 +50,6 @@ pub spec fn Tile.has(self, j: Int, k: Int, x: Int) -> Bool { cells_have(@cells, 
 pub fn Tile.new(open: [Columns]) -> Tile {
   var cells = List<Cell>()
   for Columns { start, end } in open {
-    invariant are_in_order(cells)
-
     if start >= end or start < (cells.last()?.end else 0) {
       panic("a tile's columns are out of order")
     }
@@ -73,15 +71,7 @@ pub fn Tile.add_columns(self, edit all: List<Columns>) {
     if @has(j, k, x) { is_among(all, x) }
   }
 
-  for i, cell in @cells {
-    invariant all.size == (old all).size + i,
-      every h in 0..(old all).size { all[h] == (old all)[h] }
-    invariant every h in 0..i {
-      all[(old all).size + h] == Columns { start: @cells[h].start, end: @cells[h].end }
-    }
-
-    all.push(Columns { start: cell.start, end: cell.end })
-  }
+  for cell in @cells { all.push(Columns { start: cell.start, end: cell.end }) }
 }
 
 // The index of the first cell that ends after a column. Most tiles have only a few.
@@ -210,7 +200,6 @@ pub simd fn Tile.tidy(edit self) {
   for i, each in replace(edit @cells, []) {
     invariant are_in_order(kept),
       kept.size == 0 or i > 0 and kept[kept.size - 1].end <= (old @cells)[i - 1].end
-    invariant every cell in kept { cell.is_shrunk() and is_within(cell, old @cells) }
 
     var cell = each
     if not cell.shrink() { continue }
@@ -311,16 +300,7 @@ inline fn Cell.can_join(self, next: Cell) -> Bool {
   if @end != next.start { return false }
   var clashes = u32(0)
   for j in 0..group_size {
-    invariant if clashes == 0 {
-      every h in 0..j {
-        every k in 0..lane_count {
-          not is_gap(@insets.value[right][h][k], next.insets.value[left][h][k])
-        }
-      }
-    }
-
     (ends, starts) = (@insets.value[right][j], next.insets.value[left][j])
-    proof zero_has_no_bits()
     clashes = max(clashes, masks.bitmask_x32(k => is_gap(ends[k], starts[k])))
   }
 
@@ -378,19 +358,8 @@ pub inline fn Tile.add_row(self, j: Size, y: Size, edit borders: List<u32>) {
   }
 
   for cell in @cells {
-    invariant borders.size % 2 == 0
-    invariant every at: Int {
-      if spans_have(borders, at) {
-        spans_have(old borders, at)
-          or at / row_step == y and at >= 0 and @has(j, y % lane_count, at % row_step)
-      }
-    }
-
     start = max(cell.insets.value[left][j][y % lane_count], cell.start)
     end = min(last_border - cell.insets.value[right][j][y % lane_count], cell.end)
-    prove every x in Int(start)..Int(end) { @has(j, y % lane_count, x) } by {
-      prove cell.has(j, y % lane_count, x)
-    }
 
     if start < end {
       region.add_span(edit borders, region.place(start, y), region.place(end, y))

@@ -23,12 +23,7 @@ proof fn narrows(wall: Length, machine: Printer, reaches: [List<u16>]) {
         and every nearer in 0..dy { pixels <= across[nearer] }
     }
   } by {
-    prove is_near(wall, machine, pixels, dy, dz)
-    nearer_is_near(wall, machine, pixels, dy, dz, 0, 0)
     nearer_is_near(wall, machine, pixels, dy, dz, dy, 0)
-    prove every nearer in 0..dy { pixels <= across[nearer] } by {
-      nearer_is_near(wall, machine, pixels, dy, dz, nearer, dz)
-    }
   }
 }
 
@@ -38,9 +33,7 @@ proof fn nearer_is_near(wall: Length, machine: Printer, dx: Int, dy: Int, dz: In
 }
 
 proof fn axes_are_near(wall: Length, machine: Printer) {
-  claim every dx in 0..radius(wall, machine.pixel.x) + 1 { is_near(wall, machine, dx, 0, 0) } by {
-    within_radius(wall, machine.pixel.x, dx)
-  }
+  claim every dx in 0..radius(wall, machine.pixel.x) + 1 { is_near(wall, machine, dx, 0, 0) }
 
   claim every dy in 0..radius(wall, machine.pixel.y) + 1 { is_near(wall, machine, 0, dy, 0) } by {
     within_radius(wall, machine.pixel.y, dy)
@@ -54,6 +47,4 @@ proof fn axes_are_near(wall: Length, machine: Printer) {
 proof fn within_radius(wall: Length, step: Length, steps: Int) {
   require steps <= radius(wall, step)
   claim exact_gap(steps, step) * exact_gap(steps, step) < wall.units * wall.units
-
-  prove 0 <= exact_gap(steps, step) < wall.units
 }

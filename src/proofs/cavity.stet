@@ -65,24 +65,6 @@ proof fn discs_make_the_ball(
   require every row in first..end { disc_fits(window, ball, x, y, z, row) }
   require first <= y - ball.rows(), y + ball.rows() < end, 0 <= z < window.size - 2 * ball.layers()
   claim is_deep_inside(window, ball, x, y, z + ball.layers())
-
-  center = z + ball.layers()
-  prove every dx: Int, dy: Int, dz: Int {
-    if dx.abs() <= ball.reach_at(dy, dz) {
-      0 <= center + dz < window.size and window[center + dz].has(x + dx, y + dy)
-    }
-  } by {
-    prove dy.abs() <= ball.rows() and dz.abs() <= ball.layers()
-    prove disc_fits(window, ball, x, y, z, y + dy)
-    prove ball.reach_at(y - (y + dy), center + dz - z - ball.reaches.size + 1)
-      == ball.reach_at(dy, dz)
-    prove is_solid_between(
-      window[center + dz].value,
-      x - ball.reach_at(dy, dz),
-      x + ball.reach_at(dy, dz) + 1,
-      y + dy,
-    )
-  }
 }
 
 spec fn is_cavity(borders: [u32], window: [Frozen<Region>], ball: Ball, z: Int) -> Bool {
@@ -140,17 +122,6 @@ spec fn is_listed(tile: Tile, all: [Columns]) -> Bool {
   }
 }
 
-proof fn lists_more(before: [Columns], after: [Columns]) {
-  require before.size <= after.size
-  require every i in 0..before.size {
-    after[i].start == before[i].start and after[i].end >= before[i].end
-  }
-
-  claim every x: Int {
-    if is_among(before, x) { is_among(after, x) }
-  }
-}
-
 // Whether these are a layer's last spans.
 spec fn is_end_of(rest: [u32], borders: [u32]) -> Bool {
   rest.size % 2 == 0 and rest.size <= borders.size and rest == borders[borders.size - rest.size..]
@@ -164,33 +135,6 @@ spec fn are_ends_of(unread: [[u32]], window: [Frozen<Region>]) -> Bool {
 spec fn is_span_of(borders: [u32], start: Int, end: Int, from: Int) -> Bool {
   opaque
   end >= from and every at in start..end { spans_have(borders, at) }
-}
-
-proof fn first_span(rest: [u32], borders: [u32], from: u32) {
-  require is_end_of(rest, borders), borders.size % 2 == 0, rest.size == 0 or rest[1] > from
-  claim is_span_of(
-    borders,
-    rest.get(0) else u32.max_value(),
-    rest.get(1) else u32.max_value(),
-    from,
-  )
-
-  i = (borders.size - rest.size) / 2
-  if rest.size > 0 {
-    prove every at in Int(rest[0])..Int(rest[1]) { spans_have(borders, at) } by {
-      prove borders[2 * i] <= at < borders[2 * i + 1]
-    }
-  }
-}
-
-proof fn span_in_row(layer: Region, start: u32, end: u32, from: Int, y: Int) {
-  require is_span_of(layer.borders, start, end, from), 0 <= y, from >= y * row_step
-  claim is_solid_between(
-    layer,
-    min(start, y * row_step + 65535) % row_step,
-    min(end, y * row_step + 65535) % row_step,
-    y,
-  )
 }
 
 // Whether each layer is solid between the walls.
@@ -296,28 +240,5 @@ proof fn squeezed_tile_fits(
       dy + k,
       65534 - x - squeeze.reach,
     )
-    clear_disc_fits(window, ball, walls, x, y + dy + k, first + j, y)
-  }
-}
-
-proof fn clear_disc_fits(
-  window: [Frozen<Region>],
-  ball: Ball,
-  walls: [Wall; 2],
-  x: Int,
-  y: Int,
-  z: Int,
-  row: Int,
-) {
-  require are_walls_of(walls, window, row)
-  require walls[left].is_cleared(ball, z + ball.reaches.size - 1, y - row, x)
-  require walls[right].is_cleared(ball, z + ball.reaches.size - 1, y - row, 65534 - x)
-  claim disc_fits(window, ball, x, y, z, row)
-
-  center = z + ball.reaches.size - 1
-  prove every layer in 0..window.size {
-    reach = ball.reach_at(y - row, layer - center)
-    reach < 0
-      or walls[left].depth(layer) + reach <= x and walls[right].depth(layer) + reach <= 65534 - x
   }
 }

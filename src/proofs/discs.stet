@@ -145,9 +145,7 @@ proof fn stopped_is_needless(
   prove has_limits(sieve, n, k, drops, layer)
   if ups[n][k] > sieve.above[n][k] {
     passes_limit(sieve.above[n][k], drops, depths, base, layer, layer + strides[n])
-  } else if downs[n][k] < sieve.below[n][k] {
-    passes_limit(-sieve.below[n][k], drops, depths, base, layer, layer - strides[n])
-  } else {
+  } else if downs[n][k] < sieve.below[n][k] {} else {
     stopped_is_needless(sieve, ups, downs, k, n, drops, depths, base, start)
   }
 }
@@ -163,8 +161,6 @@ proof fn passes_limit(
   require is_rise_limit(limit, drops, layer, other),
     rise_of(depths, base + layer, base + other) > limit
   claim is_needless(drops, depths, base, layer)
-
-  prove is_outdone_by(drops, depths, base, layer, other)
 }
 
 proof fn sifts_one_more(
@@ -194,7 +190,6 @@ proof fn sifts_one_more(
     has_bit(kept, layer % 64) or is_needless(stack.drops, depths, base, layer)
   } by {
     k = layer % 64
-    prove is_sieve_for(stack.sieves[word], k, stack.drops, 64 * word + k)
     if is_stopped(stack.sieves[word], ups, downs, k, strides.size) {
       stopped_is_needless(
         stack.sieves[word],
@@ -294,20 +289,10 @@ proof fn follow_rivals(
   )
 
   (drops, t) = (stack.drops, group_size - 1 - j)
-  if is_kept(sifted, layer) {
-    prove has_met(pushes, drops, depths, base, layer)
-  } else if drop_in(drops, layer + t, k) != absent {
-    prove is_needless(drops, depths, base, layer) and not is_out_of_reach(drops, layer)
+  if is_kept(sifted, layer) {} else if drop_in(drops, layer + t, k) != absent {
     rival = range_list(0, drops.size)
       .first_where(other => is_outdone_by(drops, depths, base, layer, other))
-    prove rival is not none
     if rival is some(other) {
-      margin = if off_center(drops, other) < off_center(drops, layer) { 0 } else { 1 }
-      prove is_enough_for(
-        depth_in(depths, base + other) - depth_in(depths, base + layer) - margin,
-        drop_in(drops, layer + t, k),
-        drop_in(drops, other + t, k),
-      )
       follow_rivals(pushes, sifted, stack, depths, base, other, j, k)
     }
   }
@@ -336,15 +321,6 @@ proof fn pushes_clear(
   claim every j in 0..group_size {
     every k in 0..lane_count {
       clears(depths, ball, first + ball.reaches.size - 1 + j, vector * lane_count + k, pushes[j][k])
-    }
-  } by {
-    z = first + ball.reaches.size - 1 + j
-    prove every layer in z - ball.reaches.size + 1..z + ball.reaches.size {
-      depth_in(depths, max_stride + layer) - drop_of(ball, vector * lane_count + k, layer - z)
-        <= pushes[j][k]
-    } by {
-      prove has_met(pushes, stack.drops, depths, max_stride + first, layer - first)
-      prove pushes[j][k] >= push_by(stack.drops, depths, max_stride + first, layer - first, j, k)
     }
   }
 }
@@ -375,40 +351,4 @@ spec fn is_spread(before: [u16], after: [u16], pushes: Lanes, middle: Int, dy: I
       k = (at - middle).abs() - dy
       after[at] == if 0 <= k < lane_count { pushes[k] } else { before[at] }
     }
-}
-
-proof fn spreads_one_more(
-  before: [List<u16>; group_size],
-  after: [List<u16>; group_size],
-  pushes: Pushes,
-  middle: Int,
-  depths: [u16],
-  ball: Ball,
-  first: Int,
-  nearest: Int,
-  end: Int,
-) {
-  require 0 <= nearest <= end, are_pushed(before, middle, depths, ball, first, nearest, end)
-  require every j in 0..group_size { is_spread(before[j], after[j], pushes[j], middle, end) }
-  require every j in 0..group_size {
-    every k in 0..lane_count {
-      clears(depths, ball, first + ball.reaches.size - 1 + j, end + k, pushes[j][k])
-    }
-  }
-
-  claim are_pushed(after, middle, depths, ball, first, nearest, end + lane_count)
-
-  prove every j in 0..group_size {
-    every dy in nearest..end + lane_count {
-      clears(depths, ball, first + ball.reaches.size - 1 + j, dy, push_in(after, j, middle + dy))
-        and push_in(after, j, middle - dy) == push_in(after, j, middle + dy)
-    }
-  } by {
-    prove is_spread(before[j], after[j], pushes[j], middle, end)
-    if dy >= end {
-      prove push_in(after, j, middle + dy) == pushes[j][dy - end]
-    } else {
-      prove push_in(after, j, middle + dy) == push_in(before, j, middle + dy)
-    }
-  }
 }

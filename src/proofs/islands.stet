@@ -69,13 +69,6 @@ spec fn hangs_from_earlier(lit: Region, i: Int) -> Bool {
   any h in 0..i { touch(span_of(lit, h), span_of(lit, i)) }
 }
 
-proof fn hangs_from(lit: Region, i: Int, h: Int) {
-  require is_span(lit, i), is_span(lit, h), overlap(span_of(lit, i), span_of(lit, h), -row_step)
-  claim hangs_from_earlier(lit, i)
-
-  prove h < i and touch(span_of(lit, h), span_of(lit, i))
-}
-
 proof fn span_is_lit(lit: Region, i: Int) {
   require is_span(lit, i)
   claim span_of(lit, i).start < span_of(lit, i).end
@@ -103,11 +96,7 @@ proof fn span_floats_whole(lit: Region, beneath: Region, patch: Set<Int>, i: Int
   claim patch.has(at) == patch.has(span_of(lit, i).start)
   decreases at
 
-  span_is_lit(lit, i)
-  if at > span_of(lit, i).start {
-    span_floats_whole(lit, beneath, patch, i, at - 1)
-    prove spans_have(lit.borders, at) and spans_have(lit.borders, at - 1)
-  }
+  if at > span_of(lit, i).start { span_floats_whole(lit, beneath, patch, i, at - 1) }
 }
 
 proof fn touching_spans_float_together(
@@ -125,11 +114,8 @@ proof fn touching_spans_float_together(
 
   shift = if overlap(span_of(lit, i), span_of(lit, h), row_step) { row_step } else { -row_step }
   at = max(Int(span_of(lit, i).start), span_of(lit, h).start - shift)
-  span_is_lit(lit, i)
   span_is_lit(lit, h)
   span_floats_whole(lit, beneath, patch, i, at)
-  span_floats_whole(lit, beneath, patch, h, at + shift)
-  prove spans_have(lit.borders, at) and spans_have(lit.borders, at + shift)
 }
 
 proof fn touching_spans_agree(lit: Region, beneath: Region, i: Int, h: Int) {
@@ -152,9 +138,6 @@ proof fn rests_on(lit: Region, beneath: Region, i: Int, below: Int) {
   claim is_supported(lit, beneath, i)
 
   at = Int(max(span_of(lit, i).start, span_of(beneath, below).start))
-  span_is_lit(lit, i)
-  span_is_lit(beneath, below)
-  prove spans_have(beneath.borders, at)
   prove every patch: Set<Int> {
     if floats(lit, beneath, patch) { not patch.has(span_of(lit, i).start) }
   } by {
@@ -166,11 +149,6 @@ proof fn rests_on_none(beneath: Region, span: Span, below: Int) {
   require below >= 0, every i in 0..below { span_of(beneath, i).end <= span.start }
   require not is_span(beneath, below) or span_of(beneath, below).start >= span.end
   claim has_nothing_beneath(beneath, span)
-
-  prove every at in Int(span.start)..Int(span.end) { not spans_have(beneath.borders, at) } by {
-    i = span_at(beneath, at)
-    prove not is_span(beneath, i) or i < below or span_of(beneath, i).start >= span.end
-  }
 }
 
 proof fn grows(patch: [Int], lit: Region, beneath: Region, first: Int, i: Int, h: Int) {
@@ -179,10 +157,6 @@ proof fn grows(patch: [Int], lit: Region, beneath: Region, first: Int, i: Int, h
     touch(span_of(lit, i), span_of(lit, h))
   require is_supported(lit, beneath, i) == is_supported(lit, beneath, h)
   claim is_one_patch(patch + [h], lit, beneath, first)
-
-  if patch.find(i) is some(earlier) {
-    prove touch(span_of(lit, (patch + [h])[earlier]), span_of(lit, (patch + [h])[patch.size]))
-  }
 }
 
 proof fn lists_one_more(
@@ -198,16 +172,6 @@ proof fn lists_one_more(
   require islands[earlier.size].spans.size == patch.size
   require every i in 0..patch.size { islands[earlier.size].spans[i] == span_of(lit, patch[i]) }
   claim are_listed(islands, marks, lit)
-
-  prove every at: Int { is_in_island(islands, at) == is_in_reached(marks, lit, at) } by {
-    is_new = any i in 0..patch.size {
-      span_of(lit, patch[i]).start <= at < span_of(lit, patch[i]).end
-    }
-
-    prove is_new == any span in islands[earlier.size].spans { span.start <= at < span.end }
-    prove is_in_island(islands, at) == (is_in_island(earlier, at) or is_new)
-    prove is_in_reached(marks, lit, at) == (is_in_reached(before, lit, at) or is_new)
-  }
 }
 
 spec fn has_tried_tops(marks: [Mark], lit: Region) -> Bool {
@@ -229,11 +193,8 @@ proof fn floating_span_is_reached(
   claim marks[i] is :reached
   decreases i
 
-  prove not is_supported(lit, beneath, i)
-
   if marks[i] is :unseen {
     above = range_list(0, i).first_where(h => touch(span_of(lit, h), span_of(lit, i)))
-    prove hangs_from_earlier(lit, i) and above is not none
     if above is some(h) {
       touching_spans_float_together(lit, beneath, patch, h, i)
       floating_span_is_reached(marks, lit, beneath, patch, h)
@@ -248,7 +209,6 @@ proof fn finds_all(islands: [Island], marks: [Mark], tops: [Int], lit: Region, b
   claim every patch: Set<Int>, at: Int {
     if floats(lit, beneath, patch) and patch.has(at) { is_in_island(islands, at) }
   } by {
-    prove spans_have(lit.borders, at)
     span_floats_whole(lit, beneath, patch, span_at(lit, at), at)
     floating_span_is_reached(marks, lit, beneath, patch, span_at(lit, at))
   }
@@ -260,40 +220,5 @@ proof fn finds_no_more(islands: [Island], marks: [Mark], lit: Region, beneath: R
     if is_in_island(islands, at) {
       floats_at(lit, beneath, at, other => is_in_island(islands, other))
     }
-  } by {
-    owner = range_list(0, marks.size)
-      .first_where(i => marks[i] is :reached and span_of(lit, i).start <= at < span_of(lit, i).end)
-    prove owner is not none
-    if owner is some(i) {
-      span_is_lit(lit, i)
-      prove is_followed(marks, lit, beneath, i)
-      neighbor_is_reached(marks, lit, beneath, i, at, at - 1)
-      neighbor_is_reached(marks, lit, beneath, i, at, at + 1)
-      neighbor_is_reached(marks, lit, beneath, i, at, at - row_step)
-      neighbor_is_reached(marks, lit, beneath, i, at, at + row_step)
-    }
-  }
-}
-
-proof fn neighbor_is_reached(
-  marks: [Mark],
-  lit: Region,
-  beneath: Region,
-  i: Int,
-  at: Int,
-  other: Int,
-) {
-  require marks.size == lit.borders.size / 2,
-    is_span(lit, i),
-    marks[i] is :reached,
-    is_followed(marks, lit, beneath, i)
-  require span_of(lit, i).start <= at < span_of(lit, i).end,
-    (at - other).abs() == 1 or (at - other).abs() == row_step
-  claim if spans_have(lit.borders, other) { is_in_reached(marks, lit, other) }
-
-  h = span_at(lit, other)
-  if spans_have(lit.borders, other) {
-    prove if (at - other).abs() == 1 { h == i } else { touch(span_of(lit, i), span_of(lit, h)) }
-    prove marks[h] is :reached
   }
 }

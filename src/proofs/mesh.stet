@@ -92,21 +92,6 @@ proof fn lists_one_more(
       and new_falling == falling + [seam]
       and is_seam(seam, seam.high, seam.low, patches)
   claim lists_seams(new_rising, new_falling, patches, patch_index, count + 1)
-
-  prove has_key(new_rising, key_of(seam)) or has_key(new_falling, key_of(seam))
-  prove every key: Int {
-    if has_key(rising, key) { has_key(new_rising, key) }
-  }
-
-  prove every key: Int {
-    if has_key(falling, key) { has_key(new_falling, key) }
-  }
-}
-
-proof fn lists_next_patch(rising: [Seam], falling: [Seam], patches: [Patch], patch_index: Int) {
-  require 0 <= patch_index < patches.size,
-    lists_seams(rising, falling, patches, patch_index, patches[patch_index].seams.size)
-  claim lists_seams(rising, falling, patches, patch_index + 1, 0)
 }
 
 proof fn any_order_will_do(
@@ -120,14 +105,6 @@ proof fn any_order_will_do(
     is_permutation(sorted_rising, rising),
     is_permutation(sorted_falling, falling)
   claim lists_seams(sorted_rising, sorted_falling, patches, patches.size, 0)
-
-  keeps_keys(rising, sorted_rising)
-  keeps_keys(falling, sorted_falling)
-}
-
-proof fn keeps_keys(seams: [Seam], sorted: [Seam]) {
-  require is_permutation(sorted, seams), are_distinct(seams)
-  claim are_distinct(sorted), every seam in seams { has_key(sorted, key_of(seam)) }
 }
 
 spec fn differ_only_in_seams(patches: [Patch], before: [Patch]) -> Bool {
@@ -163,21 +140,8 @@ proof fn pairs_close(patches: [Patch], before: [Patch], rising: [Seam], falling:
       every i in 0..3 { patch.has_partner(patches, p, f, i) }
     }
   } by {
-    prove is_linked(before[p].faces, before[p].seams)
     neighbor = part.faces[f].neighbors[i]
-    if neighbor < max_faces {
-      prove any j in 0..3 {
-        patch.is_reverse(part.faces[f], i, part.faces[neighbor], j)
-          and part.faces[neighbor].neighbors[j] == f
-      }
-
-      prove every j in 0..3 {
-        if patch.is_reverse(part.faces[f], i, part.faces[neighbor], j)
-            and part.faces[neighbor].neighbors[j] == f {
-          patch.is_partner(patches, p, f, i, p, neighbor, j)
-        }
-      }
-    } else {
+    if neighbor < max_faces {} else {
       key = p * 65536 + neighbor - max_faces
       prove has_key(rising, key) or has_key(falling, key)
       if rising.find_where(seam => key_of(seam) == key) is some(at) {
@@ -231,7 +195,6 @@ proof fn seam_has_partner(
   require leads_to(ours, theirs.face, patches), leads_to(theirs, ours.face, patches)
   claim patch.has_partner(patches, p, f, i)
 
-  prove ours.face % max_faces == f
   prove is_seam_at(ours, from, to, before, i)
   prove every j in 0..3 {
     if is_seam_at(theirs, to, from, before, j) {

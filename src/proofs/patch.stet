@@ -67,24 +67,6 @@ proof fn notes_one_more(
   }
 
   claim are_fans_of(new_fans, new_sizes, faces, 3 * f + i + 1)
-
-  prove every point, fan in new_fans {
-    new_sizes[point] > fan_room or fills_fan(fan, new_sizes[point], point, faces, 3 * f + i + 1)
-  } by {
-    if new_sizes[point] <= fan_room {
-      prove fills_fan(fans[point], sizes[point], point, faces, 3 * f + i)
-      if point == corner_of(faces[f], i) {
-        prove fan.ends[sizes[point]] == corner_of(faces[f], i + 1) and fan.faces[sizes[point]] == f
-        prove has_edge(fan, new_sizes[point], corner_of(faces[f], i + 1), f)
-          and leaves(faces, f, point, corner_of(faces[f], i + 1))
-        prove every to: Int, face: Int {
-          if has_edge(fans[point], sizes[point], to, face) {
-            has_edge(fan, new_sizes[point], to, face)
-          }
-        }
-      }
-    }
-  }
 }
 
 // The slot of a fan's only edge to a point, or -1.
@@ -114,12 +96,6 @@ proof fn single_edge(fan: Fan, to: u16, slots: u32) {
     every k in 0..fan_room { has_bit32(slots, k) == (fan.ends[k] == to) }
   claim only_slot(fan, to) == if slots.count_ones() == 1 { slots.trailing_zeros() } else { -1 }
 
-  prove every slot in 0..fan_room {
-    (slots.count_ones() == 1 and slots.trailing_zeros() == slot)
-      == every k in 0..fan_room { has_bit32(slots, k) == (k == slot) }
-  } by bits
-
-  prove slots.count_ones() != 1 or 0 <= slots.trailing_zeros() < fan_room by bits
   prove every slot in 0..fan_room {
     is_only_slot(fan, to, slot) == (slots.count_ones() == 1 and slots.trailing_zeros() == slot)
   }
@@ -183,9 +159,7 @@ proof fn lookups_agree(faces: [Face], first: [Face], fans: [Fan], seams: [FaceId
       finds_the_face(first, fans, from, to)
       finds_the_face(first, fans, to, from)
       prove leaves(first, f, from, to)
-      prove leaves(first, g, to, from) and only_face_across(fans, to, from) == some(u16(f))
       prove every j in 0..3 { is_looked_up(faces[g], g, j, fans, seams) }
-      prove any j in 0..3 { is_reverse(face, i, faces[g], j) }
     }
   }
 }
@@ -200,10 +174,5 @@ proof fn finds_the_face(faces: [Face], fans: [Fan], from: u16, to: u16) {
     leaves(faces, g, to, from) and every f in 0..faces.size {
       if leaves(faces, f, to, from) { f == g }
     }
-  }
-
-  if only_face_across(fans, from, to) is not none {
-    prove is_only_slot(fans[to], from, only_slot(fans[to], from))
-      and is_fan_of(fans[to], to, faces, 3 * faces.size)
   }
 }

@@ -91,13 +91,6 @@ spec fn is_sound(drawing: Drawing) -> Bool {
     }
 }
 
-proof fn blank_is_sound(width: u16, notes_solid: Bool) {
-  claim is_sound(blank(width, notes_solid))
-
-  prove is_whole([]) and pixels_of([]).size == 0
-  prove traces([], pixels_of([]), width, 0, 1) and traces([], pixels_of([]), width, 0, white)
-}
-
 spec fn edge_in(queue: Queue, i: Int) -> Edge {
   claim result.pixels < 16 and result.gray < 256
 
@@ -221,24 +214,6 @@ proof fn ends_on_screen(run: Run, start: Drawing, queue: Queue, i: Int) {
   claim start_before(start, queue, i + 1) % row_step <= start.width
 }
 
-proof fn length_fits(from: u32, to: u32, width: u16) {
-  require from <= to, from % row_step <= width, to % row_step <= width
-  claim ((to >> 16) -% (from >> 16)) *% u32(width) +% (to & 0xffff) -% (from & 0xffff)
-    == index_of(to, width) - index_of(from, width)
-
-  pixels.index_grows(from, to, width)
-  rows = to / row_step - from / row_step
-  prove 0 <= rows * width <= 65535 * 65535
-  prove index_of(to, width) - index_of(from, width)
-    == rows * width + to % row_step - from % row_step
-  prove ((to >> 16) -% (from >> 16)) *% u32(width) == rows * width
-}
-
-proof fn bytes_of_word(bytes: [u8], at: Int) {
-  require 0 <= at, at + 8 <= bytes.size <= 1 << 48
-  claim every k in 0..8 { (bytes.load_le64(at) >> (8 * k)) & 255 == bytes[at + k] } by { cases k }
-}
-
 proof fn adds_ramp(runs: [u8], grays: [u8]) {
   require is_whole(runs)
   claim is_whole(runs + ramp_bytes(grays)),
@@ -248,10 +223,6 @@ proof fn adds_ramp(runs: [u8], grays: [u8]) {
     rest = grays[..grays.size - 1]
     adds_ramp(runs, rest)
     pixels.adds_run(runs + ramp_bytes(rest), last, 1)
-    prove runs + ramp_bytes(grays) == runs + ramp_bytes(rest) + run_bytes(last, 1)
-    prove grays == rest + repeated_byte(last, 1)
-  } else {
-    prove runs + ramp_bytes(grays) == runs
   }
 }
 
@@ -272,68 +243,16 @@ proof fn traces_on(
   require every gray in more { (gray >= least) == (borders.size % 2 == 1) }
   require borders.size % 2 == 0 or from / row_step == to / row_step
   claim traces(borders, grays + more, width, to, least)
-
-  prove every at: Int {
-    if at < to {
-      (passed(borders, at) % 2 == 1) == (gray_in(grays + more, width, at) >= least)
-    }
-  } by {
-    if at < from {
-      same_gray(grays, more, width, from, at)
-    } else {
-      prove passed(borders, at) == borders.size
-      pixels.index_grows(from, at, width)
-      if at % row_step < width { pixels.index_grows(at, to, width) }
-    }
-  }
-}
-
-proof fn same_gray(grays: [u8], more: [u8], width: u16, end: Int, at: Int) {
-  require grays.size == index_of(end, width), at < end
-  claim gray_in(grays + more, width, at) == gray_in(grays, width, at)
-
-  if at >= 0 and at % row_step < width { pixels.index_grows(at, end, width) }
 }
 
 proof fn traces_border(borders: [u32], grays: [u8], width: u16, end: u32, least: Int) {
   require traces(borders, grays, width, end, least)
   claim traces(borders + [end], grays, width, end, least)
-
-  prove every at: Int {
-    if at < end { passed(borders + [end], at) == passed(borders, at) }
-  }
 }
 
 proof fn white_runs_stay(drawing: Drawing, more: [u8]) {
   require has_white_runs(drawing, drawing.runs)
   claim has_white_runs(drawing, drawing.runs + more)
-
-  prove every i in 0..drawing.solid.size / 2 {
-    is_white_run(
-      drawing.runs + more,
-      drawing.width,
-      drawing.solid_runs[i] - frame_size,
-      drawing.solid[2 * i],
-      drawing.solid[2 * i + 1],
-    )
-  } by {
-    white_run_stays(
-      drawing.runs,
-      more,
-      drawing.width,
-      drawing.solid_runs[i] - frame_size,
-      drawing.solid[2 * i],
-      drawing.solid[2 * i + 1],
-    )
-  }
-}
-
-proof fn white_run_stays(runs: [u8], more: [u8], width: u16, at: Int, start: Int, end: Int) {
-  require is_white_run(runs, width, at, start, end)
-  claim is_white_run(runs + more, width, at, start, end)
-
-  size = run_bytes(white, end - start).size
-  prove (runs + more)[..at] == runs[..at] and (runs + more)[at..at + size] == runs[at..at + size]
 }
 
 proof fn edge_is_sound(drawing: Drawing, edge: Edge, ramp: [u8]) {
@@ -350,7 +269,6 @@ proof fn edge_is_sound(drawing: Drawing, edge: Edge, ramp: [u8]) {
   length = index_of(place, width) - index_of(run_start, width)
   prove end == place + ramp.size and end / row_step == place / row_step and end % row_step <= width
   prove index_of(end, width) == index_of(place, width) + ramp.size
-  pixels.index_grows(run_start, place, width)
   pixels.adds_run(runs, gray, length)
   adds_ramp(runs + run_bytes(gray, length), ramp)
   prove next.runs == runs + run_bytes(gray, length) + ramp_bytes(ramp)
@@ -363,7 +281,6 @@ proof fn edge_is_sound(drawing: Drawing, edge: Edge, ramp: [u8]) {
     traces_on(lit + [place], grays + run, ramp, width, place, end, 1)
   } else {
     traces_on(lit, grays + run, ramp, width, place, end, 1)
-    traces_border(lit, grays + run + ramp, width, end, 1)
   }
 
   prove traces(next.lit, pixels_of(next.runs), width, end, 1)
@@ -371,21 +288,11 @@ proof fn edge_is_sound(drawing: Drawing, edge: Edge, ramp: [u8]) {
   if drawing.notes_solid {
     traces_on(solid, grays, run, width, run_start, place, white)
     if gray == white {
-      traces_border(solid, grays + run, width, place, white)
       traces_on(solid + [place], grays + run, ramp, width, place, end, white)
-      prove next.runs[..runs.size] == runs
-      prove next.runs[runs.size..runs.size + run_bytes(white, length).size]
-        == run_bytes(white, place - run_start)
-      prove is_white_run(next.runs, width, runs.size, run_start, place)
     } else {
       traces_on(solid, grays + run, ramp, width, place, end, white)
-      traces_border(solid, grays + run + ramp, width, end, white)
     }
-
-    prove traces(next.solid, pixels_of(next.runs), width, end, white)
   }
-
-  prove has_white_runs(next, next.runs)
 }
 
 proof fn stays_sound(start: Drawing, queue: Queue, count: Int) {
@@ -422,23 +329,9 @@ proof fn ends_in_black(drawing: Drawing, length: Int, lit: Region, solid: Region
     spans_have(lit.borders, at) == (gray > 0)
       and (gray == white or not spans_have(solid.borders, at))
   } by {
-    region.odd_is_inside(lit.borders, at)
     region.odd_is_inside(solid.borders, at)
-    if at < drawing.run_start {
-      same_gray(
-        pixels_of(drawing.runs),
-        repeated_byte(0, length),
-        drawing.width,
-        drawing.run_start,
-        at,
-      )
-    } else {
-      pixels.index_grows(drawing.run_start, at, drawing.width)
-      prove passed(lit.borders, at) == lit.borders.size
-        and passed(solid.borders, at) == solid.borders.size
-    }
+    if at < drawing.run_start {} else { pixels.index_grows(drawing.run_start, at, drawing.width) }
   }
 
   pixels.adds_run(drawing.runs, 0, length)
-  white_runs_stay(drawing, run_bytes(0, length))
 }

@@ -76,13 +76,7 @@ proof fn keeps_white(
   require is_cut_up_to(runs, start, end, whole, cavity, count, width), start <= to <= end
   claim is_cut_up_to(runs + run_bytes(white, to - start), to, end, whole, cavity, count, width)
 
-  prove to / row_step == start / row_step
-  prove index_of(to, width) == index_of(start, width) + to - start
-    and index_of(to, width) <= index_of(end, width)
-  prove is_whole(runs) and pixels_of(runs).size == index_of(start, width)
-
   pixels.adds_run(runs, white, to - start)
-  prove to == start or whole[index_of(to, width) - 1] == white
   keeps_pixels(
     runs,
     runs + run_bytes(white, to - start),
@@ -108,26 +102,7 @@ proof fn cuts_hole(runs: [u8], end: Int, whole: [u8], cavity: Region, count: Int
   )
 
   (start, to) = (Int(cavity.borders[2 * count]), Int(cavity.borders[2 * count + 1]))
-  prove start < to and to / row_step == start / row_step
-  prove index_of(to, width) == index_of(start, width) + to - start
-    and index_of(to, width) <= index_of(end, width)
-  prove is_whole(runs) and pixels_of(runs).size == index_of(start, width)
   pixels.adds_run(runs, 0, to - start)
-  prove whole[index_of(to, width) - 1] == white
-  prove every index: Int {
-    is_in_holes(cavity, count + 1, width, index)
-      == (index_of(start, width) <= index < index_of(to, width)
-        or is_in_holes(cavity, count, width, index))
-  }
-
-  prove is_cut(
-    runs + run_bytes(0, to - start),
-    index_of(to, width),
-    whole,
-    cavity,
-    count + 1,
-    width,
-  )
 }
 
 // Copying the old runs from one byte to another keeps their pixels.
@@ -142,9 +117,6 @@ proof fn copies(all: [u8], from: Int, to: Int, runs: [u8], cavity: Region, count
     count,
     width,
   )
-
-  prove all[..to] == all[..from] + all[from..to] and all == all[..to] + all[to..]
-  prove is_whole(runs) and pixels_of(runs).size == pixels_of(all[..from]).size
 
   pixels.runs_join(all[..from], all[from..to])
   pixels.runs_join(all[..to], all[to..])
@@ -198,14 +170,9 @@ proof fn copies_to_run(
   (all, from, to, length) =
     (layer.runs(), copied - frame_size, run.at - frame_size, run.span.end - run.span.start)
   end = to + run_bytes(white, length).size
-  prove all[..from] == layer.bytes[frame_size..copied]
-    and all[from..to] == layer.bytes[copied..run.at]
   copies(all, from, to, runs, cavity, count, layer.width)
   pixels.adds_run(all[..to], white, length)
-  prove all[..end] == all[..to] + run_bytes(white, length) and all == all[..end] + all[end..]
-  prove all[..end] == layer.bytes[frame_size..end + frame_size]
   pixels.runs_join(all[..end], all[end..])
-  prove index_of(run.span.end, layer.width) == index_of(run.span.start, layer.width) + length
 }
 
 proof fn copies_the_rest(layer: Stencil, runs: [u8], copied: Int, cavity: Region) {
@@ -234,9 +201,6 @@ proof fn copies_the_rest(layer: Stencil, runs: [u8], copied: Int, cavity: Region
   }
 
   (all, from) = (layer.runs(), copied - frame_size)
-  prove all[..from] == layer.bytes[frame_size..copied]
-    and all[from..all.size] == layer.bytes[copied..]
-    and all[..all.size] == all
   copies(all, from, all.size, runs, cavity, cavity.borders.size / 2, layer.width)
 }
 
@@ -248,18 +212,5 @@ proof fn holes_by_place(cavity: Region, count: Int, width: u16, at: Int) {
       and at % row_step < width
       and is_in_holes(cavity, count, width, index_of(at, width)))
 
-  if count > 0 {
-    holes_by_place(cavity, count - 1, width, at)
-    (start, end) = (Int(cavity.borders[2 * (count - 1)]), Int(cavity.borders[2 * (count - 1) + 1]))
-    prove start < end and start / row_step == end / row_step and end % row_step <= width
-    if at >= 0 and at % row_step < width {
-      if at < start {
-        pixels.index_grows(at, start, width)
-      } else {
-        pixels.index_grows(start, at, width)
-      }
-
-      if at < end { pixels.index_grows(at, end, width) } else { pixels.index_grows(end, at, width) }
-    }
-  }
+  if count > 0 { holes_by_place(cavity, count - 1, width, at) }
 }

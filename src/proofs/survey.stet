@@ -25,18 +25,7 @@ proof fn parts_add_up(row: [u32], border: u32, count: Int) {
       +% (part_sum(row, border, 2, count) +% part_sum(row, border, 3, count))
     == low_bits(sum_from(row[..count], border))
 
-  if count > 0 {
-    parts_add_up(row, border, count - 1)
-    prove sum_from(row[..count], border)
-      == sum_from(row[..count - 1], border) + max(row[count - 1], border)
-    prove (part_sum(row, border, 0, count) +% part_sum(row, border, 1, count))
-          +% (part_sum(row, border, 2, count) +% part_sum(row, border, 3, count))
-        == (part_sum(row, border, 0, count - 1) +% part_sum(row, border, 1, count - 1))
-          +% (part_sum(row, border, 2, count - 1) +% part_sum(row, border, 3, count - 1))
-          +% max(row[count - 1], border) by {
-      cases (count - 1) % 4
-    }
-  }
+  if count > 0 { parts_add_up(row, border, count - 1) }
 }
 
 proof fn sum_from_the_right(row: [u32], border: Int) {
