@@ -200,7 +200,9 @@ fn is_held(
       row_step,
       edit marks,
       edit patch,
-      proof_only((beneath, first, old marks)),
+      proof_only(beneath),
+      proof_only(first),
+      proof_only(old marks),
     ) {
       return true
     }
@@ -211,7 +213,9 @@ fn is_held(
       -row_step,
       edit marks,
       edit patch,
-      proof_only((beneath, first, old marks)),
+      proof_only(beneath),
+      proof_only(first),
+      proof_only(old marks),
     ) {
       return true
     }
@@ -230,18 +234,20 @@ inline fn reaches_held(
   shift: Int,
   edit marks: [Mark],
   edit patch: List<Int>,
-  search: ProofOnly<(Region, Int, [Mark])>,
+  beneath: ProofOnly<Region>,
+  first: ProofOnly<Int>,
+  first_marks: ProofOnly<[Mark]>,
 ) -> Bool {
-  proved require shift.abs() == row_step, patch.has(i), are_marks_right(search.2, lit, search.0)
-  proved require has_marked(search.2, marks, patch), is_one_patch(patch, lit, search.0, search.1)
-  claim has_marked(search.2, marks, patch), is_one_patch(patch, lit, search.0, search.1)
+  proved require shift.abs() == row_step, patch.has(i), are_marks_right(first_marks, lit, beneath)
+  proved require has_marked(first_marks, marks, patch), is_one_patch(patch, lit, beneath, first)
+  claim has_marked(first_marks, marks, patch), is_one_patch(patch, lit, beneath, first)
   claim (old patch).is_prefix_of(patch),
     every h in 0..marks.size {
       if (old marks)[h] is :reached { marks[h] is :reached }
     }
 
   claim if result {
-    is_supported(lit, search.0, search.1)
+    is_supported(lit, beneath, first)
   } else {
     every h in 0..marks.size {
       if overlap(span_of(lit, i), span_of(lit, h), shift) { marks[h] is :reached }
@@ -254,12 +260,12 @@ inline fn reaches_held(
   while lit.starts_before(neighbor, span.end + shift) {
     invariant from <= neighbor <= marks.size, every h in from..neighbor { marks[h] is :reached }
 
-    proof touching_spans_agree(lit, search.0, i, neighbor)
+    proof touching_spans_agree(lit, beneath, i, neighbor)
     match marks[neighbor] {
       :held => return true
       :reached => {}
       :unseen => {
-        proof grows(patch, lit, search.0, search.1, i, neighbor)
+        proof grows(patch, lit, beneath, first, i, neighbor)
         marks[neighbor] = :reached
         patch.push(neighbor)
       }

@@ -1,4 +1,3 @@
-import arrays
 import random
 import ./plain/mesh as plain
 import ./shapes
@@ -121,9 +120,8 @@ test "a heap of triangles is accepted just when each edge is used equally often 
     for edge in [(a, b), (b, c), (c, a)] { uses.increment(edge) }
   }
 
-  facets = triangles.map(
-    corners => arrays.map(corners, i => shapes.point((F64(i), F64(i * i), F64(i * i * i))))
-  )
+  points = List.filled_by(point_count, i => shapes.point((F64(i), F64(i * i), F64(i * i * i))))
+  facets: List<Facet> = triangles.map(([a, b, c]) => [points[a], points[b], points[c]])
   _ = in_patches(facets, rng.between(1, 50)) catch edge {
     (from, to) = (edge.from.x.to_int_clamped(0, 99), edge.to.x.to_int_clamped(0, 99))
     expect uses.get((from, to)) != uses.get((to, from))

@@ -143,7 +143,7 @@ inline fn Page.add(edit self, queue: Queue, count: Size, edit runs: Runs, edit e
   @bytes.grow_to(@size + (count + 1) * (8 + 2 * max_ramp), 0)
   @lit.grow_to(@lit_size + queue_size, 0)
   @size = encode(queue, runs, count, edit @bytes[..], @size, edit ends, proof_only(start))
-  @lit_size = note_lit(runs, count, edit @lit[..], @lit_size, proof_only((start, queue)))
+  @lit_size = note_lit(runs, count, edit @lit[..], @lit_size, proof_only(start), proof_only(queue))
   if @notes_solid {
     @solid.grow_to(@solid_size + count, 0)
     @solid_runs.grow_to((@solid_size + count) / 2 + 1, 0)
@@ -154,7 +154,8 @@ inline fn Page.add(edit self, queue: Queue, count: Size, edit runs: Runs, edit e
       edit @solid[..],
       edit @solid_runs[..],
       @solid_size,
-      proof_only((start, queue)),
+      proof_only(start),
+      proof_only(queue),
     )
   }
 
@@ -447,17 +448,18 @@ inline fn note_lit(
   count: Size,
   edit lit: [u32],
   first: Size,
-  edges: ProofOnly<(Drawing, Queue)>,
+  start: ProofOnly<Drawing>,
+  queue: ProofOnly<Queue>,
 ) -> Size {
   require count <= queue_size, first + queue_size <= lit.size
-  proved require are_measured(runs, edges.0, edges.1, count), lit[..first] == edges.0.lit
-  claim result <= lit.size, lit[..result] == after(edges.0, edges.1, count).lit
+  proved require are_measured(runs, start, queue, count), lit[..first] == start.lit
+  claim result <= lit.size, lit[..result] == after(start, queue, count).lit
 
   var size = first
   for i in 0..count {
-    invariant size <= first + i, lit[..size] == after(edges.0, edges.1, i).lit
+    invariant size <= first + i, lit[..size] == after(start, queue, i).lit
 
-    prove is_measured(run_in(runs, i), edges.0, edges.1, i)
+    prove is_measured(run_in(runs, i), start, queue, i)
     spec before = lit[..size]
     lit[size] = runs.lit[i]
     prove lit[..size] == before and lit[..size + 1] == before + [runs.lit[i]]
@@ -474,18 +476,19 @@ inline fn note_solid(
   edit solid: [u32],
   edit solid_runs: [Int],
   first: Size,
-  edges: ProofOnly<(Drawing, Queue)>,
+  start: ProofOnly<Drawing>,
+  queue: ProofOnly<Queue>,
 ) -> Size {
   require count <= queue_size
-  proved require are_measured(runs, edges.0, edges.1, count),
-    are_ends(ends, edges.0, edges.1, count),
-    edges.0.notes_solid
-  proved require has_solid(edges.0, solid, solid_runs, first)
-  claim has_solid(after(edges.0, edges.1, count), solid, solid_runs, result)
+  proved require are_measured(runs, start, queue, count),
+    are_ends(ends, start, queue, count),
+    start.notes_solid
+  proved require has_solid(start, solid, solid_runs, first)
+  claim has_solid(after(start, queue, count), solid, solid_runs, result)
 
   var size: Int = first
   for i in 0..count {
-    invariant has_solid(after(edges.0, edges.1, i), solid, solid_runs, size)
+    invariant has_solid(after(start, queue, i), solid, solid_runs, size)
 
     solid[size] = runs.solid[i]
     solid_runs[(size + 1) >> 1] = ends[i]

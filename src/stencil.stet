@@ -113,7 +113,8 @@ pub fn Stencil.remove(edit self, cavity: Region) {
 
     // The old run is written again only to learn its size.
     copied = at + mask_file.put_run(edit bytes[..], size, white, span.end - span.start)
-    (size, next) = put_holes(edit bytes[..], size, span, cavity, next, proof_only((whole, @width)))
+    (size, next) =
+      put_holes(edit bytes[..], size, span, cavity, next, proof_only(whole), proof_only(@width))
   }
 
   if next < cavity.size() { panic("a cavity is outside every wide run") }
@@ -133,7 +134,8 @@ inline fn put_holes(
   span: Span,
   cavity: Region,
   first: Size,
-  layer: ProofOnly<([u8], u16)>,
+  whole: ProofOnly<[u8]>,
+  width: ProofOnly<u16>,
 ) -> (Size, Size) {
   proved require frame_size <= start_size <= bytes.size, first <= cavity.size()
   claim frame_size <= result.0 <= bytes.size, result.1 <= cavity.size()
@@ -141,46 +143,28 @@ inline fn put_holes(
     (old bytes)[frame_size..start_size],
     span.start,
     span.end,
-    layer.0,
+    whole,
     cavity,
     first,
-    layer.1,
+    width,
   ) {
-    is_cut_up_to(
-      bytes[frame_size..result.0],
-      span.end,
-      span.end,
-      layer.0,
-      cavity,
-      result.1,
-      layer.1,
-    )
+    is_cut_up_to(bytes[frame_size..result.0], span.end, span.end, whole, cavity, result.1, width)
   }
 
   var size = start_size, start = span.start, next = first
-  spec was_cut =
-    is_cut_up_to(bytes[frame_size..size], start, span.end, layer.0, cavity, next, layer.1)
+  spec was_cut = is_cut_up_to(bytes[frame_size..size], start, span.end, whole, cavity, next, width)
   while cavity.starts_before(next, span.end) {
     hole = cavity.span(next)
     if hole.start < start or hole.end > span.end { panic("a cavity sticks out of its wide run") }
     proof if was_cut {
-      keeps_white(
-        bytes[frame_size..size],
-        start,
-        hole.start,
-        span.end,
-        layer.0,
-        cavity,
-        next,
-        layer.1,
-      )
+      keeps_white(bytes[frame_size..size], start, hole.start, span.end, whole, cavity, next, width)
       cuts_hole(
         bytes[frame_size..size] + run_bytes(white, hole.start - start),
         span.end,
-        layer.0,
+        whole,
         cavity,
         next,
-        layer.1,
+        width,
       )
     }
 
@@ -190,7 +174,7 @@ inline fn put_holes(
   }
 
   proof if was_cut {
-    keeps_white(bytes[frame_size..size], start, span.end, span.end, layer.0, cavity, next, layer.1)
+    keeps_white(bytes[frame_size..size], start, span.end, span.end, whole, cavity, next, width)
   }
 
   (add_run(edit bytes, size, white, span.end - start), next)

@@ -1,3 +1,4 @@
+// Why the ball narrows away from its center, and reaches its radius along each axis.
 part of ball
 
 proof fn narrows(wall: Length, machine: Printer, reaches: [List<u16>]) {
