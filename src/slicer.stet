@@ -6,6 +6,7 @@ import ./cavity { is_deep_inside }
 import ./discs { Discs }
 import ./islands { are_islands_of }
 import ./mask { white }
+import ./mask_file { frame_size }
 import ./mesh { Mesh }
 import ./picture
 import ./plate { Plate }
@@ -238,20 +239,57 @@ fn inspect(first: Int, layers: [Stencil], beneath: Region?) -> (Report, List<Pic
 // Layers smaller than this are joined, since that costs less than a write for each.
 const small_write = 1 << 15
 
+spec fn size_of(layers: [Stencil]) -> Int { layers.sum(layer => layer.bytes.size) }
+
+// Whether the bytes are these layers' runs, each after a frame.
+spec fn has_runs_of(bytes: [u8], layers: [Stencil]) -> Bool {
+  last = layers.last() else return bytes.size == 0
+  start = bytes.size - last.bytes.size
+  start >= 0
+    and bytes[start + frame_size..] == last.runs()
+    and has_runs_of(bytes[..start], layers[..layers.size - 1])
+}
+
 // Returns the number of bytes.
 fn write_layers<E>(take layers: List<Stencil>, offset: Int, write: fn(Int, [u8]) fails E) -> Int
     fails E {
+  // What's written are the very runs whose exposure was counted, each layer in its place.
+  claim before write_part(at, bytes, _) {
+    any end in 0..layers.size + 1 {
+      any first in 0..end {
+        at == offset + size_of(layers[..first]) and has_runs_of(bytes, layers[first..end])
+      }
+    }
+  }
+
+  claim if succeeds { result == size_of(old layers) }
+
   var pending = List<u8>(), size = 0
+  spec all = layers
+  spec var first = 0
   last = layers.size - 1
   for i, layer in take layers {
+    invariant 0 <= first <= i, i <= last or first == i
+    invariant size == size_of(all[..first]), size + pending.size == size_of(all[..i])
+    invariant has_runs_of(pending, all[first..i])
+
+    spec earlier = pending
     bytes = layer.framed()
     if pending.is_empty() { pending = bytes } else { pending.append(bytes) }
+    prove pending[..earlier.size] == earlier and all[first..i + 1][..i - first] == all[first..i]
+    prove has_runs_of(pending, all[first..i + 1])
     if pending.size >= small_write or i == last {
-      write(offset + size, pending)
-      size += pending.size
+      size += write_part(offset + size, pending, write)
       pending.clear()
+      spec first = i + 1
     }
   }
 
   size
+}
+
+// Returns the number of bytes. A claim can name this function's calls, and can't name a closure's.
+fn write_part<E>(at: Int, bytes: [u8], write: fn(Int, [u8]) fails E) -> Size fails E {
+  write(at, bytes)
+  bytes.size
 }
