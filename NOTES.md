@@ -7,6 +7,11 @@
   black counts. A real resin may not harden below some gray, which depends on the printer.
 - **Is the wall measured from the mesh or from the print?** From the print. Each layer is cut halfway
   up, so the printed surface can be half a layer above or below the mesh's, and the wall moves too.
+- **Should a mirrored strut with both ends inside other solids be turned?** Only a shell's corners are
+  looked at, so it counts as a cavity. It prints between the solids, but leaves a hole in each where
+  it goes in. Putting it in a file of its own avoids that.
+- **Is an inward shell that's flush with a solid's face inside it?** It depends on the side. On a box
+  it's a pocket in the bottom, the least y and the greatest x, and is filled on the other three.
 - **Which printer reads the masks?** SPEC.md names none, so the run-length format is our own.
 
 ## Rules that must always hold
@@ -16,6 +21,7 @@
 4. Every connected patch with nothing beneath it is reported, except on the first layer.
 5. The resin volume is the total of the masks that were written.
 6. A model that isn't closed, or doesn't fit the screen, is refused and never printed in part.
+7. A folder with a report holds one whole print, even after a crash or a power cut.
 
 ## Other rules
 - A layer is the model's cross-section halfway up it. A feature that lies between two cuts isn't
@@ -37,6 +43,8 @@
 - Triangles that are joined by corners form a shell. One that faces inward is a cavity if all its
   corners are inside its file's outward shells, and is otherwise turned and printed as a solid. A
   file whose total volume is negative is turned as a whole first.
+- In a file with a cavity, a spot prints unless it's in as many cavities as outward shells. So a
+  cavity leaves the overlap of two solids filled, and where two cavities in one solid overlap is solid.
 - A shell that crosses itself isn't repaired. A part of it that's folded inside out prints as solid,
   and cancels no other shell, unless they're in one file that also has a cavity.
 - Lengths in options have at most six decimal places, and are at most 1000 mm.

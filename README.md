@@ -51,21 +51,62 @@ window of layers, so it grows with the wall, the number of cores and the length 
 outlines. Outlines that are hidden inside other solids count too.
 
 ## How it's checked
-**Proved**
-- The table of neighbors that hollowing starts from holds exactly those within the wall thickness.
-  Rearranging it as discs and applying those to the layers is only tested, as is skipping a print
-  that's too small to hollow.
-- Rounding a coverage, from none to full, gives the nearest gray. Measuring it is only tested, as is
-  inverting the grays where a row leaves the model.
-- No bytes can make the STL parser, or the decoders of a mask file's header and layers, panic.
+The numbers are those of the rules in NOTES.md. The proofs are about runs that finish, and the longer
+arguments are in src/proofs.
+
+**Proved, and where each proof stops**
+1. *Grays.* Given where a row's 16 scan lines cross one edge, or a pair of edges, each pixel's cover
+   is exact and from none to full, and is rounded to the nearest gray. The sums that step a segment
+   from line to line never wrap. Cutting the triangles, which is done in floats, is only tested. So
+   are rows where more edges are tangled, and putting the grays in their pixels, which includes
+   inverting them where a row leaves the model.
+2. *The union.* A crossing counts as an edge just when it goes between being in no solid and being in
+   at least one. Taking the crossings in order is only tested, and so is which shells are turned and
+   which are cavities.
+3. *The wall.* Hollowing changes no pixel that's within the wall thickness of one that isn't white,
+   or of the plate, the top or the screen's border. That's proved of the layers' bytes, through the
+   ball, the discs, the window of layers and taking the cavity out of the runs. A print is skipped as
+   too small only if none of it could be removed. That hollowing removes *all* that it may is only
+   tested.
+4. *Islands.* On each layer but the first, the islands' pixels are exactly those of the patches with
+   nothing beneath them, going by the bytes of that layer and the one below. No two patches count as
+   one island. That a patch isn't listed twice or in parts is only tested, as are its size and box,
+   the report's words and the pictures.
+5. *The volume.* A layer's exposure is read back from the runs that are written, and is the sum of
+   their lengths times their grays. The total has each layer once. Turning it into milliliters is
+   only tested, as are the frames around the runs.
+6. *Closed meshes.* A mesh is accepted only if each edge of its faces is paired with one that goes
+   the other way between equal points. It's only tested that those faces are the file's triangles,
+   that turning a shell keeps them paired, that every closed mesh is accepted, and that a model
+   that doesn't fit is refused.
+7. *A whole print.* This is only tested.
+
+For 3 to 5, it's proved that each job is given the right layers whatever order the others finish in,
+and that it does the right thing with them. The loop in src/output.stet that carries jobs to the cores
+and their bytes to the disk is only tested.
+
+No bytes can make the STL parser, or the decoders of a mask file's header and layers, panic.
+
+**Checked at run time,** with a panic and no report if it fails
+- The edges that are drawn are in order and on the screen, and so are the spans of every region. A
+  cavity lies within white runs. The proofs of 3 and 4 rest on these checks, and so don't depend on
+  the cutting being right.
+- A tangle's cover is from none to full, and a segment's ends fit in 48 bits.
+- Any other index or sum that the compiler can't prove safe, unless it's written to wrap. Those that
+  wrap with no proof or check are hashes, the turning of floats into whole numbers, and the packing
+  of a ramp's place and grays.
 
 **Tested**
 - Coverage, union, hollowing, islands and volume are compared with slow pixel-by-pixel models on
   generated inputs. That's done for whole runs of the command too, on overlapping boxes.
+- Turned shells and cavities are compared with a model of half-spaces, on generated convex shells.
+  The check for a closed mesh is compared with a count of its edges.
 - The masks, the report and the pictures are compared byte for byte with those of the plain slicer
   in src/plain, on generated models, and with the cores' jobs finishing in any order.
+- test/vectors.py compares the default build with one for AVX2 and one with no vectors. A machine
+  without AVX-512 can't run that version, so there it goes untested.
 - Python scripts read the masks and the pictures with code of their own, and check the globe's wall
   and volume against its geometry.
-- Open, inside-out and oversized models, damaged files, a failing disk, and two runs into one folder.
-
-Any other index or sum that the compiler can't prove safe is checked at run time.
+- On a simulated disk, a run is killed, loses power or meets an error as it writes, and a folder with
+  a report still holds one whole print.
+- Open, inside-out and oversized models, damaged files, and two runs into one folder.
