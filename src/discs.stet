@@ -153,8 +153,8 @@ pub type Wall {
   sifted: List<List<u64>>,  // For each stack's sieves, the layers that got through.
 
   // For each layer of a group, a line of the pushes on the rows around the wall's, which is in the
-  // middle.
-  lines: [List<u16>; group_size],
+  // middle. They share one list, since a list for each made a thick wall a tenth slower.
+  lines: List<u16>,
   middle: Size,
 }
   claim @depths.size % lane_count == max_stride
@@ -163,12 +163,12 @@ pub type Wall {
 pub fn Wall.new(shape: Discs, layer_count: Size) -> Wall {
   size = (max_stride + layer_count + group_size + 64).round_up(64)
   middle = (shape.stacks.size + 1) * lane_count
-  (rises, line) = (List.filled(size, i8(0)), List.filled(2 * middle, u16(0)))
+  rises = List.filled(size, i8(0))
   Wall {
     depths: List.filled(size + max_stride, 0),
     rises: [rises, rises, rises, rises],
     sifted: shape.stacks.map(stack => List.filled(stack.sieves.size, u64(0))),
-    lines: [line; group_size],
+    lines: List.filled(group_size * 2 * middle, 0),
     middle,
   }
 }
@@ -186,7 +186,7 @@ pub spec fn Wall.is_measured(self) -> Bool {
 }
 
 // The push on the disc for dy rows away, in layer j of the group.
-pub spec fn Wall.pushed(self, j: Int, dy: Int) -> Int { push_in(@lines, j, @middle + dy) }
+pub spec fn Wall.pushed(self, j: Int, dy: Int) -> Int { push_in(@lines, @middle, j, dy) }
 
 // Whether a disc that's centered in layer z, and this far in, is clear of the wall in every layer.
 pub spec fn Wall.is_cleared(self, ball: Ball, z: Int, dy: Int, inset: Int) -> Bool {
@@ -387,7 +387,7 @@ pub inline fn Wall.push(edit self, shape: Discs, first: Size, nearest: Size, far
     stack = shape.stacks[vector]
     pushes = stack.pushes_by(@sifted[vector], @depths, max_stride + first)
     proof pushes_clear(pushes, shape.ball, stack, vector, @depths, first)
-    spread(pushes, @middle, vector * lane_count, edit @lines)
+    spread(pushes, @middle, vector * lane_count, edit @lines[..])
   }
 }
 
@@ -447,18 +447,28 @@ inline fn meet(edit pushes: Pushes, depth: u16, drops: [Lanes]) {
 }
 
 // Puts the pushes in each line from `dy` after its middle on, and mirrors them before it.
-inline fn spread(pushes: Pushes, middle: Size, dy: Size, edit lines: [List<u16>; group_size]) {
-  claim every j in 0..group_size { is_spread((old lines)[j], lines[j], pushes[j], middle, dy) }
+inline fn spread(pushes: Pushes, middle: Size, dy: Size, edit lines: [u16]) {
+  claim every j in 0..group_size {
+    is_spread(line_in(old lines, middle, j), line_in(lines, middle, j), pushes[j], middle, dy)
+  }
 
   (after, before) = (middle + dy, middle + 1 - dy - lane_count)
   for j in 0..group_size {
-    invariant every i in 0..j { is_spread((old lines)[i], lines[i], pushes[i], middle, dy) }
+    invariant every i in 0..j {
+      is_spread(line_in(old lines, middle, i), line_in(lines, middle, i), pushes[i], middle, dy)
+    }
 
-    edit line = lines[j][..]
+    invariant every i in j..group_size {
+      line_in(lines, middle, i) == line_in(old lines, middle, i)
+    }
+
+    spec unspread = lines
+    edit line = lines.chunk(j, 2 * middle)
     edit later = line[after..after + lane_count]
     for k in 0..lane_count { later[k] = pushes[j][k] }
     edit earlier = line[before..before + lane_count]
     for k in 0..lane_count { earlier[k] = pushes[j][lane_count - 1 - k] }
+    proof other_lines_stay(unspread, lines, middle, j)
   }
 }
 
@@ -467,7 +477,7 @@ pub inline fn Wall.most(self, dy: Size) -> u16 {
   claim every j in 0..group_size { result >= @pushed(j, dy) }
 
   var most = u16(0)
-  for j in 0..group_size { most = max(most, @lines[j][@middle + dy]) }
+  for j in 0..group_size { most = max(most, @lines.chunk(j, 2 * @middle)[@middle + dy]) }
   most
 }
 
@@ -475,7 +485,7 @@ pub inline fn Wall.most(self, dy: Size) -> u16 {
 pub inline fn Wall.pushes_from(self, j: Size, dy: Int) -> Lanes {
   claim every k in 0..lane_count { result[k] == @pushed(j, dy + k) }
 
-  part = @lines[j][@middle + dy..@middle + dy + lane_count]
+  part = @lines.chunk(j, 2 * @middle)[@middle + dy..@middle + dy + lane_count]
   var pushes: Lanes = [0; lane_count]
   for k in 0..lane_count { pushes[k] = part[k] }
   pushes

@@ -13,8 +13,31 @@ spec fn depth_in(depths: [u16], at: Int) -> Int {
   if 0 <= at < depths.size { depths[at] } else { 0 }
 }
 
-spec fn push_in(lines: [List<u16>; group_size], j: Int, at: Int) -> Int {
-  if 0 <= j < group_size { depth_in(lines[j], at) } else { 0 }
+spec fn line_in(lines: [u16], middle: Int, j: Int) -> [u16] {
+  start = j * (2 * middle)
+  if j >= 0 and middle >= 0 and 0 <= start <= lines.size - 2 * middle {
+    lines[start..start + 2 * middle]
+  } else {
+    []
+  }
+}
+
+spec fn push_in(lines: [u16], middle: Int, j: Int, dy: Int) -> Int {
+  depth_in(line_in(lines, middle, j), middle + dy)
+}
+
+proof fn other_lines_stay(before: [u16], after: [u16], middle: Int, j: Int) {
+  require middle >= 0, after.size == before.size
+  require every at in 0..after.size {
+    j * (2 * middle) <= at < (j + 1) * (2 * middle) or after[at] == before[at]
+  }
+
+  claim every i in 0..group_size {
+    i == j or line_in(after, middle, i) == line_in(before, middle, i)
+  } by {
+    prove i >= j or (i + 1) * (2 * middle) <= j * (2 * middle)
+    prove i <= j or (j + 1) * (2 * middle) <= i * (2 * middle)
+  }
 }
 
 spec fn is_stack_of(stack: Stack, ball: Ball, vector: Int) -> Bool {
@@ -327,7 +350,7 @@ proof fn pushes_clear(
 
 // The discs from `nearest` up to but not including `end` rows away are clear, on both sides.
 spec fn are_pushed(
-  lines: [List<u16>; group_size],
+  lines: [u16],
   middle: Int,
   depths: [u16],
   ball: Ball,
@@ -337,8 +360,8 @@ spec fn are_pushed(
 ) -> Bool {
   every j in 0..group_size {
     every dy in nearest..end {
-      clears(depths, ball, first + ball.reaches.size - 1 + j, dy, push_in(lines, j, middle + dy))
-        and push_in(lines, j, middle - dy) == push_in(lines, j, middle + dy)
+      clears(depths, ball, first + ball.reaches.size - 1 + j, dy, push_in(lines, middle, j, dy))
+        and push_in(lines, middle, j, -dy) == push_in(lines, middle, j, dy)
     }
   }
 }
