@@ -246,12 +246,10 @@ fn Search.wanted_columns(self) -> List<Columns> {
 
   var all = List<Columns>()
   for b, block in @blocks {
-    for group, tile in block {
+    for tile in block {
       invariant every i in 0..b {
         every other in @blocks[i] { is_listed(other, all) }
       }
-
-      invariant every i in 0..group { is_listed(block[i], all) }
 
       tile.add_columns(edit all)
     }
@@ -389,8 +387,6 @@ fn read_ahead(
   claim every i in 0..unread.size { is_span_of(window[i].borders, starts[i], ends[i], from) }
 
   for i in 0..unread.size {
-    invariant are_ends_of(unread, window)
-
     var borders = unread[i]
 
     // It's usually the next span or this one, and a loop would be slower to start.

@@ -454,21 +454,15 @@ inline fn spread(pushes: Pushes, middle: Size, dy: Size, edit lines: [u16]) {
 
   (after, before) = (middle + dy, middle + 1 - dy - lane_count)
   for j in 0..group_size {
-    invariant every i in 0..j {
-      is_spread(line_in(old lines, middle, i), line_in(lines, middle, i), pushes[i], middle, dy)
-    }
-
     invariant every i in j..group_size {
       line_in(lines, middle, i) == line_in(old lines, middle, i)
     }
 
-    spec unspread = lines
     edit line = lines.chunk(j, 2 * middle)
     edit later = line[after..after + lane_count]
     for k in 0..lane_count { later[k] = pushes[j][k] }
     edit earlier = line[before..before + lane_count]
     for k in 0..lane_count { earlier[k] = pushes[j][lane_count - 1 - k] }
-    proof other_lines_stay(unspread, lines, middle, j)
   }
 }
 

@@ -182,10 +182,6 @@ fn is_held(
   marks[first] = :reached
   var next = 0, below = guess
   while patch.get(next) is some(i) {
-    invariant has_marked(old marks, marks, patch),
-      patch.has(first),
-      is_one_patch(patch, lit, beneath, first)
-
     span = lit.span(i)
     below = beneath.first_past(span.start, below)
     if beneath.starts_before(below, span.end) {

@@ -298,8 +298,6 @@ inline fn note_edges(faces: [Face], edit fans: [Fan], edit sizes: [u16]) {
 
   for index, face in faces {
     for i in 0..3 {
-      invariant are_fans_of(fans, sizes, faces, 3 * index + i)
-
       (from, to) = (face.corners[i], face.corners[(i + 1) % 3])
       spec (fans_before, sizes_before) = (fans, sizes)
       at = sizes[from] % fan_room

@@ -240,11 +240,6 @@ inline fn measure(
 
     var ends: Lanes = [0; 16], grays: Lanes = [0; 16]
     for k in 0..16 {
-      invariant every i in 0..k {
-        ends[i] == start_before(start, queue, at + i + 1)
-          and grays[i] == gray_before(start, queue, at + i + 1)
-      }
-
       edge = Edge.of(queue.ramps[at + k], queue.rows[at + k])
       (ends[k], grays[k]) = (edge.end(), edge.gray)
     }
@@ -252,11 +247,9 @@ inline fn measure(
     (run_starts, run_grays) = (shifted(last_ends, ends), shifted(last_grays, grays))
 
     left = u32(count - at)
-    spec earlier = faults
     var lengths: Lanes = [0; 16], codes: Lanes = [0; 16], steps: Lanes = [0; 16]
     var lit: Lanes = [0; 16], solid: Lanes = [0; 16]
     for k in 0..16 {
-      invariant every i in 0..16 { faults[i] >= earlier[i] }
       invariant if every fault in faults { fault == 0 } {
         every i in 0..min(k, left) {
           is_measured(

@@ -48,8 +48,6 @@ pub simd fn exposure(bytes: [u8]) -> Int {
     // A run is counted in the block where its gray is, even if its length goes on into the next.
     invariant total + exposure_left(bytes, at, is_gray) == exposure_from(bytes, 0)
 
-    invariant total + exposure_left(bytes, at, is_gray) == exposure_from(bytes, 0)
-
     end = min(at + block_size, bytes.size)
     (part, is_gray_next) = read_block(bytes, at, is_gray) else read_singly(bytes, at, end, is_gray)
     (total, is_gray, at) = (total + part, is_gray_next, end)

@@ -269,14 +269,11 @@ fn write_layers<E>(take layers: List<Stencil>, offset: Int, write: fn(Int, [u8])
   spec var first = 0
   last = layers.size - 1
   for i, layer in take layers {
-    invariant 0 <= first <= i, i <= last or first == i
     invariant size == size_of(all[..first]), size + pending.size == size_of(all[..i])
     invariant has_runs_of(pending, all[first..i])
 
-    spec earlier = pending
     bytes = layer.framed()
     if pending.is_empty() { pending = bytes } else { pending.append(bytes) }
-    prove pending[..earlier.size] == earlier and all[first..i + 1][..i - first] == all[first..i]
     prove has_runs_of(pending, all[first..i + 1])
     if pending.size >= small_write or i == last {
       size += write_part(offset + size, pending, write)

@@ -118,7 +118,6 @@ pub inline fn Tile.narrow(edit self, squeeze: Squeeze, walls: [Wall; 2], dy: Int
   Squeeze { stretch, most, reach } = squeeze
   var at = first_past(@cells, stretch.start)
   while at < @cells.size and @cells[at].start < stretch.end {
-    invariant at <= @cells.size, are_in_order(@cells)
     invariant every i in at..@cells.size { @cells[i].end > stretch.start }
     invariant every cell in @cells { is_within(cell, old @cells) }
     invariant every i in 0..at { is_spared(@cells[i], squeeze, walls, dy) }

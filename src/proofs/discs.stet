@@ -26,20 +26,6 @@ spec fn push_in(lines: [u16], middle: Int, j: Int, dy: Int) -> Int {
   depth_in(line_in(lines, middle, j), middle + dy)
 }
 
-proof fn other_lines_stay(before: [u16], after: [u16], middle: Int, j: Int) {
-  require middle >= 0, after.size == before.size
-  require every at in 0..after.size {
-    j * (2 * middle) <= at < (j + 1) * (2 * middle) or after[at] == before[at]
-  }
-
-  claim every i in 0..group_size {
-    i == j or line_in(after, middle, i) == line_in(before, middle, i)
-  } by {
-    prove i >= j or (i + 1) * (2 * middle) <= j * (2 * middle)
-    prove i <= j or (j + 1) * (2 * middle) <= i * (2 * middle)
-  }
-}
-
 spec fn is_stack_of(stack: Stack, ball: Ball, vector: Int) -> Bool {
   extent = ball.reaches.size + group_size - 2
   stack.drops.size == 2 * extent + 1

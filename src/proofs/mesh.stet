@@ -195,7 +195,6 @@ proof fn seam_has_partner(
   require leads_to(ours, theirs.face, patches), leads_to(theirs, ours.face, patches)
   claim patch.has_partner(patches, p, f, i)
 
-  prove is_seam_at(ours, from, to, before, i)
   prove every j in 0..3 {
     if is_seam_at(theirs, to, from, before, j) {
       patch.is_partner(patches, p, f, i, theirs.face / max_faces, theirs.face % max_faces, j)

@@ -268,7 +268,6 @@ proof fn edge_is_sound(drawing: Drawing, edge: Edge, ramp: [u8]) {
   (next, place, end) = (with_edge(drawing, edge, ramp), edge.place, edge.end())
   length = index_of(place, width) - index_of(run_start, width)
   prove end == place + ramp.size and end / row_step == place / row_step and end % row_step <= width
-  prove index_of(end, width) == index_of(place, width) + ramp.size
   pixels.adds_run(runs, gray, length)
   adds_ramp(runs + run_bytes(gray, length), ramp)
   prove next.runs == runs + run_bytes(gray, length) + ramp_bytes(ramp)
