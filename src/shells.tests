@@ -168,3 +168,10 @@ test "an inside-out shell that's flush with a solid's face is a pocket on three 
   expect signed_volume(cube(0.0, 6.0) + inside_out(shapes.box(low, high)))
     == if is_pocket { 215.0 } else { 217.0 }
 }
+
+test "a mirrored strut with both ends inside other solids leaves no hole at its joints" {
+  posts =
+    shapes.box((0.0, 0.0, 0.0), (5.0, 14.0, 14.0)) + shapes.box((9.0, 0.0, 0.0), (14.0, 14.0, 14.0))
+  strut = inside_out(shapes.box((2.0, 6.0, 6.0), (12.0, 8.0, 8.0)))
+  expect printed(posts + strut)[7][7] == List.filled(side, u8(255))
+}
