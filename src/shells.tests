@@ -175,3 +175,69 @@ test "a mirrored strut with both ends inside other solids leaves no hole at its 
   strut = inside_out(shapes.box((2.0, 6.0, 6.0), (12.0, 8.0, 8.0)))
   expect printed(posts + strut)[7][7] == List.filled(side, u8(255))
 }
+
+// Its corners are whole numbers.
+data Block { low: [Int; 3], high: [Int; 3] }
+
+const everything = Block { low: [0; 3], high: [side; 3] }
+
+fn Block.facets(self) -> List<Facet> {
+  shapes.box(
+    (F64(@low[0]), F64(@low[1]), F64(@low[2])),
+    (F64(@high[0]), F64(@high[1]), F64(@high[2])),
+  )
+}
+
+fn Block.has(self, at: [Int; 3]) -> Bool {
+  [0, 1, 2].all(axis => @low[axis] <= at[axis] < @high[axis])
+}
+
+fn Block.meets(self, other: Block) -> Bool {
+  [0, 1, 2].all(axis => @low[axis] < other.high[axis] and other.low[axis] < @high[axis])
+}
+
+fn any_block(edit rng: random.Rng, within: Block) -> Block {
+  var block = within
+  for axis in 0..3 {
+    block.low[axis] = rng.between(within.low[axis], within.high[axis] - 1)
+    block.high[axis] = rng.between(block.low[axis] + 1, within.high[axis])
+  }
+
+  block
+}
+
+// Up to six slabs, which fill everything but a gap.
+fn slabs_around(gap: Block) -> List<Block> {
+  var rest = everything, slabs = List<Block>()
+  for axis in 0..3 {
+    var before = rest, after = rest
+    (before.high[axis], after.low[axis]) = (gap.low[axis], gap.high[axis])
+    (rest.low[axis], rest.high[axis]) = (gap.low[axis], gap.high[axis])
+    slabs += [before, after].filter(slab => slab.low[axis] < slab.high[axis])
+  }
+
+  slabs
+}
+
+fn check_pixels(facets: [Facet], is_lit: fn([Int; 3]) -> Bool) {
+  layers = printed(facets)
+  expect layers.size == side
+  for z, layer in layers {
+    for y, row in layer {
+      for x, gray in row {
+        expect gray == if is_lit([x, side - 1 - y, z]) { 255 } else { 0 }
+      }
+    }
+  }
+}
+
+// The gap may be a slot that the block bridges, a bore that it plugs or a void that it surrounds.
+test "an inward block makes a hole only if no part of it is in the open" (seed: u32) {
+  set_time_limit(120s)
+  var rng = random.new(seed)
+  var gap = any_block(edit rng, Block { low: [4; 3], high: [10; 3] })
+  for axis in rng.sample([0, 1, 2], rng.below(3)) { (gap.low[axis], gap.high[axis]) = (0, side) }
+  block = any_block(edit rng, everything)
+  facets = slabs_around(gap).flat_map(slab => slab.facets()) + inside_out(block.facets())
+  check_pixels(facets, at => if block.has(at) { block.meets(gap) } else { not gap.has(at) })
+}
