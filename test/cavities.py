@@ -3,7 +3,7 @@
 import math
 import os
 
-from prints import resin, write_stl
+from prints import box, resin, sphere, write_stl
 
 
 def inside_out(triangles):
@@ -34,4 +34,20 @@ def check(name, solids, cavities):
     assert hollow <= 10 * filled + 0.5, f"{name}: {hollow:.2f} s, against {filled:.2f} s if it's filled"
 
 
-check("a can", prism(0, 0, 20, 0, 40, 20000), prism(0, 0, 18, 2, 38, 20000))
+def turned(triangles, turns):
+    return [[point[turns:] + point[:turns] for point in map(tuple, corners)] for corners in triangles]
+
+
+grid = [(x / 2, y / 2) for x in range(-40, 40) for y in range(-40, 40)]
+supports = [face for x, y in grid[::7] for face in prism(x, y, 0.2, -25, 20, 12)]
+bubbles = [face for x, y in grid for face in box((x, y, 1), (x + 0.3, y + 0.3, 9))]
+models = {
+    "a can": (prism(0, 0, 20, 0, 40, 20000), prism(0, 0, 18, 2, 38, 20000)),
+    "a globe on supports": (sphere((0, 0, 0), 20, 50) + supports, sphere((0, 0, 0), 18, 150)),
+    "foam": (prism(0, 0, 30, 0, 10, 10000), bubbles),
+}
+
+# Sorting by any one axis is slow for a model that's long that way.
+for name, (solids, cavities) in models.items():
+    for turns in range(3):
+        check(f"{name}, turned {turns} times", turned(solids, turns), turned(cavities, turns))
