@@ -7,11 +7,9 @@
   black counts. A real resin may not harden below some gray, which depends on the printer.
 - **Is the wall measured from the mesh or from the print?** From the print. Each layer is cut halfway
   up, so the printed surface can be half a layer above or below the mesh's, and the wall moves too.
-- **Should a mirrored strut with both ends inside other solids be turned?** Only a shell's corners are
-  looked at, so it counts as a cavity. It prints between the solids, but leaves a hole in each where
-  it goes in. Putting it in a file of its own avoids that.
-- **Is an inward shell that's flush with a solid's face inside it?** It depends on the side. On a box
-  it's a pocket in the bottom, the least y and the greatest x, and is filled on the other three.
+- **Is an inward shell that's flush with a solid's face inside it?** Yes, on any side, so it's a pocket,
+  and an inside-out copy of a whole solid erases it. The alternative is to fill any shell that reaches
+  the surface. On a sloping face it can go either way, since an STL file rounds its corners.
 - **Which printer reads the masks?** SPEC.md names none, so the run-length format is our own.
 
 ## Rules that must always hold
@@ -40,9 +38,10 @@
 - A gray pixel counts toward the volume by its share of white. Resin trapped in a cavity isn't counted.
 - A mesh is closed if each edge is used equally often in both directions. Corners have to be exactly
   equal to be joined, and each file has to be closed by itself.
-- Triangles that are joined by corners form a shell. One that faces inward is a cavity if all its
-  corners are inside its file's outward shells, and is otherwise turned and printed as a solid. A
-  file whose total volume is negative is turned as a whole first.
+- Triangles that are joined by corners form a shell. A file whose total volume is negative is turned
+  as a whole first. Then an inward shell is turned and printed as a solid if the middle of any pixel is
+  in it and outside all of its file's outward shells. Otherwise it's a cavity. So a part that sticks
+  out by less than a pixel or a layer may go unseen, and a hairline crack between solids may count.
 - In a file with a cavity, a spot prints unless it's in as many cavities as outward shells. So a
   cavity leaves the overlap of two solids filled, and where two cavities in one solid overlap is solid.
 - A shell that crosses itself isn't repaired. A part of it that's folded inside out prints as solid,

@@ -6,12 +6,17 @@ import ./patch {
   Builder, Face, FaceId, Patch, Piece, corner_of, face_bits, is_closed, is_linked, is_same,
   max_faces,
 }
+import ./plate { Placement }
 import ./shells
 import ./stl { Facet, Point }
 
 // For each triangle that goes along an edge one way, another goes along it the other way. So every
 // cross-section is made of whole loops.
-pub type Mesh { pub readonly patches: List<Patch>, pub readonly solid_count: Size }
+pub type Mesh {
+  pub readonly patches: List<Patch>,
+  pub readonly solid_count: Size,
+  faces_in: List<Bool>,  // For each shell, until they've been sorted into solids.
+}
 
 // An edge at the rim of a hole, or between two triangles that face opposite ways.
 pub data OpenEdge { from: Point, to: Point }
@@ -58,8 +63,15 @@ pub fn Mesh.of_patches(take pieces: List<Piece>) -> Mesh {
   }
 
   pair_seams(edit patches, rising, falling)
-  solid_count = shells.sort_into_solids(edit patches, joined.labels(shell_count))
-  Mesh { patches, solid_count }
+  faces_in = shells.number(edit patches, joined.labels(shell_count))
+  Mesh { patches, solid_count: faces_in.size, faces_in }
+}
+
+// Each shell is a solid by itself until this is called, once the mesh has its place on the screen.
+pub fn Mesh.sort_into_solids(edit self, placement: Placement, layer_count: Int) {
+  if not @faces_in.has(true) { return }
+  @solid_count = shells.sort_into_solids(edit @patches, @faces_in, placement, layer_count)
+  @faces_in.clear()
 }
 
 // A point's patch, and then its index there. Where equal points are in several patches, the first

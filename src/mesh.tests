@@ -49,7 +49,7 @@ fn in_patches(facets: [Facet], size: Size) -> Mesh {
   }))
 }
 
-test "patches of any size give the plain version's faces and solids" (seed: u32) {
+test "patches of any size give the plain version's faces and shells" (seed: u32) {
   var rng = random.new(seed)
   facets = shapes.jumble(edit rng, 16.0).flatten()
   (joined, expected) = (in_patches(facets, rng.between(1, 600)), plain.Mesh(facets))
@@ -59,8 +59,8 @@ test "patches of any size give the plain version's faces and solids" (seed: u32)
     expected.points[c],
   ])
   expect joined.patches.flat_map(part => part.faces.map(face => part.solid_at(face.corners[0])))
-    == expected.triangles.map(triangle => expected.solids[triangle[0]])
-  expect joined.solid_count - 1 == Int(expected.solids.max() else panic("it isn't empty"))
+    == expected.triangles.map(triangle => expected.shells[triangle[0]])
+  expect joined.faces_in == expected.faces_in
 
   for index, part in joined.patches {
     for local, face in part.faces {

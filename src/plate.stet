@@ -94,6 +94,7 @@ pub fn Plate.new(take meshes: List<Mesh>, machine: Printer) -> Plate {
 
   top = placement.z(high.z).ceil().to_int(0, u32.max_value()) else fail Misfit.too_tall
   if top == 0 { fail Misfit.no_layers }
+  for edit joined in meshes { joined.sort_into_solids(placement, top) }
   Plate { meshes, machine, placement, layer_count: u32(top) }
 }
 

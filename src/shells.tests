@@ -10,8 +10,18 @@ import ./sweep { Sweep }
 
 fn cube(low: F64, high: F64) -> List<Facet> { shapes.box((low, low, low), (high, high, high)) }
 
+fn plate_of(facets: [Facet]) -> Plate {
+  Plate([Mesh(facets)], Printer {
+    screen: Screen { width: 80, height: 80 },
+    pixel: Pixel { x: 0.4, y: 0.4 },
+    layer: 0.4,
+  })
+}
+
 // Each shell counts by the way that it faces, and overlaps count twice.
-fn signed_volume(facets: [Facet]) -> F64 { shapes.volume(shapes.facets_of(Mesh(facets))) }
+fn signed_volume(facets: [Facet]) -> F64 {
+  shapes.volume(shapes.facets_of(plate_of(facets).meshes[0]))
+}
 
 test "an inside-out solid is turned, alone or overlapping a larger or a smaller one" {
   expect signed_volume(inside_out(cube(0.0, 2.0))) == 8.0
@@ -54,16 +64,35 @@ fn Shell.depth_of(self, spot: Point) -> F64 {
   least
 }
 
+// Whether a test holds for any of the pixels' middles that are in the shell.
+fn Shell.has_middle(self, model: Plate, is_wanted: fn(Point) -> Bool) -> Bool {
+  at = model.placement
+  corners = @outward.flat_map(facet => facet.list())
+  xs = middles(at.middle_x, at.half_width, at.pixel_x, corners.map(corner => corner.x))
+  ys = middles(at.middle_y, at.half_height, at.pixel_y, corners.map(corner => corner.y))
+  zs = middles(at.bottom, 0.0, at.layer, corners.map(corner => corner.z))
+  zs.any(z => ys.any(y => xs.any(x => {
+    spot = shapes.point((x, y, z))
+    is_wanted(spot) and @depth_of(spot) > 0.0
+  })))
+}
+
+// The pixels' middles along one axis, from the least of some corners to the greatest.
+fn middles(origin: F64, pixels_before: F64, step: F64, corners: [F32]) -> List<F64> {
+  List
+    .filled_by(100, i => origin + (F64(i) + 0.5 - pixels_before) * step)
+    .filter(at => corners.any(corner => corner < at) and corners.any(corner => corner > at))
+}
+
 // Returns the shells as they should print, where only cavities face in.
-fn sorted_out(shells: [Shell]) -> List<Shell> {
+fn sorted_out(shells: [Shell], model: Plate) -> List<Shell> {
   is_mirrored = shells.sum(shell => shapes.volume(shell.facets())) < 0.0
   upright = shells.map(shell => Shell { ..shell, faces_in: shell.faces_in != is_mirrored })
+  solids = upright.filter(shell => not shell.faces_in)
   upright.map(shell => {
-    is_enclosed = shell.outward.all(facet => facet.all(corner => {
-      upright.any(other => not other.faces_in and other.depth_of(corner) > 0.0)
-    }))
-
-    Shell { ..shell, faces_in: shell.faces_in and is_enclosed }
+    is_cavity = shell.faces_in
+      and not shell.has_middle(model, spot => solids.all(solid => solid.depth_of(spot) <= 0.0))
+    Shell { ..shell, faces_in: is_cavity }
   })
 }
 
@@ -93,7 +122,8 @@ test "each of some convex shells ends up facing as NOTES.md says" (seed: u32) {
   })
 
   rng.shuffle(edit shells)
-  (joined, expected) = (Mesh(shells.flat_map(shell => shell.facets())), sorted_out(shells))
+  model = plate_of(shells.flat_map(shell => shell.facets()))
+  (joined, expected) = (model.meshes[0], sorted_out(shells, model))
   var rest = shapes.facets_of(joined)
   for shell in expected {
     expect (shapes.volume(rest[..shell.outward.size]) < 0.0) == shell.faces_in
@@ -105,17 +135,22 @@ test "each of some convex shells ends up facing as NOTES.md says" (seed: u32) {
 
 const side = 14
 
-// Prints a file whose corners are whole numbers from 0 to `side`, and returns its pixels.
+const screen = Screen { width: side, height: side }
+
+// The file's corners are whole numbers from 0 to `side`.
+fn unit_plate(facets: [Facet]) -> Plate {
+  Plate([Mesh(facets)], Printer { screen, pixel: Pixel { x: 1, y: 1 }, layer: 1 })
+}
+
 fn printed(facets: [Facet]) -> List<grids.Grid> {
-  screen = Screen { width: side, height: side }
-  model = Plate([Mesh(facets)], Printer { screen, pixel: Pixel { x: 1, y: 1 }, layer: 1 })
+  model = unit_plate(facets)
   var walker = Walker(), sweep = Sweep(model, none)
   slopes = walker.band(model, 0, side)
   sweep.layers(model, slopes, 0, side).map(layer => grids.drawn(layer, screen))
 }
 
-// No two boxes have a face in one plane, but rays from their corners often meet other faces'
-// diagonals. Box i has the ith pair of each axis's shuffled numbers.
+// No two boxes have a face in one plane, but scan lines often meet their faces' diagonals. Box i
+// has the ith pair of each axis's shuffled numbers.
 test "boxes in one file print as their union, less their cavities" (seed: u32) {
   set_time_limit(120s)
   var rng = random.new(seed)
@@ -135,8 +170,9 @@ test "boxes in one file print as their union, less their cavities" (seed: u32) {
     Shell { outward: shapes.box((x.0, y.0, z.0), (x.1, y.1, z.1)), faces_in: rng.chance(0.5) }
   })
 
-  expected = sorted_out(shells)
-  for z, layer in printed(shells.flat_map(shell => shell.facets())) {
+  facets = shells.flat_map(shell => shell.facets())
+  expected = sorted_out(shells, unit_plate(facets))
+  for z, layer in printed(facets) {
     for y, row in layer {
       for x, gray in row {
         middle = shapes.point((F64(x) + 0.5, F64(side - y) - 0.5, F64(z) + 0.5))
@@ -155,18 +191,17 @@ test "a cavity may span two solids, and then takes only one of them from their o
   expect printed(halves + cavity)[7][7][3..11] == [255, 0, 0, 255, 255, 0, 0, 255]
 }
 
-test "an inside-out shell that's flush with a solid's face is a pocket on three of its sides" {
-  (low, high, is_pocket) = each(
-    ((0.0, 2.0, 2.0), (1.0, 3.0, 3.0), false),
-    ((5.0, 2.0, 2.0), (6.0, 3.0, 3.0), true),
-    ((2.0, 0.0, 2.0), (3.0, 1.0, 3.0), true),
-    ((2.0, 5.0, 2.0), (3.0, 6.0, 3.0), false),
-    ((2.0, 2.0, 0.0), (3.0, 3.0, 1.0), true),
-    ((2.0, 2.0, 5.0), (3.0, 3.0, 6.0), false),
+test "an inside-out shell that's flush with a solid's face is a pocket, on any side" {
+  (low, high) = each(
+    ((0.0, 2.0, 2.0), (1.0, 3.0, 3.0)),
+    ((5.0, 2.0, 2.0), (6.0, 3.0, 3.0)),
+    ((2.0, 0.0, 2.0), (3.0, 1.0, 3.0)),
+    ((2.0, 5.0, 2.0), (3.0, 6.0, 3.0)),
+    ((2.0, 2.0, 0.0), (3.0, 3.0, 1.0)),
+    ((2.0, 2.0, 5.0), (3.0, 3.0, 6.0)),
   )
 
-  expect signed_volume(cube(0.0, 6.0) + inside_out(shapes.box(low, high)))
-    == if is_pocket { 215.0 } else { 217.0 }
+  expect signed_volume(cube(0.0, 6.0) + inside_out(shapes.box(low, high))) == 215.0
 }
 
 test "a mirrored strut with both ends inside other solids leaves no hole at its joints" {

@@ -10,7 +10,8 @@ pub type Triangle = [u32; 3]
 pub type Mesh {
   pub readonly points: List<Point>,
   pub readonly triangles: List<Triangle>,
-  pub readonly solids: List<u32>,  // The solid that each point is in, numbered from 0.
+  pub readonly shells: List<u32>,     // The shell that each point is in, numbered from 0.
+  pub readonly faces_in: List<Bool>,  // For each shell.
 }
 
 // An edge at the rim of a hole, or between two triangles that face opposite ways.
@@ -43,8 +44,8 @@ pub fn Mesh.new(facets: [Facet]) -> Mesh {
     fail OpenEdge { from: points[from], to: points[to] }
   }
 
-  solids = shells.sort_into_solids(points, edit triangles)
-  Mesh { points, triangles, solids }
+  (shell_of, faces_in) = shells.find(points, edit triangles)
+  Mesh { points, triangles, shells: shell_of, faces_in }
 }
 
 // Adding zero turns -0 into 0.

@@ -5,6 +5,7 @@ import ../mask { Mask }
 import ./mesh { Mesh }
 import ../printer { Printer, millimeters }
 import ./raster { Segment, Spot }
+import ./shells
 
 pub type Misfit = no_layers | too_tall | too_wide(model: (F64, F64), screen: (F64, F64))
 
@@ -30,6 +31,11 @@ data Face { corners: [u32; 3], is_reversed: Bool, first: u32, end: u32, solid: u
 
 // A face with its corners at hand, since it's read once for each layer.
 data ActiveFace { face: Face, low: Vertex, middle: Vertex, high: Vertex }
+
+fn ActiveFace.of(face: Face, vertices: [Vertex]) -> ActiveFace {
+  [low, middle, high] = face.corners
+  ActiveFace { face, low: vertices[low], middle: vertices[middle], high: vertices[high] }
+}
 
 pub type Sweep {
   screen: printer.Screen,
@@ -67,16 +73,62 @@ pub fn Sweep.new(meshes: [Mesh], machine: Printer) -> Sweep {
       })
     }
 
-    for [a, b, c] in part.triangles {
-      face = face_of([a + offset, b + offset, c + offset], first_solid + part.solids[a], vertices)
-      if face.first < face.end { faces.push(face) }
+    own = part.triangles.map(
+      ([a, b, c]) => face_of([a + offset, b + offset, c + offset], part.shells[a], vertices)
+    )
+
+    // A cavity may span several shells, so a mesh that has any is one solid.
+    spots = if part.faces_in.has(true) { shells_around_spots(own, vertices, top) } else { [] }
+    is_turned = shells.to_turn(part.faces_in, spots)
+    has_cavities = is_turned != part.faces_in
+    for face in own.filter(face => face.first < face.end) {
+      faces.push(Face {
+        ..face,
+        is_reversed: face.is_reversed != is_turned[face.solid],
+        solid: first_solid + (if has_cavities { 0 } else { face.solid }),
+      })
     }
 
-    if part.solids.max() is some(last) { first_solid += last + 1 }
+    first_solid += u32(part.faces_in.size)
   }
 
   faces.sort_by_int(face => face.first)
   Sweep { screen: machine.screen, vertices, faces, layer_count: u32(top) }
+}
+
+// Each set of shells that's around the middle of some pixel. The faces' solids are their shells.
+fn shells_around_spots(faces: [Face], vertices: [Vertex], layer_count: Int) -> List<List<u32>> {
+  active = faces.map(face => ActiveFace.of(face, vertices))
+  var sets = Set<List<u32>>()
+  for layer in 0..layer_count {
+    var rows = Map<Int, List<(F64, u32, Int)>>()
+    for Segment { from, to, solid } in outline(active, layer) {
+      (upper, lower, winding) = if from.y < to.y { (from, to, 1) } else { (to, from, -1) }
+      for row in upper.y.to_int_clamped()..=lower.y.to_int_clamped() {
+        y = F64(row) + 0.5
+        if not upper.y <= y < lower.y { continue }
+        x = upper.x + (lower.x - upper.x) * ((y - upper.y) / (lower.y - upper.y))
+        rows.get_or_insert(row, []).push((x, solid, winding))
+      }
+    }
+
+    // Only the first middle at or past each crossing can differ from the one before.
+    for _, crossings in rows {
+      for (crossed, _, _) in crossings {
+        middle = (crossed - 0.5).ceil() + 0.5
+        var windings = Map<u32, Int>()
+        for (x, shell, winding) in crossings {
+          if x <= middle { windings.get_or_insert(shell, 0) += winding }
+        }
+
+        sets.add(
+          windings.filter_map((shell, winding) => if winding != 0 { shell } else { none }).sorted()
+        )
+      }
+    }
+  }
+
+  sets.keys()
 }
 
 // An STL file rounds its numbers, so a model may be too large by less than would change a gray.
@@ -129,14 +181,7 @@ pub fn Sweep.advance(edit self, count: Size) -> List<Mask> {
   @next_layer = min(first + count, @layer_count)
   @active.retain(each => each.face.end > first)
   while @faces.get(@next_face) is some(face) and face.first < @next_layer {
-    [low, middle, high] = face.corners
-    @active.push(ActiveFace {
-      face,
-      low: @vertices[low],
-      middle: @vertices[middle],
-      high: @vertices[high],
-    })
-
+    @active.push(ActiveFace.of(face, @vertices))
     @next_face += 1
   }
 
