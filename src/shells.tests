@@ -276,3 +276,9 @@ test "an inward block makes a hole only if no part of it is in the open" (seed: 
   facets = slabs_around(gap).flat_map(slab => slab.facets()) + inside_out(block.facets())
   check_pixels(facets, at => if block.has(at) { block.meets(gap) } else { not gap.has(at) })
 }
+
+test "a mirrored solid that shares a corner with another leaves no hole where they overlap" {
+  mirrored = inside_out(shapes.box((0.0, 0.0, 0.0), (2.0, 2.0, 14.0)))
+  layers = printed(shapes.box((0.0, 0.0, 0.0), (14.0, 14.0, 7.0)) + mirrored)
+  expect layers[3][side - 1] == List.filled(side, u8(255))
+}
