@@ -282,3 +282,24 @@ test "a mirrored solid that shares a corner with another leaves no hole where th
   layers = printed(shapes.box((0.0, 0.0, 0.0), (14.0, 14.0, 7.0)) + mirrored)
   expect layers[3][side - 1] == List.filled(side, u8(255))
 }
+
+// Blocks from one corner, which share edges and faces too if their sizes match. Each is the longest
+// along one axis, so none is a cavity.
+test "touching solids in one file print as their union, whichever are mirrored" (seed: u32) {
+  set_time_limit(120s)
+  var rng = random.new(seed)
+  var blocks = List.filled_by(3, axis => {
+    var high = [4 * rng.between(1, 2), 4 * rng.between(1, 2), 4 * rng.between(1, 2)]
+    high[axis] = side
+    Block { low: [0; 3], high }
+  })
+
+  rng.shuffle(edit blocks)
+  facets = blocks.flat_map(block => {
+    var own = block.facets()
+    rng.shuffle(edit own)
+    if rng.chance(0.5) { inside_out(own) } else { own }
+  })
+
+  check_pixels(facets, at => blocks.any(block => block.has(at)))
+}
