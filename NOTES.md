@@ -38,10 +38,12 @@
 - A gray pixel counts toward the volume by its share of white. Resin trapped in a cavity isn't counted.
 - A mesh is closed if each edge is used equally often in both directions. Corners have to be exactly
   equal to be joined, and each file has to be closed by itself.
-- Triangles that are joined by corners form a shell. A file whose total volume is negative is turned
-  as a whole first. Then an inward shell is turned and printed as a solid if the middle of any pixel is
-  in it and outside all of its file's outward shells. Otherwise it's a cavity. So a part that sticks
-  out by less than a pixel or a layer may go unseen, and a hairline crack between solids may count.
+- Triangles that are joined by corners form a shell, which ends as soon as those so far in the file are
+  closed. So solids that touch are separate shells, unless their triangles are mixed together.
+- A file whose total volume is negative is turned as a whole first. Then an inward shell is turned and
+  printed as a solid if the middle of any pixel is in it and outside all of its file's outward shells.
+  Otherwise it's a cavity. So a part that sticks out by less than a pixel or a layer may go unseen, and
+  a hairline crack between solids may count.
 - In a file with a cavity, a spot prints unless it's in as many cavities as outward shells. So a
   cavity leaves the overlap of two solids filled, and where two cavities in one solid overlap is solid.
 - A shell that crosses itself isn't repaired. A part of it that's folded inside out prints as solid,

@@ -98,7 +98,7 @@ simd fn Walker.walk(
       }
 
       @progress[id] = :listed
-      slopes.push(slope_of([a, b, c], first_solid + part.solid_at(face.corners[0])))
+      slopes.push(slope_of([a, b, c], first_solid + part.solids[id % max_faces]))
       if rises(a, b, cuts) { @reached.push(part.across(index, face, 0)) }
       if rises(b, c, cuts) { @reached.push(part.across(index, face, 1)) }
       if rises(c, a, cuts) { @reached.push(part.across(index, face, 2)) }

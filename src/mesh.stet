@@ -39,13 +39,14 @@ pub fn Mesh.new(facets: [Facet]) -> Mesh {
 
 // Joins the patches of one file, which are in its order.
 pub fn Mesh.of_patches(take pieces: List<Piece>) -> Mesh {
-  var patches = List<Patch>(), shell_count = 0
+  // The clusters of all the patches are numbered in turn.
+  var patches = List<Patch>(), first_clusters = List<Size>(), cluster_count = 0
   for piece in take pieces {
     invariant every part in patches { is_linked(part.faces, part.seams) }
 
-    // For now, each shell of each patch is a solid by itself.
-    var part = piece.into_patch()
-    for edit solid in part.solids { (solid, shell_count) = (u32(shell_count), shell_count + 1) }
+    part = piece.into_patch()
+    first_clusters.push(cluster_count)
+    cluster_count += part.cluster_count
     patches.push(part)
   }
 
@@ -54,8 +55,12 @@ pub fn Mesh.of_patches(take pieces: List<Piece>) -> Mesh {
   for index, part in patches {
     points.add(patches, index, edit firsts)
     for i, first in firsts {
-      if first >> point_bits != index {
-        _ = joined.union(part.solid_at(i), patches[first >> point_bits].solid_at(first & 0xffff))
+      other = first >> point_bits
+      if other != index {
+        _ = joined.union(
+          first_clusters[index] + part.clusters[i],
+          first_clusters[other] + patches[other].clusters[first & 0xffff],
+        )
       }
     }
 
@@ -63,7 +68,7 @@ pub fn Mesh.of_patches(take pieces: List<Piece>) -> Mesh {
   }
 
   pair_seams(edit patches, rising, falling)
-  faces_in = shells.number(edit patches, joined.labels(shell_count))
+  faces_in = shells.find(edit patches, joined.labels(cluster_count))
   Mesh { patches, solid_count: faces_in.size, faces_in }
 }
 

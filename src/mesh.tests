@@ -58,8 +58,7 @@ test "patches of any size give the plain version's faces and shells" (seed: u32)
     expected.points[b],
     expected.points[c],
   ])
-  expect joined.patches.flat_map(part => part.faces.map(face => part.solid_at(face.corners[0])))
-    == expected.triangles.map(triangle => expected.shells[triangle[0]])
+  expect joined.patches.flat_map(part => part.solids) == expected.shells
   expect joined.faces_in == expected.faces_in
 
   for index, part in joined.patches {
@@ -129,4 +128,27 @@ test "a heap of triangles is accepted just when each edge is used equally often 
   }
 
   expect uses.all(((from, to), count) => uses.get((to, from)) == count)
+}
+
+// With so few points, the solids share corners, edges and faces, and patches end anywhere in them.
+test "a heap of solids has the plain version's shells, and one for each if they're in order" (
+  seed: u32,
+) {
+  var rng = random.new(seed)
+  corners = List.filled_by(7, i => (F64(i), F64(i * i), F64(i * i * i)))
+  count = rng.between(1, 12)
+  var facets = List
+    .filled_by(count, _ => {
+      [a, b, c, d] = rng.sample(corners, 4) else panic("there are four")
+      solid = shapes.tetrahedron([a, b, c, d])
+      if rng.chance(0.5) { shapes.inside_out(solid) } else { solid }
+    })
+    .flatten()
+
+  size = rng.between(1, 50)
+  expect in_patches(facets, size).patches.flat_map(part => part.solids)
+    == List.filled_by(4 * count, i => u32(i / 4))
+
+  rng.shuffle(edit facets)
+  expect in_patches(facets, size).patches.flat_map(part => part.solids) == plain.Mesh(facets).shells
 }

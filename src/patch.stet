@@ -27,10 +27,11 @@ pub data Patch {
   // For each edge that the patch couldn't pair up alone, the face that it belongs to. Once the mesh
   // has paired them, it's the face across it.
   seams: List<FaceId>,
-  // A shell is a set of faces that are joined by their corners. These are the shell that each point
-  // is in, numbered in the order of their first points, and the solid that each shell is in.
-  shells: List<u16>,
-  solids: List<u32>,
+  // A cluster is a set of faces that are joined by their corners. This is the one that each point
+  // is in, counted from 0 within the patch.
+  clusters: List<u16>,
+  cluster_count: Size,
+  solids: List<u32> = [],  // The solid that each face is in, once the mesh has found them.
   box: Cuboid,
   heights: List<Heights>,  // One for each `group_size` faces.
 }
@@ -164,8 +165,6 @@ pub inline fn Patch.across(self, index: Int, face: Face, edge: Int) -> FaceId {
   }
 }
 
-pub inline fn Patch.solid_at(self, point: Int) -> u32 { @solids[@shells[point]] }
-
 // Adding zero turns -0 into 0. The high bits are the well-mixed ones.
 pub inline fn hash(point: Point) -> u64 {
   (x, y, z) = ((point.x + 0.0).bits(), (point.y + 0.0).bits(), (point.z + 0.0).bits())
@@ -226,15 +225,15 @@ inline fn Builder.index_of(edit self, point: Point) -> u16 {
 
 pub fn Builder.finish(edit self) -> Piece {
   seams = @pair_edges()
-  (shells, count) = label_shells(@points.size, @faces)
+  (clusters, cluster_count) = label_clusters(@points.size, @faces)
   var box = Cuboid {}
   for point in @points { box = box.joined(Cuboid { low: point, high: point }) }
   part = Patch {
     points: copy @points,
     faces: copy @faces,
     seams,
-    shells,
-    solids: List.filled(count, 0),
+    clusters,
+    cluster_count,
     box,
     heights: @faces.chunks(group_size).map(group => heights_of(group, @points)),
   }
@@ -338,9 +337,9 @@ inline fn Fan.edges_to(self, point: u16) -> u32 {
   found
 }
 
-// Returns each point's shell, and the number of shells.
-fn label_shells(point_count: Size, faces: [Face]) -> (List<u16>, Size) {
-  // Each point leads to an earlier one in its shell, apart from the first.
+// Returns each point's cluster, and the number of clusters.
+fn label_clusters(point_count: Size, faces: [Face]) -> (List<u16>, Size) {
+  // Each point leads to an earlier one in its cluster, apart from the first.
   var labels = List.filled_by(point_count, i => u16(i))
   for Face { corners: [a, b, c], .. } in faces {
     (first, second, third) = (root(edit labels, a), root(edit labels, b), root(edit labels, c))

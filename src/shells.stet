@@ -1,7 +1,9 @@
 // Sorts a mesh into solids, and turns inside-out ones the right way. A mirrored part often is one.
 //
-// A shell is a set of triangles that are joined by their corners. One that faces inward is a cavity
-// if it lies inside the shells that face outward, and is otherwise an inside-out solid.
+// A shell is a set of triangles that are joined by their corners, and it ends as soon as those so
+// far in the file are closed. So solids that touch are told apart if they're listed one after
+// another. A shell that faces inward is a cavity if it lies inside the shells that face outward,
+// and is otherwise an inside-out solid.
 import ./enclosure { Role }
 import ./patch { Face, Patch }
 import ./plate { Placement }
@@ -20,25 +22,13 @@ inline fn corners_of(face: Face, part: Patch) -> [Vector; 3] {
   [Vector.of(a), Vector.of(b), Vector.of(c)]
 }
 
-// `roots` takes each number in the patches' `solids` to the least one in the same shell. This
-// renumbers them from 0, and returns whether each shell faces inward.
-pub fn number(edit patches: [Patch], roots: [Size]) -> List<Bool> {
+// Makes each shell a solid, and returns whether each faces inward. `roots` takes each cluster of
+// each patch in turn to the first one that it's joined to.
+pub fn find(edit patches: [Patch], roots: [Size]) -> List<Bool> {
   // Only a closed shell has a volume, or an inside. Every mesh is made by way of this call.
   proved require patch.is_closed(patches)
 
-  // A shell's origin is its first point.
-  var numbers = List<u32>(), origins = List<Vector>()
-  for edit part in patches {
-    var first = 0
-    for shell, edit solid in part.solids {
-      while part.shells[first] != shell { first += 1 }
-      is_new = roots[solid] == solid
-      solid = if is_new { u32(origins.size) } else { numbers[roots[solid]] }
-      if is_new { origins.push(Vector.of(part.points[first])) }
-      numbers.push(solid)
-    }
-  }
-
+  origins = number_shells(edit patches, roots)
   var volumes = List.filled(origins.size, 0.0)
   for part in patches { add_volumes(part, origins, edit volumes) }
 
@@ -49,6 +39,54 @@ pub fn number(edit patches: [Patch], roots: [Size]) -> List<Bool> {
   }
 
   volumes.map(volume => volume < 0.0)
+}
+
+// Returns each shell's first corner.
+//
+// A cluster's `rim` is a checksum of the edges of its faces so far. An edge cancels its reverse, so
+// it's 0 when they're closed. The chance of that otherwise is below one in 10^17 for each face.
+simd fn number_shells(edit patches: [Patch], roots: [Size]) -> List<Vector> {
+  var clusters = List.filled(roots.size, Cluster {}), origins = List<Vector>(), first = 0
+  for edit part in patches {
+    tags = part.points.map(point => Tag.of(point))
+    part.solids.reserve_exact(part.faces.size)
+    for Face { corners: [a, b, c], .. } in part.faces {
+      edit cluster = clusters[roots[first + part.clusters[a]]]
+      if cluster.rim == 0 {
+        cluster.shell = u32(origins.size)
+        origins.push(Vector.of(part.points[a]))
+      }
+
+      part.solids.push(cluster.shell)
+      cluster.rim = cluster.rim
+        +% tags[a].edge_to(tags[b])
+        +% tags[b].edge_to(tags[c])
+        +% tags[c].edge_to(tags[a])
+    }
+
+    first += part.cluster_count
+  }
+
+  origins
+}
+
+data Cluster { rim: u64 = 0, shell: u32 = 0 }
+
+// Two unrelated hashes of a point.
+data Tag { u: u64, v: u64 }
+
+inline fn Tag.of(point: Point) -> Tag {
+  u = mixed(patch.hash(point) +% 1)
+  Tag { u, v: mixed(u) }
+}
+
+inline fn Tag.edge_to(self, other: Tag) -> u64 { @u *% other.v -% @v *% other.u }
+
+// SplitMix64's last step.
+inline fn mixed(bits: u64) -> u64 {
+  once = (bits ^ (bits >> 30)) *% 0xbf58_476d_1ce4_e5b9
+  twice = (once ^ (once >> 27)) *% 0x94d0_49bb_1331_11eb
+  twice ^ (twice >> 31)
 }
 
 // Turns the inward shells that aren't cavities, and returns how many solids there are. Each shell
@@ -71,8 +109,8 @@ pub fn sort_into_solids(
 
 // Measuring from one of a shell's own points keeps a distant shell's volume precise.
 simd fn add_volumes(part: Patch, origins: [Vector], edit volumes: [F64]) {
-  for face in part.faces {
-    shell = part.solid_at(face.corners[0])
+  for i, face in part.faces {
+    shell = part.solids[i]
     origin = origins[shell]
     [first, second, third] = corners_of(face, part)
     (a, b, c) = (first.minus(origin), second.minus(origin), third.minus(origin))
@@ -84,8 +122,8 @@ simd fn add_volumes(part: Patch, origins: [Vector], edit volumes: [F64]) {
 
 fn turn(edit patches: [Patch], should_turn: fn(u32) -> Bool) {
   for edit part in patches {
-    for edit face in part.faces {
-      if should_turn(part.solids[part.shells[face.corners[0]]]) { face.turn() }
+    for i, edit face in part.faces {
+      if should_turn(part.solids[i]) { face.turn() }
     }
   }
 }

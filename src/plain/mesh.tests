@@ -10,7 +10,7 @@ pub type Triangle = [u32; 3]
 pub type Mesh {
   pub readonly points: List<Point>,
   pub readonly triangles: List<Triangle>,
-  pub readonly shells: List<u32>,     // The shell that each point is in, numbered from 0.
+  pub readonly shells: List<u32>,     // The shell that each triangle is in, numbered from 0.
   pub readonly faces_in: List<Bool>,  // For each shell.
 }
 

@@ -1,7 +1,7 @@
 // Sorts a mesh into solids, and turns inside-out ones the right way. A mirrored part often is one.
 //
-// A shell is a set of triangles that are joined by their corners. One that faces inward is a cavity
-// if it lies inside the shells that face outward, and is otherwise an inside-out solid.
+// A shell is a set of triangles that are joined by their corners, and it ends as soon as those so
+// far in the file are closed.
 import graph { UnionFind }
 import ./mesh { Triangle }
 import ../stl { Point }
@@ -18,21 +18,16 @@ fn corners_of(triangle: Triangle, points: [Point]) -> [Vector; 3] {
   [Vector.of(points[triangle[0]]), Vector.of(points[triangle[1]]), Vector.of(points[triangle[2]])]
 }
 
-// Returns the shell that each point is in, numbered from 0, and whether each shell faces inward.
+// Returns the shell that each triangle is in, numbered from 0, and whether each shell faces inward.
 pub fn find(points: [Point], edit triangles: [Triangle]) -> (List<u32>, List<Bool>) {
-  var numbers = Map<Size, u32>()
   shell_of = label_shells(points.size, triangles)
-  faces_in = directions(points, edit triangles, shell_of)
-  shells = shell_of.map(shell => numbers.get_or_insert(shell, u32(numbers.size)))
-  (shells, numbers.keys().map(shell => faces_in[shell]))
-}
-
-fn directions(points: [Point], edit triangles: [Triangle], shell_of: [Size]) -> List<Bool> {
-  var volumes = List.filled(points.size, 0.0)
-  for triangle in triangles {
+  var volumes = List<F64>(), origins = List<Vector>()
+  for i, triangle in triangles {
     // Measuring from one of the shell's own points keeps a distant shell's volume precise.
-    shell = shell_of[triangle[0]]
-    origin = Vector.of(points[shell])
+    shell = shell_of[i]
+    volumes.grow_to(shell + 1, 0.0)
+    origins.grow_to(shell + 1, Vector.of(points[triangle[0]]))
+    origin = origins[shell]
     [first, second, third] = corners_of(triangle, points)
     (a, b, c) = (first.minus(origin), second.minus(origin), third.minus(origin))
     volumes[shell] += a.x * (b.y * c.z - b.z * c.y)
@@ -46,7 +41,7 @@ fn directions(points: [Point], edit triangles: [Triangle], shell_of: [Size]) -> 
     for edit volume in volumes { volume = -volume }
   }
 
-  volumes.map(volume => volume < 0.0)
+  (shell_of, volumes.map(volume => volume < 0.0))
 }
 
 // Returns whether to turn each shell. `spots` has the shells around each pixel's middle.
@@ -56,13 +51,25 @@ pub fn to_turn(faces_in: [Bool], spots: [List<u32>]) -> List<Bool> {
   })
 }
 
-// Returns, for each point, the index of one point of its shell.
-fn label_shells(point_count: Size, triangles: [Triangle]) -> List<Size> {
-  var shells = UnionFind.new()
+fn label_shells(point_count: Size, triangles: [Triangle]) -> List<u32> {
+  var joined = UnionFind.new()
   for [a, b, c] in triangles {
-    _ = shells.union(a, b)
-    _ = shells.union(a, c)
+    _ = joined.union(a, b)
+    _ = joined.union(a, c)
   }
 
-  shells.labels(point_count)
+  // For each set of joined triangles, its latest shell and the edges that still need a partner.
+  var latest = Map<Size, u32>(), rims = Map<Size, List<(u32, u32)>>(), count = u32(0)
+  var shells = List<u32>()
+  for [a, b, c] in triangles {
+    root = joined.find(a)
+    edit rim = rims.get_or_insert(root, [])
+    if rim.is_empty() { (latest[root], count) = (count, count + 1) }
+    shells.push(latest.get(root) else panic("its first triangle started a shell"))
+    for (from, to) in [(a, b), (b, c), (c, a)] {
+      if rim.find((to, from)) is some(at) { _ = rim.swap_remove(at) } else { rim.push((from, to)) }
+    }
+  }
+
+  shells
 }

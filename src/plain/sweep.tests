@@ -73,9 +73,10 @@ pub fn Sweep.new(meshes: [Mesh], machine: Printer) -> Sweep {
       })
     }
 
-    own = part.triangles.map(
-      ([a, b, c]) => face_of([a + offset, b + offset, c + offset], part.shells[a], vertices)
-    )
+    own = List.filled_by(part.triangles.size, i => {
+      [a, b, c] = part.triangles[i]
+      face_of([a + offset, b + offset, c + offset], part.shells[i], vertices)
+    })
 
     // A cavity may span several shells, so a mesh that has any is one solid.
     spots = if part.faces_in.has(true) { shells_around_spots(own, vertices, top) } else { [] }
