@@ -303,3 +303,8 @@ test "touching solids in one file print as their union, whichever are mirrored" 
 
   check_pixels(facets, at => blocks.any(block => block.has(at)))
 }
+
+test "a hollow part keeps its cavity beside a larger mirrored one" {
+  hollow = cube(0.0, 4.0) + inside_out(cube(1.0, 3.0))
+  expect signed_volume(hollow + inside_out(cube(5.0, 10.0))) == 64.0 - 8.0 + 125.0
+}
