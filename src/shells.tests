@@ -231,6 +231,10 @@ fn Block.meets(self, other: Block) -> Bool {
   [0, 1, 2].all(axis => @low[axis] < other.high[axis] and other.low[axis] < @high[axis])
 }
 
+fn Block.holds(self, other: Block) -> Bool {
+  [0, 1, 2].all(axis => @low[axis] <= other.low[axis] and other.high[axis] <= @high[axis])
+}
+
 fn any_block(edit rng: random.Rng, within: Block) -> Block {
   var block = within
   for axis in 0..3 {
@@ -307,4 +311,42 @@ test "touching solids in one file print as their union, whichever are mirrored" 
 test "a hollow part keeps its cavity beside a larger mirrored one" {
   hollow = cube(0.0, 4.0) + inside_out(cube(1.0, 3.0))
   expect signed_volume(hollow + inside_out(cube(5.0, 10.0))) == 64.0 - 8.0 + 125.0
+}
+
+// A solid, and then perhaps a cavity in that, a solid in the cavity, and so on. A solid that's
+// wholly inside another part could as well be that one's cavity, so the nest ends before any such.
+fn any_nest(edit rng: random.Rng, outermost: Block, other: Block) -> List<Block> {
+  var nest: List<Block> = [outermost], block = outermost
+  while rng.chance(0.8) {
+    for axis in 0..3 {
+      block.low[axis] += rng.between(Int(axis == 2), 1)
+      block.high[axis] -= 1
+      if block.low[axis] >= block.high[axis] { return nest }
+    }
+
+    if nest.size % 2 == 0 and other.holds(block) { break }
+    nest.push(block)
+  }
+
+  nest
+}
+
+// They may be apart, touch or overlap.
+test "two hollow parts in one file print as their union, whichever are mirrored" (seed: u32) {
+  set_time_limit(120s)
+  var rng = random.new(seed)
+  left = Block { low: [0; 3], high: [rng.between(3, 12), 13, 13] }
+  right = Block { low: [rng.between(3, 11), 1, 1], high: [side; 3] }
+  nests = [any_nest(edit rng, left, right), any_nest(edit rng, right, left)]
+
+  var facets = List<Facet>()
+  for nest in nests {
+    is_mirrored = rng.chance(0.5)
+    for depth, block in nest {
+      faces_in = (depth % 2 == 1) != is_mirrored
+      facets += if faces_in { inside_out(block.facets()) } else { block.facets() }
+    }
+  }
+
+  check_pixels(facets, at => nests.any(nest => nest.count(block => block.has(at)) % 2 == 1))
 }
