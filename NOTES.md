@@ -10,6 +10,9 @@
 - **Is an inward shell that's flush with a solid's face inside it?** Yes, on any side, so it's a pocket,
   and an inside-out copy of a whole solid erases it. The alternative is to fill any shell that reaches
   the surface. On a sloping face it can go either way, since an STL file rounds its corners.
+- **Is a solid that's wholly inside another, and faces the other way, a cavity?** Yes, since that's how
+  a cavity is written, even if it was meant as a solid and one of the two was mirrored. In a file of
+  its own it prints as a solid. The alternative is to refuse any file with a mirrored solid.
 - **Which printer reads the masks?** SPEC.md names none, so the run-length format is our own.
 
 ## Rules that must always hold
@@ -40,10 +43,11 @@
   equal to be joined, and each file has to be closed by itself.
 - Triangles that are joined by corners form a shell, which ends as soon as those so far in the file are
   closed. So solids that touch are separate shells, unless their triangles are mixed together.
-- A file whose total volume is negative is turned as a whole first. Then an inward shell is turned and
-  printed as a solid if the middle of any pixel is in it and outside all of its file's outward shells.
-  Otherwise it's a cavity. So a part that sticks out by less than a pixel or a layer may go unseen, and
-  a hairline crack between solids may count.
+- A file whose total volume is negative is turned as a whole first. Then an inward shell that sticks
+  out of its file's outward solids is a mirrored solid, and any other is a cavity. An outward shell
+  that lies within mirrored solids is their cavity.
+- A shell sticks out if the middle of any pixel is in it and outside the others. So a part that sticks
+  out by less than a pixel or a layer may go unseen, and a hairline crack between solids may count.
 - In a file with a cavity, a spot prints unless it's in as many cavities as outward shells. So a
   cavity leaves the overlap of two solids filled, and where two cavities in one solid overlap is solid.
 - A shell that crosses itself isn't repaired. A part of it that's folded inside out prints as solid,

@@ -8,17 +8,45 @@ import ./plate { Placement }
 import ./region
 import ./stl { Point }
 
-// The question is whether each guest lies within the hosts, taken together.
-pub type Role = guest | host | neither
+// Returns whether each shell is a guest that has a pixel outside all of the hosts. The lists say
+// which shells are which, and none is both.
+pub fn exposed(
+  patches: [Patch],
+  guests: [Bool],
+  hosts: [Bool],
+  placement: Placement,
+  layer_count: Int,
+) -> List<Bool> {
+  fits(patches, roles_of(guests, hosts), placement, layer_count).map(fit => fit is :exposed)
+}
 
-// A guest is unseen if it holds no pixel's middle, and so is every other shell.
-pub type Fit = unseen | enclosed | exposed
+// Returns whether each shell is a guest that has some pixels, and all of them within the hosts.
+pub fn enclosed(
+  patches: [Patch],
+  guests: [Bool],
+  hosts: [Bool],
+  placement: Placement,
+  layer_count: Int,
+) -> List<Bool> {
+  fits(patches, roles_of(guests, hosts), placement, layer_count).map(fit => fit is :enclosed)
+}
+
+type Role = guest | host | neither
+
+fn roles_of(guests: [Bool], hosts: [Bool]) -> List<Role> {
+  List.filled_by(guests.size, shell => {
+    if guests[shell] { Role.guest } else if hosts[shell] { Role.host } else { Role.neither }
+  })
+}
+
+// A later case outweighs an earlier. A shell is unseen unless it's a guest with a pixel's middle in
+// it.
+type Fit = unseen | enclosed | exposed
 
 const band_size = 16
 const parts = 16
 
-// `roles` and the result have an item for each shell.
-pub fn fits(patches: [Patch], roles: [Role], placement: Placement, layer_count: Int) -> List<Fit> {
+fn fits(patches: [Patch], roles: [Role], placement: Placement, layer_count: Int) -> List<Fit> {
   parallel.fold(
     layer_count.ceil_div(band_size),
     parts,

@@ -1,10 +1,11 @@
 // Sorts a mesh into solids, and turns inside-out ones the right way. A mirrored part often is one.
 //
 // A shell is a set of triangles that are joined by their corners, and it ends as soon as those so
-// far in the file are closed. So solids that touch are told apart if they're listed one after
-// another. A shell that faces inward is a cavity if it lies inside the shells that face outward,
-// and is otherwise an inside-out solid.
-import ./enclosure { Role }
+// far in the file are closed. So solids that touch are told apart if they're listed in turn.
+//
+// A shell that faces inward is a cavity if it lies inside the solids that face outward, and is
+// otherwise an inside-out solid. The cavities of one of those face outward.
+import ./enclosure
 import ./patch { Face, Patch }
 import ./plate { Placement }
 import ./stl { Point }
@@ -89,19 +90,30 @@ inline fn mixed(bits: u64) -> u64 {
   twice ^ (twice >> 31)
 }
 
-// Turns the inward shells that aren't cavities, and returns how many solids there are. Each shell
-// is a solid by itself, unless there are cavities. One of those may span several shells, so then
-// the whole mesh is one solid.
+// Leaves only cavities facing inward, and returns how many solids there are. Each shell is a solid
+// by itself, unless there are cavities. One of those may span several shells, so then the whole
+// mesh is one solid.
 pub fn sort_into_solids(
   edit patches: [Patch],
   faces_in: [Bool],
   placement: Placement,
   layer_count: Int,
 ) -> Size {
-  roles = faces_in.map(is_inward => if is_inward { Role.guest } else { Role.host })
-  is_mirrored = enclosure.fits(patches, roles, placement, layer_count).map(fit => fit is :exposed)
-  turn(edit patches, shell => is_mirrored[shell])
-  if is_mirrored == faces_in { return faces_in.size }
+  // The inward shells that stick out are mirrored solids.
+  faces_out = faces_in.map(is_inward => not is_inward)
+  var is_turned = enclosure.exposed(patches, faces_in, faces_out, placement, layer_count)
+  if is_turned.has(true) {
+    // The outward shells within those are their cavities, and whatever is only in one is a solid.
+    is_cavity = enclosure.enclosed(patches, faces_out, is_turned, placement, layer_count)
+    if is_cavity.has(true) {
+      hosts = List.filled_by(faces_in.size, shell => faces_out[shell] and not is_cavity[shell])
+      is_solid = enclosure.exposed(patches, faces_in, hosts, placement, layer_count)
+      is_turned = List.filled_by(faces_in.size, shell => is_solid[shell] or is_cavity[shell])
+    }
+  }
+
+  turn(edit patches, shell => is_turned[shell])
+  if is_turned == faces_in { return faces_in.size }
 
   for edit part in patches { part.solids.fill(0) }
   1

@@ -77,6 +77,10 @@ fn Shell.has_middle(self, model: Plate, is_wanted: fn(Point) -> Bool) -> Bool {
   })))
 }
 
+fn Shell.sticks_out_of(self, others: [Shell], model: Plate) -> Bool {
+  @has_middle(model, spot => others.all(other => other.depth_of(spot) <= 0.0))
+}
+
 // The pixels' middles along one axis, from the least of some corners to the greatest.
 fn middles(origin: F64, pixels_before: F64, step: F64, corners: [F32]) -> List<F64> {
   List
@@ -88,10 +92,18 @@ fn middles(origin: F64, pixels_before: F64, step: F64, corners: [F32]) -> List<F
 fn sorted_out(shells: [Shell], model: Plate) -> List<Shell> {
   is_mirrored = shells.sum(shell => shapes.volume(shell.facets())) < 0.0
   upright = shells.map(shell => Shell { ..shell, faces_in: shell.faces_in != is_mirrored })
-  solids = upright.filter(shell => not shell.faces_in)
+  outward = upright.filter(shell => not shell.faces_in)
+  mirrored = upright.filter(shell => shell.faces_in and shell.sticks_out_of(outward, model))
+  solids = outward.filter(
+    shell => shell.sticks_out_of(mirrored, model) or not shell.has_middle(model, _ => true)
+  )
   upright.map(shell => {
-    is_cavity = shell.faces_in
-      and not shell.has_middle(model, spot => solids.all(solid => solid.depth_of(spot) <= 0.0))
+    is_cavity = if shell.faces_in {
+      not shell.sticks_out_of(solids, model)
+    } else {
+      not solids.has(shell)
+    }
+
     Shell { ..shell, faces_in: is_cavity }
   })
 }

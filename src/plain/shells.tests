@@ -46,9 +46,25 @@ pub fn find(points: [Point], edit triangles: [Triangle]) -> (List<u32>, List<Boo
 
 // Returns whether to turn each shell. `spots` has the shells around each pixel's middle.
 pub fn to_turn(faces_in: [Bool], spots: [List<u32>]) -> List<Bool> {
-  List.filled_by(faces_in.size, shell => {
-    spots.any(around => around.has(u32(shell)) and around.all(other => faces_in[other]))
+  shells = List.filled_by(faces_in.size, shell => u32(shell))
+  mirrored = shells.filter(
+    shell => faces_in[shell] and sticks_out(shell, spots, other => not faces_in[other])
+  )
+  their_cavities = shells.filter(shell => {
+    not faces_in[shell]
+      and spots.any(around => around.has(shell))
+      and not sticks_out(shell, spots, other => mirrored.has(other))
   })
+
+  shells.map(shell => {
+    their_cavities.has(shell)
+      or faces_in[shell]
+        and sticks_out(shell, spots, other => not faces_in[other] and not their_cavities.has(other))
+  })
+}
+
+fn sticks_out(shell: u32, spots: [List<u32>], encloses: fn(u32) -> Bool) -> Bool {
+  spots.any(around => around.has(shell) and not around.any(encloses))
 }
 
 fn label_shells(point_count: Size, triangles: [Triangle]) -> List<u32> {
