@@ -109,6 +109,22 @@ pub fn Worker.run<E>(edit self, take job: Job, write: fn(Int, [u8]) fails E) -> 
     }
   }
 
+  // A job's layers are searched against the one beneath them, and written at their offset.
+  claim before inspect(start, given, below) {
+    old job is :write(first, layers, beneath, _)
+      and start == first
+      and given == layers
+      and below == beneath
+  }
+
+  claim before write_layers(given, at, _) {
+    old job is :write(_, layers, _, offset) and given == layers and at == offset
+  }
+
+  claim if succeeds and result is :written(_, totals, _, _) {
+    write_layers returned _ and any inspect returned found { found.0 == totals }
+  }
+
   match take job {
     :list(first, end) => :listed(first, @walker.band(@slicer.model, first, end))
     :cut(first, end, slopes) => :cut(first, @sweep.layers(@slicer.model, slopes.value, first, end))
