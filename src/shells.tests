@@ -282,15 +282,33 @@ fn check_pixels(facets: [Facet], is_lit: fn([Int; 3]) -> Bool) {
   }
 }
 
+fn check_block_among_slabs(block: Block, gap: Block) {
+  slabs = slabs_around(gap)
+  facets = slabs.flat_map(slab => slab.facets()) + inside_out(block.facets())
+
+  // A slab that's wholly inside a mirrored block is written just as that block's cavity would be.
+  buried = slabs.filter(slab => block.holds(slab))
+  check_pixels(facets, at => {
+    if block.has(at) {
+      block.meets(gap) and not buried.any(slab => slab.has(at))
+    } else {
+      not gap.has(at)
+    }
+  })
+}
+
+test "a solid that's wholly inside a mirrored one is its cavity, whatever else is in the file" {
+  block = Block { low: [1, 2, 0], high: [8, 12, 10] }
+  check_block_among_slabs(block, Block { low: [7, 4, 5], high: [8, 6, 9] })
+}
+
 // The gap may be a slot that the block bridges, a bore that it plugs or a void that it surrounds.
-test "an inward block makes a hole only if no part of it is in the open" (seed: u32) {
+test "an inward block is a cavity only if no part of it is in the open" (seed: u32) {
   set_time_limit(120s)
   var rng = random.new(seed)
   var gap = any_block(edit rng, Block { low: [4; 3], high: [10; 3] })
   for axis in rng.sample([0, 1, 2], rng.below(3)) { (gap.low[axis], gap.high[axis]) = (0, side) }
-  block = any_block(edit rng, everything)
-  facets = slabs_around(gap).flat_map(slab => slab.facets()) + inside_out(block.facets())
-  check_pixels(facets, at => if block.has(at) { block.meets(gap) } else { not gap.has(at) })
+  check_block_among_slabs(any_block(edit rng, everything), gap)
 }
 
 test "a mirrored solid that shares a corner with another leaves no hole where they overlap" {

@@ -1,4 +1,4 @@
-// Sorts a mesh into solids, and turns inside-out ones the right way. A mirrored part often is one.
+// Finds a mesh's shells, and which of them are inside out. A mirrored part often is.
 //
 // A shell is a set of triangles that are joined by their corners, and it ends as soon as those so
 // far in the file are closed.
