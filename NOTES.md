@@ -13,6 +13,9 @@
 - **Is a solid that's wholly inside another, and faces the other way, a cavity?** Yes, since that's how
   a cavity is written, even if it was meant as a solid and one of the two was mirrored. In a file of
   its own it prints as a solid. The alternative is to refuse any file with a mirrored solid.
+- **Should overlapping cavities in one solid merge?** They don't: the overlap prints as a loose lump,
+  and is reported as an island. That's because a file with a cavity is counted as one solid, which also
+  lets a self-crossing shell there cut a hole in another. SPEC.md speaks of neither.
 - **Which printer reads the masks?** SPEC.md names none, so the run-length format is our own.
 
 ## Rules that must always hold

@@ -27,7 +27,7 @@ Layers count from 1, and pixels from (0, 0) at the top left, as seen from above.
 | In the output folder | |
 |-|-|
 | masks.rle | Every layer's run-length mask. The format is at the top of src/mask_file.stet |
-| islands-00241.png | One for each layer with islands. They're red in yellow frames, the rest of the layer is gray, and the layer beneath is blue |
+| islands-00241.png | One for each layer with islands. They're red in yellow frames, the rest of the layer is gray, and the layer beneath is blue. It's cropped to what's lit in those two |
 | report.txt | What was printed above. It's written last, so a folder that has it is complete |
 
 It exits with 0 even if there are islands, with 1 if it refuses a model, a mask file or a layer's
@@ -39,7 +39,7 @@ On four cores, with an 11520x5120 screen:
 
 | Model | Triangles | Layers | Solid | Hollow | Wall |
 |-|-|-|-|-|-|
-| 12 figures, 40 mm tall, on 720 supports | 3 million | 1,333 | 1.0 s, 150 MB | 1.4 s, 290 MB | 2 mm |
+| 12 figures, 40 mm tall, on 720 supports | 3 million | 1,333 | 1.0 s, 160 MB | 1.4 s, 290 MB | 2 mm |
 | A 130 mm bust, on 400 supports | 2 million | 4,333 | 0.6 s, 110 MB | 1.4 s, 210 MB | 3 mm |
 | A 120 mm globe | 1 million | 2,400 | 0.3 s, 60 MB | 0.7 s, 110 MB | 2 mm |
 
@@ -48,7 +48,8 @@ with only AVX2 they're up to a quarter longer.
 
 A thicker wall takes longer: 1.7 s for the globe with `--wall 10`. Memory holds the meshes and a
 window of layers, so it grows with the wall, the number of cores and the length of a layer's
-outlines. Outlines that are hidden inside other solids count too.
+outlines. Outlines that are hidden inside other solids count too. A file with cavities of its own is
+cut an extra time to find them, which about doubles the time to slice it solid.
 
 ## How it's checked
 The numbers are those of the rules in NOTES.md. The proofs are about runs that finish, and the longer
@@ -58,11 +59,11 @@ arguments are in src/proofs.
 1. *Grays.* Given where a row's 16 scan lines cross one edge, or a pair of edges, each pixel's cover
    is exact and from none to full, and is rounded to the nearest gray. The sums that step a segment
    from line to line never wrap. Cutting the triangles, which is done in floats, is only tested. So
-   are rows where more edges are tangled, and putting the grays in their pixels, which includes
-   inverting them where a row leaves the model.
+   are choosing which crossings of a pair count, rows where more edges are tangled, and putting the
+   grays in their pixels, which includes inverting them where a row leaves the model.
 2. *The union.* A crossing counts as an edge just when it goes between being in no solid and being in
-   at least one. Taking the crossings in order is only tested, and so is which shells are turned and
-   which are cavities.
+   at least one. Taking the crossings in order is only tested. So is which triangles form a shell,
+   which shells are turned and which are cavities.
 3. *The wall.* Hollowing changes no pixel that's within the wall thickness of one that isn't white,
    or of the plate, the top or the screen's border. That's proved of the layers' bytes, through the
    ball, the discs, the window of layers and taking the cavity out of the runs. A print is skipped as
@@ -71,7 +72,7 @@ arguments are in src/proofs.
 4. *Islands.* On each layer but the first, the islands' pixels are exactly those of the patches with
    nothing beneath them, going by the bytes of that layer and the one below. No two patches count as
    one island. That a patch isn't listed twice or in parts is only tested, as are its size and box,
-   the report's words and the pictures.
+   gathering the jobs' islands into the report, its words and the pictures.
 5. *The volume.* A layer's exposure is read back from the runs that are written, and is the sum of
    their lengths times their grays. The total has each layer once. Turning it into milliliters is
    only tested, as are the frames around the runs.
@@ -82,8 +83,9 @@ arguments are in src/proofs.
 7. *A whole print.* This is only tested.
 
 For 3 to 5, it's proved that each job is given the right layers whatever order the others finish in,
-and that it does the right thing with them. The loop in src/output.stet that carries jobs to the cores
-and their bytes to the disk is only tested.
+that it hollows, searches and totals those, and that what it writes is their runs in their places.
+That it writes all of them is only tested. So is the loop in src/output.stet that carries jobs to the
+cores and their bytes to the disk.
 
 No bytes can make the STL parser, or the decoders of a mask file's header and layers, panic.
 
@@ -93,20 +95,22 @@ No bytes can make the STL parser, or the decoders of a mask file's header and la
   the cutting being right.
 - A tangle's cover is from none to full, and a segment's ends fit in 48 bits.
 - Any other index or sum that the compiler can't prove safe, unless it's written to wrap. Those that
-  wrap with no proof or check are hashes, the turning of floats into whole numbers, and the packing
-  of a ramp's place and grays.
+  wrap with no proof or check are hashes, the checksum that finds where a shell closes, the turning
+  of floats into whole numbers, and the packing of a ramp's place and grays.
 
 **Tested**
 - Coverage, union, hollowing, islands and volume are compared with slow pixel-by-pixel models on
   generated inputs. That's done for whole runs of the command too, on overlapping boxes.
 - Turned shells and cavities are compared with a model of half-spaces, on generated convex shells.
-  The check for a closed mesh is compared with a count of its edges.
+  Mirrored blocks that bridge a gap, touch or are hollow are compared with their union, pixel by
+  pixel. The check for a closed mesh is compared with a count of its edges.
 - The masks, the report and the pictures are compared byte for byte with those of the plain slicer
   in src/plain, on generated models, and with the cores' jobs finishing in any order.
 - test/vectors.py compares the default build with one for AVX2 and one with no vectors. A machine
   without AVX-512 can't run that version, so there it goes untested.
 - Python scripts read the masks and the pictures with code of their own, and check the globe's wall
   and volume against its geometry.
+- test/cavities.py checks that large models with cavities slice in about the time of filled ones.
 - On a simulated disk, a run is killed, loses power or meets an error as it writes, and a folder with
   a report still holds one whole print.
 - Open, inside-out and oversized models, damaged files, and two runs into one folder.
