@@ -49,7 +49,7 @@ with only AVX2 they're up to a quarter longer.
 A thicker wall takes longer: 1.7 s for the globe with `--wall 10`. Memory holds the meshes and a
 window of layers, so it grows with the wall, the number of cores and the length of a layer's
 outlines. Outlines that are hidden inside other solids count too. A file with cavities of its own is
-cut an extra time to find them, which about doubles the time to slice it solid.
+cut an extra time to find them, which adds about half to the time to slice it solid.
 
 ## How it's checked
 The numbers are those of the rules in NOTES.md. The proofs are about runs that finish, and the longer
