@@ -110,7 +110,8 @@ No bytes can make the STL parser, or the decoders of a mask file's header and la
   without AVX-512 can't run that version, so there it goes untested.
 - Python scripts read the masks and the pictures with code of their own, and check the globe's wall
   and volume against its geometry.
-- test/cavities.py checks that large models with cavities slice in about the time of filled ones.
+- test/cavities.py checks that large models with cavities take at most about ten times as long as
+  filled ones.
 - On a simulated disk, a run is killed, loses power or meets an error as it writes, and a folder with
   a report still holds one whole print.
 - Open, inside-out and oversized models, damaged files, and two runs into one folder.
