@@ -1,22 +1,12 @@
 # Notes
 
 ## Open questions
-- **Should a hollow print get drain holes?** SPEC.md doesn't ask for them, and a hole would remove
-  pixels from the wall, which it forbids. So cavities are sealed, and they trap liquid resin.
-- **Does a very faint pixel hold anything up?** SPEC.md says "nothing beneath it", so any gray above
-  black counts. A real resin may not harden below some gray, which depends on the printer.
-- **Is the wall measured from the mesh or from the print?** From the print. Each layer is cut halfway
-  up, so the printed surface can be half a layer above or below the mesh's, and the wall moves too.
 - **Is an inward shell that's flush with a solid's face inside it?** Yes, on any side, so it's a pocket,
   and an inside-out copy of a whole solid erases it. The alternative is to fill any shell that reaches
   the surface. On a sloping face it can go either way, since an STL file rounds its corners.
-- **Is a solid that's wholly inside another, and faces the other way, a cavity?** Yes, since that's how
-  a cavity is written, even if it was meant as a solid and one of the two was mirrored. In a file of
-  its own it prints as a solid. The alternative is to refuse any file with a mirrored solid.
 - **Should overlapping cavities in one solid merge?** They don't: the overlap prints as a loose lump,
   and is reported as an island. That's because a file with a cavity is counted as one solid, which also
   lets a self-crossing shell there cut a hole in another. SPEC.md speaks of neither.
-- **Which printer reads the masks?** SPEC.md names none, so the run-length format is our own.
 
 ## Rules that must always hold
 1. A pixel is as bright as the share of it that my model covers.
@@ -34,9 +24,13 @@
   gets one of 17 grays.
 - For hollowing, the outside is every pixel that isn't white, including a cavity that the model
   already has, and also the plate, the air above the top layer and all that's beyond the screen.
+- The wall is measured from the print. Each layer is cut halfway up, so the printed surface can be
+  half a layer above or below the mesh's, and the wall moves too.
 - A pixel is removed if, and only if, all of it is at least the wall thickness from all of that. So a
   wall is rounded up to whole pixels, and its inner face has no grays.
 - A wall that's too thick for the model leaves it solid, and isn't an error.
+- Hollowing alone makes no drain holes, so its cavities are sealed and trap liquid resin.
+- Any gray above black holds up what's on it.
 - Pixels form a patch only side to side, and only a lit pixel directly below holds one. A touch at a
   corner does neither.
 - Islands are looked for after hollowing. One is reported on the layer where it starts, and then
@@ -45,7 +39,9 @@
 - A mesh is closed if each edge is used equally often in both directions. Corners have to be exactly
   equal to be joined, and each file has to be closed by itself.
 - Triangles that are joined by corners form a shell, which ends as soon as those so far in the file are
-  closed. So solids that touch are separate shells, unless their triangles are mixed together.
+  closed. So solids that touch are separate shells, but stay one if their triangles are mixed together.
+- A file with a mirrored solid isn't refused. A buried shell that faces the other way is a cavity,
+  whatever was meant.
 - A file whose total volume is negative is turned as a whole first. Then an inward shell that sticks
   out of its file's outward solids is a mirrored solid, and any other is a cavity. An outward shell
   that lies within mirrored solids is their cavity.
@@ -55,6 +51,8 @@
   cavity leaves the overlap of two solids filled, and where two cavities in one solid overlap is solid.
 - A shell that crosses itself isn't repaired. A part of it that's folded inside out prints as solid,
   and cancels no other shell, unless they're in one file that also has a cavity.
+- The mask format is our own, and no printer's.
 - Lengths in options have at most six decimal places, and are at most 1000 mm.
 - Slicing into a folder removes the report, masks and island pictures of the last print there, once
-  the new model has been accepted. Other files are left alone, and a second run waits its turn.
+  the new model has been accepted. Files with those names are replaced, whatever they held. Other
+  files are left alone, and a second run waits its turn.
