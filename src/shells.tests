@@ -1,6 +1,8 @@
 import random
+import server/scenarios { CommandResult, run_command, write_file }
 import ./grids
 import ./band { Walker }
+import ./main
 import ./mesh { Mesh }
 import ./plate { Plate }
 import ./printer { Pixel, Printer, Screen }
@@ -379,4 +381,39 @@ test "two hollow parts in one file print as their union, whichever are mirrored"
   }
 
   check_pixels(facets, at => nests.any(nest => nest.count(block => block.has(at)) % 2 == 1))
+}
+
+// Runs the command on one file, with the default screen and layers.
+fn check_report(facets: [Facet], layers: Int, resin: Str) {
+  scenarios.run(main.main, autostart: false, () => {
+    write_file("a.stl", shapes.text_stl(facets))
+    expect run_command("slice a.stl -o out")
+      == CommandResult { stdout: "layers: {layers}\nresin: {resin} ml\nislands: 0\n" }
+  })
+}
+
+test "a part with an inside-out copy of itself prints" with scenarios {
+  check_report(cube(0.0, 10.0) + inside_out(cube(0.0, 10.0)), 200, "1.000000")
+}
+
+test "an inward shell that's flush with the bottom is a solid" with scenarios {
+  flush = inside_out(shapes.box((2.0, 2.0, 0.0), (8.0, 8.0, 5.0)))
+  check_report(cube(0.0, 10.0) + flush, 200, "1.000000")
+}
+
+test "so is a right-way shell that's flush with a mirrored solid's side" with scenarios {
+  larger = shapes.box((20.0, 0.0, 0.0), (40.0, 20.0, 20.0))
+  flush = shapes.box((0.0, 2.0, 2.0), (5.0, 8.0, 8.0))
+  check_report(larger + inside_out(cube(0.0, 10.0)) + flush, 400, "9.000000")
+}
+
+test "a thin wall buries a cavity, down to one pixel and one layer" with scenarios {
+  (wall, resin) = each((0.25, "0.142625"), (0.05, "0.029701"))
+  check_report(cube(0.0, 10.0) + inside_out(cube(wall, 10.0 - wall)), 200, resin)
+}
+
+test "two halves bury a cavity together" with scenarios {
+  halves =
+    shapes.box((0.0, 0.0, 0.0), (5.0, 10.0, 10.0)) + shapes.box((5.0, 0.0, 0.0), (10.0, 10.0, 10.0))
+  check_report(halves + inside_out(cube(2.0, 8.0)), 200, "0.784000")
 }
