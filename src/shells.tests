@@ -1,3 +1,5 @@
+import arrays
+import math { tau }
 import random
 import server/scenarios { CommandResult, run_command, write_file }
 import ./grids
@@ -205,7 +207,7 @@ test "a cavity may span two solids, and then takes only one of them from their o
   expect printed(halves + cavity)[7][7][3..11] == [255, 0, 0, 255, 255, 0, 0, 255]
 }
 
-test "an inside-out shell that's flush with a solid's face is a pocket, on any side" {
+test "an inside-out shell that's flush with a solid's face is a solid, on any side" {
   (low, high) = each(
     ((0.0, 2.0, 2.0), (1.0, 3.0, 3.0)),
     ((5.0, 2.0, 2.0), (6.0, 3.0, 3.0)),
@@ -215,7 +217,7 @@ test "an inside-out shell that's flush with a solid's face is a pocket, on any s
     ((2.0, 2.0, 5.0), (3.0, 3.0, 6.0)),
   )
 
-  expect signed_volume(cube(0.0, 6.0) + inside_out(shapes.box(low, high))) == 215.0
+  expect signed_volume(cube(0.0, 6.0) + inside_out(shapes.box(low, high))) == 217.0
 }
 
 test "a mirrored strut with both ends inside other solids leaves no hole at its joints" {
@@ -247,6 +249,27 @@ fn Block.meets(self, other: Block) -> Bool {
 
 fn Block.holds(self, other: Block) -> Bool {
   [0, 1, 2].all(axis => @low[axis] <= other.low[axis] and other.high[axis] <= @high[axis])
+}
+
+// With a pixel more on every side.
+fn Block.grown(self) -> Block {
+  Block { low: arrays.map(@low, at => at - 1), high: arrays.map(@high, at => at + 1) }
+}
+
+fn Block.is_within(self, others: [Block]) -> Bool {
+  for x in @low[0]..@high[0] {
+    for y in @low[1]..@high[1] {
+      for z in @low[2]..@high[2] {
+        if not others.any(other => other.has([x, y, z])) { return false }
+      }
+    }
+  }
+
+  true
+}
+
+fn Block.facing(self, faces_in: Bool) -> List<Facet> {
+  if faces_in { inside_out(@facets()) } else { @facets() }
 }
 
 fn any_block(edit rng: random.Rng, within: Block) -> Block {
@@ -287,30 +310,106 @@ fn check_pixels(facets: [Facet], is_lit: fn([Int; 3]) -> Bool) {
 fn check_block_among_slabs(block: Block, gap: Block) {
   slabs = slabs_around(gap)
   facets = slabs.flat_map(slab => slab.facets()) + inside_out(block.facets())
-
-  // A slab that's wholly inside a mirrored block is written just as that block's cavity would be.
-  buried = slabs.filter(slab => block.holds(slab))
-  check_pixels(facets, at => {
-    if block.has(at) {
-      block.meets(gap) and not buried.any(slab => slab.has(at))
-    } else {
-      not gap.has(at)
-    }
-  })
+  is_cavity = block.grown().is_within(slabs)
+  check_pixels(facets, at => if block.has(at) { not is_cavity } else { not gap.has(at) })
 }
 
-test "a solid that's wholly inside a mirrored one is its cavity, whatever else is in the file" {
+test "a solid that's inside a mirrored one, but reaches the surface, isn't its cavity" {
   block = Block { low: [1, 2, 0], high: [8, 12, 10] }
   check_block_among_slabs(block, Block { low: [7, 4, 5], high: [8, 6, 9] })
 }
 
 // The gap may be a slot that the block bridges, a bore that it plugs or a void that it surrounds.
-test "an inward block is a cavity only if no part of it is in the open" (seed: u32) {
+test "an inward block is a cavity only if no part of it is in the open, or touches it" (seed: u32) {
   set_time_limit(120s)
   var rng = random.new(seed)
   var gap = any_block(edit rng, Block { low: [4; 3], high: [10; 3] })
   for axis in rng.sample([0, 1, 2], rng.below(3)) { (gap.low[axis], gap.high[axis]) = (0, side) }
   check_block_among_slabs(any_block(edit rng, everything), gap)
+}
+
+// Each solid reaches the screen's border, so only the last block can be buried. It may be flush
+// with a face, an edge or a corner, which another solid may cover.
+test "a block is a cavity just if it's buried, and in solids that face the other way" (seed: u32) {
+  set_time_limit(120s)
+  var rng = random.new(seed)
+  block = any_block(edit rng, Block { low: [3; 3], high: [side - 3; 3] })
+  var solids = [
+    Block { low: [0; 3], high: [1; 3] },
+    Block { low: [side - 1; 3], high: [side; 3] },
+  ].map(pin => (pin, false))
+  for _ in 0..rng.between(1, 5) {
+    var solid = block
+    for axis in 0..3 {
+      solid.low[axis] -= rng.between(0, 3)
+      solid.high[axis] += rng.between(0, 3)
+    }
+
+    axis = rng.below(3)
+    solid.low[axis] = 0
+    if rng.chance(0.2) { solid.high[axis] = rng.between(1, solid.high[axis]) }
+    solids.push((solid, rng.chance(0.5)))
+  }
+
+  faces_in = rng.chance(0.5)
+  is_cavity = block.grown().is_within(solids.map(solid => solid.0))
+    and block.is_within(solids.filter(solid => solid.1 != faces_in).map(solid => solid.0))
+
+  var shells = solids + [(block, faces_in)]
+  rng.shuffle(edit shells)
+  check_pixels(shells.flat_map(shell => shell.0.facing(shell.1)), at => {
+    count = solids.count(solid => solid.0.has(at))
+    if block.has(at) { not is_cavity or count > 1 } else { count > 0 }
+  })
+}
+
+// The corners of a regular tetrahedron, turned at random, whose faces are 1 from the origin.
+fn any_regular_corners(edit rng: random.Rng) -> [shapes.Corner; 4] {
+  var corners = [(1.0, 1.0, 1.0), (1.0, -1.0, -1.0), (-1.0, 1.0, -1.0), (-1.0, -1.0, 1.0)]
+  for _ in 0..3 {
+    angle = rng.float() * tau
+    (cos, sin) = (angle.cos(), angle.sin())
+    corners = arrays.map(corners, ((x, y, z)) => (z, x * cos - y * sin, x * sin + y * cos))
+  }
+
+  arrays.map(corners, corner => scaled(corner, F64(3).sqrt()))
+}
+
+fn scaled(corner: shapes.Corner, scale: F64) -> shapes.Corner {
+  (corner.0 * scale, corner.1 * scale, corner.2 * scale)
+}
+
+// A pixel is 0.4. The inner shell comes nearest with a face, with an edge or only with a tip, which
+// points at the outer one's corner or at the middle of its face.
+test "on any slope, a wall of one pixel buries a shell, and a touch makes it a solid" (seed: u32) {
+  set_time_limit(120s)
+  var rng = random.new(seed)
+  (corners, radius) = (any_regular_corners(edit rng), 3.0 + rng.float())
+  outer = shapes.tetrahedron(arrays.map(corners, corner => scaled(corner, radius)))
+  (nearest, direction) = (rng.between(1, 3), if rng.chance(0.5) { 1.0 } else { -1.0 / 3.0 })
+  (is_mirrored, has_larger) = (rng.chance(0.5), rng.chance(0.5))
+  larger = if has_larger { shapes.box((-9.0, -9.0, 13.0), (9.0, 9.0, 18.0)) } else { [] }
+  for wall in [-0.05, 0.0, 0.4] {
+    var tips = copy corners
+    for i, edit tip in tips {
+      tip = scaled(tip, direction * (radius - wall) * if i < nearest { 1.0 } else { 0.6 })
+    }
+
+    part = inside_out(shapes.tetrahedron(tips)) + outer
+    model = plate_of((if is_mirrored { inside_out(part) } else { part }) + larger)
+    is_cavity = shapes.volume(shapes.facets_of(model.meshes[0])[..4]) < 0.0
+    expect is_cavity == (wall > 0.0)
+  }
+}
+
+test "a mirrored fin that's thinner than a pixel prints as it would the right way" {
+  base = shapes.box((0.0, 0.0, 0.0), (14.0, 14.0, 7.0))
+  fin = each(
+    shapes.box((3.0, 3.0, 2.0), (3.25, 9.0, 14.0)),
+    shapes.box((3.0, 3.0, 2.0), (9.0, 3.25, 14.0)),
+  )
+
+  expect printed(base + inside_out(fin)) == printed(base + fin)
 }
 
 test "a mirrored solid that shares a corner with another leaves no hole where they overlap" {
@@ -347,11 +446,12 @@ test "a hollow part keeps its cavity beside a larger mirrored one" {
 
 // A solid, and then perhaps a cavity in that, a solid in the cavity, and so on. A solid that's
 // wholly inside another part could as well be that one's cavity, so the nest ends before any such.
+// The first cavity has a wall on every side, and what's in it may be flush.
 fn any_nest(edit rng: random.Rng, outermost: Block, other: Block) -> List<Block> {
   var nest: List<Block> = [outermost], block = outermost
   while rng.chance(0.8) {
     for axis in 0..3 {
-      block.low[axis] += rng.between(Int(axis == 2), 1)
+      block.low[axis] += rng.between(Int(axis == 2 or nest.size == 1), 1)
       block.high[axis] -= 1
       if block.low[axis] >= block.high[axis] { return nest }
     }
@@ -376,7 +476,7 @@ test "two hollow parts in one file print as their union, whichever are mirrored"
     is_mirrored = rng.chance(0.5)
     for depth, block in nest {
       faces_in = (depth % 2 == 1) != is_mirrored
-      facets += if faces_in { inside_out(block.facets()) } else { block.facets() }
+      facets += block.facing(faces_in)
     }
   }
 
