@@ -1,16 +1,14 @@
 # Notes
 
 ## Open questions
-- **Is an inward shell that's flush with a solid's face inside it?** Yes, on any side, so it's a pocket,
-  and an inside-out copy of a whole solid erases it. The alternative is to fill any shell that reaches
-  the surface. On a sloping face it can go either way, since an STL file rounds its corners.
 - **Should overlapping cavities in one solid merge?** They don't: the overlap prints as a loose lump,
   and is reported as an island. That's because a file with a cavity is counted as one solid, which also
   lets a self-crossing shell there cut a hole in another. SPEC.md speaks of neither.
 
 ## Rules that must always hold
 1. A pixel is as bright as the share of it that my model covers.
-2. Solids that overlap print as their union: the overlap is no hole, no seam and no brighter.
+2. Solids that overlap print as their union: the overlap is no hole, no seam and no brighter. Only a
+   buried cavity ever takes anything away.
 3. Hollowing never removes a pixel within the wall thickness of the outside, in any direction.
 4. Every connected patch with nothing beneath it is reported, except on the first layer.
 5. The resin volume is the total of the masks that were written.
@@ -42,11 +40,16 @@
   closed. So solids that touch are separate shells, but stay one if their triangles are mixed together.
 - A file with a mirrored solid isn't refused. A buried shell that faces the other way is a cavity,
   whatever was meant.
-- A file whose total volume is negative is turned as a whole first. Then an inward shell that sticks
-  out of its file's outward solids is a mirrored solid, and any other is a cavity. An outward shell
-  that lies within mirrored solids is their cavity.
-- A shell sticks out if the middle of any pixel is in it and outside the others. So a part that sticks
-  out by less than a pixel or a layer may go unseen, and a hairline crack between solids may count.
+- A shell is a cavity only if it's buried: it lies inside its file's solids, and nowhere reaches their
+  outer surface. Several solids may bury it together. One that reaches the surface is a solid, even
+  if it's only flush or touches at a point. The walls of a void between solids are surface too.
+- A file whose total volume is negative is turned as a whole first. Then a buried inward shell is a
+  cavity if it lies within outward solids, and any other inward shell is a mirrored solid. A buried
+  outward shell that lies within mirrored solids is their cavity.
+- A wall thinner than one pixel or one layer may count as none. So may one up to 1.8 times that, on a
+  slope, around a cavity that's too small to hold a pixel's middle.
+- The outside is looked for at the pixels' middles. So a gap in the solids that's narrower than a
+  pixel or a layer may go unseen, and a hairline crack between solids may count.
 - In a file with a cavity, a spot prints unless it's in as many cavities as outward shells. So a
   cavity leaves the overlap of two solids filled, and where two cavities in one solid overlap is solid.
 - A shell that crosses itself isn't repaired. A part of it that's folded inside out prints as solid,

@@ -17,6 +17,13 @@ with nothing beneath them.
 moved together to the middle of the screen and down onto the plate. `show` draws one layer as a PNG.
 Layers count from 1, and pixels from (0, 0) at the top left, as seen from above.
 
+A shell is a cavity if it's buried in its file's solids and faces the other way from them. If it
+reaches their surface, even only flush, it prints as a solid. That's a guess, and it can go wrong in
+three ways. A mirrored part that's buried in another is taken for a cavity. Touching parts whose
+triangles are mixed together in the file are one shell, so a mirrored one cancels the other where
+they overlap. And a cavity with a wall thinner than a pixel or a layer may be filled. A mirrored part
+is safe in a file of its own.
+
 | Option | Default | |
 |-|-|-|
 | `--wall MM` | solid | Hollow the model, and leave a wall this thick. **No drain holes are made.** |

@@ -1,34 +1,44 @@
-// Finds which of a mesh's shells lie within others, going by the middle of each pixel.
+// Finds which of a mesh's shells are buried in others, going by the middle of each pixel.
 //
 // A shell's corners can't tell that, since a strut may have all of them inside other solids. So the
 // shells are cut as they will be for the print, with one scan line to a row.
+import arrays
 import parallel
+import ./interior { Interior, Spot, Window, middle_from }
 import ./patch { Heights, Patch, group_size }
 import ./plate { Placement }
-import ./region
 import ./stl { Point }
 
-// Returns whether each shell is a guest that has a pixel outside all of the hosts. The lists say
-// which shells are which, and none is both.
-pub fn exposed(
+// Returns whether each shell is a guest that lies within the hosts, and nowhere reaches the surface
+// of the mesh. The lists say which shells are which, and none is both.
+pub fn buried(
   patches: [Patch],
   guests: [Bool],
   hosts: [Bool],
   placement: Placement,
   layer_count: Int,
 ) -> List<Bool> {
-  fits(patches, roles_of(guests, hosts), placement, layer_count).map(fit => fit is :exposed)
+  found = fits(patches, roles_of(guests, hosts), placement, layer_count, fit => fit.sticks_out)
+
+  // One that's close to its hosts' surface may be covered there by some other shell. Or it may have
+  // a pixel's thickness of wall on a slope, which takes pixels of half the size to see.
+  doubted = found.map(fit => fit.has_pixel and fit.is_close and not fit.sticks_out)
+  roles = doubted.map(is_doubted => if is_doubted { Role.guest } else { Role.host })
+  finer = fits(patches, roles, halved(placement), 2 * layer_count + 1, fit => not fit.is_clear())
+  List.filled_by(guests.size, shell => {
+    guests[shell] and (if doubted[shell] { finer[shell] } else { found[shell] }).is_clear()
+  })
 }
 
-// Returns whether each shell is a guest that has some pixels, and all of them within the hosts.
-pub fn enclosed(
-  patches: [Patch],
-  guests: [Bool],
-  hosts: [Bool],
-  placement: Placement,
-  layer_count: Int,
-) -> List<Bool> {
-  fits(patches, roles_of(guests, hosts), placement, layer_count).map(fit => fit is :enclosed)
+fn halved(placement: Placement) -> Placement {
+  Placement {
+    ..placement,
+    pixel_x: placement.pixel_x / 2.0,
+    pixel_y: placement.pixel_y / 2.0,
+    layer: placement.layer / 2.0,
+    half_width: placement.half_width * 2.0,
+    half_height: placement.half_height * 2.0,
+  }
 }
 
 type Role = guest | host | neither
@@ -39,25 +49,41 @@ fn roles_of(guests: [Bool], hosts: [Bool]) -> List<Role> {
   })
 }
 
-// A later case outweighs an earlier. A shell is unseen unless it's a guest with a pixel's middle in
-// it.
-type Fit = unseen | enclosed | exposed
+// What has been seen of a guest.
+data Fit {
+  has_pixel: Bool = false,   // A pixel's middle is in it.
+  sticks_out: Bool = false,  // One that's outside the hosts is in it.
+  is_close: Bool = false,    // One that's outside them is within a pixel of it, along every axis.
+}
+
+fn Fit.is_clear(self) -> Bool { not @sticks_out and not @is_close }
 
 const band_size = 16
 const parts = 16
 
-fn fits(patches: [Patch], roles: [Role], placement: Placement, layer_count: Int) -> List<Fit> {
+// Once a guest is settled, no more of it is looked at.
+fn fits(
+  patches: [Patch],
+  roles: [Role],
+  placement: Placement,
+  layer_count: Int,
+  is_settled: pure fn(Fit) -> Bool,
+) -> List<Fit> {
+  // The bands go from the empty layer below the model to the one above, and each starts with the
+  // last layer of the one before.
   parallel.fold(
-    layer_count.ceil_div(band_size),
+    if roles.has(:guest) { (layer_count + 1).ceil_div(band_size) } else { 0 },
     parts,
-    List.filled(roles.size, Fit.unseen),
+    List.filled(roles.size, Fit {}),
     (edit found, band) => {
-      first = band * band_size
-      scan_band(patches, roles, placement, first, min(first + band_size, layer_count), edit found)
+      first = band * band_size - 1
+      scan_band(patches, roles, placement, first, first + band_size, is_settled, edit found)
     },
     (edit found, take more) => {
-      for shell, fit in more {
-        if Int(fit) > Int(found[shell]) { found[shell] = fit }
+      for shell, edit fit in found {
+        fit.has_pixel |= more[shell].has_pixel
+        fit.sticks_out |= more[shell].sticks_out
+        fit.is_close |= more[shell].is_close
       }
     },
   )
@@ -68,40 +94,48 @@ fn scan_band(
   roles: [Role],
   placement: Placement,
   first: Int,
-  end: Int,
+  last: Int,
+  is_settled: fn(Fit) -> Bool,
   edit found: [Fit],
 ) {
-  cuts = placement.cuts(first, end)
-  guests = triangles_in(
+  cuts = placement.cuts(first, last + 1)
+  var guests = triangles_in(
     patches,
     placement,
     cuts,
-    shell => roles[shell] is :guest and found[shell] is not :exposed,
+    shell => roles[shell] is :guest and not is_settled(found[shell]),
   )
   if guests.is_empty() { return }
 
   hosts = triangles_in(patches, placement, cuts, shell => roles[shell] is :host)
+  bounds = Window.of_layers(first, last).around(guests.flat_map(guest => guest.spots()))
   var crossings = List<Crossing>(), visits = List.filled(roles.size, Visit {})
-  for layer in first..end {
+  var inside = Interior(bounds)
+  for layer in bounds.low[2]..=bounds.high[2] {
     crossings.clear()
-    for guest in guests {
-      if found[guest.shell] is not :exposed {
-        guest.cross(layer, 0, region.row_step, edit crossings)
-      }
-    }
-
-    top = crossings.min_by(crossing => crossing.place)?.row() else continue
-    bottom = crossings.max_by(crossing => crossing.place)?.row() else continue
-    for host in hosts { host.cross(layer, top, bottom + 1, edit crossings) }
+    for guest in guests { guest.cross(layer, bounds, edit crossings) }
+    for host in hosts { host.cross(layer, bounds, edit crossings) }
     crossings.sort_by_int(crossing => crossing.place)
-    follow(crossings, roles, edit visits, edit found)
+    follow(crossings, layer, roles, edit visits, edit found, edit inside)
+    guests.retain(guest => not is_settled(found[guest.shell]))
+    if guests.is_empty() { return }
+  }
+
+  inside.finish()
+  for guest in guests {
+    edit fit = found[guest.shell]
+    fit.is_close = fit.is_close or not inside.surrounds(guest.spots())
   }
 }
 
-// x and y are in pixels, and z is in layers.
+// x and y are in pixels, and z is in layers. The pixels' middles are at whole numbers.
 data Vertex { x: F64, y: F64, z: F64 }
 
 data Triangle { corners: [Vertex; 3], shell: u32 }
+
+fn Triangle.spots(self) -> [Spot; 3] {
+  arrays.map(@corners, corner => [corner.x, corner.y, corner.z])
+}
 
 fn triangles_in(
   patches: [Patch],
@@ -129,16 +163,17 @@ fn triangles_in(
 }
 
 fn placed(point: Point, placement: Placement) -> Vertex {
-  Vertex { x: placement.x(point.x), y: placement.y(point.y), z: placement.z(point.z) }
+  Vertex { x: placement.x(point.x) - 0.5, y: placement.y(point.y) - 0.5, z: placement.z(point.z) }
 }
 
+// A place is a row times this, plus a column. There's room for the widest screen's pixels, halved.
+const row_step = 1 << 17
+
 // From the pixel at this place on, the middles are past one of a shell's faces.
-data Crossing { place: u32, shell: u32, winding: i32 }
+data Crossing { place: Size, shell: u32, winding: i32 }
 
-fn Crossing.row(self) -> Int { region.row(@place) }
-
-// Adds its crossings in one layer, for the rows from `top` up to but not including `bottom`.
-fn Triangle.cross(self, layer: Int, top: Int, bottom: Int, edit crossings: List<Crossing>) {
+// Adds its crossings in one layer, for a window's rows.
+fn Triangle.cross(self, layer: Int, window: Window, edit crossings: List<Crossing>) {
   [a, b, c] = @corners
   z = F64(layer)
   if not min(a.z, min(b.z, c.z)) <= z < max(a.z, max(b.z, c.z)) { return }
@@ -151,9 +186,9 @@ fn Triangle.cross(self, layer: Int, top: Int, bottom: Int, edit crossings: List<
   }
 
   (upper, lower, winding) = if from.y < to.y { (from, to, i32(1)) } else { (to, from, i32(-1)) }
-  for y in max(pixel_from(upper.y), top)..min(pixel_from(lower.y), bottom) {
-    x = upper.x + (lower.x - upper.x) * ((F64(y) + 0.5 - upper.y) / (lower.y - upper.y))
-    crossings.push(Crossing { place: region.place(pixel_from(x), y), shell: @shell, winding })
+  for y in max(middle_from(upper.y), window.low[1])..min(middle_from(lower.y), window.high[1] + 1) {
+    x = upper.x + (lower.x - upper.x) * ((F64(y) - upper.y) / (lower.y - upper.y))
+    crossings.push(Crossing { place: y * row_step + middle_from(x), shell: @shell, winding })
   }
 }
 
@@ -163,20 +198,22 @@ fn at_height(below: Vertex, above: Vertex, z: F64) -> Vertex {
   Vertex { x: below.x + (above.x - below.x) * share, y: below.y + (above.y - below.y) * share, z }
 }
 
-// The first column or row whose middle is at or past a spot.
-fn pixel_from(at: F64) -> Int {
-  (at - 0.5).ceil().to_int(0, u16.max_value()) else panic("the model fits the screen")
-}
-
 // How many times a shell winds around the current pixel. For a guest, it has the place where that
 // last rose from zero, and how many pixels outside the hosts had been passed by then.
-data Visit { winding: Int = 0, start: u32 = 0, open_before: Int = 0 }
+data Visit { winding: Int = 0, start: Size = 0, open_before: Int = 0 }
 
 // The crossings are in order. Shells are closed, so the windings are back at zero after each row.
-fn follow(crossings: [Crossing], roles: [Role], edit visits: [Visit], edit found: [Fit]) {
-  var hosts_around = 0, open = 0, last = u32(0)
+fn follow(
+  crossings: [Crossing],
+  layer: Int,
+  roles: [Role],
+  edit visits: [Visit],
+  edit found: [Fit],
+  edit inside: Interior,
+) {
+  var hosts_around = 0, open = 0, last = 0, entered = 0
   for Crossing { place, shell, winding } in crossings {
-    if hosts_around == 0 { open += place - last }
+    if hosts_around == 0 { (open, entered) = (open + place - last, place) }
     last = place
 
     edit visit = visits[shell]
@@ -185,10 +222,14 @@ fn follow(crossings: [Crossing], roles: [Role], edit visits: [Visit], edit found
     leaves = visit.winding == 0
     if roles[shell] is :host {
       hosts_around += Int(enters) - Int(leaves)
+      if hosts_around == 0 {
+        inside.add(u32(entered % row_step), u32(place % row_step), place / row_step, layer)
+      }
     } else if enters {
       (visit.start, visit.open_before) = (place, open)
-    } else if leaves and place > visit.start and found[shell] is not :exposed {
-      found[shell] = if open > visit.open_before { :exposed } else { :enclosed }
+    } else if leaves {
+      found[shell].has_pixel |= place > visit.start
+      found[shell].sticks_out |= open > visit.open_before
     }
   }
 }

@@ -1,4 +1,5 @@
 // Models for the tests.
+import arrays
 import math { pi }
 import random
 import ./mesh { Mesh }
@@ -86,6 +87,32 @@ pub fn volume(facets: [Facet]) -> F64 {
   }
 
   total / 6.0
+}
+
+// Whether a triangle meets the cube that reaches this far from a spot along each axis. It does
+// unless their shadows on some line are apart, and only thirteen lines have to be tried.
+pub fn meets_cube(corners: [Corner; 3], center: Corner, reach: F64) -> Bool {
+  [a, b, c] = arrays.map(corners, corner => minus(corner, center))
+  edges = [minus(b, a), minus(c, b), minus(a, c)]
+  axes = [(1.0, 0.0, 0.0), (0.0, 1.0, 0.0), (0.0, 0.0, 1.0)]
+  shadows_meet([a, b, c], cross(edges[0], edges[1]), reach) and axes.all(axis => {
+    shadows_meet([a, b, c], axis, reach)
+      and edges.all(edge => shadows_meet([a, b, c], cross(edge, axis), reach))
+  })
+}
+
+fn shadows_meet(corners: [Corner], line: Corner, reach: F64) -> Bool {
+  end = reach * (line.0.abs() + line.1.abs() + line.2.abs())
+  corners.any(corner => dot(corner, line) <= end)
+    and corners.any(corner => dot(corner, line) >= -end)
+}
+
+fn minus(a: Corner, b: Corner) -> Corner { (a.0 - b.0, a.1 - b.1, a.2 - b.2) }
+
+fn dot(a: Corner, b: Corner) -> F64 { a.0 * b.0 + a.1 * b.1 + a.2 * b.2 }
+
+fn cross(a: Corner, b: Corner) -> Corner {
+  (a.1 * b.2 - a.2 * b.1, a.2 * b.0 - a.0 * b.2, a.0 * b.1 - a.1 * b.0)
 }
 
 // A globe whose corners are each moved in or out at random, by up to `roughness` of its radius.

@@ -3,7 +3,7 @@
 // A shell is a set of triangles that are joined by their corners, and it ends as soon as those so
 // far in the file are closed. So solids that touch are told apart if they're listed in turn.
 //
-// A shell that faces inward is a cavity if it lies inside the solids that face outward, and is
+// A shell that faces inward is a cavity if it's buried in the solids that face outward, and is
 // otherwise an inside-out solid. The cavities of one of those face outward.
 import ./enclosure
 import ./patch { Face, Patch }
@@ -99,15 +99,18 @@ pub fn sort_into_solids(
   placement: Placement,
   layer_count: Int,
 ) -> Size {
-  // The inward shells that stick out are mirrored solids.
+  // The inward shells that aren't buried are mirrored solids.
   faces_out = faces_in.map(is_inward => not is_inward)
-  var is_turned = enclosure.exposed(patches, faces_in, faces_out, placement, layer_count)
+  var is_turned =
+    except(faces_in, enclosure.buried(patches, faces_in, faces_out, placement, layer_count))
   if is_turned.has(true) {
-    // The outward shells within those are their cavities, and whatever is only in one is a solid.
-    is_cavity = enclosure.enclosed(patches, faces_out, is_turned, placement, layer_count)
+    // The outward shells buried in those are their cavities, and whatever is only in one is a
+    // solid.
+    is_cavity = enclosure.buried(patches, faces_out, is_turned, placement, layer_count)
     if is_cavity.has(true) {
-      hosts = List.filled_by(faces_in.size, shell => faces_out[shell] and not is_cavity[shell])
-      is_solid = enclosure.exposed(patches, faces_in, hosts, placement, layer_count)
+      hosts = except(faces_out, is_cavity)
+      is_solid =
+        except(faces_in, enclosure.buried(patches, faces_in, hosts, placement, layer_count))
       is_turned = List.filled_by(faces_in.size, shell => is_solid[shell] or is_cavity[shell])
     }
   }
@@ -117,6 +120,10 @@ pub fn sort_into_solids(
 
   for edit part in patches { part.solids.fill(0) }
   1
+}
+
+fn except(shells: [Bool], others: [Bool]) -> List<Bool> {
+  List.filled_by(shells.size, shell => shells[shell] and not others[shell])
 }
 
 // Measuring from one of a shell's own points keeps a distant shell's volume precise.

@@ -68,48 +68,71 @@ fn Shell.depth_of(self, spot: Point) -> F64 {
   least
 }
 
-// Whether a test holds for any of the pixels' middles that are in the shell.
-fn Shell.has_middle(self, model: Plate, is_wanted: fn(Point) -> Bool) -> Bool {
-  at = model.placement
+// Whether a test holds for any middle in or beside the shell's bounding box, of pixels this size.
+fn Shell.has_middle(self, at: Placement, step: F64, is_wanted: fn(Point) -> Bool) -> Bool {
   corners = @outward.flat_map(facet => facet.list())
-  xs = middles(at.middle_x, at.half_width, at.pixel_x, corners.map(corner => corner.x))
-  ys = middles(at.middle_y, at.half_height, at.pixel_y, corners.map(corner => corner.y))
-  zs = middles(at.bottom, 0.0, at.layer, corners.map(corner => corner.z))
-  zs.any(z => ys.any(y => xs.any(x => {
-    spot = shapes.point((x, y, z))
-    is_wanted(spot) and @depth_of(spot) > 0.0
-  })))
+  xs = middles(at.middle_x, step, corners.map(corner => corner.x))
+  ys = middles(at.middle_y, step, corners.map(corner => corner.y))
+  zs = middles(at.bottom, step, corners.map(corner => corner.z))
+  zs.any(z => ys.any(y => xs.any(x => is_wanted(shapes.point((x, y, z))))))
 }
 
-fn Shell.sticks_out_of(self, others: [Shell], model: Plate) -> Bool {
-  @has_middle(model, spot => others.all(other => other.depth_of(spot) <= 0.0))
-}
-
-// The pixels' middles along one axis, from the least of some corners to the greatest.
-fn middles(origin: F64, pixels_before: F64, step: F64, corners: [F32]) -> List<F64> {
+// The origin is at a pixel's corner.
+fn middles(origin: F64, step: F64, corners: [F32]) -> List<F64> {
   List
-    .filled_by(100, i => origin + (F64(i) + 0.5 - pixels_before) * step)
-    .filter(at => corners.any(corner => corner < at) and corners.any(corner => corner > at))
+    .filled_by(300, i => origin + (F64(i - 150) + 0.5) * step)
+    .filter(
+      at => corners.any(corner => corner < at + step) and corners.any(corner => corner > at - step)
+    )
+}
+
+fn is_outside(spot: Point, shells: [Shell]) -> Bool {
+  shells.all(shell => shell.depth_of(spot) <= 0.0)
+}
+
+fn Shell.sticks_out_of(self, others: [Shell], at: Placement, step: F64) -> Bool {
+  @has_middle(at, step, spot => is_outside(spot, others) and @depth_of(spot) > 0.0)
+}
+
+// Whether each middle that's in it, or within a step of it along every axis, is in the others.
+fn Shell.is_deep_in(self, others: [Shell], at: Placement, step: F64) -> Bool {
+  not @sticks_out_of(others, at, step) and not @has_middle(at, step, spot => {
+    is_outside(spot, others)
+      and @outward.any(
+        facet => shapes.meets_cube(
+          arrays.map(facet, corner => corner_of(corner)),
+          corner_of(spot),
+          step,
+        )
+      )
+  })
+}
+
+fn corner_of(point: Point) -> shapes.Corner { (point.x, point.y, point.z) }
+
+// The pixels of these tests are cubes.
+fn buried(guests: [Shell], hosts: [Shell], all: [Shell], at: Placement) -> List<Shell> {
+  deep = guests.filter(shell => shell.is_deep_in(hosts, at, at.layer))
+  doubted = without(guests, deep).filter(
+    shell => not shell.sticks_out_of(hosts, at, at.layer) and shell.sticks_out_of([], at, at.layer)
+  )
+  deep + doubted.filter(shell => shell.is_deep_in(without(all, doubted), at, at.layer / 2.0))
+}
+
+fn without(shells: [Shell], others: [Shell]) -> List<Shell> {
+  shells.filter(shell => not others.has(shell))
 }
 
 // Returns the shells as they should print, where only cavities face in.
 fn sorted_out(shells: [Shell], model: Plate) -> List<Shell> {
   is_mirrored = shells.sum(shell => shapes.volume(shell.facets())) < 0.0
-  upright = shells.map(shell => Shell { ..shell, faces_in: shell.faces_in != is_mirrored })
-  outward = upright.filter(shell => not shell.faces_in)
-  mirrored = upright.filter(shell => shell.faces_in and shell.sticks_out_of(outward, model))
-  solids = outward.filter(
-    shell => shell.sticks_out_of(mirrored, model) or not shell.has_middle(model, _ => true)
-  )
-  upright.map(shell => {
-    is_cavity = if shell.faces_in {
-      not shell.sticks_out_of(solids, model)
-    } else {
-      not solids.has(shell)
-    }
-
-    Shell { ..shell, faces_in: is_cavity }
-  })
+  all = shells.map(shell => Shell { ..shell, faces_in: shell.faces_in != is_mirrored })
+  (inward, at) = (all.filter(shell => shell.faces_in), model.placement)
+  outward = without(all, inward)
+  mirrored = without(inward, buried(inward, outward, all, at))
+  their_cavities = buried(outward, mirrored, all, at)
+  cavities = their_cavities + buried(inward, without(outward, their_cavities), all, at)
+  all.map(shell => Shell { ..shell, faces_in: cavities.has(shell) })
 }
 
 // Large shells overlap, and small ones are inside one, span two, poke out or stand apart.

@@ -161,9 +161,9 @@ fn twist(corner: Point) -> Point {
 }
 
 test "a model's own cavity is empty, except where another solid fills it" {
-  cavity = shapes.inside_out(shapes.box((1.0, 0.5, 0.25), (4.0, 2.5, 0.75)))
-  hollow = shapes.box((0.0, 0.0, 0.0), (5.0, 3.0, 1.0)) + cavity
-  pin = shapes.box((2.0, 1.0, 0.0), (3.0, 2.0, 1.0))
-  expect layers([hollow, pin], unit_printer(5, 3))[0][1] == [255, 0, 255, 0, 255]
-  expect layers([hollow + pin], unit_printer(5, 3))[0][1] == [255, 0, 255, 0, 255]
+  cavity = shapes.inside_out(shapes.box((1.0, 1.0, 1.0), (4.0, 2.0, 2.0)))
+  hollow = shapes.box((0.0, 0.0, 0.0), (5.0, 3.0, 3.0)) + cavity
+  pin = shapes.box((2.0, 1.0, 0.0), (3.0, 2.0, 3.0))
+  expect layers([hollow, pin], unit_printer(5, 3))[1][1] == [255, 0, 255, 0, 255]
+  expect layers([hollow + pin], unit_printer(5, 3))[1][1] == [255, 0, 255, 0, 255]
 }

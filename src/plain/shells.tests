@@ -44,27 +44,18 @@ pub fn find(points: [Point], edit triangles: [Triangle]) -> (List<u32>, List<Boo
   (shell_of, volumes.map(volume => volume < 0.0))
 }
 
-// Returns whether to turn each shell. `spots` has the shells around each pixel's middle.
-pub fn to_turn(faces_in: [Bool], spots: [List<u32>]) -> List<Bool> {
+// Returns whether to turn each shell. `buried` returns those of some guests that some hosts bury.
+pub fn to_turn(faces_in: [Bool], buried: fn([u32], [u32]) -> List<u32>) -> List<Bool> {
   shells = List.filled_by(faces_in.size, shell => u32(shell))
-  mirrored = shells.filter(
-    shell => faces_in[shell] and sticks_out(shell, spots, other => not faces_in[other])
-  )
-  their_cavities = shells.filter(shell => {
-    not faces_in[shell]
-      and spots.any(around => around.has(shell))
-      and not sticks_out(shell, spots, other => mirrored.has(other))
-  })
-
-  shells.map(shell => {
-    their_cavities.has(shell)
-      or faces_in[shell]
-        and sticks_out(shell, spots, other => not faces_in[other] and not their_cavities.has(other))
-  })
+  (inward, outward) =
+    (shells.filter(shell => faces_in[shell]), shells.filter(shell => not faces_in[shell]))
+  their_cavities = buried(outward, without(inward, buried(inward, outward)))
+  mirrored = without(inward, buried(inward, without(outward, their_cavities)))
+  shells.map(shell => their_cavities.has(shell) or mirrored.has(shell))
 }
 
-fn sticks_out(shell: u32, spots: [List<u32>], encloses: fn(u32) -> Bool) -> Bool {
-  spots.any(around => around.has(shell) and not around.any(encloses))
+fn without(shells: [u32], others: [u32]) -> List<u32> {
+  shells.filter(shell => not others.has(shell))
 }
 
 fn label_shells(point_count: Size, triangles: [Triangle]) -> List<u32> {

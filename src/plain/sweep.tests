@@ -1,10 +1,12 @@
 // Places meshes on the screen, and cuts them into layers from the bottom up. It keeps a list of the
 // triangles at the current height, so a layer never looks at the rest.
+import arrays
 import parallel
 import ../mask { Mask }
 import ./mesh { Mesh }
 import ../printer { Printer, millimeters }
 import ./raster { Segment, Spot }
+import ../shapes
 import ./shells
 
 pub type Misfit = no_layers | too_tall | too_wide(model: (F64, F64), screen: (F64, F64))
@@ -79,8 +81,13 @@ pub fn Sweep.new(meshes: [Mesh], machine: Printer) -> Sweep {
     })
 
     // A cavity may span several shells, so a mesh that has any is one solid.
-    spots = if part.faces_in.has(true) { shells_around_spots(own, vertices, top) } else { [] }
-    is_turned = shells.to_turn(part.faces_in, spots)
+    is_turned = if part.faces_in.has(true) {
+      scan = Scan(own, vertices, 1.0)
+      shells.to_turn(part.faces_in, (guests, hosts) => buried(guests, hosts, scan, own, vertices))
+    } else {
+      part.faces_in
+    }
+
     has_cavities = is_turned != part.faces_in
     for face in own.filter(face => face.first < face.end) {
       faces.push(Face {
@@ -97,39 +104,97 @@ pub fn Sweep.new(meshes: [Mesh], machine: Printer) -> Sweep {
   Sweep { screen: machine.screen, vertices, faces, layer_count: u32(top) }
 }
 
-// Each set of shells that's around the middle of some pixel. The faces' solids are their shells.
-fn shells_around_spots(faces: [Face], vertices: [Vertex], layer_count: Int) -> List<List<u32>> {
-  active = faces.map(face => ActiveFace.of(face, vertices))
-  var sets = Set<List<u32>>()
-  for layer in 0..layer_count {
-    var rows = Map<Int, List<(F64, u32, Int)>>()
-    for Segment { from, to, solid } in outline(active, layer) {
+// The faces' solids are their shells.
+fn buried(guests: [u32], hosts: [u32], scan: Scan, faces: [Face], vertices: [Vertex]) -> List<u32> {
+  within = guests.filter(shell => not scan.sticks_out(shell, other => hosts.has(other)))
+  close = within.filter(shell => scan.is_close(shell, other => hosts.has(other)))
+  doubted = close.filter(shell => scan.spots.any(around => around.has(shell)))
+  finer = Scan(if doubted.is_empty() { [] } else { faces }, vertices, 2.0)
+  within.filter(shell => {
+    not close.has(shell)
+      or doubted.has(shell)
+        and not finer.sticks_out(shell, other => not doubted.has(other))
+        and not finer.is_close(shell, other => not doubted.has(other))
+  })
+}
+
+// A mesh in pixels and layers that are `scale` times smaller, with their middles at whole numbers.
+data Scan {
+  faces: List<ActiveFace>,
+  rows: Map<(Int, Int), List<(F64, u32, Int)>> = Map(),  // The crossings in a layer and a row.
+  spots: Set<List<u32>> = Set(),  // Each set of shells that's around some middle.
+}
+
+fn Scan.new(faces: [Face], vertices: [Vertex], scale: F64) -> Scan {
+  scaled = vertices.map(at => Vertex {
+    x: at.x * scale - 0.5,
+    y: at.y * scale - 0.5,
+    z: (at.z + 0.5) * scale - 0.5,
+  })
+
+  var scan = Scan {
+    faces: faces.map(face => {
+      (first, end) =
+        (first_cut_from(scaled[face.corners[0]]), first_cut_from(scaled[face.corners[2]]))
+      ActiveFace.of(Face { ..face, first, end }, scaled)
+    }),
+  }
+
+  for layer in 0..Int(scan.faces.map(each => each.face.end).max() else 0) {
+    for Segment { from, to, solid } in outline(scan.faces, layer) {
       (upper, lower, winding) = if from.y < to.y { (from, to, 1) } else { (to, from, -1) }
       for row in upper.y.to_int_clamped()..=lower.y.to_int_clamped() {
-        y = F64(row) + 0.5
+        y = F64(row)
         if not upper.y <= y < lower.y { continue }
         x = upper.x + (lower.x - upper.x) * ((y - upper.y) / (lower.y - upper.y))
-        rows.get_or_insert(row, []).push((x, solid, winding))
-      }
-    }
-
-    // Only the first middle at or past each crossing can differ from the one before.
-    for _, crossings in rows {
-      for (crossed, _, _) in crossings {
-        middle = (crossed - 0.5).ceil() + 0.5
-        var windings = Map<u32, Int>()
-        for (x, shell, winding) in crossings {
-          if x <= middle { windings.get_or_insert(shell, 0) += winding }
-        }
-
-        sets.add(
-          windings.filter_map((shell, winding) => if winding != 0 { shell } else { none }).sorted()
-        )
+        scan.rows.get_or_insert((layer, row), []).push((x, solid, winding))
       }
     }
   }
 
-  sets.keys()
+  // Only the first middle at or past each crossing can differ from the one before.
+  for _, crossings in scan.rows {
+    for (crossed, _, _) in crossings { scan.spots.add(shells_at(crossings, crossed.ceil())) }
+  }
+
+  scan
+}
+
+fn shells_at(crossings: [(F64, u32, Int)], middle: F64) -> List<u32> {
+  var windings = Map<u32, Int>()
+  for (x, shell, winding) in crossings {
+    if x <= middle { windings.get_or_insert(shell, 0) += winding }
+  }
+
+  windings.filter_map((shell, winding) => if winding != 0 { shell } else { none }).sorted()
+}
+
+fn Scan.sticks_out(self, shell: u32, is_host: fn(u32) -> Bool) -> Bool {
+  @spots.any(around => around.has(shell) and not around.any(is_host))
+}
+
+// Whether one of a shell's faces is within a step of a middle that's in no host.
+fn Scan.is_close(self, shell: u32, is_host: fn(u32) -> Bool) -> Bool {
+  // A spot that's exactly at a middle counts as before it.
+  hair = 1e-9
+  @faces.filter(each => each.face.solid == shell).any(each => {
+    corners = arrays.map([each.low, each.middle, each.high], at => (at.x, at.y, at.z))
+    (xs, ys, zs) = (
+      middles_near(corners.map(at => at.0)),
+      middles_near(corners.map(at => at.1)),
+      middles_near(corners.map(at => at.2)),
+    )
+
+    zs.any(z => ys.any(y => xs.any(x => {
+      shapes.meets_cube(corners, (F64(x) + hair, F64(y) + hair, F64(z) + hair), 1.0)
+        and not (@rows.get((z, y)) is some(crossings) and shells_at(crossings, F64(x)).any(is_host))
+    })))
+  })
+}
+
+fn middles_near(corners: [F64]) -> List<Int> {
+  sorted = corners.map(at => at.ceil().to_int_clamped()).sorted()
+  List.filled_by(sorted[2] - sorted[0] + 2, i => sorted[0] - 1 + i)
 }
 
 // An STL file rounds its numbers, so a model may be too large by less than would change a gray.
