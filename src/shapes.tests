@@ -39,6 +39,20 @@ pub fn box(low: Corner, high: Corner) -> List<Facet> {
   facets
 }
 
+// The outline goes counterclockwise, and may cross itself.
+pub fn prism(outline: [(F64, F64)], bottom: F64, top: F64) -> List<Facet> {
+  low = outline.map(((x, y)) => point((x, y, bottom)))
+  high = outline.map(((x, y)) => point((x, y, top)))
+  var facets = List<Facet>()
+  for i in 0..outline.size {
+    next = (i + 1) % outline.size
+    facets += [[low[i], low[next], high[next]], [low[i], high[next], high[i]]]
+    if i > 0 and next > 0 { facets += [[low[0], low[next], low[i]], [high[0], high[i], high[next]]] }
+  }
+
+  facets
+}
+
 pub fn binary_stl(facets: [Facet]) -> List<u8> {
   var file = List.filled(80, u8(' '))
   file.put_le32(u32(facets.size))

@@ -506,11 +506,11 @@ test "two hollow parts in one file print as their union, whichever are mirrored"
   check_pixels(facets, at => nests.any(nest => nest.count(block => block.has(at)) % 2 == 1))
 }
 
-// Runs the command on one file, with the default screen and layers.
-fn check_report(facets: [Facet], layers: Int, resin: Str) {
+// Runs the command on one file.
+fn check_report(facets: [Facet], layers: Int, resin: Str, options: Str = "") {
   scenarios.run(main.main, autostart: false, () => {
     write_file("a.stl", shapes.text_stl(facets))
-    expect run_command("slice a.stl -o out")
+    expect run_command("slice a.stl -o out {options}")
       == CommandResult { stdout: "layers: {layers}\nresin: {resin} ml\nislands: 0\n" }
   })
 }
@@ -539,4 +539,11 @@ test "two halves bury a cavity together" with scenarios {
   halves =
     shapes.box((0.0, 0.0, 0.0), (5.0, 10.0, 10.0)) + shapes.box((5.0, 0.0, 0.0), (10.0, 10.0, 10.0))
   check_report(halves + inside_out(cube(2.0, 8.0)), 200, "0.784000")
+}
+
+test "so do two solids that touch along a diagonal" with scenarios {
+  right = shapes.prism([(0.0, 0.0), (8.0, 0.0), (8.0, 8.0)], 0.0, 10.0)
+  left = shapes.prism([(-1.0, -1.0), (8.0, 8.0), (0.0, 8.0)], 0.0, 9.0)
+  cavity = inside_out(shapes.box((2.0, 2.0, 2.0), (6.0, 6.0, 8.0)))
+  check_report(right + left + cavity, 200, "0.548004", "--screen 400x400")
 }
