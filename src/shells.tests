@@ -547,3 +547,18 @@ test "so do two solids that touch along a diagonal" with scenarios {
   cavity = inside_out(shapes.box((2.0, 2.0, 2.0), (6.0, 6.0, 8.0)))
   check_report(right + left + cavity, 200, "0.548004", "--screen 400x400")
 }
+
+// The base keeps the origin at a pixel's corner, so the face between them is on many middles.
+test "solids that touch bury a cavity, whichever way the face between them runs" (seed: u32) {
+  var rng = random.new(seed), facets = shapes.box((-15.0, -15.0, 0.0), (15.0, 15.0, 1.0))
+  direction = (F64(2 * rng.between(-2, 1) + 1), F64(2 * rng.below(2) + 1))
+  for turn in [1.0, -1.0] {
+    (x, y) = (direction.0 * turn, direction.1 * turn)
+    (behind, ahead) = (F64(rng.between(3, 5)), F64(rng.between(3, 5)))
+    outline = [(-x * behind, -y * behind), (x * ahead, y * ahead), (-y * 3.0, x * 3.0)]
+    facets += shapes.prism(outline, 0.0, F64(rng.between(9, 12)))
+  }
+
+  cavity = inside_out(shapes.box((-1.0, -1.0, 2.0), (1.0, 1.0, 7.0)))
+  expect signed_volume(facets + cavity) == signed_volume(facets) - 20.0
+}
