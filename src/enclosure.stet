@@ -162,8 +162,17 @@ fn triangles_in(
   triangles
 }
 
+// Where in a pixel its middle is taken to be. A face between two solids often goes through the true
+// middles, and each solid rounds it in its own way, so those could seem to be in neither.
+const middle_x = 0.5031
+const middle_y = 0.5013
+
 fn placed(point: Point, placement: Placement) -> Vertex {
-  Vertex { x: placement.x(point.x) - 0.5, y: placement.y(point.y) - 0.5, z: placement.z(point.z) }
+  Vertex {
+    x: placement.x(point.x) - middle_x,
+    y: placement.y(point.y) - middle_y,
+    z: placement.z(point.z),
+  }
 }
 
 // A place is a row times this, plus a column. There's room for the widest screen's pixels, halved.

@@ -47,7 +47,9 @@ pub fn prism(outline: [(F64, F64)], bottom: F64, top: F64) -> List<Facet> {
   for i in 0..outline.size {
     next = (i + 1) % outline.size
     facets += [[low[i], low[next], high[next]], [low[i], high[next], high[i]]]
-    if i > 0 and next > 0 { facets += [[low[0], low[next], low[i]], [high[0], high[i], high[next]]] }
+    if i > 0 and next > 0 {
+      facets += [[low[0], low[next], low[i]], [high[0], high[i], high[next]]]
+    }
   }
 
   facets

@@ -69,10 +69,11 @@ fn Shell.depth_of(self, spot: Point) -> F64 {
 }
 
 // Whether a test holds for any middle in or beside the shell's bounding box, of pixels this size.
+// The middles are a little off center, as they are in src/enclosure.stet.
 fn Shell.has_middle(self, at: Placement, step: F64, is_wanted: fn(Point) -> Bool) -> Bool {
   corners = @outward.flat_map(facet => facet.list())
-  xs = middles(at.middle_x, step, corners.map(corner => corner.x))
-  ys = middles(at.middle_y, step, corners.map(corner => corner.y))
+  xs = middles(at.middle_x + 0.0031 * step, step, corners.map(corner => corner.x))
+  ys = middles(at.middle_y - 0.0013 * step, step, corners.map(corner => corner.y))
   zs = middles(at.bottom, step, corners.map(corner => corner.z))
   zs.any(z => ys.any(y => xs.any(x => is_wanted(shapes.point((x, y, z))))))
 }

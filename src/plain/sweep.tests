@@ -119,6 +119,7 @@ fn buried(guests: [u32], hosts: [u32], scan: Scan, faces: [Face], vertices: [Ver
 }
 
 // A mesh in pixels and layers that are `scale` times smaller, with their middles at whole numbers.
+// Those are a little off center, to miss the faces between solids.
 data Scan {
   faces: List<ActiveFace>,
   rows: Map<(Int, Int), List<(F64, u32, Int)>> = Map(),  // The crossings in a layer and a row.
@@ -127,8 +128,8 @@ data Scan {
 
 fn Scan.new(faces: [Face], vertices: [Vertex], scale: F64) -> Scan {
   scaled = vertices.map(at => Vertex {
-    x: at.x * scale - 0.5,
-    y: at.y * scale - 0.5,
+    x: at.x * scale - 0.5031,
+    y: at.y * scale - 0.5013,
     z: (at.z + 0.5) * scale - 0.5,
   })
 
