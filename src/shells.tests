@@ -563,3 +563,12 @@ test "solids that touch bury a cavity, whichever way the face between them runs"
   cavity = inside_out(shapes.box((-1.0, -1.0, 2.0), (1.0, 1.0, 7.0)))
   expect signed_volume(facets + cavity) == signed_volume(facets) - 20.0
 }
+
+test "a folded part cuts no hole in another solid, even in a file with a cavity" with scenarios {
+  outline = [(0.0, 0.0), (6.0, 0.0), (6.0, 10.0), (10.0, 10.0), (10.0, 6.0), (0.0, 6.0)]
+  crossed = shapes.prism(outline, 0.0, 10.0) + shapes.box((5.0, 5.0, 0.0), (12.0, 12.0, 10.0))
+  hollow = shapes.box((20.0, 0.0, 0.0), (30.0, 10.0, 10.0))
+    + inside_out(shapes.box((22.0, 2.0, 2.0), (28.0, 8.0, 8.0)))
+  check_report(crossed, 200, "0.840000")
+  check_report(crossed + hollow, 200, "1.624000")
+}
