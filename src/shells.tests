@@ -572,3 +572,12 @@ test "a folded part cuts no hole in another solid, even in a file with a cavity"
   check_report(crossed, 200, "0.840000")
   check_report(crossed + hollow, 200, "1.624000")
 }
+
+test "overlapping cavities merge" with scenarios {
+  check_report(cube(0.0, 10.0) + inside_out(cube(2.0, 6.0) + cube(4.0, 8.0)), 200, "0.880000")
+}
+
+test "a pillar through a cavity prints" with scenarios {
+  pillar = shapes.box((4.0, 4.0, 1.0), (6.0, 6.0, 9.0))
+  check_report(cube(0.0, 10.0) + inside_out(cube(2.0, 8.0)) + pillar, 200, "0.808000")
+}
