@@ -177,13 +177,19 @@ const side = 14
 
 const screen = Screen { width: side, height: side }
 
-// The file's corners are whole numbers from 0 to `side`.
-fn unit_plate(facets: [Facet]) -> Plate {
-  Plate([Mesh(facets)], Printer { screen, pixel: Pixel { x: 1, y: 1 }, layer: 1 })
+// The files' corners are whole numbers from 0 to `side`.
+fn unit_plate(files: [List<Facet>]) -> Plate {
+  Plate(files.map(facets => Mesh(facets)), Printer {
+    screen,
+    pixel: Pixel { x: 1, y: 1 },
+    layer: 1,
+  })
 }
 
-fn printed(facets: [Facet]) -> List<grids.Grid> {
-  model = unit_plate(facets)
+fn printed(facets: [Facet]) -> List<grids.Grid> { printed_together([copy facets]) }
+
+fn printed_together(files: [List<Facet>]) -> List<grids.Grid> {
+  model = unit_plate(files)
   var walker = Walker(), sweep = Sweep(model, none)
   slopes = walker.band(model, 0, side)
   sweep.layers(model, slopes, 0, side).map(layer => grids.drawn(layer, screen))
@@ -211,14 +217,14 @@ test "boxes in one file print as their union, less their cavities" (seed: u32) {
   })
 
   facets = shells.flat_map(shell => shell.facets())
-  expected = sorted_out(shells, unit_plate(facets))
+  expected = sorted_out(shells, unit_plate([facets]))
   for z, layer in printed(facets) {
     for y, row in layer {
       for x, gray in row {
         middle = shapes.point((F64(x) + 0.5, F64(side - y) - 0.5, F64(z) + 0.5))
         around = expected.filter(shell => shell.depth_of(middle) > 0.0)
         cavities = around.count(shell => shell.faces_in)
-        expect gray == if around.size - cavities != cavities { 255 } else { 0 }
+        expect gray == if around.size - cavities > cavities { 255 } else { 0 }
       }
     }
   }
@@ -320,7 +326,11 @@ fn slabs_around(gap: Block) -> List<Block> {
 }
 
 fn check_pixels(facets: [Facet], is_lit: fn([Int; 3]) -> Bool) {
-  layers = printed(facets)
+  check_files([copy facets], is_lit)
+}
+
+fn check_files(files: [List<Facet>], is_lit: fn([Int; 3]) -> Bool) {
+  layers = printed_together(files)
   expect layers.size == side
   for z, layer in layers {
     for y, row in layer {
@@ -505,6 +515,72 @@ test "two hollow parts in one file print as their union, whichever are mirrored"
   }
 
   check_pixels(facets, at => nests.any(nest => nest.count(block => block.has(at)) % 2 == 1))
+}
+
+// One shell, which winds around `body` the way that it faces, and around `fold` the other way.
+data Part { facets: List<Facet>, body: Block, fold: Block? = none }
+
+// It's a plain block, one that crosses itself at an edge, or one that winds twice around a corner.
+fn any_part(edit rng: random.Rng, within: Block) -> Part {
+  block = any_block(edit rng, within)
+  ([x0, y0, bottom], [x1, y1, top]) = (block.low, block.high)
+  if rng.chance(0.5) and x1 - x0 >= 3 and y1 - y0 >= 3 {
+    // The fold is the smaller, so the shell faces as its body does.
+    (x, y) = (rng.between((x0 + x1) / 2 + 1, x1 - 1), rng.between((y0 + y1) / 2 + 1, y1 - 1))
+    outline = [(x0, y0), (x, y0), (x, y1), (x1, y1), (x1, y), (x0, y)]
+    return Part {
+      facets: shapes.prism(outline.map(at => (F64(at.0), F64(at.1))), F64(bottom), F64(top)),
+      body: Block { ..block, high: [x, y, top] },
+      fold: Block { ..block, low: [x, y, bottom] },
+    }
+  }
+
+  // These triangles are in among the block's, so they're part of its shell.
+  twice = if rng.chance(0.3) {
+    Block { ..any_block(edit rng, block), low: block.low }.facets()
+  } else {
+    []
+  }
+
+  Part { facets: block.facets()[..1] + twice + block.facets()[1..], body: block }
+}
+
+data File { solids: List<Part>, cavities: List<Part> }
+
+// The first solid buries all of the cavities.
+fn any_file(edit rng: random.Rng) -> File {
+  host = Block { low: [rng.below(4), 0, 0], high: [side - rng.below(4), side, side] }
+  inner = Block {
+    low: arrays.map(host.low, at => at + 1),
+    high: arrays.map(host.high, at => at - 1),
+  }
+
+  File {
+    solids: [Part { facets: host.facets(), body: host }]
+      + List.filled_by(rng.below(4), _ => any_part(edit rng, everything)),
+    cavities: List.filled_by(rng.below(6), _ => any_part(edit rng, inner)),
+  }
+}
+
+fn File.has(self, at: [Int; 3]) -> Bool {
+  folds = (@solids + @cavities).count(part => part.fold is some(fold) and fold.has(at))
+  @solids.count(part => part.body.has(at)) + folds > @cavities.count(part => part.body.has(at))
+}
+
+test "a spot prints just if it's in more of some file's solids than of its cavities" (seed: u32) {
+  set_time_limit(120s)
+  var rng = random.new(seed)
+  files = List.filled_by(rng.between(1, 2), _ => any_file(edit rng))
+  written = files.map(file => {
+    var shells =
+      file.solids.map(part => part.facets) + file.cavities.map(part => inside_out(part.facets))
+    rng.shuffle(edit shells)
+    if rng.chance(0.3) { inside_out(shells.flatten()) } else { shells.flatten() }
+  })
+
+  // It spans the screen, so that centering moves nothing.
+  rail = Block { low: [0; 3], high: [side, 1, 1] }
+  check_files(written + [rail.facets()], at => rail.has(at) or files.any(file => file.has(at)))
 }
 
 // Runs the command on one file.
