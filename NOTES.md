@@ -1,14 +1,12 @@
 # Notes
 
 ## Open questions
-- **Should overlapping cavities in one solid merge?** They don't: the overlap prints as a loose lump,
-  and is reported as an island. That's because a file with a cavity is counted as one solid, which also
-  lets a self-crossing shell there cut a hole in another. SPEC.md speaks of neither.
+None.
 
 ## Rules that must always hold
 1. A pixel is as bright as the share of it that my model covers.
 2. Solids that overlap print as their union: the overlap is no hole, no seam and no brighter. Only a
-   buried cavity ever takes anything away.
+   buried cavity ever takes anything away, and it changes nothing that lies outside it.
 3. Hollowing never removes a pixel within the wall thickness of the outside, in any direction.
 4. Every connected patch with nothing beneath it is reported, except on the first layer.
 5. The resin volume is the total of the masks that were written.
@@ -50,10 +48,11 @@
   slope, around a cavity that's too small to hold a pixel's middle.
 - The outside is looked for at the pixels' middles. So a gap in the solids that's narrower than a
   pixel or a layer may go unseen, and a hairline crack between solids may count.
-- In a file with a cavity, a spot prints unless it's in as many cavities as outward shells. So a
-  cavity leaves the overlap of two solids filled, and where two cavities in one solid overlap is solid.
-- A shell that crosses itself isn't repaired. A part of it that's folded inside out prints as solid,
-  and cancels no other shell, unless they're in one file that also has a cavity.
+- A spot prints just when it's in more of some file's solids than of that file's cavities. So cavities
+  that overlap merge, a cavity leaves the overlap of two solids filled, and it never takes anything
+  from another file.
+- A shell that crosses itself isn't repaired, and counts once where it overlaps itself. A part of it
+  that's folded inside out counts as a solid, even if the shell is a cavity.
 - The mask format is our own, and no printer's.
 - Lengths in options have at most six decimal places, and are at most 1000 mm.
 - Slicing into a folder removes the report, masks and island pictures of the last print there, once

@@ -46,7 +46,7 @@ pub fn Walker.band(edit self, model: Plate, first: Int, end: Int) -> List<Slope>
     }
 
     for start in groups { @progress[start..start + group_size].fill(:unseen) }
-    first_solid += u32(joined.solid_count)
+    first_solid += u32(joined.faces_in.size)
   }
 
   slopes

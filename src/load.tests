@@ -25,7 +25,7 @@ test "any other file is left for the caller, and doesn't hold up the rest" {
   meshes = binary_meshes([
     "text.stl", "open.stl", "cube.stl", "short.stl", "far.stl", "missing.stl", "empty.stl",
   ])
-  expect meshes.map(loaded => loaded?.solid_count else -1) == [-1, -1, 1, -1, -1, -1, 0]
+  expect meshes.map(loaded => loaded?.faces_in.size else -1) == [-1, -1, 1, -1, -1, -1, 0]
 }
 
 test "a file that has changed since it was surveyed isn't used" {

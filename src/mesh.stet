@@ -14,8 +14,7 @@ import ./stl { Facet, Point }
 // cross-section is made of whole loops.
 pub type Mesh {
   pub readonly patches: List<Patch>,
-  pub readonly solid_count: Size,
-  faces_in: List<Bool>,  // For each shell, until they've been sorted into solids.
+  pub readonly faces_in: List<Bool>,  // For each shell.
 }
 
 // An edge at the rim of a hole, or between two triangles that face opposite ways.
@@ -69,14 +68,13 @@ pub fn Mesh.of_patches(take pieces: List<Piece>) -> Mesh {
 
   pair_seams(edit patches, rising, falling)
   faces_in = shells.find(edit patches, joined.labels(cluster_count))
-  Mesh { patches, solid_count: faces_in.size, faces_in }
+  Mesh { patches, faces_in }
 }
 
-// Each shell is a solid by itself until this is called, once the mesh has its place on the screen.
+// Leaves only cavities facing inward. Call it once the mesh has its place on the screen.
 pub fn Mesh.sort_into_solids(edit self, placement: Placement, layer_count: Int) {
   if not @faces_in.has(true) { return }
-  @solid_count = shells.sort_into_solids(edit @patches, @faces_in, placement, layer_count)
-  @faces_in.clear()
+  shells.sort_into_solids(edit @patches, edit @faces_in, placement, layer_count)
 }
 
 // A point's patch, and then its index there. Where equal points are in several patches, the first

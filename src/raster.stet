@@ -15,6 +15,7 @@ import ./printer { Screen }
 import ./pen { Pen, queue_size, window }
 import ./stencil { Stencil }
 import ./survey { Shape, Survey, no_shape }
+import ./windings { Shell, Windings }
 
 // A chain at the current row. It crosses the scan lines from `top` up to but not including
 // `bottom`.
@@ -30,38 +31,12 @@ inline fn Strand.lines(self, first_line: Int) -> Int {
   (1 << min(@bottom - first_line, lines_per_row)) - (1 << max(@top - first_line, 0))
 }
 
-// Each solid's loops are counted apart, so that a fold in one solid can't cancel another. Loops are
-// closed, so the counts are back at zero after each row.
-type Windings { of_solid: List<Int> = [], solids_inside: Int = 0 }
-  claim @solids_inside == @of_solid.count(winding => winding != 0)
-
-fn Windings.make_room(edit self, solid: u32) { @of_solid.grow_to(Int(solid) + 1, 0) }
-
-// Returns whether that goes into or out of the union.
-inline fn Windings.cross(edit self, solid: u32, winding: Int) -> Bool {
-  claim @of_solid == (old @of_solid).with_item_at(solid, (old @of_solid)[solid] + winding)
-  claim result == (is_in_union(@of_solid) != is_in_union(old @of_solid))
-
-  (before, were_inside) = (@of_solid[solid], @solids_inside)
-  @of_solid[solid] = before + winding
-  @solids_inside += Int(before == 0) - Int(before + winding == 0)
-  @solids_inside + were_inside == 1
-}
-
-inline fn Windings.is_inside(self) -> Bool {
-  claim result == is_in_union(@of_solid)
-
-  @solids_inside > 0
-}
-
-spec fn is_in_union(windings: [Int]) -> Bool { windings.any(winding => winding != 0) }
-
 // It keeps its memory from one layer to the next.
 pub type Raster {
   chains: Chains,
   pen: Pen,
   cells: Cells,
-  windings: Windings = Windings {},
+  windings: Windings,
   survey: Survey = Survey(),
   strands: List<(Strand, u32)> = [],  // Each has the next that starts in its row, counting from 1.
   arrivals: List<u32>,  // The first of those for each row.
@@ -70,17 +45,17 @@ pub type Raster {
   order: List<Crossing> = [],
 }
 
-pub fn Raster.new(screen: Screen, reach: u16?) -> Raster {
+pub fn Raster.new(screen: Screen, reach: u16?, shells: [Shell]) -> Raster {
   Raster {
     chains: Chains(screen),
     pen: Pen(screen, reach),
     cells: Cells(screen.width),
+    windings: Windings(shells),
     arrivals: List.filled(screen.height, 0),
   }
 }
 
-// Each solid's segments have to form closed loops. A spot is inside if any one solid's loops wind
-// around it.
+// Each shell's segments have to form closed loops.
 pub inline fn Raster.add(edit self, batch: [Segments]) { @chains.add(batch) }
 
 // Returns the layer, and starts the next.
@@ -111,7 +86,6 @@ fn Raster.list_arrivals(edit self) -> (Int, Int) {
 
     @strands.push((strand, @arrivals[y]))
     @arrivals[y] = u32(@strands.size)
-    @windings.make_room(chain.solid())
     (first_row, end_row) =
       (min(first_row, y), max(end_row, (top + chain.count).ceil_div(lines_per_row)))
   }

@@ -13,8 +13,15 @@ fn rectangle(left: F64, top: F64, right: F64, bottom: F64) -> List<Segment> {
   outline([(left, top), (right, top), (right, bottom), (left, bottom)])
 }
 
+// Enough for any of these tests.
+const solids = List.filled(60, plain.Shell { file: 0, is_cavity: false })
+
+fn raster_of(screen: Screen, shells: [plain.Shell]) -> Raster {
+  Raster(screen, 1, shells.map(shell => Shell { file: shell.file, is_cavity: shell.is_cavity }))
+}
+
 fn filled(segments: [Segment], screen: Screen) -> Stencil {
-  var raster = Raster(screen, 1)
+  var raster = raster_of(screen, solids)
   add_all(edit raster, segments)
   raster.fill()
 }
@@ -131,13 +138,19 @@ fn any_loop(edit rng: random.Rng, screen: Screen) -> List<Segment> {
 test "layer after layer, it gives the plain version's pixels" (seed: u32) {
   var rng = random.new(seed)
   screen = Screen { width: if rng.chance(0.2) { 65535 } else { 150 }, height: 12 }
-  var raster = Raster(screen, 1)
+  shells =
+    List.filled_by(3, _ => plain.Shell { file: u32(rng.below(2)), is_cavity: rng.chance(0.3) })
+  var raster = raster_of(screen, shells)
   for _ in 0..4 {
     var segments = List.filled_by(rng.between(0, 9), _ => any_loop(edit rng, screen)).flatten()
     if rng.chance(0.3) { segments.rotate_left(segments.size / 2) }
     if rng.chance(0.2) { rng.shuffle(edit segments) }
     add_all(edit raster, segments)
-    grids.check_stencil(raster.fill(), plain.fill(segments, screen.width, screen.height), screen)
+    grids.check_stencil(
+      raster.fill(),
+      plain.fill(segments, shells, screen.width, screen.height),
+      screen,
+    )
   }
 }
 
@@ -151,7 +164,7 @@ test "slivers that all pass each other between two lines give the plain version'
     })
     .flatten()
 
-  grids.check_stencil(filled(segments, screen), plain.fill(segments, 150, 1), screen)
+  grids.check_stencil(filled(segments, screen), plain.fill(segments, solids, 150, 1), screen)
 }
 
 test "a level edge of any length gives the plain version's pixels" {
@@ -161,7 +174,7 @@ test "a level edge of any length gives the plain version's pixels" {
       corner = 0.5 + F64(left_width)
       segments =
         outline([(corner, 0.3), (corner + F64(gap), 0.3), (149.0, 2.6), (0.25, 2.6), (0.25, 0.9)])
-      grids.check_stencil(filled(segments, screen), plain.fill(segments, 150, 3), screen)
+      grids.check_stencil(filled(segments, screen), plain.fill(segments, solids, 150, 3), screen)
     }
   }
 }

@@ -90,15 +90,13 @@ inline fn mixed(bits: u64) -> u64 {
   twice ^ (twice >> 31)
 }
 
-// Leaves only cavities facing inward, and returns how many solids there are. Each shell is a solid
-// by itself, unless there are cavities. One of those may span several shells, so then the whole
-// mesh is one solid.
+// Leaves only cavities facing inward.
 pub fn sort_into_solids(
   edit patches: [Patch],
-  faces_in: [Bool],
+  edit faces_in: [Bool],
   placement: Placement,
   layer_count: Int,
-) -> Size {
+) {
   // The inward shells that aren't buried are mirrored solids.
   faces_out = faces_in.map(is_inward => not is_inward)
   var is_turned =
@@ -116,10 +114,7 @@ pub fn sort_into_solids(
   }
 
   turn(edit patches, shell => is_turned[shell])
-  if is_turned == faces_in { return faces_in.size }
-
-  for edit part in patches { part.solids.fill(0) }
-  1
+  for shell, edit is_inward in faces_in { is_inward = is_inward != is_turned[shell] }
 }
 
 fn except(shells: [Bool], others: [Bool]) -> List<Bool> {

@@ -170,7 +170,7 @@ test "each of some convex shells ends up facing as NOTES.md says" (seed: u32) {
     rest.remove_range(0, shell.outward.size)
   }
 
-  expect joined.solid_count == if expected.any(shell => shell.faces_in) { 1 } else { shells.size }
+  expect joined.faces_in == expected.map(shell => shell.faces_in)
 }
 
 const side = 14

@@ -20,15 +20,16 @@ pub data Segment { from: Spot, to: Spot, solid: u32 = 0 }
 // A segment that crosses the scan lines from `top` up to but not including `bottom`.
 data Edge { x: Int, step: Int, top: i32, bottom: i32, winding: i32, solid: u32 }
 
-// Each solid's segments have to form closed loops, in any order. A spot is inside if any one
-// solid's loops wind around it. They're counted apart, so that a fold in one solid can't cancel
-// another.
-pub fn fill(segments: [Segment], width: u16, height: u16) -> Mask {
+pub data Shell { file: u32, is_cavity: Bool }
+
+// Each shell's segments have to form closed loops, in any order. A spot is inside if it's in more
+// of some file's solids than of its cavities.
+pub fn fill(segments: [Segment], shells: [Shell], width: u16, height: u16) -> Mask {
   var edges = segments.filter_map(segment => edge_of(segment, width, height))
   edges.sort_by_int(edge => arrival_order(edge))
 
   // Loops are closed, so these are back at zero after each line.
-  var windings = List.filled(Int(edges.max_by(edge => edge.solid)?.solid else 0) + 1, 0)
+  var windings = List.filled(shells.size, 0)
   var filled: Mask = Rows.new(), cover = Cover(width), active = List<Edge>(), next = 0
   while next < edges.size or not active.is_empty() {
     if active.is_empty() { filled.end_rows_to(edges[next].top / lines_per_row) }
@@ -37,7 +38,7 @@ pub fn fill(segments: [Segment], width: u16, height: u16) -> Mask {
       start = next
       while next < edges.size and edges[next].top == line { next += 1 }
       if next > start { merge(edit active, edges[start..next]) }
-      scan(edit active, line, edit windings, edit cover)
+      scan(edit active, line, shells, edit windings, edit cover)
     }
 
     cover.move_row_to(edit filled)
@@ -106,16 +107,19 @@ fn merge(edit active: List<Edge>, arrivals: [Edge]) {
 }
 
 // Adds one line's coverage, and leaves the edges that reach the next line in their order there.
-fn scan(edit active: List<Edge>, line: Int, edit windings: [Int], edit cover: Cover) {
-  var solids_inside = 0, kept = 0
+fn scan(
+  edit active: List<Edge>,
+  line: Int,
+  shells: [Shell],
+  edit windings: [Int],
+  edit cover: Cover,
+) {
+  var is_inside = false, kept = 0
   for i in 0..active.size {
     var edge = active[i]
-    was_inside = solids_inside > 0
-    before = windings[edge.solid]
-    after = before + edge.winding
-    windings[edge.solid] = after
-    solids_inside += Int(after != 0) - Int(before != 0)
-    cover.add(edge.x, Int(solids_inside > 0) - Int(was_inside))
+    windings[edge.solid] += edge.winding
+    was_inside = replace(edit is_inside, prints(shells, windings))
+    cover.add(edge.x, Int(is_inside) - Int(was_inside))
     if edge.bottom == line + 1 { continue }
 
     edge.x += edge.step
@@ -130,6 +134,21 @@ fn scan(edit active: List<Edge>, line: Int, edit windings: [Int], edit cover: Co
   }
 
   active.truncate(kept)
+}
+
+// A cavity winds the negative way, and any other part of a shell counts as a solid.
+fn prints(shells: [Shell], windings: [Int]) -> Bool {
+  for Shell { file, .. } in shells {
+    var solids = 0, cavities = 0
+    for i, shell in shells {
+      if shell.file != file or windings[i] == 0 { continue }
+      if shell.is_cavity and windings[i] < 0 { cavities += 1 } else { solids += 1 }
+    }
+
+    if solids > cavities { return true }
+  }
+
+  false
 }
 
 // What the crossings in one pixel add to it, and to each pixel on its right.

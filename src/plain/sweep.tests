@@ -5,7 +5,7 @@ import parallel
 import ../mask { Mask }
 import ./mesh { Mesh }
 import ../printer { Printer, millimeters }
-import ./raster { Segment, Spot }
+import ./raster { Segment, Shell, Spot }
 import ../shapes
 import ./shells
 
@@ -41,6 +41,7 @@ fn ActiveFace.of(face: Face, vertices: [Vertex]) -> ActiveFace {
 
 pub type Sweep {
   screen: printer.Screen,
+  shells: List<Shell>,
   vertices: List<Vertex>,
   faces: List<Face>,  // In order of their first layers.
   next_face: Size = 0,
@@ -63,8 +64,8 @@ pub fn Sweep.new(meshes: [Mesh], machine: Printer) -> Sweep {
   top = ((high.z - low.z) / layer - 0.5).ceil().to_int(0, u32.max_value()) else fail Misfit.too_tall
   if top == 0 { fail Misfit.no_layers }
 
-  var vertices = List<Vertex>(), faces = List<Face>(), first_solid = u32(0)
-  for part in meshes {
+  var vertices = List<Vertex>(), faces = List<Face>(), all_shells = List<Shell>()
+  for file, part in meshes {
     offset = u32(vertices.size)
     for point in part.points {
       // The screen is seen from above, so the model's largest y is in its first row.
@@ -80,7 +81,6 @@ pub fn Sweep.new(meshes: [Mesh], machine: Printer) -> Sweep {
       face_of([a + offset, b + offset, c + offset], part.shells[i], vertices)
     })
 
-    // A cavity may span several shells, so a mesh that has any is one solid.
     is_turned = if part.faces_in.has(true) {
       scan = Scan(own, vertices, 1.0)
       shells.to_turn(part.faces_in, (guests, hosts) => buried(guests, hosts, scan, own, vertices))
@@ -88,23 +88,23 @@ pub fn Sweep.new(meshes: [Mesh], machine: Printer) -> Sweep {
       part.faces_in
     }
 
-    has_cavities = is_turned != part.faces_in
     for face in own.filter(face => face.first < face.end) {
       faces.push(Face {
         ..face,
         is_reversed: face.is_reversed != is_turned[face.solid],
-        solid: first_solid + (if has_cavities { 0 } else { face.solid }),
+        solid: u32(all_shells.size) + face.solid,
       })
     }
 
-    first_solid += u32(part.faces_in.size)
+    for shell, is_inward in part.faces_in {
+      all_shells.push(Shell { file: u32(file), is_cavity: is_inward != is_turned[shell] })
+    }
   }
 
   faces.sort_by_int(face => face.first)
-  Sweep { screen: machine.screen, vertices, faces, layer_count: u32(top) }
+  Sweep { screen: machine.screen, shells: all_shells, vertices, faces, layer_count: u32(top) }
 }
 
-// The faces' solids are their shells.
 fn buried(guests: [u32], hosts: [u32], scan: Scan, faces: [Face], vertices: [Vertex]) -> List<u32> {
   within = guests.filter(shell => not scan.sticks_out(shell, other => hosts.has(other)))
   close = within.filter(shell => scan.is_close(shell, other => hosts.has(other)))
@@ -253,7 +253,7 @@ pub fn Sweep.advance(edit self, count: Size) -> List<Mask> {
   }
 
   parallel.filled_by(@next_layer - first, i => {
-    raster.fill(outline(@active, first + i), @screen.width, @screen.height)
+    raster.fill(outline(@active, first + i), @shells, @screen.width, @screen.height)
   })
 }
 
