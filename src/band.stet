@@ -9,7 +9,7 @@ import ./plate { Plate }
 import ./stl { Point }
 
 // Its corners are in order of height, and `is_reversed` says whether that changed their direction.
-pub data Slope { corners: [Point; 3], solid: u32, is_reversed: Bool }
+pub data Slope { corners: [Point; 3], shell: u32, is_reversed: Bool }
 
 pub inline fn Slope.heights(self) -> Heights { Heights { low: @corners[0].z, high: @corners[2].z } }
 
@@ -28,7 +28,7 @@ pub fn Walker.new() -> Walker { Walker {} }
 // The band has the layers from `first` up to but not including `end`.
 pub fn Walker.band(edit self, model: Plate, first: Int, end: Int) -> List<Slope> {
   cuts = model.placement.cuts(first, end)
-  var slopes = List<Slope>(), first_solid = u32(0)
+  var slopes = List<Slope>(), first_shell = u32(0)
   for joined in model.meshes {
     @progress.grow_to(joined.patches.size * max_faces, :unseen)
     groups = groups_in(joined, cuts)
@@ -40,13 +40,13 @@ pub fn Walker.band(edit self, model: Plate, first: Int, end: Int) -> List<Slope>
         [a, b, c] = part.corners(face)
         heights = Heights { low: min(a.z, min(b.z, c.z)), high: max(a.z, max(b.z, c.z)) }
         if heights.meets(cuts) and heights.low < heights.high {
-          @walk(joined, u32(start + i), cuts, first_solid, edit slopes)
+          @walk(joined, u32(start + i), cuts, first_shell, edit slopes)
         }
       }
     }
 
     for start in groups { @progress[start..start + group_size].fill(:unseen) }
-    first_solid += u32(joined.faces_in.size)
+    first_shell += u32(joined.faces_in.size)
   }
 
   slopes
@@ -71,7 +71,7 @@ simd fn Walker.walk(
   joined: Mesh,
   start: FaceId,
   cuts: Heights,
-  first_solid: u32,
+  first_shell: u32,
   edit slopes: List<Slope>,
 ) {
   @waiting.clear()
@@ -98,7 +98,7 @@ simd fn Walker.walk(
       }
 
       @progress[id] = :listed
-      slopes.push(slope_of([a, b, c], first_solid + part.solids[id % max_faces]))
+      slopes.push(slope_of([a, b, c], first_shell + part.shells[id % max_faces]))
       if rises(a, b, cuts) { @reached.push(part.across(index, face, 0)) }
       if rises(b, c, cuts) { @reached.push(part.across(index, face, 1)) }
       if rises(c, a, cuts) { @reached.push(part.across(index, face, 2)) }
@@ -110,12 +110,12 @@ inline fn rises(from: Point, to: Point, cuts: Heights) -> Bool {
   (from.z < to.z) & Heights { low: from.z, high: to.z }.meets(cuts)
 }
 
-inline fn slope_of(corners: [Point; 3], solid: u32) -> Slope {
+inline fn slope_of(corners: [Point; 3], shell: u32) -> Slope {
   [a, b, c] = corners
   (ab, ac, bc) = (Int(a.z > b.z), Int(a.z > c.z), Int(b.z > c.z))
   var sorted = corners
   sorted[ab + ac] = a
   sorted[1 - ab + bc] = b
   sorted[2 - ac - bc] = c
-  Slope { corners: sorted, solid, is_reversed: (ab + ac + bc) & 1 == 1 }
+  Slope { corners: sorted, shell, is_reversed: (ab + ac + bc) & 1 == 1 }
 }

@@ -23,23 +23,23 @@ pub data Segments {
   from_y: Lanes = [0.0; lane_count],
   to_x: Lanes = [0.0; lane_count],
   to_y: Lanes = [0.0; lane_count],
-  solid: [u32; lane_count] = [0; lane_count],
+  shell: [u32; lane_count] = [0; lane_count],
 }
 
 // How many `Segments` are added at a time, at most.
 pub const batch_size = 8
 
-// A link is a solid, a direction and a scan line in one number. It grows by one with each line,
+// A link is a shell, a direction and a scan line in one number. It grows by one with each line,
 // since a chain that goes up counts its lines back from `upward`.
-const solid_shift = 22
+const shell_shift = 22
 const upward = 1 << 21
 
 // It has `count` crossings, from `at` on. Each is in the lane of its link modulo 16.
 pub data Chain { link: Int, at: Int, count: Int }
 
-pub inline fn Chain.solid(self) -> u32 { u32(@link >> solid_shift) }
+pub inline fn Chain.shell(self) -> u32 { u32(@link >> shell_shift) }
 
-inline fn Chain.line(self) -> Int { @link & ((1 << solid_shift) - 1) }
+inline fn Chain.line(self) -> Int { @link & ((1 << shell_shift) - 1) }
 
 pub inline fn Chain.goes_down(self) -> Bool { @line() < upward / 2 }
 
@@ -143,7 +143,7 @@ inline fn Edges.set(edit self, at: Int, segments: Segments, screen: Screen) -> u
     step = (
       (x_at(upper, lower, bottom - 1.0, right) - x) / (if moves > 1.0 { moves } else { 1.0 })
     ).trunc()
-    links[k] = (Int(segments.solid[k]) << solid_shift)
+    links[k] = (Int(segments.shell[k]) << shell_shift)
       | whole(if goes_down { top } else { F64(upward) - bottom })
     counts[k] = whole(bottom - top)
     xs[k] = whole(if goes_down { x } else { x + step * moves })

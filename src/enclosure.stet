@@ -148,7 +148,7 @@ fn triangles_in(
     for group, heights in part.heights {
       if not heights.meets(cuts) { continue }
       for i, face in part.faces.chunk_up_to(group, group_size) {
-        shell = part.solids[group * group_size + i]
+        shell = part.shells[group * group_size + i]
         if not is_wanted(shell) { continue }
         [a, b, c] = part.corners(face)
         if Heights { low: min(a.z, min(b.z, c.z)), high: max(a.z, max(b.z, c.z)) }.meets(cuts) {

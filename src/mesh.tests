@@ -58,7 +58,7 @@ test "patches of any size give the plain version's faces and shells" (seed: u32)
     expected.points[b],
     expected.points[c],
   ])
-  expect joined.patches.flat_map(part => part.solids) == expected.shells
+  expect joined.patches.flat_map(part => part.shells) == expected.shells
   expect joined.faces_in == expected.faces_in
 
   for index, part in joined.patches {
@@ -146,9 +146,9 @@ test "a heap of solids has the plain version's shells, and one for each if they'
     .flatten()
 
   size = rng.between(1, 50)
-  expect in_patches(facets, size).patches.flat_map(part => part.solids)
+  expect in_patches(facets, size).patches.flat_map(part => part.shells)
     == List.filled_by(4 * count, i => u32(i / 4))
 
   rng.shuffle(edit facets)
-  expect in_patches(facets, size).patches.flat_map(part => part.solids) == plain.Mesh(facets).shells
+  expect in_patches(facets, size).patches.flat_map(part => part.shells) == plain.Mesh(facets).shells
 }

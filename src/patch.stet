@@ -31,7 +31,7 @@ pub data Patch {
   // is in, counted from 0 within the patch.
   clusters: List<u16>,
   cluster_count: Size,
-  solids: List<u32> = [],  // The solid that each face is in, once the mesh has found them.
+  shells: List<u32> = [],  // The shell that each face is in, once the mesh has found them.
   box: Cuboid,
   heights: List<Heights>,  // One for each `group_size` faces.
 }

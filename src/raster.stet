@@ -19,10 +19,10 @@ import ./windings { Shell, Windings }
 
 // A chain at the current row. It crosses the scan lines from `top` up to but not including
 // `bottom`.
-data Strand { shape: Shape, block: u32, winding: i32, top: i32, bottom: i32, solid: u32 }
+data Strand { shape: Shape, block: u32, winding: i32, top: i32, bottom: i32, shell: u32 }
 
 // It's always the last of the active strands.
-const end_marker = Strand { shape: no_shape, block: 0, winding: 0, top: 0, bottom: 0, solid: 0 }
+const end_marker = Strand { shape: no_shape, block: 0, winding: 0, top: 0, bottom: 0, shell: 0 }
 
 const all_lines = 0xffff
 
@@ -81,7 +81,7 @@ fn Raster.list_arrivals(edit self) -> (Int, Int) {
       block,
       top: i32(top),
       bottom: i32(top + chain.count),
-      solid: chain.solid(),
+      shell: chain.shell(),
     }
 
     @strands.push((strand, @arrivals[y]))
@@ -127,11 +127,11 @@ simd fn Raster.pass_ramps(edit self, first_row: u16, start: Size, end_row: Int) 
   var previous = if start > 0 { active[start - 1].shape.first() } else { 0 }
   loop {
     while i < active.size - 1 and queued < queue_size {
-      Strand { shape, block, winding, solid, .. } = copy active[i]
+      Strand { shape, block, winding, shell, .. } = copy active[i]
       if shape.is_irregular() or not is_clear(active[i + 1], shape.last()) { break }
 
       // It's put in the queue even if it's hidden, since a branch would be a guess.
-      is_edge = @windings.cross(solid, winding)
+      is_edge = @windings.cross(shell, winding)
       @pen.queue.put_ramp(queued, y, shape.ramp(), @survey.grays(block), @windings.is_inside())
       queued += Int(is_edge)
 
@@ -219,7 +219,7 @@ simd fn Raster.pass_cluster(edit self, start: Int, y: Int) -> Int {
 }
 
 // Fills the strands from `start` on, as far as a gap where all of the row's lines are inside the
-// same solids. Returns the index of the first strand after that.
+// same shells. Returns the index of the first strand after that.
 inline fn Raster.fill_cluster(edit self, start: Int, y: u16) -> Int {
   first_line = Int(y) * lines_per_row
   (a, b) = (copy @active[start], copy @active[start + 1])
@@ -234,7 +234,7 @@ inline fn Raster.fill_cluster(edit self, start: Int, y: u16) -> Int {
     b_lines = b.lines(first_line)
     last = max(a.shape.last(), b.shape.last())
     is_even = (a_lines & b_lines == all_lines)
-      | ((a.solid == b.solid) & (a_lines ^ b_lines == all_lines * Int(a.winding == b.winding)))
+      | ((a.shell == b.shell) & (a_lines ^ b_lines == all_lines * Int(a.winding == b.winding)))
     if is_even and is_clear(@active[start + 2], last) and last < last_window {
       @fill_pair(y, a, a_lines, b, b_lines)
       return start + 2
@@ -268,13 +268,13 @@ inline fn crossings_of(chains: Chains, strand: Strand, lines: Int) -> Crossings 
 inline fn Raster.fill_pair(edit self, y: u16, a: Strand, a_lines: Int, b: Strand, b_lines: Int) {
   // Each is 1 if a line that has crossed those strands has gone in or out of the union.
   is_inside = @windings.is_inside()
-  after_a = Int(@windings.cross(a.solid, a.winding))
-  after_both = after_a ^ Int(@windings.cross(b.solid, b.winding))
-  after_b = after_both ^ Int(@windings.cross(a.solid, -a.winding))
+  after_a = Int(@windings.cross(a.shell, a.winding))
+  after_both = after_a ^ Int(@windings.cross(b.shell, b.winding))
+  after_b = after_both ^ Int(@windings.cross(a.shell, -a.winding))
 
   // The lines all end up alike, so this follows the first.
-  _ = @windings.cross(a.solid, a.winding * (a_lines & 1))
-  _ = @windings.cross(b.solid, b.winding * ((b_lines & 1) - 1))
+  _ = @windings.cross(a.shell, a.winding * (a_lines & 1))
+  _ = @windings.cross(b.shell, b.winding * ((b_lines & 1) - 1))
   if after_a | after_b | after_both == 0 { return }
 
   // On each line, the union's side changes at `changes`, and changes back at `returns`.
@@ -300,20 +300,20 @@ inline fn Raster.fill_pair(edit self, y: u16, a: Strand, a_lines: Int, b: Strand
 }
 
 // Where a strand starts or ends within the row, the lines above and below differ, until another of
-// that solid's strands starts or ends at the same line.
-data Loose { solid: u32, line: i32, winding: Int }
+// that shell's strands starts or ends at the same line.
+data Loose { shell: u32, line: i32, winding: Int }
 
 fn Raster.tangle_end(self, start: Int, first_line: Int) -> Int {
-  var loose = [Loose { solid: 0, line: 0, winding: 0 }; 8], count = 0, last = 0
+  var loose = [Loose { shell: 0, line: 0, winding: 0 }; 8], count = 0, last = 0
   for i in start..@active.size - 1 {
-    Strand { shape, winding, top, bottom, solid, .. } = @active[i]
+    Strand { shape, winding, top, bottom, shell, .. } = @active[i]
     for (line, change) in [(top, winding), (bottom, -winding)] {
       if not first_line < line < first_line + lines_per_row { continue }
-      if loose[..count].find_where(end => end.solid == solid and end.line == line) is some(at) {
+      if loose[..count].find_where(end => end.shell == shell and end.line == line) is some(at) {
         loose[at].winding += change
         if loose[at].winding == 0 { (loose[at], count) = (loose[count - 1], count - 1) }
       } else if count < loose.size {
-        (loose[count], count) = (Loose { solid, line, winding: change }, count + 1)
+        (loose[count], count) = (Loose { shell, line, winding: change }, count + 1)
       } else {
         return @active.size - 1  // The end of the row will always do.
       }
@@ -328,7 +328,7 @@ fn Raster.tangle_end(self, start: Int, first_line: Int) -> Int {
 
 // A strand of a tangle, and where it is on the current line. It has a bit for each line that it
 // crosses, and on the others it's at its nearest end.
-data Crossing { x: u32, block: u32, solid: u32, lines: u16, winding: i16 }
+data Crossing { x: u32, block: u32, shell: u32, lines: u16, winding: i16 }
 
 inline fn Crossing.is_on(self, lane: Int) -> Bool { (@lines >> lane) & 1 == 1 }
 
@@ -366,7 +366,7 @@ fn Raster.fill_tangle(edit self, start: Int, end: Int, y: u16) {
     @order.push(Crossing {
       x: 0,
       block: strand.block,
-      solid: strand.solid,
+      shell: strand.shell,
       lines: u16(strand.lines(first_line)),
       winding: i16(strand.winding),
     })
@@ -376,14 +376,14 @@ fn Raster.fill_tangle(edit self, start: Int, end: Int, y: u16) {
     sort_line(edit @order[..], @chains.xs, lane)
     for crossing in @order {
       if not crossing.is_on(lane) { continue }
-      if @windings.cross(crossing.solid, crossing.winding) {
+      if @windings.cross(crossing.shell, crossing.winding) {
         @cells.add(crossing.x, if @windings.is_inside() { 1 } else { -1 })
       }
     }
 
     if lane == lines_per_row - 1 { break }
     for crossing in @order {
-      if crossing.is_on(lane) { _ = @windings.cross(crossing.solid, -crossing.winding) }
+      if crossing.is_on(lane) { _ = @windings.cross(crossing.shell, -crossing.winding) }
     }
   }
 

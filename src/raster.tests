@@ -29,9 +29,9 @@ fn filled(segments: [Segment], screen: Screen) -> Stencil {
 fn add_all(edit raster: Raster, segments: [Segment]) {
   lanes = segments.chunks(lane_count).map(part => {
     var eight = Segments {}
-    for k, Segment { from, to, solid } in part {
+    for k, Segment { from, to, shell } in part {
       (eight.from_x[k], eight.from_y[k]) = (from.x, from.y)
-      (eight.to_x[k], eight.to_y[k], eight.solid[k]) = (to.x, to.y, solid)
+      (eight.to_x[k], eight.to_y[k], eight.shell[k]) = (to.x, to.y, shell)
     }
 
     eight
@@ -82,10 +82,10 @@ test "the largest screen can be lit to its borders" {
 // Counts the loops around one spot, from scratch.
 fn is_inside(segments: [Segment], x: F64, y: F64) -> Bool {
   var windings = [0, 0]
-  for Segment { from, to, solid } in segments {
+  for Segment { from, to, shell } in segments {
     side = (to.x - from.x) * (y - from.y) - (to.y - from.y) * (x - from.x)
-    if from.y <= y < to.y and side > 0.0 { windings[solid] += 1 }
-    if to.y <= y < from.y and side < 0.0 { windings[solid] -= 1 }
+    if from.y <= y < to.y and side > 0.0 { windings[shell] += 1 }
+    if to.y <= y < from.y and side < 0.0 { windings[shell] -= 1 }
   }
 
   windings != [0, 0]
@@ -94,11 +94,11 @@ fn is_inside(segments: [Segment], x: F64, y: F64) -> Bool {
 test "tangled loops match a count of sample spots" (seed: u32) {
   var rng = random.new(seed), segments = List<Segment>()
   for _ in 0..rng.between(1, 3) {
-    solid = u32(rng.below(2))
+    shell = u32(rng.below(2))
     loop_of_one =
       outline(List.filled_by(rng.between(3, 5), _ => (rng.float() * 4.0, rng.float() * 3.0)))
 
-    segments += loop_of_one.map(segment => Segment { ..segment, solid })
+    segments += loop_of_one.map(segment => Segment { ..segment, shell })
   }
 
   for y, row in drawn(segments, 4, 3) {
@@ -123,7 +123,7 @@ fn any_loop(edit rng: random.Rng, screen: Screen) -> List<Segment> {
   (count, start, wobble) = (rng.between(3, 40), rng.float() * tau, rng.float().powi(4) * 1.5)
   turn = if rng.chance(0.8) { tau } else { -tau }
   grain = if rng.chance(0.3) { 2.0 } else { 1e9 }
-  solid = u32(rng.below(3))
+  shell = u32(rng.below(3))
   corners = List.filled_by(count, i => {
     (angle, length) = (start + turn * F64(i) / F64(count), 1.0 - wobble * rng.float())
     (
@@ -132,7 +132,7 @@ fn any_loop(edit rng: random.Rng, screen: Screen) -> List<Segment> {
     )
   })
 
-  outline(corners).map(segment => Segment { ..segment, solid })
+  outline(corners).map(segment => Segment { ..segment, shell })
 }
 
 test "layer after layer, it gives the plain version's pixels" (seed: u32) {
@@ -160,7 +160,7 @@ test "slivers that all pass each other between two lines give the plain version'
     .filled_by(60, i => {
       (top, bottom) = (2.25 * F64(i), 140.0 - 2.25 * F64(i))
       outline([(top, 0.46), (top + 0.75, 0.46), (bottom + 0.75, 0.54), (bottom, 0.54)])
-        .map(segment => Segment { ..segment, solid: u32(i) })
+        .map(segment => Segment { ..segment, shell: u32(i) })
     })
     .flatten()
 

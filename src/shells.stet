@@ -23,7 +23,7 @@ inline fn corners_of(face: Face, part: Patch) -> [Vector; 3] {
   [Vector.of(a), Vector.of(b), Vector.of(c)]
 }
 
-// Makes each shell a solid, and returns whether each faces inward. `roots` takes each cluster of
+// Numbers the shells, and returns whether each faces inward. `roots` takes each cluster of
 // each patch in turn to the first one that it's joined to.
 pub fn find(edit patches: [Patch], roots: [Size]) -> List<Bool> {
   // Only a closed shell has a volume, or an inside. Every mesh is made by way of this call.
@@ -50,7 +50,7 @@ simd fn number_shells(edit patches: [Patch], roots: [Size]) -> List<Vector> {
   var clusters = List.filled(roots.size, Cluster {}), origins = List<Vector>(), first = 0
   for edit part in patches {
     tags = part.points.map(point => Tag.of(point))
-    part.solids.reserve_exact(part.faces.size)
+    part.shells.reserve_exact(part.faces.size)
     for Face { corners: [a, b, c], .. } in part.faces {
       edit cluster = clusters[roots[first + part.clusters[a]]]
       if cluster.rim == 0 {
@@ -58,7 +58,7 @@ simd fn number_shells(edit patches: [Patch], roots: [Size]) -> List<Vector> {
         origins.push(Vector.of(part.points[a]))
       }
 
-      part.solids.push(cluster.shell)
+      part.shells.push(cluster.shell)
       cluster.rim = cluster.rim
         +% tags[a].edge_to(tags[b])
         +% tags[b].edge_to(tags[c])
@@ -124,7 +124,7 @@ fn except(shells: [Bool], others: [Bool]) -> List<Bool> {
 // Measuring from one of a shell's own points keeps a distant shell's volume precise.
 simd fn add_volumes(part: Patch, origins: [Vector], edit volumes: [F64]) {
   for i, face in part.faces {
-    shell = part.solids[i]
+    shell = part.shells[i]
     origin = origins[shell]
     [first, second, third] = corners_of(face, part)
     (a, b, c) = (first.minus(origin), second.minus(origin), third.minus(origin))
@@ -137,7 +137,7 @@ simd fn add_volumes(part: Patch, origins: [Vector], edit volumes: [F64]) {
 fn turn(edit patches: [Patch], should_turn: fn(u32) -> Bool) {
   for edit part in patches {
     for i, edit face in part.faces {
-      if should_turn(part.solids[i]) { face.turn() }
+      if should_turn(part.shells[i]) { face.turn() }
     }
   }
 }

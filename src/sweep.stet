@@ -15,7 +15,7 @@ data Vertices { x: Lanes = zeros, y: Lanes = zeros, z: Lanes = zeros }
 // Spare lanes have no height, so they're never cut.
 data Faces {
   corners: [Vertices; 3] = [Vertices {}; 3],
-  solid: [u32; lane_count] = [0; lane_count],
+  shell: [u32; lane_count] = [0; lane_count],
   is_reversed: [u32; lane_count] = [0; lane_count],
 }
 
@@ -67,7 +67,7 @@ simd fn place(slopes: [Slope], chosen: [u32], placement: Placement, edit all: Li
         numbers[3 * i + 2][k] = slope.corners[i].z
       }
 
-      (faces.solid[k], faces.is_reversed[k]) = (slope.solid, u32(Int(slope.is_reversed)))
+      (faces.shell[k], faces.is_reversed[k]) = (slope.shell, u32(Int(slope.is_reversed)))
     }
 
     for i in 0..3 {
@@ -118,7 +118,7 @@ inline fn segments_at(faces: Faces, z: F64) -> Segments {
     to_y[k] = if is_cut { to.y } else { 0.0 }
   }
 
-  Segments { from_x, from_y, to_x, to_y, solid: faces.solid }
+  Segments { from_x, from_y, to_x, to_y, shell: faces.shell }
 }
 
 // Both faces at an edge pass its ends in the same order, so they get exactly the same spot.

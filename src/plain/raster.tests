@@ -15,10 +15,10 @@ const full_cover = lines_per_row << cover_bits
 // In pixels, from the screen's top left corner.
 pub data Spot { x: F64, y: F64 }
 
-pub data Segment { from: Spot, to: Spot, solid: u32 = 0 }
+pub data Segment { from: Spot, to: Spot, shell: u32 = 0 }
 
 // A segment that crosses the scan lines from `top` up to but not including `bottom`.
-data Edge { x: Int, step: Int, top: i32, bottom: i32, winding: i32, solid: u32 }
+data Edge { x: Int, step: Int, top: i32, bottom: i32, winding: i32, shell: u32 }
 
 pub data Shell { file: u32, is_cavity: Bool }
 
@@ -75,7 +75,7 @@ fn edge_of(segment: Segment, width: u16, height: u16) -> Edge? {
     top: i32(top),
     bottom: i32(bottom),
     winding: if goes_down { 1 } else { -1 },
-    solid: segment.solid,
+    shell: segment.shell,
   }
 }
 
@@ -117,7 +117,7 @@ fn scan(
   var is_inside = false, kept = 0
   for i in 0..active.size {
     var edge = active[i]
-    windings[edge.solid] += edge.winding
+    windings[edge.shell] += edge.winding
     was_inside = replace(edit is_inside, prints(shells, windings))
     cover.add(edge.x, Int(is_inside) - Int(was_inside))
     if edge.bottom == line + 1 { continue }

@@ -29,7 +29,7 @@ data Vertex { x: F64, y: F64, z: F64 }
 
 // A triangle that's cut by the layers from `first` up to but not including `end`. Its corners are
 // in order of height, and `is_reversed` says whether sorting them changed their direction.
-data Face { corners: [u32; 3], is_reversed: Bool, first: u32, end: u32, solid: u32 }
+data Face { corners: [u32; 3], is_reversed: Bool, first: u32, end: u32, shell: u32 }
 
 // A face with its corners at hand, since it's read once for each layer.
 data ActiveFace { face: Face, low: Vertex, middle: Vertex, high: Vertex }
@@ -91,8 +91,8 @@ pub fn Sweep.new(meshes: [Mesh], machine: Printer) -> Sweep {
     for face in own.filter(face => face.first < face.end) {
       faces.push(Face {
         ..face,
-        is_reversed: face.is_reversed != is_turned[face.solid],
-        solid: u32(all_shells.size) + face.solid,
+        is_reversed: face.is_reversed != is_turned[face.shell],
+        shell: u32(all_shells.size) + face.shell,
       })
     }
 
@@ -142,13 +142,13 @@ fn Scan.new(faces: [Face], vertices: [Vertex], scale: F64) -> Scan {
   }
 
   for layer in 0..Int(scan.faces.map(each => each.face.end).max() else 0) {
-    for Segment { from, to, solid } in outline(scan.faces, layer) {
+    for Segment { from, to, shell } in outline(scan.faces, layer) {
       (upper, lower, winding) = if from.y < to.y { (from, to, 1) } else { (to, from, -1) }
       for row in upper.y.to_int_clamped()..=lower.y.to_int_clamped() {
         y = F64(row)
         if not upper.y <= y < lower.y { continue }
         x = upper.x + (lower.x - upper.x) * ((y - upper.y) / (lower.y - upper.y))
-        scan.rows.get_or_insert((layer, row), []).push((x, solid, winding))
+        scan.rows.get_or_insert((layer, row), []).push((x, shell, winding))
       }
     }
   }
@@ -178,7 +178,7 @@ fn Scan.sticks_out(self, shell: u32, is_host: fn(u32) -> Bool) -> Bool {
 fn Scan.is_close(self, shell: u32, is_host: fn(u32) -> Bool) -> Bool {
   // A spot that's exactly at a middle counts as before it.
   hair = 1e-9
-  @faces.filter(each => each.face.solid == shell).any(each => {
+  @faces.filter(each => each.face.shell == shell).any(each => {
     corners = arrays.map([each.low, each.middle, each.high], at => (at.x, at.y, at.z))
     (xs, ys, zs) = (
       middles_near(corners.map(at => at.0)),
@@ -218,7 +218,7 @@ fn bounds(meshes: [Mesh]) -> (Vertex, Vertex)? {
 
 // A corner that's exactly at a cut counts as below it. So no cut ever lies in a face, and the two
 // faces at an edge agree on whether it's cut.
-fn face_of(triangle: mesh.Triangle, solid: u32, vertices: [Vertex]) -> Face {
+fn face_of(triangle: mesh.Triangle, shell: u32, vertices: [Vertex]) -> Face {
   var corners = triangle, is_reversed = false
   for i in [0, 1, 0] {
     if vertices[corners[i]].z > vertices[corners[i + 1]].z {
@@ -232,7 +232,7 @@ fn face_of(triangle: mesh.Triangle, solid: u32, vertices: [Vertex]) -> Face {
     is_reversed,
     first: first_cut_from(vertices[corners[0]]),
     end: first_cut_from(vertices[corners[2]]),
-    solid,
+    shell,
   }
 }
 
@@ -265,7 +265,7 @@ fn outline(active: [ActiveFace], layer: Int) -> List<Segment> {
     long = cut(low, high, z)
     short = if z < middle.z { cut(low, middle, z) } else { cut(middle, high, z) }
     (from, to) = if face.is_reversed { (short, long) } else { (long, short) }
-    segments.push(Segment { from, to, solid: face.solid })
+    segments.push(Segment { from, to, shell: face.shell })
   }
 
   segments
