@@ -657,3 +657,16 @@ test "a pillar through a cavity prints" with scenarios {
   pillar = shapes.box((4.0, 4.0, 1.0), (6.0, 6.0, 9.0))
   check_report(cube(0.0, 10.0) + inside_out(cube(2.0, 8.0)) + pillar, 200, "0.808000")
 }
+
+test "a cavity around one end of a hollow bar doesn't fill the bar's other end" {
+  parts = [
+    (Block { low: [4, 0, 0], high: [14, 14, 14] }, false),
+    (Block { low: [8, 3, 3], high: [13, 11, 11] }, true),
+    (Block { low: [0, 0, 0], high: [7, 14, 14] }, true),
+    (Block { low: [2, 5, 5], high: [12, 9, 9] }, true),
+    (Block { low: [9, 6, 6], high: [11, 8, 8] }, false),
+  ].flat_map(shell => shell.0.facing(shell.1))
+  cavity = Block { low: [1, 4, 4], high: [6, 10, 10] }.facets()
+  expect printed(parts)[7][7][6..] == [255, 255, 255, 0, 0, 255, 0, 255]
+  expect printed(parts + cavity)[7][7][6..] == [255, 255, 255, 0, 0, 255, 0, 255]
+}
