@@ -670,3 +670,29 @@ test "a cavity around one end of a hollow bar doesn't fill the bar's other end" 
   expect printed(parts)[7][7][6..] == [255, 255, 255, 0, 0, 255, 0, 255]
   expect printed(parts + cavity)[7][7][6..] == [255, 255, 255, 0, 0, 255, 0, 255]
 }
+
+// Two parts overlap, and each further block is no wider than the one before, but of any length.
+// This checks the answer against the rule, and doesn't work one out.
+test "the cavities are just the buried shells in solids that faced the other way" (seed: u32) {
+  var rng = random.new(seed), room = Block { low: [1; 3], high: [side - 1; 3] }
+  var shells: List<(Block, Bool)> = [
+    (Block { low: [0; 3], high: [rng.between(6, 9), side, side] }, true),
+    (Block { low: [rng.between(3, 6), 0, 0], high: [side; 3] }, false),
+  ]
+
+  for depth in 0..rng.between(3, 5) {
+    room.high[0] = rng.between(max(room.low[0] + 1, 2 * depth + 4), min(4 * depth + 8, side - 1))
+    shells.push((room, (depth % 2 == 1) != rng.chance(0.1)))
+    for axis in 0..3 { room.low[axis] += rng.below(2) }
+  }
+
+  is_cavity = unit_plate([shells.flat_map(shell => shell.0.facing(shell.1))]).meshes[0].faces_in
+  for i, (block, faces_in) in shells {
+    var hosts = List<Block>()
+    for j, other in shells {
+      if not is_cavity[j] and other.1 != faces_in { hosts.push(other.0) }
+    }
+
+    expect is_cavity[i] == (i >= 2 and block.is_within(hosts))
+  }
+}
