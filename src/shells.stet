@@ -97,20 +97,20 @@ pub fn sort_into_solids(
   placement: Placement,
   layer_count: Int,
 ) {
-  // The inward shells that aren't buried are mirrored solids.
   faces_out = faces_in.map(is_inward => not is_inward)
-  var is_turned =
-    except(faces_in, enclosure.buried(patches, faces_in, faces_out, placement, layer_count))
-  if is_turned.has(true) {
-    // The outward shells buried in those are their cavities, and whatever is only in one is a
-    // solid.
-    is_cavity = enclosure.buried(patches, faces_out, is_turned, placement, layer_count)
-    if is_cavity.has(true) {
-      hosts = except(faces_out, is_cavity)
-      is_solid =
-        except(faces_in, enclosure.buried(patches, faces_in, hosts, placement, layer_count))
-      is_turned = List.filled_by(faces_in.size, shell => is_solid[shell] or is_cavity[shell])
-    }
+  var is_turned = List.filled(faces_in.size, false)
+  loop {
+    // The inward shells that aren't buried in outward solids are mirrored solids.
+    (inward, outward) = (except(faces_in, is_turned), except(faces_out, is_turned))
+    mirrored = except(inward, enclosure.buried(patches, inward, outward, placement, layer_count))
+    if not mirrored.has(true) { break }
+    include(edit is_turned, mirrored)
+
+    // The outward shells that are buried in those are their cavities, and so bury nothing.
+    hosts = except(is_turned, faces_out)
+    cavities = enclosure.buried(patches, outward, hosts, placement, layer_count)
+    if not cavities.has(true) { break }
+    include(edit is_turned, cavities)
   }
 
   turn(edit patches, shell => is_turned[shell])
@@ -119,6 +119,10 @@ pub fn sort_into_solids(
 
 fn except(shells: [Bool], others: [Bool]) -> List<Bool> {
   List.filled_by(shells.size, shell => shells[shell] and not others[shell])
+}
+
+fn include(edit shells: [Bool], more: [Bool]) {
+  for shell, edit is_in in shells { is_in |= more[shell] }
 }
 
 // Measuring from one of a shell's own points keeps a distant shell's volume precise.

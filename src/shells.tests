@@ -130,9 +130,15 @@ fn sorted_out(shells: [Shell], model: Plate) -> List<Shell> {
   all = shells.map(shell => Shell { ..shell, faces_in: shell.faces_in != is_mirrored })
   (inward, at) = (all.filter(shell => shell.faces_in), model.placement)
   outward = without(all, inward)
-  mirrored = without(inward, buried(inward, outward, all, at))
-  their_cavities = buried(outward, mirrored, all, at)
-  cavities = their_cavities + buried(inward, without(outward, their_cavities), all, at)
+  var cavities = copy inward, solids = copy outward
+  loop {
+    count = solids.size
+    cavities = buried(cavities, solids, all, at)
+    solids = without(solids, buried(solids, without(inward, cavities), all, at))
+    if solids.size == count { break }
+  }
+
+  cavities += without(outward, solids)
   all.map(shell => Shell { ..shell, faces_in: cavities.has(shell) })
 }
 

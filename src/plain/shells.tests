@@ -49,9 +49,15 @@ pub fn to_turn(faces_in: [Bool], buried: fn([u32], [u32]) -> List<u32>) -> List<
   shells = List.filled_by(faces_in.size, shell => u32(shell))
   (inward, outward) =
     (shells.filter(shell => faces_in[shell]), shells.filter(shell => not faces_in[shell]))
-  their_cavities = buried(outward, without(inward, buried(inward, outward)))
-  mirrored = without(inward, buried(inward, without(outward, their_cavities)))
-  shells.map(shell => their_cavities.has(shell) or mirrored.has(shell))
+  var cavities = copy inward, solids = copy outward
+  loop {
+    count = cavities.size + solids.size
+    cavities = buried(cavities, solids)
+    solids = without(solids, buried(solids, without(inward, cavities)))
+    if cavities.size + solids.size == count { break }
+  }
+
+  shells.map(shell => not cavities.has(shell) and not solids.has(shell))
 }
 
 fn without(shells: [u32], others: [u32]) -> List<u32> {
