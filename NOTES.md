@@ -1,7 +1,8 @@
 # Notes
 
 ## Open questions
-None.
+- **Is a shell a cavity if it's buried half in a right-way solid and half in a mirrored one?** No. It
+  faces the other way from only one of them, so it prints as a solid, which takes nothing away.
 
 ## Rules that must always hold
 1. A pixel is as bright as the share of it that my model covers.
@@ -20,10 +21,10 @@ None.
   gets one of 17 grays.
 - For hollowing, the outside is every pixel that isn't white, including a cavity that the model
   already has, and also the plate, the air above the top layer and all that's beyond the screen.
-- The wall is measured from the print. Each layer is cut halfway up, so the printed surface can be
-  half a layer above or below the mesh's, and the wall moves too.
 - A pixel is removed if, and only if, all of it is at least the wall thickness from all of that. So a
   wall is rounded up to whole pixels, and its inner face has no grays.
+- The wall is measured from the print. Each layer is cut halfway up, so the printed surface can be
+  half a layer above or below the mesh's, and the wall moves too.
 - A wall that's too thick for the model leaves it solid, and isn't an error.
 - Hollowing alone makes no drain holes, so its cavities are sealed and trap liquid resin.
 - Any gray above black holds up what's on it.

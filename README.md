@@ -56,7 +56,8 @@ with only AVX2 they're up to a quarter longer.
 A thicker wall takes longer: 1.7 s for the globe with `--wall 10`. Memory holds the meshes and a
 window of layers, so it grows with the wall, the number of cores and the length of a layer's
 outlines. Outlines that are hidden inside other solids count too. A file with cavities of its own is
-cut an extra time to find them, which adds about half to the time to slice it solid.
+cut an extra time to find them, which about doubles the time to slice it solid. It takes about ten
+times as long if a cavity's wall slopes and is under two pixels thick.
 
 ## How it's checked
 The numbers are those of the rules in NOTES.md. The proofs are about runs that finish, and the longer
@@ -68,9 +69,11 @@ arguments are in src/proofs.
    from line to line never wrap. Cutting the triangles, which is done in floats, is only tested. So
    are choosing which crossings of a pair count, rows where more edges are tangled, and putting the
    grays in their pixels, which includes inverting them where a row leaves the model.
-2. *The union.* A crossing counts as an edge just when it goes between being in no solid and being in
-   at least one. Taking the crossings in order is only tested. So is which triangles form a shell,
-   which shells are turned and which are cavities.
+2. *The union.* A crossing counts as an edge just when it goes into or out of the spots that are in
+   more of some file's solids than of its cavities, where a fold counts as a solid. So a spot in a
+   solid is empty only inside one of its own file's cavities, and a shell counts for nothing outside
+   itself. Taking the crossings in order is only tested. So is which triangles form a shell, which
+   file it's counted in, which shells are turned and which are cavities.
 3. *The wall.* Hollowing changes no pixel that's within the wall thickness of one that isn't white,
    or of the plate, the top or the screen's border. That's proved of the layers' bytes, through the
    ball, the discs, the window of layers and taking the cavity out of the runs. A print is skipped as
@@ -109,8 +112,10 @@ No bytes can make the STL parser, or the decoders of a mask file's header and la
 - Coverage, union, hollowing, islands and volume are compared with slow pixel-by-pixel models on
   generated inputs. That's done for whole runs of the command too, on overlapping boxes.
 - Turned shells and cavities are compared with a model of half-spaces, on generated convex shells.
-  Mirrored blocks that bridge a gap, touch or are hollow are compared with their union, pixel by
-  pixel. The check for a closed mesh is compared with a count of its edges.
+  Blocks that are mirrored, flush, folded or hollow are compared with a count of the solids and
+  cavities around each pixel. On generated slopes, a shell whose face, edge or tip touches the
+  surface has to be a solid, and one behind a pixel of wall a cavity.
+- The check for a closed mesh is compared with a count of its edges.
 - The masks, the report and the pictures are compared byte for byte with those of the plain slicer
   in src/plain, on generated models, and with the cores' jobs finishing in any order.
 - test/vectors.py compares the default build with one for AVX2 and one with no vectors. A machine
@@ -118,7 +123,7 @@ No bytes can make the STL parser, or the decoders of a mask file's header and la
 - Python scripts read the masks and the pictures with code of their own, and check the globe's wall
   and volume against its geometry.
 - test/cavities.py checks that large models with cavities take at most about ten times as long as
-  filled ones.
+  filled ones. Their walls are several pixels thick.
 - On a simulated disk, a run is killed, loses power or meets an error as it writes, and a folder with
   a report still holds one whole print.
 - Open, inside-out and oversized models, damaged files, and two runs into one folder.

@@ -106,7 +106,7 @@ pub inline fn Windings.cross(edit self, index: u32, winding: Int) -> Bool {
   }
 
   prove @is_inside() == prints(@shells)
-  @lit_by + was_lit_by == 1
+  @lit_by + was_lit_by == 1  // It moves by one at most.
 }
 
 inline fn weight(is_cavity: Bool, winding: Int) -> Int {
