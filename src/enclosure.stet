@@ -2,7 +2,6 @@
 //
 // A shell's corners can't tell that, since a strut may have all of them inside other solids. So the
 // shells are cut as they will be for the print, with one scan line to a row.
-import arrays
 import parallel
 import ./interior { Interior, Spot, Window, middle_from }
 import ./patch { Heights, Patch, group_size }
@@ -134,7 +133,8 @@ data Vertex { x: F64, y: F64, z: F64 }
 data Triangle { corners: [Vertex; 3], shell: u32 }
 
 fn Triangle.spots(self) -> [Spot; 3] {
-  arrays.map(@corners, corner => [corner.x, corner.y, corner.z])
+  [a, b, c] = @corners
+  [[a.x, a.y, a.z], [b.x, b.y, b.z], [c.x, c.y, c.z]]
 }
 
 fn triangles_in(

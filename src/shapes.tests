@@ -1,5 +1,4 @@
 // Models for the tests.
-import arrays
 import math { pi }
 import random
 import ./mesh { Mesh }
@@ -107,8 +106,8 @@ pub fn volume(facets: [Facet]) -> F64 {
 
 // Whether a triangle meets the cube that reaches this far from a spot along each axis. It does
 // unless their shadows on some line are apart, and only thirteen lines have to be tried.
-pub fn meets_cube(corners: [Corner; 3], center: Corner, reach: F64) -> Bool {
-  [a, b, c] = arrays.map(corners, corner => minus(corner, center))
+pub fn meets_cube(corners: [Corner], center: Corner, reach: F64) -> Bool {
+  (a, b, c) = (minus(corners[0], center), minus(corners[1], center), minus(corners[2], center))
   edges = [minus(b, a), minus(c, b), minus(a, c)]
   axes = [(1.0, 0.0, 0.0), (0.0, 1.0, 0.0), (0.0, 0.0, 1.0)]
   shadows_meet([a, b, c], cross(edges[0], edges[1]), reach) and axes.all(axis => {

@@ -1,4 +1,3 @@
-import arrays
 import math { tau }
 import random
 import server/scenarios { CommandResult, run_command, write_file }
@@ -100,8 +99,8 @@ fn Shell.is_deep_in(self, others: [Shell], at: Placement, step: F64) -> Bool {
   not @sticks_out_of(others, at, step) and not @has_middle(at, step, spot => {
     is_outside(spot, others)
       and @outward.any(
-        facet => shapes.meets_cube(
-          arrays.map(facet, corner => corner_of(corner)),
+        ([a, b, c]) => shapes.meets_cube(
+          [corner_of(a), corner_of(b), corner_of(c)],
           corner_of(spot),
           step,
         )
@@ -287,9 +286,13 @@ fn Block.holds(self, other: Block) -> Bool {
   [0, 1, 2].all(axis => @low[axis] <= other.low[axis] and other.high[axis] <= @high[axis])
 }
 
-// With a pixel more on every side.
-fn Block.grown(self) -> Block {
-  Block { low: arrays.map(@low, at => at - 1), high: arrays.map(@high, at => at + 1) }
+fn Block.grown(self, margin: Int) -> Block {
+  var block = self
+  for axis in 0..3 {
+    (block.low[axis], block.high[axis]) = (@low[axis] - margin, @high[axis] + margin)
+  }
+
+  block
 }
 
 fn Block.is_within(self, others: [Block]) -> Bool {
@@ -350,7 +353,7 @@ fn check_files(files: [List<Facet>], is_lit: fn([Int; 3]) -> Bool) {
 fn check_block_among_slabs(block: Block, gap: Block) {
   slabs = slabs_around(gap)
   facets = slabs.flat_map(slab => slab.facets()) + inside_out(block.facets())
-  is_cavity = block.grown().is_within(slabs)
+  is_cavity = block.grown(1).is_within(slabs)
   check_pixels(facets, at => if block.has(at) { not is_cavity } else { not gap.has(at) })
 }
 
@@ -392,7 +395,7 @@ test "a block is a cavity just if it's buried, and in solids that face the other
   }
 
   faces_in = rng.chance(0.5)
-  is_cavity = block.grown().is_within(solids.map(solid => solid.0))
+  is_cavity = block.grown(1).is_within(solids.map(solid => solid.0))
     and block.is_within(solids.filter(solid => solid.1 != faces_in).map(solid => solid.0))
 
   var shells = solids + [(block, faces_in)]
@@ -409,14 +412,18 @@ fn any_regular_corners(edit rng: random.Rng) -> [shapes.Corner; 4] {
   for _ in 0..3 {
     angle = rng.float() * tau
     (cos, sin) = (angle.cos(), angle.sin())
-    corners = arrays.map(corners, ((x, y, z)) => (z, x * cos - y * sin, x * sin + y * cos))
+    for edit corner in corners {
+      (x, y, z) = copy corner
+      corner = (z, x * cos - y * sin, x * sin + y * cos)
+    }
   }
 
-  arrays.map(corners, corner => scaled(corner, F64(3).sqrt()))
+  scaled(corners, [F64(3).sqrt(); 4])
 }
 
-fn scaled(corner: shapes.Corner, scale: F64) -> shapes.Corner {
-  (corner.0 * scale, corner.1 * scale, corner.2 * scale)
+fn scaled(take corners: [shapes.Corner; 4], scales: [F64]) -> [shapes.Corner; 4] {
+  for i, edit at in corners { at = (at.0 * scales[i], at.1 * scales[i], at.2 * scales[i]) }
+  corners
 }
 
 // A pixel is 0.4. The inner shell comes nearest with a face, with an edge or only with a tip, which
@@ -425,17 +432,14 @@ test "on any slope, a wall of one pixel buries a shell, and a touch makes it a s
   set_time_limit(120s)
   var rng = random.new(seed)
   (corners, radius) = (any_regular_corners(edit rng), 3.0 + rng.float())
-  outer = shapes.tetrahedron(arrays.map(corners, corner => scaled(corner, radius)))
+  outer = shapes.tetrahedron(scaled(corners, [radius; 4]))
   (nearest, direction) = (rng.between(1, 3), if rng.chance(0.5) { 1.0 } else { -1.0 / 3.0 })
   (is_mirrored, has_larger) = (rng.chance(0.5), rng.chance(0.5))
   larger = if has_larger { shapes.box((-9.0, -9.0, 13.0), (9.0, 9.0, 18.0)) } else { [] }
   for wall in [-0.05, 0.0, 0.4] {
-    var tips = copy corners
-    for i, edit tip in tips {
-      tip = scaled(tip, direction * (radius - wall) * if i < nearest { 1.0 } else { 0.6 })
-    }
-
-    part = inside_out(shapes.tetrahedron(tips)) + outer
+    scales =
+      List.filled_by(4, i => direction * (radius - wall) * if i < nearest { 1.0 } else { 0.6 })
+    part = inside_out(shapes.tetrahedron(scaled(corners, scales))) + outer
     model = plate_of((if is_mirrored { inside_out(part) } else { part }) + larger)
     is_cavity = shapes.volume(shapes.facets_of(model.meshes[0])[..4]) < 0.0
     expect is_cavity == (wall > 0.0)
@@ -556,11 +560,7 @@ data File { solids: List<Part>, cavities: List<Part> }
 // The first solid buries all of the cavities.
 fn any_file(edit rng: random.Rng) -> File {
   host = Block { low: [rng.below(4), 0, 0], high: [side - rng.below(4), side, side] }
-  inner = Block {
-    low: arrays.map(host.low, at => at + 1),
-    high: arrays.map(host.high, at => at - 1),
-  }
-
+  inner = host.grown(-1)
   File {
     solids: [Part { facets: host.facets(), body: host }]
       + List.filled_by(rng.below(4), _ => any_part(edit rng, everything)),

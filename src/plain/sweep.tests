@@ -1,6 +1,5 @@
 // Places meshes on the screen, and cuts them into layers from the bottom up. It keeps a list of the
 // triangles at the current height, so a layer never looks at the rest.
-import arrays
 import parallel
 import ../mask { Mask }
 import ./mesh { Mesh }
@@ -179,7 +178,7 @@ fn Scan.is_close(self, shell: u32, is_host: fn(u32) -> Bool) -> Bool {
   // A spot that's exactly at a middle counts as before it.
   hair = 1e-9
   @faces.filter(each => each.face.shell == shell).any(each => {
-    corners = arrays.map([each.low, each.middle, each.high], at => (at.x, at.y, at.z))
+    corners = [each.low, each.middle, each.high].map(at => (at.x, at.y, at.z))
     (xs, ys, zs) = (
       middles_near(corners.map(at => at.0)),
       middles_near(corners.map(at => at.1)),
