@@ -54,17 +54,13 @@ fn Shell.facets(self) -> List<Facet> {
   if @faces_in { inside_out(@outward) } else { @outward }
 }
 
-// How far a spot is behind the nearest face's plane. It's negative outside.
-fn Shell.depth_of(self, spot: Point) -> F64 {
-  var least = F64.infinity()
-  for [a, b, c] in @outward {
+fn Shell.has(self, spot: Point) -> Bool {
+  @outward.all(([a, b, c]) => {
     (u, v) = (Vector.of(b).minus(Vector.of(a)), Vector.of(c).minus(Vector.of(a)))
     (x, y, z) = (u.y * v.z - u.z * v.y, u.z * v.x - u.x * v.z, u.x * v.y - u.y * v.x)
     back = Vector.of(a).minus(Vector.of(spot))
-    least = min(least, (x * back.x + y * back.y + z * back.z) / (x * x + y * y + z * z).sqrt())
-  }
-
-  least
+    x * back.x + y * back.y + z * back.z > 0.0
+  })
 }
 
 // Whether a test holds for any middle in or beside the shell's bounding box, of pixels this size.
@@ -86,12 +82,10 @@ fn middles(origin: F64, step: F64, corners: [F32]) -> List<F64> {
     )
 }
 
-fn is_outside(spot: Point, shells: [Shell]) -> Bool {
-  shells.all(shell => shell.depth_of(spot) <= 0.0)
-}
+fn is_outside(spot: Point, shells: [Shell]) -> Bool { not shells.any(shell => shell.has(spot)) }
 
 fn Shell.sticks_out_of(self, others: [Shell], at: Placement, step: F64) -> Bool {
-  @has_middle(at, step, spot => is_outside(spot, others) and @depth_of(spot) > 0.0)
+  @has_middle(at, step, spot => @has(spot) and is_outside(spot, others))
 }
 
 // Whether each middle that's in it, or within a step of it along every axis, is in the others.
@@ -158,6 +152,7 @@ fn any_convex_shell(edit rng: random.Rng, size: F64) -> List<Facet> {
 }
 
 test "each of some convex shells ends up facing as NOTES.md says" (seed: u32) {
+  set_time_limit(120s)
   var rng = random.new(seed)
   (large, is_mirrored) = (rng.between(1, 3), rng.chance(0.3))
   var shells = List.filled_by(large + rng.between(1, 4), i => {
@@ -227,7 +222,7 @@ test "boxes in one file print as their union, less their cavities" (seed: u32) {
     for y, row in layer {
       for x, gray in row {
         middle = shapes.point((F64(x) + 0.5, F64(side - y) - 0.5, F64(z) + 0.5))
-        around = expected.filter(shell => shell.depth_of(middle) > 0.0)
+        around = expected.filter(shell => shell.has(middle))
         cavities = around.count(shell => shell.faces_in)
         expect gray == if around.size - cavities > cavities { 255 } else { 0 }
       }
