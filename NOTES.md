@@ -1,18 +1,22 @@
 # Notes
 
 ## Open questions
-- **Is a shell a cavity if it's buried half in a right-way solid and half in a mirrored one?** No. It
-  faces the other way from only one of them, so it prints as a solid, which takes nothing away.
+- **Does "no number has commas" cover the islands' lines?** I took it to be about the three new lists,
+  so a large island still reads `19,636 pixels`.
 
 ## Rules that must always hold
+Drain holes are the one exception to 1, 2 and 3.
 1. A pixel is as bright as the share of it that my model covers.
 2. Solids that overlap print as their union: the overlap is no hole, no seam and no brighter. Only a
    buried cavity ever takes anything away, and it changes nothing that lies outside it.
-3. Hollowing never removes a pixel within the wall thickness of the outside, in any direction.
+3. Outside the reported holes, hollowing never removes a pixel within the wall thickness of the
+   undrilled model's outside, in any direction.
 4. Every connected patch with nothing beneath it is reported, except on the first layer.
 5. The resin volume is the total of the masks that were written.
 6. A model that isn't closed, or doesn't fit the screen, is refused and never printed in part.
 7. A folder with a report holds one whole print, even after a crash or a power cut.
+8. Every pocket in the written masks is counted in the report, and no open air is.
+9. With `--drain`, hollowing traps no resin: each hollow reaches open air or is filled.
 
 ## Other rules
 - A layer is the model's cross-section halfway up it. A feature that lies between two cuts isn't
@@ -22,17 +26,31 @@
 - For hollowing, the outside is every pixel that isn't white, including a cavity that the model
   already has, and also the plate, the air above the top layer and all that's beyond the screen.
 - A pixel is removed if, and only if, all of it is at least the wall thickness from all of that. So a
-  wall is rounded up to whole pixels, and its inner face has no grays.
+  wall is rounded up to whole pixels, and its inner face has no grays. Holes and filling come after.
 - The wall is measured from the print. Each layer is cut halfway up, so the printed surface can be
   half a layer above or below the mesh's, and the wall moves too.
 - A wall that's too thick for the model leaves it solid, and isn't an error.
-- Hollowing alone makes no drain holes, so its cavities are sealed and trap liquid resin.
+- Black pixels join side to side and up and down, never at an edge or a corner, and any gray seals.
+  Those joined to the plate, the air above the top layer or beyond the screen are open air. Every
+  other group is a pocket, and one that hollowing made is a hollow.
+- `--drain` gives each hollow one vertical hole. Its circle is the pixels whose middles are at most
+  half the diameter from its center pixel's middle.
+- On the layer just above a hole, its whole circle is in the hollow, and on the layer just below it's
+  all open air. It may end at the plate instead, if it's no deeper than the wall rounded up to whole
+  layers. Either way it's no deeper than twice the wall plus the diameter.
+- Of the holes that fit, the one whose top layer is lowest is taken, then the shallowest, then that
+  with the smallest y, and then the smallest x. If none fits, the hollow is filled.
+- Holes are chosen before any cutting or filling. They're cut last, through whatever is in their way,
+  and that may be a filled hollow. The model's own pockets get no hole, and are never filled.
+- The resin, islands, pictures and pockets describe the masks as they're written. The volumes in
+  `drains` and `filled` are those of the hollows before any cutting.
+- Each of those lists is in the order of its pockets' first pixels: lowest layer, then smallest y, then
+  smallest x. In `filled` and `pockets`, one under a cubic millimeter is counted but gets no line.
 - Any gray above black holds up what's on it.
 - Pixels form a patch only side to side, and only a lit pixel directly below holds one. A touch at a
   corner does neither.
-- Islands are looked for after hollowing. One is reported on the layer where it starts, and then
-  counts as holding what's above it.
-- A gray pixel counts toward the volume by its share of white. Resin trapped in a cavity isn't counted.
+- An island is reported on the layer where it starts, and then counts as holding what's above it.
+- A gray pixel counts toward the volume by its share of white. Resin trapped in a pocket isn't counted.
 - A mesh is closed if each edge is used equally often in both directions. Corners have to be exactly
   equal to be joined, and each file has to be closed by itself.
 - Triangles that are joined by corners form a shell, which ends as soon as those so far in the file are
@@ -44,7 +62,8 @@
   if it's only flush or touches at a point. The walls of a void between solids are surface too.
 - A file whose total volume is negative is turned as a whole first. Then a buried inward shell is a
   cavity if it lies within outward solids, and any other inward shell is a mirrored solid. A buried
-  outward shell that lies within mirrored solids is their cavity.
+  outward shell that lies within mirrored solids is their cavity. A shell that's buried half in a
+  right-way solid and half in a mirrored one stays a solid.
 - A wall thinner than one pixel or one layer may count as none. So may one up to 1.8 times that, on a
   slope, around a cavity that's too small to hold a pixel's middle.
 - The outside is looked for at the pixels' middles. So a gap in the solids that's narrower than a
