@@ -56,3 +56,10 @@ pub fn Printer.milliliters(self, exposure: i128) -> F64 {
   block = millimeters(@pixel.x) * millimeters(@pixel.y) * millimeters(@layer)
   F64(exposure) / F64(mask.white) * block / 1000.0
 }
+
+// Whether this many pixels take up at least a cubic millimeter.
+pub fn Printer.fills_cubic_millimeter(self, pixels: Int) -> Bool {
+  block = i128(@pixel.x.units) * @pixel.y.units * @layer.units
+  cube: i128 = 1_000_000_000_000_000_000
+  pixels > (cube - 1) / block
+}
