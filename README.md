@@ -11,6 +11,8 @@ with nothing beneath them.
     resin: 3.297883 ml
     islands: 1
     layer 241: 4 pixels in a 2x2 box at (2079, 1199)
+    pockets: 1 (1.611343 ml)
+    layers 41-560: 1.611343 ml at (1680, 1140)
     $ resin show tmp/lamp/masks.rle 500 -o tmp/layer.png
 
 `slice` takes any number of binary or text STL files, in millimeters, and prints their union. They're

@@ -4,10 +4,14 @@
 // no layer is cut too far ahead of the oldest that's unwritten, so only a rolling window is in
 // memory.
 import ./band { Slope }
+import ./listing { Listing }
 import ./mask_file
+import ./pockets { Tracker }
+import ./printer { Printer }
 import ./region { Region }
 import ./report { Report }
 import ./runs { exposure_from }
+import ./section { Step }
 import ./stencil { Stencil }
 
 // The most layers that each kind of job takes, and the number of bytes that makes a layer large.
@@ -37,7 +41,7 @@ pub type Outcome =
   | listed(first: Int, slopes: List<Slope>)
   | cut(first: Int, layers: List<Stencil>)
   | hollowed(first: Int, layers: List<Stencil>)
-  | written(first: Int, totals: Report, pictures: List<Picture>, size: Int)
+  | written(first: Int, totals: Report, steps: List<Step>, pictures: List<Picture>, size: Int)
 
 // Each layer of a print as it's cut, and as it's written. The agenda never has them all, so its
 // claims are about every such print that fits the outcomes that it's been given.
@@ -85,7 +89,7 @@ pub spec fn Outcome.is_of(self, all: Layers) -> Bool {
     :listed(_, _) => true
     :cut(first, layers) => are_from(layers, all.cut, first)
     :hollowed(first, layers) => are_from(layers, all.finished, first)
-    :written(first, totals, _, _) => is_total_from(totals, all.finished, first)
+    :written(first, totals, _, _, _) => is_total_from(totals, all.finished, first)
   }
 }
 
@@ -129,6 +133,18 @@ fn Line.take_first(edit self, count: Size) -> List<Stencil> {
   replace(edit @ready, rest)
 }
 
+// Lists the written layers' pockets. It takes their steps in any order.
+type Census { pockets: Listing, tracker: Tracker = Tracker(), early: Map<Int, List<Step>> = Map() }
+
+fn Census.put(edit self, first: Int, take steps: List<Step>) {
+  @early[first] = steps
+  while @early.swap_remove(@tracker.layer) is some(next) {
+    for step in next {
+      for pocket in @tracker.add(step) { @pockets.add(pocket) }
+    }
+  }
+}
+
 pub port type Agenda {
   layer_count: Int,
   depth: Size?,  // How many layers the wall reaches up and down, if the model is to be hollowed.
@@ -146,6 +162,7 @@ pub port type Agenda {
   offset: Int = mask_file.header_size,
   early_totals: Map<Int, Report> = Map(),
   totals: Report = Report(),
+  census: Census,
   pictures: Deque<Picture> = Deque(),
   unsynced: Int = 0,
 }
@@ -174,13 +191,19 @@ pub spec fn Agenda.follows(self, all: Layers) -> Bool {
     and every first, totals in @early_totals { is_total_from(totals, all.finished, first) }
 }
 
-pub fn new(layer_count: Int, depth: Size?, cores: Int, pace: Pace = Pace {}) -> Agenda {
+pub fn new(
+  machine: Printer,
+  layer_count: Int,
+  depth: Size?,
+  cores: Int,
+  pace: Pace = Pace {},
+) -> Agenda {
   claim result.reach() == (depth else 0),
     every all: Layers {
       if result.allows(all) { result.follows(all) }
     }
 
-  Agenda { layer_count, depth, cores, pace }
+  Agenda { layer_count, depth, cores, pace, census: Census { pockets: Listing(machine) } }
 }
 
 pub fn Agenda.report(self) -> Report {
@@ -190,6 +213,8 @@ pub fn Agenda.report(self) -> Report {
 
   @totals
 }
+
+pub fn Agenda.pockets(self) -> Listing { @census.pockets }
 
 fn Agenda.is_written(self) -> Bool { @totals.layer_count == @layer_count }
 
@@ -308,8 +333,9 @@ pub fn Agenda.complete(edit self, take outcome: Outcome) {
       }
     }
     :hollowed(first, layers) => @to_write.put(first, layers)
-    :written(first, totals, pictures, size) => {
+    :written(first, totals, steps, pictures, size) => {
       @add_totals(first, totals)
+      @census.put(first, steps)
       for picture in take pictures { @pictures.push_back(picture) }
       @unsynced += size
     }

@@ -15,7 +15,7 @@ const machine = Printer {
 // Starts and completes jobs in a random order, as some number of cores might.
 fn run_in_any_order(edit rng: random.Rng, job_source: Slicer, pace: Pace, cores: Int) -> Print {
   (layer_count, depth) = (job_source.model.layer_count, job_source.shape?.ball.layers())
-  var board = new(layer_count, depth, cores, pace)
+  var board = new(machine, layer_count, depth, cores, pace)
   var worker = Worker(job_source)
   var started = List<Job>()
   var masks = mask_file.encode_header(Header { machine, layer_count })
@@ -51,7 +51,7 @@ fn run_in_any_order(edit rng: random.Rng, job_source: Slicer, pace: Pace, cores:
 
   Print {
     masks,
-    report: board.report().text(machine),
+    report: board.report().text(machine) + board.pockets().text("pockets"),
     pictures: pictures.sorted_by(each => each.0),
   }
 }
@@ -86,7 +86,7 @@ test "writing waits for a disk that's behind with the pictures, and then goes on
 }
 
 test "fewer layers are cut at a time while they're large" {
-  var board = new(100, none, 4, Pace { cut: 8 })
+  var board = new(machine, 100, none, 4, Pace { cut: 8 })
   board.complete(:listed(0, []))
   expect board.next_cutting() is some(:cut(0, 2, _))
   board.complete(:cut(0, [blank(100), blank(100)]))
@@ -99,13 +99,13 @@ test "fewer layers are cut at a time while they're large" {
 fn blank(size: Size) -> Stencil { Stencil(1, List.filled(size, 0), Region([]), Region([]), []) }
 
 test "a sync is asked for once enough has been written, and not at the end" {
-  var board = new(3, none, 1), one = Report()
+  var board = new(machine, 3, none, 1), one = Report()
   one.add(1, 0, [])
   bytes_per_sync = board.pace.bytes_per_sync
-  board.complete(:written(0, one, [], bytes_per_sync - 1))
+  board.complete(:written(0, one, [], [], bytes_per_sync - 1))
   expect board.next_sync() is none
-  board.complete(:written(1, one, [], 1))
+  board.complete(:written(1, one, [], [], 1))
   expect board.next_sync() is some(:start(_)) and board.next_sync() is none
-  board.complete(:written(2, one, [], bytes_per_sync))
+  board.complete(:written(2, one, [], [], bytes_per_sync))
   expect board.next_sync() is some(:stop)
 }

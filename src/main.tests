@@ -8,6 +8,8 @@ import ./shapes
 
 fn with_tool(scene: fn()) { scenarios.run(main, autostart: false, scene) }
 
+const no_pockets = "pockets: 0 (0.000000 ml)\n"
+
 fn failure(exit_code: Int, message: Str) -> CommandResult {
   CommandResult { exit_code, stderr: "resin: {message}\n" }
 }
@@ -18,7 +20,7 @@ test "overlapping models, in both forms, use the resin of their union" with scen
     write_file("a.stl", shapes.binary_stl(cube))
     write_file("b.stl", shapes.text_stl(shapes.box((0.5, 0.0, 0.0), (1.5, 1.0, 1.0))))
     expect run_command("slice -o out a.stl b.stl")
-      == CommandResult { stdout: "layers: 20\nresin: 0.001500 ml\nislands: 0\n" }
+      == CommandResult { stdout: "layers: 20\nresin: 0.001500 ml\nislands: 0\n{no_pockets}" }
   })
 }
 
@@ -70,7 +72,7 @@ const tiny = "--screen 4x3 --pixel 1 --layer 1"
 test "the folder holds the masks and the report" with scenarios {
   with_tool(() => {
     write_file("a.stl", shapes.binary_stl(shapes.box((0.0, 0.0, 0.0), (2.0, 1.0, 1.0))))
-    report = "layers: 1\nresin: 0.002000 ml\nislands: 0\n"
+    report = "layers: 1\nresin: 0.002000 ml\nislands: 0\n{no_pockets}"
     expect run_command("slice a.stl -o out {tiny}") == CommandResult { stdout: report }
     expect read_file("out/report.txt") == report
 
@@ -151,6 +153,7 @@ test "each island is reported, on the layer where it starts" with scenarios {
       "islands: 2",
       "layer 2: 4 pixels in a 2x2 box at (2, 1)",
       "layer 33: 1 pixel in a 1x1 box at (3, 0)",
+      "pockets: 0 (0.000000 ml)",
     ]
 
     for layer in 1..=40 {

@@ -4,7 +4,8 @@ import server/scenarios { read_file_bytes, run_command, write_file }
 import ./grids { Grid }
 import ./main
 import ./mask_file
-import ./printer { Screen }
+import ./plain/air
+import ./printer { Pixel, Printer, Screen }
 import ./shapes
 
 // A box's x and y are in quarters of a pixel, and its z is in layers.
@@ -16,6 +17,7 @@ const extent = [48, 40, layer_count]
 
 // The size of a pixel, in eighths of a millimeter, which floats hold exactly.
 const steps = [4, 5, 2]
+const machine = Printer { screen, pixel: Pixel { x: 0.5, y: 0.625 }, layer: 0.25 }
 
 // The first two pin the model to the screen's corners, so that centering doesn't move it.
 fn random_blocks(edit rng: random.Rng) -> List<Block> {
@@ -85,7 +87,8 @@ fn island_lines(layers: [Grid]) -> List<Text> {
   lines
 }
 
-test "overlapping blocks give the model's masks, volume and islands" (seed: u32) with scenarios {
+test "overlapping blocks give the model's masks, volume, islands and pockets" (seed: u32)
+    with scenarios {
   set_time_limit(120s)
   var rng = random.new(seed)
   blocks = random_blocks(edit rng)
@@ -112,7 +115,10 @@ test "overlapping blocks give the model's masks, volume and islands" (seed: u32)
     report = result.stdout.lines()
     islands = island_lines(expected)
     expect result.exit_code == 0 and report[0] == "layers: {layer_count}"
-    expect report[2] == "islands: {islands.size}" and report[3..].join("\n") == islands.join("\n")
+    pockets = air.listing("pockets", air.of(expected).pockets, machine)
+    expect report[2] == "islands: {islands.size}"
+    expect report[3..].map(line => "{line}\n").join("")
+      == islands.map(line => "{line}\n").join("") + pockets
 
     // The report rounds to six places.
     resin =

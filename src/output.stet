@@ -45,7 +45,7 @@ fn write_layers(folder: io.Folder, masks: system.FileId, slicer: Slicer, pace: P
   write_at(folder, masks, 0, mask_file.encode_header(Header { machine, layer_count }))
 
   (workers, changed) = (min(cores.count(), max_threads - 2), tasks.Notify.new())
-  with Board = agenda.new(layer_count, slicer.shape?.ball.layers(), workers, pace) {
+  with Board = agenda.new(machine, layer_count, slicer.shape?.ball.layers(), workers, pace) {
     cores.each(workers + 2, thread => {
       if thread < workers {
         var worker = Worker(slicer)
@@ -63,7 +63,7 @@ fn write_layers(folder: io.Folder, masks: system.FileId, slicer: Slicer, pace: P
       }
     })
 
-    Board.report().text(machine)
+    Board.report().text(machine) + Board.pockets().text("pockets")
   }
 }
 

@@ -20,8 +20,8 @@ fn Pocket.absorb(edit self, lower: Pocket) {
 }
 
 pub type Tracker {
-  layer: Int = 0,             // The next one.
-  groups: List<Pocket> = [],  // Those that are sealed so far.
+  pub readonly layer: Int = 0,  // The next one.
+  groups: List<Pocket> = [],    // Those that are sealed so far.
   // For each pool of the last layer, its group counted from 1, or 0 for open air. The plate is all
   // outside.
   numbers: List<u32> = [open_air],

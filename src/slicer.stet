@@ -14,6 +14,7 @@ import ./printer { Length, Printer }
 import ./region { Region, row_step }
 import ./report { Report }
 import ./runs { exposure_from }
+import ./section { Section, Step }
 import ./stencil { Stencil }
 import ./sweep { Sweep }
 
@@ -102,7 +103,7 @@ pub fn Worker.run<E>(edit self, take job: Job, write: fn(Int, [u8]) fails E) -> 
     if succeeds
         and old job is :write(first, layers, _, _)
         and are_from(layers, all.finished, first) {
-      result is :written(start, totals, _, _)
+      result is :written(start, totals, _, _, _)
         and start == first
         and totals.layer_count == layers.size
         and is_total_from(totals, all.finished, first)
@@ -121,7 +122,7 @@ pub fn Worker.run<E>(edit self, take job: Job, write: fn(Int, [u8]) fails E) -> 
     old job is :write(_, layers, _, offset) and given == layers and at == offset
   }
 
-  claim if succeeds and result is :written(_, totals, _, _) {
+  claim if succeeds and result is :written(_, totals, _, _, _) {
     write_layers returned _ and any inspect returned found { found.0 == totals }
   }
 
@@ -131,8 +132,9 @@ pub fn Worker.run<E>(edit self, take job: Job, write: fn(Int, [u8]) fails E) -> 
     :hollow(first, layers, window) => :hollowed(first, @hollowed(layers, window))
     :write(first, layers, beneath, offset) => {
       (totals, pictures) = inspect(first, layers, beneath)
+      steps = steps_of(layers, beneath)
 
-      :written(first, totals, pictures, write_layers(layers, offset, write))
+      :written(first, totals, steps, pictures, write_layers(layers, offset, write))
     }
   }
 }
@@ -250,6 +252,18 @@ fn inspect(first: Int, layers: [Stencil], beneath: Region?) -> (Report, List<Pic
   }
 
   (totals, pictures)
+}
+
+// So do the pockets. Nothing is lit beneath the first layer, which makes the plate open air.
+fn steps_of(layers: [Stencil], beneath: Region?) -> List<Step> {
+  var below = Section.around(beneath else Region([])), steps = List<Step>()
+  for layer in layers {
+    above = Section.around(layer.lit)
+    steps.push(above.step_from(below))
+    below = above
+  }
+
+  steps
 }
 
 // Layers smaller than this are joined, since that costs less than a write for each.

@@ -12,7 +12,7 @@ write_stl("globe.stl", sphere((0, 0, 0), radius, 500) + speck)
 
 options = ["--screen", "11520x5120", "--pixel", f"{pixel_x}x{pixel_y}", "--layer", layer]
 report = resin("slice", "globe.stl", "-o", "print", "--wall", wall, *options)
-assert re.search(r"islands: 1\nlayer 1201: .* box at \(2654, 4976\)\n$", report), report
+assert re.search(r"islands: 1\nlayer 1201: .* box at \(2654, 4976\)\npockets: 1 .*\nlayers 41-2360: .*\n$", report), report
 _, palette, pixels = read_png("print/islands-01201.png")
 assert pixels.count(palette.index((255, 32, 32))) == 54 * 43
 
@@ -20,6 +20,8 @@ assert pixels.count(palette.index((255, 32, 32))) == 54 * 43
 slack = 2 * math.hypot(pixel_x, pixel_y, layer)
 shell = lambda thickness: 4 / 3 * math.pi * (radius**3 - (radius - thickness) ** 3) / 1000
 assert shell(wall) <= float(re.search(r"resin: (\S+) ml", report)[1]) <= shell(wall + slack), report
+trapped = float(re.search(r"pockets: 1 \((\S+) ml", report)[1])
+assert shell(wall) <= shell(radius) - trapped <= shell(wall + slack), report
 
 # On each row, the first removed pixel is the nearest to the outside.
 width, height, layers = read_masks("print/masks.rle")

@@ -21,7 +21,8 @@ expect_text() {
 # README.md's example.
 expect_exit 0 slice "$(dirname "$0")/../examples/lamp.stl" --wall 2 -o lamp
 printf '%s\n' 'layers: 600' 'resin: 3.297883 ml' 'islands: 1' \
-  'layer 241: 4 pixels in a 2x2 box at (2079, 1199)' | diff - out
+  'layer 241: 4 pixels in a 2x2 box at (2079, 1199)' 'pockets: 1 (1.611343 ml)' \
+  'layers 41-560: 1.611343 ml at (1680, 1140)' | diff - out
 diff out lamp/report.txt
 test -s lamp/islands-00241.png
 expect_exit 0 show lamp/masks.rle 500 -o layer.png

@@ -1,5 +1,6 @@
 // Finds a whole print's pockets by flooding it a pixel at a time.
 import ../grids { Grid }
+import ../printer { Printer }
 
 pub data Voxel { z: Int, y: Int, x: Int }
 
@@ -62,4 +63,21 @@ fn flood(edit marks: [List<List<Int>>], first: Voxel, mark: Int) -> Pocket {
   }
 
   pocket
+}
+
+pub fn listing(heading: Str, pockets: [Pocket], machine: Printer) -> Text {
+  var text = "{heading}: {pockets.size} ({volume(pockets.sum(each => each.pixels), machine)})\n"
+  for Pocket { first, top, pixels } in pockets {
+    cubic_nanometers =
+      i128(pixels) * machine.pixel.x.units * machine.pixel.y.units * machine.layer.units
+    if cubic_nanometers < 1_000_000_000_000_000_000 { continue }
+    place = "({first.x}, {first.y})"
+    text.add("layers {first.z + 1}-{top + 1}: {volume(pixels, machine)} at {place}\n")
+  }
+
+  text
+}
+
+pub fn volume(pixels: Int, machine: Printer) -> Text {
+  "{machine.milliliters(pixels * 255).to_fixed(6)} ml"
 }

@@ -3,10 +3,12 @@
 import crc
 import leb128
 import ../ball { Ball }
+import ../grids
 import ../mask { Mask }
 import ../mask_file { Header }
 import ../printer { Length, Printer, Screen }
 import ../stl { Facet }
+import ./air
 import ./cavity
 import ./islands
 import ./mesh { Mesh }
@@ -40,7 +42,8 @@ pub fn of(models: [List<Facet>], machine: Printer, wall: Length?) -> Print {
 
   resin = machine.milliliters(layers.sum(layer => exposure(layer))).to_fixed(6)
   report = "layers: {layers.size}\nresin: {resin} ml\nislands: {lines.size}\n{lines.join("")}"
-  Print { masks, report, pictures }
+  pockets = air.of(layers.map(layer => grids.pixels(layer, machine.screen.width))).pockets
+  Print { masks, report: report + air.listing("pockets", pockets, machine), pictures }
 }
 
 pub fn hollowed(layers: [Mask], ball: Ball) -> List<Mask> {
