@@ -1,4 +1,5 @@
 // Masks as plain grids of pixels, for the tests' slow models.
+import random
 import ./mask { Mask }
 import ./mask_file
 import ./plain/print
@@ -80,6 +81,16 @@ pub fn region_where(layer: Mask, is_in: fn(u8) -> Bool) -> Region {
 pub fn lit_part(grid: Grid) -> Region { region_where(mask_of(grid), gray => gray > 0) }
 
 pub fn solid_part(grid: Grid) -> Region { region_where(mask_of(grid), gray => gray == 255) }
+
+pub fn region_of(width: Int, height: Int, has: fn(Int, Int) -> Bool) -> Region {
+  lit_part(List.filled_by(height, y => List.filled_by(width, x => u8(Int(has(x, y))))))
+}
+
+// Any share of its pixels are white, and the rest are black.
+pub fn speckled(edit rng: random.Rng, width: Int, height: Int) -> Grid {
+  share = rng.float()
+  List.filled_by(height, _ => List.filled_by(width, _ => u8(255 * Int(rng.chance(share)))))
+}
 
 pub fn total(grid: Grid) -> Int { grid.sum(row => row.sum(gray => Int(gray))) }
 

@@ -167,3 +167,48 @@ pub fn Region.without(self, holes: Region) -> Region {
 spec fn is_merge(merged: [u32], a: [u32], b: [u32]) -> Bool {
   every at: Int { passed(merged, at) == passed(a, at) + passed(b, at) }
 }
+
+// The pixels that are in both.
+pub fn Region.intersection(self, other: Region) -> Region { combined(self, other, :both) }
+
+pub fn Region.union(self, other: Region) -> Region { combined(self, other, :either) }
+
+// The pixels that aren't in the other. Unlike `without`, it takes any region.
+pub fn Region.difference(self, other: Region) -> Region { combined(self, other, :only_first) }
+
+type Mix = both | either | only_first
+
+inline fn Mix.keeps(self, is_in_first: Bool, is_in_second: Bool) -> Bool {
+  match self {
+    :both => is_in_first and is_in_second
+    :either => is_in_first or is_in_second
+    :only_first => is_in_first and not is_in_second
+  }
+}
+
+inline fn combined(a: Region, b: Region, mix: Mix) -> Region {
+  var borders = List<u32>(), i: Size = 0, j: Size = 0
+  while i < a.borders.size or j < b.borders.size {
+    at = min(a.borders.get(i) else u32.max_value(), b.borders.get(j) else u32.max_value())
+    (i, j) = (i + Int(a.borders.get(i) == at), j + Int(b.borders.get(j) == at))
+    if mix.keeps(i % 2 == 1, j % 2 == 1) != (borders.size % 2 == 1) { borders.push(at) }
+  }
+
+  Region(borders)
+}
+
+// The pixels of some spans, which may overlap and be in any order.
+pub fn Region.of_spans(take spans: List<Span>) -> Region {
+  spans.sort_by_int(span => span.start)
+  var borders = List<u32>()
+  for span in spans {
+    if edit borders.last() is some(end) and end >= span.start {
+      end = max(end, span.end)
+    } else {
+      borders.push(span.start)
+      borders.push(span.end)
+    }
+  }
+
+  Region(borders)
+}
