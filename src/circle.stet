@@ -1,0 +1,108 @@
+// The pixels that a drain hole takes from one layer, and where they can go.
+import cpu/simd512
+import ./printer { Length, Pixel, Printer, Screen }
+import ./region { Region, Span, row_step }
+
+pub type Circle {
+  screen: Screen,
+  // How many pixels it reaches to each side, in each row from its center's outward.
+  pub readonly reaches: List<u16>,
+  // The same from its first row to its last, with room for a vector to overhang either end.
+  profile: List<i32>,
+} where reaches.size > 0
+
+const lane_count = 16
+const overhang = lane_count - 1
+
+// A span that's widened by this has no effect on one that's widened by any real reach.
+const no_reach = -row_step * 2
+
+// Whether the middle of a pixel is at most half the diameter from that of the center.
+pub spec fn is_within(diameter: Length, pixel: Pixel, dx: Int, dy: Int) -> Bool {
+  (x, y) = (2 * dx * pixel.x.units, 2 * dy * pixel.y.units)
+  x * x + y * y <= diameter.units * diameter.units
+}
+
+// Returns none if it's larger than the screen.
+pub fn Circle.of(diameter: Length, machine: Printer) -> Circle? {
+  Printer { screen, pixel, .. } = machine
+  (columns, rows) = (diameter.units / (2 * pixel.x.units), diameter.units / (2 * pixel.y.units))
+  if 2 * columns >= screen.width or 2 * rows >= screen.height { return none }
+
+  reaches = List.filled_by(rows + 1, dy => u16(reach(diameter, pixel, dy)))
+  profile = List.filled_by(2 * (rows + overhang) + 1, i => {
+    if reaches.get((i - rows - overhang).abs()) is some(pixels) { i32(pixels) } else { no_reach }
+  })
+
+  Circle { screen, reaches, profile }
+}
+
+fn reach(diameter: Length, pixel: Pixel, dy: Size) -> Int {
+  y = 2 * dy * pixel.y.units
+  (diameter.units * diameter.units - y * y).isqrt() / (2 * pixel.x.units)
+}
+
+pub fn Circle.rows(self) -> Int { @reaches.size - 1 }
+
+pub fn Circle.pixels(self) -> Int {
+  2 * @reaches.sum(pixels => 2 * Int(pixels) + 1) - (2 * Int(@reaches[0]) + 1)
+}
+
+// The centers whose whole circles are in a region, which mustn't touch the screen's border.
+pub fn Circle.centers_in(self, room: Region) -> Region {
+  if room.size() == 0 { return room }
+  (top, bottom) = (region.row(room.span(0).start), region.row(room.span(room.size() - 1).start))
+  frame = List.filled_by(2 * (bottom - top + 3), i => {
+    region.place(i % 2 * @screen.width, top - 1 + i / 2)
+  })
+
+  room.difference(@centers_meeting(Region(frame).difference(room)))
+}
+
+// The centers on the screen whose circles have any pixel of a region.
+//
+// The region is taken a strip at a time. A strip has one span in each of some consecutive rows, and
+// each touches the next. So the centers that meet it are also just one span in each row.
+pub fn Circle.centers_meeting(self, obstacles: Region) -> Region {
+  var is_taken = List.filled(obstacles.size(), false)
+  var strip = List<Span>(), centers = List<Span>()
+  for first in 0..obstacles.size() {
+    strip.clear()
+    var i = first, stride = 0
+    while not is_taken[i] {
+      is_taken[i] = true
+      span = obstacles.span(i)
+      strip.push(span)
+
+      // Most rows have as many spans as the row before.
+      next = obstacles.first_past(span.start + row_step, min(i + stride, obstacles.size()))
+      if obstacles.starts_before(next, span.end + row_step) { (i, stride) = (next, next - i) }
+    }
+
+    if not strip.is_empty() { @add_centers(strip, edit centers) }
+  }
+
+  Region.of_spans(centers)
+}
+
+// It works out 16 rows of centers at a time, one in each lane.
+simd fn Circle.add_centers(self, strip: [Span], edit centers: List<Span>) {
+  simd512.enable()
+  (rows, top) = (@rows(), region.row(strip[0].start))
+  end = min(top + strip.size + rows, @screen.height)
+  for y in max(top - rows, 0)..end by lane_count {
+    var lefts = [i32(row_step); lane_count], rights = [i32(0); lane_count]
+    for i in max(y - rows - top, 0)..min(y + lane_count + rows - top, strip.size) {
+      at = y - (top + i) + rows + overhang
+      reaches = @profile[at..at + lane_count]
+      (left, right) = (i32(region.column(strip[i].start)), i32(region.column(strip[i].end)))
+      for k in 0..lane_count { lefts[k] = min(lefts[k], left -% reaches[k]) }
+      for k in 0..lane_count { rights[k] = max(rights[k], right +% reaches[k]) }
+    }
+
+    for k in 0..min(lane_count, end - y) {
+      (left, right) = (max(Int(lefts[k]), 0), min(Int(rights[k]), @screen.width))
+      centers.push(Span { start: region.place(left, y + k), end: region.place(right, y + k) })
+    }
+  }
+}
