@@ -71,7 +71,21 @@ fn read_singly(bytes: [u8], start: Size, end: Size, starts_at_gray: Bool) -> (In
   (total, is_gray)
 }
 
-fn read_length(bytes: [u8], start: Size) -> Int {
+// Returns where the next run starts.
+pub inline fn skip_length(bytes: [u8], start: Size) -> Size {
+  claim result == length_end(bytes, start)
+
+  var at = start
+  while bytes[at] >= 128 {
+    invariant length_end(bytes, at) == length_end(bytes, start)
+
+    at += 1
+  }
+
+  at + 1
+}
+
+pub fn read_length(bytes: [u8], start: Size) -> Int {
   require start <= bytes.size
   claim result == length_at(bytes, start)
 

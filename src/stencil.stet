@@ -4,6 +4,7 @@ part proofs/stencil
 
 import ./mask { white }
 import ./mask_file { frame_size }
+import ./paint
 import ./pixels { gray_in, index_of, is_white_run, is_whole, pixels_of, run_bytes }
 import ./region { Region, Span, row_step, spans_have }
 import ./runs { exposure_from }
@@ -124,6 +125,15 @@ pub fn Stencil.remove(edit self, cavity: Region) {
   prove bytes[frame_size..] == before + @bytes[copied..]
   proof copies_the_rest(self, before, copied, cavity)
   self = Stencil(@width, bytes, @lit.without(cavity), Region([]), [])
+}
+
+// Sets an area of the screen to one gray, whatever was there.
+pub fn Stencil.paint(edit self, area: Region, gray: u8) {
+  if area.size() == 0 { return }
+
+  bytes = paint.repainted(@bytes[frame_size..], @width, area, gray)
+  lit = if gray == 0 { @lit.difference(area) } else { @lit.union(area) }
+  self = Stencil(@width, bytes, lit, Region([]), [])
 }
 
 // Writes a white span with the holes that start in it, from the one at `first` on. Returns the new

@@ -58,3 +58,23 @@ test "taking out a cavity is the same as never drawing it" (seed: u32) {
     and layer.exposure() == shell.exposure()
     and layer.lit == shell.lit
 }
+
+test "painting an area is the same as drawing it that way" (seed: u32) {
+  var rng = random.new(seed)
+  grid = any_grid(edit rng, rng.between(1, 400))
+  flips = rng.float() / each(2.0, 100.0)
+  var is_in = rng.chance(0.5)
+  area = grid.map(row => row.map(_ => {
+    if rng.chance(flips) { is_in = not is_in }
+    u8(Int(is_in))
+  }))
+
+  gray = u8(each(0, 255))
+  expected = List.filled_by(grid.size, y => List.filled_by(grid[y].size, x => {
+    if area[y][x] == 1 { gray } else { grid[y][x] }
+  }))
+
+  var layer = grids.stencil_of(grid)
+  layer.paint(grids.lit_part(area), gray)
+  expect grids.drawn(layer, grids.screen_of(grid)) == expected
+}
