@@ -15,7 +15,7 @@ pub fn Listing.new(machine: Printer) -> Listing { Listing { machine } }
 pub fn Listing.add(edit self, pocket: Pocket) {
   claim @count == old @count + 1, @pixels == old @pixels + pocket.pixels
 
-  Pocket { first, top, pixels } = pocket
+  Pocket { first, top, pixels, .. } = pocket
   @count += 1
   @pixels += pixels
   if @machine.fills_cubic_millimeter(pixels) {

@@ -43,11 +43,17 @@ pub fn repainted(old_runs: [u8], width: u16, area: Region, gray: u8) -> List<u8>
   while at < old_runs.size {
     end = out.end + runs.read_length(old_runs, at + 1)
     while borders.get(passed) is some(border) and border <= end {
-      if out.end < border { out.add(if passed % 2 == 1 { gray } else { old_runs[at] }, border) }
+      if out.end < border {
+        out.add(if passed % 2 == 1 { gray } else { old_runs[at] }, border)
+      }
+
       passed += 1
     }
 
-    if out.end < end { out.add(if passed % 2 == 1 { gray } else { old_runs[at] }, end) }
+    if out.end < end {
+      out.add(if passed % 2 == 1 { gray } else { old_runs[at] }, end)
+    }
+
     at = runs.skip_length(old_runs, at + 1)
   }
 

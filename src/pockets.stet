@@ -10,16 +10,24 @@ pub data Spot { layer: Int, place: u32 }
 
 pub Spot is Ordered
 
-// `top` is its last layer.
-pub data Pocket { first: Spot, top: Int, pixels: Int }
+pub data Pocket {
+  first: Spot,
+  top: Int,  // Its last layer.
+  pixels: Int,
+  // If they're asked for, the first pixel of each of its pools that has no other beneath it.
+  floors: List<Spot> = [],
+}
 
 // Takes in a group from the layers beneath.
-fn Pocket.absorb(edit self, lower: Pocket) {
+fn Pocket.absorb(edit self, take lower: Pocket) {
   @first = min(@first, lower.first)
   @pixels += lower.pixels
+  if @floors.size < lower.floors.size { swap(edit @floors, edit lower.floors) }
+  @floors.extend(lower.floors)
 }
 
 pub type Tracker {
+  notes_floors: Bool,
   pub readonly layer: Int = 0,  // The next one.
   groups: List<Pocket> = [],    // Those that are sealed so far.
   // For each pool of the last layer, its group counted from 1, or 0 for open air. The plate is all
@@ -29,7 +37,7 @@ pub type Tracker {
 
 const open_air = 0
 
-pub fn Tracker.new() -> Tracker { Tracker {} }
+pub fn Tracker.new(notes_floors: Bool = false) -> Tracker { Tracker { notes_floors } }
 
 // Takes the next layer, and returns the pockets that ended just beneath it.
 pub fn Tracker.add(edit self, step: Step) -> List<Pocket> {
@@ -64,6 +72,12 @@ pub fn Tracker.add(edit self, step: Step) -> List<Pocket> {
       @groups[renumbered[root] - 1].absorb(group)
     } else if root != open_air {
       ended.push(group)
+    }
+  }
+
+  if @notes_floors {
+    for edit group in @groups {
+      if group.floors.is_empty() { group.floors.push(group.first) }
     }
   }
 

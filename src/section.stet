@@ -34,6 +34,9 @@ pub fn Section.around(lit: Region) -> Section {
   Section(borders)
 }
 
+// The section of just some black pixels, none of which is in the first row.
+pub fn Section.of(black: Region) -> Section { Section(black.borders) }
+
 fn Section.new(take borders: List<u32>) -> Section {
   count = borders.size / 2
 
@@ -91,4 +94,19 @@ pub fn Section.step_from(self, below: Section) -> Step {
   }
 
   Step { pools: @pools, links }
+}
+
+// The pool that a black pixel is in.
+pub fn Section.pool_at(self, place: u32) -> Int {
+  @labels[@borders.partition_point(border => border <= place) / 2]
+}
+
+// The pixels of the pools that are marked. The outside can't be one of them.
+pub fn Section.region_of(self, marks: [Bool]) -> Region {
+  var borders = List<u32>()
+  for i, label in @labels {
+    if marks[label] { borders.extend(@borders[2 * i..2 * i + 2]) }
+  }
+
+  Region(borders)
 }

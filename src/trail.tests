@@ -1,0 +1,33 @@
+import random
+import ./grids
+import ./plain/air
+import ./pockets { Pocket, Tracker }
+
+test "any of a print's pockets are found again from their floors" (seed: u32) {
+  var rng = random.new(seed)
+  (width, height, share) = (rng.between(3, 12), rng.between(3, 12), rng.float() * 0.4)
+  layers = List.filled_by(rng.between(3, 12), _ => List.filled_by(height, _ => {
+    List.filled_by(width, _ => u8(Int(not rng.chance(share))))
+  }))
+
+  var tracker = Tracker(notes_floors: true), found = List<Pocket>()
+  var below = Section.around(Region([]))
+  for grid in layers {
+    above = Section.around(grids.lit_part(grid))
+    found.append(tracker.add(above.step_from(below)))
+    below = above
+  }
+
+  found.sort_by(pocket => pocket.first)
+  is_chosen = found.map(_ => rng.chance(0.5))
+  var floors = List<Spot>()
+  for i, pocket in found {
+    if is_chosen[i] { floors.extend(pocket.floors) }
+  }
+
+  var trail = Trail(floors)
+  for z, marks in air.of(layers).marks {
+    expect trail.next(() => Section.around(grids.lit_part(layers[z])))
+      == grids.region_of(width, height, (x, y) => marks[y][x] >= 0 and is_chosen[marks[y][x]])
+  }
+}
