@@ -1,4 +1,5 @@
 // One of the report's lists of pockets.
+import ./hole { Hole }
 import ./mask { white }
 import ./pockets { Pocket, Spot }
 import ./printer { Printer }
@@ -21,6 +22,16 @@ pub fn Listing.add(edit self, pocket: Pocket) {
   if @machine.fills_cubic_millimeter(pixels) {
     @entries.push(Entry { first, bottom: first.layer, top, pixels, place: first.place })
   }
+}
+
+// A hollow that's drained always has a line, which says where its hole is.
+pub fn Listing.add_drained(edit self, hollow: Pocket, drain: Hole) {
+  claim @count == old @count + 1, @pixels == old @pixels + hollow.pixels
+
+  Hole { bottom, top, center } = drain
+  @count += 1
+  @pixels += hollow.pixels
+  @entries.push(Entry { first: hollow.first, bottom, top, pixels: hollow.pixels, place: center })
 }
 
 pub fn Listing.text(self, heading: Str) -> Text {

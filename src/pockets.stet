@@ -3,6 +3,7 @@
 // It keeps only the groups that are in the last layer. Those that are left at the top of the print
 // are open to the air above it.
 import graph { UnionFind }
+import ./hole { Hole }
 import ./section { Step, outside }
 
 // A pixel of the print. Its layer counts from 0.
@@ -16,6 +17,7 @@ pub data Pocket {
   pixels: Int,
   // If they're asked for, the first pixel of each of its pools that has no other beneath it.
   floors: List<Spot> = [],
+  hole: Hole? = none,  // The best that it's been offered.
 }
 
 // Takes in a group from the layers beneath.
@@ -24,6 +26,7 @@ fn Pocket.absorb(edit self, take lower: Pocket) {
   @pixels += lower.pixels
   if @floors.size < lower.floors.size { swap(edit @floors, edit lower.floors) }
   @floors.extend(lower.floors)
+  if lower.hole is some(offered) { @hole = hole.better(offered, @hole) }
 }
 
 pub type Tracker {
@@ -83,4 +86,12 @@ pub fn Tracker.add(edit self, step: Step) -> List<Pocket> {
 
   @layer += 1
   ended
+}
+
+// Takes a pool of the last layer, which has to be sealed so far.
+pub fn Tracker.has_hole(self, pool: Int) -> Bool { @groups[@numbers[pool] - 1].hole is not none }
+
+pub fn Tracker.offer(edit self, pool: Int, offered: Hole) {
+  edit group = @groups[@numbers[pool] - 1]
+  group.hole = hole.better(offered, group.hole)
 }
