@@ -64,6 +64,8 @@ pub fn Chooser.new(
   Chooser { plan: Plan(machine), depths, outlets, own_pockets: Trail(own_floors) }
 }
 
+pub fn Chooser.circle(self) -> Circle? { @outlets?.circle }
+
 // Takes the next layer's lit pixels, and those that hollowing removed.
 pub fn Chooser.add(edit self, lit: Region, removed: Region) {
   layer = @tracker.layer
@@ -82,9 +84,8 @@ pub fn Chooser.add(edit self, lit: Region, removed: Region) {
 
 // Finds the holes that would end just beneath a layer. A hollow that has a lower one needs none.
 fn offer_holes(edit tracker: Tracker, hollows: Section, layer: Int, edit outlets: Outlets) {
-  least = outlets.circle.pixels()
   is_wanted = List.filled_by(hollows.pools.size, i => {
-    i != outside and hollows.pools[i].pixels >= least and not tracker.has_hole(i)
+    i != outside and hollows.pools[i].pixels >= outlets.circle.pixels and not tracker.has_hole(i)
   })
 
   var centers = outlets.open_among(outlets.circle.centers_in(hollows.region_of(is_wanted)))

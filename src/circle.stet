@@ -5,6 +5,7 @@ import ./region { Region, Span, row_step }
 
 pub type Circle {
   screen: Screen,
+  pub readonly pixels: Int,
   // How many pixels it reaches to each side, in each row from its center's outward.
   pub readonly reaches: List<u16>,
   // The same from its first row to its last, with room for a vector to overhang either end.
@@ -31,10 +32,11 @@ pub fn Circle.of(diameter: Length, machine: Printer) -> Circle? {
 
   reaches = List.filled_by(rows + 1, dy => u16(reach(diameter, pixel, dy)))
   profile = List.filled_by(2 * (rows + overhang) + 1, i => {
-    if reaches.get((i - rows - overhang).abs()) is some(pixels) { i32(pixels) } else { no_reach }
+    if reaches.get((i - rows - overhang).abs()) is some(across) { i32(across) } else { no_reach }
   })
 
-  Circle { screen, reaches, profile }
+  pixels = profile[overhang..profile.size - overhang].sum(across => 2 * Int(across) + 1)
+  Circle { screen, pixels, reaches, profile }
 }
 
 fn reach(diameter: Length, pixel: Pixel, dy: Size) -> Int {
@@ -44,8 +46,16 @@ fn reach(diameter: Length, pixel: Pixel, dy: Size) -> Int {
 
 pub fn Circle.rows(self) -> Int { @reaches.size - 1 }
 
-pub fn Circle.pixels(self) -> Int {
-  2 * @reaches.sum(pixels => 2 * Int(pixels) + 1) - (2 * Int(@reaches[0]) + 1)
+// The whole circle has to be on the screen.
+pub fn Circle.add_spans(self, center: u32, edit spans: List<Span>) {
+  (x, y) = (Int(region.column(center)), region.row(center))
+  for dy in -@rows()..@rows() + 1 {
+    pixels = @reaches[dy.abs()]
+    spans.push(Span {
+      start: region.place(x - pixels, y + dy),
+      end: region.place(x + pixels + 1, y + dy),
+    })
+  }
 }
 
 // The centers whose whole circles are in a region, which mustn't touch the screen's border.

@@ -9,7 +9,7 @@ fn machine(width: Int, height: Int, x: Length, y: Length) -> Printer {
 
 test "a circle has the pixels whose middles are on its rim" {
   circle = Circle.of(10, machine(11, 11, 1, 1)) else panic("it fits")
-  expect circle.reaches == [5, 4, 4, 4, 3, 0] and circle.pixels() == 81
+  expect circle.reaches == [5, 4, 4, 4, 3, 0] and circle.pixels == 81
   expect Circle.of(9.999999, machine(11, 11, 1, 1))?.reaches == [4, 4, 4, 3, 2]
   expect Circle.of(2, machine(11, 11, 0.5, 0.25))?.reaches == [2, 1, 1, 1, 0]
   expect Circle.of(0.000001, machine(1, 1, 1000, 1000))?.reaches == [0]
@@ -52,7 +52,7 @@ test "centers are found just as by trying each pixel of each circle" (seed: u32)
   }
 
   room = grids.lit_part(grid)
-  expect circle.pixels() == offsets.size
+  expect circle.pixels == offsets.size
   expect circle.centers_in(room) == grids.region_of(width, height, (x, y) => {
     offsets.all(((dx, dy)) => grid.get(y + dy)?.get(x + dx) == 1)
   })

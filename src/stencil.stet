@@ -17,6 +17,7 @@ pub type Stencil {
   // empty unless the layer is to be hollowed.
   pub readonly solid: Frozen<Region>,
   wide_runs: List<WideRun>,
+  pub readonly removed: Region = Region([]),  // The cavity, if that's the last thing that changed.
 }
   claim @bytes.size >= frame_size
     and are_notes_true(@bytes[frame_size..], @width, @lit, @solid.value, @wide_runs)
@@ -125,6 +126,7 @@ pub fn Stencil.remove(edit self, cavity: Region) {
   prove bytes[frame_size..] == before + @bytes[copied..]
   proof copies_the_rest(self, before, copied, cavity)
   self = Stencil(@width, bytes, @lit.without(cavity), Region([]), [])
+  @removed = cavity
 }
 
 // Sets an area of the screen to one gray, whatever was there.

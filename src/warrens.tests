@@ -48,7 +48,8 @@ pub fn any_warren(edit rng: random.Rng) -> Warren {
 fn any_block(edit rng: random.Rng, width: Int, height: Int, depth: Int) -> List<(Int, Int, Int)> {
   (across, along) = (rng.between(1, 7), rng.between(1, 7))
   up = rng.between(1, if rng.chance(0.7) { 2 } else { 6 })
-  (x, y, z) = (rng.below(width - across + 1), rng.below(height - along + 1), rng.below(depth - up + 1))
+  (x, y, z) =
+    (rng.below(width - across + 1), rng.below(height - along + 1), rng.below(depth - up + 1))
   List.filled_by(across * along * up, i => {
     (x + i % across, y + i / across % along, z + i / (across * along))
   })
