@@ -1,8 +1,8 @@
 // Decides which job a free core does next, and passes each job's result on to those that need it.
 //
-// A layer is listed in a band, cut, perhaps hollowed, and then written. Later steps come first, and
-// no layer is cut too far ahead of the oldest that's unwritten, so only a rolling window is in
-// memory.
+// A layer is listed in a band, cut, perhaps hollowed, perhaps taken through a round of draining,
+// and then written. Later steps come first, and no layer is cut too far ahead of the oldest that's
+// unfinished, so only a rolling window is in memory.
 import ./band { Slope }
 import ./listing { Listing }
 import ./mask_file
@@ -10,6 +10,7 @@ import ./pockets { Tracker }
 import ./printer { Printer }
 import ./region { Region }
 import ./report { Report }
+import ./round { Round }
 import ./runs { exposure_from }
 import ./section { Step }
 import ./stencil { Stencil }
@@ -19,6 +20,7 @@ pub data Pace {
   band: Size = 16,
   cut: Size = 4,
   hollow: Size = 32,
+  drain: Size = 8,
   write: Size = 4,
   large_layer: Size = 2 << 20,
   bytes_per_sync: Size = 8 << 20,  // Syncing as we go leaves little for the last sync to wait for.
@@ -29,6 +31,7 @@ pub type Job =
   | list(first: Int, end: Int)
   | cut(first: Int, end: Int, slopes: Frozen<List<Slope>>)
   | hollow(first: Int, layers: List<Stencil>, window: List<Frozen<Region>>)
+  | drain(first: Int, layers: List<Stencil>, round: Round)
   | write(first: Int, layers: List<Stencil>, beneath: Region?, offset: Int)
 
 // What a thread that asks for work is told, unless it has to wait.
@@ -41,11 +44,12 @@ pub type Outcome =
   | listed(first: Int, slopes: List<Slope>)
   | cut(first: Int, layers: List<Stencil>)
   | hollowed(first: Int, layers: List<Stencil>)
+  | drained(first: Int, layers: List<Stencil>, round: Round)
   | written(first: Int, totals: Report, steps: List<Step>, pictures: List<Picture>, size: Int)
 
-// Each layer of a print as it's cut, and as it's written. The agenda never has them all, so its
-// claims are about every such print that fits the outcomes that it's been given.
-pub data Layers { cut: List<Stencil>, finished: List<Stencil> }
+// Each layer of a print as it's cut, as it's hollowed, and as it's written. The agenda never has
+// them all, so its claims are about every such print that fits the outcomes that it's been given.
+pub data Layers { cut: List<Stencil>, hollowed: List<Stencil>, finished: List<Stencil> }
 
 pub spec fn are_from(layers: [Stencil], all: [Stencil], first: Int) -> Bool {
   0 <= first <= all.size - layers.size and every i, layer in layers { layer == all[first + i] }
@@ -78,6 +82,7 @@ pub spec fn Job.is_of(self, all: Layers, depth: Int) -> Bool {
     :hollow(first, layers, window) => are_from(layers, all.cut, first)
       and window.size == layers.size + 2 * depth
       and are_solids_from(window, all.cut, first - depth)
+    :drain(first, layers, _) => are_from(layers, all.hollowed, first)
     :write(first, layers, beneath, offset) => are_from(layers, all.finished, first)
       and is_beneath(beneath, all.finished, first)
       and is_offset_of(offset, all.finished, first)
@@ -88,7 +93,8 @@ pub spec fn Outcome.is_of(self, all: Layers) -> Bool {
   match self {
     :listed(_, _) => true
     :cut(first, layers) => are_from(layers, all.cut, first)
-    :hollowed(first, layers) => are_from(layers, all.finished, first)
+    :hollowed(first, layers) => are_from(layers, all.hollowed, first)
+    :drained(first, layers, _) => are_from(layers, all.finished, first)
     :written(first, totals, _, _, _) => is_total_from(totals, all.finished, first)
   }
 }
@@ -145,11 +151,16 @@ fn Census.put(edit self, first: Int, take steps: List<Step>) {
   }
 }
 
+// What's done with the layers once they're hollowed. A round that only looks at them writes
+// nothing.
+type Course = write | look | drain_and_write
+
 pub port type Agenda {
   layer_count: Int,
   depth: Size?,  // How many layers the wall reaches up and down, if the model is to be hollowed.
   pace: Pace,
   cores: Int,
+  course: Course,
 
   next_band: Int = 0,
   bands: Map<Int, Frozen<List<Slope>>> = Map(),  // By their first layers.
@@ -157,6 +168,9 @@ pub port type Agenda {
   are_layers_large: Bool = true,  // Judging by the last ones that were cut.
   to_hollow: Line = Line {},
   below: List<Frozen<Region>> = [],  // The solid parts of the last layers to leave `to_hollow`.
+  to_drain: Line = Line {},
+  round: Round?,  // It takes the layers in order, so it's lent to one job at a time.
+  drained: Int = 0,
   to_write: Line = Line {},
   beneath: Region? = none,  // What's lit in the last layer to leave `to_write`.
   offset: Int = mask_file.header_size,
@@ -170,9 +184,11 @@ pub port type Agenda {
 // Whether it's a print of the agenda's size, whose layers near the plate and the top stay whole.
 pub spec fn Agenda.allows(self, all: Layers) -> Bool {
   all.cut.size == @layer_count
+    and all.hollowed.size == @layer_count
     and all.finished.size == @layer_count
+    and (@course is not :write or all.finished == all.hollowed)
     and every n in 0..@layer_count {
-      @depth is some(depth) and depth <= n < @layer_count - depth or all.finished[n] == all.cut[n]
+      @depth is some(depth) and depth <= n < @layer_count - depth or all.hollowed[n] == all.cut[n]
     }
 }
 
@@ -184,6 +200,7 @@ pub spec fn Agenda.follows(self, all: Layers) -> Bool {
     and @to_hollow.follows(all.cut)
     and @below.size == min(@to_hollow.first, @reach())
     and are_solids_from(@below, all.cut, @to_hollow.first - @below.size)
+    and @to_drain.follows(all.hollowed)
     and @to_write.follows(all.finished)
     and is_beneath(@beneath, all.finished, @to_write.first)
     and is_offset_of(@offset, all.finished, @to_write.first)
@@ -197,13 +214,27 @@ pub fn new(
   depth: Size?,
   cores: Int,
   pace: Pace = Pace {},
+  take round: Round? = none,
 ) -> Agenda {
   claim result.reach() == (depth else 0),
     every all: Layers {
       if result.allows(all) { result.follows(all) }
     }
 
-  Agenda { layer_count, depth, cores, pace, census: Census { pockets: Listing(machine) } }
+  course: Course = match round {
+    none => :write
+    some(each) => if each.is_written() { :drain_and_write } else { :look }
+  }
+
+  Agenda {
+    layer_count,
+    depth,
+    cores,
+    pace,
+    course,
+    round,
+    census: Census { pockets: Listing(machine) },
+  }
 }
 
 pub fn Agenda.report(self) -> Report {
@@ -214,9 +245,23 @@ pub fn Agenda.report(self) -> Report {
   @totals
 }
 
-pub fn Agenda.pockets(self) -> Listing { @census.pockets }
+pub fn Agenda.report_text(self, machine: Printer) -> Text {
+  drains = if @round is some(:cut(cutter)) { cutter.text() } else { "" }
+  @report().text(machine) + drains + @census.pockets.text("pockets")
+}
 
-fn Agenda.is_written(self) -> Bool { @totals.layer_count == @layer_count }
+// Returns the round that follows one which only looked.
+pub fn Agenda.next_round(edit self) -> Round {
+  require @is_finished()
+
+  (@round.take() else panic("no job has the round")).next()
+}
+
+fn Agenda.finished(self) -> Int {
+  if @course is :look { @drained } else { @totals.layer_count }
+}
+
+fn Agenda.is_finished(self) -> Bool { @finished() == @layer_count }
 
 // Large layers are taken a few at a time, which keeps fewer of them in memory.
 fn Agenda.job_size(self, most: Size) -> Int {
@@ -232,11 +277,33 @@ pub fn Agenda.next_job(edit self) -> Next<Job>? {
   }
 
   claim every all: Layers {
-    if @follows(all) and result is some(:stop) { @report().layer_count == all.finished.size }
+    if @follows(all) and @course is not :look and result is some(:stop) {
+      @report().layer_count == all.finished.size
+    }
   }
 
-  if @is_written() { return :stop }
-  :start(try (@next_write() else @next_hollow() else @next_listing() else @next_cutting()))
+  if @is_finished() { return :stop }
+  :start(
+    try (@next_drain()
+      else @next_write()
+      else @next_hollow()
+      else @next_listing()
+      else @next_cutting())
+  )
+}
+
+// Only one core can do this at a time, so it never waits for other jobs.
+fn Agenda.next_drain(edit self) -> Job? {
+  claim every all: Layers {
+    if (old self).follows(all) {
+      @follows(all) and if result is some(job) { job.is_of(all, @reach()) }
+    }
+  }
+
+  (first, count) = (@to_drain.first, min(@to_drain.ready.size, @job_size(@pace.drain)))
+  if count == 0 { return none }
+  round = try @round.take()
+  Job.drain(first, @to_drain.take_first(count), round)
 }
 
 fn Agenda.next_write(edit self) -> Job? {
@@ -300,7 +367,7 @@ fn Agenda.next_listing(edit self) -> Job? {
 
 fn Agenda.next_cutting(edit self) -> Job? {
   first = @next_cut
-  if first == @layer_count or first - @totals.layer_count >= @lead() { return none }
+  if first == @layer_count or first - @finished() >= @lead() { return none }
 
   band_start = first - first % @pace.band
   slopes = copy try @bands.get(band_start)
@@ -329,10 +396,14 @@ pub fn Agenda.complete(edit self, take outcome: Outcome) {
         @to_hollow.put(first, layers)
         @pass_whole_layers(depth)
       } else {
-        @to_write.put(first, layers)
+        @pass_on(first, layers)
       }
     }
-    :hollowed(first, layers) => @to_write.put(first, layers)
+    :hollowed(first, layers) => @pass_on(first, layers)
+    :drained(first, layers, round) => {
+      (@round, @drained) = (round, first + layers.size)
+      if @course is not :look { @to_write.put(first, layers) }
+    }
     :written(first, totals, steps, pictures, size) => {
       @add_totals(first, totals)
       @census.put(first, steps)
@@ -340,6 +411,15 @@ pub fn Agenda.complete(edit self, take outcome: Outcome) {
       @unsynced += size
     }
   }
+}
+
+// Takes layers that need no more hollowing.
+fn Agenda.pass_on(edit self, first: Int, take layers: List<Stencil>) {
+  claim every all: Layers {
+    if (old self).follows(all) and are_from(old layers, all.hollowed, first) { @follows(all) }
+  }
+
+  if @course is :write { @to_write.put(first, layers) } else { @to_drain.put(first, layers) }
 }
 
 fn Agenda.add_totals(edit self, first: Int, take totals: Report) {
@@ -374,7 +454,7 @@ fn Agenda.pass_whole_layers(edit self, depth: Size) {
     @to_hollow.ready.size
   }
 
-  if count > 0 { @to_write.put(first, @take_to_hollow(count, depth)) }
+  if count > 0 { @pass_on(first, @take_to_hollow(count, depth)) }
 }
 
 // Saving pictures and syncing are mostly waiting for the disk, so each has a thread of its own.
@@ -384,7 +464,7 @@ pub fn Agenda.next_picture(edit self) -> Next<Picture>? {
   }
 
   if @pictures.pop_front() is some(picture) { return :start(picture) }
-  if @is_written() { :stop } else { none }
+  if @is_finished() { :stop } else { none }
 }
 
 pub fn Agenda.next_sync(edit self) -> Next<()>? {
@@ -392,7 +472,7 @@ pub fn Agenda.next_sync(edit self) -> Next<()>? {
     if (old self).follows(all) { @follows(all) }
   }
 
-  if @is_written() { return :stop }
+  if @is_finished() { return :stop }
   if @unsynced < @pace.bytes_per_sync { return none }
   @unsynced = 0
   :start(())

@@ -14,8 +14,19 @@ const machine = Printer {
 
 // Starts and completes jobs in a random order, as some number of cores might.
 fn run_in_any_order(edit rng: random.Rng, job_source: Slicer, pace: Pace, cores: Int) -> Print {
-  (layer_count, depth) = (job_source.model.layer_count, job_source.shape?.ball.layers())
-  var board = new(machine, layer_count, depth, cores, pace)
+  var round = job_source.first_round
+  loop {
+    var board = job_source.agenda(round, cores, pace)
+    printed = run_agenda(edit rng, edit board, job_source)
+    if board.course is not :look { return printed }
+    expect printed.masks.size == mask_file.header_size and printed.pictures.is_empty()
+    round = board.next_round()
+  }
+}
+
+fn run_agenda(edit rng: random.Rng, edit board: Agenda, job_source: Slicer) -> Print {
+  (layer_count, depth, cores, pace) =
+    (job_source.model.layer_count, board.depth, board.cores, board.pace)
   var worker = Worker(job_source)
   var started = List<Job>()
   var masks = mask_file.encode_header(Header { machine, layer_count })
@@ -40,8 +51,7 @@ fn run_in_any_order(edit rng: random.Rng, job_source: Slicer, pace: Pace, cores:
 
     expect board.below.size <= (depth else 0)
     expect board.bands.size <= (cores * pace.cut).ceil_div(pace.band) + 1
-    expect board.next_cut - board.totals.layer_count
-      < (depth else 0) + cores * (pace.hollow + 3 * pace.cut)
+    expect board.next_cut - board.finished() < (depth else 0) + cores * (pace.hollow + 3 * pace.cut)
   }
 
   expect started.is_empty()
@@ -49,11 +59,7 @@ fn run_in_any_order(edit rng: random.Rng, job_source: Slicer, pace: Pace, cores:
     pictures.push((picture.layer, picture.png))
   }
 
-  Print {
-    masks,
-    report: board.report().text(machine) + board.pockets().text("pockets"),
-    pictures: pictures.sorted_by(each => each.0),
-  }
+  Print { masks, report: board.report_text(machine), pictures: pictures.sorted_by(each => each.0) }
 }
 
 test "jobs of any size, in any order, give the whole model's result from a small window" (
@@ -63,17 +69,24 @@ test "jobs of any size, in any order, give the whole model's result from a small
   var rng = random.new(seed)
   models = shapes.jumble(edit rng, 16.0)
   wall: Length? = if rng.chance(0.8) { Millimeters.units(rng.between(1, 3_000_000)) } else { none }
+  drain: Length? = if wall is not none and rng.chance(0.5) {
+    Millimeters.units(rng.between(1, 4_000_000))
+  } else {
+    none
+  }
+
   pace = Pace {
     band: rng.between(1, 24),
     cut: rng.between(1, 6),
     hollow: rng.between(1, 12),
+    drain: rng.between(1, 12),
     write: rng.between(1, 9),
     large_layer: rng.between(1, 400),
   }
 
-  job_source = Slicer(models.map(facets => Mesh(facets)), machine, wall)
+  job_source = Slicer(models.map(facets => Mesh(facets)), machine, wall, drain)
   expect run_in_any_order(edit rng, job_source, pace, rng.between(1, 5))
-    == print.of(models, machine, wall)
+    == print.of(models, machine, wall, drain)
 }
 
 test "writing waits for a disk that's behind with the pictures, and then goes on" {

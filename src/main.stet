@@ -18,6 +18,7 @@ type Command =
 data SliceOptions {
   out: cli.File,  // the folder to write the print in
   wall: Length?,  // hollow the model, and leave a wall this thick
+  drain: Length?,  // give each hollow a drain hole this wide, or fill it if none fits
   layer: Length = 0.05,  // the height of a layer
   screen: Screen = Screen { width: 3840, height: 2400 },  // the screen's size in pixels
   pixel: Pixel = Pixel { x: 0.05, y: 0.05 },  // a pixel's size, such as 0.035 or 0.019x0.024
@@ -33,6 +34,7 @@ ShowOptions is cli.Cli { out as "-o --out FILE" }
 SliceOptions is cli.Cli {
   out as "-o --out FOLDER",
   wall as "--wall MM",
+  drain as "--drain MM",
   layer as "--layer MM",
   screen as "--screen WxH",
   pixel as "--pixel MM"
@@ -55,7 +57,10 @@ fn slice(models: [cli.File], options: SliceOptions) {
     meshes.push(loaded else read_model(models[i]))
   }
 
-  slicer = Slicer(meshes, machine, options.wall) catch e { fail Failure.refused("{e}") }
+  slicer = Slicer(meshes, machine, options.wall, options.drain) catch e {
+    fail Failure.refused("{e}")
+  }
+
   io.write_stdout(output.write_print(options.out.path(), slicer)) catch e {
     fail Failure.write_failed(e.unquoted())
   }
@@ -93,6 +98,10 @@ fn report_error(exit_code: u8, message: Str) -> u8 {
 
 fn main() -> u8 {
   command = cli.read<Command>("resin") catch e { return cli.report(e) }
+  if command is :slice(_, options) and options.drain is not none and options.wall is none {
+    return cli.report(cli.invalid("resin", "--drain needs --wall"))
+  }
+
   run(command) catch failure {
     return match failure {
       :refused(message) => report_error(1, message)

@@ -52,6 +52,9 @@ test "an option that's out of range is refused" with scenarios {
     for (option, value) in [
       ("--wall", "0"),
       ("--wall", "-1"),
+      ("--drain", "0"),
+      ("--drain", "1001"),
+      ("--drain", "0.0000001"),
       ("--layer", "0"),
       ("--layer", "1001"),
       ("--layer", "0.0000001"),
@@ -63,7 +66,17 @@ test "an option that's out of range is refused" with scenarios {
     ] {
       result = run_command("slice -o out a.stl {option} {value}")
       expect result.exit_code == 2 and result.stderr.contains(option)
+      expect not result.stderr.contains("needs --wall")
     }
+  })
+}
+
+test "a drain needs a wall, and nothing is written without one" with scenarios {
+  with_tool(() => {
+    write_file("cube.stl", shapes.binary_stl(shapes.box((0.0, 0.0, 0.0), (10.0, 10.0, 10.0))))
+    expect run_command("slice cube.stl -o out --drain 2")
+      == failure(2, "--drain needs --wall (see --help)")
+    expect read_file_bytes("out/masks.rle") is none and read_file("out/report.txt") is none
   })
 }
 

@@ -7,6 +7,7 @@ import tasks
 import ./agenda { Agenda, Next, Pace }
 import ./mask { Mask }
 import ./mask_file { Header }
+import ./round { Round }
 import ./slicer { Slicer, Worker }
 
 const masks_name = "masks.rle"
@@ -44,15 +45,11 @@ fn write_layers(folder: io.Folder, masks: system.FileId, slicer: Slicer, pace: P
   (machine, layer_count) = (slicer.model.machine, slicer.model.layer_count)
   write_at(folder, masks, 0, mask_file.encode_header(Header { machine, layer_count }))
 
-  (workers, changed) = (min(cores.count(), max_threads - 2), tasks.Notify.new())
-  with Board = agenda.new(machine, layer_count, slicer.shape?.ball.layers(), workers, pace) {
+  (workers, changed) = (worker_count(), tasks.Notify.new())
+  with Board = slicer.agenda(last_round(slicer, pace), workers, pace) {
     cores.each(workers + 2, thread => {
       if thread < workers {
-        var worker = Worker(slicer)
-        while wait_for(changed, () => Board.next_job()) is some(job) {
-          Board.complete(worker.run(job, (at, bytes) => write_at(folder, masks, at, bytes)))
-          changed.wake_all()
-        }
+        work(slicer, changed, (at, bytes) => write_at(folder, masks, at, bytes))
       } else if thread == workers {
         while wait_for(changed, () => Board.next_picture()) is some(picture) {
           changed.wake_all()
@@ -63,11 +60,35 @@ fn write_layers(folder: io.Folder, masks: system.FileId, slicer: Slicer, pace: P
       }
     })
 
-    Board.report().text(machine) + Board.pockets().text("pockets")
+    Board.report_text(machine)
+  }
+}
+
+// Goes through the rounds of draining that write nothing, and returns the one that does.
+fn last_round(slicer: Slicer, pace: Pace) -> Round? {
+  var round = try slicer.first_round
+  while not round.is_written() {
+    (workers, changed) = (worker_count(), tasks.Notify.new())
+    with Board = slicer.agenda(round, workers, pace) {
+      cores.each(workers, _ => work(slicer, changed, (_, _) => panic("this round only looks")))
+      round = Board.next_round()
+    }
+  }
+
+  round
+}
+
+fn work<E>(slicer: Slicer, changed: tasks.Notify, write: fn(Int, [u8]) fails E) fails E {
+  var worker = Worker(slicer)
+  while wait_for(changed, () => Board.next_job()) is some(job) {
+    Board.complete(worker.run(job, write))
+    changed.wake_all()
   }
 }
 
 const max_threads = 256
+
+fn worker_count() -> Int { min(cores.count(), max_threads - 2) }
 
 // Returns none once there's no more to do, or another thread has failed.
 fn wait_for<T: Owned>(changed: tasks.Notify, next: nonblocking fn() -> Next<T>?) -> T? {

@@ -1,5 +1,5 @@
 // Does the jobs that take a model's layers to their finished form.
-import ./agenda { Job, Layers, Outcome, Picture, are_from, is_total_from }
+import ./agenda { Agenda, Job, Layers, Outcome, Pace, Picture, are_from, is_total_from }
 import ./ball { Ball, is_near }
 import ./band { Walker }
 import ./cavity { is_deep_inside }
@@ -13,22 +13,42 @@ import ./plate { Plate }
 import ./printer { Length, Printer }
 import ./region { Region, row_step }
 import ./report { Report }
+import ./round { Round }
 import ./runs { exposure_from }
 import ./section { Section, Step }
 import ./stencil { Stencil }
 import ./sweep { Sweep }
 
-// What every core shares. With no discs, the model stays solid.
-pub data Slicer { model: Plate, shape: Discs? }
+// What every core shares. With no discs, the model stays solid, and with no round it isn't drained.
+pub data Slicer { model: Plate, shape: Discs?, first_round: Round? }
 
-pub fn Slicer.new(take meshes: List<Mesh>, machine: Printer, wall: Length?) -> Slicer {
+pub fn Slicer.new(
+  take meshes: List<Mesh>,
+  machine: Printer,
+  wall: Length?,
+  drain: Length? = none,
+) -> Slicer {
   claim if succeeds and result.shape is some(shape) {
     wall is some(thickness) and is_ball_of(shape.ball, thickness, machine)
   }
 
   model = Plate(meshes, machine)
   ball = if wall is some(thickness) { Ball.of(thickness, machine, model.layer_count) } else { none }
-  Slicer { model, shape: ball.map(each => Discs(each)) }
+  first_round = drain.map(diameter => {
+    if wall is some(thickness) and ball is not none {
+      Round.first(machine, thickness, diameter)
+    } else {
+      Round.only(machine)
+    }
+  })
+
+  Slicer { model, shape: ball.map(each => Discs(each)), first_round }
+}
+
+// The jobs for going up through the print once.
+pub fn Slicer.agenda(self, take round: Round?, cores: Int, pace: Pace) -> Agenda {
+  depth = if round?.needs_hollows() == false { none } else { @shape?.ball.layers() }
+  agenda.new(@model.machine, @model.layer_count, depth, cores, pace, round)
 }
 
 pub spec fn is_ball_of(ball: Ball, wall: Length, machine: Printer) -> Bool {
@@ -130,6 +150,7 @@ pub fn Worker.run<E>(edit self, take job: Job, write: fn(Int, [u8]) fails E) -> 
     :list(first, end) => :listed(first, @walker.band(@slicer.model, first, end))
     :cut(first, end, slopes) => :cut(first, @sweep.layers(@slicer.model, slopes.value, first, end))
     :hollow(first, layers, window) => :hollowed(first, @hollowed(layers, window))
+    :drain(first, layers, round) => drained(first, layers, round)
     :write(first, layers, beneath, offset) => {
       (totals, pictures) = inspect(first, layers, beneath)
       steps = steps_of(layers, beneath)
@@ -214,8 +235,13 @@ proof fn removes_safely(
   }
 }
 
-// The volume and the islands both come from the very mask that's written, after any hollowing. A
-// cavity's roof can have islands too.
+fn drained(first: Int, take layers: List<Stencil>, take round: Round) -> Outcome {
+  for edit layer in layers { round.add(edit layer) }
+  :drained(first, layers, round)
+}
+
+// The volume and the islands both come from the very mask that's written, after any hollowing and
+// draining. A cavity's roof can have islands too.
 fn inspect(first: Int, layers: [Stencil], beneath: Region?) -> (Report, List<Picture>) {
   claim result.0.exposure == layers.sum(layer => exposure_from(layer.runs(), 0))
   claim result.0.layer_count == layers.size

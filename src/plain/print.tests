@@ -10,6 +10,7 @@ import ../printer { Length, Printer, Screen }
 import ../stl { Facet }
 import ./air
 import ./cavity
+import ./drains
 import ./islands
 import ./mesh { Mesh }
 import ./picture
@@ -18,11 +19,18 @@ import ./sweep { Sweep }
 // What a print's folder holds. Each picture comes with its layer's number.
 pub data Print { masks: List<u8>, report: Text, pictures: List<(Int, List<u8>)> }
 
-pub fn of(models: [List<Facet>], machine: Printer, wall: Length?) -> Print {
+pub fn of(models: [List<Facet>], machine: Printer, wall: Length?, drain: Length? = none) -> Print {
   var sweep = Sweep(models.map(facets => Mesh(facets)), machine)
-  var layers = sweep.advance(sweep.layer_count)
+  cut = sweep.advance(sweep.layer_count)
+  var layers = copy cut, drain_lists = ""
   if wall is some(thickness) and Ball.of(thickness, machine, sweep.layer_count) is some(ball) {
     layers = hollowed(layers, ball)
+  }
+
+  if wall is some(thickness) and drain is some(diameter) {
+    drained =
+      drains.of(grids_of(cut, machine), grids_of(layers, machine), machine, thickness, diameter)
+    (layers, drain_lists) = (drained.layers.map(grid => grids.mask_of(grid)), drained.text)
   }
 
   var masks = mask_file.encode_header(Header { machine, layer_count: sweep.layer_count })
@@ -42,8 +50,12 @@ pub fn of(models: [List<Facet>], machine: Printer, wall: Length?) -> Print {
 
   resin = machine.milliliters(layers.sum(layer => exposure(layer))).to_fixed(6)
   report = "layers: {layers.size}\nresin: {resin} ml\nislands: {lines.size}\n{lines.join("")}"
-  pockets = air.of(layers.map(layer => grids.pixels(layer, machine.screen.width))).pockets
-  Print { masks, report: report + air.listing("pockets", pockets, machine), pictures }
+  pockets = air.listing("pockets", air.of(grids_of(layers, machine)).pockets, machine)
+  Print { masks, report: report + drain_lists + pockets, pictures }
+}
+
+fn grids_of(layers: [Mask], machine: Printer) -> List<grids.Grid> {
+  layers.map(layer => grids.pixels(layer, machine.screen.width))
 }
 
 pub fn hollowed(layers: [Mask], ball: Ball) -> List<Mask> {
