@@ -7,14 +7,16 @@ import ./printer { Length, Millimeters, Pixel, Printer, Screen }
 import ./shapes
 import ./stl { Facet }
 
-fn check_print(models: [List<Facet>], machine: Printer, wall: Length?) {
-  expected = print.of(models, machine, wall)
+fn check_print(models: [List<Facet>], machine: Printer, wall: Length?, drain: Length? = none) {
+  expected = print.of(models, machine, wall, drain)
   scenarios.run(main.main, autostart: false, () => {
     for i, facets in models { write_file("{i}.stl", shapes.binary_stl(facets)) }
     names = List.filled_by(models.size, i => "{i}.stl").join(" ")
     options = "--screen {machine.screen} --pixel {machine.pixel} --layer {machine.layer}"
     hollowing = if wall is some(thickness) { " --wall {thickness}" } else { "" }
-    expect run_command("slice {names} -o out {options}{hollowing}").stdout == expected.report
+    draining = if drain is some(diameter) { " --drain {diameter}" } else { "" }
+    expect run_command("slice {names} -o out {options}{hollowing}{draining}").stdout
+      == expected.report
     expect read_file_bytes("out/masks.rle") == expected.masks
     for (layer, picture) in expected.pictures {
       expect read_file_bytes("out/islands-{layer.zero_pad(5)}.png") == picture
@@ -33,6 +35,20 @@ test "a jumble of shells gives the plain slicer's files" (seed: u32) with scenar
 
   wall: Length? = if rng.chance(0.6) { Millimeters.units(rng.between(1, 2_500_000)) } else { none }
   check_print(shapes.jumble(edit rng, 16.0), machine, wall)
+}
+
+test "and so does one that's drained" (seed: u32) with scenarios {
+  set_time_limit(120s)
+  var rng = random.new(seed)
+  machine = Printer {
+    screen: Screen { width: u16(rng.between(40, 44)), height: u16(rng.between(32, 36)) },
+    pixel: Pixel { x: 0.4, y: 0.5 },
+    layer: Millimeters.units(rng.between(4, 8) * 62_500),
+  }
+
+  wall = Millimeters.units(rng.between(1, 1_200_000))
+  drain = Millimeters.units(rng.between(1, 4_000_000))
+  check_print(shapes.jumble(edit rng, 16.0), machine, wall, drain)
 }
 
 const lamp: [u8] = embed "../examples/lamp.stl"
