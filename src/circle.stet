@@ -61,7 +61,7 @@ pub fn Circle.add_spans(self, center: u32, edit spans: List<Span>) {
 // The centers whose whole circles are in a region, which mustn't touch the screen's border.
 pub fn Circle.centers_in(self, room: Region) -> Region {
   if room.size() == 0 { return room }
-  (top, bottom) = (region.row(room.span(0).start), region.row(room.span(room.size() - 1).start))
+  (top, bottom) = first_and_last_rows(room)
   frame = List.filled_by(2 * (bottom - top + 3), i => {
     region.place(i % 2 * @screen.width, top - 1 + i / 2)
   })
@@ -74,8 +74,10 @@ pub fn Circle.centers_in(self, room: Region) -> Region {
 // The region is taken a strip at a time. A strip has one span in each of some consecutive rows, and
 // each touches the next. So the centers that meet it are also just one span in each row.
 pub fn Circle.centers_meeting(self, obstacles: Region) -> Region {
-  var is_taken = List.filled(obstacles.size(), false)
-  var strip = List<Span>(), centers = List<Span>()
+  if obstacles.size() == 0 { return obstacles }
+  (top, bottom) = first_and_last_rows(obstacles)
+  var centers = Pile(max(top - @rows(), 0), min(bottom + @rows() + 1, @screen.height))
+  var is_taken = List.filled(obstacles.size(), false), strip = List<Span>()
   for first in 0..obstacles.size() {
     strip.clear()
     var i = first, stride = 0
@@ -92,11 +94,39 @@ pub fn Circle.centers_meeting(self, obstacles: Region) -> Region {
     if not strip.is_empty() { @add_centers(strip, edit centers) }
   }
 
-  Region.of_spans(centers)
+  centers.into_region()
+}
+
+fn first_and_last_rows(pixels: Region) -> (Int, Int) {
+  (region.row(pixels.span(0).start), region.row(pixels.span(pixels.size() - 1).start))
+}
+
+// Spans that may overlap. With a large circle most do, and joining each to the latest in its row
+// leaves few to be sorted.
+type Pile { top: Int, latest: List<Span>, earlier: List<Span> = [] }
+
+// It's for the rows from `top` up to but not including `end`.
+fn Pile.new(top: Int, end: Int) -> Pile {
+  Pile { top, latest: List.filled(end - top, Span { start: 0, end: 0 }) }
+}
+
+inline fn Pile.add(edit self, span: Span) {
+  edit latest = @latest[region.row(span.start) - @top]
+  if span.start <= latest.end and latest.start <= span.end {
+    latest = Span { start: min(latest.start, span.start), end: max(latest.end, span.end) }
+  } else {
+    if latest.start < latest.end { @earlier.push(latest) }
+    latest = span
+  }
+}
+
+fn Pile.into_region(take self) -> Region {
+  Pile { latest, earlier, .. } = take self
+  Region.of_spans(latest.filter(span => span.start < span.end)).union(Region.of_spans(earlier))
 }
 
 // It works out 16 rows of centers at a time, one in each lane.
-simd fn Circle.add_centers(self, strip: [Span], edit centers: List<Span>) {
+simd fn Circle.add_centers(self, strip: [Span], edit centers: Pile) {
   simd512.enable()
   (rows, top) = (@rows(), region.row(strip[0].start))
   end = min(top + strip.size + rows, @screen.height)
@@ -112,7 +142,7 @@ simd fn Circle.add_centers(self, strip: [Span], edit centers: List<Span>) {
 
     for k in 0..min(lane_count, end - y) {
       (left, right) = (max(Int(lefts[k]), 0), min(Int(rights[k]), @screen.width))
-      centers.push(Span { start: region.place(left, y + k), end: region.place(right, y + k) })
+      centers.add(Span { start: region.place(left, y + k), end: region.place(right, y + k) })
     }
   }
 }
