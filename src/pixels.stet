@@ -72,7 +72,7 @@ proof fn exposure_moves(runs: [u8], start: Int, at: Int) {
   }
 }
 
-proof fn length_moves(runs: [u8], start: Int, at: Int) {
+pub proof fn length_moves(runs: [u8], start: Int, at: Int) {
   require 0 <= start <= runs.size, 0 <= at
   claim length_at(runs[start..], at) == length_at(runs, start + at)
   claim start + length_end(runs[start..], at) == length_end(runs, start + at)

@@ -169,16 +169,28 @@ spec fn is_merge(merged: [u32], a: [u32], b: [u32]) -> Bool {
 }
 
 // The pixels that are in both.
-pub fn Region.intersection(self, other: Region) -> Region { combined(self, other, :both) }
+pub fn Region.intersection(self, other: Region) -> Region {
+  claim is_mix(result, self, other, :both)
 
-pub fn Region.union(self, other: Region) -> Region { combined(self, other, :either) }
+  combined(self, other, :both)
+}
+
+pub fn Region.union(self, other: Region) -> Region {
+  claim is_mix(result, self, other, :either)
+
+  combined(self, other, :either)
+}
 
 // The pixels that aren't in the other. Unlike `without`, it takes any region.
-pub fn Region.difference(self, other: Region) -> Region { combined(self, other, :only_first) }
+pub fn Region.difference(self, other: Region) -> Region {
+  claim is_mix(result, self, other, :only_first)
 
-type Mix = both | either | only_first
+  combined(self, other, :only_first)
+}
 
-inline fn Mix.keeps(self, is_in_first: Bool, is_in_second: Bool) -> Bool {
+pub type Mix = both | either | only_first
+
+pub inline fn Mix.keeps(self, is_in_first: Bool, is_in_second: Bool) -> Bool {
   match self {
     :both => is_in_first and is_in_second
     :either => is_in_first or is_in_second
@@ -186,22 +198,66 @@ inline fn Mix.keeps(self, is_in_first: Bool, is_in_second: Bool) -> Bool {
   }
 }
 
+pub spec fn is_mix(mixed: Region, a: Region, b: Region, mix: Mix) -> Bool {
+  every at: Int {
+    spans_have(mixed.borders, at) == mix.keeps(spans_have(a.borders, at), spans_have(b.borders, at))
+  }
+}
+
 inline fn combined(a: Region, b: Region, mix: Mix) -> Region {
+  claim is_mix(result, a, b, mix)
+
   var borders = List<u32>(), i: Size = 0, j: Size = 0
   while i < a.borders.size or j < b.borders.size {
+    invariant i <= a.borders.size, j <= b.borders.size
+    invariant every place: Int {
+      (passed(borders, place) % 2 == 1)
+        == mix.keeps(passed(a.borders[..i], place) % 2 == 1, passed(b.borders[..j], place) % 2 == 1)
+    }
+
+    invariant (borders.size % 2 == 1) == mix.keeps(i % 2 == 1, j % 2 == 1)
+    invariant i == 0 or j == b.borders.size or a.borders[i - 1] < b.borders[j]
+    invariant j == 0 or i == a.borders.size or b.borders[j - 1] < a.borders[i]
+    invariant every border in borders {
+      (i == a.borders.size or border < a.borders[i])
+        and (j == b.borders.size or border < b.borders[j])
+    }
+
     at = min(a.borders.get(i) else u32.max_value(), b.borders.get(j) else u32.max_value())
     (i, j) = (i + Int(a.borders.get(i) == at), j + Int(b.borders.get(j) == at))
     if mix.keeps(i % 2 == 1, j % 2 == 1) != (borders.size % 2 == 1) { borders.push(at) }
   }
 
-  Region(borders)
+  mixed = Region(borders)
+  prove every at: Int {
+    spans_have(mixed.borders, at) == mix.keeps(spans_have(a.borders, at), spans_have(b.borders, at))
+  } by {
+    odd_is_inside(a.borders, at)
+    odd_is_inside(b.borders, at)
+    odd_is_inside(mixed.borders, at)
+  }
+
+  mixed
 }
 
 // The pixels of some spans, which may overlap and be in any order.
 pub fn Region.of_spans(take spans: List<Span>) -> Region {
+  claim every at: Int {
+    if spans_have(result.borders, at) {
+      any span in old spans { span.start <= at < span.end }
+    }
+  }
+
   spans.sort_by_int(span => span.start)
   var borders = List<u32>()
   for span in spans {
+    invariant borders.size % 2 == 0,
+      every at: Int {
+        if spans_have(borders, at) {
+          any each in spans { each.start <= at < each.end }
+        }
+      }
+
     if edit borders.last() is some(end) and end >= span.start {
       end = max(end, span.end)
     } else {

@@ -73,7 +73,7 @@ fn read_singly(bytes: [u8], start: Size, end: Size, starts_at_gray: Bool) -> (In
 
 // Returns where the next run starts.
 pub inline fn skip_length(bytes: [u8], start: Size) -> Size {
-  claim result == length_end(bytes, start)
+  claim result == length_end(bytes, start), result <= bytes.size
 
   var at = start
   while bytes[at] >= 128 {

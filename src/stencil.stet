@@ -131,6 +131,10 @@ pub fn Stencil.remove(edit self, cavity: Region) {
 
 // Sets an area of the screen to one gray, whatever was there.
 pub fn Stencil.paint(edit self, area: Region, gray: u8) {
+  claim every at: Int {
+    @gray(at) == if spans_have(area.borders, at) { gray } else { (old self).gray(at) }
+  }
+
   if area.size() == 0 { return }
 
   bytes = paint.repainted(@bytes[frame_size..], @width, area, gray)
