@@ -1,7 +1,9 @@
 // The pixels that a drain hole takes from one layer, and where they can go.
+part proofs/circle
+
 import cpu/simd512
 import ./printer { Length, Pixel, Printer, Screen }
-import ./region { Region, Span, row_step }
+import ./region { Region, Span, is_in_any, row_step }
 
 pub type Circle {
   screen: Screen,
@@ -26,11 +28,24 @@ pub spec fn is_within(diameter: Length, pixel: Pixel, dx: Int, dy: Int) -> Bool 
 
 // Returns none if it's larger than the screen.
 pub fn Circle.of(diameter: Length, machine: Printer) -> Circle? {
+  // The circle holds every pixel that's within half the diameter, and no other.
+  claim if result is some(circle) {
+    every dx: Size, dy: Size {
+      circle.holds(dx, dy) == is_within(diameter, machine.pixel, dx, dy)
+    }
+  }
+
   Printer { screen, pixel, .. } = machine
   (columns, rows) = (diameter.units / (2 * pixel.x.units), diameter.units / (2 * pixel.y.units))
   if 2 * columns >= screen.width or 2 * rows >= screen.height { return none }
 
   reaches = List.filled_by(rows + 1, dy => u16(reach(diameter, pixel, dy)))
+  prove every dx: Size, dy: Size {
+    (dy < reaches.size and dx <= reaches[dy]) == is_within(diameter, pixel, dx, dy)
+  } by {
+    if dy > rows { ends_at_radius(diameter, pixel, dx, dy) }
+  }
+
   profile = List.filled_by(2 * (rows + overhang) + 1, i => {
     if reaches.get((i - rows - overhang).abs()) is some(across) { i32(across) } else { no_reach }
   })
@@ -40,17 +55,43 @@ pub fn Circle.of(diameter: Length, machine: Printer) -> Circle? {
 }
 
 fn reach(diameter: Length, pixel: Pixel, dy: Size) -> Int {
+  claim every dx: Size { (dx <= result) == is_within(diameter, pixel, dx, dy) }
+
   y = 2 * dy * pixel.y.units
-  (diameter.units * diameter.units - y * y).isqrt() / (2 * pixel.x.units)
+  room = diameter.units * diameter.units - y * y
+  (root, step) = (room.isqrt(), 2 * pixel.x.units)
+  prove every dx: Size { (dx <= root / step) == is_within(diameter, pixel, dx, dy) } by {
+    steps_within(step, root, room, dx)
+  }
+
+  root / step
+}
+
+pub spec fn Circle.holds(self, dx: Int, dy: Int) -> Bool {
+  dy.abs() < @reaches.size and dx.abs() <= @reaches[dy.abs()]
+}
+
+// Whether a place is in the circle around a center.
+pub spec fn Circle.covers(self, center: u32, at: Int) -> Bool {
+  @holds(at % row_step - center % row_step, at / row_step - center / row_step)
 }
 
 pub fn Circle.rows(self) -> Int { @reaches.size - 1 }
 
 // The whole circle has to be on the screen.
 pub fn Circle.add_spans(self, center: u32, edit spans: List<Span>) {
+  claim every at: Int {
+    if is_in_any(spans, at) { is_in_any(old spans, at) or @covers(center, at) }
+  }
+
   (x, y) = (Int(region.column(center)), region.row(center))
   for dy in -@rows()..@rows() + 1 {
+    invariant every at: Int {
+      if is_in_any(spans, at) { is_in_any(old spans, at) or @covers(center, at) }
+    }
+
     pixels = @reaches[dy.abs()]
+    if x < pixels or x + pixels >= @screen.width { panic("a hole is off the screen") }
     spans.push(Span {
       start: region.place(x - pixels, y + dy),
       end: region.place(x + pixels + 1, y + dy),

@@ -240,12 +240,14 @@ inline fn combined(a: Region, b: Region, mix: Mix) -> Region {
   mixed
 }
 
+pub spec fn is_in_any(spans: [Span], at: Int) -> Bool {
+  any span in spans { span.start <= at < span.end }
+}
+
 // The pixels of some spans, which may overlap and be in any order.
 pub fn Region.of_spans(take spans: List<Span>) -> Region {
   claim every at: Int {
-    if spans_have(result.borders, at) {
-      any span in old spans { span.start <= at < span.end }
-    }
+    if spans_have(result.borders, at) { is_in_any(old spans, at) }
   }
 
   spans.sort_by_int(span => span.start)
@@ -253,9 +255,7 @@ pub fn Region.of_spans(take spans: List<Span>) -> Region {
   for span in spans {
     invariant borders.size % 2 == 0,
       every at: Int {
-        if spans_have(borders, at) {
-          any each in spans { each.start <= at < each.end }
-        }
+        if spans_have(borders, at) { is_in_any(spans, at) }
       }
 
     if edit borders.last() is some(end) and end >= span.start {

@@ -5,7 +5,7 @@
 // chooses the holes. Only the third is written.
 import ./chooser { Chooser, Depths, Plan }
 import ./circle { Circle }
-import ./cutter { Cutter }
+import ./cutter { Cutter, is_drained_safely }
 import ./pockets { Spot, Tracker }
 import ./printer { Length, Printer }
 import ./region { Region }
@@ -28,11 +28,17 @@ pub fn Round.needs_hollows(self) -> Bool { self is not :scout(_) }
 pub fn Round.is_written(self) -> Bool { self is :cut(_) }
 
 // Takes each of the print's layers in turn. Only the last round changes them.
-pub fn Round.add(edit self, edit layer: Stencil) {
+pub fn Round.add(edit self, z: Int, edit layer: Stencil) {
+  claim if old self is :cut(before) {
+    self is :cut(after)
+      and after.has_holes_of(before)
+      and is_drained_safely(layer, old layer, z, before)
+  }
+
   match edit self {
     :scout(scout) => scout.add(layer.lit)
     :choose(chooser) => chooser.add(layer.lit, layer.removed)
-    :cut(cutter) => cutter.finish(edit layer)
+    :cut(cutter) => cutter.finish(z, edit layer)
   }
 }
 

@@ -14,7 +14,7 @@ fn drained(warren: Warren) -> (List<Grid>, Text) {
         layer.remove(layer.lit.difference(grids.lit_part(warren.hollowed[z])))
       }
 
-      round.add(edit layer)
+      round.add(z, edit layer)
     }
 
     if round is :cut(cutter) {

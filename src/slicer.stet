@@ -3,6 +3,7 @@ import ./agenda { Agenda, Job, Layers, Outcome, Pace, Picture, are_from, is_tota
 import ./ball { Ball, is_near }
 import ./band { Walker }
 import ./cavity { is_deep_inside }
+import ./cutter { Cutter, is_drained_safely }
 import ./discs { Discs }
 import ./islands { are_islands_of }
 import ./mask { white }
@@ -98,6 +99,19 @@ pub proof fn the_wall_is_kept(
     and Int(dx).abs() <= ball.reach_at(dy, dz)
 }
 
+// Nor does draining take anything from a pixel that hollowing kept, unless it's in a hole.
+pub proof fn only_holes_cut_the_wall(
+  layer: Stencil,
+  hollowed: Stencil,
+  cut: Stencil,
+  z: Int,
+  cutter: Cutter,
+  at: Int,
+) {
+  require is_drained_safely(layer, hollowed, z, cutter), hollowed.gray(at) == cut.gray(at)
+  claim layer.gray(at) == cut.gray(at) or layer.gray(at) == white or cutter.drills(z, at)
+}
+
 // One core's memory, which it keeps from job to job.
 pub type Worker { slicer: read Slicer, walker: Walker = Walker(), sweep: Sweep }
 
@@ -117,6 +131,10 @@ pub fn Worker.run<E>(edit self, take job: Job, write: fn(Int, [u8]) fails E) -> 
         and layers.size == given.size
         and every i, layer in layers { is_hollowed_safely(layer, all.cut, first + i, shape.ball) }
     }
+  }
+
+  claim if succeeds and old job is :drain(first, given, :cut(cutter)) {
+    is_drained_from(result, first, given, cutter)
   }
 
   claim every all: Layers {
@@ -235,8 +253,36 @@ proof fn removes_safely(
   }
 }
 
+// Whether a job gave back its own layers, safely drained, and a cutter with the same holes.
+pub spec fn is_drained_from(
+  outcome: Outcome,
+  first: Int,
+  given: [Stencil],
+  cutter: Cutter,
+) -> Bool {
+  outcome is :drained(start, layers, :cut(after))
+    and start == first
+    and after.has_holes_of(cutter)
+    and layers.size == given.size
+    and every i, layer in layers { is_drained_safely(layer, given[i], first + i, cutter) }
+}
+
 fn drained(first: Int, take layers: List<Stencil>, take round: Round) -> Outcome {
-  for edit layer in layers { round.add(edit layer) }
+  claim result is :drained(_, _, _)
+  claim if old round is :cut(cutter) { is_drained_from(result, first, old layers, cutter) }
+
+  for i in 0..layers.size {
+    invariant layers.size == (old layers).size,
+      every later in i..layers.size { layers[later] == (old layers)[later] }
+    invariant if old round is :cut(cutter) {
+      round is :cut(now) and now.has_holes_of(cutter) and every done in 0..i {
+        is_drained_safely(layers[done], (old layers)[done], first + done, cutter)
+      }
+    }
+
+    round.add(first + i, edit layers[i])
+  }
+
   :drained(first, layers, round)
 }
 
