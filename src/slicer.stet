@@ -106,10 +106,11 @@ pub proof fn only_holes_cut_the_wall(
   cut: Stencil,
   z: Int,
   cutter: Cutter,
-  at: Int,
 ) {
-  require is_drained_safely(layer, hollowed, z, cutter), hollowed.gray(at) == cut.gray(at)
-  claim layer.gray(at) == cut.gray(at) or layer.gray(at) == white or cutter.drills(z, at)
+  require is_drained_safely(layer, hollowed, z, cutter)
+  claim every at: Int {
+    if hollowed.gray(at) == cut.gray(at) { layer.gray(at) >= cut.gray(at) or cutter.drills(z, at) }
+  }
 }
 
 // One core's memory, which it keeps from job to job.
