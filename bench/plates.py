@@ -112,6 +112,7 @@ def main(folder, *programs):
 
     figures, statue = sorted(glob.glob(f"{folder}/figure-*.stl")), [f"{folder}/bust.stl"]
     loads = {"figures": figures, "figures, hollow": [*figures, "--wall", "2"], "bust": statue, "bust, hollow": [*statue, "--wall", "3"]}
+    loads |= {"figures, drained": [*loads["figures, hollow"], "--drain", "2"], "bust, drained": [*loads["bust, hollow"], "--drain", "3"]}
     for name, arguments in loads.items():
         digests = set()
         for program in programs:

@@ -39,8 +39,9 @@ def read_masks(path):
     return width, height, layers
 
 
-def pixels_of(runs):
-    pixels, remaining = bytearray(), iter(runs)
+def runs_of(runs):
+    """Yields each run's gray and length."""
+    remaining = iter(runs)
     for gray in remaining:
         length, shift = 0, 0
         for byte in remaining:
@@ -48,6 +49,12 @@ def pixels_of(runs):
             shift += 7
             if byte < 128:
                 break
+        yield gray, length
+
+
+def pixels_of(runs):
+    pixels = bytearray()
+    for gray, length in runs_of(runs):
         pixels += bytes([gray]) * length
     return pixels
 

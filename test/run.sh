@@ -28,6 +28,17 @@ test -s lamp/islands-00241.png
 expect_exit 0 show lamp/masks.rle 500 -o layer.png
 test -s layer.png
 
+# And its drained one.
+expect_exit 0 slice "$(dirname "$0")/../examples/lamp.stl" --wall 2 --drain 3 -o drained
+printf '%s\n' 'layers: 600' 'resin: 3.283778 ml' 'islands: 1' \
+  'layer 241: 4 pixels in a 2x2 box at (2079, 1199)' 'drains: 1 (1.611343 ml)' \
+  'layers 1-40: 1.611343 ml at (1710, 1170)' 'filled: 0 (0.000000 ml)' 'pockets: 0 (0.000000 ml)' |
+  diff - out
+
+expect_exit 2 slice "$(dirname "$0")/../examples/lamp.stl" --drain 3 -o unwritten
+expect_text err '--wall'
+test ! -e unwritten
+
 expect_exit 1 slice lamp/report.txt -o print
 expect_text err "isn't an STL file"
 

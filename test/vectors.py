@@ -49,6 +49,8 @@ for seed in range(40):
     options = ["--screen", screen, "--pixel", f"{x}x{y}", "--layer", str(layer)]
     if seed % 4:
         options += ["--wall", f"{rng.uniform(0.1, 2.5):.2f}"]
+    if seed % 4 == 3:
+        options += ["--drain", f"{rng.uniform(0.1, 4):.2f}"]
 
     expected = files_of(programs[0], options)
     for program in programs[1:]:
