@@ -1,8 +1,8 @@
 # resin
 
 Turns closed STL meshes into exposure masks for a resin printer. It gives the edges gray coverage,
-hollows the solid to a wall thickness, totals the resin, and finds the patches that would be printed
-with nothing beneath them.
+hollows the solid to a wall thickness, drains the hollows, and totals the resin. It finds the patches
+that would be printed with nothing beneath them, and the pockets that would trap liquid resin.
 
 `stet release` builds it as out/main. Below, that's called `resin`.
 
@@ -28,7 +28,8 @@ is safe in a file of its own.
 
 | Option | Default | |
 |-|-|-|
-| `--wall MM` | solid | Hollow the model, and leave a wall this thick. **No drain holes are made.** |
+| `--wall MM` | solid | Hollow the model, and leave a wall this thick. **It's sealed without `--drain`** |
+| `--drain MM` | no holes | Give each hollow a hole of this diameter, or fill it if none fits. It needs `--wall` |
 | `--layer MM` | 0.05 | The height of a layer |
 | `--screen WxH` | 3840x2400 | The screen's size in pixels, up to 65535 each way |
 | `--pixel MM` | 0.05 | A pixel's size, or its width and height, as in `0.019x0.024` |
@@ -39,8 +40,40 @@ is safe in a file of its own.
 | islands-00241.png | One for each layer with islands. They're red in yellow frames, the rest of the layer is gray, and the layer beneath is blue. It's cropped to what's lit in those two |
 | report.txt | What was printed above. It's written last, so a folder that has it is complete |
 
-It exits with 0 even if there are islands, with 1 if it refuses a model, a mask file or a layer's
-number, with 2 for a wrong option or a file that can't be read, and with 3 if it can't write.
+It exits with 0 even if there are islands or pockets, with 1 if it refuses a model, a mask file or a
+layer's number, with 2 for a wrong option or a file that can't be read, and with 3 if it can't write.
+
+## Pockets and drains
+A pocket is a group of black pixels with no way to the plate, the air above the print or beyond the
+screen. The resin in it stays liquid, so the print may leak or split. A pocket that hollowing made is
+a hollow, and the lamp above has one. `--drain` opens it:
+
+    $ resin slice examples/lamp.stl --wall 2 --drain 3 -o tmp/lamp
+    layers: 600
+    resin: 3.283778 ml
+    islands: 1
+    layer 241: 4 pixels in a 2x2 box at (2079, 1199)
+    drains: 1 (1.611343 ml)
+    layers 1-40: 1.611343 ml at (1710, 1170)
+    filled: 0 (0.000000 ml)
+    pockets: 0 (0.000000 ml)
+
+| List | Each line gives |
+|-|-|
+| `drains` | A hole's layers, the volume of its hollow, and its center |
+| `filled` | The layers, volume and first pixel of a hollow that no hole fits, and so is left solid |
+| `pockets` | The same for a pocket that's in the masks. With `--drain`, those are the model's own |
+
+In the last two, one under a cubic millimeter is counted in the heading but gets no line.
+
+Each hollow gets one vertical hole, as low as will fit. It goes down to the plate, or to where its
+whole circle is open air, so it misses upright supports. It's no deeper than twice the wall plus the
+diameter. NOTES.md has the exact rules. There are limits:
+- A hollow counts as drained however narrow its passages are. One pixel is enough, though resin
+  wouldn't flow through it. The same goes for the way out from beneath the hole.
+- A steep or crowded underside may need a smaller hole. If a large hollow is in `filled`, try one.
+- A hole is cut through whatever is in its way, and can leave new islands at its rim. They're reported
+  like any others.
 
 ## Speed
 Layers are kept as runs, so the work follows the length of their outlines and not the screen's area.
@@ -53,7 +86,15 @@ On four cores, with an 11520x5120 screen:
 | A 120 mm globe | 1 million | 2,400 | 0.3 s, 60 MB | 0.7 s, 110 MB | 2 mm |
 
 bench/plates.py makes the first two, and times any builds on them. These times are with AVX-512, and
-with only AVX2 they're up to a quarter longer.
+with only AVX2 they're up to a quarter longer. They leave out the search for pockets, which adds up to
+a quarter on these models, and two thirds on a foam of a million cells.
+
+`--drain` goes through the print three times, and takes about three times as long as hollowing: under
+6 s and 350 MB for the bust with a 3 mm hole, and under 7 s and 440 MB for the figures with 2 mm. A
+hole that never fits is looked for all the way up, which takes about 12 s for 25 mm on the bust. The
+window also holds as many layers as a hole may be deep. Beyond that and the report, all that's kept
+is a note of each low point in a drained hollow, or in a pocket of the model's own that has as many
+pixels as the circle.
 
 A thicker wall takes longer: 1.7 s for the globe with `--wall 10`. Memory holds the meshes and a
 window of layers, so it grows with the wall, the number of cores and the length of a layer's
@@ -80,7 +121,9 @@ arguments are in src/proofs.
    or of the plate, the top or the screen's border. That's proved of the layers' bytes, through the
    ball, the discs, the window of layers and taking the cavity out of the runs. A print is skipped as
    too small only if none of it could be removed. That hollowing removes *all* that it may is only
-   tested.
+   tested. After that, draining darkens no pixel outside the circles of the planned holes, and a circle
+   is just the pixels within half its diameter. It's only tested that the planned holes are those in
+   the report, with the diameter that was asked for, and that only hollows are filled.
 4. *Islands.* On each layer but the first, the islands' pixels are exactly those of the patches with
    nothing beneath them, going by the bytes of that layer and the one below. No two patches count as
    one island. That a patch isn't listed twice or in parts is only tested, as are its size and box,
@@ -93,9 +136,11 @@ arguments are in src/proofs.
    that turning a shell keeps them paired, that every closed mesh is accepted, and that a model
    that doesn't fit is refused.
 7. *A whole print.* This is only tested.
+8. *Pockets.* Finding them is only tested.
+9. *No trapped resin.* This is only tested, as is the choice of each hole.
 
 For 3 to 5, it's proved that each job is given the right layers whatever order the others finish in,
-that it hollows, searches and totals those, and that what it writes is their runs in their places.
+that it hollows, drains, searches and totals those, and that what it writes is their runs in their places.
 That it writes all of them is only tested. So is the loop in src/output.stet that carries jobs to the
 cores and their bytes to the disk.
 
@@ -103,12 +148,13 @@ No bytes can make the STL parser, or the decoders of a mask file's header and la
 
 **Checked at run time,** with a panic and no report if it fails
 - The edges that are drawn are in order and on the screen, and so are the spans of every region. A
-  cavity lies within white runs. The proofs of 3 and 4 rest on these checks, and so don't depend on
-  the cutting being right.
+  cavity lies within white runs, and what's filled or drilled is on the screen. The proofs of 3 and 4
+  rest on these checks, and so don't depend on the cutting being right.
 - A tangle's cover is from none to full, and a segment's ends fit in 48 bits.
 - Any other index or sum that the compiler can't prove safe, unless it's written to wrap. Those that
   wrap with no proof or check are hashes, the checksum that finds where a shell closes, the turning
-  of floats into whole numbers, and the packing of a ramp's place and grays.
+  of floats into whole numbers, the packing of a ramp's place and grays, and widening a span by a
+  circle's reach.
 
 **Tested**
 - Coverage, union, hollowing, islands and volume are compared with slow pixel-by-pixel models on
@@ -117,13 +163,16 @@ No bytes can make the STL parser, or the decoders of a mask file's header and la
   Blocks that are mirrored, flush, folded or hollow are compared with a count of the solids and
   cavities around each pixel. On generated slopes, a shell whose face, edge or tip touches the
   surface has to be a solid, and one behind a pixel of wall a cavity.
+- Pockets are compared with a flood of the whole print, and holes with a search that tries every one,
+  on generated prints full of tunnels and chambers. On those, each pixel that's changed also has to be
+  in open air, and either in a hollow or in a reported hole.
 - The check for a closed mesh is compared with a count of its edges.
 - The masks, the report and the pictures are compared byte for byte with those of the plain slicer
   in src/plain, on generated models, and with the cores' jobs finishing in any order.
 - test/vectors.py compares the default build with one for AVX2 and one with no vectors. A machine
   without AVX-512 can't run that version, so there it goes untested.
 - Python scripts read the masks and the pictures with code of their own, and check the globe's wall
-  and volume against its geometry.
+  and volume against its geometry. test/drains.py checks the hole in a large globe on supports.
 - test/cavities.py checks that large models with cavities take at most about ten times as long as
   filled ones. Their walls are several pixels thick.
 - On a simulated disk, a run is killed, loses power or meets an error as it writes, and a folder with
