@@ -86,10 +86,6 @@ pub fn Circle.add_spans(self, center: u32, edit spans: List<Span>) {
 
   (x, y) = (Int(region.column(center)), region.row(center))
   for dy in -@rows()..@rows() + 1 {
-    invariant every at: Int {
-      if is_in_any(spans, at) { is_in_any(old spans, at) or @covers(center, at) }
-    }
-
     pixels = @reaches[dy.abs()]
     if x < pixels or x + pixels >= @screen.width { panic("a hole is off the screen") }
     spans.push(Span {

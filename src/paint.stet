@@ -69,6 +69,7 @@ pub fn repainted(old_runs: [u8], width: u16, area: Region, gray: u8) -> List<u8>
   var out = Writer { width }, at: Size = 0, passed: Size = 0
   spec whole = pixels_of(old_runs)
   while at < old_runs.size {
+    // What's written so far is right, and it ends between the last border passed and the next.
     invariant at <= old_runs.size,
       0 <= out.end <= whole.size,
       whole[out.end..] == pixels_of(old_runs[at..])

@@ -233,8 +233,6 @@ inline fn combined(a: Region, b: Region, mix: Mix) -> Region {
     spans_have(mixed.borders, at) == mix.keeps(spans_have(a.borders, at), spans_have(b.borders, at))
   } by {
     odd_is_inside(a.borders, at)
-    odd_is_inside(b.borders, at)
-    odd_is_inside(mixed.borders, at)
   }
 
   mixed

@@ -76,11 +76,7 @@ pub inline fn skip_length(bytes: [u8], start: Size) -> Size {
   claim result == length_end(bytes, start), result <= bytes.size
 
   var at = start
-  while bytes[at] >= 128 {
-    invariant length_end(bytes, at) == length_end(bytes, start)
-
-    at += 1
-  }
+  while bytes[at] >= 128 { at += 1 }
 
   at + 1
 }

@@ -272,17 +272,7 @@ fn drained(first: Int, take layers: List<Stencil>, take round: Round) -> Outcome
   claim result is :drained(_, _, _)
   claim if old round is :cut(cutter) { is_drained_from(result, first, old layers, cutter) }
 
-  for i in 0..layers.size {
-    invariant layers.size == (old layers).size,
-      every later in i..layers.size { layers[later] == (old layers)[later] }
-    invariant if old round is :cut(cutter) {
-      round is :cut(now) and now.has_holes_of(cutter) and every done in 0..i {
-        is_drained_safely(layers[done], (old layers)[done], first + done, cutter)
-      }
-    }
-
-    round.add(first + i, edit layers[i])
-  }
+  for i in 0..layers.size { round.add(first + i, edit layers[i]) }
 
   :drained(first, layers, round)
 }

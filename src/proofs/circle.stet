@@ -6,14 +6,6 @@ proof fn steps_within(step: Int, root: Int, room: Int, count: Int) {
   claim (count <= root / step) == ((count * step) * (count * step) <= room)
 
   prove (count <= root / step) == (count * step <= root)
-
-  squares_compare(count * step, root)
-  squares_compare(root + 1, count * step)
-}
-
-proof fn squares_compare(a: Int, b: Int) {
-  require a >= 0, b >= 0
-  claim if a <= b { a * a <= b * b }
 }
 
 proof fn ends_at_radius(diameter: Length, pixel: Pixel, dx: Int, dy: Int) {
@@ -21,6 +13,4 @@ proof fn ends_at_radius(diameter: Length, pixel: Pixel, dx: Int, dy: Int) {
   claim not is_within(diameter, pixel, dx, dy)
 
   prove 2 * dy * pixel.y.units > diameter.units
-
-  squares_compare(diameter.units + 1, 2 * dy * pixel.y.units)
 }

@@ -32,19 +32,6 @@ proof fn indexes_never_fall(borders: [Int], area: Region, width: u16) {
   claim every border in borders { border >= 0 }
   claim every j in 0..borders.size {
     every i in 0..j { borders[i] <= borders[j] }
-  } by {
-    pixels.index_grows(area.borders[i], area.borders[j], width)
-  }
-}
-
-proof fn inside_is_odd(borders: [Int], passed: Int, index: Int) {
-  require never_fall(borders), borders.size % 2 == 0, 0 <= passed <= borders.size
-  require passed == 0 or borders[passed - 1] <= index
-  require passed == borders.size or index < borders[passed]
-  claim is_inside(borders, index) == (passed % 2 == 1)
-
-  if passed % 2 == 1 {
-    prove borders[2 * (passed / 2)] <= index < borders[2 * (passed / 2) + 1]
   }
 }
 
@@ -69,36 +56,6 @@ proof fn paints_more(
     borders,
     gray,
   )
-
-  prove every index in done.size..end { is_inside(borders, index) == (passed % 2 == 1) } by {
-    inside_is_odd(borders, passed, index)
-  }
-}
-
-proof fn inside_by_place(borders: [Int], area: Region, width: u16, at: Int) {
-  require are_indexes_of(borders, area, width)
-  claim spans_have(area.borders, at)
-    == (at >= 0 and at % row_step < width and is_inside(borders, index_of(at, width)))
-
-  prove every i in 0..borders.size / 2 {
-    (area.borders[2 * i] <= at < area.borders[2 * i + 1])
-      == (at >= 0
-        and at % row_step < width
-        and borders[2 * i] <= index_of(at, width) < borders[2 * i + 1])
-  } by {
-    span_by_place(area.borders[2 * i], area.borders[2 * i + 1], width, at)
-  }
-}
-
-proof fn span_by_place(start: Int, end: Int, width: u16, at: Int) {
-  require 0 <= start < end, start / row_step == end / row_step, end % row_step <= width
-  claim (start <= at < end)
-    == (at >= 0
-      and at % row_step < width
-      and index_of(start, width) <= index_of(at, width) < index_of(end, width))
-
-  if 0 <= at < start and at % row_step < width { pixels.index_grows(at, start, width) }
-  if end <= at { pixels.index_grows(end, at, width) }
 }
 
 proof fn painted_by_place(
@@ -116,8 +73,6 @@ proof fn painted_by_place(
   claim every at: Int {
     gray_in(done, width, at)
       == if spans_have(area.borders, at) { gray } else { gray_in(whole, width, at) }
-  } by {
-    inside_by_place(borders, area, width, at)
   }
 }
 
@@ -132,7 +87,4 @@ proof fn reads_run(all: [u8], at: Int, count: Int) {
     == pixels_of(all[min(length_end(all, at + 1), all.size)..])
 
   pixels.length_moves(all, at, 1)
-  prove pixels_of(all[at..])
-    == repeated_byte(all[at], length_at(all, at + 1))
-      + pixels_of(all[min(length_end(all, at + 1), all.size)..])
 }
