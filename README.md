@@ -140,9 +140,9 @@ arguments are in src/proofs.
 9. *No trapped resin.* This is only tested, as is the choice of each hole.
 
 For 3 to 5, it's proved that each job is given the right layers whatever order the others finish in,
-that it hollows, drains, searches and totals those, and that what it writes is their runs in their places.
-That it writes all of them is only tested. So is the loop in src/output.stet that carries jobs to the
-cores and their bytes to the disk.
+that it hollows, drains, searches and totals those, and that what it writes is their runs in their
+places. That it writes all of them is only tested. So are the loops in src/output.stet that go through
+the rounds of draining, and that carry jobs to the cores and their bytes to the disk.
 
 No bytes can make the STL parser, or the decoders of a mask file's header and layers, panic.
 
