@@ -1,22 +1,28 @@
 # Notes
 
 ## Open questions
-- **Does "no number has commas" cover the islands' lines?** I took it to be about the three new lists,
-  so a large island still reads `19,636 pixels`.
+- **What becomes of a patch that rested only on specks?** The ticket says that the `islands` list "just
+  loses the specks". But once a speck is black, such a patch has nothing beneath it, and rule 4 says
+  that it's reported. I kept rule 4, so it's an island: it's listed if it has more than N pixels, and
+  is otherwise a speck too. So the list can gain a line, and a part that starts in the air and never
+  grows past N pixels is left out altogether. The other choice is to keep any speck that holds
+  something up, and list it.
 
 ## Rules that must always hold
-Drain holes are the one exception to 1, 2 and 3.
+Drain holes and specks are the only exceptions to 1, 2 and 3.
 1. A pixel is as bright as the share of it that my model covers.
 2. Solids that overlap print as their union: the overlap is no hole, no seam and no brighter. Only a
    buried cavity ever takes anything away, and it changes nothing that lies outside it.
 3. Outside the reported holes, hollowing never removes a pixel within the wall thickness of the
    undrilled model's outside, in any direction.
-4. Every connected patch with nothing beneath it is reported, except on the first layer.
+4. Every connected patch with nothing beneath it in the written masks is reported, except on the
+   first layer.
 5. The resin volume is the total of the masks that were written.
 6. A model that isn't closed, or doesn't fit the screen, is refused and never printed in part.
 7. A folder with a report holds one whole print, even after a crash or a power cut.
 8. Every pocket in the written masks is counted in the report, and no open air is.
 9. With `--drain`, hollowing traps no resin: each hollow reaches open air or is filled.
+10. `--speck` leaves out only specks. Every other pixel is as it is without the option.
 
 ## Other rules
 - A layer is the model's cross-section halfway up it. A feature that lies between two cuts isn't
@@ -50,6 +56,12 @@ Drain holes are the one exception to 1, 2 and 3.
 - Pixels form a patch only side to side, and only a lit pixel directly below holds one. A touch at a
   corner does neither.
 - An island is reported on the layer where it starts, and then counts as holding what's above it.
+- With `--speck N`, a speck is an island of at most N pixels, gray or white. It's made black, and so
+  holds nothing. Each layer is judged against the one beneath as that's written, and the first has none.
+- Specks are left out after hollowing, filling and cutting. So they change no wall, no hole, neither
+  `drains` nor `filled`, and not the number of layers, even if the top ones end up black.
+- `specks` counts each patch that's left out, so a floating pin counts once for each of its layers.
+- No number in the report has commas in it.
 - A gray pixel counts toward the volume by its share of white. Resin trapped in a pocket isn't counted.
 - A mesh is closed if each edge is used equally often in both directions. Corners have to be exactly
   equal to be joined, and each file has to be closed by itself.
