@@ -176,6 +176,20 @@ test "each island is reported, on the layer where it starts" with scenarios {
   })
 }
 
+test "a large island's size has no commas" with scenarios {
+  with_tool(() => {
+    post = shapes.box((0.0, 0.0, 0.0), (2.0, 2.0, 3.0))
+    write_file("a.stl", shapes.text_stl(post + shapes.box((4.0, 0.0, 2.0), (44.0, 30.0, 3.0))))
+    expect run_command("slice a.stl -o out --screen 46x32 --pixel 1 --layer 1").stdout.lines() == [
+      "layers: 3",
+      "resin: 1.212000 ml",
+      "islands: 1",
+      "layer 3: 1200 pixels in a 40x30 box at (5, 1)",
+      "pockets: 0 (0.000000 ml)",
+    ]
+  })
+}
+
 test "slicing again removes the old pictures, and no other file" with scenarios {
   with_tool(() => {
     write_file("a.stl", floating_blocks())

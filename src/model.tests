@@ -78,9 +78,8 @@ fn island_lines(layers: [Grid]) -> List<Text> {
     for patch in grids.floating_patches(layers[z], layers[z - 1]) {
       (xs, ys) = (patch.map(pixel => pixel.0).sorted(), patch.map(pixel => pixel.1).sorted())
       box = "{xs[patch.size - 1] - xs[0] + 1}x{ys[patch.size - 1] - ys[0] + 1}"
-      lines.push(
-        "layer {z + 1}: {patch.size.with_noun("pixel")} in a {box} box at ({xs[0]}, {ys[0]})"
-      )
+      size = patch.size.with_noun("pixel").replace(",", "")
+      lines.push("layer {z + 1}: {size} in a {box} box at ({xs[0]}, {ys[0]})")
     }
   }
 

@@ -19,9 +19,8 @@ pub fn Report.add(edit self, number: Int, exposure: Int, found: [Island]) {
   @exposure += exposure
   @island_count += found.size
   for island in found {
-    @island_lines.add(
-      "layer {number}: {island.pixels.with_noun("pixel")} in {place(island.bounds)}\n"
-    )
+    noun = if island.pixels == 1 { "pixel" } else { "pixels" }
+    @island_lines.add("layer {number}: {island.pixels} {noun} in {place(island.bounds)}\n")
   }
 }
 

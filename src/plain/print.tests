@@ -44,7 +44,7 @@ pub fn of(models: [List<Facet>], machine: Printer, wall: Length?, drain: Length?
 
     for islands.Island { bounds, pixels, .. } in found {
       box = "a {bounds.width()}x{bounds.height()} box at ({bounds.left}, {bounds.top})"
-      lines.push("layer {i + 1}: {pixels.with_noun("pixel")} in {box}\n")
+      lines.push("layer {i + 1}: {pixels.with_noun("pixel").replace(",", "")} in {box}\n")
     }
   }
 
