@@ -1,8 +1,8 @@
 // Decides which job a free core does next, and passes each job's result on to those that need it.
 //
 // A layer is listed in a band, cut, perhaps hollowed, perhaps taken through a round of draining,
-// and then written. Later steps come first, and no layer is cut too far ahead of the oldest that's
-// unfinished, so only a rolling window is in memory.
+// perhaps sifted for specks, and then written. Later steps come first, and no layer is cut too far
+// ahead of the oldest that's unfinished, so only a rolling window is in memory.
 import ./band { Slope }
 import ./listing { Listing }
 import ./mask_file
@@ -13,6 +13,7 @@ import ./report { Report }
 import ./round { Round }
 import ./runs { exposure_from }
 import ./section { Step }
+import ./sieve { Sieve }
 import ./stencil { Stencil }
 
 // The most layers that each kind of job takes, and the number of bytes that makes a layer large.
@@ -21,6 +22,7 @@ pub data Pace {
   cut: Size = 4,
   hollow: Size = 32,
   drain: Size = 8,
+  sift: Size = 4,
   write: Size = 4,
   large_layer: Size = 2 << 20,
   bytes_per_sync: Size = 8 << 20,  // Syncing as we go leaves little for the last sync to wait for.
@@ -32,6 +34,7 @@ pub type Job =
   | cut(first: Int, end: Int, slopes: Frozen<List<Slope>>)
   | hollow(first: Int, layers: List<Stencil>, window: List<Frozen<Region>>)
   | drain(first: Int, layers: List<Stencil>, round: Round)
+  | sift(first: Int, layers: List<Stencil>, sieve: Sieve)
   | write(first: Int, layers: List<Stencil>, beneath: Region?, offset: Int)
 
 // What a thread that asks for work is told, unless it has to wait.
@@ -45,11 +48,17 @@ pub type Outcome =
   | cut(first: Int, layers: List<Stencil>)
   | hollowed(first: Int, layers: List<Stencil>)
   | drained(first: Int, layers: List<Stencil>, round: Round)
+  | sifted(first: Int, layers: List<Stencil>, sieve: Sieve)
   | written(first: Int, totals: Report, steps: List<Step>, pictures: List<Picture>, size: Int)
 
-// Each layer of a print as it's cut, as it's hollowed, and as it's written. The agenda never has
-// them all, so its claims are about every such print that fits the outcomes that it's been given.
-pub data Layers { cut: List<Stencil>, hollowed: List<Stencil>, finished: List<Stencil> }
+// Each layer of a print as it's cut, hollowed, drained and written. The agenda never has them all,
+// so its claims are about every such print that fits the outcomes that it's been given.
+pub data Layers {
+  cut: List<Stencil>,
+  hollowed: List<Stencil>,
+  drained: List<Stencil>,
+  finished: List<Stencil>,
+}
 
 pub spec fn are_from(layers: [Stencil], all: [Stencil], first: Int) -> Bool {
   0 <= first <= all.size - layers.size and every i, layer in layers { layer == all[first + i] }
@@ -83,6 +92,7 @@ pub spec fn Job.is_of(self, all: Layers, depth: Int) -> Bool {
       and window.size == layers.size + 2 * depth
       and are_solids_from(window, all.cut, first - depth)
     :drain(first, layers, _) => are_from(layers, all.hollowed, first)
+    :sift(first, layers, _) => are_from(layers, all.drained, first)
     :write(first, layers, beneath, offset) => are_from(layers, all.finished, first)
       and is_beneath(beneath, all.finished, first)
       and is_offset_of(offset, all.finished, first)
@@ -94,7 +104,8 @@ pub spec fn Outcome.is_of(self, all: Layers) -> Bool {
     :listed(_, _) => true
     :cut(first, layers) => are_from(layers, all.cut, first)
     :hollowed(first, layers) => are_from(layers, all.hollowed, first)
-    :drained(first, layers, _) => are_from(layers, all.finished, first)
+    :drained(first, layers, _) => are_from(layers, all.drained, first)
+    :sifted(first, layers, _) => are_from(layers, all.finished, first)
     :written(first, totals, _, _, _) => is_total_from(totals, all.finished, first)
   }
 }
@@ -161,6 +172,7 @@ pub port type Agenda {
   pace: Pace,
   cores: Int,
   course: Course,
+  is_sifted: Bool,
 
   next_band: Int = 0,
   bands: Map<Int, Frozen<List<Slope>>> = Map(),  // By their first layers.
@@ -171,6 +183,8 @@ pub port type Agenda {
   to_drain: Line = Line {},
   round: Round?,  // It takes the layers in order, so it's lent to one job at a time.
   drained: Int = 0,
+  to_sift: Line = Line {},
+  sieve: Sieve?,  // It's lent in the same way.
   to_write: Line = Line {},
   beneath: Region? = none,  // What's lit in the last layer to leave `to_write`.
   offset: Int = mask_file.header_size,
@@ -185,8 +199,10 @@ pub port type Agenda {
 pub spec fn Agenda.allows(self, all: Layers) -> Bool {
   all.cut.size == @layer_count
     and all.hollowed.size == @layer_count
+    and all.drained.size == @layer_count
     and all.finished.size == @layer_count
-    and (@course is not :write or all.finished == all.hollowed)
+    and (@course is not :write or all.drained == all.hollowed)
+    and (@is_sifted or all.finished == all.drained)
     and every n in 0..@layer_count {
       @depth is some(depth) and depth <= n < @layer_count - depth or all.hollowed[n] == all.cut[n]
     }
@@ -201,6 +217,7 @@ pub spec fn Agenda.follows(self, all: Layers) -> Bool {
     and @below.size == min(@to_hollow.first, @reach())
     and are_solids_from(@below, all.cut, @to_hollow.first - @below.size)
     and @to_drain.follows(all.hollowed)
+    and @to_sift.follows(all.drained)
     and @to_write.follows(all.finished)
     and is_beneath(@beneath, all.finished, @to_write.first)
     and is_offset_of(@offset, all.finished, @to_write.first)
@@ -215,6 +232,7 @@ pub fn new(
   cores: Int,
   pace: Pace = Pace {},
   take round: Round? = none,
+  take sieve: Sieve? = none,
 ) -> Agenda {
   claim result.reach() == (depth else 0),
     every all: Layers {
@@ -232,7 +250,9 @@ pub fn new(
     cores,
     pace,
     course,
+    is_sifted: sieve is not none,
     round,
+    sieve,
     census: Census { pockets: Listing(machine) },
   }
 }
@@ -246,8 +266,9 @@ pub fn Agenda.report(self) -> Report {
 }
 
 pub fn Agenda.report_text(self, machine: Printer) -> Text {
+  specks = @sieve?.text() else ""
   drains = if @round is some(:cut(cutter)) { cutter.text() } else { "" }
-  @report().text(machine) + drains + @census.pockets.text("pockets")
+  @report().text(machine) + specks + drains + @census.pockets.text("pockets")
 }
 
 // Returns the round that follows one which only looked.
@@ -285,6 +306,7 @@ pub fn Agenda.next_job(edit self) -> Next<Job>? {
   if @is_finished() { return :stop }
   :start(
     try (@next_drain()
+      else @next_sift()
       else @next_write()
       else @next_hollow()
       else @next_listing()
@@ -304,6 +326,20 @@ fn Agenda.next_drain(edit self) -> Job? {
   if count == 0 { return none }
   round = try @round.take()
   Job.drain(first, @to_drain.take_first(count), round)
+}
+
+// The same goes for this.
+fn Agenda.next_sift(edit self) -> Job? {
+  claim every all: Layers {
+    if (old self).follows(all) {
+      @follows(all) and if result is some(job) { job.is_of(all, @reach()) }
+    }
+  }
+
+  (first, count) = (@to_sift.first, min(@to_sift.ready.size, @job_size(@pace.sift)))
+  if count == 0 { return none }
+  sieve = try @sieve.take()
+  Job.sift(first, @to_sift.take_first(count), sieve)
 }
 
 fn Agenda.next_write(edit self) -> Job? {
@@ -402,7 +438,11 @@ pub fn Agenda.complete(edit self, take outcome: Outcome) {
     :hollowed(first, layers) => @pass_on(first, layers)
     :drained(first, layers, round) => {
       (@round, @drained) = (round, first + layers.size)
-      if @course is not :look { @to_write.put(first, layers) }
+      if @course is not :look { @pass_drained(first, layers) }
+    }
+    :sifted(first, layers, sieve) => {
+      @sieve = sieve
+      @to_write.put(first, layers)
     }
     :written(first, totals, steps, pictures, size) => {
       @add_totals(first, totals)
@@ -419,7 +459,16 @@ fn Agenda.pass_on(edit self, first: Int, take layers: List<Stencil>) {
     if (old self).follows(all) and are_from(old layers, all.hollowed, first) { @follows(all) }
   }
 
-  if @course is :write { @to_write.put(first, layers) } else { @to_drain.put(first, layers) }
+  if @course is :write { @pass_drained(first, layers) } else { @to_drain.put(first, layers) }
+}
+
+// Takes layers that need no more draining.
+fn Agenda.pass_drained(edit self, first: Int, take layers: List<Stencil>) {
+  claim every all: Layers {
+    if (old self).follows(all) and are_from(old layers, all.drained, first) { @follows(all) }
+  }
+
+  if @is_sifted { @to_sift.put(first, layers) } else { @to_write.put(first, layers) }
 }
 
 fn Agenda.add_totals(edit self, first: Int, take totals: Report) {

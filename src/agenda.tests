@@ -80,13 +80,15 @@ test "jobs of any size, in any order, give the whole model's result from a small
     cut: rng.between(1, 6),
     hollow: rng.between(1, 12),
     drain: rng.between(1, 12),
+    sift: rng.between(1, 12),
     write: rng.between(1, 9),
     large_layer: rng.between(1, 400),
   }
 
-  job_source = Slicer(models.map(facets => Mesh(facets)), machine, wall, drain)
+  speck: Int? = if rng.chance(0.5) { rng.between(1, 100) } else { none }
+  job_source = Slicer(models.map(facets => Mesh(facets)), machine, wall, drain, speck)
   expect run_in_any_order(edit rng, job_source, pace, rng.between(1, 5))
-    == print.of(models, machine, wall, drain)
+    == print.of(models, machine, wall, drain, speck)
 }
 
 test "writing waits for a disk that's behind with the pictures, and then goes on" {

@@ -7,15 +7,22 @@ import ./printer { Length, Millimeters, Pixel, Printer, Screen }
 import ./shapes
 import ./stl { Facet }
 
-fn check_print(models: [List<Facet>], machine: Printer, wall: Length?, drain: Length? = none) {
-  expected = print.of(models, machine, wall, drain)
+fn check_print(
+  models: [List<Facet>],
+  machine: Printer,
+  wall: Length?,
+  drain: Length? = none,
+  speck: Int? = none,
+) {
+  expected = print.of(models, machine, wall, drain, speck)
   scenarios.run(main.main, autostart: false, () => {
     for i, facets in models { write_file("{i}.stl", shapes.binary_stl(facets)) }
     names = List.filled_by(models.size, i => "{i}.stl").join(" ")
     options = "--screen {machine.screen} --pixel {machine.pixel} --layer {machine.layer}"
     hollowing = if wall is some(thickness) { " --wall {thickness}" } else { "" }
     draining = if drain is some(diameter) { " --drain {diameter}" } else { "" }
-    expect run_command("slice {names} -o out {options}{hollowing}{draining}").stdout
+    sifting = if speck is some(most) { " --speck {most}" } else { "" }
+    expect run_command("slice {names} -o out {options}{hollowing}{draining}{sifting}").stdout
       == expected.report
     expect read_file_bytes("out/masks.rle") == expected.masks
     for (layer, picture) in expected.pictures {
@@ -49,6 +56,26 @@ test "and so does one that's drained" (seed: u32) with scenarios {
   wall = Millimeters.units(rng.between(1, 1_200_000))
   drain = Millimeters.units(rng.between(1, 4_000_000))
   check_print(shapes.jumble(edit rng, 16.0), machine, wall, drain)
+}
+
+test "and one whose specks are left out" (seed: u32) with scenarios {
+  set_time_limit(120s)
+  var rng = random.new(seed)
+  machine = Printer {
+    screen: Screen { width: 40, height: 32 },
+    pixel: Pixel { x: 0.4, y: 0.5 },
+    layer: Millimeters.units(rng.between(4, 8) * 62_500),
+  }
+
+  wall: Length? = if rng.chance(0.7) { Millimeters.units(rng.between(1, 1_200_000)) } else { none }
+  drain: Length? = if wall is not none and rng.chance(0.7) {
+    Millimeters.units(rng.between(1, 4_000_000))
+  } else {
+    none
+  }
+
+  speck = rng.between(1, if rng.chance(0.8) { 30 } else { 1000 })
+  check_print(shapes.jumble(edit rng, 16.0), machine, wall, drain, speck)
 }
 
 const lamp: [u8] = embed "../examples/lamp.stl"

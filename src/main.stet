@@ -7,6 +7,7 @@ import ./mesh { Mesh }
 import ./output
 import ./picture
 import ./printer { Length, Pixel, Printer, Screen }
+import ./sieve { SpeckSize }
 import ./slicer { Slicer }
 import ./stl
 
@@ -19,6 +20,7 @@ data SliceOptions {
   out: cli.File,  // the folder to write the print in
   wall: Length?,  // hollow the model, and leave a wall this thick
   drain: Length?,  // give each hollow a drain hole this wide, or fill it if none fits
+  speck: SpeckSize?,  // leave out islands of at most this many pixels
   layer: Length = 0.05,  // the height of a layer
   screen: Screen = Screen { width: 3840, height: 2400 },  // the screen's size in pixels
   pixel: Pixel = Pixel { x: 0.05, y: 0.05 },  // a pixel's size, such as 0.035 or 0.019x0.024
@@ -35,6 +37,7 @@ SliceOptions is cli.Cli {
   out as "-o --out FOLDER",
   wall as "--wall MM",
   drain as "--drain MM",
+  speck as "--speck N",
   layer as "--layer MM",
   screen as "--screen WxH",
   pixel as "--pixel MM"
@@ -57,7 +60,7 @@ fn slice(models: [cli.File], options: SliceOptions) {
     meshes.push(loaded else read_model(models[i]))
   }
 
-  slicer = Slicer(meshes, machine, options.wall, options.drain) catch e {
+  slicer = Slicer(meshes, machine, options.wall, options.drain, options.speck) catch e {
     fail Failure.refused("{e}")
   }
 

@@ -55,6 +55,13 @@ test "an option that's out of range is refused" with scenarios {
       ("--drain", "0"),
       ("--drain", "1001"),
       ("--drain", "0.0000001"),
+      ("--speck", "0"),
+      ("--speck", "-1"),
+      ("--speck", "1001"),
+      ("--speck", "1.5"),
+      ("--speck", "few"),
+      ("--speck", "99999999999999999999"),
+      ("--speck", ""),
       ("--layer", "0"),
       ("--layer", "1001"),
       ("--layer", "0.0000001"),

@@ -17,17 +17,19 @@ import ./report { Report }
 import ./round { Round }
 import ./runs { exposure_from }
 import ./section { Section, Step }
+import ./sieve { Sieve, SpeckSize }
 import ./stencil { Stencil }
 import ./sweep { Sweep }
 
 // What every core shares. With no discs, the model stays solid, and with no round it isn't drained.
-pub data Slicer { model: Plate, shape: Discs?, first_round: Round? }
+pub data Slicer { model: Plate, shape: Discs?, first_round: Round?, speck: SpeckSize? }
 
 pub fn Slicer.new(
   take meshes: List<Mesh>,
   machine: Printer,
   wall: Length?,
   drain: Length? = none,
+  speck: SpeckSize? = none,
 ) -> Slicer {
   claim if succeeds and result.shape is some(shape) {
     wall is some(thickness) and is_ball_of(shape.ball, thickness, machine)
@@ -43,13 +45,14 @@ pub fn Slicer.new(
     }
   })
 
-  Slicer { model, shape: ball.map(each => Discs(each)), first_round }
+  Slicer { model, shape: ball.map(each => Discs(each)), first_round, speck }
 }
 
 // The jobs for going up through the print once.
 pub fn Slicer.agenda(self, take round: Round?, cores: Int, pace: Pace) -> Agenda {
   depth = if round?.needs_hollows() == false { none } else { @shape?.ball.layers() }
-  agenda.new(@model.machine, @model.layer_count, depth, cores, pace, round)
+  sieve = @speck.map(most => Sieve(most))
+  agenda.new(@model.machine, @model.layer_count, depth, cores, pace, round, sieve)
 }
 
 pub spec fn is_ball_of(ball: Ball, wall: Length, machine: Printer) -> Bool {
@@ -170,6 +173,7 @@ pub fn Worker.run<E>(edit self, take job: Job, write: fn(Int, [u8]) fails E) -> 
     :cut(first, end, slopes) => :cut(first, @sweep.layers(@slicer.model, slopes.value, first, end))
     :hollow(first, layers, window) => :hollowed(first, @hollowed(layers, window))
     :drain(first, layers, round) => drained(first, layers, round)
+    :sift(first, layers, sieve) => sifted(first, layers, sieve)
     :write(first, layers, beneath, offset) => {
       (totals, pictures) = inspect(first, layers, beneath)
       steps = steps_of(layers, beneath)
@@ -277,8 +281,14 @@ fn drained(first: Int, take layers: List<Stencil>, take round: Round) -> Outcome
   :drained(first, layers, round)
 }
 
-// The volume and the islands both come from the very mask that's written, after any hollowing and
-// draining. A cavity's roof can have islands too.
+fn sifted(first: Int, take layers: List<Stencil>, take sieve: Sieve) -> Outcome {
+  for edit layer in layers { sieve.sift(edit layer) }
+
+  :sifted(first, layers, sieve)
+}
+
+// The volume and the islands both come from the very mask that's written, after any hollowing,
+// draining and sifting. A cavity's roof can have islands too, and so can what rested on a speck.
 fn inspect(first: Int, layers: [Stencil], beneath: Region?) -> (Report, List<Picture>) {
   claim result.0.exposure == layers.sum(layer => exposure_from(layer.runs(), 0))
   claim result.0.layer_count == layers.size

@@ -14,15 +14,22 @@ import ./drains
 import ./islands
 import ./mesh { Mesh }
 import ./picture
+import ./specks
 import ./sweep { Sweep }
 
 // What a print's folder holds. Each picture comes with its layer's number.
 pub data Print { masks: List<u8>, report: Text, pictures: List<(Int, List<u8>)> }
 
-pub fn of(models: [List<Facet>], machine: Printer, wall: Length?, drain: Length? = none) -> Print {
+pub fn of(
+  models: [List<Facet>],
+  machine: Printer,
+  wall: Length?,
+  drain: Length? = none,
+  speck: Int? = none,
+) -> Print {
   var sweep = Sweep(models.map(facets => Mesh(facets)), machine)
   cut = sweep.advance(sweep.layer_count)
-  var layers = copy cut, drain_lists = ""
+  var layers = copy cut, drain_lists = "", speck_line = ""
   if wall is some(thickness) and Ball.of(thickness, machine, sweep.layer_count) is some(ball) {
     layers = hollowed(layers, ball)
   }
@@ -31,6 +38,11 @@ pub fn of(models: [List<Facet>], machine: Printer, wall: Length?, drain: Length?
     drained =
       drains.of(grids_of(cut, machine), grids_of(layers, machine), machine, thickness, diameter)
     (layers, drain_lists) = (drained.layers.map(grid => grids.mask_of(grid)), drained.text)
+  }
+
+  if speck is some(most) {
+    (sifted, line) = specks.left_out(grids_of(layers, machine), most)
+    (layers, speck_line) = (sifted.map(grid => grids.mask_of(grid)), line)
   }
 
   var masks = mask_file.encode_header(Header { machine, layer_count: sweep.layer_count })
@@ -51,7 +63,7 @@ pub fn of(models: [List<Facet>], machine: Printer, wall: Length?, drain: Length?
   resin = machine.milliliters(layers.sum(layer => exposure(layer))).to_fixed(6)
   report = "layers: {layers.size}\nresin: {resin} ml\nislands: {lines.size}\n{lines.join("")}"
   pockets = air.listing("pockets", air.of(grids_of(layers, machine)).pockets, machine)
-  Print { masks, report: report + drain_lists + pockets, pictures }
+  Print { masks, report: report + speck_line + drain_lists + pockets, pictures }
 }
 
 fn grids_of(layers: [Mask], machine: Printer) -> List<grids.Grid> {
