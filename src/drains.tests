@@ -4,7 +4,7 @@ import ./main
 import ./shapes { box, inside_out }
 import ./stl { Facet }
 
-fn check_report(models: [List<Facet>], options: Str, lines: [Str]) {
+pub fn check_report(models: [List<Facet>], options: Str, lines: [Str]) {
   report = lines.map(line => "{line}\n").join("")
   scenarios.run(main.main, autostart: false, () => {
     for i, facets in models { write_file("{i}.stl", shapes.text_stl(facets)) }

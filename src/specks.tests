@@ -1,0 +1,141 @@
+// Whole runs of the command that leave out specks.
+import server/scenarios { read_file_bytes, run_command, write_file }
+import ./drains { check_report }
+import ./main
+import ./shapes { box, inside_out }
+import ./stl { Facet }
+
+const coarse = "--pixel 1 --layer 1"
+const no_pockets = "pockets: 0 (0.000000 ml)"
+
+// A block, and a slab in the air beside it.
+fn block_and_slab() -> List<Facet> {
+  box((0.0, 0.0, 0.0), (4.0, 4.0, 5.0)) + box((9.0, 0.0, 2.0), (12.0, 2.0, 4.0))
+}
+
+// One pixel that's the whole top layer, and four that are beside the slab.
+fn flakes() -> List<Facet> {
+  box((6.0, 0.0, 5.0), (7.0, 1.0, 6.0)) + box((6.0, 2.0, 2.0), (8.0, 4.0, 3.0))
+}
+
+test "an island of just N pixels is a speck, and a layer that's left black still counts"
+    with scenarios {
+  check_report([block_and_slab() + flakes()], "--screen 14x6 {coarse} --speck 4", [
+    "layers: 6",
+    "resin: 0.092000 ml",
+    "islands: 1",
+    "layer 3: 6 pixels in a 3x2 box at (10, 3)",
+    "specks: 2",
+    no_pockets,
+  ])
+}
+
+test "an island of one more isn't" with scenarios {
+  check_report([block_and_slab() + flakes()], "--screen 14x6 {coarse} --speck 3", [
+    "layers: 6",
+    "resin: 0.096000 ml",
+    "islands: 2",
+    "layer 3: 4 pixels in a 2x2 box at (7, 1)",
+    "layer 3: 6 pixels in a 3x2 box at (10, 3)",
+    "specks: 1",
+    no_pockets,
+  ])
+}
+
+test "gray pixels count in full, a corner joins nothing, and what's held is no speck"
+    with scenarios {
+  pins = box((0.0, 0.0, 0.0), (1.0, 1.0, 4.0))
+    + box((11.0, 5.0, 0.0), (12.0, 6.0, 1.0))
+    + box((2.0, 1.0, 2.0), (4.0, 2.0, 3.0))
+    + box((4.0, 2.0, 2.0), (6.0, 3.0, 3.0))
+    + box((7.75, 4.0, 2.0), (9.25, 5.0, 3.0))
+  check_report([pins], "--screen 14x8 {coarse} --speck 2", [
+    "layers: 4",
+    "resin: 0.006502 ml",
+    "islands: 1",
+    "layer 3: 3 pixels in a 3x1 box at (8, 2)",
+    "specks: 2",
+    no_pockets,
+  ])
+}
+
+test "a speck in a pocket becomes part of it" with scenarios {
+  jar = box((0.0, 0.0, 0.0), (8.0, 8.0, 8.0)) + inside_out(box((2.0, 2.0, 2.0), (6.0, 6.0, 6.0)))
+  check_report([jar, box((3.0, 3.0, 3.0), (5.0, 4.0, 4.0))], "--screen 10x10 {coarse} --speck 2", [
+    "layers: 8",
+    "resin: 0.448000 ml",
+    "islands: 0",
+    "specks: 1",
+    "pockets: 1 (0.064000 ml)",
+    "layers 3-6: 0.064000 ml at (3, 3)",
+  ])
+}
+
+// A cube on a post, with a stud under its middle. A hole leaves just the stud's corners.
+fn studded() -> List<Facet> {
+  box((0.0, 0.0, 0.0), (1.0, 1.0, 4.0))
+    + box((1.0, 1.0, 3.0), (4.0, 4.0, 4.0))
+    + box((0.0, 0.0, 4.0), (5.0, 5.0, 9.0))
+}
+
+test "the specks at a hole's rim are left out" with scenarios {
+  check_report([studded()], "--screen 7x7 {coarse} --wall 1 --drain 2 --speck 1", [
+    "layers: 9",
+    "resin: 0.097000 ml",
+    "islands: 0",
+    "specks: 4",
+    "drains: 1 (0.028000 ml)",
+    "layers 4-5: 0.028000 ml at (3, 3)",
+    "filled: 0 (0.000000 ml)",
+    no_pockets,
+  ])
+}
+
+test "specks are counted even if there are none" with scenarios {
+  check_report([studded()], "--screen 7x7 {coarse} --wall 1 --speck 1", [
+    "layers: 9",
+    "resin: 0.110000 ml",
+    "islands: 1",
+    "layer 4: 9 pixels in a 3x3 box at (2, 2)",
+    "specks: 0",
+    "pockets: 1 (0.028000 ml)",
+    "layers 5-8: 0.028000 ml at (3, 3)",
+  ])
+}
+
+// The pin is taller than any one job.
+test "a slab that rested only on specks is an island" with scenarios {
+  pin = box((3.0, 1.0, 1.0), (4.0, 2.0, 41.0))
+  model = box((0.0, 0.0, 0.0), (1.0, 1.0, 1.0)) + pin + box((2.0, 0.0, 41.0), (5.0, 3.0, 43.0))
+  check_report([model], "--screen 5x3 {coarse} --speck {each(1, 8)}", [
+    "layers: 43",
+    "resin: 0.019000 ml",
+    "islands: 1",
+    "layer 42: 9 pixels in a 3x3 box at (2, 0)",
+    "specks: 40",
+    no_pockets,
+  ])
+}
+
+test "specks are in no picture, even as the layer beneath" with scenarios {
+  scenarios.run(main.main, autostart: false, () => {
+    write_file("a.stl", shapes.binary_stl(block_and_slab()))
+    write_file("b.stl", shapes.binary_stl(flakes() + box((6.0, 0.0, 1.0), (7.0, 1.0, 2.0))))
+    expect run_command("slice a.stl -o plain --screen 14x6 {coarse}").exit_code == 0
+    expect run_command("slice a.stl b.stl -o out --screen 14x6 {coarse} --speck 4").exit_code == 0
+    for layer in 1..=6 {
+      picture = read_file_bytes("out/islands-0000{layer}.png")
+      expect (picture is not none) == (layer == 3)
+      expect picture == read_file_bytes("plain/islands-0000{layer}.png")
+    }
+  })
+}
+
+test "nothing is written if N is out of range" with scenarios {
+  scenarios.run(main.main, autostart: false, () => {
+    write_file("a.stl", shapes.binary_stl(studded()))
+    result = run_command("slice a.stl -o out --speck {each(0, 1001)}")
+    expect result.exit_code == 2 and result.stdout == "" and result.stderr.contains("--speck")
+    expect read_file_bytes("out/masks.rle") is none and read_file_bytes("out/report.txt") is none
+  })
+}

@@ -1,0 +1,21 @@
+#!/usr/bin/env python3
+"""Leaves a floating pin out of a large print, which then has to be the print without the pin."""
+import filecmp
+import os
+
+from prints import box, resin, sphere, write_stl
+
+# The pin is a speck on each of its 1,800 layers. The lid on it has nothing else to rest on.
+write_stl("globe.stl", sphere((0, 0, 50), 50, 100) + box((44, 44, 95), (48, 48, 96)))
+write_stl("pin.stl", box((46, 46, 5), (46.5, 46.5, 95)))
+
+screen = ["--screen", "11520x5120", "--pixel", "0.019x0.024"]
+for options in ([], ["--wall", 2, "--drain", 3]):
+    plain = resin("slice", "globe.stl", "-o", "plain", *screen, *options)
+    sifted = resin("slice", "globe.stl", "pin.stl", "-o", "sifted", *screen, *options, "--speck", 1000)
+    assert "\nlayer 1901: " in plain and "\nspecks: 1800\n" in sifted, sifted
+    assert sifted.replace("specks: 1800\n", "") == plain, sifted
+
+    names = sorted(os.listdir("plain"))
+    assert sorted(os.listdir("sifted")) == names
+    assert filecmp.cmpfiles("plain", "sifted", names, shallow=False)[1:] == (["report.txt"], [])
