@@ -4,7 +4,7 @@
 // up, so it neither joins two patches nor supports one.
 part proofs/islands
 
-import ./region { Region, Span, row_step, spans_have }
+import ./region { Region, Span, is_in_any, row_step, spans_have }
 
 // Columns from `left` up to but not including `right`, and the same for rows.
 pub data Bounds { left: Int, top: Int, right: Int, bottom: Int }
@@ -65,6 +65,18 @@ pub spec fn is_in_island(islands: [Island], at: Int) -> Bool {
   }
 }
 
+// Whether nothing is beneath these lit spans, and no other lit pixel is at their sides.
+pub spec fn float_alone(spans: [Span], lit: Region, beneath: Region) -> Bool {
+  opaque
+  every at: Int {
+    if is_in_any(spans, at) {
+      floats_at(lit, beneath, at, other => is_in_any(spans, other))
+    }
+  }
+}
+
+pub spec fn area_of(spans: [Span]) -> Int { spans.sum(span => max(Int(span.end) - span.start, 0)) }
+
 // Every patch that floats is among the islands, and every pixel of those is in such a patch.
 pub spec fn are_islands_of(islands: [Island], lit: Region, beneath: Region) -> Bool {
   (every patch: Set<Int>, at: Int {
@@ -87,6 +99,11 @@ pub fn find(lit: Region, beneath: Region) -> List<Island> {
   // No two patches are reported as one.
   claim every island in result { is_connected(island.spans) }
 
+  // Nor is a patch reported in parts, or as smaller than it is.
+  claim every island in result {
+    float_alone(island.spans, lit, beneath) and island.pixels == area_of(island.spans)
+  }
+
   var marks = List.filled(lit.size(), Mark.unseen), patch = List<Int>(), islands = List<Island>()
   var below = 0
   tops = top_spans(lit)
@@ -94,6 +111,9 @@ pub fn find(lit: Region, beneath: Region) -> List<Island> {
     invariant are_marks_right(marks, lit, beneath), are_listed(islands, marks, lit)
     invariant every i in 0..done { 0 <= tops[i] < marks.size and marks[tops[i]] is not :unseen }
     invariant every island in islands { is_connected(island.spans) }
+    invariant every island in islands {
+      float_alone(island.spans, lit, beneath) and island.pixels == area_of(island.spans)
+    }
 
     if marks[top] is not :unseen { continue }
     below = beneath.first_past(lit.span(top).start, below)
@@ -113,6 +133,7 @@ pub fn find(lit: Region, beneath: Region) -> List<Island> {
       spec earlier = islands
       islands.push(island_of(patch.map(i => lit.span(i))))
       proof lists_one_more(earlier, islands, before, marks, patch, lit)
+      proof patch_floats_alone(islands[earlier.size].spans, before, marks, patch, lit, beneath)
     }
   }
 
@@ -274,7 +295,7 @@ inline fn reaches_held(
 }
 
 fn island_of(take spans: List<Span>) -> Island {
-  claim result.spans == old spans
+  claim result.spans == old spans, result.pixels == area_of(old spans)
 
   var bounds = Bounds.around(spans[0])
   for span in spans { bounds = bounds.joined(Bounds.around(span)) }

@@ -17,7 +17,7 @@ import ./report { Report }
 import ./round { Round }
 import ./runs { exposure_from }
 import ./section { Section, Step }
-import ./sieve { Sieve, SpeckSize }
+import ./sieve { Sieve, SpeckSize, is_sifted_safely }
 import ./stencil { Stencil }
 import ./sweep { Sweep }
 
@@ -139,6 +139,10 @@ pub fn Worker.run<E>(edit self, take job: Job, write: fn(Int, [u8]) fails E) -> 
 
   claim if succeeds and old job is :drain(first, given, :cut(cutter)) {
     is_drained_from(result, first, given, cutter)
+  }
+
+  claim if succeeds and old job is :sift(first, given, sieve) {
+    is_sifted_from(result, first, given, sieve)
   }
 
   claim every all: Layers {
@@ -281,8 +285,41 @@ fn drained(first: Int, take layers: List<Stencil>, take round: Round) -> Outcome
   :drained(first, layers, round)
 }
 
+// What's lit just under layer i, given what's lit under them all.
+pub spec fn lit_under(layers: [Stencil], i: Int, beneath: Region?) -> Region? {
+  if 0 < i <= layers.size { layers[i - 1].lit } else { beneath }
+}
+
+// Whether a job gave back its own layers, less only specks, and a sieve that's ready for the next.
+pub spec fn is_sifted_from(outcome: Outcome, first: Int, given: [Stencil], sieve: Sieve) -> Bool {
+  outcome is :sifted(start, layers, after)
+    and start == first
+    and layers.size == given.size
+    and after.most == sieve.most
+    and after.beneath == lit_under(layers, layers.size, sieve.beneath)
+    and every i, layer in layers {
+      is_sifted_safely(layer, given[i], lit_under(layers, i, sieve.beneath), sieve.most)
+    }
+}
+
 fn sifted(first: Int, take layers: List<Stencil>, take sieve: Sieve) -> Outcome {
-  for edit layer in layers { sieve.sift(edit layer) }
+  claim is_sifted_from(result, first, old layers, old sieve)
+
+  for i in 0..layers.size {
+    invariant layers.size == (old layers).size, sieve.most == (old sieve).most
+    invariant every later in i..layers.size { layers[later] == (old layers)[later] }
+    invariant sieve.beneath == lit_under(layers, i, (old sieve).beneath)
+    invariant every done in 0..i {
+      is_sifted_safely(
+        layers[done],
+        (old layers)[done],
+        lit_under(layers, done, (old sieve).beneath),
+        sieve.most,
+      )
+    }
+
+    sieve.sift(edit layers[i])
+  }
 
   :sifted(first, layers, sieve)
 }

@@ -174,6 +174,28 @@ proof fn lists_one_more(
   claim are_listed(islands, marks, lit)
 }
 
+// A span that was reached earlier had all those that touch it reached then too. So it touches none
+// of a new patch's.
+proof fn patch_floats_alone(
+  spans: [Span],
+  before: [Mark],
+  marks: [Mark],
+  patch: [Int],
+  lit: Region,
+  beneath: Region,
+) {
+  require are_marks_right(before, lit, beneath), has_marked(before, marks, patch)
+  require every i in patch { is_followed(marks, lit, beneath, i) }
+  require spans.size == patch.size, every i in 0..patch.size { spans[i] == span_of(lit, patch[i]) }
+  claim float_alone(spans, lit, beneath)
+
+  prove every i in patch {
+    every h in 0..marks.size {
+      if touch(span_of(lit, i), span_of(lit, h)) { patch.has(h) }
+    }
+  }
+}
+
 spec fn has_tried_tops(marks: [Mark], lit: Region) -> Bool {
   every i in 0..marks.size { marks[i] is not :unseen or hangs_from_earlier(lit, i) }
 }
