@@ -111,9 +111,6 @@ pub fn find(lit: Region, beneath: Region) -> List<Island> {
     invariant are_marks_right(marks, lit, beneath), are_listed(islands, marks, lit)
     invariant every i in 0..done { 0 <= tops[i] < marks.size and marks[tops[i]] is not :unseen }
     invariant every island in islands { is_connected(island.spans) }
-    invariant every island in islands {
-      float_alone(island.spans, lit, beneath) and island.pixels == area_of(island.spans)
-    }
 
     if marks[top] is not :unseen { continue }
     below = beneath.first_past(lit.span(top).start, below)

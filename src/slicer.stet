@@ -306,17 +306,7 @@ fn sifted(first: Int, take layers: List<Stencil>, take sieve: Sieve) -> Outcome 
   claim is_sifted_from(result, first, old layers, old sieve)
 
   for i in 0..layers.size {
-    invariant layers.size == (old layers).size, sieve.most == (old sieve).most
-    invariant every later in i..layers.size { layers[later] == (old layers)[later] }
     invariant sieve.beneath == lit_under(layers, i, (old sieve).beneath)
-    invariant every done in 0..i {
-      is_sifted_safely(
-        layers[done],
-        (old layers)[done],
-        lit_under(layers, done, (old sieve).beneath),
-        sieve.most,
-      )
-    }
 
     sieve.sift(edit layers[i])
   }

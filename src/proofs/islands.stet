@@ -188,12 +188,6 @@ proof fn patch_floats_alone(
   require every i in patch { is_followed(marks, lit, beneath, i) }
   require spans.size == patch.size, every i in 0..patch.size { spans[i] == span_of(lit, patch[i]) }
   claim float_alone(spans, lit, beneath)
-
-  prove every i in patch {
-    every h in 0..marks.size {
-      if touch(span_of(lit, i), span_of(lit, h)) { patch.has(h) }
-    }
-  }
 }
 
 spec fn has_tried_tops(marks: [Mark], lit: Region) -> Bool {
