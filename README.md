@@ -30,6 +30,7 @@ is safe in a file of its own.
 |-|-|-|
 | `--wall MM` | solid | Hollow the model, and leave a wall this thick. **It's sealed without `--drain`** |
 | `--drain MM` | no holes | Give each hollow a hole of this diameter, or fill it if none fits. It needs `--wall` |
+| `--speck N` | all are kept | Leave out islands of at most N pixels, where N is from 1 to 1000 |
 | `--layer MM` | 0.05 | The height of a layer |
 | `--screen WxH` | 3840x2400 | The screen's size in pixels, up to 65535 each way |
 | `--pixel MM` | 0.05 | A pixel's size, or its width and height, as in `0.019x0.024` |
@@ -73,7 +74,31 @@ diameter. NOTES.md has the exact rules. There are limits:
   wouldn't flow through it. The same goes for the way out from beneath the hole.
 - A steep or crowded underside may need a smaller hole. If a large hollow is in `filled`, try one.
 - A hole is cut through whatever is in its way, and can leave new islands at its rim. They're reported
-  like any others.
+  like any others, and `--speck` leaves out the small ones.
+
+## Specks
+An island of a pixel or two is too small for a support, and cures as a loose flake. `--speck N` makes
+every island of at most N pixels black, where a gray pixel counts as one. It works with or without
+`--wall` and `--drain`:
+
+    $ resin slice examples/lamp.stl --wall 2 --drain 3 --speck 4 -o tmp/lamp
+    layers: 600
+    resin: 3.283777 ml
+    islands: 1
+    layer 244: 16 pixels in a 4x4 box at (2078, 1198)
+    specks: 3
+    drains: 1 (1.611343 ml)
+    layers 1-40: 1.611343 ml at (1710, 1170)
+    filled: 0 (0.000000 ml)
+    pockets: 0 (0.000000 ml)
+
+Specks are left out last, so the walls, the holes, `drains`, `filled` and the number of layers don't
+change. The resin, islands, pictures and pockets are those of the masks without the specks.
+
+**A speck that's left out holds nothing up.** A patch that rested only on specks is an island, and is
+a speck too if it's small enough. The lamp's hanging tip starts on layer 241, so here it loses three
+layers, and is reported where it first has more than 4 pixels. A part that starts in the air and never
+grows past N pixels is left out altogether, and counts as a speck on each of its layers.
 
 ## Speed
 Layers are kept as runs, so the work follows the length of their outlines and not the screen's area.
@@ -95,6 +120,10 @@ hole that never fits is looked for all the way up, which takes about 12 s for 25
 window also holds as many layers as a hole may be deep. Beyond that and the report, all that's kept
 is a note of each low point in a drained hollow, or in a pocket of the model's own that has as many
 pixels as the circle.
+
+`--speck` adds under a tenth on the figures and the bust, and up to two thirds if nearly every layer has
+a speck. One core at a time leaves them out, so ten million specks take about two and a half times as
+long as slicing without it. It keeps just one more layer's outline.
 
 A thicker wall takes longer: 1.7 s for the globe with `--wall 10`. Memory holds the meshes and a
 window of layers, so it grows with the wall, the number of cores and the length of a layer's
@@ -126,8 +155,9 @@ arguments are in src/proofs.
    the report, with the diameter that was asked for, and that only hollows are filled.
 4. *Islands.* On each layer but the first, the islands' pixels are exactly those of the patches with
    nothing beneath them, going by the bytes of that layer and the one below. No two patches count as
-   one island. That a patch isn't listed twice or in parts is only tested, as are its size and box,
-   gathering the jobs' islands into the report, its words and the pictures.
+   one island, and none is listed in parts or as smaller than it is. That a patch isn't listed twice
+   or as larger is only tested, as are its box, gathering the jobs' islands into the report, its words
+   and the pictures.
 5. *The volume.* A layer's exposure is read back from the runs that are written, and is the sum of
    their lengths times their grays. The total has each layer once. Turning it into milliliters is
    only tested, as are the frames around the runs.
@@ -138,18 +168,22 @@ arguments are in src/proofs.
 7. *A whole print.* This is only tested.
 8. *Pockets.* Finding them is only tested.
 9. *No trapped resin.* This is only tested, as is the choice of each hole.
+10. *Specks.* A pixel that's changed is made black, and was in a patch of at most N pixels with nothing
+    beneath it in the last layer that was sifted. It's only tested that one job's last layer is carried
+    to the next job, that N is the one asked for, that *every* speck is left out, and that they're
+    counted right.
 
-For 3 to 5, it's proved that each job is given the right layers whatever order the others finish in,
-that it hollows, drains, searches and totals those, and that what it writes is their runs in their
-places. That it writes all of them is only tested. So are the loops in src/output.stet that go through
-the rounds of draining, and that carry jobs to the cores and their bytes to the disk.
+For 3 to 5 and 10, it's proved that each job is given the right layers whatever order the others finish
+in, that it hollows, drains, sifts, searches and totals those, and that what it writes is their runs in
+their places. That it writes all of them is only tested. So are the loops in src/output.stet that go
+through the rounds of draining, and that carry jobs to the cores and their bytes to the disk.
 
 No bytes can make the STL parser, or the decoders of a mask file's header and layers, panic.
 
 **Checked at run time,** with a panic and no report if it fails
 - The edges that are drawn are in order and on the screen, and so are the spans of every region. A
-  cavity lies within white runs, and what's filled or drilled is on the screen. The proofs of 3 and 4
-  rest on these checks, and so don't depend on the cutting being right.
+  cavity lies within white runs, and what's filled or cut is on the screen. The proofs of 3, 4
+  and 10 rest on these checks, and so don't depend on the cutting being right.
 - A tangle's cover is from none to full, and a segment's ends fit in 48 bits.
 - Any other index or sum that the compiler can't prove safe, unless it's written to wrap. Those that
   wrap with no proof or check are hashes, the checksum that finds where a shell closes, the turning
@@ -159,6 +193,8 @@ No bytes can make the STL parser, or the decoders of a mask file's header and la
 **Tested**
 - Coverage, union, hollowing, islands and volume are compared with slow pixel-by-pixel models on
   generated inputs. That's done for whole runs of the command too, on overlapping boxes.
+- Specks are compared with a flood fill of each layer in turn, and none may be left in the result.
+  test/specks.py checks that a large print with a floating pin comes out as if it had none.
 - Turned shells and cavities are compared with a model of half-spaces, on generated convex shells.
   Blocks that are mirrored, flush, folded or hollow are compared with a count of the solids and
   cavities around each pixel. On generated slopes, a shell whose face, edge or tip touches the

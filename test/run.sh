@@ -35,6 +35,15 @@ printf '%s\n' 'layers: 600' 'resin: 3.283778 ml' 'islands: 1' \
   'layers 1-40: 1.611343 ml at (1710, 1170)' 'filled: 0 (0.000000 ml)' 'pockets: 0 (0.000000 ml)' |
   diff - out
 
+# And the one without specks.
+expect_exit 0 slice "$(dirname "$0")/../examples/lamp.stl" --wall 2 --drain 3 --speck 4 -o sifted
+printf '%s\n' 'layers: 600' 'resin: 3.283777 ml' 'islands: 1' \
+  'layer 244: 16 pixels in a 4x4 box at (2078, 1198)' 'specks: 3' 'drains: 1 (1.611343 ml)' \
+  'layers 1-40: 1.611343 ml at (1710, 1170)' 'filled: 0 (0.000000 ml)' 'pockets: 0 (0.000000 ml)' |
+  diff - out
+test -s sifted/islands-00244.png
+test ! -e sifted/islands-00241.png
+
 expect_exit 2 slice "$(dirname "$0")/../examples/lamp.stl" --drain 3 -o unwritten
 expect_text err '--wall'
 test ! -e unwritten
