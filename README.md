@@ -132,53 +132,49 @@ cut an extra time to find them, which about doubles the time to slice it solid. 
 times as long if a cavity's wall slopes and is under two pixels thick.
 
 ## How it's checked
-The numbers are those of the rules in NOTES.md. The proofs are about runs that finish, and the longer
-arguments are in src/proofs.
+The numbers are those of the rules in NOTES.md. A proof covers one step of the work, in a run that
+finishes. The longer arguments are in src/proofs.
 
-**Proved, and where each proof stops**
-1. *Grays.* Given where a row's 16 scan lines cross one edge, or a pair of edges, each pixel's cover
-   is exact and from none to full, and is rounded to the nearest gray. The sums that step a segment
-   from line to line never wrap. Cutting the triangles, which is done in floats, is only tested. So
-   are choosing which crossings of a pair count, rows where more edges are tangled, and putting the
-   grays in their pixels, which includes inverting them where a row leaves the model.
-2. *The union.* A crossing counts as an edge just when it goes into or out of the spots that are in
-   more of some file's solids than of its cavities, where a fold counts as a solid. So a spot in a
-   solid is empty only inside one of its own file's cavities, and a shell counts for nothing outside
-   itself. Taking the crossings in order is only tested. So is which triangles form a shell, which
-   file it's counted in, which shells are turned and which are cavities.
-3. *The wall.* Hollowing changes no pixel that's within the wall thickness of one that isn't white,
-   or of the plate, the top or the screen's border. That's proved of the layers' bytes, through the
-   ball, the discs, the window of layers and taking the cavity out of the runs. A print is skipped as
-   too small only if none of it could be removed. That hollowing removes *all* that it may is only
-   tested. After that, draining darkens no pixel outside the circles of the planned holes, and a circle
-   is just the pixels within half its diameter. It's only tested that the planned holes are those in
-   the report, with the diameter that was asked for, and that only hollows are filled.
-4. *Islands.* On each layer but the first, the islands' pixels are exactly those of the patches with
-   nothing beneath them, going by the bytes of that layer and the one below. No two patches count as
-   one island, and none is listed in parts or as smaller than it is. That a patch isn't listed twice
-   or as larger is only tested, as are its box, gathering the jobs' islands into the report, its words
-   and the pictures.
-5. *The volume.* A layer's exposure is read back from the runs that are written, and is the sum of
-   their lengths times their grays. The total has each layer once. Turning it into milliliters is
-   only tested, as are the frames around the runs.
-6. *Closed meshes.* A mesh is accepted only if each edge of its faces is paired with one that goes
-   the other way between equal points. It's only tested that those faces are the file's triangles,
-   that turning a shell keeps them paired, that every closed mesh is accepted, and that a model
-   that doesn't fit is refused.
+**What's proved of each rule**
+1. *Grays.* Each row of pixels is measured along 16 lines. Given where those cross one edge or two,
+   it's proved that a pixel's covered share is exact, and is rounded to the nearest gray. The rest is
+   only tested: cutting the triangles, choosing which crossings count, places where more edges meet,
+   and putting the grays in their pixels.
+2. *The union.* Given the shells around a spot, it's proved that the spot prints just when it's in more
+   of some file's solids than of that file's cavities. So an overlap is no hole, and a cavity takes
+   nothing from another file or from outside itself. It's only tested which triangles form a shell,
+   which file it belongs to, whether it's a solid or a cavity, and which spots it surrounds.
+3. *The wall.* It's proved that hollowing changes no pixel within the wall thickness of the outside.
+   That's any pixel that isn't white, the plate, the air above the print and the screen's border. It's
+   also proved that draining darkens only pixels within half a diameter of a hole's center, on that
+   hole's layers. It's only tested that those holes are the ones in the report, that only hollows are
+   filled, and that hollowing removes *all* that it may.
+4. *Islands.* On each layer but the first, it's proved that the search finds every patch with nothing
+   beneath it, and no other pixel. It never joins two patches, splits one or makes one out to be
+   smaller. It's only tested that each is in the report just once, with its true size and box, and in
+   a picture.
+5. *The volume.* It's proved that the total is the sum of the grays in the finished masks, with each
+   layer counted once. Turning that into milliliters is only tested.
+6. *Closed meshes.* It's proved that a mesh is accepted only if each edge is paired with one that goes
+   the other way. It's only tested that the mesh has the file's triangles and stays closed when a
+   shell is turned, that every closed mesh is accepted, and that a model that doesn't fit is refused.
 7. *A whole print.* This is only tested.
-8. *Pockets.* Finding them is only tested.
+8. *Pockets.* Finding them, and their volumes, is only tested.
 9. *No trapped resin.* This is only tested, as is the choice of each hole.
-10. *Specks.* A pixel that's changed is made black, and was in a patch of at most N pixels with nothing
-    beneath it in the last layer that was sifted. It's only tested that one job's last layer is carried
-    to the next job, that N is the one asked for, that *every* speck is left out, and that they're
-    counted right.
+10. *Specks.* It's proved that a pixel is changed only to black, and only if its whole patch has at most
+    N pixels and nothing beneath it. It's only tested that each layer is compared with the right one,
+    that the first is left alone, that *every* speck is left out, and that they're counted right.
 
-For 3 to 5 and 10, it's proved that each job is given the right layers whatever order the others finish
-in, that it hollows, drains, sifts, searches and totals those, and that what it writes is their runs in
-their places. That it writes all of them is only tested. So are the loops in src/output.stet that go
-through the rounds of draining, and that carry jobs to the cores and their bytes to the disk.
+The layers are shared among the cores in batches. For 3, 4, 5 and 10, it's proved that they keep their
+places, in whatever order the batches finish. The code around these steps is only tested:
+- Passing on your options, so that the wall, the diameter, N and the pixels' and layers' sizes are
+  those that you asked for.
+- Setting up the batches and handing them to the cores. That includes telling them how many layers
+  the wall reaches, which the proof of 3 relies on, and `--drain`'s three passes through the print.
+- Writing the report's words, and getting every layer onto the disk with its size and checksum.
 
-No bytes can make the STL parser, or the decoders of a mask file's header and layers, panic.
+It's also proved that no bytes can crash the parsing of an STL file, or the decoding of a mask file's
+header and layers. That doesn't cover slicing or drawing what was read.
 
 **Checked at run time,** with a panic and no report if it fails
 - The edges that are drawn are in order and on the screen, and so are the spans of every region. A
