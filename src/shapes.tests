@@ -89,6 +89,11 @@ pub fn tetrahedron(corners: [Corner; 4]) -> List<Facet> {
 
 pub fn inside_out(facets: [Facet]) -> List<Facet> { facets.map(([a, b, c]) => [a, c, b]) }
 
+// Each triangle is followed by its reverse, so none of them encloses anything.
+pub fn double_sided(facets: [Facet]) -> List<Facet> {
+  facets.flat_map(facet => [facet] + inside_out([facet]))
+}
+
 pub fn facets_of(joined: Mesh) -> List<Facet> {
   joined.patches.flat_map(part => part.faces.map(face => part.corners(face)))
 }
