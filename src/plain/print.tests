@@ -66,6 +66,18 @@ pub fn of(
   Print { masks, report: report + speck_line + drain_lists + pockets, pictures }
 }
 
+// The first file whose layers are all black, if the others are taken off the plate.
+pub fn first_unlit(models: [List<Facet>], machine: Printer) -> Int? {
+  placed = Sweep(models.map(facets => Mesh(facets)), machine)
+  for file in 0..models.size {
+    var alone = copy placed
+    alone.keep_only(file)
+    if alone.advance(alone.layer_count).all(layer => exposure(layer) == 0) { return file }
+  }
+
+  none
+}
+
 fn grids_of(layers: [Mask], machine: Printer) -> List<grids.Grid> {
   layers.map(layer => grids.pixels(layer, machine.screen.width))
 }

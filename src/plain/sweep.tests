@@ -239,6 +239,11 @@ fn first_cut_from(vertex: Vertex) -> u32 {
   u32(vertex.z.ceil().to_int() else panic("the model's height was checked"))
 }
 
+// Leaves one file's faces, where they are.
+pub fn Sweep.keep_only(edit self, file: Int) {
+  @faces = @faces.filter(face => @shells[face.shell].file == file)
+}
+
 pub fn Sweep.is_done(self) -> Bool { @next_layer == @layer_count }
 
 // Returns the next layers, of which there are fewer than `count` only at the top of the model.
