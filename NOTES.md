@@ -23,6 +23,7 @@ Drain holes and specks are the only exceptions to 1, 2 and 3.
 8. Every pocket in the written masks is counted in the report, and no open air is.
 9. With `--drain`, hollowing traps no resin: each hollow reaches open air or is filled.
 10. `--speck` leaves out only specks. Every other pixel is as it is without the option.
+11. Every file in an accepted print lights a pixel by itself.
 
 ## Other rules
 - A layer is the model's cross-section halfway up it. A feature that lies between two cuts isn't
@@ -65,6 +66,9 @@ Drain holes and specks are the only exceptions to 1, 2 and 3.
 - A gray pixel counts toward the volume by its share of white. Resin trapped in a pocket isn't counted.
 - A mesh is closed if each edge is used equally often in both directions. Corners have to be exactly
   equal to be joined, and each file has to be closed by itself.
+- Whether a file lights a pixel is judged where it lies among the others, before hollowing, drains and
+  specks, and any gray counts. It's asked once all the files have been read and found to fit the screen,
+  so those refusals come first.
 - Triangles that are joined by corners form a shell, which ends as soon as those so far in the file are
   closed. So solids that touch are separate shells, but stay one if their triangles are mixed together.
 - A file with a mirrored solid isn't refused. A buried shell that faces the other way is a cavity,

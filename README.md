@@ -19,6 +19,9 @@ that would be printed with nothing beneath them, and the pockets that would trap
 moved together to the middle of the screen and down onto the plate. `show` draws one layer as a PNG.
 Layers count from 1, and pixels from (0, 0) at the top left, as seen from above.
 
+A file that would light no pixel by itself, such as an empty or a double-sided one, is refused, and the
+first is named. One that's hidden inside another, or given twice, is fine.
+
 A shell is a cavity if it's buried in its file's solids and faces the other way from them. If it
 reaches their surface, even only flush, it prints as a solid. That's a guess, and it can go wrong in
 three ways. A mirrored part that's buried in another is taken for a cavity. Touching parts whose
@@ -164,6 +167,8 @@ finishes. The longer arguments are in src/proofs.
 10. *Specks.* It's proved that a pixel is changed only to black, and only if its whole patch has at most
     N pixels and nothing beneath it. It's only tested that each layer is compared with the right one,
     that the first is left alone, that *every* speck is left out, and that they're counted right.
+11. *No missing file.* It's proved that nothing is written unless the search for a file that lights no
+    pixel has found none. The search itself is only tested.
 
 The layers are shared among the cores in batches. For 3, 4, 5 and 10, it's proved that they keep their
 places, in whatever order the batches finish. The code around these steps is only tested:
@@ -201,6 +206,8 @@ header and layers. That doesn't cover slicing or drawing what was read.
 - The check for a closed mesh is compared with a count of its edges.
 - The masks, the report and the pictures are compared byte for byte with those of the plain slicer
   in src/plain, on generated models, and with the cores' jobs finishing in any order.
+- Which prints are accepted is compared with that slicer's cuts of each file alone, on generated
+  scraps that are empty, double-sided, thin or faint.
 - test/vectors.py compares the default build with one for AVX2 and one with no vectors. A machine
   without AVX-512 can't run that version, so there it goes untested.
 - Python scripts read the masks and the pictures with code of their own, and check the globe's wall

@@ -30,26 +30,37 @@ pub fn Walker.band(edit self, model: Plate, first: Int, end: Int) -> List<Slope>
   cuts = model.placement.cuts(first, end)
   var slopes = List<Slope>(), first_shell = u32(0)
   for joined in model.meshes {
-    @progress.grow_to(joined.patches.size * max_faces, :unseen)
-    groups = groups_in(joined, cuts)
-    slopes.reserve(groups.size * group_size)
-    for start in groups {
-      part = joined.patches[start >> face_bits]
-      for i, face in part.faces.chunk_up_to(start % max_faces / group_size, group_size) {
-        if @progress[start + i] is :listed { continue }
-        [a, b, c] = part.corners(face)
-        heights = Heights { low: min(a.z, min(b.z, c.z)), high: max(a.z, max(b.z, c.z)) }
-        if heights.meets(cuts) and heights.low < heights.high {
-          @walk(joined, u32(start + i), cuts, first_shell, edit slopes)
-        }
-      }
-    }
-
-    for start in groups { @progress[start..start + group_size].fill(:unseen) }
+    @add_faces(joined, cuts, first_shell, edit slopes)
     first_shell += u32(joined.faces_in.size)
   }
 
   slopes
+}
+
+// Adds one file's part of a band. Its shells are numbered from `first_shell` on.
+pub fn Walker.add_faces(
+  edit self,
+  joined: Mesh,
+  cuts: Heights,
+  first_shell: u32,
+  edit slopes: List<Slope>,
+) {
+  @progress.grow_to(joined.patches.size * max_faces, :unseen)
+  groups = groups_in(joined, cuts)
+  slopes.reserve(groups.size * group_size)
+  for start in groups {
+    part = joined.patches[start >> face_bits]
+    for i, face in part.faces.chunk_up_to(start % max_faces / group_size, group_size) {
+      if @progress[start + i] is :listed { continue }
+      [a, b, c] = part.corners(face)
+      heights = Heights { low: min(a.z, min(b.z, c.z)), high: max(a.z, max(b.z, c.z)) }
+      if heights.meets(cuts) and heights.low < heights.high {
+        @walk(joined, u32(start + i), cuts, first_shell, edit slopes)
+      }
+    }
+  }
+
+  for start in groups { @progress[start..start + group_size].fill(:unseen) }
 }
 
 // Returns the first face of each group that reaches into the band.

@@ -10,6 +10,7 @@ import ./printer { Length, Pixel, Printer, Screen }
 import ./sieve { SpeckSize }
 import ./slicer { Slicer }
 import ./stl
+import ./unlit
 
 // Turns closed STL meshes into exposure masks for a resin printer.
 type Command =
@@ -54,6 +55,10 @@ fn read_model(file: cli.File) -> Mesh {
 }
 
 fn slice(models: [cli.File], options: SliceOptions) {
+  claim before output.write_print(_, job_source, _) {
+    unlit.first_in(job_source.model) returned none
+  }
+
   machine = Printer { screen: options.screen, pixel: options.pixel, layer: options.layer }
   var meshes = List<Mesh>()
   for i, loaded in take load.binary_meshes(models.map(file => file.path())) {
@@ -61,7 +66,13 @@ fn slice(models: [cli.File], options: SliceOptions) {
   }
 
   slicer = Slicer(meshes, machine, options.wall, options.drain, options.speck) catch e {
-    fail Failure.refused("{e}")
+    // With no layers, every file is unlit.
+    fail Failure.refused(if e is :no_layers { "{models[0].text()}: {e}" } else { "{e}" })
+  }
+
+  if unlit.first_in(slicer.model) is some(file) {
+    reason = "it would light no pixel, so it may be empty, double-sided, or too small or thin"
+    fail Failure.refused("{models[file].text()}: {reason}")
   }
 
   io.write_stdout(output.write_print(options.out.path(), slicer)) catch e {

@@ -3,7 +3,7 @@ part proofs/mesh
 
 import graph { UnionFind }
 import ./patch {
-  Builder, Face, FaceId, Patch, Piece, corner_of, face_bits, is_closed, is_linked, is_same,
+  Builder, Cuboid, Face, FaceId, Patch, Piece, corner_of, face_bits, is_closed, is_linked, is_same,
   max_faces,
 }
 import ./plate { Placement }
@@ -69,6 +69,13 @@ pub fn Mesh.of_patches(take pieces: List<Piece>) -> Mesh {
   pair_seams(edit patches, rising, falling)
   faces_in = shells.find(edit patches, joined.labels(cluster_count))
   Mesh { patches, faces_in }
+}
+
+// If there are no triangles, its low corner is above its high one.
+pub fn Mesh.box(self) -> Cuboid {
+  var box = Cuboid {}
+  for part in @patches { box = box.joined(part.box) }
+  box
 }
 
 // Leaves only cavities facing inward. Call it once the mesh has its place on the screen.

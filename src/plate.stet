@@ -67,9 +67,7 @@ fn Placement.cut_height(self, layer: Int) -> F32 {
 // The meshes are moved together, to the middle of the screen and down onto the plate.
 pub fn Plate.new(take meshes: List<Mesh>, machine: Printer) -> Plate {
   var box = Cuboid {}
-  for joined in meshes {
-    for part in joined.patches { box = box.joined(part.box) }
-  }
+  for joined in meshes { box = box.joined(joined.box()) }
 
   Cuboid { low, high } = box
   if low.x > high.x { fail Misfit.no_layers }
@@ -96,6 +94,11 @@ pub fn Plate.new(take meshes: List<Mesh>, machine: Printer) -> Plate {
   if top == 0 { fail Misfit.no_layers }
   for edit joined in meshes { joined.sort_into_solids(placement, top) }
   Plate { meshes, machine, placement, layer_count: u32(top) }
+}
+
+// The first layer that's cut at or above one of the model's corners.
+pub fn Plate.first_cut_from(self, z: F32) -> Int {
+  @placement.z(z).ceil().to_int() else panic("the model's height was checked")
 }
 
 // An STL file rounds its numbers, so a model may be too large by less than would change a gray.
