@@ -20,18 +20,35 @@ def prism(x, y, radius, bottom, top, sides):
     return triangles
 
 
-def processor_seconds(triangles):
+def cone(radius, bottom, top, sides):
+    turns = [math.tau * i / sides for i in range(sides)]
+    rim = [(radius * math.cos(turn), radius * math.sin(turn), bottom) for turn in turns]
+    edges = zip(rim, rim[1:] + rim[:1])
+    return [face for a, b in edges for face in ((a, b, (0, 0, top)), ((0, 0, bottom), b, a))]
+
+
+def moved(triangles, move):
+    return [[move(*point) for point in corners] for corners in triangles]
+
+
+coarse = ["--pixel", 0.2, "--layer", 0.2]
+fine = ["--screen", "11520x5120", "--pixel", "0.019x0.024", "--layer", 0.03]
+
+
+def processor_seconds(triangles, options):
+    """Returns the report too."""
     write_stl("model.stl", triangles)
     before = sum(os.times()[2:4])
-    resin("slice", "model.stl", "-o", "print", "--pixel", 0.2, "--layer", 0.2)
-    return sum(os.times()[2:4]) - before
+    report = resin("slice", "model.stl", "-o", "print", *options)
+    return sum(os.times()[2:4]) - before, report
 
 
-def check(name, solids, cavities):
-    """The same triangles, all facing out, show how fast this machine is."""
-    filled = processor_seconds(solids + cavities)
-    hollow = processor_seconds(solids + inside_out(cavities))
+def check(name, solids, cavities, options=coarse):
+    """The same triangles, all facing out, show how fast this machine is. Returns the hollow one's report."""
+    filled, _ = processor_seconds(solids + cavities, options)
+    hollow, report = processor_seconds(solids + inside_out(cavities), options)
     assert hollow <= 10 * filled + 0.5, f"{name}: {hollow:.2f} s, against {filled:.2f} s if it's filled"
+    return report
 
 
 def turned(triangles, turns):
@@ -51,3 +68,11 @@ models = {
 for name, (solids, cavities) in models.items():
     for turns in range(3):
         check(f"{name}, turned {turns} times", turned(solids, turns), turned(cavities, turns))
+
+report = check("a cone", box((-55, -55, 0), (55, 55, 120)), cone(50, 3, 117, 10000), fine)
+assert "\nresin: 1153.561355 ml\n" in report and "\npockets: 1 " in report, report
+
+channels = [face for i in range(1, 11) for j in range(1, 6) for face in prism(10 * i, 8 * j, 2, 5, 115, 360)]
+channels = moved(channels, lambda x, y, z: (x, y + 60 * (z == 115), z))
+report = check("leaning channels", box((0, 0, 0), (110, 110, 120)), channels, fine)
+assert "\nresin: 1382.913651 ml\n" in report and "\npockets: 50 " in report, report
