@@ -2,6 +2,8 @@
 """Checks that the time to slice a model with cavities of its own stays in step with its size."""
 import math
 import os
+import random
+import re
 
 from prints import box, resin, sphere, write_stl
 
@@ -29,6 +31,21 @@ def cone(radius, bottom, top, sides):
 
 def moved(triangles, move):
     return [[move(*point) for point in corners] for corners in triangles]
+
+
+def leaning(triangles, tilt, heading):
+    """Tips a model over from upright, and then turns it about z."""
+
+    def move(x, y, z):
+        x, z = x * math.cos(tilt) + z * math.sin(tilt), z * math.cos(tilt) - x * math.sin(tilt)
+        return x * math.cos(heading) - y * math.sin(heading), x * math.sin(heading) + y * math.cos(heading), z
+
+    return moved(triangles, move)
+
+
+def milliliters(triangles):
+    turns = [(0, 1, 2), (1, 2, 0), (2, 0, 1)]
+    return sum(a[i] * (b[j] * c[k] - b[k] * c[j]) for a, b, c in triangles for i, j, k in turns) / 6000
 
 
 coarse = ["--pixel", 0.2, "--layer", 0.2]
@@ -76,3 +93,24 @@ channels = [face for i in range(1, 11) for j in range(1, 6) for face in prism(10
 channels = moved(channels, lambda x, y, z: (x, y + 60 * (z == 115), z))
 report = check("leaning channels", box((0, 0, 0), (110, 110, 120)), channels, fine)
 assert "\nresin: 1382.913651 ml\n" in report and "\npockets: 50 " in report, report
+
+# Each cavity is tried in a sleeve that leans with it and leaves about a millimeter, and in an upright block.
+shapes = {
+    "a pipe": (prism(0, 0, 3, -50, 50, 64), prism(0, 0, 2, -49, 49, 2000)),
+    "a funnel": (cone(17, -1, 85, 64), cone(15.5, 0, 78, 3000)),
+    "a lid": (cone(50, -1, 7, 64), cone(36, 0, 5, 10000)),
+    "a tin": (prism(0, 0, 30, -2, 2, 64), prism(0, 0, 29, -1, 1, 5000)),
+}
+
+draws = random.Random(1)
+for name, shells in shapes.items():
+    for low, high in [(0, 0), (0, 10), (10, 80), (80, 90), (90, 90)]:
+        angles = draws.uniform(low, high), draws.uniform(0, 360)
+        sleeve, cavity = (leaning(shell, *map(math.radians, angles)) for shell in shells)
+        axes = list(zip(*(point for corners in sleeve for point in corners)))
+        block = box(list(map(min, axes)), list(map(max, axes)))
+        for host, solid in [("sleeve", sleeve), ("block", block)]:
+            label = "{} in a {}, tilted by {:.1f} degrees toward {:.1f}".format(name, host, *angles)
+            report = check(label, solid, cavity, fine)
+            printed = float(re.search(r"resin: (\S+) ml", report)[1])
+            assert abs(milliliters(solid) - milliliters(cavity) - printed) <= milliliters(sleeve) / 100, report
