@@ -3,7 +3,7 @@
 // A shell's corners can't tell that, since a strut may have all of them inside other solids. So the
 // shells are cut as they will be for the print, with one scan line to a row.
 import parallel
-import ./interior { Interior, Spot, Window, middle_from }
+import ./interior { Interior, Run, Span, Spot, Window, middle_from }
 import ./patch { Heights, Patch, group_size }
 import ./plate { Placement }
 import ./stl { Point }
@@ -109,18 +109,18 @@ fn scan_band(
   hosts = triangles_in(patches, placement, cuts, shell => roles[shell] is :host)
   bounds = Window.of_layers(first, last).around(guests.flat_map(guest => guest.spots()))
   var crossings = List<Crossing>(), visits = List.filled(roles.size, Visit {})
-  var inside = Interior(bounds)
+  var runs = List<Run>()
   for layer in bounds.low[2]..=bounds.high[2] {
     crossings.clear()
     for guest in guests { guest.cross(layer, bounds, edit crossings) }
     for host in hosts { host.cross(layer, bounds, edit crossings) }
     crossings.sort_by_int(crossing => crossing.place)
-    follow(crossings, layer, roles, edit visits, edit found, edit inside)
+    follow(crossings, layer, roles, edit visits, edit found, edit runs)
     guests.retain(guest => not is_settled(found[guest.shell]))
     if guests.is_empty() { return }
   }
 
-  inside.finish()
+  inside = Interior(bounds, runs)
   for guest in guests {
     edit fit = found[guest.shell]
     fit.is_close = fit.is_close or not inside.surrounds(guest.spots())
@@ -218,7 +218,7 @@ fn follow(
   roles: [Role],
   edit visits: [Visit],
   edit found: [Fit],
-  edit inside: Interior,
+  edit runs: List<Run>,
 ) {
   var hosts_around = 0, open = 0, last = 0, entered = 0
   for Crossing { place, shell, winding } in crossings {
@@ -232,7 +232,8 @@ fn follow(
     if roles[shell] is :host {
       hosts_around += Int(enters) - Int(leaves)
       if hosts_around == 0 {
-        inside.add(u32(entered % row_step), u32(place % row_step), place / row_step, layer)
+        span = Span { start: u32(entered % row_step), end: u32(place % row_step) }
+        runs.push(Run { span, y: i32(place / row_step), layer })
       }
     } else if enters {
       (visit.start, visit.open_before) = (place, open)

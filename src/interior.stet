@@ -39,36 +39,93 @@ pub inline fn middle_from(at: F64) -> Int {
 inline fn Window.length(self, axis: Int) -> Int { @high[axis] - @low[axis] }
 
 // The columns from `start` up to but not including `end`.
-data Span { start: u32, end: u32 }
+pub data Span { start: u32, end: u32 }
 
-// It has the rows of each layer of `bounds` in turn. A row's spans are in order, and don't touch.
-pub type Interior { bounds: Window, spans: Rows<Span> = Rows.new() }
+// The middles that are inside, for blocks of rows and layers. A block has just the columns that are
+// inside on all of its rows and layers, as spans that are in order and don't touch.
+type Grid { rows: Int, layers: Int, spans: Rows<Span> = Rows.new() }
 
-pub fn Interior.new(bounds: Window) -> Interior { Interior { bounds } }
+inline fn Grid.block(self, y: Int, layer: Int) -> [Span] { @spans.row(layer * @rows + y) }
 
-inline fn Interior.index_of(self, y: Int, layer: Int) -> Int {
-  (layer - @bounds.low[2]) * (@bounds.length(1) + 1) + y - @bounds.low[1]
+// Joins the blocks in pairs, along the rows if `y_bits` is 1, or the layers if `layer_bits` is.
+fn Grid.halved(self, y_bits: Int, layer_bits: Int) -> Grid {
+  var half = Grid { rows: (@rows + y_bits) >> y_bits, layers: (@layers + layer_bits) >> layer_bits }
+  for layer in 0..@layers by 1 << layer_bits {
+    for y in 0..@rows by 1 << y_bits {
+      next = @block(min(y + y_bits, @rows - 1), min(layer + layer_bits, @layers - 1))
+      add_overlaps(@block(y, layer), next, edit half.spans)
+      half.spans.end_row()
+    }
+  }
+
+  half
 }
 
-// Spans have to be added in order.
-pub inline fn Interior.add(edit self, start: u32, end: u32, y: Int, layer: Int) {
-  @spans.end_rows_to(@index_of(y, layer))
-  if edit @spans.last_in_row() is some(last) and last.end == start {
-    last.end = end
-  } else {
-    @spans.push(Span { start, end })
+inline fn add_overlaps(a: [Span], b: [Span], edit overlaps: Rows<Span>) {
+  var i: Size = 0, j: Size = 0
+  while i < a.size and j < b.size {
+    both = Span { start: max(a[i].start, b[j].start), end: min(a[i].end, b[j].end) }
+    if both.start < both.end { overlaps.push(both) }
+    (i, j) = (i + Int(a[i].end == both.end), j + Int(b[j].end == both.end))
   }
 }
 
-// Call this after the last span.
-pub fn Interior.finish(edit self) {
-  @spans.end_rows_to(@index_of(@bounds.high[1], @bounds.high[2]) + 1)
+// A span of middles that are inside.
+pub data Run { span: Span, y: i32, layer: Int }
+
+// The blocks of `grids[j][i]` have 2^j layers and 2^i rows. So a window of any size or shape is
+// covered by a few blocks, and a long triangle costs little more than a short one.
+pub type Interior {
+  bounds: Window,
+  grid_rows: List<Size>,  // The row of the finest grid that stands for each row of the bounds.
+  grids: List<List<Grid>>,
 }
 
+// The runs are within the bounds' rows and layers, and in order.
+pub fn Interior.new(bounds: Window, runs: [Run]) -> Interior {
+  grid_rows = grid_rows_for(bounds, runs)
+  var finest = Grid { rows: grid_rows[bounds.length(1)] + 1, layers: bounds.length(2) + 1 }
+  for Run { span, y, layer } in runs {
+    finest.spans.end_rows_to((layer - bounds.low[2]) * finest.rows + grid_rows[y - bounds.low[1]])
+    if edit finest.spans.last_in_row() is some(last) and last.end == span.start {
+      last.end = span.end
+    } else {
+      finest.spans.push(span)
+    }
+  }
+
+  finest.spans.end_rows_to(finest.rows * finest.layers)
+  (row_levels, layer_levels) = (level_for(finest.rows - 1), level_for(finest.layers - 1))
+  var grids: List<List<Grid>> = [[finest]]
+  for j in 0..layer_levels { grids.push([grids[j][0].halved(0, 1)]) }
+  for edit same_layers in grids {
+    for i in 0..row_levels { same_layers.push(same_layers[i].halved(1, 0)) }
+  }
+
+  Interior { bounds, grid_rows, grids }
+}
+
+// Most of the rows around a slender model are empty, so one row stands for each stretch of those.
+fn grid_rows_for(bounds: Window, runs: [Run]) -> List<Size> {
+  var is_used = List.filled(bounds.length(1) + 1, false), rows: List<Size> = [0]
+  for run in runs { is_used[run.y - bounds.low[1]] = true }
+  for y in 1..is_used.size { rows.push(rows[y - 1] + Int(is_used[y - 1] or is_used[y])) }
+  rows
+}
+
+// Three blocks of this level cover a length. For one step or none, they're single middles.
+inline fn level_for(length: Int) -> Int { (length >> 1).bit_width() }
+
+// Whether the blocks that cover a window are inside along all of its columns. They may reach beyond
+// its rows and layers, unless it's only one step across those.
 fn Interior.has_all(self, window: Window) -> Bool {
-  for layer in window.low[2]..=window.high[2] {
-    for y in window.low[1]..=window.high[1] {
-      row = @spans.row(@index_of(y, layer))
+  top = @grid_rows[window.low[1] - @bounds.low[1]]
+  bottom = @grid_rows[window.high[1] - @bounds.low[1]]
+  (first, last) = (window.low[2] - @bounds.low[2], window.high[2] - @bounds.low[2])
+  (i, j) = (level_for(bottom - top), level_for(last - first))
+  for layer in (first >> j)..=(last >> j) {
+    for y in (top >> i)..=(bottom >> i) {
+      row = @grids[j][i].block(y, layer)
       span = row.get(row.partition_point(each => each.end <= window.high[0])) else return false
       if span.start > window.low[0] { return false }
     }
