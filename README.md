@@ -131,8 +131,9 @@ long as slicing without it. It keeps just one more layer's outline.
 A thicker wall takes longer: 1.7 s for the globe with `--wall 10`. Memory holds the meshes and a
 window of layers, so it grows with the wall, the number of cores and the length of a layer's
 outlines. Outlines that are hidden inside other solids count too. A file with cavities of its own is
-cut an extra time to find them, which about doubles the time to slice it solid. It takes about ten
-times as long if a cavity's wall slopes and is under two pixels thick.
+cut an extra time to find them, so it takes two or three times as long to slice solid, however they
+lean. Long, finely divided ones behind a third of a millimeter take up to seven times as long. It's ten
+times or more if a cavity's wall slopes and is under two pixels thick.
 
 ## How it's checked
 The numbers are those of the rules in NOTES.md. A proof covers one step of the work, in a run that
@@ -213,7 +214,8 @@ header and layers. That doesn't cover slicing or drawing what was read.
 - Python scripts read the masks and the pictures with code of their own, and check the globe's wall
   and volume against its geometry. test/drains.py checks the hole in a large globe on supports.
 - test/cavities.py checks that large models with cavities take at most about ten times as long as
-  filled ones. Their walls are several pixels thick.
+  filled ones, at tilts from upright to level and toward any side. Their walls are several pixels thick.
+- Whether a cavity's triangle comes near the outside is compared with a test of every outside pixel.
 - On a simulated disk, a run is killed, loses power or meets an error as it writes, and a folder with
   a report still holds one whole print.
 - Open, inside-out and oversized models, damaged files, and two runs into one folder.

@@ -120,7 +120,7 @@ fn scan_band(
     if guests.is_empty() { return }
   }
 
-  inside = Interior(bounds, runs)
+  var inside = Interior(bounds, runs)
   for guest in guests {
     edit fit = found[guest.shell]
     fit.is_close = fit.is_close or not inside.surrounds(guest.spots())

@@ -1,5 +1,6 @@
 // Keeps the pixels' middles that are inside some solids, to tell if a triangle comes near any
 // other.
+import arrays
 import ./rows { Rows }
 
 // A column, a row and a layer. The pixels' middles are at whole numbers.
@@ -15,8 +16,9 @@ pub fn Window.of_layers(first: Int, last: Int) -> Window {
   }
 }
 
-// The part of this window that some spots lie in, out to the next middle on every side.
-pub inline fn Window.around(self, spots: [Spot]) -> Window {
+// The part of this window that some spots lie in, out to the next middle on every side, and then a
+// margin of more.
+pub inline fn Window.around(self, spots: [Spot], margin: Int = 0) -> Window {
   var near = self
   for axis in 0..3 {
     var least = F64.infinity(), most = -F64.infinity()
@@ -24,8 +26,8 @@ pub inline fn Window.around(self, spots: [Spot]) -> Window {
       (least, most) = (min(least, spot[axis]), max(most, spot[axis]))
     }
 
-    near.low[axis] = max(@low[axis], middle_from(least) - 1)
-    near.high[axis] = min(@high[axis], middle_from(most))
+    near.low[axis] = max(@low[axis], middle_from(least) - 1 - margin)
+    near.high[axis] = min(@high[axis], middle_from(most) + margin)
   }
 
   near
@@ -79,6 +81,7 @@ pub type Interior {
   bounds: Window,
   grid_rows: List<Size>,  // The row of the finest grid that stands for each row of the bounds.
   grids: List<List<Grid>>,
+  rounded: Map<[[Int; 3]; 3], Bool> = Map(),  // What `surrounds_roughly` has found.
 }
 
 // The runs are within the bounds' rows and layers, and in order.
@@ -136,28 +139,46 @@ fn Interior.has_all(self, window: Window) -> Bool {
 
 // Whether the eight middles around each point of a triangle are all inside, as far as the bounds
 // go.
-pub fn Interior.surrounds(self, corners: [Spot; 3]) -> Bool { @surrounds_in(corners, @bounds) }
+pub fn Interior.surrounds(edit self, corners: [Spot; 3]) -> Bool {
+  @has_all(@bounds.around(corners))
+    or @surrounds_roughly(corners)
+    or @surrounds_in(corners, @bounds, 0)
+}
+
+// A sliver along a slanting wall has to be followed in many steps, and a finely divided pipe has
+// thousands of them side by side. So its corners are moved to the nearest even middles, which is a
+// step at most, and if that triangle has a step to spare, it answers for all that round to it.
+fn Interior.surrounds_roughly(edit self, corners: [Spot; 3]) -> Bool {
+  key = arrays.map(corners, spot => arrays.map(spot, at => 2 * middle_from((at - 1.0) / 2.0)))
+  if @rounded.get(key) is some(known) { return known }
+
+  is_surrounded =
+    @surrounds_in(arrays.map(key, spot => arrays.map(spot, at => F64(at))), @bounds, 1)
+  @rounded[key] = is_surrounded
+  is_surrounded
+}
 
 // A window around a sloping outline has middles that are far from it, so it's halved until it's
 // all inside, or is only one step across the rows and the layers.
-fn Interior.surrounds_in(self, outline: [Spot], window: Window) -> Bool {
-  if @has_all(window.around(outline)) { return true }
-  part = window.clipped(window.clipped(outline, 1), 2)
+fn Interior.surrounds_in(self, outline: [Spot], window: Window, margin: Int) -> Bool {
+  if @has_all(window.around(outline, margin)) { return true }
+  part = window.clipped(window.clipped(outline, 1, margin), 2, margin)
   if part.is_empty() { return true }
 
-  near = window.around(part)
+  near = window.around(part, margin)
   axis = if near.length(1) > near.length(2) { 1 } else { 2 }
   if near.length(axis) <= 1 { return @has_all(near) }
 
   var before = copy near, after = copy near
   before.high[axis] = near.low[axis] + near.length(axis) / 2
   after.low[axis] = before.high[axis]
-  @surrounds_in(part, before) and @surrounds_in(part, after)
+  @surrounds_in(part, before, margin) and @surrounds_in(part, after, margin)
 }
 
-// The part of a convex outline that's within the window along one axis.
-fn Window.clipped(self, outline: [Spot], axis: Int) -> List<Spot> {
-  beyond(beyond(outline, axis, F64(@low[axis]), 1.0), axis, F64(@high[axis]), -1.0)
+// The part of a convex outline that's within a margin of the window along one axis.
+fn Window.clipped(self, outline: [Spot], axis: Int, margin: Int) -> List<Spot> {
+  (low, high) = (F64(@low[axis] - margin), F64(@high[axis] + margin))
+  beyond(beyond(outline, axis, low, 1.0), axis, high, -1.0)
 }
 
 // The part that's on a plane, or on the side of it that `direction` gives.

@@ -58,9 +58,20 @@ test "a triangle is surrounded just if no outside middle is within a step of it"
   set_time_limit(120s)
   var rng = random.new(seed)
   room = any_room(edit rng)
-  inside = room.interior()
+  var inside = room.interior()
   for _ in 0..20 {
     corners = [room.any_spot(edit rng), room.any_spot(edit rng), room.any_spot(edit rng)]
     expect inside.surrounds(corners) == room.is_clear_of(corners)
+
+    // Neighbors are often rounded to the same corners, and must still get their own answers.
+    for _ in 0..4 {
+      var near = copy corners
+      for edit spot in near {
+        (other, share) = (room.any_spot(edit rng), rng.float() / 20.0)
+        for axis in 0..3 { spot[axis] += (other[axis] - spot[axis]) * share }
+      }
+
+      expect inside.surrounds(near) == room.is_clear_of(near)
+    }
   }
 }

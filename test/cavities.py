@@ -94,6 +94,10 @@ channels = moved(channels, lambda x, y, z: (x, y + 60 * (z == 115), z))
 report = check("leaning channels", box((0, 0, 0), (110, 110, 120)), channels, fine)
 assert "\nresin: 1382.913651 ml\n" in report and "\npockets: 50 " in report, report
 
+# Level slivers cost almost nothing to cut, but each has a long way to go between close walls.
+bore = (prism(0, 0, 2.5, -60, 60, 64), prism(0, 0, 2, -59, 59, 20000))
+check("a level bore", *(leaning(shell, math.pi / 2, math.pi / 4) for shell in bore), fine)
+
 # Each cavity is tried in a sleeve that leans with it and leaves about a millimeter, and in an upright block.
 shapes = {
     "a pipe": (prism(0, 0, 3, -50, 50, 64), prism(0, 0, 2, -49, 49, 2000)),
