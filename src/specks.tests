@@ -139,3 +139,54 @@ test "nothing is written if N is out of range" with scenarios {
     expect read_file_bytes("out/masks.rle") is none and read_file_bytes("out/report.txt") is none
   })
 }
+
+// Pins of 1.5 to 3 mm get lines, and so does a fork. One of just 1 mm doesn't, and nor do two such
+// that meet only at an edge.
+test "each strand over a millimeter tall is listed" with scenarios {
+  fringe = box((0.0, 0.0, 0.0), (2.0, 6.0, 6.0))
+    + box((0.0, 0.0, 5.0), (14.0, 6.0, 6.0))
+    + box((3.0, 1.0, 2.0), (4.0, 2.0, 5.5))
+    + box((5.0, 1.0, 4.0), (6.0, 2.0, 5.5))
+    + box((7.0, 1.0, 3.0), (8.0, 2.0, 4.0))
+    + box((9.0, 1.0, 3.5), (10.0, 2.0, 4.0))
+    + box((7.0, 1.0, 4.0), (10.0, 2.0, 4.5))
+    + box((12.0, 3.0, 1.0), (13.0, 4.0, 3.0))
+    + box((11.0, 2.0, 3.0), (14.0, 5.0, 5.5))
+    + box((4.0, 4.0, 1.0), (5.0, 5.0, 2.0))
+    + box((5.0, 4.0, 2.0), (6.0, 5.0, 3.0))
+  check_report([fringe], "--screen 14x6 --pixel 1 --layer 0.5 --speck 3", [
+    "layers: 12",
+    "resin: 0.162000 ml",
+    "islands: 1",
+    "layer 7: 9 pixels in a 3x3 box at (11, 1)",
+    "specks: 20",
+    "layers 3-6: 4 pixels at (12, 2)",
+    "layers 5-10: 6 pixels at (3, 4)",
+    "layers 7-9: 6 pixels at (7, 4)",
+    no_pockets,
+  ])
+}
+
+test "a long pin that hangs from an arm isn't left out unannounced" with scenarios {
+  arm = box((0.0, 0.0, 0.0), (10.0, 10.0, 32.0)) + box((0.0, 0.0, 30.0), (30.0, 10.0, 32.0))
+  check_report([arm + box((20.0, 4.0, 10.0), (20.5, 4.5, 31.0))], "--speck 100", [
+    "layers: 640",
+    "resin: 3.600000 ml",
+    "islands: 0",
+    "specks: 400",
+    "layers 201-600: 40000 pixels at (2020, 1210)",
+    no_pockets,
+  ])
+}
+
+test "a strand may be one pixel, in the screen's corner and on the top layer" with scenarios {
+  model = box((1.0, 0.0, 0.0), (2.0, 1.0, 2.0)) + box((0.0, 1.0, 2.0), (1.0, 2.0, 4.0))
+  check_report([model], "--screen 2x2 --pixel 1 --layer 2 --speck 1", [
+    "layers: 2",
+    "resin: 0.002000 ml",
+    "islands: 0",
+    "specks: 1",
+    "layers 2-2: 1 pixel at (0, 0)",
+    no_pockets,
+  ])
+}
