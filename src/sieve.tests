@@ -1,8 +1,9 @@
 import random
 import ./grids { Grid }
 import ./plain/specks
+import ./printer { Length, Millimeters }
 
-fn sifted(layers: [Grid], most: SpeckSize) -> (List<Grid>, Text) {
+fn sifted(layers: [Grid], most: SpeckSize, _height: Length = 0.05) -> (List<Grid>, Text) {
   var sieve = Sieve(most)
   finished = layers.map(grid => {
     var layer = grids.stencil_of(grid)
@@ -38,10 +39,15 @@ fn any_layers(edit rng: random.Rng) -> List<Grid> {
   })
 }
 
-test "it leaves out the same specks as a flood fill" (seed: u32) {
+test "it leaves out the same specks as a flood fill, and lists each tall group of lost pixels" (
+  seed: u32,
+) {
   var rng = random.new(seed)
   (layers, most) = (any_layers(edit rng), rng.between(1, 12))
-  expect sifted(layers, most) == specks.left_out(layers, most)
+
+  // Some number of these layers make exactly a millimeter, or a hair more or less.
+  height = Millimeters.units(1_000_000 / rng.between(1, 5) + rng.between(-1, 1))
+  expect sifted(layers, most, height) == specks.left_out(layers, most, height)
 }
 
 // This goes by the finished pixels alone, and not by the order that specks are found in.

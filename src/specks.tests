@@ -113,6 +113,7 @@ test "a slab that rested only on specks is an island" with scenarios {
     "islands: 1",
     "layer 42: 9 pixels in a 3x3 box at (2, 0)",
     "specks: 40",
+    "layers 2-41: 40 pixels at (3, 1)",
     no_pockets,
   ])
 }

@@ -9,12 +9,15 @@ from prints import box, resin, sphere, write_stl
 write_stl("globe.stl", sphere((0, 0, 50), 50, 100) + box((44, 44, 95), (48, 48, 96)))
 write_stl("pin.stl", box((46, 46, 5), (46.5, 46.5, 95)))
 
+# It lights columns 8181 to 8207 and rows 622 to 643.
+lines = f"specks: 1800\nlayers 101-1900: {1800 * 27 * 22} pixels at (8181, 622)\n"
+
 screen = ["--screen", "11520x5120", "--pixel", "0.019x0.024"]
 for options in ([], ["--wall", 2, "--drain", 3]):
     plain = resin("slice", "globe.stl", "-o", "plain", *screen, *options)
     sifted = resin("slice", "globe.stl", "pin.stl", "-o", "sifted", *screen, *options, "--speck", 1000)
-    assert "\nlayer 1901: " in plain and "\nspecks: 1800\n" in sifted, sifted
-    assert sifted.replace("specks: 1800\n", "") == plain, sifted
+    assert "\nlayer 1901: " in plain and f"\n{lines}" in sifted, sifted
+    assert sifted.replace(lines, "") == plain, sifted
 
     names = sorted(os.listdir("plain"))
     assert sorted(os.listdir("sifted")) == names

@@ -31,10 +31,29 @@ pub fn of(layers: [Grid]) -> Air {
     }
   }
 
+  pockets = flood_unseen(edit marks)
+  Air { marks, pockets }
+}
+
+// The groups of pixels that differ between two prints. They join as a pocket's do.
+pub fn changes(before: [Grid], after: [Grid]) -> List<Pocket> {
+  var marks = before.map(grid => grid.map(row => row.map(_ => lit)))
+  for z, grid in before {
+    for y, row in grid {
+      for x, gray in row {
+        if gray != after[z][y][x] { marks[z][y][x] = unseen }
+      }
+    }
+  }
+
+  flood_unseen(edit marks)
+}
+
+fn flood_unseen(edit marks: [List<List<Int>>]) -> List<Pocket> {
   var pockets = List<Pocket>()
-  for z in 0..depth {
-    for y in 0..height {
-      for x in 0..width {
+  for z in 0..marks.size {
+    for y in 0..marks[z].size {
+      for x in 0..marks[z][y].size {
         if marks[z][y][x] == unseen {
           pockets.push(flood(edit marks, Voxel { z, y, x }, pockets.size))
         }
@@ -42,7 +61,7 @@ pub fn of(layers: [Grid]) -> Air {
     }
   }
 
-  Air { marks, pockets }
+  pockets
 }
 
 fn flood(edit marks: [List<List<Int>>], first: Voxel, mark: Int) -> Pocket {

@@ -29,7 +29,7 @@ pub fn of(
 ) -> Print {
   var sweep = Sweep(models.map(facets => Mesh(facets)), machine)
   cut = sweep.advance(sweep.layer_count)
-  var layers = copy cut, drain_lists = "", speck_line = ""
+  var layers = copy cut, drain_lists = "", speck_lines = ""
   if wall is some(thickness) and Ball.of(thickness, machine, sweep.layer_count) is some(ball) {
     layers = hollowed(layers, ball)
   }
@@ -41,8 +41,8 @@ pub fn of(
   }
 
   if speck is some(most) {
-    (sifted, line) = specks.left_out(grids_of(layers, machine), most)
-    (layers, speck_line) = (sifted.map(grid => grids.mask_of(grid)), line)
+    (sifted, text) = specks.left_out(grids_of(layers, machine), most, machine.layer)
+    (layers, speck_lines) = (sifted.map(grid => grids.mask_of(grid)), text)
   }
 
   var masks = mask_file.encode_header(Header { machine, layer_count: sweep.layer_count })
@@ -63,7 +63,7 @@ pub fn of(
   resin = machine.milliliters(layers.sum(layer => exposure(layer))).to_fixed(6)
   report = "layers: {layers.size}\nresin: {resin} ml\nislands: {lines.size}\n{lines.join("")}"
   pockets = air.listing("pockets", air.of(grids_of(layers, machine)).pockets, machine)
-  Print { masks, report: report + speck_line + drain_lists + pockets, pictures }
+  Print { masks, report: report + speck_lines + drain_lists + pockets, pictures }
 }
 
 // The first file whose layers are all black, if the others are taken off the plate.
