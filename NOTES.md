@@ -1,12 +1,7 @@
 # Notes
 
 ## Open questions
-- **What becomes of a patch that rested only on specks?** The ticket says that the `islands` list "just
-  loses the specks". But once a speck is black, such a patch has nothing beneath it, and rule 4 says
-  that it's reported. I kept rule 4, so it's an island: it's listed if it has more than N pixels, and
-  is otherwise a speck too. So the list can gain a line, and a part that starts in the air and never
-  grows past N pixels is left out altogether. The other choice is to keep any speck that holds
-  something up, and list it.
+None.
 
 ## Rules that must always hold
 Drain holes and specks are the only exceptions to 1, 2 and 3.
@@ -24,6 +19,7 @@ Drain holes and specks are the only exceptions to 1, 2 and 3.
 9. With `--drain`, hollowing traps no resin: each hollow reaches open air or is filled.
 10. `--speck` leaves out only specks. Every other pixel is as it is without the option.
 11. Every file in an accepted print lights a pixel by itself.
+12. Every strand over 1 mm tall is reported.
 
 ## Other rules
 - A layer is the model's cross-section halfway up it. A feature that lies between two cuts isn't
@@ -62,6 +58,8 @@ Drain holes and specks are the only exceptions to 1, 2 and 3.
 - Specks are left out after hollowing, filling and cutting. So they change no wall, no hole, neither
   `drains` nor `filled`, and not the number of layers, even if the top ones end up black.
 - `specks` counts each patch that's left out, so a floating pin counts once for each of its layers.
+- A strand's pixels never join at an edge or a corner. Its height is its number of layers times their
+  height, so one of exactly 1 mm gets no line. Its first pixel and its place in the list are as a pocket's.
 - No number in the report has commas in it.
 - A gray pixel counts toward the volume by its share of white. Resin trapped in a pocket isn't counted.
 - A mesh is closed if each edge is used equally often in both directions. Corners have to be exactly

@@ -103,6 +103,13 @@ a speck too if it's small enough. The lamp's hanging tip starts on layer 241, so
 layers, and is reported where it first has more than 4 pixels. A part that starts in the air and never
 grows past N pixels is left out altogether, and counts as a speck on each of its layers.
 
+Left-out pixels that join side to side or up and down form a *strand*. Each strand over 1 mm tall gets a
+line with its layers, all its pixels and its first pixel. **It's a part that's missing, and needed a
+support.** This is a hanging pin, 20 mm long:
+
+    specks: 400
+    layers 201-600: 40000 pixels at (2020, 1210)
+
 ## Speed
 Layers are kept as runs, so the work follows the length of their outlines and not the screen's area.
 On four cores, with an 11520x5120 screen:
@@ -170,6 +177,8 @@ finishes. The longer arguments are in src/proofs.
     that the first is left alone, that *every* speck is left out, and that they're counted right.
 11. *No missing file.* It's proved that nothing is written unless the search for a file that lights no
     pixel has found none. The search itself is only tested.
+12. *Strands.* It's proved that each area that's painted out as specks is first passed on to be joined
+    into strands. Joining, measuring and listing them is only tested.
 
 The layers are shared among the cores in batches. For 3, 4, 5 and 10, it's proved that they keep their
 places, in whatever order the batches finish. The code around these steps is only tested:
@@ -196,7 +205,8 @@ header and layers. That doesn't cover slicing or drawing what was read.
 - Coverage, union, hollowing, islands and volume are compared with slow pixel-by-pixel models on
   generated inputs. That's done for whole runs of the command too, on overlapping boxes.
 - Specks are compared with a flood fill of each layer in turn, and none may be left in the result.
-  test/specks.py checks that a large print with a floating pin comes out as if it had none.
+  Strands are compared with a flood of the pixels that were lost. test/specks.py checks that a large
+  print with a floating pin comes out as if it had none, and that the pin is listed.
 - Turned shells and cavities are compared with a model of half-spaces, on generated convex shells.
   Blocks that are mirrored, flush, folded or hollow are compared with a count of the solids and
   cavities around each pixel. On generated slopes, a shell whose face, edge or tip touches the

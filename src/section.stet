@@ -31,20 +31,20 @@ pub fn Section.around(lit: Region) -> Section {
   borders.push(0)
   borders.extend(lit.borders)
   borders.push(u32.max_value())
-  Section(borders)
+  Section(borders, has_outside: true)
 }
 
-// The section of just some black pixels, none of which is in the first row.
-pub fn Section.of(black: Region) -> Section { Section(black.borders) }
+// The section of just some black pixels. None counts as outside, even at the screen's border.
+pub fn Section.of(black: Region) -> Section { Section(black.borders, has_outside: false) }
 
-fn Section.new(take borders: List<u32>) -> Section {
+fn Section.new(take borders: List<u32>, has_outside: Bool) -> Section {
   count = borders.size / 2
 
   // A set's root is its least number, so the outside's is 0 and span i is numbered i + 1.
   var sets = UnionFind.new()
   for i in 0..count {
     (start, end) = (borders[2 * i], borders[2 * i + 1])
-    if region.row(start) == 0 or region.row(start) != region.row(end) {
+    if has_outside and (region.row(start) == 0 or region.row(start) != region.row(end)) {
       _ = sets.union(outside, i + 1)
     }
   }

@@ -3,8 +3,10 @@
 // A speck that's left out holds nothing up, so a patch that rested on it may be a speck too. That's
 // why the layers are taken in order, and each is judged against the last as that will be written.
 import ./islands { area_of, float_alone }
+import ./printer { Length }
 import ./region { Region, Span, is_in_any }
 import ./stencil { Stencil }
+import ./strands { Strands }
 
 // The most pixels that a speck has.
 pub type SpeckSize = Int where 1 <= it <= 1000, "has to be a whole number from 1 to 1000"
@@ -13,6 +15,7 @@ pub type Sieve {
   pub readonly most: SpeckSize,
   pub readonly beneath: Region? = none,  // What's still lit in the last layer.
   count: Int = 0,
+  strands: Strands,
 }
 
 // Whether a pixel is in a whole patch, of at most so many pixels, that has nothing beneath it.
@@ -30,15 +33,20 @@ pub spec fn is_sifted_safely(layer: Stencil, given: Stencil, beneath: Region?, m
   }
 }
 
-pub fn Sieve.new(most: SpeckSize) -> Sieve { Sieve { most } }
+pub fn Sieve.new(most: SpeckSize, layer_height: Length) -> Sieve {
+  Sieve { most, strands: Strands(layer_height) }
+}
 
 // Takes each of the print's layers in turn. The plate holds the first.
 pub fn Sieve.sift(edit self, edit layer: Stencil) {
   claim is_sifted_safely(layer, old layer, old @beneath, @most)
   claim @most == old @most, @beneath == layer.lit
 
+  // Whatever is made black is counted toward the strands.
+  claim before Stencil.paint(_, area, _) { Strands.add(left_out: area) called }
+
+  var spans = List<Span>()
   if @beneath is some(below) {
-    var spans = List<Span>()
     for island in islands.find(layer.lit, below) {
       invariant every at: Int {
         if is_in_any(spans, at) { is_in_speck(layer.lit, below, @most, at) }
@@ -48,10 +56,11 @@ pub fn Sieve.sift(edit self, edit layer: Stencil) {
       spans.extend(island.spans)
       @count += 1
     }
-
-    layer.paint(Region.of_spans(spans), 0)
   }
 
+  specks = Region.of_spans(spans)
+  @strands.add(specks)
+  layer.paint(specks, 0)
   @beneath = layer.lit
 }
 
@@ -68,5 +77,5 @@ pub proof fn what_is_held_is_kept(
   claim layer.gray(at) == given.gray(at)
 }
 
-// The report's line.
-pub fn Sieve.text(self) -> Text { "specks: {@count}\n" }
+// The report's lines.
+pub fn Sieve.text(self) -> Text { "specks: {@count}\n{@strands.text()}" }

@@ -3,8 +3,8 @@ import ./grids { Grid }
 import ./plain/specks
 import ./printer { Length, Millimeters }
 
-fn sifted(layers: [Grid], most: SpeckSize, _height: Length = 0.05) -> (List<Grid>, Text) {
-  var sieve = Sieve(most)
+fn sifted(layers: [Grid], most: SpeckSize, height: Length = 0.05) -> (List<Grid>, Text) {
+  var sieve = Sieve(most, height)
   finished = layers.map(grid => {
     var layer = grids.stencil_of(grid)
     sieve.sift(edit layer)

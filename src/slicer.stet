@@ -51,7 +51,7 @@ pub fn Slicer.new(
 // The jobs for going up through the print once.
 pub fn Slicer.agenda(self, take round: Round?, cores: Int, pace: Pace) -> Agenda {
   depth = if round?.needs_hollows() == false { none } else { @shape?.ball.layers() }
-  sieve = @speck.map(most => Sieve(most))
+  sieve = @speck.map(most => Sieve(most, @model.machine.layer))
   agenda.new(@model.machine, @model.layer_count, depth, cores, pace, round, sieve)
 }
 
