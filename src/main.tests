@@ -298,3 +298,28 @@ test "wherever a run is cut off, a folder with a report holds one whole print" w
     expect print_files() == new_print
   })
 }
+
+const coarse = "--screen 40x12 --pixel 1 --layer 1"
+
+test "a byte order mark, a short tail and a tail of zeros are ignored" with scenarios {
+  with_tool(() => {
+    cube = shapes.binary_stl(shapes.box((0.0, 0.0, 0.0), (10.0, 10.0, 10.0)))
+    marked = shapes.text_stl(shapes.box((20.0, 0.0, 0.0), (30.0, 10.0, 10.0)))
+    narrow = shapes.binary_stl(shapes.box((32.0, 0.0, 0.0), (40.0, 10.0, 10.0)))
+    write_file("marked.stl", "\u{feff}" + marked)
+    write_file("padded.stl", cube + each(List.filled(2, u8(0)), List.filled(49, u8(0x1a))))
+    write_file("zeros.stl", narrow + List.filled(340, u8(0)))
+    expect run_command("slice marked.stl padded.stl zeros.stl -o out {coarse}")
+      == CommandResult { stdout: "layers: 10\nresin: 2.800000 ml\nislands: 0\n{no_pockets}" }
+  })
+}
+
+test "a binary file with uncounted triangles is refused" with scenarios {
+  with_tool(() => {
+    cube = shapes.binary_stl(shapes.box((0.0, 0.0, 0.0), (10.0, 10.0, 10.0)))
+    more = shapes.binary_stl(shapes.box((32.0, 0.0, 0.0), (40.0, 10.0, 10.0)))
+    write_file("miscounted.stl", cube + more[84..])
+    expect run_command("slice miscounted.stl -o out {coarse}")
+      == failure(1, "miscounted.stl: it isn't an STL file, or it has the wrong length")
+  })
+}
