@@ -13,6 +13,21 @@ test "a file of several jobs gives the same mesh as reading it whole" {
   expect binary_meshes(["a.stl"])[0]?.patches == Mesh(facets).patches
 }
 
+test "so does one with a tail, and it's left for the caller just if that would refuse it" (
+  seed: u32,
+) {
+  var rng = random.new(seed)
+  facets = shapes.box((1.0, 1.0, 1.0), (2.0, 2.0, 2.0))
+  tail = shapes.any_tail(edit rng)
+  Fs.files["a.stl"] = shapes.binary_stl(facets) + tail
+  loaded = binary_meshes(["a.stl"])[0]
+  if tail.size < 50 or tail.all(byte => byte == 0) {
+    expect loaded?.patches == Mesh(facets).patches
+  } else {
+    expect loaded is none
+  }
+}
+
 test "any other file is left for the caller, and doesn't hold up the rest" {
   var cube = shapes.box((0.0, 0.0, 0.0), (1.0, 1.0, 1.0))
   Fs.files["cube.stl"] = shapes.binary_stl(cube)

@@ -69,6 +69,19 @@ pub fn binary_stl(facets: [Facet]) -> List<u8> {
   file
 }
 
+// Bytes for the end of a binary file. Many are near one triangle's length, and many are all zeros,
+// or all but one.
+pub fn any_tail(edit rng: random.Rng) -> List<u8> {
+  size = if rng.chance(0.4) { rng.between(48, 51) } else { rng.below(1 << rng.between(1, 18)) }
+  var tail = List.filled(size, u8(0))
+  for _ in 0..min(size, [0, 0, 1, 200][rng.below(4)]) {
+    at = if rng.chance(0.3) { (size - 1) * rng.below(2) } else { rng.below(size) }
+    tail[at] = u8(rng.between(1, 255))
+  }
+
+  tail
+}
+
 pub fn text_stl(facets: [Facet]) -> Text {
   var file = "solid a test\n"
   for facet in facets {

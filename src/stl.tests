@@ -1,3 +1,4 @@
+import random
 import ./shapes
 
 fn brick() -> List<Facet> { shapes.box((-1.5, 0.0, 0.1), (2.0, 1e-3, 30.0)) }
@@ -39,4 +40,28 @@ test "a bad corner is refused, and the failure says where it is" {
   vertex = each("vertex 1 2", "vertex 1 2 3 4", "vertex 1 2 x", "vertex 1 2 1e99")
   expect read(start + vertex) fails :bad_line(5, "three finite numbers")
   expect read(start + "endloop") fails :bad_line(5, "vertex")
+}
+
+test "a binary file gives its counted triangles, unless more could follow them" (seed: u32) {
+  var rng = random.new(seed)
+  (facets, tail) = (brick()[..rng.between(0, 12)], shapes.any_tail(edit rng))
+  var file = shapes.binary_stl(facets) + tail
+  start = ["", "solid ", "\u{feff}solid "][rng.below(3)]
+  file[..start.size].copy_from(start)
+  if tail.size < 50 or tail.all(byte => byte == 0) {
+    expect read(file) == facets
+  } else {
+    expect read(file) fails :not_stl
+  }
+}
+
+fn outcome(file: [u8]) -> Text {
+  "{read(file)}" catch e { "{e}" }
+}
+
+test "a byte order mark changes nothing that's read from text, nor any message" (seed: u32) {
+  var rng = random.new(seed)
+  var text = ["", " ", "\r\n\n"][rng.below(3)] + shapes.text_stl(brick()[..rng.below(4)])
+  if rng.chance(0.5) { text.truncate(rng.below(text.size)) }
+  expect outcome("\u{feff}" + text) == outcome(text)
 }
