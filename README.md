@@ -19,6 +19,9 @@ that would be printed with nothing beneath them, and the pockets that would trap
 moved together to the middle of the screen and down onto the plate. `show` draws one layer as a PNG.
 Layers count from 1, and pixels from (0, 0) at the top left, as seen from above.
 
+A text file may begin with a UTF-8 byte order mark. What follows a binary file's last counted triangle
+is ignored if it's under 50 bytes or all zeros. Anything else there may be more triangles, and is refused.
+
 A file that would light no pixel by itself, such as an empty or a double-sided one, is refused, and the
 first is named. One that's hidden inside another, or given twice, is fine.
 
@@ -214,6 +217,7 @@ header and layers. That doesn't cover slicing or drawing what was read.
 - Pockets are compared with a flood of the whole print, and holes with a search that tries every one,
   on generated prints full of tunnels and chambers. On those, each pixel that's changed also has to be
   in open air, and either in a hollow or in a reported hole.
+- Binary files are read with generated tails, whole and in pieces, and text with and without a mark.
 - The check for a closed mesh is compared with a count of its edges.
 - The masks, the report and the pictures are compared byte for byte with those of the plain slicer
   in src/plain, on generated models, and with the cores' jobs finishing in any order.

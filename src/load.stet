@@ -51,8 +51,12 @@ pub fn binary_meshes(paths: [Path]) -> List<Mesh?> {
 fn survey(path: Path) -> (io.Stat, Size)? {
   stat = try io.stat(path)
   if stat.kind is not :file { return none }
-  header = try io.open(path).read_exact(0, stl.header_size)
-  (stat, try stl.binary_count(header, stat.size))
+  file = io.open(path)
+  count = try stl.binary_count(try file.read_exact(0, stl.header_size), stat.size)
+  end = stl.binary_size(count)
+  var is_whole = true
+  file.read_with(at: end, part => { is_whole &= stl.may_ignore(part, stat.size - end) })
+  if is_whole { (stat, count) } else { none }
 }
 
 fn read_patches(path: Path, job: Job) -> List<Piece>? {

@@ -27,20 +27,36 @@ pub Error is Shown {
 pub const header_size = 84
 pub const facet_size = 50
 
+const byte_order_mark = "\u{feff}"
+
 pub fn read(file: [u8]) -> List<Facet> fails Error {
   // A binary file may begin with "solid" too, so its length is asked first.
-  if binary_count(file, file.size) is not none { return read_binary(file[header_size..]) }
-  if not file.trim_start().starts_with_no_case_ascii("solid") or file.has(0) { fail :not_stl }
-  read_text(file)
+  if binary_count(file, file.size) is some(count) {
+    end = binary_size(count)
+    if may_ignore(file[end..], file.size - end) { return read_binary(file[header_size..end]) }
+  }
+
+  text = file.strip_prefix(byte_order_mark) else file
+  if not text.trim_start().starts_with_no_case_ascii("solid") or text.has(0) { fail :not_stl }
+  read_text(text)
 }
 
-// Returns the number of facets, if a file of this size that starts with these bytes is a binary
-// one.
-pub fn binary_count(start: [u8], size: Int) -> Size? {
-  claim if result is not none { start.size >= header_size }
+// Returns the number of facets that a binary file counts, if it starts with these bytes and its
+// size has room for them. The caller still has to ask whether it `may_ignore` the rest.
+pub fn binary_count(start: [u8], size: Int) -> u32? {
+  claim if result is some(count) { binary_size(count) <= size }
 
   count = try start.le32(header_size - 4)
-  if size == header_size + facet_size * Int(count) { count } else { none }
+  if binary_size(count) <= size { count } else { none }
+}
+
+// Where the counted facets end.
+pub fn binary_size(count: u32) -> Size { header_size + facet_size * Int(count) }
+
+// Takes some of what follows the counted facets, and the size of it all. Anything else there may be
+// facets that weren't counted.
+pub fn may_ignore(part: [u8], tail_size: Int) -> Bool {
+  tail_size < facet_size or part.all(byte => byte == 0)
 }
 
 pub fn read_binary(records: [u8]) -> List<Facet> fails Error {
