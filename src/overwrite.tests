@@ -1,6 +1,6 @@
 // Whole runs of the command whose models may be among the files that it replaces.
 import io
-import server/scenarios { CommandResult, read_file, read_file_bytes, run_command, write_file }
+import server/scenarios { CommandResult, read_file, run_command, write_file }
 import ./main
 import ./shapes
 
@@ -23,5 +23,16 @@ test "a model isn't replaced by its report, but may be sliced into another folde
     expect io.list_names("out") == ["report.txt"] and read_file("out/report.txt") == cube()
     expect run_command("slice out/report.txt -o other {options}")
       == CommandResult { stdout: report }
+  })
+}
+
+test "a name in capitals is replaced only on a disk that ignores case" with scenarios {
+  scenarios.run(main.main, autostart: false, () => {
+    (ignores_case, model) = (each(false, true), each("out/REPORT.TXT", "out/Islands-00002.PNG"))
+    scenarios.main_host().edit_disk(disk => { disk.ignores_case = ignores_case })
+    write_file(model, cube())
+    expect run_command("slice {model} -o out {options}")
+      == if ignores_case { refusal(model, "out") } else { CommandResult { stdout: report } }
+    expect read_file(model) == cube()
   })
 }
