@@ -20,6 +20,7 @@ Drain holes and specks are the only exceptions to 1, 2 and 3.
 10. `--speck` leaves out only specks. Every other pixel is as it is without the option.
 11. Every file in an accepted print lights a pixel by itself.
 12. Every strand over 1 mm tall is reported.
+13. Slicing never changes or removes its own models.
 
 ## Other rules
 - A layer is the model's cross-section halfway up it. A feature that lies between two cuts isn't
@@ -92,3 +93,6 @@ Drain holes and specks are the only exceptions to 1, 2 and 3.
 - Slicing into a folder removes the report, masks and island pictures of the last print there, once
   the new model has been accepted. Files with those names are replaced, whatever they held. Other
   files are left alone, and a second run waits its turn.
+- A run is refused, before anything is read, if one of its models is such a file, or the hidden one that
+  an interrupted save leaves. A hard link counts as the same file. A symbolic link under one of those
+  names is just removed, unless a model was given as that link, or as another link to the same file.

@@ -47,6 +47,9 @@ is safe in a file of its own.
 | islands-00241.png | One for each layer with islands. They're red in yellow frames, the rest of the layer is gray, and the layer beneath is blue. It's cropped to what's lit in those two |
 | report.txt | What was printed above. It's written last, so a folder that has it is complete |
 
+Those files are replaced by the next print. If one of them is a model of that very run, by whatever path
+or link, the model is refused and nothing changes.
+
 It exits with 0 even if there are islands or pockets, with 1 if it refuses a model, a mask file or a
 layer's number, with 2 for a wrong option or a file that can't be read, and with 3 if it can't write.
 
@@ -182,6 +185,9 @@ finishes. The longer arguments are in src/proofs.
     pixel has found none. The search itself is only tested.
 12. *Strands.* It's proved that each area that's painted out as specks is first passed on to be joined
     into strands. Joining, measuring and listing them is only tested.
+13. *Your models.* It's proved that a print is written only after its models have been checked against
+    the folder, and that clearing the folder removes only the program's own names. The check itself,
+    and which names are saved, are only tested.
 
 The layers are shared among the cores in batches. For 3, 4, 5 and 10, it's proved that they keep their
 places, in whatever order the batches finish. The code around these steps is only tested:
@@ -232,4 +238,5 @@ header and layers. That doesn't cover slicing or drawing what was read.
 - Whether a cavity's triangle comes near the outside is compared with a test of every outside pixel.
 - On a simulated disk, a run is killed, loses power or meets an error as it writes, and a folder with
   a report still holds one whole print.
+- test/overwrite.py gives a model each of the program's names, and reaches it by many paths and links.
 - Open, inside-out and oversized models, damaged files, and two runs into one folder.

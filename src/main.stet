@@ -5,6 +5,7 @@ import system
 import ./load
 import ./mesh { Mesh }
 import ./output
+import ./overwrite { OldFiles }
 import ./picture
 import ./printer { Length, Pixel, Printer, Screen }
 import ./sieve { SpeckSize }
@@ -54,11 +55,25 @@ fn read_model(file: cli.File) -> Mesh {
   Mesh(stl.read(bytes)) catch e { fail Failure.refused("{file.text()}: {e}") }
 }
 
+// This comes before reading, which would be denied for a link that leads out of the folder.
+fn refuse_to_overwrite(models: [cli.File], out: cli.File) {
+  old_files = OldFiles.of(out.path()) catch e { fail Failure.write_failed(e.unquoted()) }
+  for model in models {
+    is_at_risk = old_files.has(model.path()) catch e { fail Failure.read_failed(e.unquoted()) }
+    if is_at_risk {
+      fail Failure.refused("{model.text()}: slicing into {out.text()} would remove or replace it")
+    }
+  }
+}
+
 fn slice(models: [cli.File], options: SliceOptions) {
   claim before output.write_print(_, job_source, _) {
     unlit.first_in(job_source.model) returned none
   }
 
+  claim before output.write_print(_, _, _) { refuse_to_overwrite(models, options.out) returned _ }
+
+  refuse_to_overwrite(models, options.out)
   machine = Printer { screen: options.screen, pixel: options.pixel, layer: options.layer }
   var meshes = List<Mesh>()
   for i, loaded in take load.binary_meshes(models.map(file => file.path())) {

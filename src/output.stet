@@ -1,6 +1,7 @@
 // Writes a print's folder, and reads layers back from its mask file.
 import cores
 import file_changes { SaveOptions }
+import file_trees
 import io
 import system { Disk }
 import tasks
@@ -18,6 +19,8 @@ locked port Board = Agenda
 // Returns the report. It's removed first and saved last, so a folder that has one holds a whole
 // print, and nothing from an earlier one.
 pub fn write_print(path: Path, slicer: Slicer, pace: Pace = Pace {}) -> Text {
+  claim before io.Folder.remove(_, name, _) { is_own_name(name) }
+
   folder = io.Folder.open_or_create(path)
   _lock = folder.lock()
   folder.remove(report_name)
@@ -101,6 +104,15 @@ fn write_at(folder: io.Folder, masks: system.FileId, at: Int, bytes: [u8]) {
 
 fn sync(folder: io.Folder, masks: system.FileId) {
   if Disk.sync(masks, false) is :failed(reason) { fail folder.error(masks_name, reason) }
+}
+
+// Whether `write_print` may remove or replace a file of this name. A save clears away the hidden
+// file that an earlier one left unfinished.
+pub fn is_own_name(name: Str) -> Bool {
+  name == report_name
+    or name == masks_name
+    or is_picture_name(name)
+    or file_trees.is_unfinished(name)
 }
 
 fn picture_name(layer: Int) -> Text { "islands-{layer.zero_pad(5)}.png" }

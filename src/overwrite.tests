@@ -1,5 +1,4 @@
 // Whole runs of the command whose models may be among the files that it replaces.
-import io
 import server/scenarios { CommandResult, read_file, run_command, write_file }
 import ./main
 import ./shapes
