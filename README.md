@@ -32,6 +32,12 @@ triangles are mixed together in the file are one shell, so a mirrored one cancel
 they overlap. And a cavity with a wall thinner than a pixel or a layer may be filled. A mirrored part
 is safe in a file of its own.
 
+These can also spoil a print, and the run still exits with 0:
+- A double-sided part goes missing if its file has another part that prints.
+- A model saved in meters may print as a dot.
+- A part inside a cavity can vanish if it's mirrored, or where cavities overlap.
+- A cavity can be filled where solids overlap, or if a mirrored solid helps to bury it.
+
 | Option | Default | |
 |-|-|-|
 | `--wall MM` | solid | Hollow the model, and leave a wall this thick. **It's sealed without `--drain`** |
@@ -84,6 +90,7 @@ diameter. NOTES.md has the exact rules. There are limits:
 - A steep or crowded underside may need a smaller hole. If a large hollow is in `filled`, try one.
 - A hole is cut through whatever is in its way, and can leave new islands at its rim. They're reported
   like any others, and `--speck` leaves out the small ones.
+- A hole can cut a leaning support.
 
 ## Specks
 An island of a pixel or two is too small for a support, and cures as a loose flake. `--speck N` makes
