@@ -116,11 +116,11 @@ fn grid_rows_for(bounds: Window, runs: [Run]) -> List<Size> {
   rows
 }
 
-// Three blocks of this level cover a length. For one step or none, they're single middles.
-inline fn level_for(length: Int) -> Int { (length >> 1).bit_width() }
+// Five blocks of this level cover a length. Up to three steps, they're single middles.
+inline fn level_for(length: Int) -> Int { (length >> 2).bit_width() }
 
 // Whether the blocks that cover a window are inside along all of its columns. They may reach beyond
-// its rows and layers, unless it's only one step across those.
+// its rows and layers, unless it's only a few steps across those.
 fn Interior.has_all(self, window: Window) -> Bool {
   top = @grid_rows[window.low[1] - @bounds.low[1]]
   bottom = @grid_rows[window.high[1] - @bounds.low[1]]
@@ -150,6 +150,10 @@ pub fn Interior.surrounds(edit self, corners: [Spot; 3]) -> Bool {
 // step at most, and if that triangle has a step to spare, it answers for all that round to it.
 fn Interior.surrounds_roughly(edit self, corners: [Spot; 3]) -> Bool {
   key = arrays.map(corners, spot => arrays.map(spot, at => 2 * middle_from((at - 1.0) / 2.0)))
+
+  // A wider triangle would only be followed twice.
+  is_sliver = key[0] == key[1] or key[1] == key[2] or key[2] == key[0]
+  if not is_sliver { return false }
   if @rounded.get(key) is some(known) { return known }
 
   is_surrounded =

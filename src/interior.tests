@@ -49,6 +49,12 @@ fn Room.any_spot(self, edit rng: random.Rng) -> Spot {
   spot
 }
 
+fn Room.spot_near(self, edit rng: random.Rng, take spot: Spot) -> Spot {
+  (other, share) = (@any_spot(edit rng), rng.float() / 20.0)
+  for axis in 0..3 { spot[axis] += (other[axis] - spot[axis]) * share }
+  spot
+}
+
 fn Room.is_clear_of(self, corners: [Spot; 3]) -> Bool {
   triangle = corners.map(([x, y, z]) => (x, y, z))
   not @outside.any(([x, y, z]) => shapes.meets_cube(triangle, (F64(x), F64(y), F64(z)), 1.0))
@@ -60,17 +66,13 @@ test "a triangle is surrounded just if no outside middle is within a step of it"
   room = any_room(edit rng)
   var inside = room.interior()
   for _ in 0..20 {
-    corners = [room.any_spot(edit rng), room.any_spot(edit rng), room.any_spot(edit rng)]
+    var corners = [room.any_spot(edit rng), room.any_spot(edit rng), room.any_spot(edit rng)]
+    if rng.chance(0.5) { corners[1] = room.spot_near(edit rng, corners[0]) }
     expect inside.surrounds(corners) == room.is_clear_of(corners)
 
     // Neighbors are often rounded to the same corners, and must still get their own answers.
     for _ in 0..4 {
-      var near = copy corners
-      for edit spot in near {
-        (other, share) = (room.any_spot(edit rng), rng.float() / 20.0)
-        for axis in 0..3 { spot[axis] += (other[axis] - spot[axis]) * share }
-      }
-
+      near = arrays.map(corners, spot => room.spot_near(edit rng, spot))
       expect inside.surrounds(near) == room.is_clear_of(near)
     }
   }
