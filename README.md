@@ -145,14 +145,18 @@ is a note of each low point in a drained hollow, or in a pocket of the model's o
 pixels as the circle.
 
 `--speck` adds under a tenth on the figures and the bust, and up to two thirds if nearly every layer has
-a speck. One core at a time leaves them out, so ten million specks take about two and a half times as
-long as slicing without it. It keeps just one more layer's outline.
+a speck. One core at a time leaves them out, so ten million specks take two to four times as long as
+slicing without it. It keeps just one more layer's outline, the strands that reach that layer, and the
+lines for the report.
+
+Each file is first cut alone until it lights a pixel, which is usually on its lowest layer. One core
+does that, so a file that's black nearly all the way up takes three or four times as long.
 
 A thicker wall takes longer: 1.7 s for the globe with `--wall 10`. Memory holds the meshes and a
 window of layers, so it grows with the wall, the number of cores and the length of a layer's
 outlines. Outlines that are hidden inside other solids count too. A file with cavities of its own is
 cut an extra time to find them, so it takes two or three times as long to slice solid, however they
-lean. Long, finely divided ones behind a third of a millimeter take up to seven times as long. It's ten
+lean. Long, finely divided ones behind a third of a millimeter take about five times as long. It's ten
 times or more if a cavity's wall slopes and is under two pixels thick.
 
 ## How it's checked
