@@ -1,6 +1,5 @@
 // Keeps the pixels' middles that are inside some solids, to tell if a triangle comes near any
 // other.
-import arrays
 import ./rows { Rows }
 
 // A column, a row and a layer. The pixels' middles are at whole numbers.
@@ -149,15 +148,20 @@ pub fn Interior.surrounds(edit self, corners: [Spot; 3]) -> Bool {
 // thousands of them side by side. So its corners are moved to the nearest even middles, which is a
 // step at most, and if that triangle has a step to spare, it answers for all that round to it.
 fn Interior.surrounds_roughly(edit self, corners: [Spot; 3]) -> Bool {
-  key = arrays.map(corners, spot => arrays.map(spot, at => 2 * middle_from((at - 1.0) / 2.0)))
+  var key = [[0; 3]; 3], moved = copy corners
+  for i in 0..3 {
+    for axis in 0..3 {
+      key[i][axis] = 2 * middle_from((corners[i][axis] - 1.0) / 2.0)
+      moved[i][axis] = F64(key[i][axis])
+    }
+  }
 
   // A wider triangle would only be followed twice.
   is_sliver = key[0] == key[1] or key[1] == key[2] or key[2] == key[0]
   if not is_sliver { return false }
   if @rounded.get(key) is some(known) { return known }
 
-  is_surrounded =
-    @surrounds_in(arrays.map(key, spot => arrays.map(spot, at => F64(at))), @bounds, 1)
+  is_surrounded = @surrounds_in(moved, @bounds, 1)
   @rounded[key] = is_surrounded
   is_surrounded
 }

@@ -72,7 +72,8 @@ test "a triangle is surrounded just if no outside middle is within a step of it"
 
     // Neighbors are often rounded to the same corners, and must still get their own answers.
     for _ in 0..4 {
-      near = arrays.map(corners, spot => room.spot_near(edit rng, spot))
+      var near = copy corners
+      for edit spot in near { spot = room.spot_near(edit rng, spot) }
       expect inside.surrounds(near) == room.is_clear_of(near)
     }
   }
