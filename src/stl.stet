@@ -44,6 +44,7 @@ pub fn read(file: [u8]) -> List<Facet> fails Error {
 // Returns the number of facets that a binary file counts, if it starts with these bytes and its
 // size has room for them. The caller still has to ask whether it `may_ignore` the rest.
 pub fn binary_count(start: [u8], size: Int) -> u32? {
+  claim if result is not none { start.size >= header_size }
   claim if result is some(count) { binary_size(count) <= size }
 
   count = try start.le32(header_size - 4)
