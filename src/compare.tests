@@ -1,11 +1,11 @@
 // Compares whole runs of the command with the plain slicer.
 import random
-import server/scenarios { read_file_bytes, run_command, write_file }
-import ./main
+import server/scenarios { read_file_bytes }
 import ./plain/print
 import ./printer { Length, Millimeters, Pixel, Printer, Screen }
 import ./shapes
 import ./stl { Facet }
+import ./tool { slice_files, with_tool }
 
 fn check_print(
   models: [List<Facet>],
@@ -16,14 +16,13 @@ fn check_print(
 ) {
   expected = print.of(models, machine, wall, drain, speck)
   unlit = print.first_unlit(models, machine)
-  scenarios.run(main.main, autostart: false, () => {
-    for i, facets in models { write_file("{i}.stl", shapes.binary_stl(facets)) }
-    names = List.filled_by(models.size, i => "{i}.stl").join(" ")
+  with_tool(() => {
     options = "--screen {machine.screen} --pixel {machine.pixel} --layer {machine.layer}"
     hollowing = if wall is some(thickness) { " --wall {thickness}" } else { "" }
     draining = if drain is some(diameter) { " --drain {diameter}" } else { "" }
     sifting = if speck is some(most) { " --speck {most}" } else { "" }
-    result = run_command("slice {names} -o out {options}{hollowing}{draining}{sifting}")
+    files = models.map(facets => shapes.binary_stl(facets))
+    result = slice_files(files, "{options}{hollowing}{draining}{sifting}")
     if unlit is some(file) {
       expect result.exit_code == 1 and result.stdout == ""
       expect result.stderr.starts_with("resin: {file}.stl: it would light no pixel")

@@ -1,28 +1,11 @@
 // Whole runs of the command that report pockets and drain hollows.
-import server/scenarios { CommandResult, read_file, read_file_bytes, run_command, write_file }
-import ./main
-import ./shapes { box, inside_out }
-import ./stl { Facet }
-
-pub fn check_report(models: [List<Facet>], options: Str, lines: [Str]) {
-  report = lines.map(line => "{line}\n").join("")
-  scenarios.run(main.main, autostart: false, () => {
-    for i, facets in models { write_file("{i}.stl", shapes.text_stl(facets)) }
-    names = List.filled_by(models.size, i => "{i}.stl").join(" ")
-    expect run_command("slice {names} -o out {options}") == CommandResult { stdout: report }
-    expect read_file("out/report.txt") == report
-  })
-}
-
-fn cube() -> List<Facet> { box((0.0, 0.0, 0.0), (10.0, 10.0, 10.0)) }
-
-const coarse = "--pixel 0.5 --layer 0.5"
-const no_drains = "drains: 0 (0.000000 ml)"
-const none_filled = "filled: 0 (0.000000 ml)"
-const no_pockets = "pockets: 0 (0.000000 ml)"
+import server/scenarios { read_file_bytes, run_command, write_file }
+import ./shapes { box, cube, inside_out }
+import ./stl
+import ./tool { check_report, half_millimeters, no_drains, no_pockets, none_filled, with_tool }
 
 test "a hollow that isn't drained is a pocket" with scenarios {
-  check_report([cube()], "--screen 40x40 {coarse} --wall 2", [
+  check_report([cube(0.0, 10.0)], "--screen 40x40 {half_millimeters} --wall 2", [
     "layers: 20",
     "resin: 0.784000 ml",
     "islands: 0",
@@ -32,7 +15,7 @@ test "a hollow that isn't drained is a pocket" with scenarios {
 }
 
 test "a cube is drained to the plate" with scenarios {
-  check_report([cube()], "--screen 40x40 {coarse} --wall 2 --drain 2", [
+  check_report([cube(0.0, 10.0)], "--screen 40x40 {half_millimeters} --wall 2 --drain 2", [
     "layers: 20",
     "resin: 0.777500 ml",
     "islands: 0",
@@ -44,8 +27,8 @@ test "a cube is drained to the plate" with scenarios {
 }
 
 test "a hollow that's a pixel too narrow for the circle is filled" with scenarios {
-  cubes = cube() + box((12.0, 0.0, 0.0), (22.5, 10.5, 10.0))
-  check_report([cubes], "--screen 51x31 {coarse} --wall 2 --drain 6", [
+  cubes = cube(0.0, 10.0) + box((12.0, 0.0, 0.0), (22.5, 10.5, 10.0))
+  check_report([cubes], "--screen 51x31 {half_millimeters} --wall 2 --drain 6", [
     "layers: 20",
     "resin: 1.792500 ml",
     "islands: 0",
@@ -81,7 +64,7 @@ test "a low hole through a keel is taken before a shallow one" with scenarios {
   })
 
   shelf = box((0.0, 0.0, 9.0), (16.0, 10.0, 14.0))
-  check_report([keel + shelf], "--screen 52x24 {coarse} --wall 1.5 --drain 2.5", [
+  check_report([keel + shelf], "--screen 52x24 {half_millimeters} --wall 1.5 --drain 2.5", [
     "layers: 28",
     "resin: 1.325089 ml",
     "islands: 0",
@@ -100,7 +83,7 @@ test "a hollow over ribs is filled, and those one above another each get a hole"
   pair = box((12.0, 0.0, 0.0), (22.0, 10.0, 8.0))
     + box((12.0, 0.0, 11.0), (22.0, 10.0, 19.0))
     + box((12.0, 0.0, 7.0), (13.0, 10.0, 12.0))
-  check_report([ribbed, pair], "--screen 48x24 {coarse} --wall 2 --drain 2", [
+  check_report([ribbed, pair], "--screen 48x24 {half_millimeters} --wall 2 --drain 2", [
     "layers: 38",
     "resin: 2.379000 ml",
     "islands: 0",
@@ -125,7 +108,7 @@ test "the model's own pockets are left as they are, and a cup on the plate is no
     + box((22.0, 0.0, 0.0), (26.0, 1.0, 3.0))
     + box((22.0, 3.0, 0.0), (26.0, 4.0, 3.0))
     + box((22.0, 0.0, 2.0), (26.0, 4.0, 3.0))
-  check_report([own, cup], "--screen 60x24 {coarse} --wall 2.5 --drain 2", [
+  check_report([own, cup], "--screen 60x24 {half_millimeters} --wall 2.5 --drain 2", [
     "layers: 20",
     "resin: 1.764625 ml",
     "islands: 0",
@@ -139,21 +122,18 @@ test "the model's own pockets are left as they are, and a cup on the plate is no
 }
 
 test "a wall that's too thick leaves nothing to drain" with scenarios {
-  check_report([cube()], "--screen 40x40 {coarse} --wall {each("5", "1000")} --drain 2", [
-    "layers: 20",
-    "resin: 1.000000 ml",
-    "islands: 0",
-    no_drains,
-    none_filled,
-    no_pockets,
-  ])
+  check_report(
+    [cube(0.0, 10.0)],
+    "--screen 40x40 {half_millimeters} --wall {each("5", "1000")} --drain 2",
+    ["layers: 20", "resin: 1.000000 ml", "islands: 0", no_drains, none_filled, no_pockets],
+  )
 }
 
 test "a print whose hollows are all filled is the solid one, even if the circle is off the screen"
     with scenarios {
-  scenarios.run(main.main, autostart: false, () => {
-    write_file("a.stl", shapes.binary_stl(cube()))
-    command = "slice a.stl --screen 20x20 {coarse}"
+  with_tool(() => {
+    write_file("a.stl", shapes.binary_stl(cube(0.0, 10.0)))
+    command = "slice a.stl --screen 20x20 {half_millimeters}"
     expect run_command("{command} -o solid").exit_code == 0
     expect run_command("{command} -o filled --wall 2 --drain {each("6", "1000")}").stdout
         .lines()[3..]
@@ -196,5 +176,5 @@ test "a hole may end in a chamber just if that's open, however far above" with s
     ]
   }
 
-  check_report([block + lid], "--screen 28x20 {coarse} --wall 2 --drain 2", lines)
+  check_report([block + lid], "--screen 28x20 {half_millimeters} --wall 2 --drain 2", lines)
 }

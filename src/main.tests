@@ -5,14 +5,7 @@ import server/scenarios {
 }
 import ./grids
 import ./shapes
-
-fn with_tool(scene: fn()) { scenarios.run(main, autostart: false, scene) }
-
-const no_pockets = "pockets: 0 (0.000000 ml)\n"
-
-fn failure(exit_code: Int, message: Str) -> CommandResult {
-  CommandResult { exit_code, stderr: "resin: {message}\n" }
-}
+import ./tool { failure, no_pockets, small_printer, whole_millimeters, with_tool }
 
 test "overlapping models, in both forms, use the resin of their union" with scenarios {
   with_tool(() => {
@@ -20,7 +13,7 @@ test "overlapping models, in both forms, use the resin of their union" with scen
     write_file("a.stl", shapes.binary_stl(cube))
     write_file("b.stl", shapes.text_stl(shapes.box((0.5, 0.0, 0.0), (1.5, 1.0, 1.0))))
     expect run_command("slice -o out a.stl b.stl")
-      == CommandResult { stdout: "layers: 20\nresin: 0.001500 ml\nislands: 0\n{no_pockets}" }
+      == CommandResult { stdout: "layers: 20\nresin: 0.001500 ml\nislands: 0\n{no_pockets}\n" }
   })
 }
 
@@ -87,12 +80,12 @@ test "a drain needs a wall, and nothing is written without one" with scenarios {
   })
 }
 
-const tiny = "--screen 4x3 --pixel 1 --layer 1"
+const tiny = "--screen 4x3 {whole_millimeters}"
 
 test "the folder holds the masks and the report" with scenarios {
   with_tool(() => {
     write_file("a.stl", shapes.binary_stl(shapes.box((0.0, 0.0, 0.0), (2.0, 1.0, 1.0))))
-    report = "layers: 1\nresin: 0.002000 ml\nislands: 0\n{no_pockets}"
+    report = "layers: 1\nresin: 0.002000 ml\nislands: 0\n{no_pockets}\n"
     expect run_command("slice a.stl -o out {tiny}") == CommandResult { stdout: report }
     expect read_file("out/report.txt") == report
 
@@ -173,7 +166,7 @@ test "each island is reported, on the layer where it starts" with scenarios {
       "islands: 2",
       "layer 2: 4 pixels in a 2x2 box at (2, 1)",
       "layer 33: 1 pixel in a 1x1 box at (3, 0)",
-      "pockets: 0 (0.000000 ml)",
+      no_pockets,
     ]
 
     for layer in 1..=40 {
@@ -187,12 +180,12 @@ test "a large island's size has no commas" with scenarios {
   with_tool(() => {
     post = shapes.box((0.0, 0.0, 0.0), (2.0, 2.0, 3.0))
     write_file("a.stl", shapes.text_stl(post + shapes.box((4.0, 0.0, 2.0), (44.0, 30.0, 3.0))))
-    expect run_command("slice a.stl -o out --screen 46x32 --pixel 1 --layer 1").stdout.lines() == [
+    expect run_command("slice a.stl -o out --screen 46x32 {whole_millimeters}").stdout.lines() == [
       "layers: 3",
       "resin: 1.212000 ml",
       "islands: 1",
       "layer 3: 1200 pixels in a 40x30 box at (5, 1)",
-      "pockets: 0 (0.000000 ml)",
+      no_pockets,
     ]
   })
 }
@@ -299,8 +292,6 @@ test "wherever a run is cut off, a folder with a report holds one whole print" w
   })
 }
 
-const coarse = "--screen 40x12 --pixel 1 --layer 1"
-
 test "a byte order mark, a short tail and a tail of zeros are ignored" with scenarios {
   with_tool(() => {
     cube = shapes.binary_stl(shapes.box((0.0, 0.0, 0.0), (10.0, 10.0, 10.0)))
@@ -309,8 +300,8 @@ test "a byte order mark, a short tail and a tail of zeros are ignored" with scen
     write_file("marked.stl", "\u{feff}" + marked)
     write_file("padded.stl", cube + each(List.filled(2, u8(0)), List.filled(49, u8(0x1a))))
     write_file("zeros.stl", narrow + List.filled(340, u8(0)))
-    expect run_command("slice marked.stl padded.stl zeros.stl -o out {coarse}")
-      == CommandResult { stdout: "layers: 10\nresin: 2.800000 ml\nislands: 0\n{no_pockets}" }
+    expect run_command("slice marked.stl padded.stl zeros.stl -o out {small_printer}")
+      == CommandResult { stdout: "layers: 10\nresin: 2.800000 ml\nislands: 0\n{no_pockets}\n" }
   })
 }
 
@@ -319,7 +310,7 @@ test "a binary file with uncounted triangles is refused" with scenarios {
     cube = shapes.binary_stl(shapes.box((0.0, 0.0, 0.0), (10.0, 10.0, 10.0)))
     more = shapes.binary_stl(shapes.box((32.0, 0.0, 0.0), (40.0, 10.0, 10.0)))
     write_file("miscounted.stl", cube + more[84..])
-    expect run_command("slice miscounted.stl -o out {coarse}")
+    expect run_command("slice miscounted.stl -o out {small_printer}")
       == failure(1, "miscounted.stl: it isn't an STL file, or it has the wrong length")
   })
 }

@@ -1,17 +1,15 @@
 import random
 import ./plain/mesh as plain
-import ./shapes
-
-fn cube() -> List<Facet> { shapes.box((0.0, 0.0, 0.0), (1.0, 1.0, 1.0)) }
+import ./shapes { cube }
 
 test "a cube's triangles share eight points" {
-  mesh = Mesh(cube())
+  mesh = Mesh(cube(0.0, 1.0))
   expect mesh.patches[0].points.size == 8
-  expect shapes.facets_of(mesh) == cube()
+  expect shapes.facets_of(mesh) == cube(0.0, 1.0)
 }
 
 test "a missing, flipped or repeated triangle is refused at one of its edges" {
-  var facets = cube()
+  var facets = cube(0.0, 1.0)
   at = each(0..12)
   damaged = facets[at]
   match each("missing", "flipped", "repeated") {
@@ -29,12 +27,13 @@ test "a missing, flipped or repeated triangle is refused at one of its edges" {
 
 test "solids may share a corner, an edge, a face or everything" {
   (x, y, z) = (each(0.0, 1.0), each(0.0, 1.0), each(0.0, 1.0))
-  expect Mesh(cube() + shapes.box((x, y, z), (x + 1.0, y + 1.0, z + 1.0))).patches[0].faces.size
-    == 24
+  expect Mesh(
+    cube(0.0, 1.0) + shapes.box((x, y, z), (x + 1.0, y + 1.0, z + 1.0))
+  ).patches[0].faces.size == 24
 }
 
 test "negative zero is zero, and a triangle with a repeated corner is dropped" {
-  var facets = cube()
+  var facets = cube(0.0, 1.0)
   facets[0][0].x = -0.0
   facets.push([facets[3][0], facets[3][0], shapes.point((9.0, 9.0, 9.0))])
   expect Mesh(facets).patches[0].faces.size == 12 and Mesh(facets).patches[0].points.size == 8

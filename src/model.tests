@@ -1,12 +1,12 @@
 // Compares whole runs of the command with a slow model that's written from SPEC.md.
 import random
-import server/scenarios { read_file_bytes, run_command, write_file }
+import server/scenarios { read_file_bytes }
 import ./grids { Grid }
-import ./main
 import ./mask_file
 import ./plain/air
 import ./printer { Pixel, Printer, Screen }
 import ./shapes
+import ./tool { slice_files, with_tool }
 
 // A box's x and y are in quarters of a pixel, and its z is in layers.
 data Block { low: [Int; 3], high: [Int; 3] }
@@ -104,11 +104,9 @@ test "overlapping blocks give the model's masks, volume, islands and pockets" (s
     shapes.binary_stl(if rng.chance(0.5) { facets } else { shapes.inside_out(facets) })
   })
 
-  scenarios.run(main.main, autostart: false, () => {
-    for i, file in files { write_file("{i}.stl", file) }
-    names = List.filled_by(files.size, i => "{i}.stl").join(" ")
+  with_tool(() => {
     options = "--screen {screen} --pixel 0.5x0.625 --layer 0.25 --wall {F64(wall) / 8.0}"
-    result = run_command("slice {names} -o out {options}")
+    result = slice_files(files, options)
     expect layers_in(read_file_bytes("out/masks.rle") else panic("there are no masks")) == expected
 
     report = result.stdout.lines()

@@ -38,6 +38,8 @@ pub fn box(low: Corner, high: Corner) -> List<Facet> {
   facets
 }
 
+pub fn cube(low: F64, high: F64) -> List<Facet> { box((low, low, low), (high, high, high)) }
+
 // The outline goes counterclockwise, and may cross itself.
 pub fn prism(outline: [(F64, F64)], bottom: F64, top: F64) -> List<Facet> {
   low = outline.map(((x, y)) => point((x, y, bottom)))

@@ -1,12 +1,8 @@
 // Whole runs of the command that leave out specks.
 import server/scenarios { read_file_bytes, run_command, write_file }
-import ./drains { check_report }
-import ./main
 import ./shapes { box, inside_out }
 import ./stl { Facet }
-
-const coarse = "--pixel 1 --layer 1"
-const no_pockets = "pockets: 0 (0.000000 ml)"
+import ./tool { check_report, no_pockets, none_filled, whole_millimeters, with_tool }
 
 // A block, and a slab in the air beside it.
 fn block_and_slab() -> List<Facet> {
@@ -20,7 +16,7 @@ fn flakes() -> List<Facet> {
 
 test "an island of just N pixels is a speck, and a layer that's left black still counts"
     with scenarios {
-  check_report([block_and_slab() + flakes()], "--screen 14x6 {coarse} --speck 4", [
+  check_report([block_and_slab() + flakes()], "--screen 14x6 {whole_millimeters} --speck 4", [
     "layers: 6",
     "resin: 0.092000 ml",
     "islands: 1",
@@ -31,7 +27,7 @@ test "an island of just N pixels is a speck, and a layer that's left black still
 }
 
 test "an island of one more isn't" with scenarios {
-  check_report([block_and_slab() + flakes()], "--screen 14x6 {coarse} --speck 3", [
+  check_report([block_and_slab() + flakes()], "--screen 14x6 {whole_millimeters} --speck 3", [
     "layers: 6",
     "resin: 0.096000 ml",
     "islands: 2",
@@ -49,7 +45,7 @@ test "gray pixels count in full, a corner joins nothing, and what's held is no s
     + box((2.0, 1.0, 2.0), (4.0, 2.0, 3.0))
     + box((4.0, 2.0, 2.0), (6.0, 3.0, 3.0))
     + box((7.75, 4.0, 2.0), (9.25, 5.0, 3.0))
-  check_report([pins], "--screen 14x8 {coarse} --speck 2", [
+  check_report([pins], "--screen 14x8 {whole_millimeters} --speck 2", [
     "layers: 4",
     "resin: 0.006502 ml",
     "islands: 1",
@@ -61,14 +57,18 @@ test "gray pixels count in full, a corner joins nothing, and what's held is no s
 
 test "a speck in a pocket becomes part of it" with scenarios {
   jar = box((0.0, 0.0, 0.0), (8.0, 8.0, 8.0)) + inside_out(box((2.0, 2.0, 2.0), (6.0, 6.0, 6.0)))
-  check_report([jar, box((3.0, 3.0, 3.0), (5.0, 4.0, 4.0))], "--screen 10x10 {coarse} --speck 2", [
-    "layers: 8",
-    "resin: 0.448000 ml",
-    "islands: 0",
-    "specks: 1",
-    "pockets: 1 (0.064000 ml)",
-    "layers 3-6: 0.064000 ml at (3, 3)",
-  ])
+  check_report(
+    [jar, box((3.0, 3.0, 3.0), (5.0, 4.0, 4.0))],
+    "--screen 10x10 {whole_millimeters} --speck 2",
+    [
+      "layers: 8",
+      "resin: 0.448000 ml",
+      "islands: 0",
+      "specks: 1",
+      "pockets: 1 (0.064000 ml)",
+      "layers 3-6: 0.064000 ml at (3, 3)",
+    ],
+  )
 }
 
 // A cube on a post, with a stud under its middle. A hole leaves just the stud's corners.
@@ -79,20 +79,20 @@ fn studded() -> List<Facet> {
 }
 
 test "the specks at a hole's rim are left out" with scenarios {
-  check_report([studded()], "--screen 7x7 {coarse} --wall 1 --drain 2 --speck 1", [
+  check_report([studded()], "--screen 7x7 {whole_millimeters} --wall 1 --drain 2 --speck 1", [
     "layers: 9",
     "resin: 0.097000 ml",
     "islands: 0",
     "specks: 4",
     "drains: 1 (0.028000 ml)",
     "layers 4-5: 0.028000 ml at (3, 3)",
-    "filled: 0 (0.000000 ml)",
+    none_filled,
     no_pockets,
   ])
 }
 
 test "specks are counted even if there are none" with scenarios {
-  check_report([studded()], "--screen 7x7 {coarse} --wall 1 --speck 1", [
+  check_report([studded()], "--screen 7x7 {whole_millimeters} --wall 1 --speck 1", [
     "layers: 9",
     "resin: 0.110000 ml",
     "islands: 1",
@@ -107,7 +107,7 @@ test "specks are counted even if there are none" with scenarios {
 test "a slab that rested only on specks is an island" with scenarios {
   pin = box((3.0, 1.0, 1.0), (4.0, 2.0, 41.0))
   model = box((0.0, 0.0, 0.0), (1.0, 1.0, 1.0)) + pin + box((2.0, 0.0, 41.0), (5.0, 3.0, 43.0))
-  check_report([model], "--screen 5x3 {coarse} --speck {each(1, 8)}", [
+  check_report([model], "--screen 5x3 {whole_millimeters} --speck {each(1, 8)}", [
     "layers: 43",
     "resin: 0.019000 ml",
     "islands: 1",
@@ -119,11 +119,13 @@ test "a slab that rested only on specks is an island" with scenarios {
 }
 
 test "specks are in no picture, even as the layer beneath" with scenarios {
-  scenarios.run(main.main, autostart: false, () => {
+  with_tool(() => {
     write_file("a.stl", shapes.binary_stl(block_and_slab()))
     write_file("b.stl", shapes.binary_stl(flakes() + box((6.0, 0.0, 1.0), (7.0, 1.0, 2.0))))
-    expect run_command("slice a.stl -o plain --screen 14x6 {coarse}").exit_code == 0
-    expect run_command("slice a.stl b.stl -o out --screen 14x6 {coarse} --speck 4").exit_code == 0
+    expect run_command("slice a.stl -o plain --screen 14x6 {whole_millimeters}").exit_code == 0
+    expect run_command(
+      "slice a.stl b.stl -o out --screen 14x6 {whole_millimeters} --speck 4"
+    ).exit_code == 0
     for layer in 1..=6 {
       picture = read_file_bytes("out/islands-0000{layer}.png")
       expect (picture is not none) == (layer == 3)
@@ -133,7 +135,7 @@ test "specks are in no picture, even as the layer beneath" with scenarios {
 }
 
 test "nothing is written if N is out of range" with scenarios {
-  scenarios.run(main.main, autostart: false, () => {
+  with_tool(() => {
     write_file("a.stl", shapes.binary_stl(studded()))
     result = run_command("slice a.stl -o out --speck {each(0, 1001)}")
     expect result.exit_code == 2 and result.stdout == "" and result.stderr.contains("--speck")
