@@ -124,6 +124,12 @@ pub fn volume(facets: [Facet]) -> F64 {
   total / 6.0
 }
 
+// Whether a spot is on the inner side of a triangle's plane.
+pub fn is_behind(spot: Corner, corners: [Corner]) -> Bool {
+  normal = cross(minus(corners[1], corners[0]), minus(corners[2], corners[0]))
+  dot(normal, minus(corners[0], spot)) > 0.0
+}
+
 // Whether a triangle meets the cube that reaches this far from a spot along each axis. It does
 // unless their shadows on some line are apart, and only thirteen lines have to be tried.
 pub fn meets_cube(corners: [Corner], center: Corner, reach: F64) -> Bool {
