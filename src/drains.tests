@@ -2,7 +2,9 @@
 import server/scenarios { read_file_bytes, run_command, write_file }
 import ./shapes { box, cube, inside_out }
 import ./stl
-import ./tool { check_report, half_millimeters, no_drains, no_pockets, none_filled, with_tool }
+import ./tool {
+  check_report, half_millimeters, no_drains, no_pockets, none_filled, small_printer, with_tool,
+}
 
 test "a hollow that isn't drained is a pocket" with scenarios {
   check_report([cube(0.0, 10.0)], "--screen 40x40 {half_millimeters} --wall 2", [
@@ -122,11 +124,10 @@ test "the model's own pockets are left as they are, and a cup on the plate is no
 }
 
 test "a wall that's too thick leaves nothing to drain" with scenarios {
-  check_report(
-    [cube(0.0, 10.0)],
-    "--screen 40x40 {half_millimeters} --wall {each("5", "1000")} --drain 2",
-    ["layers: 20", "resin: 1.000000 ml", "islands: 0", no_drains, none_filled, no_pockets],
-  )
+  options = "--screen 40x40 {half_millimeters} --wall {each("5", "1000")} --drain 2"
+  rest: List<Str> = ["resin: 1.000000 ml", "islands: 0", no_drains, none_filled, no_pockets]
+  check_report([cube(0.0, 10.0)], options, ["layers: 20"] + rest)
+  check_report([cube(0.0, 10.0)], "{small_printer} --wall 6 --drain 2", ["layers: 10"] + rest)
 }
 
 test "a print whose hollows are all filled is the solid one, even if the circle is off the screen"

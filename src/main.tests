@@ -5,7 +5,9 @@ import server/scenarios {
 }
 import ./grids
 import ./shapes
-import ./tool { failure, no_pockets, small_printer, whole_millimeters, with_tool }
+import ./tool {
+  failure, no_pockets, slice_models, small_printer, success, whole_millimeters, with_tool,
+}
 
 test "overlapping models, in both forms, use the resin of their union" with scenarios {
   with_tool(() => {
@@ -127,6 +129,41 @@ test "show draws a layer, or says why it can't" with scenarios {
     expect run_command("show short.rle 2 -o x.png")
       == failure(1, "short.rle: layer 2 is damaged or cut short")
     expect read_file_bytes("x.png") is none
+  })
+}
+
+test "a report with every list has them in order, and its top layer can be shown" with scenarios {
+  blocks = shapes.cube(0.0, 8.0) + shapes.box((9.0, 0.0, 0.0), (13.0, 4.0, 8.0))
+  jar = shapes.box((14.0, 0.0, 0.0), (18.0, 4.0, 4.0))
+    + shapes.inside_out(shapes.box((15.0, 1.0, 1.0), (17.0, 3.0, 3.0)))
+  hanging =
+    shapes.box((10.0, 6.0, 2.0), (11.0, 7.0, 5.0)) + shapes.box((9.0, 5.0, 5.0), (12.0, 8.0, 6.0))
+  with_tool(() => {
+    options = "--screen 20x10 {whole_millimeters} --wall 1 --drain 2 --speck 2"
+    expect slice_models([blocks, jar, hanging], options) == success([
+      "layers: 8",
+      "resin: 0.484000 ml",
+      "islands: 1",
+      "layer 6: 9 pixels in a 3x3 box at (10, 1)",
+      "specks: 3",
+      "layers 3-5: 3 pixels at (11, 2)",
+      "drains: 1 (0.216000 ml)",
+      "layers 1-1: 0.216000 ml at (3, 3)",
+      "filled: 1 (0.024000 ml)",
+      "layers 2-7: 0.024000 ml at (11, 6)",
+      "pockets: 1 (0.008000 ml)",
+      "layers 2-3: 0.008000 ml at (16, 6)",
+    ])
+
+    roofs = List.filled_by(10, y => List.filled_by(20, x => {
+      if 1 <= x < 9 and 1 <= y < 9 or 10 <= x < 14 and 5 <= y < 9 { u8(255) } else { 0 }
+    }))
+
+    expect run_command("show out/masks.rle 8 -o top.png") == CommandResult {}
+    expect read_file_bytes("top.png") == picture.of_mask(grids.mask_of(roofs), 20)
+    expect run_command("show out/masks.rle 9 -o above.png")
+      == failure(1, "out/masks.rle: its layers are numbered from 1 to 8")
+    expect read_file_bytes("above.png") is none
   })
 }
 

@@ -25,6 +25,19 @@ test "the first file is named if the print has no layers" with scenarios {
   )
 }
 
+test "a file that's open, or a model that doesn't fit, is refused before an empty one"
+    with scenarios {
+  open = "it isn't closed: there's a hole or a flipped triangle at the edge from (0, 0, 0) to (10, 10, 0)"
+  check_refusal([[], copy cube(0.0, 10.0)[1..]], small_printer, "1.stl: {open}")
+
+  too_wide = "the model is 41.000 x 10.000 mm, but the screen is 40.000 x 12.000 mm"
+  far = box((31.0, 0.0, 0.0), (41.0, 10.0, 10.0))
+  check_refusal([[], cube(0.0, 10.0), far], small_printer, too_wide)
+
+  // That holds even if the print has no layers.
+  check_refusal([[], box((0.0, 0.0, 0.0), (41.0, 10.0, 0.4))], small_printer, too_wide)
+}
+
 test "a file is judged where it lies among the others" with scenarios {
   // On the plate by itself, this would be cut.
   check_refusal(
