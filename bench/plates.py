@@ -15,9 +15,9 @@ import sys
 import time
 
 sys.path.insert(0, os.path.join(os.path.dirname(__file__), "..", "test"))
-from prints import box, sphere, write_stl
+from prints import box, screen_12k, sphere, write_stl
 
-SCREEN = ["--screen", "11520x5120", "--pixel", "0.019x0.024", "--layer", "0.03"]
+PRINTER = [*screen_12k, "--layer", "0.03"]
 
 
 def blob(rng, center, radii, rings, height):
@@ -91,7 +91,7 @@ def measure(program, arguments, out):
     shutil.rmtree(out, ignore_errors=True)
     os.sync()
     start = time.monotonic()
-    child = subprocess.Popen([program, "slice", *arguments, *SCREEN, "-o", out], stdout=subprocess.DEVNULL)
+    child = subprocess.Popen([program, "slice", *arguments, *PRINTER, "-o", out], stdout=subprocess.DEVNULL)
     _, status, usage = os.wait4(child.pid, 0)
     seconds = time.monotonic() - start
     assert status == 0

@@ -5,7 +5,7 @@ import os
 import random
 import re
 
-from prints import box, resin, sphere, write_stl
+from prints import box, resin, screen_12k, sphere, write_stl
 
 
 def inside_out(triangles):
@@ -49,7 +49,7 @@ def milliliters(triangles):
 
 
 coarse = ["--pixel", 0.2, "--layer", 0.2]
-fine = ["--screen", "11520x5120", "--pixel", "0.019x0.024", "--layer", 0.03]
+fine = [*screen_12k, "--layer", 0.03]
 
 
 def processor_seconds(triangles, options):

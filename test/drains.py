@@ -3,9 +3,9 @@
 import math
 import re
 
-from prints import box, read_masks, resin, runs_of, sphere, write_stl
+from prints import box, read_masks, resin, runs_of, screen_12k, sphere, write_stl
 
-radius, wall, layer, pixel_x, pixel_y = 50, 2, 0.05, 0.019, 0.024
+radius, wall, layer = 50, 2, 0.05
 
 # The supports are 5 mm apart, so a hole of 3 mm fits between them and one of 7 mm doesn't.
 model = box((-50, -50, 0), (50, 50, 1)) + sphere((0, 0, radius + 5), radius, 200)
@@ -18,8 +18,8 @@ write_stl("globe.stl", model)
 
 
 def sliced(*options):
-    screen = ["--screen", "11520x5120", "--pixel", f"{pixel_x}x{pixel_y}", "--layer", layer]
-    return resin("slice", "globe.stl", "-o", "print", *screen, *options), read_masks("print/masks.rle")
+    report = resin("slice", "globe.stl", "-o", "print", *screen_12k, "--layer", layer, *options)
+    return report, read_masks("print/masks.rle")
 
 
 def pixels_in(runs, first, end):

@@ -3,15 +3,14 @@
 import math
 import re
 
-from prints import box, pixels_of, read_masks, read_png, resin, sphere, write_stl
+from prints import box, pixel_x, pixel_y, pixels_of, read_masks, read_png, resin, screen_12k, sphere, write_stl
 
-radius, wall, layer, pixel_x, pixel_y = 60, 2, 0.05, 0.019, 0.024
+radius, wall, layer = 60, 2, 0.05
 
 speck = box((-59, -59, 0.001), (-58, -58, 1))
 write_stl("globe.stl", sphere((0, 0, 0), radius, 500) + speck)
 
-options = ["--screen", "11520x5120", "--pixel", f"{pixel_x}x{pixel_y}", "--layer", layer]
-report = resin("slice", "globe.stl", "-o", "print", "--wall", wall, *options)
+report = resin("slice", "globe.stl", "-o", "print", "--wall", wall, *screen_12k, "--layer", layer)
 assert re.search(r"islands: 1\nlayer 1201: .* box at \(2654, 4976\)\npockets: 1 .*\nlayers 41-2360: .*\n$", report), report
 _, palette, pixels = read_png("print/islands-01201.png")
 assert pixels.count(palette.index((255, 32, 32))) == 54 * 43

@@ -5,6 +5,10 @@ import struct
 import subprocess
 import zlib
 
+# A large printer's screen, whose pixels aren't square.
+pixel_x, pixel_y = 0.019, 0.024
+screen_12k = ["--screen", "11520x5120", "--pixel", f"{pixel_x}x{pixel_y}"]
+
 
 def resin(*arguments):
     """Runs the built program, and returns what it prints."""
