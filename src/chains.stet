@@ -124,12 +124,12 @@ inline fn Edges.set(edit self, at: Int, segments: Segments, screen: Screen) -> u
     (from_x, from_y, to_x, to_y) =
       (segments.from_x[k], segments.from_y[k], segments.to_x[k], segments.to_y[k])
     goes_down = from_y < to_y
-    upper = Spot {
+    upper = ScreenPoint {
       x: if goes_down { from_x } else { to_x },
       y: if goes_down { from_y } else { to_y },
     }
 
-    lower = Spot {
+    lower = ScreenPoint {
       x: if goes_down { to_x } else { from_x },
       y: if goes_down { to_y } else { from_y },
     }
@@ -162,7 +162,7 @@ inline fn Edges.set(edit self, at: Int, segments: Segments, screen: Screen) -> u
   crossing
 }
 
-data Spot { x: F64, y: F64 }
+data ScreenPoint { x: F64, y: F64 }
 
 // Line n is at y = (n + 0.5) / 16. Segments that share an end agree on this, which keeps loops
 // closed.
@@ -170,8 +170,8 @@ inline fn first_line_from(y: F64, last_line: F64) -> F64 {
   up_to((y * F64(lines_per_row) - 0.5).ceil(), last_line)
 }
 
-// Rounding can put a spot just off the screen, so it's clamped.
-inline fn x_at(upper: Spot, lower: Spot, line: F64, right: F64) -> F64 {
+// Rounding can put a point just off the screen, so it's clamped.
+inline fn x_at(upper: ScreenPoint, lower: ScreenPoint, line: F64, right: F64) -> F64 {
   y = (line + 0.5) * (1.0 / F64(lines_per_row))
   x = upper.x + (lower.x - upper.x) * ((y - upper.y) / (lower.y - upper.y))
   up_to(x * F64(1 << position_bits), right).trunc()

@@ -3,7 +3,7 @@ import ./circle { Circle }
 import ./hole { Hole }
 import ./listing { Listing }
 import ./outlets { Outlets }
-import ./pockets { Pocket, Spot, Tracker }
+import ./pockets { Pocket, Voxel, Tracker }
 import ./printer { Length, Printer }
 import ./region { Region }
 import ./section { Section, outside }
@@ -12,7 +12,7 @@ import ./trail { Trail }
 // What's to be done with a print's hollows. Those that have no hole are filled.
 pub data Plan {
   holes: List<Hole> = [],
-  floors: List<Spot> = [],  // Those of the hollows that have holes.
+  floors: List<Voxel> = [],  // Those of the hollows that have holes.
   drains: Listing,
   filled: Listing,
 }
@@ -58,7 +58,7 @@ pub fn Chooser.new(
   machine: Printer,
   circle: Circle?,
   depths: Depths,
-  take own_floors: List<Spot>,
+  take own_floors: List<Voxel>,
 ) -> Chooser {
   outlets = circle.map(each => Outlets(each))
   Chooser { plan: Plan(machine), depths, outlets, own_pockets: Trail(own_floors) }

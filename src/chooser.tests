@@ -16,11 +16,11 @@ test "the holes are those that trying every one gives" (seed: u32) {
   warrens.Warren { cut, hollowed, machine, wall, diameter } = warrens.any_warren(edit rng)
 
   // Any pixel of a pocket will do as a floor.
-  var own_floors = List<Spot>()
+  var own_floors = List<Voxel>()
   for layer, marks in air.of(cut).marks {
     for y, row in marks {
       for x, mark in row {
-        if mark >= 0 { own_floors.push(Spot { layer, place: region.place(x, y) }) }
+        if mark >= 0 { own_floors.push(Voxel { layer, place: region.place(x, y) }) }
       }
     }
   }

@@ -1,12 +1,12 @@
 // One of the report's lists of pockets.
 import ./hole { Hole }
 import ./mask { white }
-import ./pockets { Pocket, Spot }
+import ./pockets { Pocket, Voxel }
 import ./printer { Printer }
 import ./region
 
 // The layers count from 0, and `first` is the pocket's first pixel.
-data Entry { first: Spot, bottom: Int, top: Int, pixels: Int, place: u32 }
+data Entry { first: Voxel, bottom: Int, top: Int, pixels: Int, place: u32 }
 
 pub type Listing { machine: Printer, count: Int = 0, pixels: Int = 0, entries: List<Entry> = [] }
 

@@ -6,7 +6,7 @@ fn machine(x: Length, y: Length, layer: Length) -> Printer {
 }
 
 fn pocket(layer: Int, x: Int, y: Int, pixels: Int) -> Pocket {
-  Pocket { first: Spot { layer, place: region.place(x, y) }, top: 1233, pixels }
+  Pocket { first: Voxel { layer, place: region.place(x, y) }, top: 1233, pixels }
 }
 
 test "pockets are listed by their first pixels, and those under a cubic millimeter only counted" {

@@ -7,16 +7,16 @@ import ./hole { Hole }
 import ./section { Step, outside }
 
 // A pixel of the print. Its layer counts from 0.
-pub data Spot { layer: Int, place: u32 }
+pub data Voxel { layer: Int, place: u32 }
 
-pub Spot is Ordered
+pub Voxel is Ordered
 
 pub data Pocket {
-  first: Spot,
+  first: Voxel,
   top: Int,  // Its last layer.
   pixels: Int,
   // If they're asked for, the first pixel of each of its pools that has no other beneath it.
-  floors: List<Spot> = [],
+  floors: List<Voxel> = [],
   hole: Hole? = none,  // The best that it's been offered.
 }
 
@@ -60,7 +60,7 @@ pub fn Tracker.add(edit self, step: Step) -> List<Pocket> {
     if renumbered[root] != open_air {
       @groups[renumbered[root] - 1].pixels += pool.pixels
     } else if root != open_air {
-      first = Spot { layer: @layer, place: pool.first }
+      first = Voxel { layer: @layer, place: pool.first }
       @groups.push(Pocket { first, top: @layer, pixels: pool.pixels })
       renumbered[root] = u32(@groups.size)
     }

@@ -1,6 +1,6 @@
 import random
 import ./grids { Grid }
-import ./plain/air { Voxel }
+import ./plain/air
 import ./region { Region }
 import ./section { Section }
 
@@ -14,8 +14,8 @@ fn pockets_in(layers: [Grid]) -> List<air.Pocket> {
   }
 
   found.sorted_by(pocket => pocket.first).map(pocket => {
-    Spot { layer, place } = pocket.first
-    first = Voxel { z: layer, y: region.row(place), x: region.column(place) }
+    Voxel { layer, place } = pocket.first
+    first = air.Voxel { z: layer, y: region.row(place), x: region.column(place) }
     air.Pocket { first, top: pocket.top, pixels: pocket.pixels }
   })
 }
@@ -39,7 +39,7 @@ test "so is a siphon, whose way out is above its dead end" {
 
 test "legs that join are one pocket, which starts in the longer" {
   expect pockets_in(side_view(["#####", "#...#", "#.#.#", "###.#", "#####"]))
-    == [air.Pocket { first: Voxel { z: 1, y: 1, x: 3 }, top: 3, pixels: 6 }]
+    == [air.Pocket { first: air.Voxel { z: 1, y: 1, x: 3 }, top: 3, pixels: 6 }]
 }
 
 test "pockets that touch at an edge are apart" {

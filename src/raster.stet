@@ -19,15 +19,22 @@ import ./windings { Shell, Windings }
 
 // A chain at the current row. It crosses the scan lines from `top` up to but not including
 // `bottom`.
-data Strand { shape: Shape, block: u32, winding: i32, top: i32, bottom: i32, shell: u32 }
+data ActiveChain { shape: Shape, block: u32, winding: i32, top: i32, bottom: i32, shell: u32 }
 
-// It's always the last of the active strands.
-const end_marker = Strand { shape: no_shape, block: 0, winding: 0, top: 0, bottom: 0, shell: 0 }
+// It's always the last of the active chains.
+const end_marker = ActiveChain {
+  shape: no_shape,
+  block: 0,
+  winding: 0,
+  top: 0,
+  bottom: 0,
+  shell: 0,
+}
 
 const all_lines = 0xffff
 
 // A bit for each line of the row that it crosses.
-inline fn Strand.lines(self, first_line: Int) -> Int {
+inline fn ActiveChain.lines(self, first_line: Int) -> Int {
   (1 << min(@bottom - first_line, lines_per_row)) - (1 << max(@top - first_line, 0))
 }
 
@@ -38,9 +45,10 @@ pub type Raster {
   cells: Cells,
   windings: Windings,
   survey: Survey = Survey(),
-  strands: List<(Strand, u32)> = [],  // Each has the next that starts in its row, counting from 1.
-  arrivals: List<u32>,  // The first of those for each row.
-  active: List<Strand> = [end_marker],  // In order of their first pixels.
+  // Each has the next that starts in its row, counting from 1.
+  starting: List<(ActiveChain, u32)> = [],
+  arrivals: List<u32>,                       // The first of those for each row.
+  active: List<ActiveChain> = [end_marker],  // In order of their first pixels.
   is_in_order: Bool = true,
   order: List<Crossing> = [],
 }
@@ -70,12 +78,12 @@ pub fn Raster.fill(edit self) -> Stencil {
 
 // Returns the range of rows that the chains cross.
 fn Raster.list_arrivals(edit self) -> (Int, Int) {
-  @strands.clear()
+  @starting.clear()
   var first_row = @arrivals.size, end_row = 0
   for chain in @chains.all {
     if chain.count == 0 { continue }
     (top, block, y) = (chain.top(), u32(chain.top_block()), chain.top() / lines_per_row)
-    strand = Strand {
+    first = ActiveChain {
       shape: @survey.shape(block),
       winding: if chain.goes_down() { 1 } else { -1 },
       block,
@@ -84,8 +92,8 @@ fn Raster.list_arrivals(edit self) -> (Int, Int) {
       shell: chain.shell(),
     }
 
-    @strands.push((strand, @arrivals[y]))
-    @arrivals[y] = u32(@strands.size)
+    @starting.push((first, @arrivals[y]))
+    @arrivals[y] = u32(@starting.size)
     (first_row, end_row) =
       (min(first_row, y), max(end_row, (top + chain.count).ceil_div(lines_per_row)))
   }
@@ -118,7 +126,7 @@ simd fn Raster.fill_rows(edit self, top: Int, bottom: Int) {
   }
 }
 
-// Draws clear, regular strands from one place on, and moves them to their next rows. It goes on to
+// Draws clear, regular chains from one place on, and moves them to their next rows. It goes on to
 // later rows while nothing else needs doing. Returns the row and the index where it stopped, which
 // is the marker's if it finished that row.
 simd fn Raster.pass_ramps(edit self, first_row: u16, start: Size, end_row: Int) -> (Int, Int) {
@@ -127,7 +135,7 @@ simd fn Raster.pass_ramps(edit self, first_row: u16, start: Size, end_row: Int) 
   var previous = if start > 0 { active[start - 1].shape.first() } else { 0 }
   loop {
     while i < active.size - 1 and queued < queue_size {
-      Strand { shape, block, winding, shell, .. } = copy active[i]
+      ActiveChain { shape, block, winding, shell, .. } = copy active[i]
       if shape.is_irregular() or not is_clear(active[i + 1], shape.last()) { break }
 
       // It's put in the queue even if it's hidden, since a branch would be a guess.
@@ -155,20 +163,20 @@ simd fn Raster.pass_ramps(edit self, first_row: u16, start: Size, end_row: Int) 
 // Beyond this column, a window's positions wouldn't fit in 32 bits.
 const last_window = 65535 - lines_per_row
 
-// Whether there's a whole pixel between `last` and a strand.
-inline fn is_clear(next: Strand, last: Int) -> Bool { next.shape.first() > last + 1 }
+// Whether there's a whole pixel between `last` and a chain.
+inline fn is_clear(next: ActiveChain, last: Int) -> Bool { next.shape.first() > last + 1 }
 
 inline fn Raster.admit(edit self, y: Int) {
   @active.pop()
   var next = replace(edit @arrivals[y], 0)
   sorted = @active.size
   while next != 0 {
-    @active.push(@strands[next - 1].0)
-    next = @strands[next - 1].1
+    @active.push(@starting[next - 1].0)
+    next = @starting[next - 1].1
   }
 
   if @active.size - sorted > 16 {
-    @active.sort_by_int(strand => strand.shape.first())
+    @active.sort_by_int(chain => chain.shape.first())
   } else {
     for i in sorted..@active.size { insert(edit @active[..], i, @active[i]) }
   }
@@ -176,15 +184,15 @@ inline fn Raster.admit(edit self, y: Int) {
   @active.push(end_marker)
 }
 
-// Puts a strand in its place among the first `count`.
-inline fn insert(edit strands: [Strand], count: Int, take strand: Strand) {
+// Puts a chain in its place among the first `count`.
+inline fn insert(edit active: [ActiveChain], count: Int, take chain: ActiveChain) {
   var at = count
-  while at > 0 and strands[at - 1].shape.first() > strand.shape.first() {
-    strands[at] = strands[at - 1]
+  while at > 0 and active[at - 1].shape.first() > chain.shape.first() {
+    active[at] = active[at - 1]
     at -= 1
   }
 
-  strands[at] = strand
+  active[at] = chain
 }
 
 fn Raster.put_in_order(edit self) {
@@ -197,20 +205,20 @@ fn Raster.put_in_order(edit self) {
   @is_in_order = true
 }
 
-// Fills a cluster, and moves its strands to their next rows or drops them. Returns the index after
+// Fills a cluster, and moves its chains to their next rows or drops them. Returns the index after
 // them.
 simd fn Raster.pass_cluster(edit self, start: Int, y: Int) -> Int {
   simd512.enable()
   end = @fill_cluster(start, u16(y))
   var kept = start
   for i in start..end {
-    var strand = copy @active[i]
-    if strand.bottom <= (y + 1) * lines_per_row { continue }
-    strand.block = u32(Int(strand.block) + strand.winding)
-    strand.shape = @survey.shape(strand.block)
-    @chains.xs.prefetch(Int(strand.block) * lines_per_row)
-    if kept > 0 and strand.shape.first() < @active[kept - 1].shape.first() { @is_in_order = false }
-    @active[kept] = strand
+    var chain = copy @active[i]
+    if chain.bottom <= (y + 1) * lines_per_row { continue }
+    chain.block = u32(Int(chain.block) + chain.winding)
+    chain.shape = @survey.shape(chain.block)
+    @chains.xs.prefetch(Int(chain.block) * lines_per_row)
+    if kept > 0 and chain.shape.first() < @active[kept - 1].shape.first() { @is_in_order = false }
+    @active[kept] = chain
     kept += 1
   }
 
@@ -218,8 +226,8 @@ simd fn Raster.pass_cluster(edit self, start: Int, y: Int) -> Int {
   kept
 }
 
-// Fills the strands from `start` on, as far as a gap where all of the row's lines are inside the
-// same shells. Returns the index of the first strand after that.
+// Fills the chains from `start` on, as far as a gap where all of the row's lines are inside the
+// same shells. Returns the index of the first chain after that.
 inline fn Raster.fill_cluster(edit self, start: Int, y: u16) -> Int {
   first_line = Int(y) * lines_per_row
   (a, b) = (copy @active[start], copy @active[start + 1])
@@ -248,10 +256,10 @@ inline fn Raster.fill_cluster(edit self, start: Int, y: u16) -> Int {
 
 const nowhere = u32.max_value()
 
-// A strand's crossings from the top of the row down, with `nowhere` for the lines that it misses.
-inline fn crossings_of(chains: Chains, strand: Strand, lines: Int) -> Crossings {
-  block = chains.block(strand.block)
-  (bits, goes_down) = (u32(lines), strand.winding > 0)
+// A chain's crossings from the top of the row down, with `nowhere` for the lines that it misses.
+inline fn crossings_of(chains: Chains, chain: ActiveChain, lines: Int) -> Crossings {
+  block = chains.block(chain.block)
+  (bits, goes_down) = (u32(lines), chain.winding > 0)
   var reversed: Crossings = [0; lines_per_row], xs: Crossings = [0; lines_per_row]
   for k in 0..lines_per_row { reversed[k] = block[lines_per_row - 1 - k] }
   for k in 0..lines_per_row {
@@ -265,8 +273,15 @@ inline fn crossings_of(chains: Chains, strand: Strand, lines: Int) -> Crossings 
   xs
 }
 
-inline fn Raster.fill_pair(edit self, y: u16, a: Strand, a_lines: Int, b: Strand, b_lines: Int) {
-  // Each is 1 if a line that has crossed those strands has gone in or out of the union.
+inline fn Raster.fill_pair(
+  edit self,
+  y: u16,
+  a: ActiveChain,
+  a_lines: Int,
+  b: ActiveChain,
+  b_lines: Int,
+) {
+  // Each is 1 if a line that has crossed those chains has gone in or out of the union.
   is_inside = @windings.is_inside()
   after_a = Int(@windings.cross(a.shell, a.winding))
   after_both = after_a ^ Int(@windings.cross(b.shell, b.winding))
@@ -294,19 +309,19 @@ inline fn Raster.fill_pair(edit self, y: u16, a: Strand, a_lines: Int, b: Strand
     @pen.draw_window(u16(x), y, coverage.grays(covers, is_inside))
     x += window
 
-    // A level edge may join two strands that are far apart, and the gray between them is even.
+    // A level edge may join two chains that are far apart, and the gray between them is even.
     if x > a.shape.last() + 1 { x = max(x, b.shape.first()) }
   }
 }
 
-// Where a strand starts or ends within the row, the lines above and below differ, until another of
-// that shell's strands starts or ends at the same line.
+// Where a chain starts or ends within the row, the lines above and below differ, until another of
+// that shell's chains starts or ends at the same line.
 data Loose { shell: u32, line: i32, winding: Int }
 
 fn Raster.tangle_end(self, start: Int, first_line: Int) -> Int {
   var loose = [Loose { shell: 0, line: 0, winding: 0 }; 8], count = 0, last = 0
   for i in start..@active.size - 1 {
-    Strand { shape, winding, top, bottom, shell, .. } = @active[i]
+    ActiveChain { shape, winding, top, bottom, shell, .. } = @active[i]
     for (line, change) in [(top, winding), (bottom, -winding)] {
       if not first_line < line < first_line + lines_per_row { continue }
       if loose[..count].find_where(end => end.shell == shell and end.line == line) is some(at) {
@@ -326,13 +341,13 @@ fn Raster.tangle_end(self, start: Int, first_line: Int) -> Int {
   @active.size - 1
 }
 
-// A strand of a tangle, and where it is on the current line. It has a bit for each line that it
+// A chain of a tangle, and where it is on the current line. It has a bit for each line that it
 // crosses, and on the others it's at its nearest end.
 data Crossing { x: u32, block: u32, shell: u32, lines: u16, winding: i16 }
 
 inline fn Crossing.is_on(self, lane: Int) -> Bool { (@lines >> lane) & 1 == 1 }
 
-// Few strands pass each other between two lines, so each is moved from where it was on the last.
+// Few chains pass each other between two lines, so each is moved from where it was on the last.
 // If that takes too long, they're sorted afresh.
 inline fn sort_line(edit order: [Crossing], xs: [u32], lane: Int) {
   for edit crossing in order {
@@ -360,15 +375,15 @@ inline fn sort_line(edit order: [Crossing], xs: [u32], lane: Int) {
 fn Raster.fill_tangle(edit self, start: Int, end: Int, y: u16) {
   first_line = Int(y) * lines_per_row
   is_inside = @windings.is_inside()
-  strands = @active[start..end]
+  tangle = @active[start..end]
   @order.clear()
-  for strand in strands {
+  for chain in tangle {
     @order.push(Crossing {
       x: 0,
-      block: strand.block,
-      shell: strand.shell,
-      lines: u16(strand.lines(first_line)),
-      winding: i16(strand.winding),
+      block: chain.block,
+      shell: chain.shell,
+      lines: u16(chain.lines(first_line)),
+      winding: i16(chain.winding),
     })
   }
 
@@ -388,7 +403,7 @@ fn Raster.fill_tangle(edit self, start: Int, end: Int, y: u16) {
   }
 
   var last = 0
-  for strand in strands { last = max(last, strand.shape.last()) }
-  first = strands[0].shape.first()
+  for chain in tangle { last = max(last, chain.shape.last()) }
+  first = tangle[0].shape.first()
   @cells.move_to(edit @pen, y, first, last, is_inside)
 }

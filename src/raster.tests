@@ -2,11 +2,11 @@ import math { tau }
 import random
 import ./chains { lane_count }
 import ./grids { Grid }
-import ./plain/raster as plain { Segment, Spot }
+import ./plain/raster as plain { Segment, ScreenPoint }
 
 fn outline(corners: [(F64, F64)]) -> List<Segment> {
-  spots = corners.map(((x, y)) => Spot { x, y })
-  List.filled_by(spots.size, i => Segment { from: spots[i], to: spots[(i + 1) % spots.size] })
+  points = corners.map(((x, y)) => ScreenPoint { x, y })
+  List.filled_by(points.size, i => Segment { from: points[i], to: points[(i + 1) % points.size] })
 }
 
 fn rectangle(left: F64, top: F64, right: F64, bottom: F64) -> List<Segment> {
@@ -91,7 +91,7 @@ fn is_inside(segments: [Segment], x: F64, y: F64) -> Bool {
   windings != [0, 0]
 }
 
-test "tangled loops match a count of sample spots" (seed: u32) {
+test "tangled loops match a count of sample points" (seed: u32) {
   var rng = random.new(seed), segments = List<Segment>()
   for _ in 0..rng.between(1, 3) {
     shell = u32(rng.below(2))

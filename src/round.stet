@@ -6,7 +6,7 @@
 import ./chooser { Chooser, Depths, Plan }
 import ./circle { Circle }
 import ./cutter { Cutter, is_drained_safely }
-import ./pockets { Spot, Tracker }
+import ./pockets { Voxel, Tracker }
 import ./printer { Length, Printer }
 import ./region { Region }
 import ./section { Section }
@@ -57,7 +57,7 @@ pub type Scout {
   depths: Depths,
   tracker: Tracker = Tracker(notes_floors: true),
   below: Section = Section.around(Region([])),
-  floors: List<Spot> = [],
+  floors: List<Voxel> = [],
 }
 
 // A pocket with fewer pixels than the circle can't be mistaken for a hole's way out.

@@ -2,17 +2,17 @@
 //
 // Whether a pool is in a pocket may depend on layers far above it. But each pool of a pocket is
 // either one of its floors or over another of its pools, so the floors are all that has to be kept.
-import ./pockets { Spot }
+import ./pockets { Voxel }
 import ./region { Region }
 import ./section { Section }
 
 pub type Trail {
-  floors: List<Spot>,  // Those that are still to come, with the lowest last.
-  layer: Int = 0,      // The next one.
+  floors: List<Voxel>,  // Those that are still to come, with the lowest last.
+  layer: Int = 0,       // The next one.
   below: Region = Region([]),
 }
 
-pub fn Trail.new(take floors: List<Spot>) -> Trail {
+pub fn Trail.new(take floors: List<Voxel>) -> Trail {
   floors.sort()
   floors.reverse()
   Trail { floors }

@@ -20,7 +20,7 @@ test "any of a print's pockets are found again from their floors" (seed: u32) {
 
   found.sort_by(pocket => pocket.first)
   is_chosen = found.map(_ => rng.chance(0.5))
-  var floors = List<Spot>()
+  var floors = List<Voxel>()
   for i, pocket in found {
     if is_chosen[i] { floors.extend(pocket.floors) }
   }

@@ -13,9 +13,9 @@ const cover_bits = 16     // The fraction that counts toward coverage.
 const full_cover = lines_per_row << cover_bits
 
 // In pixels, from the screen's top left corner.
-pub data Spot { x: F64, y: F64 }
+pub data ScreenPoint { x: F64, y: F64 }
 
-pub data Segment { from: Spot, to: Spot, shell: u32 = 0 }
+pub data Segment { from: ScreenPoint, to: ScreenPoint, shell: u32 = 0 }
 
 // A segment that crosses the scan lines from `top` up to but not including `bottom`.
 data Edge { x: Int, step: Int, top: i32, bottom: i32, winding: i32, shell: u32 }
@@ -86,7 +86,7 @@ fn first_line_from(y: F64, height: u16) -> Int {
 }
 
 // Rounding can put a spot just off the screen, so it's clamped.
-fn x_at(upper: Spot, lower: Spot, line: Int, width: u16) -> Int {
+fn x_at(upper: ScreenPoint, lower: ScreenPoint, line: Int, width: u16) -> Int {
   y = (F64(line) + 0.5) / F64(lines_per_row)
   x = upper.x + (lower.x - upper.x) * ((y - upper.y) / (lower.y - upper.y))
   (x * F64(1 << position_bits)).to_int_clamped(0, Int(width) << position_bits)

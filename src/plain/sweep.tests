@@ -4,7 +4,7 @@ import parallel
 import ../mask { Mask }
 import ./mesh { Mesh }
 import ../printer { Printer, millimeters }
-import ./raster { Segment, Shell, Spot }
+import ./raster { Segment, Shell, ScreenPoint }
 import ../shapes
 import ./shells
 
@@ -276,7 +276,7 @@ fn outline(active: [ActiveFace], layer: Int) -> List<Segment> {
 }
 
 // Both faces at an edge pass its ends in the same order, so they get exactly the same spot.
-inline fn cut(below: Vertex, above: Vertex, z: F64) -> Spot {
+inline fn cut(below: Vertex, above: Vertex, z: F64) -> ScreenPoint {
   share = (z - below.z) / (above.z - below.z)
-  Spot { x: below.x + (above.x - below.x) * share, y: below.y + (above.y - below.y) * share }
+  ScreenPoint { x: below.x + (above.x - below.x) * share, y: below.y + (above.y - below.y) * share }
 }
