@@ -6,12 +6,12 @@
 // around it.
 //
 // A row is taken a stretch at a time. A stretch is a range of columns that meets at most one solid
-// span in each layer, so it has just a left wall and a right one.
+// span in each layer, so it has just a left flank and a right one.
 part proofs/cavity
 
 import cpu/simd512
 import ./ball { Ball }
-import ./discs { Discs, Wall, group_size, lane_count }
+import ./discs { Discs, Flank, group_size, lane_count }
 import ./region { Region, row_step, spans_have }
 import ./tiles { Columns, Squeeze, Tile, is_among, left, right }
 
@@ -76,7 +76,7 @@ type Search {
   starts: List<u32>,    // The first three of those.
   ends: List<u32>,
   nexts: List<u32>,
-  walls: [Wall; 2],
+  flanks: [Flank; 2],
   next_starts: List<u16>,  // In each layer, where the span after the stretch's starts.
 }
   claim @cavities.size == @window.size - 2 * @shape.ball.layers()
@@ -98,7 +98,7 @@ fn Search.new(window: [Frozen<Region>], shape: Discs, width: u16, top: Int, bott
     first_block: top / lane_count,
     cavities: List.filled(window.size - 2 * shape.ball.layers(), []),
     unread: window.map(layer => layer.borders[..]),
-    walls: [Wall(shape, window.size), Wall(shape, window.size)],
+    flanks: [Flank(shape, window.size), Flank(shape, window.size)],
     starts: spare,
     ends: spare,
     nexts: spare,
@@ -348,16 +348,16 @@ inline fn Search.pass_stretch(edit self, y: Int, start: u16) -> u16 {
 
   stretch = Columns { start, end: @read_stretch(y, start) }
   if stretch.end <= start { panic("a stretch has a column") }
-  @walls[left].measure_rises()
-  @walls[right].measure_rises()
+  @flanks[left].measure_rises()
+  @flanks[right].measure_rises()
   groups = @cavities.size.ceil_div(group_size)
   for group in 0..groups {
     invariant @is_like(old self),
       @first_block == old @first_block,
       is_narrower(@blocks, old @blocks)
-    invariant @walls[left].is_measured(),
-      @walls[right].is_measured(),
-      are_walls_of(@walls, @window, y)
+    invariant @flanks[left].is_measured(),
+      @flanks[right].is_measured(),
+      are_flanks_of(@flanks, @window, y)
     invariant every x in Int(start)..Int(stretch.end) {
       every row: Int, z: Int {
         if is_open(@blocks, x, row, z) and z < group * group_size {
@@ -417,11 +417,11 @@ inline fn to_columns(places: [u32], y: Int, inverts: u16, edit columns: [u16]) {
   for i in 0..places.size { columns[i] = region.column(min(places[i], last)) ^ inverts }
 }
 
-// Sets the walls of the stretch that starts at a column, and returns where it ends. A layer with no
-// span left in the row has its left wall as far in as can be, and so blocks the whole stretch.
+// Sets the flanks of the stretch that starts at a column, and returns where it ends. A layer with
+// no span left in the row has its left flank as far in as can be, and so blocks the whole stretch.
 simd fn Search.read_stretch(edit self, y: Int, start: u16) -> u16 {
   claim @is_like(old self), @first_block == old @first_block, @blocks == old @blocks
-  claim are_walls_of(@walls, @window, y)
+  claim are_flanks_of(@flanks, @window, y)
 
   simd512.enable()
   count = @unread.size
@@ -433,13 +433,13 @@ simd fn Search.read_stretch(edit self, y: Int, start: u16) -> u16 {
     edit @nexts[..],
     proof_only(@window),
   )
-  to_columns(@starts, y, 0, edit @walls[left].layers(count))
-  to_columns(@ends, y, u16.max_value(), edit @walls[right].layers(count))
+  to_columns(@starts, y, 0, edit @flanks[left].layers(count))
+  to_columns(@ends, y, u16.max_value(), edit @flanks[right].layers(count))
   to_columns(@nexts, y, 0, edit @next_starts[..])
 
   // It could end anywhere in the gaps before the first of those. Taking a round number lets the
   // stretches of many rows end alike, so that fewer cells are cut.
-  ends = @walls[right].layers(count)
+  ends = @flanks[right].layers(count)
   var latest = u16.max_value(), earliest = u16(1)
   for next in @next_starts { latest = min(latest, next) }
   if latest == u16.max_value() { return latest }
@@ -454,10 +454,12 @@ simd fn Search.read_stretch(edit self, y: Int, start: u16) -> u16 {
 
 // Narrows one group's cells by where a stretch's discs fit.
 simd fn Search.narrow(edit self, y: Int, stretch: Columns, group: Size) {
-  proved require @walls[left].is_measured(),
-    @walls[right].is_measured(),
-    are_walls_of(@walls, @window, y)
-  claim @walls[left].is_measured(), @walls[right].is_measured(), are_walls_of(@walls, @window, y)
+  proved require @flanks[left].is_measured(),
+    @flanks[right].is_measured(),
+    are_flanks_of(@flanks, @window, y)
+  claim @flanks[left].is_measured(),
+    @flanks[right].is_measured(),
+    are_flanks_of(@flanks, @window, y)
   claim @is_like(old self), @first_block == old @first_block, is_narrower(@blocks, old @blocks)
   claim every b, block in @blocks {
     group >= block.size
@@ -480,17 +482,17 @@ simd fn Search.narrow(edit self, y: Int, stretch: Columns, group: Size) {
   // These are the rows of those tiles, counted from this one.
   (from, to) = ((@first_block + first) * lane_count - y, (@first_block + end) * lane_count - 1 - y)
   (nearest, farthest) = (max(max(from, -to), 0), min(max(-from, to), rows))
-  squeeze = push_walls(edit @walls, @shape, stretch, group * group_size, nearest, farthest)
+  squeeze = push_flanks(edit @flanks, @shape, stretch, group * group_size, nearest, farthest)
   for b in first..end {
     spec before = @blocks
     dy = (@first_block + b) * lane_count - y
-    @blocks[b][group].narrow(squeeze, @walls, dy)
+    @blocks[b][group].narrow(squeeze, @flanks, dy)
     proof one_tile_narrows(before, @blocks, b, group)
     proof squeezed_tile_fits(
       @blocks[b][group],
       @window,
       @shape.ball,
-      @walls,
+      @flanks,
       squeeze,
       dy,
       group,
@@ -528,27 +530,27 @@ inline fn blocks_met(
   (first, end)
 }
 
-inline fn push_walls(
-  edit walls: [Wall; 2],
+inline fn push_flanks(
+  edit flanks: [Flank; 2],
   shape: Discs,
   stretch: Columns,
   first: Size,
   nearest: Size,
   farthest: Size,
 ) -> Squeeze {
-  proved require walls[left].is_measured(), walls[right].is_measured()
-  claim walls[left].is_measured(), walls[left].has_depths_of((old walls)[left])
-  claim walls[right].is_measured(), walls[right].has_depths_of((old walls)[right])
+  proved require flanks[left].is_measured(), flanks[right].is_measured()
+  claim flanks[left].is_measured(), flanks[left].has_depths_of((old flanks)[left])
+  claim flanks[right].is_measured(), flanks[right].has_depths_of((old flanks)[right])
   claim result.stretch == stretch,
-    is_squeeze_of(result, walls, shape.ball, first, nearest, farthest)
+    is_squeeze_of(result, flanks, shape.ball, first, nearest, farthest)
 
-  walls[left].sift(shape, first, nearest, farthest)
-  walls[right].sift(shape, first, nearest, farthest)
-  walls[left].push(shape, first, nearest, farthest)
-  walls[right].push(shape, first, nearest, farthest)
+  flanks[left].filter_layers(shape, first, nearest, farthest)
+  flanks[right].filter_layers(shape, first, nearest, farthest)
+  flanks[left].push(shape, first, nearest, farthest)
+  flanks[right].push(shape, first, nearest, farthest)
   Squeeze {
     stretch,
-    most: [walls[left].most(nearest), walls[right].most(nearest)],
+    most: [flanks[left].most(nearest), flanks[right].most(nearest)],
     reach: shape.reach(),
   }
 }

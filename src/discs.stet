@@ -1,9 +1,9 @@
-// The ball as a stack of upright discs, one for each row that it reaches, and how far a wall pushes
-// them.
+// The ball as a stack of upright discs, one for each row that it reaches, and how far a flank
+// pushes them.
 //
-// A wall is one side of a span, followed from layer to layer. Its depth in a layer is how far in
+// A flank is one side of a span, followed from layer to layer. Its depth in a layer is how far in
 // that side is: the start for the left one, and 65535 less the end for the right. A disc that's to
-// stay clear of the wall is pushed in by the layer whose depth, less the disc's drop there, is
+// stay clear of the flank is pushed in by the layer whose depth, less the disc's drop there, is
 // greatest. A drop is how much less the disc reaches in that layer than the ball does at its
 // widest.
 part proofs/discs
@@ -25,13 +25,13 @@ const absent = u16.max_value()
 const strides = [1, 2, 4, 8]
 const max_stride = 8
 
-// For 32 discs and 64 of the layers around a group. A layer is outdone if the wall rises by more
+// For 32 discs and 64 of the layers around a group. A layer is outdone if the flank rises by more
 // than `above` over a stride up from it, or by less than `below` over a stride up to it.
-data Sieve { in_reach: u64, above: [[i8; 64]; strides.size], below: [[i8; 64]; strides.size] }
+data Filter { in_reach: u64, above: [[i8; 64]; strides.size], below: [[i8; 64]; strides.size] }
 
 // One vector of discs. It has their drops from 15 layers below the ball's bottom to 15 above its
-// top, and as many sieves as the layers around a group need.
-data Stack { drops: List<Lanes>, sieves: List<Sieve> }
+// top, and as many filters as the layers around a group need.
+data Stack { drops: List<Lanes>, filters: List<Filter> }
 
 pub type Discs { pub readonly ball: Ball, stacks: List<Stack> }
   claim @stacks.size == @ball.reaches[0].size.ceil_div(lane_count)
@@ -54,8 +54,8 @@ fn stack_of(ball: Ball, vector: Size) -> Stack {
   extent = ball.layers() + group_size - 1
   drops = List.filled_by(2 * extent + 1, i => drops_at(ball, vector, i - extent))
   count = (2 * ball.layers() + group_size).ceil_div(64)
-  sieves = List.filled_by(count, word => sieve_of(drops, 64 * word))
-  Stack { drops, sieves }
+  filters = List.filled_by(count, word => filter_of(drops, 64 * word))
+  Stack { drops, filters }
 }
 
 fn drops_at(ball: Ball, vector: Size, dz: Int) -> Lanes {
@@ -72,30 +72,35 @@ fn drops_at(ball: Ball, vector: Size, dz: Int) -> Lanes {
 }
 
 // Layer i, of those around a group, meets the group's discs at the drops from i to i + 15.
-fn sieve_of(drops: [Lanes], first: Size) -> Sieve {
+fn filter_of(drops: [Lanes], first: Size) -> Filter {
   claim every k in 0..64 {
-    if first + k + group_size <= drops.size { is_sieve_for(result, k, drops, first + k) }
+    if first + k + group_size <= drops.size { is_filter_for(result, k, drops, first + k) }
   }
 
   count = drops.size - (group_size - 1)
-  var sieve = Sieve { in_reach: 0, above: [[0; 64]; strides.size], below: [[0; 64]; strides.size] }
+  var filter = Filter {
+    in_reach: 0,
+    above: [[0; 64]; strides.size],
+    below: [[0; 64]; strides.size],
+  }
+
   for k in 0..min(64, count - first) {
-    invariant every done in 0..k { is_sieve_for(sieve, done, drops, first + done) }
+    invariant every done in 0..k { is_filter_for(filter, done, drops, first + done) }
 
     i = first + k
     for n, stride in strides {
-      invariant every m in 0..n { has_limits(sieve, m, k, drops, i) }
+      invariant every m in 0..n { has_limits(filter, m, k, drops, i) }
 
-      sieve.above[n][k] = rise_limit(drops, i, i + stride)
-      sieve.below[n][k] = -rise_limit(drops, i, i - stride)
+      filter.above[n][k] = rise_limit(drops, i, i + stride)
+      filter.below[n][k] = -rise_limit(drops, i, i - stride)
     }
 
     is_in_reach = meets_a_disc(drops, i)
-    proof set_bit_if(sieve.in_reach, k, is_in_reach)
-    sieve.in_reach |= if is_in_reach { u64(1) <<% k } else { 0 }
+    proof set_bit_if(filter.in_reach, k, is_in_reach)
+    filter.in_reach |= if is_in_reach { u64(1) <<% k } else { 0 }
   }
 
-  sieve
+  filter
 }
 
 fn meets_a_disc(drops: [Lanes], layer: Size) -> Bool {
@@ -108,7 +113,7 @@ fn meets_a_disc(drops: [Lanes], layer: Size) -> Bool {
   false
 }
 
-// The layer is outdone if the wall is deeper in the other by more than this.
+// The layer is outdone if the flank is deeper in the other by more than this.
 fn rise_limit(drops: [Lanes], layer: Size, other: Int) -> i8 {
   require layer + group_size <= drops.size
   claim is_rise_limit(result, drops, layer, other)
@@ -122,7 +127,7 @@ fn rise_limit(drops: [Lanes], layer: Size, other: Int) -> i8 {
   i8((rise_needed(drops, layer, other) - Int(wins_ties)).clamp(-127, 127))
 }
 
-// How much deeper the wall has to be in another layer, to push each disc at least as far as this
+// How much deeper the flank has to be in another layer, to push each disc at least as far as this
 // one.
 simd fn rise_needed(drops: [Lanes], layer: Size, other: Size) -> Int {
   require layer + group_size <= drops.size, other + group_size <= drops.size
@@ -147,12 +152,12 @@ simd fn rise_needed(drops: [Lanes], layer: Size, other: Size) -> Int {
 
 const never_enough: i32 = 1 << 16
 
-pub type Wall {
+pub type Flank {
   depths: List<u16>,  // One for each layer from `max_stride` on, and zeros before and after those.
   rises: [List<i8>; strides.size],
-  sifted: List<List<u64>>,  // For each stack's sieves, the layers that got through.
+  filtered: List<List<u64>>,  // For each stack's filters, the layers that got through.
 
-  // For each layer of a group, a line of the pushes on the rows around the wall's, which is in the
+  // For each layer of a group, a line of the pushes on the rows around the flank's, which is in the
   // middle. They share one list, since a list for each made a thick wall a tenth slower.
   lines: List<u16>,
   middle: Size,
@@ -160,36 +165,36 @@ pub type Wall {
   claim @depths.size % lane_count == max_stride
   claim every rises in @rises { rises.size + max_stride == @depths.size }
 
-pub fn Wall.new(shape: Discs, layer_count: Size) -> Wall {
+pub fn Flank.new(shape: Discs, layer_count: Size) -> Flank {
   size = (max_stride + layer_count + group_size + 64).round_up(64)
   middle = (shape.stacks.size + 1) * lane_count
   rises = List.filled(size, i8(0))
-  Wall {
+  Flank {
     depths: List.filled(size + max_stride, 0),
     rises: [rises, rises, rises, rises],
-    sifted: shape.stacks.map(stack => List.filled(stack.sieves.size, u64(0))),
+    filtered: shape.stacks.map(stack => List.filled(stack.filters.size, u64(0))),
     lines: List.filled(group_size * 2 * middle, 0),
     middle,
   }
 }
 
-pub inline fn Wall.layers(self, count: Size) -> edit [u16] {
+pub inline fn Flank.layers(self, count: Size) -> edit [u16] {
   @depths[max_stride..max_stride + count]
 }
 
-pub spec fn Wall.depth(self, layer: Int) -> Int { depth_in(@depths, max_stride + layer) }
+pub spec fn Flank.depth(self, layer: Int) -> Int { depth_in(@depths, max_stride + layer) }
 
-pub spec fn Wall.has_depths_of(self, other: Wall) -> Bool { @depths == other.depths }
+pub spec fn Flank.has_depths_of(self, other: Flank) -> Bool { @depths == other.depths }
 
-pub spec fn Wall.is_measured(self) -> Bool {
+pub spec fn Flank.is_measured(self) -> Bool {
   every n in 0..strides.size { are_rises(@rises[n], @depths, strides[n], @rises[n].size) }
 }
 
 // The push on the disc for dy rows away, in layer j of the group.
-pub spec fn Wall.pushed(self, j: Int, dy: Int) -> Int { push_in(@lines, @middle, j, dy) }
+pub spec fn Flank.pushed(self, j: Int, dy: Int) -> Int { push_in(@lines, @middle, j, dy) }
 
-// Whether a disc that's centered in layer z, and this far in, is clear of the wall in every layer.
-pub spec fn Wall.is_cleared(self, ball: Ball, z: Int, dy: Int, inset: Int) -> Bool {
+// Whether a disc that's centered in layer z, and this far in, is clear of the flank in every layer.
+pub spec fn Flank.is_cleared(self, ball: Ball, z: Int, dy: Int, inset: Int) -> Bool {
   opaque
   every layer in z - ball.reaches.size + 1..z + ball.reaches.size {
     reach = ball.reach_at(dy, layer - z)
@@ -198,7 +203,7 @@ pub spec fn Wall.is_cleared(self, ball: Ball, z: Int, dy: Int, inset: Int) -> Bo
 }
 
 // Call this once the depths have been set.
-pub simd fn Wall.measure_rises(edit self) {
+pub simd fn Flank.measure_rises(edit self) {
   claim @is_measured(), @has_depths_of(old self)
 
   simd512.enable()
@@ -225,16 +230,16 @@ inline fn rise_between(here: u16, there: u16) -> i8 {
   i8.wrap(min(there.saturating_sub(here), 127) -% min(here.saturating_sub(there), 127))
 }
 
-pub spec fn Wall.is_sifted(self, shape: Discs, first: Int, nearest: Int, farthest: Int) -> Bool {
+pub spec fn Flank.is_filtered(self, shape: Discs, first: Int, nearest: Int, farthest: Int) -> Bool {
   every vector in nearest / lane_count..farthest / lane_count + 1 {
-    0 <= vector < @sifted.size
+    0 <= vector < @filtered.size
       and vector < shape.stacks.size
       and keeps_enough(
-        @sifted[vector],
+        @filtered[vector],
         shape.stacks[vector],
         @depths,
         max_stride + first,
-        shape.stacks[vector].sieves.size,
+        shape.stacks[vector].filters.size,
       )
   }
 }
@@ -242,32 +247,38 @@ pub spec fn Wall.is_sifted(self, shape: Discs, first: Int, nearest: Int, farthes
 // Finds the layers that may push the discs from `nearest` to `farthest` rows away, for the group
 // whose layers around start at `first`. It's done ahead of `push`, whose loops would otherwise wait
 // for it.
-pub inline fn Wall.sift(edit self, shape: Discs, first: Size, nearest: Size, farthest: Size) {
+pub inline fn Flank.filter_layers(
+  edit self,
+  shape: Discs,
+  first: Size,
+  nearest: Size,
+  farthest: Size,
+) {
   proved require @is_measured()
-  claim @is_sifted(shape, first, nearest, farthest), @is_measured(), @has_depths_of(old self)
+  claim @is_filtered(shape, first, nearest, farthest), @is_measured(), @has_depths_of(old self)
 
   (low, high) = (nearest / lane_count, farthest / lane_count + 1)
-  for word in 0..shape.stacks[0].sieves.size {
+  for word in 0..shape.stacks[0].filters.size {
     invariant word == 0 or every vector in low..high {
-      vector < @sifted.size
+      vector < @filtered.size
         and vector < shape.stacks.size
-        and keeps_enough(@sifted[vector], shape.stacks[vector], @depths, max_stride + first, word)
+        and keeps_enough(@filtered[vector], shape.stacks[vector], @depths, max_stride + first, word)
     }
 
     start = max_stride + first + 64 * word
     (ups, downs) = rises_around(@rises, start, proof_only(@depths))
     for vector in low..high {
       invariant every v in low..vector {
-        v < @sifted.size
+        v < @filtered.size
           and v < shape.stacks.size
-          and keeps_enough(@sifted[v], shape.stacks[v], @depths, max_stride + first, word + 1)
+          and keeps_enough(@filtered[v], shape.stacks[v], @depths, max_stride + first, word + 1)
       }
 
       stack = shape.stacks[vector]
-      kept = stack.sieves[word].layers_through(ups, downs)
-      spec before = @sifted
-      @sifted[vector][word] = kept
-      proof sifts_one_more(
+      kept = stack.filters[word].layers_through(ups, downs)
+      spec before = @filtered
+      @filtered[vector][word] = kept
+      proof filters_one_more(
         before[vector],
         kept,
         shape.ball,
@@ -307,7 +318,7 @@ inline fn rises_around(
   (ups, downs)
 }
 
-inline fn Sieve.layers_through(self, ups: Rises, downs: Rises) -> u64 {
+inline fn Filter.layers_through(self, ups: Rises, downs: Rises) -> u64 {
   claim every k in 0..64 {
     has_bit(result, k) or not has_bit(@in_reach, k) or is_stopped(self, ups, downs, k, strides.size)
   }
@@ -343,13 +354,13 @@ inline fn either_sign(a: i8, b: i8) -> i8 {
 
 pub type Pushes = [Lanes; group_size]
 
-pub spec fn Wall.has_pushed(self, ball: Ball, first: Int, nearest: Int, farthest: Int) -> Bool {
+pub spec fn Flank.has_pushed(self, ball: Ball, first: Int, nearest: Int, farthest: Int) -> Bool {
   are_pushed(@lines, @middle, @depths, ball, first, nearest, farthest + 1)
 }
 
 // What the pushes mean. A larger disc is never pushed less, so the nearest one's will do for all.
 pub proof fn pushes_are_enough(
-  wall: Wall,
+  flank: Flank,
   ball: Ball,
   first: Int,
   nearest: Int,
@@ -358,17 +369,17 @@ pub proof fn pushes_are_enough(
   dy: Int,
   push: Int,
 ) {
-  require wall.has_pushed(ball, first, nearest, farthest),
+  require flank.has_pushed(ball, first, nearest, farthest),
     0 <= j < group_size,
     0 <= nearest <= dy.abs()
   require dy.abs() <= farthest or dy.abs() >= ball.reaches[0].size
-  require push >= min(wall.pushed(j, dy), wall.pushed(j, nearest))
-  claim wall.is_cleared(ball, first + ball.reaches.size - 1 + j, dy, ball.reaches[0][0] + push)
+  require push >= min(flank.pushed(j, dy), flank.pushed(j, nearest))
+  claim flank.is_cleared(ball, first + ball.reaches.size - 1 + j, dy, ball.reaches[0][0] + push)
 }
 
-// Works out how far the wall pushes those discs, in each layer of the group.
-pub inline fn Wall.push(edit self, shape: Discs, first: Size, nearest: Size, farthest: Size) {
-  proved require @is_sifted(shape, first, nearest, farthest)
+// Works out how far the flank pushes those discs, in each layer of the group.
+pub inline fn Flank.push(edit self, shape: Discs, first: Size, nearest: Size, farthest: Size) {
+  proved require @is_filtered(shape, first, nearest, farthest)
   claim @has_pushed(shape.ball, first, nearest, farthest)
   claim @has_depths_of(old self), @is_measured() == (old self).is_measured()
 
@@ -385,24 +396,24 @@ pub inline fn Wall.push(edit self, shape: Discs, first: Size, nearest: Size, far
     )
 
     stack = shape.stacks[vector]
-    pushes = stack.pushes_by(@sifted[vector], @depths, max_stride + first)
+    pushes = stack.pushes_by(@filtered[vector], @depths, max_stride + first)
     proof pushes_clear(pushes, shape.ball, stack, vector, @depths, first)
     spread(pushes, @middle, vector * lane_count, edit @lines[..])
   }
 }
 
 // `base` is the index of the first layer around the group.
-inline fn Stack.pushes_by(self, sifted: [u64], all_depths: [u16], base: Size) -> Pushes {
-  proved require keeps_enough(sifted, self, all_depths, base, @sieves.size),
-    64 * @sieves.size + 15 >= @drops.size
+inline fn Stack.pushes_by(self, filtered: [u64], all_depths: [u16], base: Size) -> Pushes {
+  proved require keeps_enough(filtered, self, all_depths, base, @filters.size),
+    64 * @filters.size + 15 >= @drops.size
   claim every i in 0..@drops.size - 15 { has_met(result, @drops, all_depths, base, i) }
 
   drops = @drops[..]
   depths = all_depths[base..base + drops.size - (group_size - 1)]
   var pushes: Pushes = [[0; lane_count]; group_size]
-  for word, kept in sifted {
+  for word, kept in filtered {
     invariant every i in 0..64 * word {
-      if is_kept(sifted, i) { has_met(pushes, drops, all_depths, base, i) }
+      if is_kept(filtered, i) { has_met(pushes, drops, all_depths, base, i) }
     }
 
     var layers = kept
@@ -411,7 +422,7 @@ inline fn Stack.pushes_by(self, sifted: [u64], all_depths: [u16], base: Size) ->
       invariant 0 <= from <= 64,
         every k in 0..64 { has_bit(layers, k) == (k >= from and has_bit(kept, k)) }
       invariant every i in 0..64 * word + from {
-        if is_kept(sifted, i) { has_met(pushes, drops, all_depths, base, i) }
+        if is_kept(filtered, i) { has_met(pushes, drops, all_depths, base, i) }
       }
 
       bit = masks.first_set_bit(layers)
@@ -425,7 +436,7 @@ inline fn Stack.pushes_by(self, sifted: [u64], all_depths: [u16], base: Size) ->
   }
 
   prove every i in 0..drops.size - 15 { has_met(pushes, drops, all_depths, base, i) } by {
-    sifted_will_do(pushes, sifted, self, all_depths, base, i)
+    filtered_will_do(pushes, filtered, self, all_depths, base, i)
   }
 
   pushes
@@ -467,7 +478,7 @@ inline fn spread(pushes: Pushes, middle: Size, dy: Size, edit lines: [u16]) {
 }
 
 // The greatest push on the disc for dy rows away.
-pub inline fn Wall.most(self, dy: Size) -> u16 {
+pub inline fn Flank.most(self, dy: Size) -> u16 {
   claim every j in 0..group_size { result >= @pushed(j, dy) }
 
   var most = u16(0)
@@ -475,8 +486,8 @@ pub inline fn Wall.most(self, dy: Size) -> u16 {
   most
 }
 
-// The pushes on 32 rows in layer j, from dy rows after the wall's.
-pub inline fn Wall.pushes_from(self, j: Size, dy: Int) -> Lanes {
+// The pushes on 32 rows in layer j, from dy rows after the flank's.
+pub inline fn Flank.pushes_from(self, j: Size, dy: Int) -> Lanes {
   claim every k in 0..lane_count { result[k] == @pushed(j, dy + k) }
 
   part = @lines.chunk(j, 2 * @middle)[@middle + dy..@middle + dy + lane_count]

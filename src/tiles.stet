@@ -4,7 +4,7 @@
 // at most one span, so narrowing them all takes a few vector instructions.
 import masks
 import cpu/simd512
-import ./discs { Lanes, Pushes, Wall, group_size, lane_count }
+import ./discs { Lanes, Pushes, Flank, group_size, lane_count }
 import ./region { row_step, spans_have }
 
 // Columns from `start` up to but not including `end`.
@@ -96,22 +96,22 @@ pub inline fn Tile.meets(self, stretch: Columns) -> Bool {
   @cells.get(first_past(@cells, stretch.start)) is some(cell) and cell.start < stretch.end
 }
 
-// What a stretch's walls do to the rows around it. `most` has a push for each wall that's enough
+// What a stretch's flanks do to the rows around it. `most` has a push for each flank that's enough
 // for any of them, and a push of 0 leaves a span `reach` from the side.
 pub data Squeeze { stretch: Columns, most: [u16; 2], reach: u16 }
 
-pub spec fn Squeeze.spares(self, walls: [Wall; 2], j: Int, dy: Int, x: Int) -> Bool {
+pub spec fn Squeeze.spares(self, flanks: [Flank; 2], j: Int, dy: Int, x: Int) -> Bool {
   not @stretch.start <= x < @stretch.end
-    or x - @reach >= min(walls[left].pushed(j, dy), @most[left])
-      and last_border - 1 - x - @reach >= min(walls[right].pushed(j, dy), @most[right])
+    or x - @reach >= min(flanks[left].pushed(j, dy), @most[left])
+      and last_border - 1 - x - @reach >= min(flanks[right].pushed(j, dy), @most[right])
 }
 
-// The tile's first row is dy rows after the walls'.
-pub inline fn Tile.narrow(edit self, squeeze: Squeeze, walls: [Wall; 2], dy: Int) {
+// The tile's first row is dy rows after the flanks'.
+pub inline fn Tile.narrow(edit self, squeeze: Squeeze, flanks: [Flank; 2], dy: Int) {
   require squeeze.stretch.start < squeeze.stretch.end
   claim every j: Int, k: Int, x: Int {
     if @has(j, k, x) {
-      (old self).has(j, k, x) and squeeze.spares(walls, j, dy + k, x)
+      (old self).has(j, k, x) and squeeze.spares(flanks, j, dy + k, x)
     }
   }
 
@@ -120,7 +120,7 @@ pub inline fn Tile.narrow(edit self, squeeze: Squeeze, walls: [Wall; 2], dy: Int
   while at < @cells.size and @cells[at].start < stretch.end {
     invariant every i in at..@cells.size { @cells[i].end > stretch.start }
     invariant every cell in @cells { is_within(cell, old @cells) }
-    invariant every i in 0..at { is_spared(@cells[i], squeeze, walls, dy) }
+    invariant every i in 0..at { is_spared(@cells[i], squeeze, flanks, dy) }
 
     (start, end) = (@cells[at].start, @cells[at].end)
     is_left_pushed = most[left] > max(start, stretch.start) - reach
@@ -132,8 +132,8 @@ pub inline fn Tile.narrow(edit self, squeeze: Squeeze, walls: [Wall; 2], dy: Int
       }
 
       if end > stretch.end { cut(edit @cells, at, stretch.end) }
-      if is_left_pushed { @cells[at].narrow(left, walls[left], dy, reach) }
-      if is_right_pushed { @cells[at].narrow(right, walls[right], dy, reach) }
+      if is_left_pushed { @cells[at].narrow(left, flanks[left], dy, reach) }
+      if is_right_pushed { @cells[at].narrow(right, flanks[right], dy, reach) }
     }
 
     at += 1
@@ -146,9 +146,9 @@ spec fn is_within(cell: Cell, cells: [Cell]) -> Bool {
   }
 }
 
-spec fn is_spared(cell: Cell, squeeze: Squeeze, walls: [Wall; 2], dy: Int) -> Bool {
+spec fn is_spared(cell: Cell, squeeze: Squeeze, flanks: [Flank; 2], dy: Int) -> Bool {
   every j: Int, k: Int, x: Int {
-    if cell.has(j, k, x) { squeeze.spares(walls, j, dy + k, x) }
+    if cell.has(j, k, x) { squeeze.spares(flanks, j, dy + k, x) }
   }
 }
 
@@ -166,7 +166,7 @@ fn cut(edit cells: List<Cell>, at: Size, x: u16) {
   cells[at].end = x
 }
 
-inline fn Cell.narrow(edit self, side: Int, wall: Wall, dy: Int, reach: u16) {
+inline fn Cell.narrow(edit self, side: Int, flank: Flank, dy: Int, reach: u16) {
   require 0 <= side <= 1
   claim @start == old @start,
     @end == old @end,
@@ -174,13 +174,13 @@ inline fn Cell.narrow(edit self, side: Int, wall: Wall, dy: Int, reach: u16) {
   claim every j in 0..group_size {
     every k in 0..lane_count {
       @insets.value[side][j][k]
-        == max((old @insets).value[side][j][k], min(wall.pushed(j, dy + k) + reach, last_border))
+        == max((old @insets).value[side][j][k], min(flank.pushed(j, dy + k) + reach, last_border))
     }
   }
 
   edit ours = @insets.value[side]
   for j in 0..group_size {
-    var lanes = wall.pushes_from(j, dy)
+    var lanes = flank.pushes_from(j, dy)
     for k in 0..lane_count { lanes[k] = max(ours[j][k], lanes[k].saturating_add(reach)) }
 
     ours[j] = lanes

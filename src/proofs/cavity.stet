@@ -137,13 +137,13 @@ spec fn is_span_of(borders: [u32], start: Int, end: Int, from: Int) -> Bool {
   end >= from and every at in start..end { spans_have(borders, at) }
 }
 
-// Whether each layer is solid between the walls.
-spec fn are_walls_of(walls: [Wall; 2], window: [Frozen<Region>], y: Int) -> Bool {
+// Whether each layer is solid between the flanks.
+spec fn are_flanks_of(flanks: [Flank; 2], window: [Frozen<Region>], y: Int) -> Bool {
   every layer in 0..window.size {
     is_solid_between(
       window[layer].value,
-      walls[left].depth(layer),
-      65535 - walls[right].depth(layer),
+      flanks[left].depth(layer),
+      65535 - flanks[right].depth(layer),
       y,
     )
   }
@@ -176,15 +176,15 @@ spec fn tile_fits(
 
 spec fn is_squeeze_of(
   squeeze: Squeeze,
-  walls: [Wall; 2],
+  flanks: [Flank; 2],
   ball: Ball,
   first: Int,
   nearest: Int,
   farthest: Int,
 ) -> Bool {
   squeeze.reach == ball.reaches[0][0] and every side in 0..2 {
-    walls[side].has_pushed(ball, first, nearest, farthest)
-      and every j in 0..group_size { squeeze.most[side] >= walls[side].pushed(j, nearest) }
+    flanks[side].has_pushed(ball, first, nearest, farthest)
+      and every j in 0..group_size { squeeze.most[side] >= flanks[side].pushed(j, nearest) }
   }
 }
 
@@ -192,7 +192,7 @@ proof fn squeezed_tile_fits(
   tile: Tile,
   window: [Frozen<Region>],
   ball: Ball,
-  walls: [Wall; 2],
+  flanks: [Flank; 2],
   squeeze: Squeeze,
   dy: Int,
   group: Int,
@@ -200,10 +200,10 @@ proof fn squeezed_tile_fits(
   nearest: Int,
   farthest: Int,
 ) {
-  require are_walls_of(walls, window, y),
-    is_squeeze_of(squeeze, walls, ball, group * group_size, nearest, farthest)
+  require are_flanks_of(flanks, window, y),
+    is_squeeze_of(squeeze, flanks, ball, group * group_size, nearest, farthest)
   require every j: Int, k: Int, x: Int {
-    if tile.has(j, k, x) { squeeze.spares(walls, j, dy + k, x) }
+    if tile.has(j, k, x) { squeeze.spares(flanks, j, dy + k, x) }
   }
 
   require every k in 0..lane_count {
@@ -221,7 +221,7 @@ proof fn squeezed_tile_fits(
     }
   } by {
     discs.pushes_are_enough(
-      walls[left],
+      flanks[left],
       ball,
       first,
       nearest,
@@ -231,7 +231,7 @@ proof fn squeezed_tile_fits(
       x - squeeze.reach,
     )
     discs.pushes_are_enough(
-      walls[right],
+      flanks[right],
       ball,
       first,
       nearest,

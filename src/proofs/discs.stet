@@ -1,4 +1,4 @@
-// Why the pushes take each disc clear of the wall, although most layers are sifted out.
+// Why the pushes take each disc clear of the flank, although most layers are filtered out.
 part of discs
 
 spec fn drop_of(ball: Ball, dy: Int, dz: Int) -> Int {
@@ -29,16 +29,16 @@ spec fn push_in(lines: [u16], middle: Int, j: Int, dy: Int) -> Int {
 spec fn is_stack_of(stack: Stack, ball: Ball, vector: Int) -> Bool {
   extent = ball.reaches.size + group_size - 2
   stack.drops.size == 2 * extent + 1
-    and stack.sieves.size == (stack.drops.size - 15 + 63) / 64
+    and stack.filters.size == (stack.drops.size - 15 + 63) / 64
     and (every at in 0..stack.drops.size {
       every k in 0..lane_count {
         stack.drops[at][k] == drop_of(ball, vector * lane_count + k, at - extent)
       }
     })
-    and every word, sieve in stack.sieves {
+    and every word, filter in stack.filters {
       every k in 0..64 {
         if 64 * word + k + group_size <= stack.drops.size {
-          is_sieve_for(sieve, k, stack.drops, 64 * word + k)
+          is_filter_for(filter, k, stack.drops, 64 * word + k)
         }
       }
     }
@@ -77,16 +77,16 @@ spec fn is_rise_limit(limit: Int, drops: [Lanes], layer: Int, other: Int) -> Boo
   limit == 127 or limit >= -127 and outdoes(limit + 1, drops, layer, other)
 }
 
-spec fn has_limits(sieve: Sieve, n: Int, k: Int, drops: [Lanes], layer: Int) -> Bool {
+spec fn has_limits(filter: Filter, n: Int, k: Int, drops: [Lanes], layer: Int) -> Bool {
   0 <= n < strides.size
     and 0 <= k < 64
-    and is_rise_limit(sieve.above[n][k], drops, layer, layer + strides[n])
-    and is_rise_limit(-sieve.below[n][k], drops, layer, layer - strides[n])
+    and is_rise_limit(filter.above[n][k], drops, layer, layer + strides[n])
+    and is_rise_limit(-filter.below[n][k], drops, layer, layer - strides[n])
 }
 
-spec fn is_sieve_for(sieve: Sieve, k: Int, drops: [Lanes], layer: Int) -> Bool {
-  (has_bit(sieve.in_reach, k) or is_out_of_reach(drops, layer))
-    and every n in 0..strides.size { has_limits(sieve, n, k, drops, layer) }
+spec fn is_filter_for(filter: Filter, k: Int, drops: [Lanes], layer: Int) -> Bool {
+  (has_bit(filter.in_reach, k) or is_out_of_reach(drops, layer))
+    and every n in 0..strides.size { has_limits(filter, n, k, drops, layer) }
 }
 
 spec fn rise_of(depths: [u16], from: Int, to: Int) -> Int {
@@ -106,16 +106,16 @@ spec fn are_rises_around(ups: Rises, downs: Rises, depths: [u16], start: Int, co
   }
 }
 
-spec fn is_stopped(sieve: Sieve, ups: Rises, downs: Rises, k: Int, count: Int) -> Bool {
+spec fn is_stopped(filter: Filter, ups: Rises, downs: Rises, k: Int, count: Int) -> Bool {
   if not 0 <= k < 64 or not 0 < count <= strides.size { return false }
   n = count - 1
-  ups[n][k] > sieve.above[n][k]
-    or downs[n][k] < sieve.below[n][k]
-    or is_stopped(sieve, ups, downs, k, n)
+  ups[n][k] > filter.above[n][k]
+    or downs[n][k] < filter.below[n][k]
+    or is_stopped(filter, ups, downs, k, n)
 }
 
-spec fn is_kept(sifted: [u64], layer: Int) -> Bool {
-  0 <= layer < 64 * sifted.size and has_bit(sifted[layer / 64], layer % 64)
+spec fn is_kept(filtered: [u64], layer: Int) -> Bool {
+  0 <= layer < 64 * filtered.size and has_bit(filtered[layer / 64], layer % 64)
 }
 
 spec fn is_outdone_by(drops: [Lanes], depths: [u16], base: Int, layer: Int, other: Int) -> Bool {
@@ -128,15 +128,15 @@ spec fn is_needless(drops: [Lanes], depths: [u16], base: Int, layer: Int) -> Boo
     or any other in 0..drops.size { is_outdone_by(drops, depths, base, layer, other) }
 }
 
-// The first `words` of the sieves have let through every layer that's needed.
-spec fn keeps_enough(sifted: [u64], stack: Stack, depths: [u16], base: Int, words: Int) -> Bool {
+// The first `words` of the filters have let through every layer that's needed.
+spec fn keeps_enough(filtered: [u64], stack: Stack, depths: [u16], base: Int, words: Int) -> Bool {
   every layer in 0..min(64 * words, stack.drops.size - 15) {
-    is_kept(sifted, layer) or is_needless(stack.drops, depths, base, layer)
+    is_kept(filtered, layer) or is_needless(stack.drops, depths, base, layer)
   }
 }
 
 proof fn stopped_is_needless(
-  sieve: Sieve,
+  filter: Filter,
   ups: Rises,
   downs: Rises,
   k: Int,
@@ -146,16 +146,16 @@ proof fn stopped_is_needless(
   base: Int,
   start: Int,
 ) {
-  require is_stopped(sieve, ups, downs, k, count), is_sieve_for(sieve, k, drops, start + k)
+  require is_stopped(filter, ups, downs, k, count), is_filter_for(filter, k, drops, start + k)
   require are_rises_around(ups, downs, depths, base + start, strides.size)
   claim is_needless(drops, depths, base, start + k)
 
   (n, layer) = (count - 1, start + k)
-  prove has_limits(sieve, n, k, drops, layer)
-  if ups[n][k] > sieve.above[n][k] {
-    passes_limit(sieve.above[n][k], drops, depths, base, layer, layer + strides[n])
-  } else if downs[n][k] < sieve.below[n][k] {} else {
-    stopped_is_needless(sieve, ups, downs, k, n, drops, depths, base, start)
+  prove has_limits(filter, n, k, drops, layer)
+  if ups[n][k] > filter.above[n][k] {
+    passes_limit(filter.above[n][k], drops, depths, base, layer, layer + strides[n])
+  } else if downs[n][k] < filter.below[n][k] {} else {
+    stopped_is_needless(filter, ups, downs, k, n, drops, depths, base, start)
   }
 }
 
@@ -172,8 +172,8 @@ proof fn passes_limit(
   claim is_needless(drops, depths, base, layer)
 }
 
-proof fn sifts_one_more(
-  sifted: [u64],
+proof fn filters_one_more(
+  filtered: [u64],
   kept: u64,
   ball: Ball,
   stack: Stack,
@@ -184,24 +184,24 @@ proof fn sifts_one_more(
   ups: Rises,
   downs: Rises,
 ) {
-  require is_stack_of(stack, ball, vector), 0 <= word < sifted.size, word < stack.sieves.size
-  require keeps_enough(sifted, stack, depths, base, word)
+  require is_stack_of(stack, ball, vector), 0 <= word < filtered.size, word < stack.filters.size
+  require keeps_enough(filtered, stack, depths, base, word)
   require are_rises_around(ups, downs, depths, base + 64 * word, strides.size)
   require every k in 0..64 {
     has_bit(kept, k)
-      or not has_bit(stack.sieves[word].in_reach, k)
-      or is_stopped(stack.sieves[word], ups, downs, k, strides.size)
+      or not has_bit(stack.filters[word].in_reach, k)
+      or is_stopped(stack.filters[word], ups, downs, k, strides.size)
   }
 
-  claim keeps_enough(sifted.with_item_at(word, kept), stack, depths, base, word + 1)
+  claim keeps_enough(filtered.with_item_at(word, kept), stack, depths, base, word + 1)
 
   prove every layer in 64 * word..min(64 * word + 64, stack.drops.size - 15) {
     has_bit(kept, layer % 64) or is_needless(stack.drops, depths, base, layer)
   } by {
     k = layer % 64
-    if is_stopped(stack.sieves[word], ups, downs, k, strides.size) {
+    if is_stopped(stack.filters[word], ups, downs, k, strides.size) {
       stopped_is_needless(
-        stack.sieves[word],
+        stack.filters[word],
         ups,
         downs,
         k,
@@ -247,18 +247,18 @@ proof fn meets_one_more(
   }
 }
 
-proof fn sifted_will_do(
+proof fn filtered_will_do(
   pushes: Pushes,
-  sifted: [u64],
+  filtered: [u64],
   stack: Stack,
   depths: [u16],
   base: Int,
   layer: Int,
 ) {
-  require keeps_enough(sifted, stack, depths, base, stack.sieves.size),
-    64 * stack.sieves.size + 15 >= stack.drops.size
-  require every i in 0..64 * sifted.size {
-    if is_kept(sifted, i) { has_met(pushes, stack.drops, depths, base, i) }
+  require keeps_enough(filtered, stack, depths, base, stack.filters.size),
+    64 * stack.filters.size + 15 >= stack.drops.size
+  require every i in 0..64 * filtered.size {
+    if is_kept(filtered, i) { has_met(pushes, stack.drops, depths, base, i) }
   }
 
   require 0 <= layer < stack.drops.size - 15
@@ -269,14 +269,14 @@ proof fn sifted_will_do(
       pushes[j][k] >= push_by(stack.drops, depths, base, layer, j, k)
     }
   } by {
-    follow_rivals(pushes, sifted, stack, depths, base, layer, j, k)
+    follow_rivals(pushes, filtered, stack, depths, base, layer, j, k)
   }
 }
 
 // A layer that outdoes another may be outdone in turn, but that can't go on forever.
 proof fn follow_rivals(
   pushes: Pushes,
-  sifted: [u64],
+  filtered: [u64],
   stack: Stack,
   depths: [u16],
   base: Int,
@@ -284,10 +284,10 @@ proof fn follow_rivals(
   j: Int,
   k: Int,
 ) {
-  require keeps_enough(sifted, stack, depths, base, stack.sieves.size),
-    64 * stack.sieves.size + 15 >= stack.drops.size
-  require every i in 0..64 * sifted.size {
-    if is_kept(sifted, i) { has_met(pushes, stack.drops, depths, base, i) }
+  require keeps_enough(filtered, stack, depths, base, stack.filters.size),
+    64 * stack.filters.size + 15 >= stack.drops.size
+  require every i in 0..64 * filtered.size {
+    if is_kept(filtered, i) { has_met(pushes, stack.drops, depths, base, i) }
   }
 
   require 0 <= layer < stack.drops.size - 15, 0 <= j < group_size, 0 <= k < lane_count
@@ -298,11 +298,11 @@ proof fn follow_rivals(
   )
 
   (drops, t) = (stack.drops, group_size - 1 - j)
-  if is_kept(sifted, layer) {} else if drop_in(drops, layer + t, k) != absent {
+  if is_kept(filtered, layer) {} else if drop_in(drops, layer + t, k) != absent {
     rival = range_list(0, drops.size)
       .first_where(other => is_outdone_by(drops, depths, base, layer, other))
     if rival is some(other) {
-      follow_rivals(pushes, sifted, stack, depths, base, other, j, k)
+      follow_rivals(pushes, filtered, stack, depths, base, other, j, k)
     }
   }
 }
