@@ -128,35 +128,35 @@ proof fn passed_come_first(borders: [u32], at: Int) {
   if borders.last() is some(last) { passed_come_first(borders[..borders.size - 1], at) }
 }
 
-// Each hole has to lie within a span, with some of that on both sides.
-pub fn Region.without(self, holes: Region) -> Region {
+// Each gap has to lie within a span, with some of that on both sides.
+pub fn Region.without(self, gaps: Region) -> Region {
   claim every at: Int {
-    spans_have(result.borders, at) == (spans_have(@borders, at) != spans_have(holes.borders, at))
+    spans_have(result.borders, at) == (spans_have(@borders, at) != spans_have(gaps.borders, at))
   }
 
-  var borders = List.filled(@borders.size + holes.borders.size, u32(0)), copied = 0
-  for i in 0..holes.size() {
-    invariant is_merge(borders[..copied + 2 * i], @borders[..copied], holes.borders[..2 * i])
+  var borders = List.filled(@borders.size + gaps.borders.size, u32(0)), copied = 0
+  for i in 0..gaps.size() {
+    invariant is_merge(borders[..copied + 2 * i], @borders[..copied], gaps.borders[..2 * i])
 
-    hole = holes.span(i)
-    while @borders[copied] < hole.start {
-      invariant is_merge(borders[..copied + 2 * i], @borders[..copied], holes.borders[..2 * i])
+    gap = gaps.span(i)
+    while @borders[copied] < gap.start {
+      invariant is_merge(borders[..copied + 2 * i], @borders[..copied], gaps.borders[..2 * i])
 
       borders[copied + 2 * i] = @borders[copied]
       copied += 1
     }
 
     spec before = borders[..copied + 2 * i]
-    borders[copied + 2 * i] = hole.start
-    borders[copied + 2 * i + 1] = hole.end
-    prove borders[..copied + 2 * i + 2] == before + [hole.start, hole.end]
+    borders[copied + 2 * i] = gap.start
+    borders[copied + 2 * i + 1] = gap.end
+    prove borders[..copied + 2 * i + 2] == before + [gap.start, gap.end]
   }
 
-  borders[copied + holes.borders.size..].copy_from(@borders[copied..])
-  prove is_merge(borders, @borders, holes.borders)
+  borders[copied + gaps.borders.size..].copy_from(@borders[copied..])
+  prove is_merge(borders, @borders, gaps.borders)
   rest = Region(borders)
   prove every at: Int {
-    spans_have(rest.borders, at) == (spans_have(@borders, at) != spans_have(holes.borders, at))
+    spans_have(rest.borders, at) == (spans_have(@borders, at) != spans_have(gaps.borders, at))
   } by {
     odd_is_inside(@borders, at)
   }

@@ -2,9 +2,9 @@
 import ./agenda { Agenda, Job, Layers, Outcome, Pace, Picture, are_from, is_total_from }
 import ./ball { Ball, is_near }
 import ./band { Walker }
-import ./cavity { is_deep_inside }
 import ./cutter { Cutter, is_drained_safely }
 import ./discs { Discs }
+import ./hollows { is_deep_inside }
 import ./islands { are_islands_of }
 import ./mask { white }
 import ./mask_file { frame_size }
@@ -201,15 +201,15 @@ fn Worker.hollowed(
   }
 
   shape = @slicer.shape else panic("a solid model isn't hollowed")
-  cavities = cavity.find(window, shape, @slicer.model.machine.screen.width)
-  for i, holes in cavities {
-    layers[i].remove(holes)
+  found = hollows.find(window, shape, @slicer.model.machine.screen.width)
+  for i, hollow in found {
+    layers[i].remove(hollow)
     prove every cut: List<Stencil>, first: Int {
       if is_window_of(old layers, window, cut, first, shape.ball.layers()) {
         is_hollowed_safely(layers[i], cut, first + i, shape.ball)
       }
     } by {
-      removes_safely(layers[i], cut, first, i, window, holes, shape.ball)
+      removes_safely(layers[i], cut, first, i, window, hollow, shape.ball)
     }
   }
 
@@ -234,16 +234,17 @@ proof fn removes_safely(
   first: Int,
   i: Int,
   window: [Frozen<Region>],
-  holes: Region,
+  hollow: Region,
   ball: Ball,
 ) {
   require 0 <= first + i < cut.size, agenda.are_solids_from(window, cut, first - ball.layers())
   require every x: Int, y: Int {
-    if holes.has(x, y) { is_deep_inside(window, ball, x, y, i + ball.layers()) }
+    if hollow.has(x, y) { is_deep_inside(window, ball, x, y, i + ball.layers()) }
   }
 
   require every at: Int {
-    layer.gray(at) == if region.spans_have(holes.borders, at) { 0 } else { cut[first + i].gray(at) }
+    layer.gray(at)
+      == if region.spans_have(hollow.borders, at) { 0 } else { cut[first + i].gray(at) }
   }
 
   claim is_hollowed_safely(layer, cut, first + i, ball)
@@ -251,7 +252,7 @@ proof fn removes_safely(
   prove every x in 0..row_step {
     every y in 0..row_step {
       every dx: Int, dy: Int, dz: Int {
-        if holes.has(x, y) and dx.abs() <= ball.reach_at(dy, dz) {
+        if hollow.has(x, y) and dx.abs() <= ball.reach_at(dy, dz) {
           is_white(cut, x + dx, y + dy, first + i + dz)
         }
       }
@@ -315,7 +316,7 @@ fn sifted(first: Int, take layers: List<Stencil>, take sieve: Sieve) -> Outcome 
 }
 
 // The volume and the islands both come from the very mask that's written, after any hollowing,
-// draining and sifting. A cavity's roof can have islands too, and so can what rested on a speck.
+// draining and sifting. A hollow's roof can have islands too, and so can what rested on a speck.
 fn inspect(first: Int, layers: [Stencil], beneath: Region?) -> (Report, List<Picture>) {
   claim result.0.exposure == layers.sum(layer => exposure_from(layer.runs(), 0))
   claim result.0.layer_count == layers.size

@@ -17,7 +17,7 @@ pub type Stencil {
   // empty unless the layer is to be hollowed.
   pub readonly solid: Frozen<Region>,
   wide_runs: List<WideRun>,
-  pub readonly removed: Region = Region([]),  // The cavity, if that's the last thing that changed.
+  pub readonly removed: Region = Region([]),  // The hollow, if that's the last thing that changed.
 }
   claim @bytes.size >= frame_size
     and are_notes_true(@bytes[frame_size..], @width, @lit, @solid.value, @wide_runs)
@@ -57,7 +57,7 @@ pub fn Stencil.new(
   Stencil { width, bytes, lit, solid: Frozen.of(solid), wide_runs }
 }
 
-// A solid span that's wide enough for a cavity, and where its run is in the bytes.
+// A solid span that's wide enough for a hollow, and where its run is in the bytes.
 pub data WideRun { span: Span, at: Int }
 
 pub spec fn Stencil.runs(self) -> [u8] { @bytes[min(frame_size, @bytes.size)..] }
@@ -80,53 +80,53 @@ pub fn Stencil.framed(take self) -> List<u8> {
 // A pixel's gray, as the bytes have it.
 pub spec fn Stencil.gray(self, at: Int) -> Int { gray_in(pixels_of(@runs()), @width, at) }
 
-// Each span of the cavity has to lie within a wide run, with some of that on both sides.
-pub fn Stencil.remove(edit self, cavity: Region) {
+// Each span of the hollow has to lie within a wide run, with some of that on both sides.
+pub fn Stencil.remove(edit self, hollow: Region) {
   claim @width == old @width, pixels_of(@runs()).size == pixels_of((old self).runs()).size
   claim every at: Int {
-    @gray(at) == if spans_have(cavity.borders, at) { 0 } else { (old self).gray(at) }
+    @gray(at) == if spans_have(hollow.borders, at) { 0 } else { (old self).gray(at) }
   }
 
-  if cavity.size() == 0 { return }
+  if hollow.size() == 0 { return }
 
-  var bytes = List.filled(@bytes.size + 3 * 4 * cavity.size() + 8, u8(0))
+  var bytes = List.filled(@bytes.size + 3 * 4 * hollow.size() + 8, u8(0))
   var size: Size = frame_size, copied: Size = frame_size, next: Size = 0
   spec whole = pixels_of(@runs())
   for run in @wide_runs {
-    // The new bytes have the same pixels as the old ones up to `copied`, less the holes so far.
+    // The new bytes have the same pixels as the old ones up to `copied`, less the gaps so far.
     invariant copied <= @bytes.size,
       is_cut(
         bytes[frame_size..size],
         pixels_of(@bytes[frame_size..copied]).size,
         whole,
-        cavity,
+        hollow,
         next,
         @width,
       )
 
     WideRun { span, at } = run
-    if not cavity.starts_before(next, span.end) { continue }
+    if not hollow.starts_before(next, span.end) { continue }
     kept = @bytes[copied..at]
     spec before = bytes[frame_size..size]
     bytes[size..size + kept.size].copy_from(kept)
     size += kept.size
     prove bytes[frame_size..size] == before + kept
-    proof copies_to_run(self, run, before, copied, cavity, next)
+    proof copies_to_run(self, run, before, copied, hollow, next)
 
     // The old run is written again only to learn its size.
     copied = at + mask_file.put_run(edit bytes[..], size, white, span.end - span.start)
     (size, next) =
-      put_holes(edit bytes[..], size, span, cavity, next, proof_only(whole), proof_only(@width))
+      put_gaps(edit bytes[..], size, span, hollow, next, proof_only(whole), proof_only(@width))
   }
 
-  if next < cavity.size() { panic("a cavity is outside every wide run") }
+  if next < hollow.size() { panic("a hollow is outside every wide run") }
   spec before = bytes[frame_size..size]
   bytes.truncate(size)
   bytes.extend(@bytes[copied..])
   prove bytes[frame_size..] == before + @bytes[copied..]
-  proof copies_the_rest(self, before, copied, cavity)
-  self = Stencil(@width, bytes, @lit.without(cavity), Region([]), [])
-  @removed = cavity
+  proof copies_the_rest(self, before, copied, hollow)
+  self = Stencil(@width, bytes, @lit.without(hollow), Region([]), [])
+  @removed = hollow
 }
 
 // Sets an area of the screen to one gray, whatever was there.
@@ -142,55 +142,55 @@ pub fn Stencil.paint(edit self, area: Region, gray: u8) {
   self = Stencil(@width, bytes, lit, Region([]), [])
 }
 
-// Writes a white span with the holes that start in it, from the one at `first` on. Returns the new
-// size, and the next hole.
-inline fn put_holes(
+// Writes a white span with a gap for each of the hollow's spans in it, from the one at `first` on.
+// Returns the new size, and the next of those spans.
+inline fn put_gaps(
   edit bytes: [u8],
   start_size: Size,
   span: Span,
-  cavity: Region,
+  hollow: Region,
   first: Size,
   whole: ProofOnly<[u8]>,
   width: ProofOnly<u16>,
 ) -> (Size, Size) {
-  proved require frame_size <= start_size <= bytes.size, first <= cavity.size()
-  claim frame_size <= result.0 <= bytes.size, result.1 <= cavity.size()
+  proved require frame_size <= start_size <= bytes.size, first <= hollow.size()
+  claim frame_size <= result.0 <= bytes.size, result.1 <= hollow.size()
   claim if is_cut_up_to(
     (old bytes)[frame_size..start_size],
     span.start,
     span.end,
     whole,
-    cavity,
+    hollow,
     first,
     width,
   ) {
-    is_cut_up_to(bytes[frame_size..result.0], span.end, span.end, whole, cavity, result.1, width)
+    is_cut_up_to(bytes[frame_size..result.0], span.end, span.end, whole, hollow, result.1, width)
   }
 
   var size = start_size, start = span.start, next = first
-  spec was_cut = is_cut_up_to(bytes[frame_size..size], start, span.end, whole, cavity, next, width)
-  while cavity.starts_before(next, span.end) {
-    hole = cavity.span(next)
-    if hole.start < start or hole.end > span.end { panic("a cavity sticks out of its wide run") }
+  spec was_cut = is_cut_up_to(bytes[frame_size..size], start, span.end, whole, hollow, next, width)
+  while hollow.starts_before(next, span.end) {
+    gap = hollow.span(next)
+    if gap.start < start or gap.end > span.end { panic("a hollow sticks out of its wide run") }
     proof if was_cut {
-      keeps_white(bytes[frame_size..size], start, hole.start, span.end, whole, cavity, next, width)
-      cuts_hole(
-        bytes[frame_size..size] + run_bytes(white, hole.start - start),
+      keeps_white(bytes[frame_size..size], start, gap.start, span.end, whole, hollow, next, width)
+      cuts_gap(
+        bytes[frame_size..size] + run_bytes(white, gap.start - start),
         span.end,
         whole,
-        cavity,
+        hollow,
         next,
         width,
       )
     }
 
-    size = add_run(edit bytes, size, white, hole.start - start)
-    size = add_run(edit bytes, size, 0, hole.end - hole.start)
-    (start, next) = (hole.end, next + 1)
+    size = add_run(edit bytes, size, white, gap.start - start)
+    size = add_run(edit bytes, size, 0, gap.end - gap.start)
+    (start, next) = (gap.end, next + 1)
   }
 
   proof if was_cut {
-    keeps_white(bytes[frame_size..size], start, span.end, span.end, whole, cavity, next, width)
+    keeps_white(bytes[frame_size..size], start, span.end, span.end, whole, hollow, next, width)
   }
 
   (add_run(edit bytes, size, white, span.end - start), next)

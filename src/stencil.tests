@@ -38,25 +38,25 @@ test "a run's length may take up to five bytes" {
   expect layer.row(y).size == 1 and print.encode(layer, screen) == bytes
 }
 
-test "taking out a cavity is the same as never drawing it" (seed: u32) {
+test "taking out a hollow is the same as never drawing it" (seed: u32) {
   var rng = random.new(seed)
   grid = any_grid(edit rng, rng.between(1, 400))
   flips = rng.float() / 4.0
   var is_open = true
-  cavity = grid.map(row => List.filled_by(row.size, x => {
+  hollow = grid.map(row => List.filled_by(row.size, x => {
     if rng.chance(flips) { is_open = not is_open }
     u8(Int(is_open and row.slice(x - 1, x + 2) == [255, 255, 255]))
   }))
 
-  shell = grids.stencil_of(List.filled_by(grid.size, y => List.filled_by(grid[y].size, x => {
-    grid[y][x] * (1 - cavity[y][x])
+  expected = grids.stencil_of(List.filled_by(grid.size, y => List.filled_by(grid[y].size, x => {
+    grid[y][x] * (1 - hollow[y][x])
   })))
 
   var layer = grids.stencil_of(grid)
-  layer.remove(grids.lit_part(cavity))
-  expect layer.bytes == shell.bytes
-    and layer.exposure() == shell.exposure()
-    and layer.lit == shell.lit
+  layer.remove(grids.lit_part(hollow))
+  expect layer.bytes == expected.bytes
+    and layer.exposure() == expected.exposure()
+    and layer.lit == expected.lit
 }
 
 test "painting an area is the same as drawing it that way" (seed: u32) {

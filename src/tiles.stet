@@ -1,4 +1,4 @@
-// What may still be cavity in a tile, which is 32 rows of a group of 16 layers.
+// What may still be hollow in a tile, which is 32 rows of a group of 16 layers.
 //
 // A tile is a list of cells, from left to right. Within a cell's columns each row of each layer has
 // at most one span, so narrowing them all takes a few vector instructions.
@@ -44,7 +44,7 @@ spec fn are_in_order(cells: [Cell]) -> Bool {
 pub type Tile { cells: List<Cell> }
   claim are_in_order(@cells)
 
-// Whether a column of row k, in layer j, may still be cavity.
+// Whether a column of row k, in layer j, may still be hollow.
 pub spec fn Tile.has(self, j: Int, k: Int, x: Int) -> Bool { cells_have(@cells, j, k, x) }
 
 pub fn Tile.new(open: [Columns]) -> Tile {

@@ -7,8 +7,8 @@ from prints import box, pixel_x, pixel_y, pixels_of, read_masks, read_png, resin
 
 radius, wall, layer = 60, 2, 0.05
 
-speck = box((-59, -59, 0.001), (-58, -58, 1))
-write_stl("globe.stl", sphere((0, 0, 0), radius, 500) + speck)
+crumb = box((-59, -59, 0.001), (-58, -58, 1))
+write_stl("globe.stl", sphere((0, 0, 0), radius, 500) + crumb)
 
 report = resin("slice", "globe.stl", "-o", "print", "--wall", wall, *screen_12k, "--layer", layer)
 assert re.search(r"islands: 1\nlayer 1201: .* box at \(2654, 4976\)\npockets: 1 .*\nlayers 41-2360: .*\n$", report), report
@@ -27,15 +27,15 @@ width, height, layers = read_masks("print/masks.rle")
 assert len(layers) == 2400
 for index in (42, 400, 1199, 2300, 2357):
     pixels, z = pixels_of(layers[index]), (index + 0.5) * layer - radius
-    holes = 0
+    hollow_rows = 0
     for row in range(height):
         line = pixels[row * width : (row + 1) * width].rstrip(b"\0")
-        hole = line.find(0, len(line) - len(line.lstrip(b"\0")))
-        if hole >= 0:
-            holes += 1
-            x, y = (width / 2 - hole) * pixel_x, (abs(row + 0.5 - height / 2) + 0.5) * pixel_y
+        removed = line.find(0, len(line) - len(line.lstrip(b"\0")))
+        if removed >= 0:
+            hollow_rows += 1
+            x, y = (width / 2 - removed) * pixel_x, (abs(row + 0.5 - height / 2) + 0.5) * pixel_y
             assert wall <= radius - math.hypot(x, y, z) <= wall + slack, (index, row)
-    assert holes > 0, index
+    assert hollow_rows > 0, index
 
 resin("show", "print/masks.rle", 2358, "-o", "layer.png")
 assert read_png("layer.png")[2] == pixels

@@ -5,7 +5,7 @@
 import graph { UnionFind }
 import ../mask { Mask }
 import ../rows { Rows }
-import ./cavity { Region, Span }
+import ./hollows { Region, Span }
 
 // Columns from `left` up to but not including `right`, and the same for rows.
 pub data Bounds { left: Int, top: Int, right: Int, bottom: Int }

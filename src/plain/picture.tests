@@ -1,7 +1,7 @@
 // Draws layers for people to look at.
 import ./islands { Bounds, Island }
 import ../mask { Mask }
-import ./cavity { Span }
+import ./hollows { Span }
 import ./png { Color }
 
 const grays: List<Color> = List.filled_by(256, gray => [u8(gray); 3])

@@ -9,7 +9,7 @@ import ../mask_file { Header }
 import ../printer { Length, Printer, Screen }
 import ../stl { Facet }
 import ./air
-import ./cavity
+import ./hollows
 import ./drains
 import ./islands
 import ./mesh { Mesh }
@@ -83,11 +83,11 @@ fn grids_of(layers: [Mask], machine: Printer) -> List<grids.Grid> {
 }
 
 pub fn hollowed(layers: [Mask], ball: Ball) -> List<Mask> {
-  solid = layers.map(layer => cavity.solid_part(layer))
+  solid = layers.map(layer => hollows.solid_part(layer))
   List.filled_by(layers.size, i => {
     (low, high) = (i - ball.layers(), i + ball.layers())
     if low < 0 or high >= layers.size { return layers[i] }
-    cavity.remove(layers[i], cavity.find(solid[low..high + 1], ball))
+    hollows.remove(layers[i], hollows.find(solid[low..high + 1], ball))
   })
 }
 

@@ -2,7 +2,7 @@
 //
 // Each row that's passed leaves only the pixels whose disc fits in that row. A block is finished
 // once every row within its reach has been passed.
-part of cavity
+part of hollows
 
 // Whether a pixel is still in the tiles. Its row counts from the first block's, and z from the
 // first layer that's being hollowed.
@@ -67,7 +67,7 @@ proof fn discs_make_the_ball(
   claim is_deep_inside(window, ball, x, y, z + ball.layers())
 }
 
-spec fn is_cavity(borders: [u32], window: [Frozen<Region>], ball: Ball, z: Int) -> Bool {
+spec fn is_hollow(borders: [u32], window: [Frozen<Region>], ball: Ball, z: Int) -> Bool {
   borders.size % 2 == 0 and every at: Int {
     if spans_have(borders, at) {
       is_deep_inside(window, ball, at % row_step, at / row_step, z + ball.reaches.size - 1)

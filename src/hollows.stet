@@ -2,12 +2,12 @@
 //
 // It never visits a pixel. The ball is a stack of upright discs, one for each row that it reaches,
 // and a pixel can be removed if every disc of its ball fits, each in its own row. So each row of
-// the screen is followed through the layers, and where its discs fit narrows the cavity in the rows
+// the screen is followed through the layers, and where its discs fit narrows the hollow in the rows
 // around it.
 //
 // A row is taken a stretch at a time. A stretch is a range of columns that meets at most one solid
 // span in each layer, so it has just a left flank and a right one.
-part proofs/cavity
+part proofs/hollows
 
 import cpu/simd512
 import ./ball { Ball }
@@ -29,9 +29,9 @@ pub spec fn is_deep_inside(window: [Frozen<Region>], ball: Ball, x: Int, y: Int,
 pub fn find(window: [Frozen<Region>], shape: Discs, width: u16) -> List<Region> {
   require window.size > 2 * shape.ball.layers()
   claim result.size == window.size - 2 * shape.ball.layers()
-  claim every z, cavity in result {
+  claim every z, hollow in result {
     every x: Int, y: Int {
-      if cavity.has(x, y) {
+      if hollow.has(x, y) {
         is_deep_inside(window, shape.ball, x, y, z + shape.ball.layers())
       }
     }
@@ -55,14 +55,14 @@ pub fn find(window: [Frozen<Region>], shape: Discs, width: u16) -> List<Region> 
     y = end
   }
 
-  search.cavities.map(borders => Region(borders))
+  search.hollows.map(borders => Region(borders))
 }
 
 type Search {
   window: [Frozen<Region>],
   shape: read Discs,
   width: u16,
-  top: Int,  // The rows that may have cavities.
+  top: Int,  // The rows that may have hollows.
   bottom: Int,
   probes: List<Probe>,
 
@@ -70,7 +70,7 @@ type Search {
   // finished.
   blocks: List<List<Tile>> = [],
   first_block: Int,
-  cavities: List<List<u32>>,
+  hollows: List<List<u32>>,
 
   unread: List<[u32]>,  // What's left of each layer's borders.
   starts: List<u32>,    // The first three of those.
@@ -79,10 +79,10 @@ type Search {
   flanks: [Flank; 2],
   next_starts: List<u16>,  // In each layer, where the span after the stretch's starts.
 }
-  claim @cavities.size == @window.size - 2 * @shape.ball.layers()
-  claim every z, borders in @cavities { is_cavity(borders, @window, @shape.ball, z) }
+  claim @hollows.size == @window.size - 2 * @shape.ball.layers()
+  claim every z, borders in @hollows { is_hollow(borders, @window, @shape.ball, z) }
   claim are_ends_of(@unread, @window)
-  claim every block in @blocks { block.size == @cavities.size.ceil_div(group_size) }
+  claim every block in @blocks { block.size == @hollows.size.ceil_div(group_size) }
 
 fn Search.new(window: [Frozen<Region>], shape: Discs, width: u16, top: Int, bottom: Int) -> Search {
   claim result.is_for(window, shape.ball), result.top == top, result.blocks.size == 0
@@ -96,7 +96,7 @@ fn Search.new(window: [Frozen<Region>], shape: Discs, width: u16, top: Int, bott
     bottom,
     probes: probes_of(shape.ball),
     first_block: top / lane_count,
-    cavities: List.filled(window.size - 2 * shape.ball.layers(), []),
+    hollows: List.filled(window.size - 2 * shape.ball.layers(), []),
     unread: window.map(layer => layer.borders[..]),
     flanks: [Flank(shape, window.size), Flank(shape, window.size)],
     starts: spare,
@@ -150,7 +150,7 @@ fn Search.add_block(edit self) {
   }
 
   y = (@first_block + @blocks.size) * lane_count
-  @blocks.push(List.filled_by(@cavities.size.ceil_div(group_size), group => @new_tile(y, group)))
+  @blocks.push(List.filled_by(@hollows.size.ceil_div(group_size), group => @new_tile(y, group)))
 }
 
 fn skip_to_row(edit unread: [[u32]], window: [Frozen<Region>], y: Int) {
@@ -289,10 +289,10 @@ fn Search.finish_block(edit self, end: ProofOnly<Int>) {
 
   block = @blocks.remove(0)
   first = @first_block * lane_count
-  for z in 0..@cavities.size {
+  for z in 0..@hollows.size {
     tile = block[z / group_size]
     if tile.is_empty() { continue }
-    edit borders = @cavities[z]
+    edit borders = @hollows[z]
     for y in max(first, @top)..min(first + lane_count, @bottom) {
       prove every x: Int {
         if tile.has(z % group_size, y % lane_count, x) {
@@ -350,7 +350,7 @@ inline fn Search.pass_stretch(edit self, y: Int, start: u16) -> u16 {
   if stretch.end <= start { panic("a stretch has a column") }
   @flanks[left].measure_rises()
   @flanks[right].measure_rises()
-  groups = @cavities.size.ceil_div(group_size)
+  groups = @hollows.size.ceil_div(group_size)
   for group in 0..groups {
     invariant @is_like(old self),
       @first_block == old @first_block,

@@ -27,7 +27,7 @@ pub fn solid_part(layer: Mask) -> Region {
   solid
 }
 
-// Returns the cavity of the layer in the middle of the window.
+// Returns the hollow of the layer in the middle of the window.
 pub fn find(window: [Region], ball: Ball) -> Region {
   require window.size == 2 * ball.layers() + 1
 
@@ -56,13 +56,13 @@ pub fn find(window: [Region], ball: Ball) -> Region {
     }
   }
 
-  var cavity: Region = Rows.new()
+  var hollow: Region = Rows.new()
   for row in removable {
-    for span in row { cavity.push(span) }
-    cavity.end_row()
+    for span in row { hollow.push(span) }
+    hollow.end_row()
   }
 
-  cavity
+  hollow
 }
 
 // The pixels whose ball is on the screen and has its six poles solid. Most thin parts have none.
@@ -228,24 +228,24 @@ inline fn Slab.where_disc_fits(self, dy: Size, edit fits: List<Span>) {
   }
 }
 
-// Each span of the cavity has to lie within a run, with some of the run on both sides.
-pub fn remove(layer: Mask, cavity: Region) -> Mask {
-  var shell: Mask = Rows.new()
+// Each span of the hollow has to lie within a run, with some of the run on both sides.
+pub fn remove(layer: Mask, hollow: Region) -> Mask {
+  var kept: Mask = Rows.new()
   for y in 0..layer.height() {
-    var holes = cavity.row(y)
+    var gaps = hollow.row(y)
     for run in layer.row(y) {
       var start = run.start
-      while holes.first() is some(hole) and hole.start < run.end {
-        shell.push(mask.Run { start, end: hole.start, gray: run.gray })
-        start = hole.end
-        holes = holes[1..]
+      while gaps.first() is some(gap) and gap.start < run.end {
+        kept.push(mask.Run { start, end: gap.start, gray: run.gray })
+        start = gap.end
+        gaps = gaps[1..]
       }
 
-      shell.push(mask.Run { start, end: run.end, gray: run.gray })
+      kept.push(mask.Run { start, end: run.end, gray: run.gray })
     }
 
-    shell.end_row()
+    kept.end_row()
   }
 
-  shell
+  kept
 }

@@ -2,7 +2,7 @@ import random
 import ./grids { Grid }
 import ./mask { Mask }
 import ./rows { Rows }
-import ./plain/cavity as plain
+import ./plain/hollows as plain
 import ./printer { Length, Millimeters, Pixel, Printer, Screen }
 
 fn hollow_middle(layers: [Grid], wall: Int, steps: [Int; 3]) -> Grid {
@@ -49,7 +49,7 @@ test "the borders of the widest screen are outside" {
   expect row[..3] == [255, 255, 0] and row[65532..] == [0, 255, 255]
 }
 
-// A few specks and cracks in a solid block split its spans at every distance from the middle layer.
+// A few flaws and cracks in a solid block split its spans at every distance from the middle layer.
 fn check_against_model(edit rng: random.Rng, wall: Int, steps: [Int; 3]) {
   [columns, rows, depth] =
     steps.map(step => 2 * wall.ceil_div(step) + 1) else panic("there are three")
@@ -112,7 +112,7 @@ fn terrain(edit rng: random.Rng, width: Int, height: Int, depth: Int) -> List<Ma
   })
 }
 
-test "many layers at once give the plain version's cavities, for balls of any shape" (seed: u32) {
+test "many layers at once give the plain version's hollows, for balls of any shape" (seed: u32) {
   set_time_limit(120s)
   var rng = random.new(seed)
   radii = [
