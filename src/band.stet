@@ -4,7 +4,7 @@
 // listed after the one or two that lead into it. Outlines are loops, and have to be started
 // somewhere, so this can't always be kept to. That only costs time: any order gives the same masks.
 import ./mesh { Mesh }
-import ./patch { FaceId, Heights, face_bits, group_size, max_faces }
+import ./meshlet { FaceId, Heights, face_bits, group_size, max_faces }
 import ./plate { Plate }
 import ./stl { Point }
 
@@ -45,11 +45,11 @@ pub fn Walker.add_faces(
   first_shell: u32,
   edit slopes: List<Slope>,
 ) {
-  @progress.grow_to(joined.patches.size * max_faces, :unseen)
+  @progress.grow_to(joined.meshlets.size * max_faces, :unseen)
   groups = groups_in(joined, cuts)
   slopes.reserve(groups.size * group_size)
   for start in groups {
-    part = joined.patches[start >> face_bits]
+    part = joined.meshlets[start >> face_bits]
     for i, face in part.faces.chunk_up_to(start % max_faces / group_size, group_size) {
       if @progress[start + i] is :listed { continue }
       [a, b, c] = part.corners(face)
@@ -66,7 +66,7 @@ pub fn Walker.add_faces(
 // Returns the first face of each group that reaches into the band.
 fn groups_in(joined: Mesh, cuts: Heights) -> List<Int> {
   var groups = List<Int>()
-  for index, part in joined.patches {
+  for index, part in joined.meshlets {
     if not Heights { low: part.box.low.z, high: part.box.high.z }.meets(cuts) { continue }
     for group, heights in part.heights {
       if heights.meets(cuts) { groups.push(index * max_faces + group * group_size) }
@@ -98,7 +98,7 @@ simd fn Walker.walk(
     while @reached.pop() is some(id) {
       if @progress[id] is :listed { continue }
       index = Int(id >> face_bits)
-      part = joined.patches[index]
+      part = joined.meshlets[index]
       face = part.faces[id % max_faces]
       [a, b, c] = part.corners(face)
       ways_in = Int(rises(b, a, cuts)) + Int(rises(c, b, cuts)) + Int(rises(a, c, cuts))

@@ -4,26 +4,26 @@
 // shells are cut as they will be for the print, with one scan line to a row.
 import parallel
 import ./interior { Interior, Run, Span, Spot, Window, middle_from }
-import ./patch { Heights, Patch, group_size }
+import ./meshlet { Heights, Meshlet, group_size }
 import ./plate { Placement }
 import ./stl { Point }
 
 // Returns whether each shell is a guest that lies within the hosts, and nowhere reaches the surface
 // of the mesh. The lists say which shells are which, and none is both.
 pub fn buried(
-  patches: [Patch],
+  meshlets: [Meshlet],
   guests: [Bool],
   hosts: [Bool],
   placement: Placement,
   layer_count: Int,
 ) -> List<Bool> {
-  found = fits(patches, roles_of(guests, hosts), placement, layer_count, fit => fit.sticks_out)
+  found = fits(meshlets, roles_of(guests, hosts), placement, layer_count, fit => fit.sticks_out)
 
   // One that's close to its hosts' surface may be covered there by some other shell. Or it may have
   // a pixel's thickness of wall on a slope, which takes pixels of half the size to see.
   doubted = found.map(fit => fit.has_pixel and fit.is_close and not fit.sticks_out)
   roles = doubted.map(is_doubted => if is_doubted { Role.guest } else { Role.host })
-  finer = fits(patches, roles, halved(placement), 2 * layer_count + 1, fit => not fit.is_clear())
+  finer = fits(meshlets, roles, halved(placement), 2 * layer_count + 1, fit => not fit.is_clear())
   List.filled_by(guests.size, shell => {
     guests[shell] and (if doubted[shell] { finer[shell] } else { found[shell] }).is_clear()
   })
@@ -62,7 +62,7 @@ const parts = 16
 
 // Once a guest is settled, no more of it is looked at.
 fn fits(
-  patches: [Patch],
+  meshlets: [Meshlet],
   roles: [Role],
   placement: Placement,
   layer_count: Int,
@@ -76,7 +76,7 @@ fn fits(
     List.filled(roles.size, Fit {}),
     (edit found, band) => {
       first = band * band_size - 1
-      scan_band(patches, roles, placement, first, first + band_size, is_settled, edit found)
+      scan_band(meshlets, roles, placement, first, first + band_size, is_settled, edit found)
     },
     (edit found, take more) => {
       for shell, edit fit in found {
@@ -89,7 +89,7 @@ fn fits(
 }
 
 fn scan_band(
-  patches: [Patch],
+  meshlets: [Meshlet],
   roles: [Role],
   placement: Placement,
   first: Int,
@@ -99,14 +99,14 @@ fn scan_band(
 ) {
   cuts = placement.cuts(first, last + 1)
   var guests = triangles_in(
-    patches,
+    meshlets,
     placement,
     cuts,
     shell => roles[shell] is :guest and not is_settled(found[shell]),
   )
   if guests.is_empty() { return }
 
-  hosts = triangles_in(patches, placement, cuts, shell => roles[shell] is :host)
+  hosts = triangles_in(meshlets, placement, cuts, shell => roles[shell] is :host)
   bounds = Window.of_layers(first, last).around(guests.flat_map(guest => guest.spots()))
   var crossings = List<Crossing>(), visits = List.filled(roles.size, Visit {})
   var runs = List<Run>()
@@ -138,13 +138,13 @@ fn Triangle.spots(self) -> [Spot; 3] {
 }
 
 fn triangles_in(
-  patches: [Patch],
+  meshlets: [Meshlet],
   placement: Placement,
   cuts: Heights,
   is_wanted: fn(u32) -> Bool,
 ) -> List<Triangle> {
   var triangles = List<Triangle>()
-  for part in patches {
+  for part in meshlets {
     for group, heights in part.heights {
       if not heights.meets(cuts) { continue }
       for i, face in part.faces.chunk_up_to(group, group_size) {

@@ -3,7 +3,7 @@ import cores
 import io
 import parallel
 import ./mesh { Mesh }
-import ./patch { Builder, Piece, max_faces }
+import ./meshlet { Builder, Piece, max_faces }
 import ./stl
 
 // The facets that a core takes at a time, and those that it reads at a time.
@@ -28,19 +28,19 @@ pub fn binary_meshes(paths: [Path]) -> List<Mesh?> {
     }
   }
 
-  results = cores.map(jobs, job => read_patches(paths[job.file], job) catch _ { none })
+  results = cores.map(jobs, job => read_meshlets(paths[job.file], job) catch _ { none })
   for i, result in take results {
     edit file = files[jobs[i].file]
     match take result {
-      some(more) => if edit file is some(patches) { patches.append(more) }
+      some(more) => if edit file is some(meshlets) { meshlets.append(more) }
       none => file = none
     }
   }
 
   var meshes = List<Mesh?>.filled_by(files.size, _ => none)
   parallel.each_index(files.size, i => {
-    if files[i].take() is some(patches) {
-      meshes[i] = (Mesh.of_patches(patches) catch _ { none })
+    if files[i].take() is some(meshlets) {
+      meshes[i] = (Mesh.of_meshlets(meshlets) catch _ { none })
     }
   })
 
@@ -59,9 +59,9 @@ fn survey(path: Path) -> (io.Stat, Size)? {
   if is_whole { (stat, count) } else { none }
 }
 
-fn read_patches(path: Path, job: Job) -> List<Piece>? {
+fn read_meshlets(path: Path, job: Job) -> List<Piece>? {
   file = io.open(path)
-  var builder = Builder(), patches = List<Piece>()
+  var builder = Builder(), meshlets = List<Piece>()
   var buffer = List.filled(min(piece_size, job.end - job.first) * stl.facet_size, u8(0))
   for first in job.first..job.end by max_faces {
     end = min(first + max_faces, job.end)
@@ -75,8 +75,8 @@ fn read_patches(path: Path, job: Job) -> List<Piece>? {
       builder.add(stl.read_binary(piece))
     }
 
-    patches.push(builder.finish())
+    meshlets.push(builder.finish())
   }
 
-  if file.stat() == job.stat { patches } else { none }
+  if file.stat() == job.stat { meshlets } else { none }
 }

@@ -10,7 +10,7 @@ test "a file of several jobs gives the same mesh as reading it whole" {
   facets = shapes.lump(edit rng, (0.0, 0.0, 0.0), (1.0, 1.0, 1.0), 92, 0.1)
   expect facets.size > job_size
   Fs.files["a.stl"] = shapes.binary_stl(facets)
-  expect binary_meshes(["a.stl"])[0]?.patches == Mesh(facets).patches
+  expect binary_meshes(["a.stl"])[0]?.meshlets == Mesh(facets).meshlets
 }
 
 test "so does one with a tail, and it's left for the caller just if that would refuse it" (
@@ -22,7 +22,7 @@ test "so does one with a tail, and it's left for the caller just if that would r
   Fs.files["a.stl"] = shapes.binary_stl(facets) + tail
   loaded = binary_meshes(["a.stl"])[0]
   if tail.size < 50 or tail.all(byte => byte == 0) {
-    expect loaded?.patches == Mesh(facets).patches
+    expect loaded?.meshlets == Mesh(facets).meshlets
   } else {
     expect loaded is none
   }
@@ -47,7 +47,7 @@ test "a file that has changed since it was surveyed isn't used" {
   Fs.files["a.stl"] = shapes.binary_stl(shapes.box((0.0, 0.0, 0.0), (1.0, 1.0, 1.0)))
   (stat, end) = survey("a.stl") else panic("it's binary")
   job = Job { file: 0, stat, first: 0, end }
-  expect read_patches("a.stl", job) is not none
+  expect read_meshlets("a.stl", job) is not none
   io.save("a.stl", shapes.binary_stl(shapes.box((0.0, 0.0, 0.0), (2.0, 1.0, 1.0))))
-  expect read_patches("a.stl", job) is none
+  expect read_meshlets("a.stl", job) is none
 }

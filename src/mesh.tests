@@ -4,7 +4,7 @@ import ./shapes { cube }
 
 test "a cube's triangles share eight points" {
   mesh = Mesh(cube(0.0, 1.0))
-  expect mesh.patches[0].points.size == 8
+  expect mesh.meshlets[0].points.size == 8
   expect shapes.facets_of(mesh) == cube(0.0, 1.0)
 }
 
@@ -29,42 +29,42 @@ test "solids may share a corner, an edge, a face or everything" {
   (x, y, z) = (each(0.0, 1.0), each(0.0, 1.0), each(0.0, 1.0))
   expect Mesh(
     cube(0.0, 1.0) + shapes.box((x, y, z), (x + 1.0, y + 1.0, z + 1.0))
-  ).patches[0].faces.size == 24
+  ).meshlets[0].faces.size == 24
 }
 
 test "negative zero is zero, and a triangle with a repeated corner is dropped" {
   var facets = cube(0.0, 1.0)
   facets[0][0].x = -0.0
   facets.push([facets[3][0], facets[3][0], shapes.point((9.0, 9.0, 9.0))])
-  expect Mesh(facets).patches[0].faces.size == 12 and Mesh(facets).patches[0].points.size == 8
+  expect Mesh(facets).meshlets[0].faces.size == 12 and Mesh(facets).meshlets[0].points.size == 8
 }
 
-fn in_patches(facets: [Facet], size: Size) -> Mesh {
+fn in_meshlets(facets: [Facet], size: Size) -> Mesh {
   var builder = Builder()
-  Mesh.of_patches(facets.chunks(size).map(part => {
+  Mesh.of_meshlets(facets.chunks(size).map(part => {
     builder.start(part.size)
     for piece in part.chunks(7) { builder.add(piece) }
     builder.finish()
   }))
 }
 
-test "patches of any size give the plain version's faces and shells" (seed: u32) {
+test "meshlets of any size give the plain version's faces and shells" (seed: u32) {
   var rng = random.new(seed)
   facets = shapes.jumble(edit rng, 16.0).flatten()
-  (joined, expected) = (in_patches(facets, rng.between(1, 600)), plain.Mesh(facets))
+  (joined, expected) = (in_meshlets(facets, rng.between(1, 600)), plain.Mesh(facets))
   expect shapes.facets_of(joined) == expected.triangles.map(([a, b, c]) => [
     expected.points[a],
     expected.points[b],
     expected.points[c],
   ])
-  expect joined.patches.flat_map(part => part.shells) == expected.shells
+  expect joined.meshlets.flat_map(part => part.shells) == expected.shells
   expect joined.faces_in == expected.faces_in
 
-  for index, part in joined.patches {
+  for index, part in joined.meshlets {
     for local, face in part.faces {
       for i in 0..3 {
         id = part.across(index, face, i)
-        other_part = joined.patches[id >> face_bits]
+        other_part = joined.meshlets[id >> face_bits]
         other = other_part.faces[id % max_faces]
         (ours, theirs) = (part.corners(face), other_part.corners(other))
         j = theirs.find(ours[(i + 1) % 3]) else panic("the faces share the edge")
@@ -85,7 +85,7 @@ test "and they're refused at the plain version's edge" (seed: u32) {
 
   size = rng.between(1, 600)
   _ = plain.Mesh(facets) catch expected {
-    _ = in_patches(facets, size) catch edge {
+    _ = in_meshlets(facets, size) catch edge {
       expect edge.from == expected.from and edge.to == expected.to
       return
     }
@@ -93,7 +93,7 @@ test "and they're refused at the plain version's edge" (seed: u32) {
     panic("an open mesh was accepted")
   }
 
-  _ = in_patches(facets, size)
+  _ = in_meshlets(facets, size)
 }
 
 // With so few points, edges are shared by many triangles, and fans overflow.
@@ -120,7 +120,7 @@ test "a heap of triangles is accepted just when each edge is used equally often 
 
   points = List.filled_by(point_count, i => shapes.point((F64(i), F64(i * i), F64(i * i * i))))
   facets: List<Facet> = triangles.map(([a, b, c]) => [points[a], points[b], points[c]])
-  _ = in_patches(facets, rng.between(1, 50)) catch edge {
+  _ = in_meshlets(facets, rng.between(1, 50)) catch edge {
     (from, to) = (edge.from.x.to_int_clamped(0, 99), edge.to.x.to_int_clamped(0, 99))
     expect uses.get((from, to)) != uses.get((to, from))
     return
@@ -129,7 +129,7 @@ test "a heap of triangles is accepted just when each edge is used equally often 
   expect uses.all(((from, to), count) => uses.get((to, from)) == count)
 }
 
-// With so few points, the solids share corners, edges and faces, and patches end anywhere in them.
+// With so few points, the solids share corners, edges and faces, and meshlets end anywhere in them.
 test "a heap of solids has the plain version's shells, and one for each if they're in order" (
   seed: u32,
 ) {
@@ -145,9 +145,10 @@ test "a heap of solids has the plain version's shells, and one for each if they'
     .flatten()
 
   size = rng.between(1, 50)
-  expect in_patches(facets, size).patches.flat_map(part => part.shells)
+  expect in_meshlets(facets, size).meshlets.flat_map(part => part.shells)
     == List.filled_by(4 * count, i => u32(i / 4))
 
   rng.shuffle(edit facets)
-  expect in_patches(facets, size).patches.flat_map(part => part.shells) == plain.Mesh(facets).shells
+  expect in_meshlets(facets, size).meshlets.flat_map(part => part.shells)
+    == plain.Mesh(facets).shells
 }

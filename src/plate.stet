@@ -1,6 +1,6 @@
 // Places meshes on the screen. Their points stay in millimeters until they're cut.
 import ./mesh { Mesh }
-import ./patch { Cuboid, Heights }
+import ./meshlet { Cuboid, Heights }
 import ./printer { Printer, millimeters }
 
 pub type Misfit = no_layers | too_tall | too_wide(model: (F64, F64), screen: (F64, F64))

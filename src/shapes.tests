@@ -110,7 +110,7 @@ pub fn double_sided(facets: [Facet]) -> List<Facet> {
 }
 
 pub fn facets_of(joined: Mesh) -> List<Facet> {
-  joined.patches.flat_map(part => part.faces.map(face => part.corners(face)))
+  joined.meshlets.flat_map(part => part.faces.map(face => part.corners(face)))
 }
 
 pub fn volume(facets: [Facet]) -> F64 {

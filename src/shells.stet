@@ -6,7 +6,7 @@
 // A shell that faces inward is a cavity if it's buried in the solids that face outward, and is
 // otherwise an inside-out solid. The cavities of one of those face outward.
 import ./enclosure
-import ./patch { Face, Patch }
+import ./meshlet { Face, Meshlet }
 import ./plate { Placement }
 import ./stl { Point }
 
@@ -18,24 +18,24 @@ fn Vector.minus(self, other: Vector) -> Vector {
   Vector { x: @x - other.x, y: @y - other.y, z: @z - other.z }
 }
 
-inline fn corners_of(face: Face, part: Patch) -> [Vector; 3] {
+inline fn corners_of(face: Face, part: Meshlet) -> [Vector; 3] {
   [a, b, c] = part.corners(face)
   [Vector.of(a), Vector.of(b), Vector.of(c)]
 }
 
 // Numbers the shells, and returns whether each faces inward. `roots` takes each cluster of
-// each patch in turn to the first one that it's joined to.
-pub fn find(edit patches: [Patch], roots: [Size]) -> List<Bool> {
+// each meshlet in turn to the first one that it's joined to.
+pub fn find(edit meshlets: [Meshlet], roots: [Size]) -> List<Bool> {
   // Only a closed shell has a volume, or an inside. Every mesh is made by way of this call.
-  proved require patch.is_closed(patches)
+  proved require meshlet.is_closed(meshlets)
 
-  origins = number_shells(edit patches, roots)
+  origins = number_shells(edit meshlets, roots)
   var volumes = List.filled(origins.size, 0.0)
-  for part in patches { add_volumes(part, origins, edit volumes) }
+  for part in meshlets { add_volumes(part, origins, edit volumes) }
 
   // A whole file may be inside out, cavities and all.
   if volumes.sum() < 0.0 {
-    turn(edit patches, _ => true)
+    turn(edit meshlets, _ => true)
     for edit volume in volumes { volume = -volume }
   }
 
@@ -46,9 +46,9 @@ pub fn find(edit patches: [Patch], roots: [Size]) -> List<Bool> {
 //
 // A cluster's `rim` is a checksum of the edges of its faces so far. An edge cancels its reverse, so
 // it's 0 when they're closed. The chance of that otherwise is below one in 10^17 for each face.
-simd fn number_shells(edit patches: [Patch], roots: [Size]) -> List<Vector> {
+simd fn number_shells(edit meshlets: [Meshlet], roots: [Size]) -> List<Vector> {
   var clusters = List.filled(roots.size, Cluster {}), origins = List<Vector>(), first = 0
-  for edit part in patches {
+  for edit part in meshlets {
     tags = part.points.map(point => Tag.of(point))
     part.shells.reserve_exact(part.faces.size)
     for Face { corners: [a, b, c], .. } in part.faces {
@@ -77,7 +77,7 @@ data Cluster { rim: u64 = 0, shell: u32 = 0 }
 data Tag { u: u64, v: u64 }
 
 inline fn Tag.of(point: Point) -> Tag {
-  u = mixed(patch.hash(point) +% 1)
+  u = mixed(meshlet.hash(point) +% 1)
   Tag { u, v: mixed(u) }
 }
 
@@ -92,7 +92,7 @@ inline fn mixed(bits: u64) -> u64 {
 
 // Leaves only cavities facing inward.
 pub fn sort_into_solids(
-  edit patches: [Patch],
+  edit meshlets: [Meshlet],
   edit faces_in: [Bool],
   placement: Placement,
   layer_count: Int,
@@ -102,18 +102,18 @@ pub fn sort_into_solids(
   loop {
     // The inward shells that aren't buried in outward solids are mirrored solids.
     (inward, outward) = (except(faces_in, is_turned), except(faces_out, is_turned))
-    mirrored = except(inward, enclosure.buried(patches, inward, outward, placement, layer_count))
+    mirrored = except(inward, enclosure.buried(meshlets, inward, outward, placement, layer_count))
     if not mirrored.has(true) { break }
     include(edit is_turned, mirrored)
 
     // The outward shells that are buried in those are their cavities, and so bury nothing.
     hosts = except(is_turned, faces_out)
-    cavities = enclosure.buried(patches, outward, hosts, placement, layer_count)
+    cavities = enclosure.buried(meshlets, outward, hosts, placement, layer_count)
     if not cavities.has(true) { break }
     include(edit is_turned, cavities)
   }
 
-  turn(edit patches, shell => is_turned[shell])
+  turn(edit meshlets, shell => is_turned[shell])
   for shell, edit is_inward in faces_in { is_inward = is_inward != is_turned[shell] }
 }
 
@@ -126,7 +126,7 @@ fn include(edit shells: [Bool], more: [Bool]) {
 }
 
 // Measuring from one of a shell's own points keeps a distant shell's volume precise.
-simd fn add_volumes(part: Patch, origins: [Vector], edit volumes: [F64]) {
+simd fn add_volumes(part: Meshlet, origins: [Vector], edit volumes: [F64]) {
   for i, face in part.faces {
     shell = part.shells[i]
     origin = origins[shell]
@@ -138,8 +138,8 @@ simd fn add_volumes(part: Patch, origins: [Vector], edit volumes: [F64]) {
   }
 }
 
-fn turn(edit patches: [Patch], should_turn: fn(u32) -> Bool) {
-  for edit part in patches {
+fn turn(edit meshlets: [Meshlet], should_turn: fn(u32) -> Bool) {
+  for edit part in meshlets {
     for i, edit face in part.faces {
       if should_turn(part.shells[i]) { face.turn() }
     }

@@ -1,5 +1,5 @@
 // Why two faces that find each other in the fans agree. Edge i of face f is number 3 * f + i.
-part of patch
+part of meshlet
 
 spec fn leaves(faces: [Face], face: Int, from: Int, to: Int) -> Bool {
   0 <= face < faces.size and any i in 0..3 {

@@ -1,16 +1,16 @@
-// Joins a stretch of a file's triangles at their corners and edges. A patch is small enough for its
-// tables to stay in a core's cache, and for its indexes to take 16 bits.
-part proofs/patch
+// Joins a stretch of a file's triangles at their corners and edges. A meshlet is small enough for
+// its tables to stay in a core's cache, and for its indexes to take 16 bits.
+part proofs/meshlet
 
 import ./stl { Facet, Point }
 
 pub const face_bits = 14
 pub const max_faces = 1 << face_bits
 
-// `corners` are indexes into the patch's points, counterclockwise as seen from outside.
+// `corners` are indexes into the meshlet's points, counterclockwise as seen from outside.
 //
 // `neighbors[i]` is the face that goes the other way along the edge from corner i to the next. It's
-// an index into the patch's faces, or else `max_faces` plus one into its seams.
+// an index into the meshlet's faces, or else `max_faces` plus one into its seams.
 pub data Face { corners: [u16; 3], neighbors: [u16; 3] }
 
 pub fn Face.turn(edit self) {
@@ -18,17 +18,17 @@ pub fn Face.turn(edit self) {
   @neighbors.swap(0, 1)
 }
 
-// A mesh's face: its patch's index times `max_faces`, plus its own.
+// A mesh's face: its meshlet's index times `max_faces`, plus its own.
 pub type FaceId = u32
 
-pub data Patch {
+pub data Meshlet {
   points: List<Point>,  // In the order that they first appear.
   faces: List<Face>,
-  // For each edge that the patch couldn't pair up alone, the face that it belongs to. Once the mesh
-  // has paired them, it's the face across it.
+  // For each edge that the meshlet couldn't pair up alone, the face that it belongs to. Once the
+  // mesh has paired them, it's the face across it.
   seams: List<FaceId>,
   // A cluster is a set of faces that are joined by their corners. This is the one that each point
-  // is in, counted from 0 within the patch.
+  // is in, counted from 0 within the meshlet.
   clusters: List<u16>,
   cluster_count: Size,
   shells: List<u32> = [],  // The shell that each face is in, once the mesh has found them.
@@ -36,11 +36,11 @@ pub data Patch {
   heights: List<Heights>,  // One for each `group_size` faces.
 }
 
-// A patch whose seams are still to be paired.
-pub type Piece { pub readonly part: Patch }
+// A meshlet whose seams are still to be paired.
+pub type Piece { pub readonly part: Meshlet }
   claim is_linked(@part.faces, @part.seams)
 
-pub fn Piece.into_patch(take self) -> Patch {
+pub fn Piece.into_meshlet(take self) -> Meshlet {
   claim is_linked(result.faces, result.seams)
 
   Piece { part } = take self
@@ -74,49 +74,61 @@ pub spec fn is_reverse(face: Face, i: Int, other: Face, j: Int) -> Bool {
 
 // Whether each edge of each face is paired with one that goes the other way between equal points.
 // So every edge is used equally often in both directions.
-pub spec fn is_closed(patches: [Patch]) -> Bool {
-  every p, part in patches {
+pub spec fn is_closed(meshlets: [Meshlet]) -> Bool {
+  every p, part in meshlets {
     every f in 0..part.faces.size {
-      every i in 0..3 { has_partner(patches, p, f, i) }
+      every i in 0..3 { has_partner(meshlets, p, f, i) }
     }
   }
 }
 
-pub spec fn has_partner(patches: [Patch], p: Int, f: Int, i: Int) -> Bool {
+pub spec fn has_partner(meshlets: [Meshlet], p: Int, f: Int, i: Int) -> Bool {
   opaque
-  id = id_across(patches, p, f, i)
+  id = id_across(meshlets, p, f, i)
   any j in 0..3 {
-    is_partner(patches, p, f, i, id / max_faces, id % max_faces, j)
+    is_partner(meshlets, p, f, i, id / max_faces, id % max_faces, j)
   }
 }
 
-// Whether edge i of face f in patch p, and edge j of face g in patch q, are each other's reverse.
-pub spec fn is_partner(patches: [Patch], p: Int, f: Int, i: Int, q: Int, g: Int, j: Int) -> Bool {
+// Whether edge i of face f in meshlet p, and edge j of face g in meshlet q, are each other's
+// reverse.
+pub spec fn is_partner(
+  meshlets: [Meshlet],
+  p: Int,
+  f: Int,
+  i: Int,
+  q: Int,
+  g: Int,
+  j: Int,
+) -> Bool {
   0 <= f < max_faces
     and 0 <= g < max_faces
     and p >= 0
     and q >= 0
-    and id_across(patches, p, f, i) == q * max_faces + g
-    and id_across(patches, q, g, j) == p * max_faces + f
-    and is_same(point_of(patches, p, f, i), point_of(patches, q, g, j + 1))
-    and is_same(point_of(patches, p, f, i + 1), point_of(patches, q, g, j))
+    and id_across(meshlets, p, f, i) == q * max_faces + g
+    and id_across(meshlets, q, g, j) == p * max_faces + f
+    and is_same(point_of(meshlets, p, f, i), point_of(meshlets, q, g, j + 1))
+    and is_same(point_of(meshlets, p, f, i + 1), point_of(meshlets, q, g, j))
 }
 
 // It's -1 if there's no such edge.
-pub spec fn id_across(patches: [Patch], p: Int, f: Int, i: Int) -> Int {
-  if not 0 <= p < patches.size or not 0 <= f < patches[p].faces.size or not 0 <= i < 3 { return -1 }
-  neighbor = patches[p].faces[f].neighbors[i]
+pub spec fn id_across(meshlets: [Meshlet], p: Int, f: Int, i: Int) -> Int {
+  if not 0 <= p < meshlets.size or not 0 <= f < meshlets[p].faces.size or not 0 <= i < 3 {
+    return -1
+  }
+
+  neighbor = meshlets[p].faces[f].neighbors[i]
   if neighbor < max_faces { return p * max_faces + neighbor }
-  if neighbor - max_faces < patches[p].seams.size {
-    patches[p].seams[neighbor - max_faces]
+  if neighbor - max_faces < meshlets[p].seams.size {
+    meshlets[p].seams[neighbor - max_faces]
   } else {
     -1
   }
 }
 
-pub spec fn point_of(patches: [Patch], p: Int, f: Int, i: Int) -> Point? {
-  if not 0 <= p < patches.size or not 0 <= f < patches[p].faces.size { return none }
-  patches[p].points.get(corner_of(patches[p].faces[f], i))
+pub spec fn point_of(meshlets: [Meshlet], p: Int, f: Int, i: Int) -> Point? {
+  if not 0 <= p < meshlets.size or not 0 <= f < meshlets[p].faces.size { return none }
+  meshlets[p].points.get(corner_of(meshlets[p].faces[f], i))
 }
 
 pub spec fn is_same(a: Point?, b: Point?) -> Bool { a == b or identical(a, b) }
@@ -151,12 +163,12 @@ pub inline fn Heights.meets(self, cuts: Heights) -> Bool {
   (@low <= cuts.high) & (@high > cuts.low)
 }
 
-pub inline fn Patch.corners(self, face: Face) -> Facet {
+pub inline fn Meshlet.corners(self, face: Face) -> Facet {
   [@points[face.corners[0]], @points[face.corners[1]], @points[face.corners[2]]]
 }
 
-// The face across an edge, once the mesh has paired the seams. `index` is this patch's.
-pub inline fn Patch.across(self, index: Int, face: Face, edge: Int) -> FaceId {
+// The face across an edge, once the mesh has paired the seams. `index` is this meshlet's.
+pub inline fn Meshlet.across(self, index: Int, face: Face, edge: Int) -> FaceId {
   neighbor = face.neighbors[edge]
   if neighbor < max_faces {
     u32(index << face_bits) | neighbor
@@ -173,7 +185,7 @@ pub inline fn hash(point: Point) -> u64 {
     +% u64(z) *% 0x1656_67b1_9e37_79f9
 }
 
-// It keeps its memory from one patch to the next.
+// It keeps its memory from one meshlet to the next.
 pub type Builder {
   points: List<Point> = [],
   faces: List<Face> = [],
@@ -191,7 +203,7 @@ data Fan { ends: [u16; fan_room] = [no_point; fan_room], faces: [u16; fan_room] 
 
 pub fn Builder.new() -> Builder { Builder {} }
 
-// Starts a patch that will be given this many facets.
+// Starts a meshlet that will be given this many facets.
 pub fn Builder.start(edit self, count: Size) {
   require count <= max_faces
 
@@ -228,7 +240,7 @@ pub fn Builder.finish(edit self) -> Piece {
   (clusters, cluster_count) = label_clusters(@points.size, @faces)
   var box = Cuboid {}
   for point in @points { box = box.joined(Cuboid { low: point, high: point }) }
-  part = Patch {
+  part = Meshlet {
     points: copy @points,
     faces: copy @faces,
     seams,
