@@ -4,9 +4,8 @@
 // perhaps sifted for specks, and then written. Later steps come first, and no layer is cut too far
 // ahead of the oldest that's unfinished, so only a rolling window is in memory.
 import ./band { Slope }
-import ./listing { Listing }
 import ./mask_file
-import ./pockets { Tracker }
+import ./pockets { Census }
 import ./printer { Printer }
 import ./region { Region }
 import ./report { Report }
@@ -150,18 +149,6 @@ fn Line.take_first(edit self, count: Size) -> List<Stencil> {
   replace(edit @ready, rest)
 }
 
-// Lists the written layers' pockets. It takes their steps in any order.
-type Census { pockets: Listing, tracker: Tracker = Tracker(), early: Map<Int, List<Step>> = Map() }
-
-fn Census.put(edit self, first: Int, take steps: List<Step>) {
-  @early[first] = steps
-  while @early.swap_remove(@tracker.layer) is some(next) {
-    for step in next {
-      for pocket in @tracker.add(step) { @pockets.add(pocket) }
-    }
-  }
-}
-
 // What's done with the layers once they're hollowed. A round that only looks at them writes
 // nothing.
 type Course = write | look | drain_and_write
@@ -253,7 +240,7 @@ pub fn new(
     is_sifted: sieve is not none,
     round,
     sieve,
-    census: Census { pockets: Listing(machine) },
+    census: Census(machine),
   }
 }
 

@@ -1,13 +1,13 @@
 // Goes up through a hollowed print, and chooses a hole for each hollow that has room for one.
 import ./circle { Circle }
+import ./groups { Group, Notes, Tracker, Voxel }
 import ./hole { Hole }
 import ./listing { Listing }
 import ./outlets { Outlets }
-import ./pockets { Pocket, Voxel, Tracker }
 import ./printer { Length, Printer }
 import ./region { Region }
 import ./section { Section, outside }
-import ./trail { Trail }
+import ./trail { Floors, Trail }
 
 // What's to be done with a print's hollows. Those that have no hole are filled.
 pub data Plan {
@@ -21,10 +21,26 @@ pub fn Plan.new(machine: Printer) -> Plan {
   Plan { drains: Listing(machine), filled: Listing(machine) }
 }
 
-fn Plan.add(edit self, hollow: Pocket) {
-  if hollow.hole is some(chosen) {
+// What's kept for each hollow: its floors, and the best hole that it's been offered.
+data Prospects { floors: Floors = Floors {}, hole: Hole? = none }
+
+fn Prospects.offer(edit self, offered: Hole) { @hole = hole.better(offered, @hole) }
+
+Prospects is Notes {
+  fn blank() -> Prospects { Prospects {} }
+
+  fn start_at(edit self, first: Voxel) { @floors.start_at(first) }
+
+  fn absorb(edit self, take lower: Prospects) {
+    if lower.hole is some(offered) { @offer(offered) }
+    @floors.absorb(take lower.floors)
+  }
+}
+
+fn Plan.add(edit self, hollow: Group, prospects: Prospects) {
+  if prospects.hole is some(chosen) {
     @holes.push(chosen)
-    @floors.extend(hollow.floors)
+    @floors.extend(prospects.floors.all)
     @drains.add_drained(hollow, chosen)
   } else {
     @filled.add(hollow)
@@ -49,8 +65,7 @@ pub type Chooser {
   depths: Depths,
   outlets: Outlets?,  // It's none if the circle is larger than the screen.
   own_pockets: Trail,
-  tracker: Tracker = Tracker(notes_floors: true),
-  below: Section = Section.of(Region([])),
+  tracker: Tracker<Prospects> = Tracker(Section.of(Region([]))),
 }
 
 // `own_floors` are those of the model's own pockets, or at least of all that could hold the circle.
@@ -68,33 +83,32 @@ pub fn Chooser.circle(self) -> Circle? { @outlets?.circle }
 
 // Takes the next layer's lit pixels, and those that hollowing removed.
 pub fn Chooser.add(edit self, lit: Region, removed: Region) {
-  layer = @tracker.layer
-  hollows = Section.of(removed)
-  for hollow in @tracker.add(hollows.step_from(@below)) { @plan.add(hollow) }
+  layer = @tracker.layer()
+  for (hollow, prospects) in @tracker.add(Section.of(removed)) { @plan.add(hollow, prospects) }
 
   if edit @outlets is some(outlets) {
     outlets.drop_below(@depths.lowest_outlet(layer))
-    offer_holes(edit @tracker, hollows, layer, edit outlets)
+    offer_holes(edit @tracker, layer, edit outlets)
     sealed = @own_pockets.next(() => Section.around(lit))
     outlets.push(lit.union(removed.union(sealed)))
   }
-
-  @below = hollows
 }
 
 // Finds the holes that would end just beneath a layer. A hollow that has a lower one needs none.
-fn offer_holes(edit tracker: Tracker, hollows: Section, layer: Int, edit outlets: Outlets) {
-  is_wanted = List.filled_by(hollows.pools.size, i => {
-    i != outside and hollows.pools[i].pixels >= outlets.circle.pixels and not tracker.has_hole(i)
+fn offer_holes(edit tracker: Tracker<Prospects>, layer: Int, edit outlets: Outlets) {
+  pools = tracker.section.pools
+  is_wanted = List.filled_by(pools.size, i => {
+    i != outside and pools[i].pixels >= outlets.circle.pixels and tracker.notes_of(i).hole is none
   })
 
-  var centers = outlets.open_among(outlets.circle.centers_in(hollows.region_of(is_wanted)))
+  var centers = outlets.open_among(outlets.circle.centers_in(tracker.section.region_of(is_wanted)))
   for outlet in reverse outlets.first..layer {
     if centers.size() == 0 { break }
     open = outlets.open_in(outlet, centers)
     for i in 0..open.size() {
       center = open.span(i).start
-      tracker.offer(hollows.pool_at(center), Hole { bottom: outlet + 1, top: layer - 1, center })
+      pool = tracker.section.pool_at(center)
+      tracker.notes_of(pool).offer(Hole { bottom: outlet + 1, top: layer - 1, center })
     }
 
     centers = centers.difference(open)

@@ -1,7 +1,7 @@
 // One of the report's lists of pockets.
+import ./groups { Group, Voxel }
 import ./hole { Hole }
 import ./mask { white }
-import ./pockets { Pocket, Voxel }
 import ./printer { Printer }
 import ./region
 
@@ -13,10 +13,10 @@ pub type Listing { machine: Printer, count: Int = 0, pixels: Int = 0, entries: L
 pub fn Listing.new(machine: Printer) -> Listing { Listing { machine } }
 
 // Supports leave dozens of tiny pockets, so those are only counted.
-pub fn Listing.add(edit self, pocket: Pocket) {
+pub fn Listing.add(edit self, pocket: Group) {
   claim @count == old @count + 1, @pixels == old @pixels + pocket.pixels
 
-  Pocket { first, top, pixels, .. } = pocket
+  Group { first, top, pixels } = pocket
   @count += 1
   @pixels += pixels
   if @machine.fills_cubic_millimeter(pixels) {
@@ -25,7 +25,7 @@ pub fn Listing.add(edit self, pocket: Pocket) {
 }
 
 // A hollow that's drained always has a line, which says where its hole is.
-pub fn Listing.add_drained(edit self, hollow: Pocket, drain: Hole) {
+pub fn Listing.add_drained(edit self, hollow: Group, drain: Hole) {
   claim @count == old @count + 1, @pixels == old @pixels + hollow.pixels
 
   Hole { bottom, top, center } = drain

@@ -5,8 +5,8 @@ fn machine(x: Length, y: Length, layer: Length) -> Printer {
   Printer { screen: Screen { width: 4000, height: 4000 }, pixel: Pixel { x, y }, layer }
 }
 
-fn pocket(layer: Int, x: Int, y: Int, pixels: Int) -> Pocket {
-  Pocket { first: Voxel { layer, place: region.place(x, y) }, top: 1233, pixels }
+fn pocket(layer: Int, x: Int, y: Int, pixels: Int) -> Group {
+  Group { first: Voxel { layer, place: region.place(x, y) }, top: 1233, pixels }
 }
 
 test "pockets are listed by their first pixels, and those under a cubic millimeter only counted" {

@@ -6,11 +6,12 @@
 import ./chooser { Chooser, Depths, Plan }
 import ./circle { Circle }
 import ./cutter { Cutter, is_drained_safely }
-import ./pockets { Voxel, Tracker }
+import ./groups { Tracker, Voxel }
 import ./printer { Length, Printer }
 import ./region { Region }
 import ./section { Section }
 import ./stencil { Stencil }
+import ./trail { Floors }
 
 pub type Round = scout(Scout) | choose(Chooser) | cut(Cutter)
 
@@ -55,17 +56,13 @@ pub type Scout {
   machine: Printer,
   circle: Circle?,
   depths: Depths,
-  tracker: Tracker = Tracker(notes_floors: true),
-  below: Section = Section.around(Region([])),
+  tracker: Tracker<Floors> = Tracker(Section.around(Region([]))),
   floors: List<Voxel> = [],
 }
 
 // A pocket with fewer pixels than the circle can't be mistaken for a hole's way out.
 fn Scout.add(edit self, lit: Region) {
-  above = Section.around(lit)
-  for pocket in @tracker.add(above.step_from(@below)) {
-    if @circle is some(circle) and pocket.pixels >= circle.pixels { @floors.extend(pocket.floors) }
+  for (pocket, floors) in @tracker.add(Section.around(lit)) {
+    if @circle is some(circle) and pocket.pixels >= circle.pixels { @floors.extend(floors.all) }
   }
-
-  @below = above
 }

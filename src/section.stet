@@ -1,7 +1,7 @@
-// Sorts one layer's black pixels into pools, and finds how those join the pools of the next layer.
+// Sorts some of a layer's pixels into pools, and finds how those join the pools of the next layer.
 //
-// A pool is a set of black pixels that are joined side to side. All that reach beyond the screen
-// count as one pool, the outside.
+// A pool is a set of those pixels that are joined side to side. If they're all that isn't lit, the
+// pools that reach beyond the screen count as one, the outside.
 import graph { UnionFind }
 import ./region { Region, Span, row_step }
 
@@ -17,7 +17,7 @@ pub data Link { below: u32, above: u32 }
 pub data Step { pools: List<Pool>, links: List<Link> }
 
 pub type Section {
-  // The start and end of each black span. Unlike a region's, these may go on into a later row.
+  // The start and end of each span. Unlike a region's, these may go on into a later row.
   borders: List<u32>,
   labels: List<u32>,  // The pool that each span is in.
   // The outside, which is given no pixels, and then the rest in the order of their first pixels.
@@ -34,8 +34,8 @@ pub fn Section.around(lit: Region) -> Section {
   Section(borders, has_outside: true)
 }
 
-// The section of just some black pixels. None counts as outside, even at the screen's border.
-pub fn Section.of(black: Region) -> Section { Section(black.borders, has_outside: false) }
+// The section of just some pixels. None counts as outside, even at the screen's border.
+pub fn Section.of(pixels: Region) -> Section { Section(pixels.borders, has_outside: false) }
 
 fn Section.new(take borders: List<u32>, has_outside: Bool) -> Section {
   count = borders.size / 2
@@ -96,7 +96,7 @@ pub fn Section.step_from(self, below: Section) -> Step {
   Step { pools: @pools, links }
 }
 
-// The pool that a black pixel is in.
+// The pool that one of its pixels is in.
 pub fn Section.pool_at(self, place: u32) -> Int {
   @labels[@borders.partition_point(border => border <= place) / 2]
 }

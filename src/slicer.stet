@@ -11,12 +11,12 @@ import ./mask_file { frame_size }
 import ./mesh { Mesh }
 import ./picture
 import ./plate { Plate }
+import ./pockets
 import ./printer { Length, Printer }
 import ./region { Region, row_step }
 import ./report { Report }
 import ./round { Round }
 import ./runs { exposure_from }
-import ./section { Section, Step }
 import ./sieve { Sieve, SpeckSize, is_sifted_safely }
 import ./stencil { Stencil }
 import ./sweep { Sweep }
@@ -180,7 +180,7 @@ pub fn Worker.run<E>(edit self, take job: Job, write: fn(Int, [u8]) fails E) -> 
     :sift(first, layers, sieve) => sifted(first, layers, sieve)
     :write(first, layers, beneath, offset) => {
       (totals, pictures) = inspect(first, layers, beneath)
-      steps = steps_of(layers, beneath)
+      steps = pockets.steps_of(layers, beneath)
 
       :written(first, totals, steps, pictures, write_layers(layers, offset, write))
     }
@@ -353,18 +353,6 @@ fn inspect(first: Int, layers: [Stencil], beneath: Region?) -> (Report, List<Pic
   }
 
   (totals, pictures)
-}
-
-// So do the pockets. Nothing is lit beneath the first layer, which makes the plate open air.
-fn steps_of(layers: [Stencil], beneath: Region?) -> List<Step> {
-  var below = Section.around(beneath else Region([])), steps = List<Step>()
-  for layer in layers {
-    above = Section.around(layer.lit)
-    steps.push(above.step_from(below))
-    below = above
-  }
-
-  steps
 }
 
 // Layers smaller than this are joined, since that costs less than a write for each.

@@ -1,29 +1,24 @@
 // Lists the tall strands: groups of left-out pixels that join side to side or up and down.
 //
-// They join as a pocket's pixels do, so the same tracker follows them. It keeps only those that
-// reach the last layer, and a short one is forgotten as soon as it ends.
-import ./pockets { Pocket, Tracker }
+// It keeps only those that reach the last layer, and a short one is forgotten as soon as it ends.
+import ./groups { Group, NoNotes, Tracker }
 import ./printer { Length }
 import ./region { Region }
 import ./section { Section }
 
 pub type Strands {
   layer_height: Length,
-  tracker: Tracker = Tracker(),
-  below: Section = Section.of(Region([])),
-  tall: List<Pocket> = [],
+  tracker: Tracker<NoNotes> = Tracker(Section.of(Region([]))),
+  tall: List<Group> = [],
 }
 
 pub fn Strands.new(layer_height: Length) -> Strands { Strands { layer_height } }
 
 // Takes what's left out of each of the print's layers in turn.
 pub fn Strands.add(edit self, left_out: Region) {
-  above = Section.of(left_out)
-  for strand in take @tracker.add(above.step_from(@below)) {
+  for (strand, _) in @tracker.add(Section.of(left_out)) {
     if @layer_height * (strand.top + 1 - strand.first.layer) > 1 { @tall.push(strand) }
   }
-
-  @below = above
 }
 
 // The report's lines.
@@ -31,7 +26,7 @@ pub fn Strands.text(self) -> Text {
   // Some may reach the top layer.
   var ended = copy self, text = ""
   ended.add(Region([]))
-  for Pocket { first, top, pixels, .. } in ended.tall.sorted_by(strand => strand.first) {
+  for Group { first, top, pixels } in ended.tall.sorted_by(strand => strand.first) {
     noun = if pixels == 1 { "pixel" } else { "pixels" }
     at = "({region.column(first.place)}, {region.row(first.place)})"
     text.add("layers {first.layer + 1}-{top + 1}: {pixels} {noun} at {at}\n")

@@ -2,9 +2,23 @@
 //
 // Whether a pool is in a pocket may depend on layers far above it. But each pool of a pocket is
 // either one of its floors or over another of its pools, so the floors are all that has to be kept.
-import ./pockets { Voxel }
+import ./groups { Notes, Voxel }
 import ./region { Region }
 import ./section { Section }
+
+// The first pixel of each of a group's pools that has no other beneath it.
+pub data Floors { all: List<Voxel> = [] }
+
+pub Floors is Notes {
+  fn blank() -> Floors { Floors {} }
+
+  fn start_at(edit self, first: Voxel) { @all.push(first) }
+
+  fn absorb(edit self, take lower: Floors) {
+    if @all.size < lower.all.size { swap(edit @all, edit lower.all) }
+    @all.extend(lower.all)
+  }
+}
 
 pub type Trail {
   floors: List<Voxel>,  // Those that are still to come, with the lowest last.

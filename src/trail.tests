@@ -1,7 +1,7 @@
 import random
 import ./grids
+import ./groups { Group, Tracker }
 import ./plain/air
-import ./pockets { Pocket, Tracker }
 
 test "any of a print's pockets are found again from their floors" (seed: u32) {
   var rng = random.new(seed)
@@ -10,19 +10,16 @@ test "any of a print's pockets are found again from their floors" (seed: u32) {
     List.filled_by(width, _ => u8(Int(not rng.chance(share))))
   }))
 
-  var tracker = Tracker(notes_floors: true), found = List<Pocket>()
-  var below = Section.around(Region([]))
+  var tracker = Tracker<Floors>(Section.around(Region([]))), found = List<(Group, Floors)>()
   for grid in layers {
-    above = Section.around(grids.lit_part(grid))
-    found.append(tracker.add(above.step_from(below)))
-    below = above
+    found.append(tracker.add(Section.around(grids.lit_part(grid))))
   }
 
-  found.sort_by(pocket => pocket.first)
+  found.sort_by(((pocket, _)) => pocket.first)
   is_chosen = found.map(_ => rng.chance(0.5))
   var floors = List<Voxel>()
-  for i, pocket in found {
-    if is_chosen[i] { floors.extend(pocket.floors) }
+  for i, (_, own) in found {
+    if is_chosen[i] { floors.extend(own.all) }
   }
 
   var trail = Trail(floors)

@@ -2,15 +2,12 @@ import random
 import ./grids { Grid }
 import ./plain/air
 import ./region { Region }
-import ./section { Section }
 
 fn pockets_in(layers: [Grid]) -> List<air.Pocket> {
-  var tracker = Tracker(), found = List<Pocket>(), below = Section.around(Region([]))
+  var tracker = Tracker<NoNotes>(Section.around(Region([]))), found = List<Group>()
   for grid in layers {
-    above = Section.around(grids.lit_part(grid))
-    found.append(tracker.add(above.step_from(below)))
-    expect tracker.groups.size < above.pools.size
-    below = above
+    for (pocket, _) in tracker.add(Section.around(grids.lit_part(grid))) { found.push(pocket) }
+    expect tracker.joiner.groups.size < tracker.section.pools.size
   }
 
   found.sorted_by(pocket => pocket.first).map(pocket => {
