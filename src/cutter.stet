@@ -48,8 +48,8 @@ pub fn Cutter.new(take plan: Plan, take circle: Circle?) -> Cutter {
 pub fn Cutter.finish(edit self, z: Int, edit layer: Stencil) {
   claim @has_holes_of(old self), is_drained_safely(layer, old layer, z, self)
 
-  kept = @drained.next(() => Section.of(layer.removed))
-  layer.paint(layer.removed.difference(kept), white)
+  kept = @drained.next(() => Section.of(layer.hollow))
+  layer.paint(layer.hollow.difference(kept), white)
   layer.paint(@circles_in(z), 0)
 }
 

@@ -17,7 +17,7 @@ fn hollow_middle(layers: [Grid], wall: Int, steps: [Int; 3]) -> Grid {
   ball = Ball.of(Millimeters.units(wall), machine, u32(layers.size)) else panic("the ball fits")
   window = layers.map(grid => Frozen.of(grids.solid_part(grid)))
   var middle = grids.stencil_of(layers[layers.size / 2])
-  middle.remove(find(window, Discs(ball), u16(width))[0])
+  middle.hollow_out(find(window, Discs(ball), u16(width))[0])
   grids.drawn(middle, machine.screen)
 }
 

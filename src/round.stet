@@ -38,7 +38,7 @@ pub fn Round.add(edit self, z: Int, edit layer: Stencil) {
 
   match edit self {
     :scout(scout) => scout.add(layer.lit)
-    :choose(chooser) => chooser.add(layer.lit, layer.removed)
+    :choose(chooser) => chooser.add(layer.lit, layer.hollow)
     :cut(cutter) => cutter.finish(z, edit layer)
   }
 }

@@ -11,7 +11,7 @@ fn drained(warren: Warren) -> (List<Grid>, Text) {
     var layers = warren.cut.map(grid => grids.stencil_of(grid))
     for z, edit layer in layers {
       if round.needs_hollows() {
-        layer.remove(layer.lit.difference(grids.lit_part(warren.hollowed[z])))
+        layer.hollow_out(layer.lit.difference(grids.lit_part(warren.hollowed[z])))
       }
 
       round.add(z, edit layer)

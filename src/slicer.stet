@@ -203,7 +203,7 @@ fn Worker.hollowed(
   shape = @slicer.shape else panic("a solid model isn't hollowed")
   found = hollows.find(window, shape, @slicer.model.machine.screen.width)
   for i, hollow in found {
-    layers[i].remove(hollow)
+    layers[i].hollow_out(hollow)
     prove every cut: List<Stencil>, first: Int {
       if is_window_of(old layers, window, cut, first, shape.ball.layers()) {
         is_hollowed_safely(layers[i], cut, first + i, shape.ball)

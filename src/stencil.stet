@@ -13,11 +13,12 @@ pub type Stencil {
   pub readonly width: u16,
   pub readonly bytes: List<u8>,  // Room for a frame, and then the runs.
   pub readonly lit: Region,
-  // A gray pixel has some of the outside in it, so only white ones are solid. These two are left
-  // empty unless the layer is to be hollowed.
+  // A gray pixel has some of the outside in it, so only white ones are solid. These two are for
+  // hollowing, and are empty unless that's still to come.
   pub readonly solid: Frozen<Region>,
   wide_runs: List<WideRun>,
-  pub readonly removed: Region = Region([]),  // The hollow, if that's the last thing that changed.
+  // What hollowing took out. It's kept even where those pixels have been painted since.
+  pub readonly hollow: Region = Region([]),
 }
   claim @bytes.size >= frame_size
     and are_notes_true(@bytes[frame_size..], @width, @lit, @solid.value, @wide_runs)
@@ -80,8 +81,12 @@ pub fn Stencil.framed(take self) -> List<u8> {
 // A pixel's gray, as the bytes have it.
 pub spec fn Stencil.gray(self, at: Int) -> Int { gray_in(pixels_of(@runs()), @width, at) }
 
-// Each span of the hollow has to lie within a wide run, with some of that on both sides.
-pub fn Stencil.remove(edit self, hollow: Region) {
+// Makes a hollow black, and remembers it. Each of its spans has to lie within a wide run, with some
+// of that on both sides.
+//
+// `paint` would give the same pixels, but it decodes every run, which makes a hollow print take
+// about a seventh longer. This writes only the wide runs again, and copies the bytes between them.
+pub fn Stencil.hollow_out(edit self, hollow: Region) {
   claim @width == old @width, pixels_of(@runs()).size == pixels_of((old self).runs()).size
   claim every at: Int {
     @gray(at) == if spans_have(hollow.borders, at) { 0 } else { (old self).gray(at) }
@@ -126,7 +131,7 @@ pub fn Stencil.remove(edit self, hollow: Region) {
   prove bytes[frame_size..] == before + @bytes[copied..]
   proof copies_the_rest(self, before, copied, hollow)
   self = Stencil(@width, bytes, @lit.without(hollow), Region([]), [])
-  @removed = hollow
+  @hollow = hollow
 }
 
 // Sets an area of the screen to one gray, whatever was there.
@@ -135,11 +140,15 @@ pub fn Stencil.paint(edit self, area: Region, gray: u8) {
     @gray(at) == if spans_have(area.borders, at) { gray } else { (old self).gray(at) }
   }
 
+  claim @hollow == old @hollow
+
   if area.size() == 0 { return }
 
   bytes = paint.repainted(@bytes[frame_size..], @width, area, gray)
   lit = if gray == 0 { @lit.difference(area) } else { @lit.union(area) }
+  hollow = replace(edit @hollow, Region([]))
   self = Stencil(@width, bytes, lit, Region([]), [])
+  @hollow = hollow
 }
 
 // Writes a white span with a gap for each of the hollow's spans in it, from the one at `first` on.

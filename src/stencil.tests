@@ -53,10 +53,14 @@ test "taking out a hollow is the same as never drawing it" (seed: u32) {
   })))
 
   var layer = grids.stencil_of(grid)
-  layer.remove(grids.lit_part(hollow))
+  layer.hollow_out(grids.lit_part(hollow))
   expect layer.bytes == expected.bytes
     and layer.exposure() == expected.exposure()
     and layer.lit == expected.lit
+
+  // It's still known once it's been filled again.
+  layer.paint(grids.lit_part(hollow), white)
+  expect layer.hollow == grids.lit_part(hollow)
 }
 
 test "painting an area is the same as drawing it that way" (seed: u32) {
