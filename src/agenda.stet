@@ -14,6 +14,7 @@ import ./runs { exposure_from }
 import ./section { Step }
 import ./sieve { Sieve }
 import ./stencil { Stencil }
+import ./totals { Totals }
 
 // The most layers that each kind of job takes, and the number of bytes that makes a layer large.
 pub data Pace {
@@ -48,7 +49,7 @@ pub type Outcome =
   | hollowed(first: Int, layers: List<Stencil>)
   | drained(first: Int, layers: List<Stencil>, round: Round)
   | sifted(first: Int, layers: List<Stencil>, sieve: Sieve)
-  | written(first: Int, totals: Report, steps: List<Step>, pictures: List<Picture>, size: Int)
+  | written(first: Int, totals: Totals, steps: List<Step>, pictures: List<Picture>, size: Int)
 
 // Each layer of a print as it's cut, hollowed, drained and written. The agenda never has them all,
 // so its claims are about every such print that fits the outcomes that it's been given.
@@ -77,7 +78,7 @@ pub spec fn is_offset_of(offset: Int, all: [Stencil], first: Int) -> Bool {
     and offset == mask_file.header_size + all[..first].sum(layer => layer.bytes.size)
 }
 
-pub spec fn is_total_from(totals: Report, all: [Stencil], first: Int) -> Bool {
+pub spec fn is_total_from(totals: Totals, all: [Stencil], first: Int) -> Bool {
   0 <= first <= first + totals.layer_count <= all.size
     and totals.exposure
       == all[first..first + totals.layer_count].sum(layer => exposure_from(layer.runs(), 0))
@@ -175,8 +176,8 @@ pub port type Agenda {
   to_write: Line = Line {},
   beneath: Region? = none,  // What's lit in the last layer to leave `to_write`.
   offset: Int = mask_file.header_size,
-  early_totals: Map<Int, Report> = Map(),
-  totals: Report = Report(),
+  early_totals: Map<Int, Totals> = Map(),
+  totals: Totals = Totals(),
   census: Census,
   pictures: Deque<Picture> = Deque(),
   unsynced: Int = 0,
@@ -244,18 +245,19 @@ pub fn new(
   }
 }
 
-pub fn Agenda.report(self) -> Report {
+pub fn Agenda.report(self, machine: Printer) -> Report {
+  claim result.totals == @totals
   claim every all: Layers {
-    if @follows(all) { is_total_from(result, all.finished, 0) }
+    if @follows(all) { is_total_from(result.totals, all.finished, 0) }
   }
 
-  @totals
-}
-
-pub fn Agenda.report_text(self, machine: Printer) -> Text {
-  specks = @sieve?.text() else ""
-  drains = if @round is some(:cut(cutter)) { cutter.text() } else { "" }
-  @report().text(machine) + specks + drains + @census.pockets.text("pockets")
+  Report {
+    machine,
+    totals: @totals,
+    specks: @sieve?.specks(),
+    drainage: @round?.drainage(),
+    pockets: @census.pockets,
+  }
 }
 
 // Returns the round that follows one which only looked.
@@ -286,7 +288,7 @@ pub fn Agenda.next_job(edit self) -> Next<Job>? {
 
   claim every all: Layers {
     if @follows(all) and @course is not :look and result is some(:stop) {
-      @report().layer_count == all.finished.size
+      @totals.layer_count == all.finished.size
     }
   }
 
@@ -458,7 +460,7 @@ fn Agenda.pass_drained(edit self, first: Int, take layers: List<Stencil>) {
   if @is_sifted { @to_sift.put(first, layers) } else { @to_write.put(first, layers) }
 }
 
-fn Agenda.add_totals(edit self, first: Int, take totals: Report) {
+fn Agenda.add_totals(edit self, first: Int, take totals: Totals) {
   claim every all: Layers {
     if (old self).follows(all) and is_total_from(old totals, all.finished, first) { @follows(all) }
   }

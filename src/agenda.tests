@@ -59,7 +59,11 @@ fn run_agenda(edit rng: random.Rng, edit board: Agenda, job_source: Slicer) -> P
     pictures.push((picture.layer, picture.png))
   }
 
-  Print { masks, report: board.report_text(machine), pictures: pictures.sorted_by(each => each.0) }
+  Print {
+    masks,
+    report: board.report(machine).text(),
+    pictures: pictures.sorted_by(each => each.0),
+  }
 }
 
 test "jobs of any size, in any order, give the whole model's result from a small window" (
@@ -114,7 +118,7 @@ test "fewer layers are cut at a time while they're large" {
 fn blank(size: Size) -> Stencil { Stencil(1, List.filled(size, 0), Region([]), Region([]), []) }
 
 test "a sync is asked for once enough has been written, and not at the end" {
-  var board = new(machine, 3, none, 1), one = Report()
+  var board = new(machine, 3, none, 1), one = Totals()
   one.add(1, 0, [])
   bytes_per_sync = board.pace.bytes_per_sync
   board.complete(:written(0, one, [], [], bytes_per_sync - 1))

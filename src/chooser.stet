@@ -6,6 +6,7 @@ import ./listing { Listing }
 import ./outlets { Outlets }
 import ./printer { Length, Printer }
 import ./region { Region }
+import ./report { Drainage }
 import ./section { Section, outside }
 import ./trail { Floors, Trail }
 
@@ -13,12 +14,11 @@ import ./trail { Floors, Trail }
 pub data Plan {
   holes: List<Hole> = [],
   floors: List<Voxel> = [],  // Those of the hollows that have holes.
-  drains: Listing,
-  filled: Listing,
+  drainage: Drainage,
 }
 
 pub fn Plan.new(machine: Printer) -> Plan {
-  Plan { drains: Listing(machine), filled: Listing(machine) }
+  Plan { drainage: Drainage { drains: Listing(machine), filled: Listing(machine) } }
 }
 
 // What's kept for each hollow: its floors, and the best hole that it's been offered.
@@ -41,9 +41,9 @@ fn Plan.add(edit self, hollow: Group, prospects: Prospects) {
   if prospects.hole is some(chosen) {
     @holes.push(chosen)
     @floors.extend(prospects.floors.all)
-    @drains.add_drained(hollow, chosen)
+    @drainage.drains.add_drained(hollow, chosen)
   } else {
-    @filled.add(hollow)
+    @drainage.filled.add(hollow)
   }
 }
 

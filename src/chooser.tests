@@ -32,6 +32,5 @@ test "the holes are those that trying every one gives" (seed: u32) {
     chooser.add(lit, grids.lit_part(cut[z]).difference(lit))
   }
 
-  expect chooser.plan.drains.text("drains") + chooser.plan.filled.text("filled")
-    == drains.of(cut, hollowed, machine, wall, diameter).text
+  expect chooser.plan.drainage.text() == drains.of(cut, hollowed, machine, wall, diameter).text
 }

@@ -2,9 +2,9 @@
 import ./chooser { Plan }
 import ./circle { Circle }
 import ./hole { Hole }
-import ./listing { Listing }
 import ./mask { white }
 import ./region { Region, Span, is_in_any, spans_have }
+import ./report { Drainage }
 import ./section { Section }
 import ./stencil { Stencil }
 import ./trail { Trail }
@@ -15,8 +15,7 @@ pub type Cutter {
   started: Size = 0,  // The number of those that have been reached.
   unfinished: List<Hole> = [],
   drained: Trail,
-  drains: Listing,
-  filled: Listing,
+  pub readonly drainage: Drainage,
 }
   claim every each in @unfinished { @holes.has(each) }
 
@@ -41,7 +40,7 @@ pub spec fn is_drained_safely(layer: Stencil, hollowed: Stencil, z: Int, cutter:
 pub fn Cutter.new(take plan: Plan, take circle: Circle?) -> Cutter {
   var holes = plan.holes
   holes.sort_by(each => each.bottom)
-  Cutter { circle, holes, drained: Trail(plan.floors), drains: plan.drains, filled: plan.filled }
+  Cutter { circle, holes, drained: Trail(plan.floors), drainage: plan.drainage }
 }
 
 // Takes each layer in turn. Holes are cut last, so one may go through a hollow that's filled.
@@ -77,6 +76,3 @@ fn Cutter.circles_in(edit self, z: Int) -> Region {
 
   Region.of_spans(spans)
 }
-
-// The report's lists of drains and of filled hollows.
-pub fn Cutter.text(self) -> Text { @drains.text("drains") + @filled.text("filled") }

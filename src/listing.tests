@@ -1,5 +1,6 @@
 import ./printer { Length, Pixel, Screen }
 import ./region
+import ./report
 
 fn machine(x: Length, y: Length, layer: Length) -> Printer {
   Printer { screen: Screen { width: 4000, height: 4000 }, pixel: Pixel { x, y }, layer }
@@ -15,7 +16,7 @@ test "pockets are listed by their first pixels, and those under a cubic millimet
   listing.add(pocket(4, 1, 3000, 2_000_000_000))
   listing.add(pocket(4, 2000, 2, 1001))
   listing.add(pocket(2, 5, 5, 999))
-  expect listing.text("pockets").lines() == [
+  expect report.list_text("pockets", listing).lines() == [
     "pockets: 4 (2000.003000 ml)",
     "layers 5-1234: 0.001001 ml at (2000, 2)",
     "layers 5-1234: 2000.000000 ml at (1, 3000)",

@@ -33,9 +33,9 @@ pub fn write_print(path: Path, slicer: Slicer, pace: Pace = Pace {}) -> Text {
     masks_name,
     SaveOptions { mode: 0o666 },
     masks => {
-      totals = write_layers(folder, masks.file, slicer, pace)
+      report = write_layers(folder, masks.file, slicer, pace)
       masks.commit()
-      totals
+      report
     },
   )
 
@@ -63,7 +63,7 @@ fn write_layers(folder: io.Folder, masks: system.FileId, slicer: Slicer, pace: P
       }
     })
 
-    Board.report_text(machine)
+    Board.report(machine).text()
   }
 }
 

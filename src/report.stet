@@ -1,46 +1,67 @@
-// Totals a print's finished layers, and words the result.
-import ./islands { Bounds, Island }
+// The report's form: all of its words, and the order of its lines.
+import ./islands { Island }
+import ./listing { Entry, Listing }
+import ./mask { white }
 import ./printer { Printer }
+import ./region
+import ./totals { Totals }
 
-pub type Report {
-  pub readonly layer_count: Int = 0,
-  pub readonly exposure: i128 = 0,
-  pub readonly island_count: Int = 0,
-  island_lines: Text = "",
+// It has `specks` only with --speck, and `drainage` only with --drain.
+pub data Report {
+  machine: Printer,
+  totals: Totals,
+  specks: Specks?,
+  drainage: Drainage?,
+  pockets: Listing,
 }
 
-pub fn Report.new() -> Report { Report {} }
+pub data Specks { count: Int, tall_strands: List<Entry> }
 
-pub fn Report.add(edit self, number: Int, exposure: Int, found: [Island]) {
-  claim @exposure == old @exposure + exposure, @layer_count == old @layer_count + 1
-  claim @island_count == old @island_count + found.size
+// The hollows that get a hole, and those that don't.
+pub data Drainage { drains: Listing, filled: Listing }
 
-  @layer_count += 1
-  @exposure += exposure
-  @island_count += found.size
-  for island in found {
-    noun = if island.pixels == 1 { "pixel" } else { "pixels" }
-    @island_lines.add("layer {number}: {island.pixels} {noun} in {place(island.bounds)}\n")
+pub fn Report.text(self) -> Text {
+  "layers: {@totals.layer_count}\n"
+    + "resin: {volume(@totals.exposure, @machine)}\n"
+    + "islands: {@totals.island_count}\n"
+    + @totals.island_lines
+    + (@specks?.text() else "")
+    + (@drainage?.text() else "")
+    + list_text("pockets", @pockets)
+}
+
+// The layer's number counts from 1.
+pub fn island_line(number: Int, island: Island) -> Text {
+  Island { pixels, bounds, .. } = island
+  box = "{bounds.width()}x{bounds.height()} box at ({bounds.left}, {bounds.top})"
+  "layer {number}: {pixels} {pixel_noun(pixels)} in a {box}\n"
+}
+
+pub fn Specks.text(self) -> Text {
+  "specks: {@count}\n" + lines(@tall_strands, pixels => "{pixels} {pixel_noun(pixels)}")
+}
+
+pub fn Drainage.text(self) -> Text { list_text("drains", @drains) + list_text("filled", @filled) }
+
+pub fn list_text(heading: Str, list: Listing) -> Text {
+  "{heading}: {list.count} ({volume(i128(list.pixels) * white, list.machine)})\n"
+    + lines(list.entries, pixels => volume(i128(pixels) * white, list.machine))
+}
+
+fn lines(entries: [Entry], size_of: fn(Int) -> Text) -> Text {
+  var text = ""
+  for Entry { bottom, top, pixels, place, .. } in entries.sorted_by(entry => entry.first) {
+    at = "({region.column(place)}, {region.row(place)})"
+    text.add("layers {bottom + 1}-{top + 1}: {size_of(pixels)} at {at}\n")
   }
+
+  text
 }
 
-// Adds the totals of the next layers.
-pub fn Report.append(edit self, later: Report) {
-  claim @exposure == old @exposure + later.exposure
-  claim @layer_count == old @layer_count + later.layer_count
-  claim @island_count == old @island_count + later.island_count
-
-  @layer_count += later.layer_count
-  @exposure += later.exposure
-  @island_count += later.island_count
-  @island_lines.add(later.island_lines)
+fn pixel_noun(count: Int) -> Str {
+  if count == 1 { "pixel" } else { "pixels" }
 }
 
-fn place(bounds: Bounds) -> Text {
-  "a {bounds.width()}x{bounds.height()} box at ({bounds.left}, {bounds.top})"
-}
-
-pub fn Report.text(self, machine: Printer) -> Text {
-  resin = machine.milliliters(@exposure).to_fixed(6)
-  "layers: {@layer_count}\nresin: {resin} ml\nislands: {@island_count}\n{@island_lines}"
+fn volume(exposure: i128, machine: Printer) -> Text {
+  "{machine.milliliters(exposure).to_fixed(6)} ml"
 }

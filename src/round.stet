@@ -9,6 +9,7 @@ import ./cutter { Cutter, is_drained_safely }
 import ./groups { Tracker, Voxel }
 import ./printer { Length, Printer }
 import ./region { Region }
+import ./report { Drainage }
 import ./section { Section }
 import ./stencil { Stencil }
 import ./trail { Floors }
@@ -27,6 +28,11 @@ pub fn Round.only(machine: Printer) -> Round { :cut(Cutter(Plan(machine), none))
 pub fn Round.needs_hollows(self) -> Bool { self is not :scout(_) }
 
 pub fn Round.is_written(self) -> Bool { self is :cut(_) }
+
+// Only the last round has it.
+pub fn Round.drainage(self) -> Drainage? {
+  if self is :cut(cutter) { cutter.drainage } else { none }
+}
 
 // Takes each of the print's layers in turn. Only the last round changes them.
 pub fn Round.add(edit self, z: Int, edit layer: Stencil) {

@@ -18,7 +18,10 @@ fn drained(warren: Warren) -> (List<Grid>, Text) {
     }
 
     if round is :cut(cutter) {
-      return (layers.map(layer => grids.drawn(layer, warren.machine.screen)), cutter.text())
+      return (
+        layers.map(layer => grids.drawn(layer, warren.machine.screen)),
+        cutter.drainage.text(),
+      )
     }
 
     round = round.next()

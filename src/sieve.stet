@@ -5,6 +5,7 @@
 import ./islands { area_of, float_alone }
 import ./printer { Length }
 import ./region { Region, Span, is_in_any }
+import ./report { Specks }
 import ./stencil { Stencil }
 import ./strands { Strands }
 
@@ -77,5 +78,4 @@ pub proof fn what_is_held_is_kept(
   claim layer.gray(at) == given.gray(at)
 }
 
-// The report's lines.
-pub fn Sieve.text(self) -> Text { "specks: {@count}\n{@strands.text()}" }
+pub fn Sieve.specks(self) -> Specks { Specks { count: @count, tall_strands: @strands.all_tall() } }

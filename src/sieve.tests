@@ -11,7 +11,7 @@ fn sifted(layers: [Grid], most: SpeckSize, height: Length = 0.05) -> (List<Grid>
     grids.drawn(layer, grids.screen_of(grid))
   })
 
-  (finished, sieve.text())
+  (finished, sieve.specks().text())
 }
 
 // A print that's one row deep, as seen from the front.

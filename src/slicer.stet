@@ -14,12 +14,12 @@ import ./plate { Plate }
 import ./pockets
 import ./printer { Length, Printer }
 import ./region { Region, row_step }
-import ./report { Report }
 import ./round { Round }
 import ./runs { exposure_from }
 import ./sieve { Sieve, SpeckSize, is_sifted_safely }
 import ./stencil { Stencil }
 import ./sweep { Sweep }
+import ./totals { Totals }
 
 // What every core shares. With no discs, the model stays solid, and with no round it isn't drained.
 pub data Slicer { model: Plate, shape: Discs?, first_round: Round?, speck: SpeckSize? }
@@ -317,12 +317,12 @@ fn sifted(first: Int, take layers: List<Stencil>, take sieve: Sieve) -> Outcome 
 
 // The volume and the islands both come from the very mask that's written, after any hollowing,
 // draining and sifting. A hollow's roof can have islands too, and so can what rested on a speck.
-fn inspect(first: Int, layers: [Stencil], beneath: Region?) -> (Report, List<Picture>) {
+fn inspect(first: Int, layers: [Stencil], beneath: Region?) -> (Totals, List<Picture>) {
   claim result.0.exposure == layers.sum(layer => exposure_from(layer.runs(), 0))
   claim result.0.layer_count == layers.size
 
   // Each layer is reported in turn, and all but the print's first with their islands.
-  claim before Report.add(totals, number, _, found) {
+  claim before Totals.add(totals, number, _, found) {
     i = totals.layer_count
     0 <= i < layers.size
       and number == first + i + 1
@@ -335,7 +335,7 @@ fn inspect(first: Int, layers: [Stencil], beneath: Region?) -> (Report, List<Pic
       }
   }
 
-  var totals = Report(), pictures = List<Picture>()
+  var totals = Totals(), pictures = List<Picture>()
   for i, layer in layers {
     // The plate holds the first layer.
     number = first + i + 1
