@@ -81,13 +81,11 @@ fn slice(models: [cli.File], options: SliceOptions) {
   }
 
   slicer = Slicer(meshes, machine, options.wall, options.drain, options.speck) catch e {
-    // With no layers, every file is unlit.
-    fail Failure.refused(if e is :no_layers { "{models[0].text()}: {e}" } else { "{e}" })
+    fail Failure.refused("{e}")
   }
 
   if unlit.first_in(slicer.model) is some(file) {
-    reason = "it would light no pixel, so it may be empty, double-sided, or too small or thin"
-    fail Failure.refused("{models[file].text()}: {reason}")
+    fail Failure.refused("{models[file].text()}: {unlit.reason(slicer.model)}")
   }
 
   io.write_stdout(output.write_print(options.out.path(), slicer)) catch e {

@@ -139,6 +139,8 @@ pub data Cuboid {
   high: Point = Point { x: -F32.infinity(), y: -F32.infinity(), z: -F32.infinity() },
 }
 
+pub fn Cuboid.is_empty(self) -> Bool { @low.x > @high.x }
+
 pub inline fn Cuboid.joined(self, other: Cuboid) -> Cuboid {
   Cuboid {
     low: Point {

@@ -2,13 +2,13 @@
 import ./mesh { Mesh }
 import ./meshlet { Cuboid, Heights }
 import ./printer { Printer, millimeters }
+import ./stl { Point }
 
-pub type Misfit = no_layers | too_tall | too_wide(model: (F64, F64), screen: (F64, F64))
+pub type Misfit = too_tall | too_wide(model: (F64, F64), screen: (F64, F64))
 
 pub Misfit is Shown {
   fn text(self) -> Text {
     match self {
-      :no_layers => "the model is empty, or thinner than half a layer"
       :too_tall => "the model has more layers than a mask file can count"
       :too_wide(model, screen) =>
         "the model is {area_text(model)}, but the screen is {area_text(screen)}"
@@ -22,7 +22,7 @@ pub type Plate {
   pub readonly meshes: List<Mesh>,
   pub readonly machine: Printer,
   pub readonly placement: Placement,
-  pub readonly layer_count: u32,
+  pub readonly layer_count: u32,  // It's 0 if the model is empty, or thinner than half a layer.
 }
 
 // The model's middle and its bottom, and the sizes of a pixel, a layer and half the screen.
@@ -69,8 +69,9 @@ pub fn Plate.new(take meshes: List<Mesh>, machine: Printer) -> Plate {
   var box = Cuboid {}
   for joined in meshes { box = box.joined(joined.box()) }
 
-  Cuboid { low, high } = box
-  if low.x > high.x { fail Misfit.no_layers }
+  // A model with no triangles takes no room.
+  origin = Point { x: 0.0, y: 0.0, z: 0.0 }
+  (low, high) = if box.is_empty() { (origin, origin) } else { (box.low, box.high) }
 
   (pixel_x, pixel_y) = (millimeters(machine.pixel.x), millimeters(machine.pixel.y))
   (width, height) = (F64(machine.screen.width), F64(machine.screen.height))
@@ -91,8 +92,10 @@ pub fn Plate.new(take meshes: List<Mesh>, machine: Printer) -> Plate {
   }
 
   top = placement.z(high.z).ceil().to_int(0, u32.max_value()) else fail Misfit.too_tall
-  if top == 0 { fail Misfit.no_layers }
-  for edit joined in meshes { joined.sort_into_solids(placement, top) }
+  if top > 0 {
+    for edit joined in meshes { joined.sort_into_solids(placement, top) }
+  }
+
   Plate { meshes, machine, placement, layer_count: u32(top) }
 }
 

@@ -60,12 +60,9 @@ test "a model may fill the screen, and no more" {
   )
 }
 
-test "a model with no layers, or too many, is refused" {
-  expect layers([[]], unit_printer(1, 1)) fails Misfit.no_layers
-  expect layers(
-    [shapes.box((0.0, 0.0, 0.0), (1.0, 1.0, 0.4))],
-    unit_printer(1, 1),
-  ) fails Misfit.no_layers
+test "a model may have no layers, but one with too many is refused" {
+  expect layers([[]], unit_printer(1, 1)) == []
+  expect layers([shapes.box((0.0, 0.0, 0.0), (1.0, 1.0, 0.4))], unit_printer(1, 1)) == []
   expect layers(
     [shapes.box((0.0, 0.0, -3e38), (1.0, 1.0, 3e38))],
     unit_printer(1, 1),

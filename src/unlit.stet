@@ -18,11 +18,20 @@ pub fn first_in(model: Plate) -> Int? {
   none
 }
 
+// What to tell the user about that file.
+pub fn reason(model: Plate) -> Str {
+  if model.layer_count == 0 {
+    "the model is empty, or thinner than half a layer"
+  } else {
+    "it would light no pixel, so it may be empty, double-sided, or too small or thin"
+  }
+}
+
 const max_band = 16
 
 fn lights_a_pixel(model: Plate, joined: Mesh, first_shell: u32, edit sweep: Sweep) -> Bool {
   box = joined.box()
-  if box.low.z > box.high.z { return false }
+  if box.is_empty() { return false }
 
   // Nearly every file lights its lowest layer, so the bands start small.
   top = model.first_cut_from(box.high.z)

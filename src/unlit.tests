@@ -18,11 +18,9 @@ test "so is a double-sided one, and only the first such file is named" with scen
 
 test "the first file is named if the print has no layers" with scenarios {
   foil = each([], box((0.0, 0.0, 0.0), (10.0, 10.0, 0.4)))
-  check_refusal(
-    [foil, []],
-    small_printer,
-    "0.stl: the model is empty, or thinner than half a layer",
-  )
+  for options in [small_printer, "{small_printer} --wall 1 --drain 1 --speck 1"] {
+    check_refusal([foil, []], options, "0.stl: the model is empty, or thinner than half a layer")
+  }
 }
 
 test "a file that's open, or a model that doesn't fit, is refused before an empty one"
