@@ -28,23 +28,27 @@ pub fn Walker.new() -> Walker { Walker {} }
 // The band has the layers from `first` up to but not including `end`.
 pub fn Walker.band(edit self, model: Plate, first: Int, end: Int) -> List<Slope> {
   cuts = model.placement.cuts(first, end)
-  var slopes = List<Slope>(), first_shell = u32(0)
-  for joined in model.meshes {
-    @add_faces(joined, cuts, first_shell, edit slopes)
-    first_shell += u32(joined.faces_in.size)
-  }
-
+  var slopes = List<Slope>()
+  for file in 0..model.meshes.size { @add_file(model, file, cuts, edit slopes) }
   slopes
 }
 
-// Adds one file's part of a band. Its shells are numbered from `first_shell` on.
-pub fn Walker.add_faces(
+// The same, for one file alone.
+pub fn Walker.band_of_file(
   edit self,
-  joined: Mesh,
-  cuts: Heights,
-  first_shell: u32,
-  edit slopes: List<Slope>,
-) {
+  model: Plate,
+  file: Int,
+  first: Int,
+  end: Int,
+) -> List<Slope> {
+  var slopes = List<Slope>()
+  @add_file(model, file, model.placement.cuts(first, end), edit slopes)
+  slopes
+}
+
+fn Walker.add_file(edit self, model: Plate, file: Int, cuts: Heights, edit slopes: List<Slope>) {
+  joined = model.meshes[file]
+  first_shell = model.first_shell(file)
   @progress.grow_to(joined.meshlets.size * max_faces, :unseen)
   groups = groups_in(joined, cuts)
   slopes.reserve(groups.size * group_size)

@@ -3,6 +3,7 @@ import ./mesh { Mesh }
 import ./meshlet { Cuboid, Heights }
 import ./printer { Printer, millimeters }
 import ./stl { Point }
+import ./windings { Shell }
 
 pub type Misfit = too_tall | too_wide(model: (F64, F64), screen: (F64, F64))
 
@@ -20,6 +21,8 @@ fn area_text(size: (F64, F64)) -> Text { "{size.0.to_fixed(3)} x {size.1.to_fixe
 
 pub type Plate {
   pub readonly meshes: List<Mesh>,
+  // Those of every file in turn. A shell's number in the print is its index here.
+  pub readonly shells: List<Shell>,
   pub readonly machine: Printer,
   pub readonly placement: Placement,
   pub readonly layer_count: u32,  // It's 0 if the model is empty, or thinner than half a layer.
@@ -96,7 +99,21 @@ pub fn Plate.new(take meshes: List<Mesh>, machine: Printer) -> Plate {
     for edit joined in meshes { joined.sort_into_solids(placement, top) }
   }
 
-  Plate { meshes, machine, placement, layer_count: u32(top) }
+  Plate { shells: shells_of(meshes), meshes, machine, placement, layer_count: u32(top) }
+}
+
+fn shells_of(meshes: [Mesh]) -> List<Shell> {
+  var shells = List<Shell>()
+  for file, joined in meshes {
+    for is_cavity in joined.faces_in { shells.push(Shell { file: u32(file), is_cavity }) }
+  }
+
+  shells
+}
+
+// A file's own shells are numbered from this on.
+pub fn Plate.first_shell(self, file: Int) -> u32 {
+  u32(@shells.partition_point(shell => shell.file < file))
 }
 
 // The first layer that's cut at or above one of the model's corners.

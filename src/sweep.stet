@@ -5,7 +5,6 @@ import ./chains { Lanes, Segments, batch_size, lane_count }
 import ./plate { Placement, Plate }
 import ./raster { Raster }
 import ./stencil { Stencil }
-import ./windings { Shell }
 
 const zeros: Lanes = [0.0; lane_count]
 
@@ -23,12 +22,7 @@ data Faces {
 pub type Sweep { raster: Raster, chosen: List<u32> = [], faces: List<Faces> = [] }
 
 pub fn Sweep.new(model: Plate, reach: u16?) -> Sweep {
-  var shells = List<Shell>()
-  for file, joined in model.meshes {
-    for is_cavity in joined.faces_in { shells.push(Shell { file: u32(file), is_cavity }) }
-  }
-
-  Sweep { raster: Raster(model.machine.screen, reach, shells) }
+  Sweep { raster: Raster(model.machine.screen, reach, model.shells) }
 }
 
 // Returns the layers from `first` up to but not including `end`, which are in the slopes' band.

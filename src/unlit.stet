@@ -2,17 +2,15 @@
 //
 // Its triangles can't tell that, since they may enclose nothing, or only what the cuts miss or what
 // rounds to black. So it's cut as it will be for the print, until a pixel is lit.
-import ./band { Slope, Walker }
-import ./mesh { Mesh }
+import ./band { Walker }
 import ./plate { Plate }
 import ./sweep { Sweep }
 
 // Returns the index of the first such file.
 pub fn first_in(model: Plate) -> Int? {
-  var sweep = Sweep(model, none), first_shell = u32(0)
-  for file, joined in model.meshes {
-    if not lights_a_pixel(model, joined, first_shell, edit sweep) { return file }
-    first_shell += u32(joined.faces_in.size)
+  var sweep = Sweep(model, none)
+  for file in 0..model.meshes.size {
+    if not lights_a_pixel(model, file, edit sweep) { return file }
   }
 
   none
@@ -29,8 +27,8 @@ pub fn reason(model: Plate) -> Str {
 
 const max_band = 16
 
-fn lights_a_pixel(model: Plate, joined: Mesh, first_shell: u32, edit sweep: Sweep) -> Bool {
-  box = joined.box()
+fn lights_a_pixel(model: Plate, file: Int, edit sweep: Sweep) -> Bool {
+  box = model.meshes[file].box()
   if box.is_empty() { return false }
 
   // Nearly every file lights its lowest layer, so the bands start small.
@@ -38,8 +36,7 @@ fn lights_a_pixel(model: Plate, joined: Mesh, first_shell: u32, edit sweep: Swee
   var walker = Walker(), first = model.first_cut_from(box.low.z), size = 1
   while first < top {
     end = min(first + size, top)
-    var slopes = List<Slope>()
-    walker.add_faces(joined, model.placement.cuts(first, end), first_shell, edit slopes)
+    slopes = walker.band_of_file(model, file, first, end)
     if sweep.layers(model, slopes, first, end).any(layer => layer.lit.size() > 0) { return true }
     (first, size) = (end, min(2 * size, max_band))
   }
