@@ -52,11 +52,14 @@ fn survey(path: Path) -> (io.Stat, Size)? {
   stat = try io.stat(path)
   if stat.kind is not :file { return none }
   file = io.open(path)
-  count = try stl.binary_count(try file.read_exact(0, stl.header_size), stat.size)
-  end = stl.binary_size(count)
-  var is_whole = true
-  file.read_with(at: end, part => { is_whole &= stl.may_ignore(part, stat.size - end) })
-  if is_whole { (stat, count) } else { none }
+  header = try file.read_exact(0, stl.header_size)
+  (stat, try stl.binary_count(header, stat.size, size => is_padding_from(file, stat.size - size)))
+}
+
+fn is_padding_from(file: io.File, at: Int) -> Bool {
+  var is_padding = true
+  file.read_with(at: at, part => { is_padding &= stl.is_padding(part) })
+  is_padding
 }
 
 fn read_meshlets(path: Path, job: Job) -> List<Piece>? {

@@ -31,9 +31,8 @@ const byte_order_mark = "\u{feff}"
 
 pub fn read(file: [u8]) -> List<Facet> fails Error {
   // A binary file may begin with "solid" too, so its length is asked first.
-  if binary_count(file, file.size) is some(count) {
-    end = binary_size(count)
-    if may_ignore(file[end..], file.size - end) { return read_binary(file[header_size..end]) }
+  if binary_count(file, file.size, size => is_padding(file.last_items(size))) is some(count) {
+    return read_binary(file[header_size..binary_size(count)])
   }
 
   text = file.strip_prefix(byte_order_mark) else file
@@ -41,24 +40,24 @@ pub fn read(file: [u8]) -> List<Facet> fails Error {
   read_text(text)
 }
 
-// Returns the number of facets that a binary file counts, if it starts with these bytes and its
-// size has room for them. The caller still has to ask whether it `may_ignore` the rest.
-pub fn binary_count(start: [u8], size: Int) -> u32? {
-  claim if result is not none { start.size >= header_size }
-  claim if result is some(count) { binary_size(count) <= size }
+// Returns a binary file's number of facets, given its first bytes and its size, or none if it isn't
+// one. What follows the counted facets has to be too short for another, or else be padding.
+// `ends_in_padding` is asked about that many of the file's last bytes.
+pub fn binary_count<E>(start: [u8], size: Size, ends_in_padding: fn(Size) -> Bool fails E) -> u32?
+    fails E {
+  claim if succeeds and result is not none { start.size >= header_size }
+  claim if succeeds and result is some(count) { binary_size(count) <= size }
 
   count = try start.le32(header_size - 4)
-  if binary_size(count) <= size { count } else { none }
+  if size < binary_size(count) { return none }
+  tail_size = size - binary_size(count)
+  if tail_size < facet_size or ends_in_padding(tail_size) { count } else { none }
 }
 
 // Where the counted facets end.
-pub fn binary_size(count: u32) -> Size { header_size + facet_size * Int(count) }
+fn binary_size(count: u32) -> Size { header_size + facet_size * Int(count) }
 
-// Takes some of what follows the counted facets, and the size of it all. Anything else there may be
-// facets that weren't counted.
-pub fn may_ignore(part: [u8], tail_size: Int) -> Bool {
-  tail_size < facet_size or part.all(byte => byte == 0)
-}
+pub fn is_padding(bytes: [u8]) -> Bool { bytes.all(byte => byte == 0) }
 
 pub fn read_binary(records: [u8]) -> List<Facet> fails Error {
   List.filled_by(records.size / facet_size, index => {
