@@ -25,7 +25,7 @@ pub fn write_print(path: Path, slicer: Slicer, pace: Pace = Pace {}) -> Text {
   _lock = folder.lock()
   folder.remove(report_name)
   for name in folder.list_names() {
-    if name == masks_name or is_picture_name(name) { folder.remove(name) }
+    if is_print_name(name) { folder.remove(name) }
   }
 
   text = file_changes.with_uncommitted_file_in(
@@ -108,11 +108,10 @@ fn sync(folder: io.Folder, masks: system.FileId) {
 
 // Whether `write_print` may remove or replace a file of this name. A save clears away the hidden
 // file that an earlier one left unfinished.
-pub fn is_own_name(name: Str) -> Bool {
-  name == report_name
-    or name == masks_name
-    or is_picture_name(name)
-    or file_trees.is_unfinished(name)
+pub fn is_own_name(name: Str) -> Bool { is_print_name(name) or file_trees.is_unfinished(name) }
+
+fn is_print_name(name: Str) -> Bool {
+  name == report_name or name == masks_name or is_picture_name(name)
 }
 
 fn picture_name(layer: Int) -> Text { "islands-{layer.zero_pad(5)}.png" }
