@@ -1,4 +1,4 @@
-// Drains a whole print by the ticket's words, trying every hole a pixel at a time.
+// Drains a whole print as README.md and NOTES.md say, trying every hole a pixel at a time.
 import ../grids { Grid }
 import ../printer { Length, Printer }
 import ./air { Air, Pocket }

@@ -1,5 +1,7 @@
-// This folder has the plain slicer that the fast one replaced. Tests compare the two byte for byte,
-// so don't share code between them.
+// This folder has a slow, plain version of the whole job. Its cutting, hollowing, islands and
+// pictures are the slicer that the fast one replaced. Its pockets, drains and specks were written
+// later, from the rules alone. Tests compare the two byte for byte, so don't share code between
+// them.
 import crc
 import leb128
 import ../ball { Ball }

@@ -244,8 +244,6 @@ pub fn Sweep.keep_only(edit self, file: Int) {
   @faces = @faces.filter(face => @shells[face.shell].file == file)
 }
 
-pub fn Sweep.is_done(self) -> Bool { @next_layer == @layer_count }
-
 // Returns the next layers, of which there are fewer than `count` only at the top of the model.
 pub fn Sweep.advance(edit self, count: Size) -> List<Mask> {
   first = @next_layer

@@ -154,7 +154,7 @@ proof fn stopped_is_needless(
   prove has_limits(filter, n, k, drops, layer)
   if ups[n][k] > filter.above[n][k] {
     passes_limit(filter.above[n][k], drops, depths, base, layer, layer + strides[n])
-  } else if downs[n][k] < filter.below[n][k] {} else {
+  } else if downs[n][k] >= filter.below[n][k] {
     stopped_is_needless(filter, ups, downs, k, n, drops, depths, base, start)
   }
 }
@@ -298,7 +298,7 @@ proof fn follow_rivals(
   )
 
   (drops, t) = (stack.drops, group_size - 1 - j)
-  if is_kept(filtered, layer) {} else if drop_in(drops, layer + t, k) != absent {
+  if not is_kept(filtered, layer) and drop_in(drops, layer + t, k) != absent {
     rival = range_list(0, drops.size)
       .first_where(other => is_outdone_by(drops, depths, base, layer, other))
     if rival is some(other) {

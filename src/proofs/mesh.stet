@@ -141,7 +141,7 @@ proof fn pairs_close(meshlets: [Meshlet], before: [Meshlet], rising: [Seam], fal
     }
   } by {
     neighbor = part.faces[f].neighbors[i]
-    if neighbor < max_faces {} else {
+    if neighbor >= max_faces {
       key = p * 65536 + neighbor - max_faces
       prove has_key(rising, key) or has_key(falling, key)
       if rising.find_where(seam => key_of(seam) == key) is some(at) {

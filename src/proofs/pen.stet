@@ -329,7 +329,7 @@ proof fn ends_in_black(drawing: Drawing, length: Int, lit: Region, solid: Region
       and (gray == white or not spans_have(solid.borders, at))
   } by {
     region.odd_is_inside(solid.borders, at)
-    if at < drawing.run_start {} else { pixels.index_grows(drawing.run_start, at, drawing.width) }
+    if at >= drawing.run_start { pixels.index_grows(drawing.run_start, at, drawing.width) }
   }
 
   pixels.adds_run(drawing.runs, 0, length)
