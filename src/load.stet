@@ -53,10 +53,10 @@ fn survey(path: Path) -> (io.Stat, Size)? {
   if stat.kind is not :file { return none }
   file = io.open(path)
   header = try file.read_exact(0, stl.header_size)
-  (stat, try stl.binary_count(header, stat.size, size => is_padding_from(file, stat.size - size)))
+  (stat, try stl.binary_count(header, stat.size, end => is_padding_from(file, end)))
 }
 
-fn is_padding_from(file: io.File, at: Int) -> Bool {
+fn is_padding_from(file: io.File, at: Size) -> Bool {
   var is_padding = true
   file.read_with(at: at, part => { is_padding &= stl.is_padding(part) })
   is_padding

@@ -31,7 +31,7 @@ const byte_order_mark = "\u{feff}"
 
 pub fn read(file: [u8]) -> List<Facet> fails Error {
   // A binary file may begin with "solid" too, so its length is asked first.
-  if binary_count(file, file.size, size => is_padding(file.last_items(size))) is some(count) {
+  if binary_count(file, file.size, end => is_padding(file[end..])) is some(count) {
     return read_binary(file[header_size..binary_size(count)])
   }
 
@@ -42,16 +42,16 @@ pub fn read(file: [u8]) -> List<Facet> fails Error {
 
 // Returns a binary file's number of facets, given its first bytes and its size, or none if it isn't
 // one. What follows the counted facets has to be too short for another, or else be padding.
-// `ends_in_padding` is asked about that many of the file's last bytes.
-pub fn binary_count<E>(start: [u8], size: Size, ends_in_padding: fn(Size) -> Bool fails E) -> u32?
+// `is_padding_from` is asked about the file's bytes from an offset on.
+pub fn binary_count<E>(start: [u8], size: Size, is_padding_from: fn(Size) -> Bool fails E) -> u32?
     fails E {
   claim if succeeds and result is not none { start.size >= header_size }
   claim if succeeds and result is some(count) { binary_size(count) <= size }
 
   count = try start.le32(header_size - 4)
-  if size < binary_size(count) { return none }
-  tail_size = size - binary_size(count)
-  if tail_size < facet_size or ends_in_padding(tail_size) { count } else { none }
+  end = binary_size(count)
+  if size < end { return none }
+  if size - end < facet_size or is_padding_from(end) { count } else { none }
 }
 
 // Where the counted facets end.
