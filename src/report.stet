@@ -21,20 +21,20 @@ pub data Specks { count: Int, tall_strands: List<Entry> }
 pub data Drainage { drains: Listing, filled: Listing }
 
 pub fn Report.text(self) -> Text {
-  "layers: {@totals.layer_count}\n"
-    + "resin: {volume(@totals.exposure, @machine)}\n"
-    + "islands: {@totals.island_count}\n"
-    + @totals.island_lines
-    + (@specks?.text() else "")
-    + (@drainage?.text() else "")
-    + list_text("pockets", @pockets)
+  var text = "layers: {@totals.layer_count}\n"
+  text.add("resin: {volume(@totals.exposure, @machine)}\n")
+  text.add("islands: {@totals.island_count}\n{@totals.island_lines}")
+  if @specks is some(specks) { text.add(specks.text()) }
+  if @drainage is some(drainage) { text.add(drainage.text()) }
+  text.add(list_text("pockets", @pockets))
+  text
 }
 
 // The layer's number counts from 1.
-pub fn island_line(number: Int, island: Island) -> Text {
+pub fn add_island_line(edit text: Text, number: Int, island: Island) {
   Island { pixels, bounds, .. } = island
   box = "{bounds.width()}x{bounds.height()} box at ({bounds.left}, {bounds.top})"
-  "layer {number}: {pixels} {pixel_noun(pixels)} in a {box}\n"
+  text.add("layer {number}: {pixels} {pixel_noun(pixels)} in a {box}\n")
 }
 
 pub fn Specks.text(self) -> Text {

@@ -19,7 +19,7 @@ pub fn Totals.add(edit self, number: Int, exposure: Int, found: [Island]) {
   @layer_count += 1
   @exposure += exposure
   @island_count += found.size
-  for island in found { @island_lines.add(report.island_line(number, island)) }
+  for island in found { report.add_island_line(edit @island_lines, number, island) }
 }
 
 // Adds the totals of the next layers.
