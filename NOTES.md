@@ -77,7 +77,7 @@ These are the ones that SPEC.md and README.md don't give.
 - No number in the report has commas in it.
 - Lengths in options have at most six decimal places, and are at most 1000 mm.
 - Once its model is accepted, a run removes every file that has the name of a report, masks or an island
-  picture, whatever it holds, and no other. A second run waits its turn. A model that's such a file, or
-  the hidden one that an interrupted save leaves, is refused before anything is read. A hard link counts
-  as the same file. A symbolic link under one of those names is just removed, unless a model was given
-  as that link, or as another link to the same file.
+  picture, whatever it holds, and the hidden one that an interrupted save leaves. It removes no other,
+  and a second run waits its turn. A model that's such a file is refused before anything is read. A hard
+  link counts as the same file. A symbolic link under one of those names is just removed, unless a model
+  was given as that link, or as another link to the same file.

@@ -151,8 +151,8 @@ the memory of whole runs, on four cores and with an 11520x5120 screen:
 bench/plates.py makes the first two, and times any builds on them. These times are with AVX-512, and
 with only AVX2 they're up to a quarter longer.
 
-- `--drain` goes through the print three times, and takes three or four times as long as hollowing. That's
-  about 5 s and 350 MB for the bust with a 3 mm hole, and 6 s and 430 MB for the figures with 2 mm. A hole
+- `--drain` goes through the print three times, and takes about three times as long as hollowing. That's
+  about 4.5 s and 340 MB for the bust with a 3 mm hole, and 5 s and 430 MB for the figures with 2 mm. A hole
   that never fits is looked for all the way up, which takes about 12 s for 25 mm on the bust.
 - `--speck` adds under a tenth on the figures and the bust, and up to two thirds if nearly every layer has
   a speck. Ten million specks take two to four times as long as slicing without it.
@@ -179,13 +179,14 @@ work, for every input, in a run that finishes. The numbers are those of the rule
 | 4. Islands | The search finds every patch with nothing beneath it, above the first layer, and no other pixel. It never joins, splits or shrinks one. | That each is reported once, with its true size and box, and is in a picture |
 | 5. Volume | The total is the sum of the grays in the finished masks, with each layer counted once. | Turning that into milliliters |
 | 6. Closed models | A mesh is accepted only if each edge is paired with one that goes the other way. | That it has the file's triangles and stays closed when a shell is turned, that every closed one is accepted, and that it fits the screen |
-| 10. Specks | A pixel is changed only to black, and only if its patch has at most N pixels and nothing beneath it. | That the right layers are compared, and that every speck is left out and counted |
+| 10. Specks | A pixel is changed only to black, and only if its patch has at most N pixels and nothing beneath it. | That the right layers are compared, that the first is left alone, and that every speck is left out and counted |
 | 11. No missing file | Nothing is written unless the search for a file that lights no pixel has found none. | The search itself |
 | 12. Strands | All that's left out is passed on to be joined into strands. | Joining, measuring and listing them |
 | 13. Your models | Nothing is written until the models are checked against the folder, and clearing it removes only names that the check covers. | The check itself, and which names are removed and saved |
 
 It's also proved that the layers stay in order when the cores share them, and that no bytes can crash the
-reading of an STL file or a mask file. That doesn't cover slicing or drawing what was read.
+parsing of an STL file, or the decoding of a mask file's header and layers. That doesn't cover slicing or
+drawing what was read.
 
 **The rest is only tested.** That includes surviving a crash (7), finding pockets (8), and choosing holes
 so that no resin is trapped (9). It also includes passing on your options, telling the cores how many
