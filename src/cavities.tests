@@ -75,10 +75,10 @@ test "so do two solids that touch along a diagonal" with scenarios {
 test "a folded part cuts no hole in another solid, even in a file with a cavity" with scenarios {
   outline = [(0.0, 0.0), (6.0, 0.0), (6.0, 10.0), (10.0, 10.0), (10.0, 6.0), (0.0, 6.0)]
   crossed = shapes.prism(outline, 0.0, 10.0) + shapes.box((5.0, 5.0, 0.0), (12.0, 12.0, 10.0))
-  hollow = shapes.box((20.0, 0.0, 0.0), (30.0, 10.0, 10.0))
+  jar = shapes.box((20.0, 0.0, 0.0), (30.0, 10.0, 10.0))
     + inside_out(shapes.box((22.0, 2.0, 2.0), (28.0, 8.0, 8.0)))
   check_report([crossed], "", ["layers: 200", "resin: 0.840000 ml", "islands: 0", no_pockets])
-  check_report([crossed + hollow], "", [
+  check_report([crossed + jar], "", [
     "layers: 200",
     "resin: 1.624000 ml",
     "islands: 0",

@@ -12,9 +12,9 @@ test "an inside-out solid is turned, alone or overlapping a larger or a smaller 
 
 test "a cavity stays one, even if the whole file is inside out" {
   // The cavity's corners are in line with the diagonals of the cube's sides.
-  hollow = cube(0.0, 6.0) + inside_out(cube(1.0, 5.0))
-  expect signed_volume(hollow) == 152.0 and signed_volume(inside_out(hollow)) == 152.0
-  expect signed_volume(hollow + cube(2.0, 3.0)) == 153.0
+  jar = cube(0.0, 6.0) + inside_out(cube(1.0, 5.0))
+  expect signed_volume(jar) == 152.0 and signed_volume(inside_out(jar)) == 152.0
+  expect signed_volume(jar + cube(2.0, 3.0)) == 153.0
 }
 
 test "a shell that's inside a solid's bounding box, but pokes out of the solid, is turned" {
@@ -68,8 +68,8 @@ test "a mirrored solid that shares a corner with another leaves no hole where th
 }
 
 test "a hollow part keeps its cavity beside a larger mirrored one" {
-  hollow = cube(0.0, 4.0) + inside_out(cube(1.0, 3.0))
-  expect signed_volume(hollow + inside_out(cube(5.0, 10.0))) == 64.0 - 8.0 + 125.0
+  jar = cube(0.0, 4.0) + inside_out(cube(1.0, 3.0))
+  expect signed_volume(jar + inside_out(cube(5.0, 10.0))) == 64.0 - 8.0 + 125.0
 }
 
 // The base keeps the origin at a pixel's corner, so the face between them is on many middles.

@@ -159,8 +159,8 @@ fn twist(corner: Point) -> Point {
 
 test "a model's own cavity is empty, except where another solid fills it" {
   cavity = shapes.inside_out(shapes.box((1.0, 1.0, 1.0), (4.0, 2.0, 2.0)))
-  hollow = shapes.box((0.0, 0.0, 0.0), (5.0, 3.0, 3.0)) + cavity
+  jar = shapes.box((0.0, 0.0, 0.0), (5.0, 3.0, 3.0)) + cavity
   pin = shapes.box((2.0, 1.0, 0.0), (3.0, 2.0, 3.0))
-  expect layers([hollow, pin], unit_printer(5, 3))[1][1] == [255, 0, 255, 0, 255]
-  expect layers([hollow + pin], unit_printer(5, 3))[1][1] == [255, 0, 255, 0, 255]
+  expect layers([jar, pin], unit_printer(5, 3))[1][1] == [255, 0, 255, 0, 255]
+  expect layers([jar + pin], unit_printer(5, 3))[1][1] == [255, 0, 255, 0, 255]
 }
