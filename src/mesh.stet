@@ -171,21 +171,7 @@ fn list_seams(
     }
 
     prove local < max_faces and is_seam_at(seam, from, to, meshlets, i)
-    if from < to {
-      proof lists_one_more(
-        rising,
-        falling,
-        rising + [seam],
-        falling,
-        seam,
-        meshlets,
-        meshlet_index,
-        index,
-      )
-      rising.push(seam)
-    } else {
-      falling.push(seam)
-    }
+    if from < to { rising.push(seam) } else { falling.push(seam) }
   }
 }
 

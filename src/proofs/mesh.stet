@@ -72,28 +72,6 @@ spec fn lists_seams(
     }
 }
 
-proof fn lists_one_more(
-  rising: [Seam],
-  falling: [Seam],
-  new_rising: [Seam],
-  new_falling: [Seam],
-  seam: Seam,
-  meshlets: [Meshlet],
-  meshlet_index: Int,
-  count: Int,
-) {
-  require lists_seams(rising, falling, meshlets, meshlet_index, count),
-    0 <= count < 65535,
-    key_of(seam) == meshlet_index * 65536 + count
-  require new_rising == rising + [seam]
-      and new_falling == falling
-      and is_seam(seam, seam.low, seam.high, meshlets)
-    or new_rising == rising
-      and new_falling == falling + [seam]
-      and is_seam(seam, seam.high, seam.low, meshlets)
-  claim lists_seams(new_rising, new_falling, meshlets, meshlet_index, count + 1)
-}
-
 proof fn any_order_will_do(
   rising: [Seam],
   falling: [Seam],
